@@ -1,0 +1,77 @@
+const header = "styles a, b\nconditions x, y, z\n"
+
+fn mistake(text: Str) -> Text {
+  _ = parse(text) catch e { return "{e.line}:{e.column}: {e.message}" }
+  "no mistake"
+}
+
+fn value_of(text: Str) -> Text { parse("{header}a \{ p: {text}\n}").values[0] }
+
+fn allowed_states(constraints: Str) -> List<Int> {
+  allowed = parse(header + constraints).allowed()
+  List.filled_by(64, state => state).filter(state => allowed.has(u32(state)))
+}
+
+test "a rule has styles, conditions and declarations" {
+  parsed = parse(header + "b, a when z and not x \{ p: 1; q: 2 !important\n p: 2 }\nall \{}")
+  expect parsed.properties == ["p", "q"] and parsed.values == ["1", "2"]
+  expect parsed.rules == [
+    Rule {
+      styles: [0, 1],
+      selector: Selector { on: 0b100, off: 0b001 },
+      declarations: [
+        Declaration { property: 0, value: 0, is_important: false, line: 3 },
+        Declaration { property: 1, value: 1, is_important: true, line: 3 },
+        Declaration { property: 0, value: 1, is_important: false, line: 4 },
+      ],
+      line: 3,
+    },
+    Rule { styles: [0, 1], selector: Selector {}, declarations: [], line: 5 },
+  ]
+}
+
+test "a value ends at a separator, unless that's in quotes or parentheses" {
+  expect value_of("1px \t solid  #fff // a comment") == "1px solid #fff"
+  expect value_of("url(http://a/b;c)") == "url(http://a/b;c)"
+  expect value_of(`"a;  }\"!" 'é'`) == `"a;  }\"!" 'é'`
+  expect value_of("red\r") == "red"
+}
+
+test "constraints rule out states" {
+  expect allowed_states("") == [0, 1, 2, 3, 4, 5, 6, 7]
+  expect allowed_states("never x and not y") == [0, 2, 3, 4, 6, 7]
+  expect allowed_states("one of x, y, z") == [1, 2, 4]
+  expect allowed_states("at most one of x, z") == [0, 1, 2, 3, 4, 6]
+}
+
+test "a mistake is reported with its place" {
+  expect mistake(header + "c \{}") == "3:1: there's no style c"
+  expect mistake(header + "a, a \{}") == "3:4: this style is repeated"
+  expect mistake(header + "a when w \{}") == "3:8: there's no condition w"
+  expect mistake(header + "a when x and x \{}") == "3:14: this condition is repeated"
+  expect mistake(header + "one of x, x") == "3:11: this condition is repeated"
+  expect mistake(header + "a \{ p: 1\n") == "3:1: this rule has no closing brace"
+  expect mistake(header + "a \{ p: }") == "3:7: expected a value"
+  expect mistake(header + "a \{ p: 1 q: 2 }") == "3:11: unexpected : in a value"
+  expect mistake(header + "a \{ p: f(1 }") == "3:13: expected a closing parenthesis"
+  expect mistake(header + "a \{ p: '1 }\n") == "3:12: expected a closing quote"
+  expect mistake(header + "a \{ p: \u{1b} }") == "3:8: a value can't have a control character"
+  expect mistake(header + "a \{ p: 1 !vital }") == "3:11: expected `important`"
+  expect mistake(header + "a \{}\nstyles c") == "4:1: declare styles before the first rule"
+  expect mistake(header + "conditions a") == "3:12: a is already declared"
+  expect mistake(header + "styles all") == "3:8: `all` is a keyword"
+  expect mistake("all \{}") == "1:1: expected `styles` before the first rule"
+  expect mistake(header + "never x\nnever not x\nnever y")
+    == "4:1: after this constraint, no state is allowed"
+}
+
+test "there can be 24 conditions, and no more" {
+  names = List.filled_by(24, i => "c{i}").join(", ")
+  expect mistake("conditions {names}") == "no mistake"
+  expect mistake("conditions {names},\nmore") == "2:1: a sheet can have at most 24 conditions"
+}
+
+test "an empty file, a byte-order mark and CR LF are accepted" {
+  expect parse("") == Sheet {}
+  expect parse("\u{feff}styles a\r\na \{\r\n  p: 1\r\n}\r\n").rules.size == 1
+}
