@@ -10,13 +10,15 @@ pub type Value = Size
 pub data Declaration { property: Property, value: Value, is_important: Bool, line: Int }
 
 // The styles are in rising order.
-pub data Rule { styles: List<Style>, selector: Selector, declarations: List<Declaration>, line: Int }
+pub data Rule {
+  styles: List<Style>,
+  selector: Selector,
+  declarations: List<Declaration>,
+  line: Int,
+}
 
 // Rules out the states that a button can't be in.
-pub type Constraint =
-  | forbid(Selector)
-  | exactly_one(List<Condition>)
-  | at_most_one(List<Condition>)
+pub type Constraint = forbid(Selector) | exactly_one(List<Condition>) | at_most_one(List<Condition>)
 
 pub type ConditionNames = List<Text> where it.size <= max_conditions
 

@@ -1,0 +1,62 @@
+// Ranks the declarations that compete for each property of each style.
+import ./selector { Selector, State }
+import ./sheet { Declaration, Property, Sheet, Style, Value }
+
+// One comparison of these words settles any contest. From the top, they have a zero sign bit, one
+// bit for `!important`, six for the number of conditions, and 56 for the rule's position.
+pub type Priority = Int
+pub type TermCount = Int where 0 <= it < 64
+pub type Position = Int where 0 <= it < 1 << 56
+
+pub fn priority(is_important: Bool, terms: TermCount, position: Position) -> Priority {
+  (Int(is_important) << 62) | (terms << 56) | position
+}
+
+// A declaration, with all that's needed to rank it. It's number `slot` in rule number `rule`.
+pub data Entry { priority: Priority, selector: Selector, value: Value, rule: Position, slot: Size }
+
+pub fn Entry.new(
+  selector: Selector,
+  declaration: Declaration,
+  rule: Position,
+  slot: Size,
+) -> Entry {
+  Entry {
+    priority: priority(declaration.is_important, selector.term_count(), rule),
+    selector,
+    value: declaration.value,
+    rule,
+    slot,
+  }
+}
+
+// A stack has the entries for one property of one style, strongest first.
+pub type Cascade { by_style: List<List<List<Entry>>> }
+
+pub fn Cascade.new(sheet: Sheet) -> Cascade {
+  var by_style = List.filled(sheet.styles.size, List.filled(sheet.properties.size, List<Entry>()))
+  for position, rule in sheet.rules {
+    // If a rule sets a property twice, this puts the later one first, and the sort is stable.
+    for slot, declaration in reverse rule.declarations {
+      entry = Entry.new(rule.selector, declaration, position, slot)
+      for style in rule.styles { by_style[style][declaration.property].push(entry) }
+    }
+  }
+
+  for edit stacks in by_style {
+    for edit stack in stacks { rank(edit stack) }
+  }
+
+  Cascade { by_style }
+}
+
+pub fn Cascade.stack(self, style: Style, property: Property) -> [Entry] {
+  @by_style[style][property]
+}
+
+pub fn rank(edit stack: [Entry]) { stack.sort_by_int(entry => -entry.priority) }
+
+// Returns the entry that gives the property its value in this state, or none if it's unset.
+pub fn winner(stack: [Entry], state: State) -> Entry? {
+  stack[try stack.find_where(entry => entry.selector.matches(state))]
+}

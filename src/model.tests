@@ -1,0 +1,104 @@
+// Random sheets, and a slow model of what they mean. It looks at one state at a time, and uses no
+// masks, no priority words and none of the program's functions.
+import random
+import ./selector { Selector }
+import ./sheet { Constraint, Declaration, Rule, Sheet }
+
+// Has few names, so that rules often overlap. Seven or eight conditions take more than one word.
+pub fn random_sheet(seed: u64) -> Sheet {
+  var rng = random.new(seed)
+  condition_count = rng.below(9)
+  var made = Sheet {
+    styles: List.filled_by(1 + rng.below(3), i => "s{i}"),
+    conditions: List.filled_by(condition_count, i => "c{i}"),
+    properties: ["p", "q", "r"],
+    values: ["0", "1", "2"],
+  }
+
+  if condition_count >= 3 {
+    group: List<selector.Condition> = [1, condition_count - 1]
+    if rng.below(3) == 0 { made.constraints.push(:exactly_one(group)) }
+    if rng.below(3) == 0 { made.constraints.push(:at_most_one([0, 1, 2])) }
+    if rng.below(3) == 0 {
+      made.constraints.push(:forbid(Selector { on: 0b001, off: 0b100 }))
+    }
+  }
+
+  selectors = List.filled_by(1 + rng.below(8), _ => random_selector(edit rng, condition_count))
+  for line in 1..=rng.below(20) {
+    members = 1 + rng.below((1 << made.styles.size) - 1)
+    made.rules.push(Rule {
+      styles: numbers(made.styles.size).filter(style => (members >> style) & 1 == 1),
+      selector: selectors[rng.below(selectors.size)],
+      declarations: List.filled_by(rng.below(4), _ => Declaration {
+        property: rng.below(3),
+        value: rng.below(3),
+        is_important: rng.below(10) == 0,
+        line,
+      }),
+      line,
+    })
+  }
+
+  made
+}
+
+fn random_selector(edit rng: random.Rng, condition_count: Int) -> Selector {
+  var made = Selector {}
+  if condition_count == 0 { return made }
+  for _ in 0..rng.below(4) {
+    bit = u32(1) << rng.below(condition_count)
+    if rng.below(3) == 0 { made.off |= bit } else { made.on |= bit }
+  }
+
+  made
+}
+
+pub fn numbers(count: Size) -> List<Size> { List.filled_by(count, i => i) }
+
+fn is_on(bits: u32, condition: Int) -> Bool { (bits >> condition) & 1 == 1 }
+
+pub fn applies(terms: Selector, state: u32) -> Bool {
+  for c in 0..8 {
+    if is_on(terms.on, c) and not is_on(state, c) { return false }
+    if is_on(terms.off, c) and is_on(state, c) { return false }
+  }
+
+  true
+}
+
+fn permits(constraint: Constraint, state: u32) -> Bool {
+  match constraint {
+    :forbid(terms) => not applies(terms, state)
+    :exactly_one(group) => group.count(c => is_on(state, c)) == 1
+    :at_most_one(group) => group.count(c => is_on(state, c)) <= 1
+  }
+}
+
+pub fn allowed_states(of: Sheet) -> List<u32> {
+  List
+    .filled_by(1 << of.conditions.size, state => u32(state))
+    .filter(state => of.constraints.all(constraint => permits(constraint, state)))
+}
+
+// Returns the position of the winning rule, and of the declaration within it.
+pub fn winner(of: Sheet, style: Size, property: Size, state: u32) -> (Size, Size)? {
+  var best: (Size, Size)? = none, best_rank = (false, 0)
+  for position, rule in of.rules {
+    if not rule.styles.has(style) or not applies(rule.selector, state) { continue }
+    terms = rule.selector.on.count_ones() + rule.selector.off.count_ones()
+    for slot, declaration in rule.declarations {
+      if declaration.property == property and (declaration.is_important, terms) >= best_rank {
+        best = (position, slot)
+        best_rank = (declaration.is_important, terms)
+      }
+    }
+  }
+
+  best
+}
+
+pub fn value(of: Sheet, style: Size, property: Size, state: u32) -> Size? {
+  (position, slot) = try winner(of, style, property, state)
+  of.rules[position].declarations[slot].value
+}
