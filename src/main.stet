@@ -13,6 +13,7 @@ import ./sheet { Sheet }
 data Options { command: Command }
 
 type Command =
+  | dead(file: cli.FileOrDash)                          // list the rules that never win
   | show(file: cli.FileOrDash, conditions: List<Text>)  // show the styles with these conditions on
 
 Options is cli.Cli { command as "COMMAND" }
@@ -46,6 +47,7 @@ fn state_named(sheet: Sheet, names: [Text]) -> State {
 
 fn answer(command: Command) -> Text {
   match command {
+    :dead(file) => report.dead_rules(read_sheet(file))
     :show(file, conditions) => {
       sheet = read_sheet(file)
       report.state_table(sheet, state_named(sheet, conditions))

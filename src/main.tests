@@ -36,6 +36,31 @@ test "show gives each style's values in a state" with scenarios {
   })
 }
 
+test "dead says why each rule never wins" with scenarios {
+  expected = """
+    Dead rules: 1 of 6
+      line 8: solid when hovered and dark \{ color: white }
+        matches no allowed state
+    """
+  others = "styles a conditions x\na \{p:0}\na when x \{p:1; p:2}\na when not x \{p:3}\na \{}"
+  expected_of_others = """
+    Dead rules: 2 of 4
+      line 2: a \{ p: 0 }
+        always beaten by lines 3, 4
+      line 5: a \{}
+        sets nothing
+
+    Dead declarations in other rules: 1
+      line 3: p: 1
+        always beaten by line 3
+    """
+  with_tool(() => {
+    expect run_command("dead in") == printed(expected)
+    expect run_command("dead -", input: others) == printed(expected_of_others)
+    expect run_command("dead -") == printed("Dead rules: 0 of 0")
+  })
+}
+
 test "a bad sheet exits with 1, and a bad request with 2" with scenarios {
   with_tool(() => {
     expect run_command("show -", input: "styles a\nb") == refused(1, "-:2:1: there's no style b")
