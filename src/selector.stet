@@ -48,6 +48,14 @@ pub fn Selector.plus(self, term: Term) -> Selector {
   }
 }
 
+pub fn Selector.minus(self, term: Term) -> Selector {
+  if term.is_on {
+    Selector { ..self, on: @on & ~bit(term.condition) }
+  } else {
+    Selector { ..self, off: @off & ~bit(term.condition) }
+  }
+}
+
 // Lists the terms in the order that their conditions were declared.
 pub fn Selector.terms(self) -> List<Term> {
   var terms = List<Term>()
