@@ -1,4 +1,5 @@
 // Ranks the declarations that compete for each property of each style.
+import ./mask { Mask }
 import ./selector { Selector, State }
 import ./sheet { Declaration, Property, Sheet, Style, Value }
 
@@ -59,4 +60,26 @@ pub fn rank(edit stack: [Entry]) { stack.sort_by_int(entry => -entry.priority) }
 // Returns the entry that gives the property its value in this state, or none if it's unset.
 pub fn winner(stack: [Entry], state: State) -> Entry? {
   stack[try stack.find_where(entry => entry.selector.matches(state))]
+}
+
+pub fn value_in(stack: [Entry], state: State) -> Value? { winner(stack, state)?.value }
+
+// The allowed states, divided up by the value that a stack gives in each.
+pub type Partition { by_value: Map<Value, Mask>, unset: Mask }
+
+// Each entry in turn takes the states that it matches from those that are still unset.
+pub fn Partition.new(allowed: Mask, stack: [Entry]) -> Partition {
+  var by_value = Map<Value, Mask>(), unset = copy allowed
+  for entry in stack {
+    edit won = by_value.get_or_insert_by(entry.value, () => allowed.blank())
+    unset.move_to(edit won, entry.selector)
+  }
+
+  Partition { by_value, unset }
+}
+
+// The value has to be one from the stack, or none for the states in which nothing wins.
+pub fn Partition.states(self, value: Value?) -> read Mask {
+  some(given) = value else return @unset
+  @by_value.get(given) else panic("each of the stack's values has a mask")
 }

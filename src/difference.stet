@@ -1,0 +1,97 @@
+// Finds exactly where two styles differ.
+import ./cascade { Cascade, Entry, Partition }
+import ./cover
+import ./mask { Mask }
+import ./selector { Selector, State }
+import ./sheet { Property, Sheet, Style, Value }
+
+// A state in which two styles differ, with each one's winner there. None means that it's unset.
+pub data Example { state: State, left: Entry?, right: Entry? }
+
+// The states in which a property has the two values that it has in the example.
+pub data Difference {
+  property: Property,
+  example: Example,
+
+  // Both styles have both winners, so only their order or `!important` tells the styles apart.
+  is_accident: Bool,
+  state_count: Int,
+  states: List<Selector>,
+}
+
+// state_count is the number of allowed states in which any property differs.
+pub data Comparison { left: Style, right: Style, state_count: Int, differences: List<Difference> }
+
+// Compares each pair of these styles, and puts the pairs that are most alike first.
+pub fn compare_all(sheet: Sheet, styles: [Style]) -> List<Comparison> {
+  allowed = sheet.allowed()
+  ranked = Cascade.new(sheet)
+  var comparisons = List<Comparison>()
+  for at, left in styles {
+    for right in styles[at + 1..] {
+      var differing = allowed.blank(), differences = List<Difference>()
+      for property in 0..sheet.properties.size {
+        left_stack = ranked.stack(left, property)
+        right_stack = ranked.stack(right, property)
+        if left_stack == right_stack { continue }
+        each_region(allowed, left_stack, right_stack, (example, is_accident, region) => {
+          differing.add(region)
+          differences.push(Difference {
+            property,
+            example,
+            is_accident,
+            state_count: region.count(),
+            states: cover.describe(region, allowed),
+          })
+        })
+      }
+
+      comparisons.push(Comparison { left, right, state_count: differing.count(), differences })
+    }
+  }
+
+  comparisons.sort_by(comparison => (comparison.state_count, comparison.differences.size))
+  comparisons
+}
+
+// Visits each set of states in which the stacks give one pair of different values, with accidents
+// apart from the rest. Each set is found from a state in it, so pairs that never meet cost nothing.
+fn each_region(allowed: Mask, left: [Entry], right: [Entry], visit: fn(Example, Bool, Mask)) {
+  left_values = Partition.new(allowed, left)
+  right_values = Partition.new(allowed, right)
+  accidents = shared_wins(allowed, left, right).intersection(shared_wins(allowed, right, left))
+  var unvisited = copy allowed
+  while unvisited.first() is some(state) {
+    left_value = cascade.value_in(left, state)
+    right_value = cascade.value_in(right, state)
+    var region = left_values.states(left_value).intersection(right_values.states(right_value))
+    if left_value != right_value {
+      is_accident = accidents.has(state)
+      if is_accident { region = region.intersection(accidents) } else { region.subtract(accidents) }
+      example = Example {
+        state,
+        left: cascade.winner(left, state),
+        right: cascade.winner(right, state),
+      }
+
+      visit(example, is_accident, region)
+    }
+
+    unvisited.subtract(region)
+  }
+}
+
+// Returns the states whose winner is in the other stack too, with the same selector and value.
+fn shared_wins(allowed: Mask, stack: [Entry], other: [Entry]) -> Mask {
+  twins: Set<(Selector, Value)> = Set.of(other.map(entry => (entry.selector, entry.value)))
+  var unclaimed = copy allowed, won = allowed.blank()
+  for entry in stack {
+    if twins.has((entry.selector, entry.value)) {
+      unclaimed.move_to(edit won, entry.selector)
+    } else {
+      _ = unclaimed.remove(entry.selector)
+    }
+  }
+
+  won
+}
