@@ -7,13 +7,14 @@ import system
 import ./parser
 import ./report
 import ./selector { State }
-import ./sheet { Sheet }
+import ./sheet { Sheet, Style }
 
 // Untangles overlapping style rules. FILE is a list of rules, or - for standard input.
 data Options { command: Command }
 
 type Command =
   | dead(file: cli.FileOrDash)                          // list the rules that never win
+  | diff(file: cli.FileOrDash, styles: List<Text>)      // compare these styles, or else all of them
   | show(file: cli.FileOrDash, conditions: List<Text>)  // show the styles with these conditions on
 
 Options is cli.Cli { command as "COMMAND" }
@@ -45,9 +46,28 @@ fn state_named(sheet: Sheet, names: [Text]) -> State {
   state
 }
 
+fn styles_named(sheet: Sheet, names: [Text]) -> List<Style> {
+  if names.is_empty() { return sheet.all_styles() }
+  var styles = List<Style>()
+  for name in names {
+    style = sheet.styles.find(name) else fail Failure.bad_request("there's no style {name}")
+    if not styles.has(style) { styles.push(style) }
+  }
+
+  if styles.size == 1 {
+    fail Failure.bad_request("name at least two styles, or none")
+  }
+
+  styles
+}
+
 fn answer(command: Command) -> Text {
   match command {
     :dead(file) => report.dead_rules(read_sheet(file))
+    :diff(file, styles) => {
+      sheet = read_sheet(file)
+      report.differences(sheet, styles_named(sheet, styles))
+    }
     :show(file, conditions) => {
       sheet = read_sheet(file)
       report.state_table(sheet, state_named(sheet, conditions))

@@ -61,6 +61,52 @@ test "dead says why each rule never wins" with scenarios {
   })
 }
 
+test "diff gives each difference's states, and one to look at" with scenarios {
+  expected = """
+    Differences in 6 allowed states, closest pair first
+      solid and copy differ, partly by accident, in 6 states: color, border
+
+    solid and copy
+      color: gray in solid, navy in copy
+        when hovered and disabled
+        see it with: hovered disabled (line 6 against line 7)
+        accident: both styles have both rules, and rank them differently
+      border: (unset) in solid, none in copy
+        in every state
+        see it with: all conditions off (no rule against line 9)
+    """
+  with_tool(() => {
+    expect run_command("diff in solid copy") == printed(expected)
+  })
+}
+
+test "diff compares every pair, closest first" with scenarios {
+  input = "styles a, b, c conditions x, y\nall \{p:0}\na when x \{p:1}\na when y \{p:1}"
+  expected = """
+    Differences in 4 allowed states, closest pair first
+      b and c are identical
+      a and b differ in 3 states: p
+      a and c differ in 3 states: p
+
+    a and b
+      p: 1 in a, 0 in b
+        when x
+          or y
+        see it with: x (line 3 against line 2)
+
+    a and c
+      p: 1 in a, 0 in c
+        when x
+          or y
+        see it with: x (line 3 against line 2)
+    """
+  with_tool(() => {
+    expect run_command("diff -", input: input) == printed(expected)
+    expect run_command("diff -", input: "styles a")
+      == printed("There are no two styles to compare.")
+  })
+}
+
 test "a bad sheet exits with 1, and a bad request with 2" with scenarios {
   with_tool(() => {
     expect run_command("show -", input: "styles a\nb") == refused(1, "-:2:1: there's no style b")
@@ -69,6 +115,8 @@ test "a bad sheet exits with 1, and a bad request with 2" with scenarios {
     expect run_command("show in tiny") == refused(2, "there's no condition tiny")
     expect run_command("show in hovered dark")
       == refused(2, "the sheet's constraints don't allow that state")
+    expect run_command("diff in solid tiny") == refused(2, "there's no style tiny")
+    expect run_command("diff in solid solid") == refused(2, "name at least two styles, or none")
     expect run_command("").exit_code == 2
   })
 }

@@ -126,7 +126,7 @@ fn Parser.rule(edit self) -> Rule {
 
 fn Parser.rule_styles(edit self) -> List<Style> {
   if @sheet.styles.is_empty() { fail @input.error("expected `styles` before the first rule") }
-  if @keyword("all") { return List.filled_by(@sheet.styles.size, style => style) }
+  if @keyword("all") { return @sheet.all_styles() }
   var styles = List<Style>()
   loop {
     start = @next_offset()

@@ -2,9 +2,10 @@
 import unicode
 import ./cascade { Cascade, Entry }
 import ./dead
+import ./difference { Comparison, Difference }
 import ./printer
-import ./selector { State }
-import ./sheet { Declaration, Sheet }
+import ./selector { Selector, State }
+import ./sheet { Declaration, Sheet, Style }
 
 // Shows each style's properties in one state, with the lines that they come from.
 pub fn state_table(sheet: Sheet, state: State) -> Text {
@@ -58,6 +59,84 @@ fn cause_of_death(sheet: Sheet, losers: [dead.Loser]) -> Text {
   if lines.is_empty() { return "matches no allowed state" }
   noun = if lines.size == 1 { "line" } else { "lines" }
   "always beaten by {noun} {lines.map(line => "{line}").join(", ")}"
+}
+
+// Sums up each pair of these styles in a line, and then lists the differences.
+pub fn differences(sheet: Sheet, styles: [Style]) -> Text {
+  comparisons = difference.compare_all(sheet, styles)
+  if comparisons.is_empty() { return "There are no two styles to compare.\n" }
+  allowed = sheet.allowed().count()
+  var text = "Differences in {count_text(allowed, "allowed state")}, closest pair first\n"
+  for pair in comparisons {
+    text.add("  {pair_name(sheet, pair)} {verdict(sheet, pair)}\n")
+  }
+
+  for pair in comparisons {
+    if pair.differences.size > 0 { text.add("\n{pair_name(sheet, pair)}\n") }
+    for found in pair.differences { add_difference(edit text, sheet, pair, found, allowed) }
+  }
+
+  text
+}
+
+fn pair_name(sheet: Sheet, pair: Comparison) -> Text {
+  "{sheet.styles[pair.left]} and {sheet.styles[pair.right]}"
+}
+
+fn verdict(sheet: Sheet, pair: Comparison) -> Text {
+  if pair.differences.is_empty() { return "are identical" }
+  var names = pair.differences.map(found => sheet.properties[found.property])
+  names.dedup()
+  extent = "in {count_text(pair.state_count, "state")}: {names.join(", ")}"
+  accidents = pair.differences.count(found => found.is_accident)
+  if accidents == pair.differences.size { return "differ ONLY BY ACCIDENT, {extent}" }
+  if accidents > 0 { "differ, partly by accident, {extent}" } else { "differ {extent}" }
+}
+
+fn add_difference(
+  edit text: Text,
+  sheet: Sheet,
+  pair: Comparison,
+  found: Difference,
+  allowed: Int,
+) {
+  example = found.example
+  text.add("  {sheet.properties[found.property]}: ")
+  text.add("{value_text(sheet, example.left)} in {sheet.styles[pair.left]}, ")
+  text.add("{value_text(sheet, example.right)} in {sheet.styles[pair.right]}\n")
+  if found.state_count == allowed {
+    text.add("    in every state\n")
+  } else {
+    for at, terms in found.states {
+      text.add(
+        "    {if at == 0 { "when" } else { "  or" }} {printer.selector_text(sheet, terms)}\n"
+      )
+    }
+  }
+
+  sources = "{source_text(sheet, example.left)} against {source_text(sheet, example.right)}"
+  text.add("    see it with: {state_text(sheet, example.state)} ({sources})\n")
+  if found.is_accident {
+    text.add("    accident: both styles have both rules, and rank them differently\n")
+  }
+}
+
+fn value_text(sheet: Sheet, winner: Entry?) -> Text {
+  if winner is some(entry) { sheet.values[entry.value] } else { "(unset)" }
+}
+
+fn source_text(sheet: Sheet, winner: Entry?) -> Text {
+  if winner is some(entry) { "line {declaration_of(sheet, entry).line}" } else { "no rule" }
+}
+
+// Names the conditions that are on, as the show command takes them.
+fn state_text(sheet: Sheet, state: State) -> Text {
+  if state == 0 { return "all conditions off" }
+  Selector { on: state }.terms().map(term => sheet.conditions[term.condition]).join(" ")
+}
+
+fn count_text(count: Int, noun: Str) -> Text {
+  "{count.with_commas()} {noun}{if count == 1 { "" } else { "s" }}"
 }
 
 fn declaration_of(sheet: Sheet, entry: Entry) -> Declaration {

@@ -31,6 +31,8 @@ pub data Sheet {
   rules: List<Rule> = [],
 }
 
+pub fn Sheet.all_styles(self) -> List<Style> { List.filled_by(@styles.size, style => style) }
+
 // Returns the states that every constraint permits.
 pub fn Sheet.allowed(self) -> Mask {
   var allowed = Mask.full(@conditions.size)
