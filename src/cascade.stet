@@ -45,7 +45,7 @@ pub fn Cascade.new(sheet: Sheet) -> Cascade {
   }
 
   for edit stacks in by_style {
-    for edit stack in stacks { rank(edit stack) }
+    for edit stack in stacks { stack.sort_by_int(entry => -entry.priority) }
   }
 
   Cascade { by_style }
@@ -55,7 +55,9 @@ pub fn Cascade.stack(self, style: Style, property: Property) -> [Entry] {
   @by_style[style][property]
 }
 
-pub fn rank(edit stack: [Entry]) { stack.sort_by_int(entry => -entry.priority) }
+pub fn Cascade.set_stack(edit self, style: Style, property: Property, take stack: List<Entry>) {
+  @by_style[style][property] = stack
+}
 
 // Returns the entry that gives the property its value in this state, or none if it's unset.
 pub fn winner(stack: [Entry], state: State) -> Entry? {

@@ -56,6 +56,18 @@ pub fn Selector.minus(self, term: Term) -> Selector {
   }
 }
 
+// This is false if the two disagree about a condition, so that no state matches both.
+pub fn Selector.overlaps(self, other: Selector) -> Bool {
+  (@on & other.off) | (@off & other.on) == 0
+}
+
+// This is true if the other has all of this one's terms, so that this matches wherever that does.
+pub fn Selector.covers(self, other: Selector) -> Bool { @common_terms(other) == self }
+
+pub fn Selector.common_terms(self, other: Selector) -> Selector {
+  Selector { on: @on & other.on, off: @off & other.off }
+}
+
 // Lists the terms in the order that their conditions were declared.
 pub fn Selector.terms(self) -> List<Term> {
   var terms = List<Term>()
