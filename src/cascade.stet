@@ -67,7 +67,7 @@ pub fn winner(stack: [Entry], state: State) -> Entry? {
 pub fn value_in(stack: [Entry], state: State) -> Value? { winner(stack, state)?.value }
 
 // The allowed states, divided up by the value that a stack gives in each.
-pub type Partition { by_value: Map<Value, Mask>, unset: Mask }
+pub type Partition { pub readonly by_value: Map<Value, Mask>, pub readonly unset: Mask }
 
 // Each entry in turn takes the states that it matches from those that are still unset.
 pub fn Partition.new(allowed: Mask, stack: [Entry]) -> Partition {

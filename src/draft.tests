@@ -1,18 +1,5 @@
 import ./model
 
-fn values(sheet: Sheet) -> List<Size?> {
-  var found = List<Size?>()
-  for state in model.allowed_states(sheet) {
-    for style in 0..sheet.styles.size {
-      for property in 0..sheet.properties.size {
-        found.push(model.value(sheet, style, property, state))
-      }
-    }
-  }
-
-  found
-}
-
 // Each step gives one rule the styles or the selector of another, or empties it.
 test "an edit is accepted just when the model sees no change" (seed: u64, steps: [(u8, u8); 4]) {
   var sheet = model.random_sheet(seed)
@@ -22,7 +9,7 @@ test "an edit is accepted just when the model sees no change" (seed: u64, steps:
     rule.declarations.dedup_by(declaration => declaration.property)
   }
 
-  expected = values(sheet)
+  expected = model.all_values(sheet)
   var draft = Draft.new(sheet, sheet.allowed())
   for (target, source) in steps {
     position = Int(target) % sheet.rules.size
@@ -38,7 +25,7 @@ test "an edit is accepted just when the model sees no change" (seed: u64, steps:
       [Placed { position, rule: sheet.rules[position] }],
       [Placed { position, rule: edited.rules[position] }],
     )
-    expect is_accepted == (values(edited) == expected)
+    expect is_accepted == (model.all_values(edited) == expected)
     if is_accepted { sheet = edited }
   }
 }

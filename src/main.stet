@@ -15,6 +15,7 @@ data Options { command: Command }
 type Command =
   | dead(file: cli.FileOrDash)                          // list the rules that never win
   | diff(file: cli.FileOrDash, styles: List<Text>)      // compare these styles, or else all of them
+  | shorten(file: cli.FileOrDash)                       // print a shorter list that means the same
   | show(file: cli.FileOrDash, conditions: List<Text>)  // show the styles with these conditions on
 
 Options is cli.Cli { command as "COMMAND" }
@@ -68,6 +69,7 @@ fn answer(command: Command) -> Text {
       sheet = read_sheet(file)
       report.differences(sheet, styles_named(sheet, styles))
     }
+    :shorten(file) => report.shortened(read_sheet(file))
     :show(file, conditions) => {
       sheet = read_sheet(file)
       report.state_table(sheet, state_named(sheet, conditions))

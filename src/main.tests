@@ -107,6 +107,22 @@ test "diff compares every pair, closest first" with scenarios {
   })
 }
 
+test "shorten prints a whole sheet" with scenarios {
+  expected = """
+    // Shortened from 6 rules (7 declarations) to 5 rules (5 declarations).
+    styles solid, copy, ghost
+    conditions hovered, disabled, dark
+    never hovered and dark
+
+    solid, copy \{ color: blue }
+    solid when hovered \{ color: navy }
+    solid, copy when disabled \{ color: gray }
+    copy when hovered \{ color: navy }
+    copy \{ border: none }
+    """
+  with_tool(() => { expect run_command("shorten in") == printed(expected) })
+}
+
 test "a bad sheet exits with 1, and a bad request with 2" with scenarios {
   with_tool(() => {
     expect run_command("show -", input: "styles a\nb") == refused(1, "-:2:1: there's no style b")

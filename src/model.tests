@@ -102,3 +102,14 @@ pub fn value(of: Sheet, style: Size, property: Size, state: u32) -> Size? {
   (position, slot) = try winner(of, style, property, state)
   of.rules[position].declarations[slot].value
 }
+
+pub fn all_values(of: Sheet) -> List<Size?> {
+  var found = List<Size?>()
+  for state in allowed_states(of) {
+    for style in 0..of.styles.size {
+      for property in 0..of.properties.size { found.push(value(of, style, property, state)) }
+    }
+  }
+
+  found
+}

@@ -6,6 +6,7 @@ import ./difference { Comparison, Difference }
 import ./printer
 import ./selector { Selector, State }
 import ./sheet { Declaration, Sheet, Style }
+import ./shorten
 
 // Shows each style's properties in one state, with the lines that they come from.
 pub fn state_table(sheet: Sheet, state: State) -> Text {
@@ -137,6 +138,17 @@ fn state_text(sheet: Sheet, state: State) -> Text {
 
 fn count_text(count: Int, noun: Str) -> Text {
   "{count.with_commas()} {noun}{if count == 1 { "" } else { "s" }}"
+}
+
+// The heading is a comment, so the whole text can be read as a sheet.
+pub fn shortened(original: Sheet) -> Text {
+  short = shorten.shorten(original)
+  heading = "// Shortened from {size_text(original)} to {size_text(short)}."
+  "{heading}\n{printer.sheet_text(short)}"
+}
+
+fn size_text(sheet: Sheet) -> Text {
+  "{count_text(sheet.rules.size, "rule")} ({count_text(sheet.declaration_count(), "declaration")})"
 }
 
 fn declaration_of(sheet: Sheet, entry: Entry) -> Declaration {

@@ -61,4 +61,4 @@ fn remove_pairs(edit allowed: Mask, group: [Condition]) {
   }
 }
 
-pub fn count_declarations(rules: [Rule]) -> Int { rules.sum(rule => rule.declarations.size) }
+pub fn Sheet.declaration_count(self) -> Int { @rules.sum(rule => rule.declarations.size) }

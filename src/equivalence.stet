@@ -1,0 +1,33 @@
+// Checks a shortened list against its original in every state. It uses none of the draft's code.
+import ./cascade { Cascade, Entry, Partition }
+import ./mask { Mask }
+import ./sheet { Sheet }
+
+// The two sheets have to have the same names and constraints.
+pub fn are_equivalent(before: Sheet, after: Sheet) -> Bool {
+  allowed = before.allowed()
+  ranked_before = Cascade.new(before)
+  ranked_after = Cascade.new(after)
+  for style in 0..before.styles.size {
+    for property in 0..before.properties.size {
+      stack_before = ranked_before.stack(style, property)
+      stack_after = ranked_after.stack(style, property)
+      if not give_same_values(allowed, stack_before, stack_after) { return false }
+    }
+  }
+
+  true
+}
+
+fn give_same_values(allowed: Mask, before: [Entry], after: [Entry]) -> Bool {
+  expected = Partition.new(allowed, before)
+  var unset = copy allowed
+  for entry in after {
+    var won = unset.matching(entry.selector)
+    _ = unset.remove(entry.selector)
+    if expected.by_value.get(entry.value) is some(states) { won.subtract(states) }
+    if not won.is_empty() { return false }
+  }
+
+  unset == expected.unset
+}

@@ -1,0 +1,18 @@
+import ./model
+
+test "a damaged list passes just when the model sees no change" (
+  seed: u64,
+  target: u8,
+  value: u8?,
+) {
+  before = model.random_sheet(seed)
+  if before.rules.is_empty() { return }
+  var after = copy before
+  edit declarations = after.rules[Int(target) % before.rules.size].declarations
+  if declarations.pop() is some(last) and value is some(other) {
+    declarations.push(sheet.Declaration { ..last, value: other % 3 })
+  }
+
+  expected = model.all_values(before) == model.all_values(after)
+  expect are_equivalent(before, after) == expected and are_equivalent(after, before) == expected
+}
