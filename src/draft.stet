@@ -17,6 +17,10 @@ pub fn Draft.new(sheet: Sheet, allowed: Mask) -> Draft {
 // The new stack for one property of one style. It's the same as the old one outside `region`.
 data Change { stack: List<Entry>, region: Selector }
 
+pub fn Draft.would_accept(edit self, removed: [Placed], added: [Placed]) -> Bool {
+  @are_invisible(@changes(removed, added))
+}
+
 // Swaps some declarations for others if that changes no value, and returns whether it did.
 pub fn Draft.replace(edit self, removed: [Placed], added: [Placed]) -> Bool {
   changes = @changes(removed, added)

@@ -26,6 +26,39 @@ test "a rule that repeats a default stays if it shields a state from another" {
   expect shortened(rules) == rules
 }
 
+test "rules are joined across styles, and within one" {
+  expect shortened(`a { p: 1; q: 2 } c { q: 2; p: 1 } b { p: 1; q: 2 }`) == `all { p: 1; q: 2 }`
+  expect shortened(`a { p: 1 } a when x { p: 2 } a { q: 1 }`)
+    == `a { p: 1; q: 1 } a when x { p: 2 }`
+}
+
+test "a joined rule goes where it changes nothing, or isn't joined" {
+  expect shortened(`a when x { p: 1 } b when y { p: 2 } b when x { p: 1 }`)
+    == `b when y { p: 2 } a, b when x { p: 1 }`
+  rules = `a when x { p: 1 } a, b when y { p: 2 } b when x { p: 1 }`
+  expect shortened(rules) == rules
+}
+
+test "what styles repeat is shared, unless the list would have more rules than it began with" {
+  rules = `a { p: 0; q: 1 } b { p: 0; q: 2 } c { p: 0; q: 3 }`
+  expect shortened(rules) == rules
+  expect shortened(rules + ` a {}`) == `all { p: 0 } a { q: 1 } b { q: 2 } c { q: 3 }`
+}
+
+// Gives each style its own copy of each rule, so that there's much to join and share.
+test "a list that was copied and pasted keeps its values too" (seed: u64) {
+  var original = model.random_sheet(seed)
+  original.rules = original.rules.flat_map(rule => rule.styles.map(style => {
+    own = Declaration { property: 2, value: style, is_important: false, line: rule.line }
+    Rule { ..rule, styles: [style], declarations: rule.declarations + [own] }
+  }))
+
+  short = shorten(original)
+  expect model.all_values(short) == model.all_values(original)
+  expect short.rules.size <= original.rules.size
+  expect short.declaration_count() <= original.declaration_count()
+}
+
 test "the model gives a shortened list the same values, and it's no longer" (seed: u64) {
   original = model.random_sheet(seed)
   short = shorten(original)
