@@ -13,6 +13,7 @@ import ./sheet { Sheet, Style }
 data Options { command: Command }
 
 type Command =
+  | report(file: cli.FileOrDash)                        // run dead, diff and shorten
   | dead(file: cli.FileOrDash)                          // list the rules that never win
   | diff(file: cli.FileOrDash, styles: List<Text>)      // compare these styles, or else all of them
   | shorten(file: cli.FileOrDash)                       // print a shorter list that means the same
@@ -64,6 +65,7 @@ fn styles_named(sheet: Sheet, names: [Text]) -> List<Style> {
 
 fn answer(command: Command) -> Text {
   match command {
+    :report(file) => report.everything(read_sheet(file))
     :dead(file) => report.dead_rules(read_sheet(file))
     :diff(file, styles) => {
       sheet = read_sheet(file)

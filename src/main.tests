@@ -123,6 +123,13 @@ test "shorten prints a whole sheet" with scenarios {
   with_tool(() => { expect run_command("shorten in") == printed(expected) })
 }
 
+test "report gives all three answers" with scenarios {
+  with_tool(() => {
+    parts = ["dead in", "diff in", "shorten in"].map(command => run_command(command).stdout)
+    expect run_command("report in") == CommandResult { stdout: parts.join("\n") }
+  })
+}
+
 test "a bad sheet exits with 1, and a bad request with 2" with scenarios {
   with_tool(() => {
     expect run_command("show -", input: "styles a\nb") == refused(1, "-:2:1: there's no style b")

@@ -8,6 +8,10 @@ import ./selector { Selector, State }
 import ./sheet { Declaration, Sheet, Style }
 import ./shorten
 
+pub fn everything(sheet: Sheet) -> Text {
+  [dead_rules(sheet), differences(sheet, sheet.all_styles()), shortened(sheet)].join("\n")
+}
+
 // Shows each style's properties in one state, with the lines that they come from.
 pub fn state_table(sheet: Sheet, state: State) -> Text {
   ranked = Cascade.new(sheet)
