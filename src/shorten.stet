@@ -35,12 +35,17 @@ pub fn shorten(original: Sheet) -> Sheet {
   short
 }
 
-// Afterward no rule sets a property twice, as a draft requires.
+// Afterward no rule sets a property twice, as a draft requires. A dead default is left for
+// drop_declarations, because it reads better to keep it and drop a later rule that repeats it.
 fn drop_dead(edit sheet: Sheet, allowed: Mask) {
   is_live = dead.live_declarations(sheet, allowed, Cascade.new(sheet))
   for position, edit rule in sheet.rules {
+    var counts = Map<Property, Int>()
+    for declaration in rule.declarations { counts.increment(declaration.property) }
     for slot in reverse 0..rule.declarations.size {
-      if not is_live[position][slot] { _ = rule.declarations.remove(slot) }
+      is_only = counts.get(rule.declarations[slot].property) == 1
+      is_default = is_only and rule.selector.term_count() == 0
+      if not is_live[position][slot] and not is_default { _ = rule.declarations.remove(slot) }
     }
   }
 }

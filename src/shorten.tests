@@ -26,6 +26,13 @@ test "a rule that repeats a default stays if it shields a state from another" {
   expect shortened(rules) == rules
 }
 
+test "a dead default is kept in preference to a rule that repeats it" {
+  expect shortened(`a { p: 0 } a when not x { p: 0 } a when x { p: 1 }`)
+    == `a { p: 0 } a when x { p: 1 }`
+  expect shortened(`a { p: 0 } a when not x { p: 1 } a when x { p: 0 }`)
+    == `a { p: 0 } a when not x { p: 1 }`
+}
+
 test "rules are joined across styles, and within one" {
   expect shortened(`a { p: 1; q: 2 } c { q: 2; p: 1 } b { p: 1; q: 2 }`) == `all { p: 1; q: 2 }`
   expect shortened(`a { p: 1 } a when x { p: 2 } a { q: 1 }`)
