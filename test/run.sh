@@ -9,3 +9,10 @@ code=0
 "$PROGRAM" show missing 2> err || code=$?
 test "$code" = 2
 grep -q 'no such file or folder' err
+
+buttons=$(dirname "$0")/../examples/buttons.rules
+"$PROGRAM" report "$buttons" > out
+grep -q '^Dead rules: 4 of 33$' out
+grep -q 'primary and cta differ ONLY BY ACCIDENT, in 1,536 states: background' out
+grep -q 'from 33 rules (46 declarations) to 24 rules (32 declarations)' out
+test "$("$PROGRAM" shorten "$buttons" | "$PROGRAM" dead -)" = "Dead rules: 0 of 24"

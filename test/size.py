@@ -1,0 +1,80 @@
+#!/usr/bin/env python3
+"""Runs the built program on large sheets, and checks its answers against Python's own cascade."""
+import os
+import random
+import re
+import subprocess
+import time
+
+STYLES = ["a", "b", "c", "d", "e"]
+rng = random.Random(1)
+
+
+def make_sheet(rule_count, condition_count):
+    names = [f"c{i}" for i in range(condition_count)]
+    lines = [f"styles {', '.join(STYLES)}", f"conditions {', '.join(names)}", "never c3 and c15"]
+    for _ in range(rule_count):
+        terms = [rng.choice(["", "", "not "]) + name for name in rng.sample(names, rng.randint(0, 4))]
+        when = " when " + " and ".join(terms) if terms else ""
+        body = "; ".join(
+            f"p{p}: v{rng.randrange(6)}" + (" !important" if rng.random() < 0.02 else "")
+            for p in rng.sample(range(15), rng.randint(1, 4))
+        )
+        lines.append(f"{rng.choice(STYLES + ['all', 'a, b'])}{when} {{ {body} }}")
+    return "\n".join(lines)
+
+
+def run(command, sheet, seconds):
+    start = time.monotonic()
+    output = subprocess.run(
+        [os.environ["PROGRAM"], command, "-"], input=sheet, text=True, stdout=subprocess.PIPE, check=True
+    ).stdout
+    took = time.monotonic() - start
+    assert took < seconds, f"{command} took {took:.1f} s"
+    return output
+
+
+def read_rules(sheet):
+    found = re.findall(r"^(.*?)(?: when (.*))? \{ (.*) \}$", sheet, re.M)
+    return [
+        (STYLES if styles == "all" else styles.split(", "), when.split(" and ") if when else [], body)
+        for styles, when, body in found
+    ]
+
+
+def values(rules, on):
+    applied = []
+    for styles, terms, body in rules:
+        if all(term[4:] not in on if term.startswith("not ") else term in on for term in terms):
+            for name, value, important in re.findall(r"(\w+): (\w+)( !important)?", body):
+                applied += [((important, len(terms)), (style, name), value) for style in styles]
+    return {key: value for _, key, value in sorted(applied, key=lambda item: item[0])}
+
+
+def check(rule_count, condition_count, seconds):
+    sheet = make_sheet(rule_count, condition_count)
+    rules = read_rules(sheet)
+    assert len(rules) == rule_count
+    assert run("dead", sheet, seconds).startswith("Dead rules: ")
+
+    short = read_rules(run("shorten", sheet, seconds))
+    assert len(short) <= rule_count
+    for _ in range(100):
+        on = {f"c{i}" for i in range(condition_count) if rng.random() < 0.5}
+        if not {"c3", "c15"} <= on:
+            assert values(short, on) == values(rules, on), on
+
+    pattern = r"^  (\w+): (\S+) in (\w), (\S+) in (\w)\n(?:    .*\n)+?    see it with: (.*) \("
+    differences = re.findall(pattern, run("diff", sheet, seconds), re.M)
+    for name, left_value, left, right_value, right, state in rng.sample(differences, 100):
+        on = set(state.split())
+        seen = values(rules, on)
+        assert not {"c3", "c15"} <= on and left_value != right_value
+        assert seen.get((left, name), "(unset)") == left_value, state
+        assert seen.get((right, name), "(unset)") == right_value, state
+
+
+# Each limit is over ten times what a command takes, to allow for a slow or busy machine.
+check(300, 16, seconds=2)
+check(10_000, 16, seconds=10)
+check(30, 24, seconds=40)
