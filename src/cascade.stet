@@ -13,6 +13,15 @@ pub fn priority(is_important: Bool, terms: TermCount, position: Position) -> Pri
   (Int(is_important) << 62) | (terms << 56) | position
 }
 
+// Importance beats more conditions, which beat a later position.
+pub proof fn priority_ranks_in_order(
+  a: (Bool, TermCount, Position),
+  b: (Bool, TermCount, Position),
+) {
+  claim (priority(a.0, a.1, a.2) > priority(b.0, b.1, b.2))
+    == if a.0 != b.0 { a.0 } else if a.1 != b.1 { a.1 > b.1 } else { a.2 > b.2 }
+}
+
 // A declaration, with all that's needed to rank it. It's number `slot` in rule number `rule`.
 pub data Entry { priority: Priority, selector: Selector, value: Value, rule: Position, slot: Size }
 
@@ -57,6 +66,15 @@ pub fn Cascade.stack(self, style: Style, property: Property) -> [Entry] {
 
 pub fn Cascade.set_stack(edit self, style: Style, property: Property, take stack: List<Entry>) {
   @by_style[style][property] = stack
+}
+
+// None of the stack's first `count` entries matches the state.
+pub spec fn is_unmatched(stack: [Entry], count: Int, state: State) -> Bool {
+  every at in 0..min(count, stack.size) { not stack[at].selector.matches(state) }
+}
+
+pub spec fn wins(stack: [Entry], at: Int, state: State) -> Bool {
+  0 <= at < stack.size and stack[at].selector.matches(state) and is_unmatched(stack, at, state)
 }
 
 // Returns the entry that gives the property its value in this state, or none if it's unset.

@@ -1,6 +1,7 @@
 // Finds the rules and declarations that never win.
 import ./cascade { Cascade, Entry }
 import ./mask { Mask }
+import ./selector { State }
 import ./sheet { Sheet }
 
 // A declaration that wins in no allowed state of any of its rule's styles.
@@ -59,8 +60,27 @@ pub fn live_declarations(sheet: Sheet, allowed: Mask, ranked: Cascade) -> List<L
 
 // Each entry in turn takes the states that it matches from those that are left.
 fn winning_entries(allowed: Mask, stack: [Entry]) -> List<Bool> {
+  claim result.size == stack.size
+
+  // An entry that's said not to win is the first match in no allowed state.
+  claim every at in 0..stack.size {
+    result[at] or every state: State { not (allowed.has(state) and cascade.wins(stack, at, state)) }
+  }
+
   var left = copy allowed, wins = List<Bool>()
-  for entry in stack { wins.push(left.remove(entry.selector)) }
+  for done, entry in stack {
+    invariant wins.size == done
+    invariant every state: State {
+      left.has(state) == (allowed.has(state) and cascade.is_unmatched(stack, done, state))
+    }
+
+    invariant every at in 0..done {
+      wins[at] or every state: State { not (allowed.has(state) and cascade.wins(stack, at, state)) }
+    }
+
+    wins.push(left.remove(entry.selector))
+  }
+
   wins
 }
 

@@ -1,5 +1,5 @@
 // Sets of states, with one bit for each combination of conditions.
-import ./selector { ConditionCount, Selector, State, word_conditions }
+import ./selector { ConditionCount, Selector, State, pattern_has_matches, word_conditions }
 
 // State s is bit s % 64 of word s / 64. Masks that are combined must have the same size.
 pub data Mask { words: List<u64> }
@@ -56,12 +56,30 @@ pub simd fn Mask.matching(self, selector: Selector) -> Mask {
 
 // Removes the states that the selector matches, and returns whether there were any.
 pub simd fn Mask.remove(edit self, selector: Selector) -> Bool {
+  claim @words.size == (old @words).size
+  claim every state: State {
+    @has(state) == ((old self).has(state) and not selector.matches(state))
+  }
+
+  claim if not result { @words == old @words }
+
   pattern = selector.pattern()
   var removed = u64(0)
   for at in 0..@words.size {
+    invariant @words.size == (old @words).size
+    invariant every i in 0..at { @words[i] == (old @words)[i] & ~pattern.word(i) }
+    invariant every i in at..@words.size { @words[i] == (old @words)[i] }
+    invariant if removed == 0 { @words == old @words }
+
     taken = @words[at] & pattern.word(at)
     @words[at] ^= taken
     removed |= taken
+  }
+
+  prove every state: State {
+    @has(state) == ((old self).has(state) and not selector.matches(state))
+  } by {
+    pattern_has_matches(selector, state)
   }
 
   removed != 0

@@ -34,6 +34,14 @@ pub fn bit(condition: Condition) -> u32 { u32(1) << condition }
 
 pub fn Selector.matches(self, state: State) -> Bool { state & @on == @on and state & @off == 0 }
 
+// The test of a whole word agrees with the test of each condition.
+pub proof fn matches_each_condition(selector: Selector, state: State) {
+  claim selector.matches(state) == every c in 0..32 {
+    (not has_bit(selector.on, c) or has_bit(state, c))
+      and not (has_bit(selector.off, c) and has_bit(state, c))
+  } by bits
+}
+
 pub fn Selector.term_count(self) -> Int { @on.count_ones() + @off.count_ones() }
 
 pub fn Selector.has(self, term: Term) -> Bool {
@@ -96,4 +104,10 @@ pub fn Selector.pattern(self) -> Pattern {
 
 pub inline fn Pattern.word(self, at: Size) -> u64 {
   if (~u64(at) & @word_on) | (u64(at) & @word_off) == 0 { @bits } else { 0 }
+}
+
+// A pattern has a state's bit just when its selector matches that state.
+pub proof fn pattern_has_matches(selector: Selector, state: State) {
+  claim has_bit(selector.pattern().word(Int(state) / 64), Int(state) % 64)
+    == selector.matches(state) by bits
 }
