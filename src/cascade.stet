@@ -79,18 +79,43 @@ pub spec fn wins(stack: [Entry], at: Int, state: State) -> Bool {
 
 // Returns the entry that gives the property its value in this state, or none if it's unset.
 pub fn winner(stack: [Entry], state: State) -> Entry? {
+  claim (result is none) == is_unmatched(stack, stack.size, state)
+  claim every at in 0..stack.size {
+    if wins(stack, at, state) { result == stack[at] }
+  }
+
   stack[try stack.find_where(entry => entry.selector.matches(state))]
 }
 
-pub fn value_in(stack: [Entry], state: State) -> Value? { winner(stack, state)?.value }
+pub spec fn value_in(stack: [Entry], state: State) -> Value? { winner(stack, state)?.value }
 
 // The allowed states, divided up by the value that a stack gives in each.
 pub type Partition { pub readonly by_value: Map<Value, Mask>, pub readonly unset: Mask }
 
 // Each entry in turn takes the states that it matches from those that are still unset.
 pub fn Partition.new(allowed: Mask, stack: [Entry]) -> Partition {
+  claim every state: State {
+    result.unset.has(state) == (allowed.has(state) and is_unmatched(stack, stack.size, state))
+  }
+
+  claim every value, won in result.by_value {
+    every state: State {
+      if won.has(state) { value_in(stack, state) == value }
+    }
+  }
+
   var by_value = Map<Value, Mask>(), unset = copy allowed
-  for entry in stack {
+  for done, entry in stack {
+    invariant every state: State {
+      unset.has(state) == (allowed.has(state) and is_unmatched(stack, done, state))
+    }
+
+    invariant every value, won in by_value {
+      every state: State {
+        if won.has(state) { value_in(stack, state) == value }
+      }
+    }
+
     edit won = by_value.get_or_insert_by(entry.value, () => allowed.blank())
     unset.move_to(edit won, entry.selector)
   }

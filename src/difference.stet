@@ -34,16 +34,7 @@ pub fn compare_all(sheet: Sheet, styles: [Style]) -> List<Comparison> {
         left_stack = ranked.stack(left, property)
         right_stack = ranked.stack(right, property)
         if left_stack == right_stack { continue }
-        each_region(allowed, left_stack, right_stack, (example, is_accident, region) => {
-          differing.add(region)
-          differences.push(Difference {
-            property,
-            example,
-            is_accident,
-            state_count: region.count(),
-            states: cover.describe(region, allowed),
-          })
-        })
+        differences.append(compare(allowed, property, left_stack, right_stack, edit differing))
       }
 
       comparisons.push(Comparison { left, right, state_count: differing.count(), differences })
@@ -54,31 +45,62 @@ pub fn compare_all(sheet: Sheet, styles: [Style]) -> List<Comparison> {
   comparisons
 }
 
-// Visits each set of states in which the stacks give one pair of different values, with accidents
-// apart from the rest. Each set is found from a state in it, so pairs that never meet cost nothing.
-fn each_region(allowed: Mask, left: [Entry], right: [Entry], visit: fn(Example, Bool, Mask)) {
+// Returns each set of states in which the stacks give one pair of different values, with accidents
+// apart from the rest, and adds them all to `differing`. Each set is found from a state in it, so
+// pairs that never meet cost nothing.
+fn compare(
+  allowed: Mask,
+  property: Property,
+  left: [Entry],
+  right: [Entry],
+  edit differing: Mask,
+) -> List<Difference> {
+  claim every found in result { shows_a_difference(found.example, allowed, left, right) }
+
   left_values = Partition.new(allowed, left)
   right_values = Partition.new(allowed, right)
   accidents = shared_wins(allowed, left, right).intersection(shared_wins(allowed, right, left))
-  var unvisited = copy allowed
+  var unvisited = copy allowed, differences = List<Difference>()
   while unvisited.first() is some(state) {
-    left_value = cascade.value_in(left, state)
-    right_value = cascade.value_in(right, state)
+    invariant every other: State {
+      if unvisited.has(other) { allowed.has(other) }
+    }
+
+    invariant every found in differences { shows_a_difference(found.example, allowed, left, right) }
+
+    example = Example {
+      state,
+      left: cascade.winner(left, state),
+      right: cascade.winner(right, state),
+    }
+
+    left_value = example.left?.value
+    right_value = example.right?.value
     var region = left_values.states(left_value).intersection(right_values.states(right_value))
     if left_value != right_value {
       is_accident = accidents.has(state)
       if is_accident { region = region.intersection(accidents) } else { region.subtract(accidents) }
-      example = Example {
-        state,
-        left: cascade.winner(left, state),
-        right: cascade.winner(right, state),
-      }
-
-      visit(example, is_accident, region)
+      differing.add(region)
+      differences.push(Difference {
+        property,
+        example,
+        is_accident,
+        state_count: region.count(),
+        states: cover.describe(region, allowed),
+      })
     }
 
     unvisited.subtract(region)
   }
+
+  differences
+}
+
+spec fn shows_a_difference(example: Example, allowed: Mask, left: [Entry], right: [Entry]) -> Bool {
+  allowed.has(example.state)
+    and example.left == cascade.winner(left, example.state)
+    and example.right == cascade.winner(right, example.state)
+    and example.left?.value != example.right?.value
 }
 
 // Returns the states whose winner is in the other stack too, with the same selector and value.
