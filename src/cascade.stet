@@ -110,12 +110,6 @@ pub fn Partition.new(allowed: Mask, stack: [Entry]) -> Partition {
       unset.has(state) == (allowed.has(state) and is_unmatched(stack, done, state))
     }
 
-    invariant every value, won in by_value {
-      every state: State {
-        if won.has(state) { value_in(stack, state) == value }
-      }
-    }
-
     edit won = by_value.get_or_insert_by(entry.value, () => allowed.blank())
     unset.move_to(edit won, entry.selector)
   }

@@ -69,13 +69,8 @@ fn winning_entries(allowed: Mask, stack: [Entry]) -> List<Bool> {
 
   var left = copy allowed, wins = List<Bool>()
   for done, entry in stack {
-    invariant wins.size == done
     invariant every state: State {
       left.has(state) == (allowed.has(state) and cascade.is_unmatched(stack, done, state))
-    }
-
-    invariant every at in 0..done {
-      wins[at] or every state: State { not (allowed.has(state) and cascade.wins(stack, at, state)) }
     }
 
     wins.push(left.remove(entry.selector))

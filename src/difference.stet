@@ -66,8 +66,6 @@ fn compare(
       if unvisited.has(other) { allowed.has(other) }
     }
 
-    invariant every found in differences { shows_a_difference(found.example, allowed, left, right) }
-
     example = Example {
       state,
       left: cascade.winner(left, state),

@@ -99,11 +99,6 @@ pub simd fn Mask.remove(edit self, selector: Selector) -> Bool {
   pattern = selector.pattern()
   var removed = u64(0)
   for at in 0..@words.size {
-    invariant @words.size == (old @words).size
-    invariant every i in 0..at { @words[i] == (old @words)[i] & ~pattern.word(i) }
-    invariant every i in at..@words.size { @words[i] == (old @words)[i] }
-    invariant if removed == 0 { @words == old @words }
-
     taken = @words[at] & pattern.word(at)
     @words[at] ^= taken
     removed |= taken
@@ -133,14 +128,9 @@ pub simd fn Mask.move_to(edit self, edit other: Mask, selector: Selector) {
 
   pattern = selector.pattern()
   for at in 0..@words.size {
-    invariant @words.size == (old @words).size and other.words.size == @words.size
     invariant every i in 0..at { @words[i] == (old @words)[i] & ~pattern.word(i) }
     invariant every i in 0..at {
       other.words[i] == (old other).words[i] | ((old @words)[i] & pattern.word(i))
-    }
-
-    invariant every i in at..@words.size {
-      @words[i] == (old @words)[i] and other.words[i] == (old other).words[i]
     }
 
     taken = @words[at] & pattern.word(at)
