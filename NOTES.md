@@ -18,3 +18,20 @@
 5. `!important` beats more conditions, which beat a later place in the file.
 6. The shortened list never has more rules or more declarations than mine.
 7. A sheet with sixteen conditions is answered at once.
+
+## Other rules
+- A rule is dead if none of its declarations wins in any of its styles. An empty rule is dead. One
+  that wins but changes nothing isn't dead, though shortening drops it.
+- "Always beaten by" names enough lines to beat a declaration everywhere, not every line that does.
+- A property that's unset differs from one that has any value.
+- A difference's `when` lines may also match states that aren't allowed. Its example is its
+  lowest-numbered state, so no condition can be turned off without leaving it.
+- The shortened list may not be the shortest possible. It drops comments, and may reorder rules and
+  drop conditions or `!important`, so it relies on the constraints being true.
+- Names have ASCII letters, digits, `-` and `_`, and case matters. Styles are declared before the
+  first rule, and conditions before they're used. They can't share a name or be a keyword.
+- A value ends at the end of its line, or at a `;`, `}`, `!` or `//` outside quotes and parentheses.
+  A `:` or `{` there is refused, as is a control character anywhere in it. Outside quotes, a run of
+  blanks counts as one space.
+- Repeating a condition in a selector is refused. `a and not a` is accepted, and matches nothing.
+- Constraints that allow no state at all are refused.
