@@ -1,50 +1,71 @@
 // Checks a shortened list against its original in every state. It uses none of the draft's code.
-import ./cascade { Cascade, Entry, Partition, is_unmatched, value_in }
-import ./mask { Mask }
-import ./selector { State }
-import ./sheet { Sheet }
+import ./cascade { Cascade, Entry }
+import ./row { Place, Row, has_any, union, without }
+import ./sheet { Sheet, Value }
+import ./space { Block, Shape, Space }
 
 // The two sheets have to have the same names and constraints.
 pub fn are_equivalent(before: Sheet, after: Sheet) -> Bool {
-  allowed = before.allowed()
+  states = Space.new(before)
   ranked_before = Cascade.new(before)
   ranked_after = Cascade.new(after)
   for style in 0..before.styles.size {
     for property in 0..before.properties.size {
       stack_before = ranked_before.stack(style, property)
       stack_after = ranked_after.stack(style, property)
-      if not give_same_values(allowed, stack_before, stack_after) { return false }
+      if not give_same_values(states, stack_before, stack_after) { return false }
     }
   }
 
   true
 }
 
-fn give_same_values(allowed: Mask, before: [Entry], after: [Entry]) -> Bool {
-  claim if result {
-    every state: State {
-      if allowed.has(state) { value_in(before, state) == value_in(after, state) }
-    }
-  }
+// `value` counts just the values of the stacks that are being compared.
+data Layer { shape: Shape, value: Size }
 
-  expected = Partition.new(allowed, before)
-  var unset = copy allowed
-  for done, entry in after {
-    invariant every state: State {
-      unset.has(state) == (allowed.has(state) and is_unmatched(after, done, state))
-    }
+fn give_same_values(states: Space, before: [Entry], after: [Entry]) -> Bool {
+  var values = Map<Value, Size>()
+  layers_before = layers(states, before, edit values)
+  layers_after = layers(states, after, edit values)
+  var expected = List.filled(values.size, row.empty)
+  states.blocks.all(block => agree(block, layers_before, layers_after, edit expected))
+}
 
-    invariant every state: State {
-      if allowed.has(state) and not unset.has(state) {
-        value_in(before, state) == value_in(after, state)
+spec fn value_at(stack: [Layer], block: Block, place: Place) -> Size? {
+  stack.first_where(layer => layer.shape.matches(block, place))?.value
+}
+
+// `expected` is scratch space, with a row for each value.
+simd fn agree(block: Block, before: [Layer], after: [Layer], edit expected: [Row]) -> Bool {
+  tested claim if result {
+    every place in 0..512 {
+      if row.has(block.allowed, place) {
+        value_at(before, block, place) == value_at(after, block, place)
       }
     }
-
-    var won = unset.matching(entry.selector)
-    _ = unset.remove(entry.selector)
-    if expected.by_value.get(entry.value) is some(states) { won.subtract(states) }
-    if not won.is_empty() { return false }
   }
 
-  unset == expected.unset
+  expected.fill(row.empty)
+  var unset_before = block.allowed
+  for layer in before {
+    stamp = layer.shape.in_block(block)
+    expected[layer.value] = union(expected[layer.value], stamp.inside(unset_before))
+    unset_before = stamp.outside(unset_before)
+  }
+
+  var unset_after = block.allowed, changed = row.empty
+  for layer in after {
+    stamp = layer.shape.in_block(block)
+    changed = union(changed, without(stamp.inside(unset_after), expected[layer.value]))
+    unset_after = stamp.outside(unset_after)
+  }
+
+  not has_any(union(changed, without(unset_after, unset_before)))
+}
+
+fn layers(states: Space, stack: [Entry], edit values: Map<Value, Size>) -> List<Layer> {
+  stack.map(entry => {
+    next = values.size
+    Layer { shape: states.shape(entry.selector), value: values.get_or_insert(entry.value, next) }
+  })
 }

@@ -1,4 +1,5 @@
 import ./model
+import ./plain/equivalence as plain
 
 test "a damaged list passes just when the model sees no change" (
   seed: u64,
@@ -14,5 +15,17 @@ test "a damaged list passes just when the model sees no change" (
   }
 
   expected = model.all_values(before) == model.all_values(after)
+  expect are_equivalent(before, after) == expected and are_equivalent(after, before) == expected
+}
+
+test "a wide list without one rule passes just when the plain check passes it" (
+  seed: u64,
+  target: u8,
+) {
+  before = model.wide_sheet(seed)
+  if before.rules.is_empty() { return }
+  var after = copy before
+  after.rules.remove(Int(target) % before.rules.size)
+  expected = plain.are_equivalent(before, after)
   expect are_equivalent(before, after) == expected and are_equivalent(after, before) == expected
 }

@@ -43,10 +43,60 @@ pub fn random_sheet(seed: u64) -> Sheet {
   made
 }
 
-fn random_selector(edit rng: random.Rng, condition_count: Int) -> Selector {
+// Has up to twelve conditions, which take eight rows, with constraints on any of them. Some have
+// many values, and most repeat their rules for other styles. They're too large for the model.
+pub fn wide_sheet(seed: u64) -> Sheet {
+  var rng = random.new(seed)
+  condition_count = 5 + rng.below(8)
+  var made = Sheet {
+    styles: List.filled_by(2 + rng.below(2), i => "s{i}"),
+    conditions: List.filled_by(condition_count, i => "c{i}"),
+    properties: List.filled_by(1 + rng.below(3), i => "p{i}"),
+    values: List.filled_by(if rng.below(3) == 0 { 40 } else { 3 }, i => "{i}"),
+  }
+
+  for _ in 0..rng.below(4) {
+    var group: List<selector.Condition> = List.filled_by(condition_count, i => i)
+    rng.shuffle(edit group)
+    group.truncate(2 + rng.below(2))
+    made.constraints.push(match rng.below(3) {
+      0 => :exactly_one(group)
+      1 => :at_most_one(group)
+      else => :forbid(Selector { on: u32(1) << group[0], off: u32(1) << group[1] })
+    })
+
+    if made.allowed().is_empty() { made.constraints.pop() }
+  }
+
+  for line in 1..=rng.below(50) {
+    members = 1 + rng.below((1 << made.styles.size) - 1)
+    var rule = Rule {
+      styles: numbers(made.styles.size).filter(style => (members >> style) & 1 == 1),
+      selector: random_selector(edit rng, condition_count, max_terms: 5),
+      declarations: List.filled_by(rng.below(3), _ => Declaration {
+        property: rng.below(made.properties.size),
+        value: rng.below(made.values.size),
+        is_important: rng.below(20) == 0,
+        line,
+      }),
+      line,
+    }
+
+    if rng.below(3) == 0 and rng.choice(made.rules) is some(earlier) {
+      rule.selector = earlier.selector
+      rule.declarations.append(earlier.declarations.map(same => Declaration { ..same, line }))
+    }
+
+    made.rules.push(rule)
+  }
+
+  made
+}
+
+fn random_selector(edit rng: random.Rng, condition_count: Int, max_terms: Int = 3) -> Selector {
   var made = Selector {}
   if condition_count == 0 { return made }
-  for _ in 0..rng.below(4) {
+  for _ in 0..rng.below(max_terms + 1) {
     bit = u32(1) << rng.below(condition_count)
     if rng.below(3) == 0 { made.off |= bit } else { made.on |= bit }
   }

@@ -42,6 +42,9 @@ pub proof fn matches_each_condition(selector: Selector, state: State) {
   } by bits
 }
 
+// Has a bit for each term, so that one instruction can test them all.
+pub fn Selector.word(self) -> u64 { u64(@on) | (u64(@off) << 32) }
+
 pub fn Selector.term_count(self) -> Int { @on.count_ones() + @off.count_ones() }
 
 pub fn Selector.has(self, term: Term) -> Bool {

@@ -41,24 +41,31 @@ pub fn Sheet.allowed(self) -> Mask {
 }
 
 pub fn Constraint.apply(self, edit allowed: Mask) {
+  for states in @forbidden() { _ = allowed.remove(states) }
+}
+
+// Returns selectors for the states that the constraint rules out.
+pub fn Constraint.forbidden(self) -> List<Selector> {
   match self {
-    :forbid(states) => _ = allowed.remove(states)
-    :at_most_one(group) => remove_pairs(edit allowed, group)
+    :forbid(states) => [states]
+    :at_most_one(group) => pairs(group)
     :exactly_one(group) => {
-      remove_pairs(edit allowed, group)
       var off = u32(0)
       for condition in group { off |= selector.bit(condition) }
-      _ = allowed.remove(Selector { off })
+      pairs(group) + [Selector { off }]
     }
   }
 }
 
-fn remove_pairs(edit allowed: Mask, group: [Condition]) {
+fn pairs(group: [Condition]) -> List<Selector> {
+  var found = List<Selector>()
   for at, first in group {
     for second in group[..at] {
-      _ = allowed.remove(Selector { on: selector.bit(first) | selector.bit(second) })
+      found.push(Selector { on: selector.bit(first) | selector.bit(second) })
     }
   }
+
+  found
 }
 
 pub fn Sheet.declaration_count(self) -> Int { @rules.sum(rule => rule.declarations.size) }
