@@ -23,7 +23,14 @@ pub proof fn priority_ranks_in_order(
 }
 
 // A declaration, with all that's needed to rank it. It's number `slot` in rule number `rule`.
-pub data Entry { priority: Priority, selector: Selector, value: Value, rule: Position, slot: Size }
+pub data Entry {
+  priority: Priority,
+  selector: Selector,
+  value: Value,
+  rule: Position,
+  slot: Size,
+  line: Int,
+}
 
 pub fn Entry.new(
   selector: Selector,
@@ -37,6 +44,7 @@ pub fn Entry.new(
     value: declaration.value,
     rule,
     slot,
+    line: declaration.line,
   }
 }
 

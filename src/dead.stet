@@ -1,36 +1,38 @@
 // Finds the rules and declarations that never win.
-import ./cascade { Cascade, Entry }
-import ./mask { Mask }
-import ./selector { State }
-import ./sheet { Sheet }
+import ./grid { for_each_row }
+import ./row { Row, Stamp }
+import ./selector { Selector }
+import ./survey { Survey, Winners }
 
 // A declaration that wins in no allowed state of any of its rule's styles.
 pub data Loser {
   slot: Size,
 
-  // Wherever it applies, one of these outranks it. There are none if it applies nowhere.
-  beaten_by: List<Entry>,
+  // Wherever it applies, a declaration on one of these lines outranks it. They're in rising order,
+  // and there are none if it applies nowhere.
+  beaten_by: List<Int>,
 }
 
 // A rule that has dead declarations, or no declarations at all.
 pub data Finding { rule: Size, is_whole_rule: Bool, losers: List<Loser> }
 
-pub fn find(sheet: Sheet) -> List<Finding> {
-  allowed = sheet.allowed()
-  ranked = Cascade.new(sheet)
-  var findings = List<Finding>()
-  for position, is_live in live_declarations(sheet, allowed, ranked) {
-    rule = sheet.rules[position]
+pub fn find(survey: Survey) -> List<Finding> {
+  var findings = List<Finding>(), lines = List<Int>()
+  var scratch = List.filled(survey.allowed.size, row.empty)
+  for position, is_live in survey.live_declarations() {
+    rule = survey.sheet.rules[position]
     var losers = List<Loser>()
     for slot, declaration in rule.declarations {
       if is_live[slot] { continue }
-      var beaten_by = List<Entry>()
+      lines.clear()
       for style in rule.styles {
-        stack = ranked.stack(style, declaration.property)
-        beaten_by.append(winners_over(allowed.matching(rule.selector), stack))
+        winners = survey.winners(style, declaration.property)
+        add_winners_over(rule.selector, survey.allowed, winners, edit scratch, edit lines)
       }
 
-      losers.push(Loser { slot, beaten_by })
+      lines.sort()
+      lines.dedup()
+      losers.push(Loser { slot, beaten_by: copy lines })
     }
 
     is_whole_rule = losers.size == rule.declarations.size
@@ -42,51 +44,22 @@ pub fn find(sheet: Sheet) -> List<Finding> {
   findings
 }
 
-// Says of each declaration of each rule whether it wins anywhere.
-pub fn live_declarations(sheet: Sheet, allowed: Mask, ranked: Cascade) -> List<List<Bool>> {
-  var is_live = sheet.rules.map(rule => List.filled(rule.declarations.size, false))
-  for style in 0..sheet.styles.size {
-    for property in 0..sheet.properties.size {
-      stack = ranked.stack(style, property)
-      if stack.is_empty() { continue }
-      for at, wins in winning_entries(allowed, stack) {
-        if wins { is_live[stack[at].rule][stack[at].slot] = true }
-      }
+// Adds the lines of a few winners that between them match all of the loser's states. Each is the
+// winner of the lowest state that's left. `states` is empty between calls.
+simd fn add_winners_over(
+  loser: Selector,
+  allowed: [Row],
+  winners: Winners,
+  edit states: [Row],
+  edit lines: List<Int>,
+) {
+  stamp = Stamp.new(loser)
+  for_each_row(loser, allowed.size, at => { states[at] = stamp.inside(allowed[at]) })
+  for_each_row(loser, allowed.size, at => {
+    while row.first(states[at]) is some(place) {
+      winner = winners.in_state(u32(512 * at + place)) else panic("something beats the loser")
+      grid.remove(edit states, loser.joined(winner.selector))
+      lines.push(winner.line)
     }
-  }
-
-  is_live
-}
-
-// Each entry in turn takes the states that it matches from those that are left.
-fn winning_entries(allowed: Mask, stack: [Entry]) -> List<Bool> {
-  claim result.size == stack.size
-
-  // An entry that's said not to win is the first match in no allowed state.
-  claim every at in 0..stack.size {
-    result[at] or every state: State { not (allowed.has(state) and cascade.wins(stack, at, state)) }
-  }
-
-  var left = copy allowed, wins = List<Bool>()
-  for done, entry in stack {
-    invariant every state: State {
-      left.has(state) == (allowed.has(state) and cascade.is_unmatched(stack, done, state))
-    }
-
-    wins.push(left.remove(entry.selector))
-  }
-
-  wins
-}
-
-// Returns a few entries that win in these states, and that match all of them between them.
-fn winners_over(take states: Mask, stack: [Entry]) -> List<Entry> {
-  var winners = List<Entry>()
-  while states.first() is some(state) {
-    winner = cascade.winner(stack, state) else panic("the loser itself matches these states")
-    _ = states.remove(winner.selector)
-    winners.push(winner)
-  }
-
-  winners
+  })
 }

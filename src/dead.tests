@@ -1,9 +1,10 @@
 import ./model
 import ./parser
+import ./plain/dead as plain
 
 fn dead_lines(rules: Str) -> List<Int> {
   sheet = parser.parse("styles a, b conditions x, y, z never x and z\n{rules}")
-  find(sheet).filter(finding => finding.is_whole_rule).map(finding => finding.rule)
+  find(Survey.new(sheet)).filter(finding => finding.is_whole_rule).map(finding => finding.rule)
 }
 
 test "a rule can be dead though no one rule covers it" {
@@ -30,7 +31,7 @@ test "just the declarations that never win in the model are dead" (seed: u64) {
     }
   }
 
-  findings = find(sheet)
+  findings = find(Survey.new(sheet))
   for position, rule in sheet.rules {
     slots = model.numbers(rule.declarations.size).filter(slot => not winners.has((position, slot)))
     finding = findings.first_where(found => found.rule == position) else {
@@ -45,11 +46,11 @@ test "just the declarations that never win in the model are dead" (seed: u64) {
 
 test "the rules that are blamed are enough to kill a declaration" (seed: u64) {
   sheet = model.random_sheet(seed)
-  for finding in find(sheet) {
+  for finding in find(Survey.new(sheet)) {
     for loser in finding.losers {
       var reduced = copy sheet
       for position, edit rule in reduced.rules {
-        is_blamed = loser.beaten_by.any(entry => entry.rule == position)
+        is_blamed = loser.beaten_by.has(rule.line)
         if position != finding.rule and not is_blamed { rule.declarations.clear() }
       }
 
@@ -61,4 +62,18 @@ test "the rules that are blamed are enough to kill a declaration" (seed: u64) {
       }
     }
   }
+}
+
+test "a wide sheet has the plain version's findings" (seed: u64) {
+  sheet = model.wide_sheet(seed)
+  expect find(Survey.new(sheet)) == plain.find(sheet).map(finding => Finding {
+    rule: finding.rule,
+    is_whole_rule: finding.is_whole_rule,
+    losers: finding.losers.map(loser => {
+      Loser {
+        slot: loser.slot,
+        beaten_by: Set.of(loser.beaten_by.map(by => by.line)).keys().sorted(),
+      }
+    }),
+  })
 }

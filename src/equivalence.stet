@@ -3,17 +3,16 @@ import ./cascade { Cascade, Entry }
 import ./row { Place, Row, has_any, union, without }
 import ./sheet { Sheet, Value }
 import ./space { Block, Shape, Space }
+import ./survey { Survey }
 
 // The two sheets have to have the same names and constraints.
-pub fn are_equivalent(before: Sheet, after: Sheet) -> Bool {
-  states = Space.new(before)
-  ranked_before = Cascade.new(before)
+pub fn are_equivalent(before: Survey, after: Sheet) -> Bool {
   ranked_after = Cascade.new(after)
-  for style in 0..before.styles.size {
-    for property in 0..before.properties.size {
-      stack_before = ranked_before.stack(style, property)
+  for style in 0..after.styles.size {
+    for property in 0..after.properties.size {
+      stack_before = before.ranked.stack(style, property)
       stack_after = ranked_after.stack(style, property)
-      if not give_same_values(states, stack_before, stack_after) { return false }
+      if not give_same_values(before.space, stack_before, stack_after) { return false }
     }
   }
 

@@ -15,7 +15,8 @@ test "a damaged list passes just when the model sees no change" (
   }
 
   expected = model.all_values(before) == model.all_values(after)
-  expect are_equivalent(before, after) == expected and are_equivalent(after, before) == expected
+  expect are_equivalent(Survey.new(before), after) == expected
+  expect are_equivalent(Survey.new(after), before) == expected
 }
 
 test "a wide list without one rule passes just when the plain check passes it" (
@@ -27,5 +28,6 @@ test "a wide list without one rule passes just when the plain check passes it" (
   var after = copy before
   after.rules.remove(Int(target) % before.rules.size)
   expected = plain.are_equivalent(before, after)
-  expect are_equivalent(before, after) == expected and are_equivalent(after, before) == expected
+  expect are_equivalent(Survey.new(before), after) == expected
+  expect are_equivalent(Survey.new(after), before) == expected
 }

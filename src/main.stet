@@ -8,6 +8,7 @@ import ./parser
 import ./report
 import ./selector { State }
 import ./sheet { Sheet, Style }
+import ./survey { Survey }
 
 // Untangles overlapping style rules. FILE is a list of rules, or - for standard input.
 data Options { command: Command }
@@ -65,13 +66,13 @@ fn styles_named(sheet: Sheet, names: [Text]) -> List<Style> {
 
 fn answer(command: Command) -> Text {
   match command {
-    :report(file) => report.everything(read_sheet(file))
-    :dead(file) => report.dead_rules(read_sheet(file))
+    :report(file) => report.everything(Survey.new(read_sheet(file)))
+    :dead(file) => report.dead_rules(Survey.new(read_sheet(file)))
     :diff(file, styles) => {
       sheet = read_sheet(file)
       report.differences(sheet, styles_named(sheet, styles))
     }
-    :shorten(file) => report.shortened(read_sheet(file))
+    :shorten(file) => report.shortened(Survey.new(read_sheet(file)))
     :show(file, conditions) => {
       sheet = read_sheet(file)
       report.state_table(sheet, state_named(sheet, conditions))

@@ -7,9 +7,11 @@ import ./printer
 import ./selector { Selector, State }
 import ./sheet { Declaration, Sheet, Style }
 import ./shorten
+import ./survey { Survey }
 
-pub fn everything(sheet: Sheet) -> Text {
-  [dead_rules(sheet), differences(sheet, sheet.all_styles()), shortened(sheet)].join("\n")
+pub fn everything(survey: Survey) -> Text {
+  sheet = survey.sheet
+  [dead_rules(survey), differences(sheet, sheet.all_styles()), shortened(survey)].join("\n")
 }
 
 // Shows each style's properties in one state, with the lines that they come from.
@@ -20,8 +22,7 @@ pub fn state_table(sheet: Sheet, state: State) -> Text {
     var label = style_name
     for property, property_name in sheet.properties {
       entry = cascade.winner(ranked.stack(style, property), state) else continue
-      line = declaration_of(sheet, entry).line
-      rows.push([label, "{property_name}: {sheet.values[entry.value]}", "line {line}"])
+      rows.push([label, "{property_name}: {sheet.values[entry.value]}", "line {entry.line}"])
       label = ""
     }
 
@@ -31,14 +32,15 @@ pub fn state_table(sheet: Sheet, state: State) -> Text {
   unicode.format_table(rows, [])
 }
 
-pub fn dead_rules(sheet: Sheet) -> Text {
-  findings = dead.find(sheet)
+pub fn dead_rules(survey: Survey) -> Text {
+  sheet = survey.sheet
+  findings = dead.find(survey)
   whole = findings.filter(finding => finding.is_whole_rule)
   var text = "Dead rules: {whole.size} of {sheet.rules.size}\n"
   for finding in whole {
     rule = sheet.rules[finding.rule]
     text.add("  line {rule.line}: {printer.rule_text(sheet, rule)}\n")
-    text.add("    {cause_of_death(sheet, finding.losers)}\n")
+    text.add("    {cause_of_death(finding.losers)}\n")
   }
 
   partial = findings.filter(finding => not finding.is_whole_rule)
@@ -48,17 +50,16 @@ pub fn dead_rules(sheet: Sheet) -> Text {
     for loser in finding.losers {
       declaration = sheet.rules[finding.rule].declarations[loser.slot]
       text.add("  line {declaration.line}: {printer.declaration_text(sheet, declaration)}\n")
-      text.add("    {cause_of_death(sheet, [loser])}\n")
+      text.add("    {cause_of_death([loser])}\n")
     }
   }
 
   text
 }
 
-fn cause_of_death(sheet: Sheet, losers: [dead.Loser]) -> Text {
+fn cause_of_death(losers: [dead.Loser]) -> Text {
   if losers.is_empty() { return "sets nothing" }
-  var lines =
-    losers.flat_map(loser => loser.beaten_by.map(entry => declaration_of(sheet, entry).line))
+  var lines = losers.flat_map(loser => loser.beaten_by)
   lines.sort()
   lines.dedup()
   if lines.is_empty() { return "matches no allowed state" }
@@ -119,7 +120,7 @@ fn add_difference(
     }
   }
 
-  sources = "{source_text(sheet, example.left)} against {source_text(sheet, example.right)}"
+  sources = "{source_text(example.left)} against {source_text(example.right)}"
   text.add("    see it with: {state_text(sheet, example.state)} ({sources})\n")
   if found.is_accident {
     text.add("    accident: both styles have both rules, and rank them differently\n")
@@ -130,8 +131,8 @@ fn value_text(sheet: Sheet, winner: Entry?) -> Text {
   if winner is some(entry) { sheet.values[entry.value] } else { "(unset)" }
 }
 
-fn source_text(sheet: Sheet, winner: Entry?) -> Text {
-  if winner is some(entry) { "line {declaration_of(sheet, entry).line}" } else { "no rule" }
+fn source_text(winner: Entry?) -> Text {
+  if winner is some(entry) { "line {entry.line}" } else { "no rule" }
 }
 
 // Names the conditions that are on, as the show command takes them.
@@ -145,16 +146,12 @@ fn count_text(count: Int, noun: Str) -> Text {
 }
 
 // The heading is a comment, so the whole text can be read as a sheet.
-pub fn shortened(original: Sheet) -> Text {
-  short = shorten.shorten(original)
-  heading = "// Shortened from {size_text(original)} to {size_text(short)}."
+pub fn shortened(survey: Survey) -> Text {
+  short = shorten.shorten(survey)
+  heading = "// Shortened from {size_text(survey.sheet)} to {size_text(short)}."
   "{heading}\n{printer.sheet_text(short)}"
 }
 
 fn size_text(sheet: Sheet) -> Text {
   "{count_text(sheet.rules.size, "rule")} ({count_text(sheet.declaration_count(), "declaration")})"
-}
-
-fn declaration_of(sheet: Sheet, entry: Entry) -> Declaration {
-  sheet.rules[entry.rule].declarations[entry.slot]
 }

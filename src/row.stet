@@ -30,6 +30,13 @@ pub inline fn used_lanes(states: Row) -> u8 {
 
 pub inline fn has_any(states: Row) -> Bool { used_lanes(states) != 0 }
 
+pub inline fn first(states: Row) -> Place? {
+  used = used_lanes(states)
+  if used == 0 { return none }
+  lane = used.trailing_zeros()
+  64 * lane + states[lane].trailing_zeros()
+}
+
 pub inline fn union(a: Row, b: Row) -> Row { row_of(lane => a[lane] | b[lane]) }
 
 pub inline fn common(a: Row, b: Row) -> Row { row_of(lane => a[lane] & b[lane]) }

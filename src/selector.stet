@@ -75,6 +75,11 @@ pub fn Selector.overlaps(self, other: Selector) -> Bool {
 // This is true if the other has all of this one's terms, so that this matches wherever that does.
 pub fn Selector.covers(self, other: Selector) -> Bool { @common_terms(other) == self }
 
+// Matches where both do.
+pub fn Selector.joined(self, other: Selector) -> Selector {
+  Selector { on: @on | other.on, off: @off | other.off }
+}
+
 pub fn Selector.common_terms(self, other: Selector) -> Selector {
   Selector { on: @on & other.on, off: @off & other.off }
 }

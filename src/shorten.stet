@@ -2,18 +2,19 @@
 //
 // Dropping a condition or moving a rule changes how it ranks, so no edit is assumed to be safe. The
 // result is one that none of these edits improves, which may not be the shortest possible.
-import ./cascade { Cascade, Position }
-import ./dead
+import ./cascade { Position }
 import ./draft { Draft, Placed }
 import ./equivalence
 import ./mask { Mask }
 import ./selector { Selector }
 import ./sheet { Declaration, Property, Rule, Sheet, Style, Value }
+import ./survey { Survey }
 
-pub fn shorten(original: Sheet) -> Sheet {
+pub fn shorten(survey: Survey) -> Sheet {
+  original = survey.sheet
   allowed = original.allowed()
   var short = copy original
-  drop_dead(edit short, allowed)
+  drop_dead(edit short, survey.live_declarations())
 
   // This ends, since each edit removes a declaration, or else removes something and adds nothing.
   // Terms are dropped last, because rules that have lost different ones can't be joined.
@@ -31,14 +32,13 @@ pub fn shorten(original: Sheet) -> Sheet {
     if short.rules == before { break }
   }
 
-  if not equivalence.are_equivalent(original, short) { panic("shortening changed a value") }
+  if not equivalence.are_equivalent(survey, short) { panic("shortening changed a value") }
   short
 }
 
 // Afterward no rule sets a property twice, as a draft requires. A dead default is left for
 // drop_declarations, because it reads better to keep it and drop a later rule that repeats it.
-fn drop_dead(edit sheet: Sheet, allowed: Mask) {
-  is_live = dead.live_declarations(sheet, allowed, Cascade.new(sheet))
+fn drop_dead(edit sheet: Sheet, is_live: [List<Bool>]) {
   for position, edit rule in sheet.rules {
     var counts = Map<Property, Int>()
     for declaration in rule.declarations { counts.increment(declaration.property) }

@@ -1,9 +1,11 @@
+import ./dead
 import ./model
 import ./parser
 import ./printer
 
 fn shortened(rules: Str) -> Text {
-  short = shorten(parser.parse("styles a, b, c conditions x, y, z never x and z\n{rules}"))
+  original = parser.parse("styles a, b, c conditions x, y, z never x and z\n{rules}")
+  short = shorten(Survey.new(original))
   short.rules.map(rule => printer.rule_text(short, rule)).join(" ")
 }
 
@@ -60,7 +62,7 @@ test "a list that was copied and pasted keeps its values too" (seed: u64) {
     Rule { ..rule, styles: [style], declarations: rule.declarations + [own] }
   }))
 
-  short = shorten(original)
+  short = shorten(Survey.new(original))
   expect model.all_values(short) == model.all_values(original)
   expect short.rules.size <= original.rules.size
   expect short.declaration_count() <= original.declaration_count()
@@ -68,9 +70,9 @@ test "a list that was copied and pasted keeps its values too" (seed: u64) {
 
 test "the model gives a shortened list the same values, and it's no longer" (seed: u64) {
   original = model.random_sheet(seed)
-  short = shorten(original)
+  short = shorten(Survey.new(original))
   expect model.all_values(short) == model.all_values(original)
   expect short.rules.size <= original.rules.size
   expect short.declaration_count() <= original.declaration_count()
-  expect dead.find(short).is_empty()
+  expect dead.find(Survey.new(short)).is_empty()
 }
