@@ -13,6 +13,8 @@ pub fn priority(is_important: Bool, terms: TermCount, position: Position) -> Pri
   (Int(is_important) << 62) | (terms << 56) | position
 }
 
+pub fn position_in(word: Priority) -> Position { word & ((1 << 56) - 1) }
+
 // Importance beats more conditions, which beat a later position.
 pub proof fn priority_ranks_in_order(
   a: (Bool, TermCount, Position),

@@ -1,120 +1,271 @@
-// A list of rules that accepts only those edits that change no value in any allowed state.
-import ./cascade { Cascade, Entry, Position }
-import ./mask { Mask }
-import ./selector { Pattern, Selector }
-import ./sheet { Property, Rule, Sheet, Style }
+// Ranked declarations that accept only those edits that change no value in any allowed state.
+//
+// An edit is refused by finding a witness, which is a state whose value it would change. The same
+// edits are tried round after round, so a refusal is remembered until an edit touches its witness.
+import ./cascade { Entry, Position, Priority }
+import ./row { has_any }
+import ./selector { Condition, Selector, max_conditions }
+import ./sheet { Declaration, Property, Rule, Style, Value }
+import ./space { Shape, Space }
+import ./survey { Survey }
 
-// A rule, or some of one, with the position that ranks it.
-pub data Placed { position: Position, rule: Rule }
+// No rule may set a property twice, so a priority identifies a layer within its stack.
+pub type Draft { space: read Space, style_count: Size, stacks: List<List<Layer>> }
 
-// No rule may set a property twice, so a position identifies an entry within its stack.
-pub type Draft { allowed: Mask, ranked: Cascade, scratch: List<u64> }
+data Layer {
+  shape: Shape,
+  value: Value,
+  priority: Priority,
 
-pub fn Draft.new(sheet: Sheet, allowed: Mask) -> Draft {
-  Draft { allowed, ranked: Cascade.new(sheet), scratch: List.filled(sheet.values.size, u64(0)) }
+  // Has a bit for each condition that the layer is known to need, and `whole_layer` if it's known
+  // to be needed itself.
+  needs: u32 = 0,
+
+  // The terms that are false in all of the witnesses to that.
+  false_terms: u64 = u64.max_value(),
 }
 
-// The new stack for one property of one style. It's the same as the old one outside `region`.
-data Change { stack: List<Entry>, region: Selector }
+const whole_layer = u32(1) << max_conditions
 
-pub fn Draft.would_accept(edit self, removed: [Placed], added: [Placed]) -> Bool {
-  @are_invisible(@changes(removed, added))
+// Starts with the sheet's entries that pass the test, which have to include all that win.
+pub fn Draft.new(survey: Survey, is_kept: fn(Entry) -> Bool) -> Draft {
+  sheet = survey.sheet
+  var stacks = List<List<Layer>>(), stack = List<Layer>()
+  for property in 0..sheet.properties.size {
+    for style in 0..sheet.styles.size {
+      stack.clear()
+      for entry in survey.ranked.stack(style, property) {
+        if not is_kept(entry) { continue }
+        shape = survey.space.shape(entry.selector)
+        stack.push(Layer { shape, value: entry.value, priority: entry.priority })
+      }
+
+      stacks.push(copy stack)
+    }
+  }
+
+  Draft { space: survey.space, style_count: sheet.styles.size, stacks }
 }
 
-// Swaps some declarations for others if that changes no value, and returns whether it did.
-pub fn Draft.replace(edit self, removed: [Placed], added: [Placed]) -> Bool {
-  changes = @changes(removed, added)
-  if not @are_invisible(changes) { return false }
-  for (style, property), change in changes { @ranked.set_stack(style, property, change.stack) }
+// Where one style's copy of a declaration is.
+data Spot { stack: Size, at: Size }
+
+fn Draft.spot(
+  self,
+  style: Style,
+  position: Position,
+  rule: Rule,
+  declaration: Declaration,
+) -> Spot {
+  stack = declaration.property * @style_count + style
+  Spot { stack, at: count_above(@stacks[stack], rank(position, rule.selector, declaration)) }
+}
+
+fn rank(position: Position, terms: Selector, declaration: Declaration) -> Priority {
+  cascade.priority(declaration.is_important, terms.term_count(), position)
+}
+
+fn count_above(stack: [Layer], priority: Priority) -> Size {
+  stack.partition_point(layer => layer.priority > priority)
+}
+
+// Removes a declaration if that changes no value, and returns whether it did.
+pub fn Draft.remove(edit self, position: Position, rule: Rule, declaration: Declaration) -> Bool {
+  if @needs(position, rule, declaration) & whole_layer != 0 { return false }
+  for style in rule.styles {
+    Spot { stack, at } = @spot(style, position, rule, declaration)
+    edit layers = @stacks[stack]
+    if witness(@space, layers[at], layers[..at], layers[at + 1..], :unset) is some(found) {
+      layers[at].remember(whole_layer, found)
+      return false
+    }
+  }
+
+  for style in rule.styles {
+    Spot { stack, at } = @spot(style, position, rule, declaration)
+    removed = @stacks[stack].remove(at)
+    forget(edit @stacks[stack], removed.shape)
+  }
+
   true
 }
 
-fn Draft.changes(self, removed: [Placed], added: [Placed]) -> Map<(Style, Property), Change> {
-  var changes = Map<(Style, Property), Change>()
-  for (parts, is_added) in [(removed, false), (added, true)] {
-    for placed in parts {
-      terms = placed.rule.selector
-      for style in placed.rule.styles {
-        for slot, declaration in placed.rule.declarations {
-          edit change = changes.get_or_insert_by((style, declaration.property), () => Change {
-            stack: copy @ranked.stack(style, declaration.property),
-            region: terms,
-          })
+// Drops each of the rule's terms that changes no value by going, starting from the last.
+pub fn Draft.widen(edit self, position: Position, edit rule: Rule) {
+  var untried = rule.selector.on | rule.selector.off, needed = u32(0)
+  for declaration in rule.declarations { needed |= @needs(position, rule, declaration) }
+  while untried & ~needed != 0 {
+    condition = (untried & ~needed).bit_width() - 1
+    untried &= selector.bit(condition) - 1
+    if not @can_drop_term(position, rule, condition) { continue }
 
-          change.region = change.region.common_terms(terms)
-          if is_added {
-            entry = Entry.new(terms, declaration, placed.position, slot)
-            at = change.stack.partition_point(other => other.priority > entry.priority)
-            change.stack.insert(at, entry)
-          } else {
-            at = change.stack.find_where(entry => entry.rule == placed.position)
-            change.stack.remove(at else panic("only what's in the draft is removed"))
-          }
-        }
+    wider = rule.selector.without(condition)
+    for declaration in rule.declarations {
+      priority = rank(position, wider, declaration)
+      for style in rule.styles {
+        Spot { stack, at } = @spot(style, position, rule, declaration)
+        @stacks[stack].remove(at)
+        insert(edit @stacks[stack], @space.shape(wider), declaration.value, priority)
       }
     }
-  }
 
-  changes
+    rule.selector = wider
+    needed = 0  // The rule ranks lower now, so it may have lost the states that needed a term.
+  }
 }
 
-fn Draft.are_invisible(edit self, changes: Map<(Style, Property), Change>) -> Bool {
-  for (style, property), change in changes {
-    before = layers(@ranked.stack(style, property), change.region)
-    after = layers(change.stack, change.region)
-    if not agree(@allowed, change.region.pattern(), before, after, edit @scratch) { return false }
+fn Draft.can_drop_term(edit self, position: Position, rule: Rule, condition: Condition) -> Bool {
+  wider = rule.selector.without(condition)
+  gained = @space.shape(rule.selector.negating(condition))
+  for declaration in rule.declarations {
+    for style in rule.styles {
+      Spot { stack, at } = @spot(style, position, rule, declaration)
+      edit layers = @stacks[stack]
+      to = count_above(layers, rank(position, wider, declaration))
+      addition = Layer { ..layers[at], shape: gained }
+      found = witness(@space, addition, layers[..to], layers[to..], :unset)
+        else witness_to_move(@space, layers, at, to)
+        else continue
+      layers[at].remember(selector.bit(condition), found)
+      return false
+    }
   }
 
   true
 }
 
-data Layer { pattern: Pattern, value: Size }
+// A new rank for one style's copy of a declaration. It's valid until the draft is next edited.
+pub type Move { from: Spot, to: Priority }
 
-// Returns the entries that could win somewhere in the region.
-fn layers(stack: [Entry], region: Selector) -> List<Layer> {
-  var found = List<Layer>()
-  for entry in stack {
-    if not entry.selector.overlaps(region) { continue }
-    found.push(Layer { pattern: entry.selector.pattern(), value: entry.value })
-    if entry.selector.covers(region) { break }
+// Adds the moves that would give a declaration this priority.
+pub fn Draft.plan(
+  self,
+  edit moves: List<Move>,
+  position: Position,
+  rule: Rule,
+  declaration: Declaration,
+  to: Priority,
+) {
+  for style in rule.styles {
+    moves.push(Move { from: @spot(style, position, rule, declaration), to })
   }
-
-  found
 }
 
-// Compares two stacks a word at a time, since most edits are refused at the first word or two.
-// `owned` is all zeros between calls. During one, it has the states that each value wins in
-// `before`.
-fn agree(
-  allowed: Mask,
-  region: Pattern,
-  before: [Layer],
-  after: [Layer],
-  edit owned: [u64],
-) -> Bool {
-  for at, word in allowed.words {
-    states = word & region.word(at)
-    if states == 0 { continue }
-
-    var unset_before = states, used = 0
-    while unset_before != 0 and used < before.size {
-      won = unset_before & before[used].pattern.word(at)
-      owned[before[used].value] |= won
-      unset_before ^= won
-      used += 1
+// Says whether these moves would change no value. Those within one stack have to bring together
+// copies of one declaration, which then become one.
+pub fn Draft.would_accept(self, edit moves: [Move]) -> Bool {
+  moves.sort_by(move => (move.from.stack, move.from.at))
+  for copies in moves.chunks_by(move => move.from.stack) {
+    Move { from, to } = copies[0]
+    if copies.size == 1 {
+      if not can_move(@space, @stacks[from.stack], from.at, to) { return false }
+      continue
     }
 
-    var unset_after = states, changed = u64(0)
-    for layer in after {
-      won = unset_after & layer.pattern.word(at)
-      changed |= won & ~owned[layer.value]
-      unset_after ^= won
-      if unset_after == 0 { break }
-    }
-
-    for layer in before[..used] { owned[layer.value] = 0 }
-    if changed != 0 or unset_after != unset_before { return false }
+    // The strongest copy hides the others, so it's the only one whose move can be seen.
+    var layers = copy @stacks[from.stack]
+    for hidden in reverse copies[1..] { layers.remove(hidden.from.at) }
+    if not can_move(@space, layers, from.at, to) { return false }
   }
 
   true
+}
+
+// Makes these moves if that changes no value, and returns whether it did.
+pub fn Draft.move_all(edit self, edit moves: [Move]) -> Bool {
+  if not @would_accept(edit moves) { return false }
+  for copies in moves.chunks_by(move => move.from.stack) {
+    Move { from, to } = copies[0]
+    edit layers = @stacks[from.stack]
+    moved = layers[from.at]
+    for move in reverse copies { layers.remove(move.from.at) }
+    insert(edit layers, moved.shape, moved.value, to)
+  }
+
+  true
+}
+
+// Gives each declaration a new position. They have to stay in the same order.
+pub fn Draft.renumber(edit self, new_position: fn(Position, Property) -> Position) {
+  for stack, edit layers in @stacks {
+    property = stack / @style_count
+    for edit layer in layers {
+      position = cascade.position_in(layer.priority)
+      layer.priority += new_position(position, property) - position
+    }
+  }
+}
+
+fn Draft.needs(self, position: Position, rule: Rule, declaration: Declaration) -> u32 {
+  var needs = u32(0)
+  for style in rule.styles {
+    Spot { stack, at } = @spot(style, position, rule, declaration)
+    needs |= @stacks[stack][at].needs
+  }
+
+  needs
+}
+
+fn Layer.remember(edit self, need: u32, false_terms: u64) {
+  @needs |= need
+  @false_terms &= false_terms
+}
+
+// Forgets each refusal that could have a witness in this shape.
+fn forget(edit layers: [Layer], changed: Shape) {
+  for edit layer in layers {
+    if layer.false_terms & changed.terms != 0 { continue }
+    layer.needs = 0
+    layer.false_terms = u64.max_value()
+  }
+}
+
+fn insert(edit layers: List<Layer>, shape: Shape, value: Value, priority: Priority) {
+  forget(edit layers, shape)
+  layers.insert(count_above(layers, priority), Layer { shape, value, priority })
+}
+
+fn can_move(states: Space, layers: [Layer], at: Size, to: Priority) -> Bool {
+  witness_to_move(states, layers, at, count_above(layers, to)) is none
+}
+
+// A move can be seen only where the layer passes one that has another value.
+fn witness_to_move(states: Space, layers: [Layer], at: Size, to: Size) -> u64? {
+  passed = if to <= at { layers[to..at] } else { layers[at + 1..to] }
+  if passed.all(layer => layer.value == layers[at].value) { return none }
+  witness(states, layers[at], layers[..min(at, to)], passed, :same_value)
+}
+
+// What a state gets if no layer matches it.
+type Fallback = unset | same_value
+
+// Looks for a state in which it matters whether this layer is between the two others. Returns the
+// terms that are false there.
+simd fn witness(
+  states: Space,
+  layer: Layer,
+  above: [Layer],
+  below: [Layer],
+  fallback: Fallback,
+) -> u64? {
+  for block in states.blocks {
+    if not layer.shape.reaches(block) { continue }
+    var won = layer.shape.stamp.inside(block.allowed)
+    for other in above { won = other.shape.in_block(block).outside(won) }
+    for other in below {
+      if not has_any(won) { break }
+      stamp = other.shape.in_block(block)
+      if (other.value != layer.value) & has_any(stamp.inside(won)) {
+        return states.false_terms(block, try row.first(stamp.inside(won)))
+      }
+
+      won = stamp.outside(won)
+    }
+
+    if fallback is :unset and row.first(won) is some(place) {
+      return states.false_terms(block, place)
+    }
+  }
+
+  none
 }

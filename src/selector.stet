@@ -75,6 +75,15 @@ pub fn Selector.overlaps(self, other: Selector) -> Bool {
 // This is true if the other has all of this one's terms, so that this matches wherever that does.
 pub fn Selector.covers(self, other: Selector) -> Bool { @common_terms(other) == self }
 
+pub fn Selector.without(self, condition: Condition) -> Selector {
+  Selector { on: @on & ~bit(condition), off: @off & ~bit(condition) }
+}
+
+// Turns the selector's one term for this condition into its opposite.
+pub fn Selector.negating(self, condition: Condition) -> Selector {
+  Selector { on: @on ^ bit(condition), off: @off ^ bit(condition) }
+}
+
 // Matches where both do.
 pub fn Selector.joined(self, other: Selector) -> Selector {
   Selector { on: @on | other.on, off: @off | other.off }

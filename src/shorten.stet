@@ -2,98 +2,97 @@
 //
 // Dropping a condition or moving a rule changes how it ranks, so no edit is assumed to be safe. The
 // result is one that none of these edits improves, which may not be the shortest possible.
-import ./cascade { Position }
-import ./draft { Draft, Placed }
+import ./alike { mix }
+import ./cascade { Position, priority }
+import ./draft { Draft, Move }
 import ./equivalence
-import ./mask { Mask }
-import ./selector { Selector }
 import ./sheet { Declaration, Property, Rule, Sheet, Style, Value }
 import ./survey { Survey }
 
 pub fn shorten(survey: Survey) -> Sheet {
-  original = survey.sheet
-  allowed = original.allowed()
-  var short = copy original
-  drop_dead(edit short, survey.live_declarations())
-
-  // This ends, since each edit removes a declaration, or else removes something and adds nothing.
-  // Terms are dropped last, because rules that have lost different ones can't be joined.
-  loop {
-    before = copy short.rules
-    run_pass(edit short, allowed, drop_declarations)
-    run_pass(edit short, allowed, drop_importance)
-    run_pass(edit short, allowed, join_across_styles)
-    run_pass(edit short, allowed, join_within_styles)
-    run_pass(edit short, allowed, (edit rules, edit trial) => {
-      share_declarations(edit rules, edit trial, original.rules.size)
-    })
-
-    run_pass(edit short, allowed, drop_terms)
-    if short.rules == before { break }
+  var short = copy survey.sheet
+  is_kept = kept_declarations(survey)
+  for position, edit rule in short.rules {
+    for slot in reverse 0..rule.declarations.size {
+      if not is_kept[position][slot] { rule.declarations.remove(slot) }
+    }
   }
 
+  // A pass empties a rule to remove it, so that positions stay as the draft knows them. Terms are
+  // dropped last, because rules that have lost different ones can't be joined.
+  var trial = Draft.new(survey, entry => is_kept[entry.rule][entry.slot])
+  var length = length_of(short.rules)
+  loop {
+    drop_declarations(edit short.rules, edit trial)
+    drop_importance(edit short.rules, edit trial)
+    join_across_styles(edit short.rules, edit trial)
+    join_within_styles(edit short.rules, edit trial)
+    share_declarations(edit short.rules, edit trial, survey.sheet.rules.size)
+    drop_terms(edit short.rules, edit trial)
+    before = replace(edit length, length_of(short.rules))
+    if length == before { break }
+  }
+
+  short.rules.retain(rule => rule.declarations.size > 0)
   if not equivalence.are_equivalent(survey, short) { panic("shortening changed a value") }
   short
 }
 
-// Afterward no rule sets a property twice, as a draft requires. A dead default is left for
-// drop_declarations, because it reads better to keep it and drop a later rule that repeats it.
-fn drop_dead(edit sheet: Sheet, is_live: [List<Bool>]) {
-  for position, edit rule in sheet.rules {
-    var counts = Map<Property, Int>()
-    for declaration in rule.declarations { counts.increment(declaration.property) }
-    for slot in reverse 0..rule.declarations.size {
-      is_only = counts.get(rule.declarations[slot].property) == 1
-      is_default = is_only and rule.selector.term_count() == 0
-      if not is_live[position][slot] and not is_default { _ = rule.declarations.remove(slot) }
-    }
+// Every edit lowers this, since it removes a declaration, or else removes a rule, a term or an
+// `!important` and adds nothing.
+fn length_of(rules: [Rule]) -> (Int, Int) {
+  var declarations = 0, others = 0
+  for rule in rules {
+    if rule.declarations.is_empty() { continue }
+    declarations += rule.declarations.size
+    others += 1 + rule.selector.term_count() + rule.declarations.count(one => one.is_important)
   }
+
+  (declarations, others)
 }
 
-// A pass empties a rule to remove it, so that positions stay as the draft knows them.
-fn run_pass(edit sheet: Sheet, allowed: Mask, pass: fn(edit List<Rule>, edit Draft)) {
-  var trial = Draft.new(sheet, allowed)
-  pass(edit sheet.rules, edit trial)
-  sheet.rules.retain(rule => rule.declarations.size > 0)
+// With just these, no rule sets a property twice, as a draft requires. A dead default is left for
+// drop_declarations, because it reads better to keep it and drop a later rule that repeats it.
+fn kept_declarations(survey: Survey) -> List<List<Bool>> {
+  var is_kept = survey.live_declarations()
+  for position, rule in survey.sheet.rules {
+    if rule.selector.term_count() > 0 { continue }
+    var counts = Map<Property, Int>()
+    for declaration in rule.declarations { counts.increment(declaration.property) }
+    for slot, declaration in rule.declarations {
+      if counts.get(declaration.property) == 1 { is_kept[position][slot] = true }
+    }
+  }
+
+  is_kept
 }
 
 // Later rules are tried first, since they tend to be patches on earlier ones.
-fn drop_declarations(edit rules: List<Rule>, edit trial: Draft) {
+fn drop_declarations(edit rules: [Rule], edit trial: Draft) {
   for position in reverse 0..rules.size {
     edit rule = rules[position]
     for slot in reverse 0..rule.declarations.size {
-      if trial.replace([part(position, rule, [rule.declarations[slot]])], []) {
-        _ = rule.declarations.remove(slot)
-      }
+      if trial.remove(position, rule, rule.declarations[slot]) { rule.declarations.remove(slot) }
     }
   }
 }
 
-fn drop_importance(edit rules: List<Rule>, edit trial: Draft) {
+fn drop_importance(edit rules: [Rule], edit trial: Draft) {
   for position, edit rule in rules {
     for slot in 0..rule.declarations.size {
-      loud = rule.declarations[slot]
-      if not loud.is_important { continue }
-      quiet = Declaration { ..loud, is_important: false }
-      if trial.replace([part(position, rule, [loud])], [part(position, rule, [quiet])]) {
-        rule.declarations[slot] = quiet
-      }
+      if not rule.declarations[slot].is_important { continue }
+      quiet = priority(false, rule.selector.term_count(), position)
+      var moves = List<Move>()
+      trial.plan(edit moves, position, rule, rule.declarations[slot], quiet)
+      if trial.move_all(edit moves) { rule.declarations[slot].is_important = false }
     }
   }
 }
 
 // This also merges `when a and b` with `when a and not b`: one widens, and the other then goes.
-fn drop_terms(edit rules: List<Rule>, edit trial: Draft) {
+fn drop_terms(edit rules: [Rule], edit trial: Draft) {
   for position, edit rule in rules {
-    for term in reverse rule.selector.terms() {
-      wider = Rule { ..rule, selector: rule.selector.minus(term) }
-      if trial.replace(
-        [Placed { position, rule: copy rule }],
-        [Placed { position, rule: copy wider }],
-      ) {
-        rule = wider
-      }
-    }
+    if rule.declarations.size > 0 { trial.widen(position, edit rule) }
   }
 }
 
@@ -102,112 +101,220 @@ type Setting = (Property, Value, Bool)
 
 fn setting(of: Declaration) -> Setting { (of.property, of.value, of.is_important) }
 
+fn setting_hash(of: Declaration) -> u64 {
+  mix(u64(of.property).rotate_left(32), u64(2 * of.value + Int(of.is_important) + 1))
+}
+
 // Joins rules that differ only in their styles.
-fn join_across_styles(edit rules: List<Rule>, edit trial: Draft) {
-  var latest = Map<(Selector, List<Setting>), Position>()
-  for later in 0..rules.size {
-    key = (rules[later].selector, rules[later].declarations.map(setting).sorted())
-    latest[key] = if latest.get(key) is some(earlier) {
-      joined = Rule { ..copy rules[earlier], styles: styles_of(rules, [earlier, later]) }
-      join(edit rules, edit trial, earlier, later, joined)
-    } else {
-      later
-    }
-  }
+fn join_across_styles(edit rules: [Rule], edit trial: Draft) {
+  join_alike(edit rules, settings_hash, have_same_settings, (edit all, earlier, later) => {
+    kept = try bring_together(all, edit trial, earlier, later)
+    all[kept].styles = styles_of(all, [earlier, later])
+    all[later].declarations.clear()
+    all[kept].declarations = all[earlier].declarations.take()
+    kept
+  })
+}
+
+fn settings_hash(rule: Rule) -> u64 {
+  var sum = u64(0)
+  for declaration in rule.declarations { sum +%= setting_hash(declaration) }
+  sum
+}
+
+fn have_same_settings(a: Rule, b: Rule) -> Bool {
+  a.declarations.map(setting).sorted() == b.declarations.map(setting).sorted()
 }
 
 // Joins rules that differ only in their declarations.
-fn join_within_styles(edit rules: List<Rule>, edit trial: Draft) {
-  var latest = Map<(Selector, List<Style>), Position>()
-  for later in 0..rules.size {
-    key = (rules[later].selector, rules[later].styles)
-    latest[key] = if latest.get(key) is some(earlier)
-        and not compete(rules[earlier], rules[later]) {
-      declarations = rules[earlier].declarations + rules[later].declarations
-      join(edit rules, edit trial, earlier, later, Rule { ..copy rules[earlier], declarations })
-    } else {
-      later
-    }
+fn join_within_styles(edit rules: [Rule], edit trial: Draft) {
+  join_alike(
+    edit rules,
+    styles_hash,
+    (a, b) => a.styles == b.styles,
+    (edit all, earlier, later) => {
+      if compete(all[earlier], all[later]) { return none }
+      kept = try bring_together(all, edit trial, earlier, later)
+      var declarations = all[earlier].declarations.take()
+      declarations.append(all[later].declarations.take())
+      all[kept].declarations = declarations
+      kept
+    },
+  )
+}
+
+fn styles_hash(rule: Rule) -> u64 {
+  var hash = u64(0)
+  for style in rule.styles { hash = mix(hash, u64(style + 1)) }
+  hash
+}
+
+fn compete(a: Rule, b: Rule) -> Bool { b.declarations.any(one => sets(a, one.property)) }
+
+fn sets(rule: Rule, property: Property) -> Bool {
+  rule.declarations.any(declaration => declaration.property == property)
+}
+
+// Offers `join` each rule with the latest one before it that has the same selector and is alike. If
+// it joins them, it returns the position that it kept.
+inline fn join_alike(
+  edit rules: [Rule],
+  hash: fn(Rule) -> u64,
+  are_alike: fn(Rule, Rule) -> Bool,
+  join: fn(edit [Rule], Position, Position) -> Position?,
+) {
+  var positions = List<Position>()
+  for position, rule in rules {
+    if rule.declarations.size > 0 { positions.push(position) }
+  }
+
+  groups = alike.firsts(
+    positions,
+    at => mix(hash(rules[at]), rules[at].selector.word()),
+    (a, b) => rules[a].selector == rules[b].selector and are_alike(rules[a], rules[b]),
+  )
+
+  var latest = copy positions
+  for at, group in groups {
+    if group == at { continue }
+    (earlier, later) = (latest[group], positions[at])
+    kept = join(edit rules, earlier, later)
+    if kept == later { rules[later].line = rules[earlier].line }
+    latest[group] = kept else later
   }
 }
 
-fn compete(a: Rule, b: Rule) -> Bool {
-  properties = Set.of(a.declarations.map(declaration => declaration.property))
-  b.declarations.any(declaration => properties.has(declaration.property))
-}
-
-// Tries the joined rule in the place of each of the two. Returns the position that the next such
-// rule should be joined with.
-fn join(
-  edit rules: List<Rule>,
+// Tries ranking both rules in the place of each of the two, and returns the place that worked.
+fn bring_together(
+  rules: [Rule],
   edit trial: Draft,
   earlier: Position,
   later: Position,
-  joined: Rule,
-) -> Position {
-  both = [earlier, later].map(position => Placed { position, rule: rules[position] })
-  for (kept, emptied) in [(earlier, later), (later, earlier)] {
-    if trial.replace(both, [Placed { position: kept, rule: copy joined }]) {
-      rules[kept] = joined
-      rules[emptied].declarations.clear()
-      return kept
+) -> Position? {
+  terms = rules[earlier].selector.term_count()
+  var moves = List<Move>()
+  for kept in [earlier, later] {
+    moves.clear()
+    for position in [earlier, later] {
+      for declaration in rules[position].declarations {
+        to = priority(declaration.is_important, terms, kept)
+        trial.plan(edit moves, position, rules[position], declaration, to)
+      }
     }
+
+    if trial.move_all(edit moves) { return kept }
   }
 
-  later
+  none
 }
+
+// A new rule, which ranks at its host's position until it's put in the list.
+data Guest { host: Position, rule: Rule }
 
 // Moves declarations that several styles repeat into one rule for them all. That can add a rule, so
 // it's done only where it saves more declarations than it adds rules, and never past `max_rules`.
 fn share_declarations(edit rules: List<Rule>, edit trial: Draft, max_rules: Int) {
-  var rule_count = rules.size, new_rules = List<Placed>()
+  var rule_count = rules.count(rule => rule.declarations.size > 0), guests = List<Guest>()
   for members, repeated in repeats(rules) {
-    template = Rule { ..copy rules[members[0]], styles: styles_of(rules, members) }
     for host in [members[0], members[members.size - 1]] {
       movable = repeated.filter(declaration => {
-        trial.would_accept(parts(rules, members, [declaration]), [
-          part(host, template, [declaration]),
-        ])
+        var alone = moves_to(host, trial, rules, members, [declaration])
+        trial.would_accept(edit alone)
       })
 
       growth = 1 - members.count(member => rules[member].declarations.size == movable.size)
       saving = movable.size * (members.size - 1)
       if movable.is_empty() or saving <= growth or rule_count + growth > max_rules { continue }
 
-      shared = part(host, template, movable)
-      if not trial.replace(parts(rules, members, movable), [shared]) {
+      var moves = moves_to(host, trial, rules, members, movable)
+      if not trial.move_all(edit moves) {
         panic("properties are independent, so what can move alone can move together")
       }
 
-      moved = Set.of(movable.map(declaration => declaration.property))
+      Rule { selector, line, .. } = rules[members[0]]
+      shared = Rule { styles: styles_of(rules, members), selector, declarations: movable, line }
       for member in members {
-        rules[member].declarations.retain(declaration => not moved.has(declaration.property))
+        rules[member].declarations.retain(declaration => not sets(shared, declaration.property))
       }
 
-      new_rules.push(shared)
+      guests.push(Guest { host, rule: shared })
       rule_count += growth
       break
     }
   }
 
-  // A new rule has no property in common with its host, so it can go just before it.
-  new_rules.sort_by(placed => placed.position)
-  for placed in reverse new_rules { rules.insert(placed.position, placed.rule) }
+  if guests.size > 0 { insert_guests(edit rules, edit trial, guests) }
+}
+
+fn moves_to(
+  host: Position,
+  trial: Draft,
+  rules: [Rule],
+  members: [Position],
+  declarations: [Declaration],
+) -> List<Move> {
+  var moves = List<Move>()
+  for declaration in declarations {
+    to = priority(declaration.is_important, rules[host].selector.term_count(), host)
+    for member in members {
+      trial.plan(edit moves, member, rules[member], declaration, to)
+    }
+  }
+
+  moves
+}
+
+// A guest has no property in common with its host, so it can go just before it.
+fn insert_guests(edit rules: List<Rule>, edit trial: Draft, take guests: List<Guest>) {
+  guests.sort_by(guest => guest.host)
+
+  // What was at position p is now somewhere from starts[p] up to starts[p + 1].
+  var starts: List<Position> = [0], merged = List<Rule>(), next = 0
+  merged.reserve_exact(rules.size + guests.size)
+  for position, rule in take rules.take() {
+    while next < guests.size and guests[next].host == position {
+      merged.push(guests[next].rule)
+      next += 1
+    }
+
+    merged.push(rule)
+    starts.push(merged.size)
+  }
+
+  trial.renumber((position, property) => {
+    var at = starts[position]
+    while at + 1 < starts[position + 1] and not sets(merged[at], property) { at += 1 }
+    at
+  })
+
+  rules = merged
 }
 
 // Finds the declarations that appear under one selector in several rules, grouped by those rules.
 fn repeats(rules: [Rule]) -> Map<List<Position>, List<Declaration>> {
-  var places = Map<(Selector, Setting), (Declaration, List<Position>)>()
+  var places = List<(Position, read Declaration)>()
   for position, rule in rules {
-    for declaration in rule.declarations {
-      key = (rule.selector, setting(declaration))
-      places.get_or_insert(key, (declaration, [])).1.push(position)
-    }
+    for declaration in rule.declarations { places.push((position, declaration)) }
   }
 
+  firsts = alike.firsts(
+    places,
+    place => mix(setting_hash(place.1), rules[place.0].selector.word()),
+    (a, b) => rules[a.0].selector == rules[b.0].selector and setting(a.1) == setting(b.1),
+  )
+
+  var echoes = List<(Size, Position)>()
+  for at, first in firsts {
+    if first != at { echoes.push((first, places[at].0)) }
+  }
+
+  echoes.sort_by_int(echo => echo.0)
   var groups = Map<List<Position>, List<Declaration>>()
-  for _, (declaration, members) in places {
-    if members.size > 1 { groups.get_or_insert(members, []).push(declaration) }
+  for same in echoes.chunks_by(echo => echo.0) {
+    (position, declaration) = places[same[0].0]
+    var members: List<Position> = [position]
+    for echo in same { members.push(echo.1) }
+    groups.get_or_insert(members, []).push(declaration)
   }
 
   groups
@@ -217,15 +324,4 @@ fn styles_of(rules: [Rule], members: [Position]) -> List<Style> {
   var styles = members.flat_map(member => rules[member].styles).sorted()
   styles.dedup()
   styles
-}
-
-fn parts(rules: [Rule], members: [Position], declarations: [Declaration]) -> List<Placed> {
-  members.map(member => part(member, rules[member], copy declarations))
-}
-
-fn part(position: Position, rule: Rule, take declarations: List<Declaration>) -> Placed {
-  Placed {
-    position,
-    rule: Rule { styles: rule.styles, selector: rule.selector, declarations, line: rule.line },
-  }
 }

@@ -1,6 +1,7 @@
 import ./dead
 import ./model
 import ./parser
+import ./plain/shorten as plain
 import ./printer
 
 fn shortened(rules: Str) -> Text {
@@ -75,4 +76,9 @@ test "the model gives a shortened list the same values, and it's no longer" (see
   expect short.rules.size <= original.rules.size
   expect short.declaration_count() <= original.declaration_count()
   expect dead.find(Survey.new(short)).is_empty()
+}
+
+test "a list is shortened just as the plain version does it" (seed: u64, is_wide: Bool) {
+  original = if is_wide { model.wide_sheet(seed) } else { model.random_sheet(seed) }
+  expect shorten(Survey.new(original)) == plain.shorten(original)
 }

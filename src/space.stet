@@ -14,6 +14,9 @@ pub type Space {
 
   // For each byte of a set of conditions, those of them that vary within a row, by their places.
   inner: [[u16; 256]; 3],
+
+  // For each place in a row, which of those conditions are on there.
+  on_at: [u32; 512],
 }
 
 // A selector's mask in a space, which is never stored: each row is either the stamp's or empty.
@@ -27,11 +30,13 @@ pub fn Space.new(sheet: Sheet) -> Space {
     List.filled_by(max(sheet.conditions.size, row_conditions), c => c)
   conditions.sort_by(c => forbidden.count(terms => (terms.on | terms.off) & selector.bit(c) != 0))
 
-  var made = Space { blocks: [], inner: [[0; 256]; 3] }
+  var made = Space { blocks: [], inner: [[0; 256]; 3], on_at: [0; 512] }
   for place, condition in conditions[..row_conditions] {
     for byte in 0..256 {
       made.inner[condition / 8][byte] |= u16((byte >> (condition % 8)) & 1) << place
     }
+
+    for at in 0..512 { made.on_at[at] |= u32((at >> place) & 1) << condition }
   }
 
   var blocks: List<Block> = [Block { allowed: [u64.max_value(); 8], false_terms: 0 }]
@@ -58,6 +63,11 @@ pub inline fn Space.shape(self, terms: Selector) -> Shape {
     terms: terms.word(),
     stamp: Stamp.new(Selector { on: @places(terms.on), off: @places(terms.off) }),
   }
+}
+
+// Returns the terms that are false in one state.
+pub inline fn Space.false_terms(self, block: Block, place: Place) -> u64 {
+  block.false_terms | Selector { on: @on_at[511 - place], off: @on_at[place] }.word()
 }
 
 inline fn Space.places(self, conditions: u32) -> u32 {
