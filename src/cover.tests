@@ -1,46 +1,33 @@
 import random
+import ./grid
 import ./model
+import ./plain/cover as plain
 
-fn is_exact(found: [Selector], states: Mask, allowed: Mask) -> Bool {
-  var rest = copy allowed, outside = copy allowed
-  for terms in found { _ = rest.remove(terms) }
-  outside.subtract(states)
-  rest == outside
-}
-
-test "a selector's own mask is described by that selector" {
-  terms = each(Selector {}, Selector { on: 0b10 }, Selector { on: 1 << 15, off: 0b100_0001 })
-  expect describe(Mask.full(16).matching(terms), Mask.full(16)) == [terms]
-}
-
-test "a term that the constraints imply is left out" {
-  var allowed = Mask.full(2)
-  _ = allowed.remove(Selector { on: 0b11 })
-  expect describe(allowed.matching(Selector { on: 0b01, off: 0b10 }), allowed)
-    == [Selector { on: 0b01 }]
-  expect describe(allowed.blank(), allowed) == []
-}
-
-test "a description is exact, and has nothing to spare" (seed: u64) {
-  sheet = model.random_sheet(seed)
+test "each label gets the plain version's selectors" (seed: u64) {
+  sheet = model.wide_sheet(seed)
   allowed = sheet.allowed()
-  var rng = random.new(seed), states = allowed.blank()
-  for state in model.allowed_states(sheet) {
-    is_matched = sheet.rules.count(rule => model.applies(rule.selector, state)) % 2 == 1
-    if is_matched or rng.below(40) == 0 { states.words[state / 64] |= u64(1) << (state % 64) }
-  }
+  rows = grid.rows_of(allowed)
+  var rng = random.new(seed), unclaimed = copy allowed, regions = List.filled(4, allowed.blank())
+  for rule in sheet.rules { unclaimed.move_to(edit regions[rng.below(4)], rule.selector) }
 
-  found = describe(states, allowed)
-  for state in model.allowed_states(sheet) {
-    expect found.any(terms => model.applies(terms, state)) == states.has(state)
-  }
+  var space = Cover.new(Layout.new(rows))
+  for _ in 0..2 {
+    space.label((at, lane, _) => {
+      var word = labels.relabeled([forbidden; 64], rows[at][lane], unlabeled)
+      for label, region in regions {
+        word = labels.relabeled(word, region.words[8 * at + lane], u8(label))
+      }
 
-  for at, terms in found {
-    expect not is_exact(found[..at] + found[at + 1..], states, allowed)
-    for term in terms.terms() {
-      var wider = copy found
-      wider[at] = terms.minus(term)
-      expect not is_exact(wider, states, allowed)
+      word
+    })
+
+    space.describe()
+    for label in 1..4 {
+      own = space.cubes.filter(cube => label_of(cube) == label).sorted()
+      expect own.map(selector_of) == plain.describe(regions[label], allowed)
+      if regions[label].first() is some(state) { expect space.first_state(u8(label), 0) == state }
     }
+
+    regions.reverse()
   }
 }

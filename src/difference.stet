@@ -1,117 +1,158 @@
 // Finds exactly where two styles differ.
-import ./cascade { Cascade, Entry, Partition }
-import ./cover
-import ./mask { Mask }
+import sorted/numbers
+import ./accident
+import ./cover { Cover, label_of, selector_of }
+import ./labels { Layout, forbidden, labels_of, relabeled, unlabeled }
+import ./palette { Palette, elsewhere, max_values }
+import ./row { Row }
 import ./selector { Selector, State }
-import ./sheet { Property, Sheet, Style, Value }
-
-// A state in which two styles differ, with each one's winner there. None means that it's unset.
-pub data Example { state: State, left: Entry?, right: Entry? }
+import ./sheet { Property, Style }
+import ./survey { Survey }
 
 // The states in which a property has the two values that it has in the example.
 pub data Difference {
-  property: Property,
-  example: Example,
+  example: State,
 
   // Both styles have both winners, so only their order or `!important` tells the styles apart.
   is_accident: Bool,
-  state_count: Int,
-  states: List<Selector>,
+
+  // Its selectors are these of its Contrast's. Each has a state of its own, so a u32 is enough.
+  start: u32,
+  end: u32,
 }
 
-// state_count is the number of allowed states in which any property differs.
-pub data Comparison { left: Style, right: Style, state_count: Int, differences: List<Difference> }
+// All of two styles' differences in one property, in the order of their examples.
+pub type Contrast {
+  pub readonly property: Property,
+  pub readonly differences: List<Difference> = [],
+
+  // There can be millions of selectors, so their terms for the first sixteen conditions are kept
+  // apart from the rest, which most sheets don't have.
+  low_terms: List<(u16, u16)> = [],
+  high_terms: List<(u8, u8)> = [],
+}
+
+pub inline fn Contrast.selector(self, at: Size) -> Selector {
+  (on, off) = @low_terms[at]
+  if @high_terms.is_empty() { return Selector { on, off } }
+  (high_on, high_off) = @high_terms[at]
+  Selector { on: u32(on) | (u32(high_on) << 16), off: u32(off) | (u32(high_off) << 16) }
+}
+
+// state_count is the number of allowed states in which any property differs. Only those properties
+// have a contrast.
+pub data Comparison { left: Style, right: Style, state_count: Int, contrasts: List<Contrast> }
+
+pub fn Comparison.difference_count(self) -> Int { @contrasts.sum(found => found.differences.size) }
 
 // Compares each pair of these styles, and puts the pairs that are most alike first.
-pub fn compare_all(sheet: Sheet, styles: [Style]) -> List<Comparison> {
-  allowed = sheet.allowed()
-  ranked = Cascade.new(sheet)
+pub fn compare_all(survey: Survey, styles: [Style]) -> List<Comparison> {
   var comparisons = List<Comparison>()
   for at, left in styles {
     for right in styles[at + 1..] {
-      var differing = allowed.blank(), differences = List<Difference>()
-      for property in 0..sheet.properties.size {
-        left_stack = ranked.stack(left, property)
-        right_stack = ranked.stack(right, property)
-        if left_stack == right_stack { continue }
-        differences.append(compare(allowed, property, left_stack, right_stack, edit differing))
-      }
-
-      comparisons.push(Comparison { left, right, state_count: differing.count(), differences })
+      comparisons.push(Comparison { left, right, state_count: 0, contrasts: [] })
     }
   }
 
-  comparisons.sort_by(comparison => (comparison.state_count, comparison.differences.size))
+  var differing = List.filled(comparisons.size, List.filled(survey.allowed.size, row.empty))
+  layout = Layout.new(survey.allowed)
+  var space = Cover.new(layout)
+  for property in 0..survey.sheet.properties.size {
+    rankings = accident.rankings(survey, property, styles)
+    palettes = styles.map(style => palette.divide(layout, survey.winners(style, property).entries))
+    var pair = 0
+    for left in 0..styles.size {
+      for right in left + 1..styles.size {
+        accidents = accident.states(layout.allowed, rankings[left], rankings[right])
+        var found = Contrast { property }
+        for own in palettes[left] {
+          for other in palettes[right] {
+            if not own.meets(other) { continue }
+            label_differences(edit space, layout, own, other, accidents)
+            add_all(edit differing[pair], space.labeled())
+            space.describe()
+            found.add(edit space, survey.sheet.conditions.size > 16)
+          }
+        }
+
+        found.differences.sort_by_int(difference => difference.example)
+        if found.differences.size > 0 { comparisons[pair].contrasts.push(found) }
+        pair += 1
+      }
+    }
+  }
+
+  for pair, edit comparison in comparisons {
+    comparison.state_count = differing[pair].sum(states => states.sum(word => word.count_ones()))
+  }
+
+  comparisons.sort_by(comparison => (comparison.state_count, comparison.difference_count()))
   comparisons
 }
 
-// Returns each set of states in which the stacks give one pair of different values, with accidents
-// apart from the rest, and adds them all to `differing`. Each set is found from a state in it, so
-// pairs that never meet cost nothing.
-fn compare(
-  allowed: Mask,
-  property: Property,
-  left: [Entry],
-  right: [Entry],
-  edit differing: Mask,
-) -> List<Difference> {
-  claim every found in result { shows_a_difference(found.example, allowed, left, right) }
-
-  left_values = Partition.new(allowed, left)
-  right_values = Partition.new(allowed, right)
-  accidents = shared_wins(allowed, left, right).intersection(shared_wins(allowed, right, left))
-  var unvisited = copy allowed, differences = List<Difference>()
-  while unvisited.first() is some(state) {
-    invariant every other: State {
-      if unvisited.has(other) { allowed.has(other) }
-    }
-
-    example = Example {
-      state,
-      left: cascade.winner(left, state),
-      right: cascade.winner(right, state),
-    }
-
-    left_value = example.left?.value
-    right_value = example.right?.value
-    var region = left_values.states(left_value).intersection(right_values.states(right_value))
-    if left_value != right_value {
-      is_accident = accidents.has(state)
-      if is_accident { region = region.intersection(accidents) } else { region.subtract(accidents) }
-      differing.add(region)
-      differences.push(Difference {
-        property,
-        example,
-        is_accident,
-        state_count: region.count(),
-        states: cover.describe(region, allowed),
-      })
-    }
-
-    unvisited.subtract(region)
-  }
-
-  differences
+simd fn add_all(edit states: [Row], more: [Row]) {
+  for at, edit own in states { own = row.union(own, more[at]) }
 }
 
-spec fn shows_a_difference(example: Example, allowed: Mask, left: [Entry], right: [Entry]) -> Bool {
-  allowed.has(example.state)
-    and example.left == cascade.winner(left, example.state)
-    and example.right == cascade.winner(right, example.state)
-    and example.left?.value != example.right?.value
-}
+// A label has this added if it's for accidents.
+const accident_label = u8(128)
 
-// Returns the states whose winner is in the other stack too, with the same selector and value.
-fn shared_wins(allowed: Mask, stack: [Entry], other: [Entry]) -> Mask {
-  twins: Set<(Selector, Value)> = Set.of(other.map(entry => (entry.selector, entry.value)))
-  var unclaimed = copy allowed, won = allowed.blank()
-  for entry in stack {
-    if twins.has((entry.selector, entry.value)) {
-      unclaimed.move_to(edit won, entry.selector)
-    } else {
-      _ = unclaimed.remove(entry.selector)
-    }
+// Gives each pair of different values its own label.
+simd fn label_differences(
+  edit space: Cover,
+  layout: Layout,
+  left: Palette,
+  right: Palette,
+  accidents: [Row],
+) {
+  var same_code = [elsewhere; 16], first_label = [unlabeled; 16]
+  for code, value in left.values {
+    if right.values.find(value) is some(same) { same_code[code] = u8(same) }
+    first_label[code] = u8(1 + code * max_values)
   }
 
-  won
+  space.label((at, lane, word) => {
+    a = left.codes[word]
+    b = right.codes[word]
+    accidental = if accidents.is_empty() { 0 } else { accidents[at][lane] }
+    made = labels_of(k => {
+      label = (first_label[a[k] & 15] & 127) + (b[k] & 15)
+      differs = (same_code[a[k] & 15] != b[k]) & (max(a[k], b[k]) != elsewhere)
+      flagged = if (accidental >> k) & 1 == 1 { label | accident_label } else { label }
+      if differs { flagged } else { unlabeled }
+    })
+
+    relabeled(made, ~layout.allowed[at][lane], forbidden)
+  })
+}
+
+// Adds a difference for each label that has been described.
+simd fn Contrast.add(edit self, edit space: Cover, has_high_terms: Bool) {
+  numbers.sort_u64s(edit space.cubes)
+  cubes = space.cubes[..]
+  base = @low_terms.size
+  @low_terms.reserve_exact(cubes.size)
+  for cube in cubes {
+    Selector { on, off } = selector_of(cube)
+    @low_terms.push((u16(on & 0xffff), u16(off & 0xffff)))
+    if has_high_terms { @high_terms.push((u8(on >> 16), u8(off >> 16))) }
+  }
+
+  var end = 0
+  while end < cubes.size {
+    start = end
+    label = label_of(cubes[start])
+    var least = u32.max_value()
+    while end < cubes.size and label_of(cubes[end]) == label {
+      least = min(least, selector_of(cubes[end]).on)
+      end += 1
+    }
+
+    @differences.push(Difference {
+      example: space.first_state(label, least),
+      is_accident: label & accident_label != 0,
+      start: u32(base + start),
+      end: u32(base + end),
+    })
+  }
 }

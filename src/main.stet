@@ -70,7 +70,8 @@ fn answer(command: Command) -> Text {
     :dead(file) => report.dead_rules(Survey.new(read_sheet(file)))
     :diff(file, styles) => {
       sheet = read_sheet(file)
-      report.differences(sheet, styles_named(sheet, styles))
+      chosen = styles_named(sheet, styles)
+      report.differences(Survey.new(sheet), chosen)
     }
     :shorten(file) => report.shortened(Survey.new(read_sheet(file)))
     :show(file, conditions) => {

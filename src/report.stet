@@ -2,7 +2,7 @@
 import unicode
 import ./cascade { Cascade, Entry }
 import ./dead
-import ./difference { Comparison, Difference }
+import ./difference { Comparison, Contrast, Difference }
 import ./printer
 import ./selector { Selector, State }
 import ./sheet { Declaration, Sheet, Style }
@@ -11,7 +11,7 @@ import ./survey { Survey }
 
 pub fn everything(survey: Survey) -> Text {
   sheet = survey.sheet
-  [dead_rules(survey), differences(sheet, sheet.all_styles()), shortened(survey)].join("\n")
+  [dead_rules(survey), differences(survey, sheet.all_styles()), shortened(survey)].join("\n")
 }
 
 // Shows each style's properties in one state, with the lines that they come from.
@@ -68,8 +68,9 @@ fn cause_of_death(losers: [dead.Loser]) -> Text {
 }
 
 // Sums up each pair of these styles in a line, and then lists the differences.
-pub fn differences(sheet: Sheet, styles: [Style]) -> Text {
-  comparisons = difference.compare_all(sheet, styles)
+pub fn differences(survey: Survey, styles: [Style]) -> Text {
+  sheet = survey.sheet
+  comparisons = difference.compare_all(survey, styles)
   if comparisons.is_empty() { return "There are no two styles to compare.\n" }
   allowed = sheet.allowed().count()
   var text = "Differences in {count_text(allowed, "allowed state")}, closest pair first\n"
@@ -78,8 +79,10 @@ pub fn differences(sheet: Sheet, styles: [Style]) -> Text {
   }
 
   for pair in comparisons {
-    if pair.differences.size > 0 { text.add("\n{pair_name(sheet, pair)}\n") }
-    for found in pair.differences { add_difference(edit text, sheet, pair, found, allowed) }
+    if pair.contrasts.size > 0 { text.add("\n{pair_name(sheet, pair)}\n") }
+    for contrast in pair.contrasts {
+      for found in contrast.differences { add_difference(edit text, survey, pair, contrast, found) }
+    }
   }
 
   text
@@ -90,38 +93,40 @@ fn pair_name(sheet: Sheet, pair: Comparison) -> Text {
 }
 
 fn verdict(sheet: Sheet, pair: Comparison) -> Text {
-  if pair.differences.is_empty() { return "are identical" }
-  var names = pair.differences.map(found => sheet.properties[found.property])
-  names.dedup()
+  if pair.contrasts.is_empty() { return "are identical" }
+  names = pair.contrasts.map(found => sheet.properties[found.property])
   extent = "in {count_text(pair.state_count, "state")}: {names.join(", ")}"
-  accidents = pair.differences.count(found => found.is_accident)
-  if accidents == pair.differences.size { return "differ ONLY BY ACCIDENT, {extent}" }
+  accidents = pair.contrasts.sum(found => found.differences.count(one => one.is_accident))
+  if accidents == pair.difference_count() { return "differ ONLY BY ACCIDENT, {extent}" }
   if accidents > 0 { "differ, partly by accident, {extent}" } else { "differ {extent}" }
 }
 
 fn add_difference(
   edit text: Text,
-  sheet: Sheet,
+  survey: Survey,
   pair: Comparison,
+  contrast: Contrast,
   found: Difference,
-  allowed: Int,
 ) {
-  example = found.example
-  text.add("  {sheet.properties[found.property]}: ")
-  text.add("{value_text(sheet, example.left)} in {sheet.styles[pair.left]}, ")
-  text.add("{value_text(sheet, example.right)} in {sheet.styles[pair.right]}\n")
-  if found.state_count == allowed {
+  sheet = survey.sheet
+  left = survey.winners(pair.left, contrast.property).in_state(found.example)
+  right = survey.winners(pair.right, contrast.property).in_state(found.example)
+  text.add("  {sheet.properties[contrast.property]}: ")
+  text.add("{value_text(sheet, left)} in {sheet.styles[pair.left]}, ")
+  text.add("{value_text(sheet, right)} in {sheet.styles[pair.right]}\n")
+  if contrast.selector(found.start) == Selector {} {
     text.add("    in every state\n")
   } else {
-    for at, terms in found.states {
+    for at in 0..found.end - found.start {
+      terms = contrast.selector(found.start + at)
       text.add(
         "    {if at == 0 { "when" } else { "  or" }} {printer.selector_text(sheet, terms)}\n"
       )
     }
   }
 
-  sources = "{source_text(example.left)} against {source_text(example.right)}"
-  text.add("    see it with: {state_text(sheet, example.state)} ({sources})\n")
+  sources = "{source_text(left)} against {source_text(right)}"
+  text.add("    see it with: {state_text(sheet, found.example)} ({sources})\n")
   if found.is_accident {
     text.add("    accident: both styles have both rules, and rank them differently\n")
   }
