@@ -29,8 +29,8 @@ The file can be `-`, for standard input. To compare only some styles, name them:
 The exit code is 0 whatever is found, 1 for a mistake in the file, and 2 for a wrong command line or
 a file that can't be read.
 
-With sixteen conditions, the example's whole report takes 4 ms. Each command takes up to 0.1 s on
-300 random rules, and up to about 0.6 s on 10,000. Each further condition, up to 24, doubles that.
+`bench/load.py FOLDER ./untangle` times `report` on sheets of 2,000 and 8,000 rules over sixteen
+conditions. Each further condition, up to 24, doubles the size of every mask.
 
 ## The notation
 
@@ -56,17 +56,17 @@ as text.
 
 ## What's proved, and what's tested
 
-The proofs are about one property of one style at a time, given its ranked declarations and the mask
-of allowed states.
-
 - **Proved:** the packed priority word orders by importance, then number of conditions, then
-  position, and a selector's mask has just the states that meet each of its conditions.
-- **Proved:** a declaration that the masks find no win for is the first match in no allowed state.
-- **Proved:** each difference's example is an allowed state in which the two winners' values differ.
+  position. A selector's pattern of 64-bit words has just the states that meet each of its
+  conditions. Given ranked declarations, `show` picks the first that matches.
 - **Checked on every run:** the shortened rules are compared with the original ones in every allowed
-  state before they're printed, and the program panics if any value differs. The comparison of two
-  ranked lists is proved to accept only those that give the same values.
-- **Only tested,** mostly against a model that looks at one state at a time: reading and printing,
-  which states are allowed, gathering and sorting the declarations, combining the answers for all
-  styles and properties, that no dead rule or difference is missed, each difference's `when` lines
-  and verdict, and that the shortened list is no longer than the original.
+  state before they're printed, and the program panics if any value differs. That comparison is
+  itself only tested.
+- **Claimed, but only tested:** a declaration that the masks find no win for is the first match in
+  no allowed state (`winning_shapes`), and the comparison accepts only rows of states that get the
+  same values (`agree`).
+- **Only tested,** against a model that looks at one state at a time, and the plain versions in
+  src/plain/: reading and printing, which states are allowed, laying masks out in rows of 512
+  states, gathering and sorting the declarations, combining the answers for all styles and
+  properties, that no dead rule or difference is missed, each difference's example, `when` lines and
+  verdict, and that the shortened list is no longer than the original.
