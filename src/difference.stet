@@ -1,4 +1,5 @@
 // Finds exactly where two styles differ.
+import parallel
 import sorted/numbers
 import ./accident
 import ./cover { Cover, label_of, selector_of }
@@ -47,48 +48,54 @@ pub fn Comparison.difference_count(self) -> Int { @contrasts.sum(found => found.
 
 // Compares each pair of these styles, and puts the pairs that are most alike first.
 pub fn compare_all(survey: Survey, styles: [Style]) -> List<Comparison> {
-  var comparisons = List<Comparison>()
-  for at, left in styles {
-    for right in styles[at + 1..] {
-      comparisons.push(Comparison { left, right, state_count: 0, contrasts: [] })
+  var pairs = List<Pair>()
+  for left in 0..styles.size {
+    for right in left + 1..styles.size {
+      pairs.push(Pair { left, right, differing: List.filled(survey.allowed.size, row.empty) })
     }
   }
 
-  var differing = List.filled(comparisons.size, List.filled(survey.allowed.size, row.empty))
+  if pairs.is_empty() { return [] }
   layout = Layout.new(survey.allowed)
-  var space = Cover.new(layout)
+  has_high_terms = survey.sheet.conditions.size > 16
   for property in 0..survey.sheet.properties.size {
     rankings = accident.rankings(survey, property, styles)
-    palettes = styles.map(style => palette.divide(layout, survey.winners(style, property).entries))
-    var pair = 0
-    for left in 0..styles.size {
-      for right in left + 1..styles.size {
-        accidents = accident.states(layout.allowed, rankings[left], rankings[right])
-        var found = Contrast { property }
-        for own in palettes[left] {
-          for other in palettes[right] {
-            if not own.meets(other) { continue }
-            label_differences(edit space, layout, own, other, accidents)
-            add_all(edit differing[pair], space.labeled())
-            space.describe()
-            found.add(edit space, survey.sheet.conditions.size > 16)
-          }
+    palettes =
+      parallel.map(styles, style => palette.divide(layout, survey.winners(style, property).entries))
+    pairs.parallel_each((_, edit pair) => {
+      accidents = accident.states(layout.allowed, rankings[pair.left], rankings[pair.right])
+      var found = Contrast { property }, space = Cover.new(layout)
+      for own in palettes[pair.left] {
+        for other in palettes[pair.right] {
+          if not own.meets(other) { continue }
+          label_differences(edit space, layout, own, other, accidents)
+          add_all(edit pair.differing, space.labeled())
+          space.describe()
+          found.add(edit space, has_high_terms)
         }
-
-        found.differences.sort_by_int(difference => difference.example)
-        if found.differences.size > 0 { comparisons[pair].contrasts.push(found) }
-        pair += 1
       }
-    }
+
+      found.differences.sort_by_int(difference => difference.example)
+      if found.differences.size > 0 { pair.contrasts.push(found) }
+    })
   }
 
-  for pair, edit comparison in comparisons {
-    comparison.state_count = differing[pair].sum(states => states.sum(word => word.count_ones()))
+  var comparisons = List<Comparison>()
+  for pair in take pairs {
+    comparisons.push(Comparison {
+      left: styles[pair.left],
+      right: styles[pair.right],
+      state_count: pair.differing.sum(states => states.sum(word => word.count_ones())),
+      contrasts: pair.contrasts,
+    })
   }
 
   comparisons.sort_by(comparison => (comparison.state_count, comparison.difference_count()))
   comparisons
 }
+
+// A comparison in progress, of the styles at two positions in the list of those that were chosen.
+data Pair { left: Size, right: Size, differing: List<Row>, contrasts: List<Contrast> = [] }
 
 simd fn add_all(edit states: [Row], more: [Row]) {
   for at, edit own in states { own = row.union(own, more[at]) }

@@ -4,6 +4,7 @@
 import cli
 import io
 import system
+import ./difference
 import ./parser
 import ./report
 import ./selector { State }
@@ -64,19 +65,20 @@ fn styles_named(sheet: Sheet, names: [Text]) -> List<Style> {
   styles
 }
 
-fn answer(command: Command) -> Text {
+fn answer(command: Command, print: fn([u8]) fails io.Error) {
   match command {
-    :report(file) => report.everything(Survey.new(read_sheet(file)))
-    :dead(file) => report.dead_rules(Survey.new(read_sheet(file)))
+    :report(file) => report.everything(Survey.new(read_sheet(file)), print)
+    :dead(file) => print(report.dead_rules(Survey.new(read_sheet(file))))
     :diff(file, styles) => {
       sheet = read_sheet(file)
       chosen = styles_named(sheet, styles)
-      report.differences(Survey.new(sheet), chosen)
+      survey = Survey.new(sheet)
+      report.differences(survey, difference.compare_all(survey, chosen), print)
     }
-    :shorten(file) => report.shortened(Survey.new(read_sheet(file)))
+    :shorten(file) => print(report.shortened(Survey.new(read_sheet(file))))
     :show(file, conditions) => {
       sheet = read_sheet(file)
-      report.state_table(sheet, state_named(sheet, conditions))
+      print(report.state_table(sheet, state_named(sheet, conditions)))
     }
   }
 }
@@ -87,15 +89,12 @@ fn report_error(exit_code: u8, message: Str) -> u8 {
 
 fn main() -> u8 {
   options = cli.read<Options>("untangle") catch e { return cli.report(e) }
-  output = answer(options.command) catch failure {
+  io.with_stdout(print => answer(options.command, print)) catch failure {
     return match failure {
-      :bad_sheet(message) => report_error(1, message)
-      :bad_request(message) => report_error(2, message)
+      Failure(:bad_sheet(message)) => report_error(1, message)
+      Failure(:bad_request(message)) => report_error(2, message)
+      io.Error(e) => report_error(3, "the output is incomplete: {e.text()}")
     }
-  }
-
-  io.with_stdout(add => add(output)) catch e {
-    return report_error(3, "the output is incomplete: {e.text()}")
   }
 
   0

@@ -1,17 +1,30 @@
 // Words the answers for people.
+import io
+import parallel
 import unicode
 import ./cascade { Cascade, Entry }
 import ./dead
 import ./difference { Comparison, Contrast, Difference }
+import ./phrases { Phrases }
 import ./printer
 import ./selector { Selector, State }
 import ./sheet { Declaration, Sheet, Style }
 import ./shorten
 import ./survey { Survey }
 
-pub fn everything(survey: Survey) -> Text {
-  sheet = survey.sheet
-  [dead_rules(survey), differences(survey, sheet.all_styles()), shortened(survey)].join("\n")
+// The differences can run to hundreds of megabytes, so they're printed in pieces of about this
+// size.
+const piece_bytes = 1 << 16
+
+pub fn everything(survey: Survey, print: fn([u8]) fails io.Error) {
+  (comparisons, (dead_text, short_text)) = parallel.both_complete(
+    () => difference.compare_all(survey, survey.sheet.all_styles()),
+    () => (dead_rules(survey), shortened(survey)),
+  )
+
+  print("{dead_text}\n")
+  differences(survey, comparisons, print)
+  print("\n{short_text}")
 }
 
 // Shows each style's properties in one state, with the lines that they come from.
@@ -67,25 +80,34 @@ fn cause_of_death(losers: [dead.Loser]) -> Text {
   "always beaten by {noun} {lines.map(line => "{line}").join(", ")}"
 }
 
-// Sums up each pair of these styles in a line, and then lists the differences.
-pub fn differences(survey: Survey, styles: [Style]) -> Text {
+// Sums up each pair of styles in a line, and then lists the differences.
+pub fn differences(survey: Survey, comparisons: [Comparison], print: fn([u8]) fails io.Error) {
+  if comparisons.is_empty() {
+    print("There are no two styles to compare.\n")
+    return
+  }
+
   sheet = survey.sheet
-  comparisons = difference.compare_all(survey, styles)
-  if comparisons.is_empty() { return "There are no two styles to compare.\n" }
   allowed = sheet.allowed().count()
   var text = "Differences in {count_text(allowed, "allowed state")}, closest pair first\n"
   for pair in comparisons {
     text.add("  {pair_name(sheet, pair)} {verdict(sheet, pair)}\n")
   }
 
+  phrases = Phrases.new(sheet)
   for pair in comparisons {
     if pair.contrasts.size > 0 { text.add("\n{pair_name(sheet, pair)}\n") }
     for contrast in pair.contrasts {
-      for found in contrast.differences { add_difference(edit text, survey, pair, contrast, found) }
+      for found in contrast.differences {
+        add_difference(edit text, survey, phrases, pair, contrast, found)
+        if text.size < piece_bytes { continue }
+        print(text)
+        text.clear()
+      }
     }
   }
 
-  text
+  print(text)
 }
 
 fn pair_name(sheet: Sheet, pair: Comparison) -> Text {
@@ -101,9 +123,10 @@ fn verdict(sheet: Sheet, pair: Comparison) -> Text {
   if accidents > 0 { "differ, partly by accident, {extent}" } else { "differ {extent}" }
 }
 
-fn add_difference(
+simd fn add_difference(
   edit text: Text,
   survey: Survey,
+  phrases: Phrases,
   pair: Comparison,
   contrast: Contrast,
   found: Difference,
@@ -118,15 +141,15 @@ fn add_difference(
     text.add("    in every state\n")
   } else {
     for at in 0..found.end - found.start {
-      terms = contrast.selector(found.start + at)
-      text.add(
-        "    {if at == 0 { "when" } else { "  or" }} {printer.selector_text(sheet, terms)}\n"
-      )
+      text.add(if at == 0 { "    when " } else { "      or " })
+      phrases.add_to(edit text, contrast.selector(found.start + at))
+      text.push('\n')
     }
   }
 
-  sources = "{source_text(left)} against {source_text(right)}"
-  text.add("    see it with: {state_text(sheet, found.example)} ({sources})\n")
+  text.add("    see it with: ")
+  add_state(edit text, sheet, found.example)
+  text.add("({source_text(left)} against {source_text(right)})\n")
   if found.is_accident {
     text.add("    accident: both styles have both rules, and rank them differently\n")
   }
@@ -141,9 +164,13 @@ fn source_text(winner: Entry?) -> Text {
 }
 
 // Names the conditions that are on, as the show command takes them.
-fn state_text(sheet: Sheet, state: State) -> Text {
-  if state == 0 { return "all conditions off" }
-  Selector { on: state }.terms().map(term => sheet.conditions[term.condition]).join(" ")
+fn add_state(edit text: Text, sheet: Sheet, state: State) {
+  if state == 0 { text.add("all conditions off ") }
+  var left = state
+  while left != 0 {
+    text.add("{sheet.conditions[left.trailing_zeros()]} ")
+    left &= left - 1
+  }
 }
 
 fn count_text(count: Int, noun: Str) -> Text {
