@@ -76,7 +76,7 @@ pub inline fn Winners.in_state(self, state: State) -> read Entry? {
 
 // Each shape in turn takes the states that it matches from those that are left.
 simd fn winning_shapes(blocks: [Block], stack: [Shape]) -> List<Bool> {
-  tested claim result.size == stack.size
+  claim result.size == stack.size
 
   // An entry that's said not to win is the first match in no allowed state.
   tested claim every at in 0..stack.size {
