@@ -1,0 +1,237 @@
+#!/usr/bin/env python3
+"""Checks every line of `report` in every state, on sheets of 9 to 24 conditions.
+
+The answers are worked out from the sheet's text, with a Python integer for each set of states.
+An argument gives another seed.
+"""
+import itertools
+import os
+import random
+import re
+import subprocess
+import sys
+from collections import Counter, defaultdict, namedtuple
+
+STYLES = ["a", "b", "c"]
+Declaration = namedtuple("Declaration", "line slot styles terms property value important")
+rng = random.Random(int(sys.argv[1]) if len(sys.argv) > 1 else 1)
+seen = Counter()
+
+
+def make_sheet(condition_count, rule_count, value_count):
+    names = [f"c{i}" for i in range(condition_count)]
+    one, two, three, four, five, six, seven = rng.sample(names, 7)
+    constraints = [f"one of {one}, {two}, {three}", f"at most one of {four}, {five}"]
+    constraints += [f"never {six} and not {seven}", f"never {names[-1]} and {rng.choice(names[:-1])}"]
+    lines = [f"styles {', '.join(STYLES)}", f"conditions {', '.join(names)}"]
+    lines += rng.sample(constraints, rng.randint(1, 4))
+
+    # Rules come back for other styles, which makes accidents, and for their own, which kills them.
+    patches = []
+    for _ in range(rule_count):
+        chosen = dict.fromkeys(rng.choices(names + names[-2:] * 2, k=rng.randint(0, 4)))
+        when = " when " * bool(chosen) + " and ".join(rng.choice(["", "not "]) + c for c in chosen)
+        body = "; ".join(
+            f"p{rng.randrange(2)}: v{rng.randrange(value_count)}"
+            + " !important" * (len(chosen) > 2 and rng.random() < 0.1)
+            for _ in range(rng.randint(1, 2))
+        )
+        patches.append(rng.choice(patches) if patches and rng.random() < 0.4 else f"{when} {{ {body} }}")
+        lines.append(rng.choice(STYLES + ["all", "a, b"]) + patches[-1])
+
+    # Few rules seldom make an accident by themselves.
+    rivals = [f" when {names[-k]} and not {names[k]} {{ p1: v{k} !important }}" for k in [1, 2]]
+    lines += ["a" + rivals[0], "all" + rivals[1], "c" + rivals[0]]
+    return "\n".join(lines)
+
+
+class Sheet:
+    def __init__(self, text):
+        self.lines = text.splitlines()
+        self.conditions = re.search(r"^conditions (.*)", text, re.M)[1].split(", ")
+        constraints = re.findall(r"^(never|one of|at most one of) (.*)", text, re.M)
+        self.allowed = self.matching([])
+        for kind, rest in constraints:
+            if kind == "never":
+                self.allowed &= ~self.matching(rest.split(" and "))
+                continue
+            group = rest.split(", ")
+            choices = group if kind == "one of" else group + [None]
+            self.allowed &= union(self.matching(only(on, group)) for on in choices)
+
+        self.rules = {}
+        for line, rule in enumerate(self.lines, 1):
+            if found := re.fullmatch(r"(.*?)(?: when (.*))? \{ (.*) \}", rule):
+                styles = tuple(STYLES if found[1] == "all" else found[1].split(", "))
+                terms = frozenset(found[2].split(" and ") if found[2] else [])
+                body = re.findall(r"(\w+): (\w+)( !important)?", found[3])
+                self.rules[line] = [Declaration(line, slot, styles, terms, *d) for slot, d in enumerate(body)]
+        self.declarations = [one for rule in self.rules.values() for one in rule]
+        self.properties = list(dict.fromkeys(one.property for one in self.declarations))
+        self.wins = {key: self.cascade(*key) for key in itertools.product(STYLES, ["p0", "p1"])}
+
+    def matching(self, terms):
+        states = 1
+        for at, name in enumerate(self.conditions):
+            off = 0 if name in terms else states
+            states = off if f"not {name}" in terms else off | states << (1 << at)
+        return states
+
+    def stack(self, style, property):
+        own = [one for one in self.declarations if style in one.styles and one.property == property]
+        return sorted(own, key=rank, reverse=True)
+
+    def cascade(self, style, property):
+        """Returns the states that each winner has. None has those in which the property is unset."""
+        left, wins = self.allowed, {}
+        for one in self.stack(style, property):
+            if won := left & self.matching(one.terms):
+                wins[one] = won
+                left ^= won
+        return {**wins, None: left} if left else wins
+
+    def values(self, style, property, is_flagged=lambda _: False):
+        states = defaultdict(int)
+        for one, won in self.wins[style, property].items():
+            states[(one.value, is_flagged(one)) if one else ("(unset)", False)] |= won
+        return states
+
+
+def rank(one):
+    return (bool(one.important), len(one.terms), one.line, one.slot)
+
+
+def only(on, group):
+    return [name if name == on else f"not {name}" for name in group]
+
+
+def union(sets):
+    total = 0
+    for states in sets:
+        total |= states
+    return total
+
+
+def lowest(states):
+    return (states & -states).bit_length() - 1
+
+
+def check_dead(sheet, text):
+    live = {one for wins in sheet.wins.values() for one in wins}
+    whole = [rule for rule in sheet.rules.values() if live.isdisjoint(rule)]
+    parts = [[one] for one in sheet.declarations if one not in live and sheet.rules[one.line] not in whole]
+    assert text.startswith(f"Dead rules: {len(whole)} of {len(sheet.rules)}\n")
+    listed = re.findall(r"^  line (\d+): (.*)\n    (.*)", text, re.M)
+    assert len(listed) == len(whole + parts)
+    for losers, (line, shown, cause) in zip(whole + parts, listed):
+        assert int(line) == losers[0].line
+        assert "; ".join(f"{one.property}: {one.value}{one.important}" for one in losers) in shown
+        assert ("{" in shown) == (losers in whole)
+        blamed = [int(number) for number in re.findall(r"\d+", cause)]
+        states = sheet.allowed & sheet.matching(losers[0].terms)
+        assert (cause == "matches no allowed state") == (states == 0)
+        for loser in losers:
+            for style in loser.styles:
+                stack = sheet.stack(style, loser.property)
+                above = [one for one in stack[: stack.index(loser)] if one.line in blamed]
+                assert states & ~union(sheet.matching(one.terms) for one in above) == 0, line
+        seen["dead"] += 1
+
+
+def differences(sheet, left, right):
+    """Returns the states of each property, pair of values and verdict, in the order of printing."""
+    found = []
+    for property in sheet.properties:
+        sides = []
+        for own, other in [(left, right), (right, left)]:
+            twins = {(one.terms, one.value) for one in sheet.stack(other, property)}
+            sides.append(sheet.values(own, property, lambda one: (one.terms, one.value) in twins))
+        regions = defaultdict(int)
+        for (a, a_is_twin), (b, b_is_twin) in itertools.product(*sides):
+            if a != b and (states := sides[0][a, a_is_twin] & sides[1][b, b_is_twin]):
+                regions[property, a, b, a_is_twin and b_is_twin] |= states
+        found += sorted(regions.items(), key=lambda item: lowest(item[1]))
+    return found
+
+
+def check_differences(sheet, text):
+    summary, *sections = text.strip("\n").split("\n\n")
+    sections = {section.split("\n")[0]: section for section in sections}
+    verdicts = []
+    for left, right in itertools.combinations(STYLES, 2):
+        expected = differences(sheet, left, right)
+        count = bin(union(states for _, states in expected)).count("1")
+        names = ", ".join(dict.fromkeys(key[0] for key, _ in expected))
+        accidents = [key[3] for key, _ in expected]
+        how = " ONLY BY ACCIDENT," if all(accidents) else ", partly by accident," if any(accidents) else ""
+        verdict = f"differ{how} in {count:,} state{'s' * (count != 1)}: {names}" if count else "are identical"
+        verdicts.append(((count, len(expected)), f"  {left} and {right} {verdict}"))
+
+        listed = re.split(r"\n(?=  \S)", sections.pop(f"{left} and {right}", ""))[1:]
+        assert len(listed) == len(expected), (left, right)
+        for (key, states), shown in zip(expected, listed):
+            check_difference(sheet, left, right, key, states, shown.split("\n"))
+
+    heading = f"Differences in {bin(sheet.allowed).count('1'):,} allowed states, closest pair first"
+    assert summary.split("\n") == [heading] + [line for _, line in sorted(verdicts)]
+    assert not sections
+
+
+def check_difference(sheet, left, right, key, states, lines):
+    property, a, b, is_accident = key
+    if is_accident:
+        assert lines.pop().startswith("    accident: "), lines
+    heading, *whens, example = lines
+    assert heading == f"  {property}: {a} in {left}, {b} in {right}"
+    selectors = [[] if when == "    in every state" else when[len("    when ") :].split(" and ") for when in whens]
+    assert union(map(sheet.matching, selectors)) & sheet.allowed == states, lines
+
+    state = lowest(states)
+    on = " ".join(name for at, name in enumerate(sheet.conditions) if state >> at & 1)
+    winners = [
+        next(one for one, won in sheet.wins[style, property].items() if won >> state & 1)
+        for style in [left, right]
+    ]
+    sources = " against ".join(f"line {one.line}" if one else "no rule" for one in winners)
+    assert example == f"    see it with: {on or 'all conditions off'} ({sources})", example
+    seen["accident" if is_accident else "difference"] += 1
+    seen["last condition"] += any(sheet.conditions[-1] in terms for terms in selectors)
+
+
+def check_shortened(sheet, text):
+    short = Sheet(text)
+    assert short.conditions == sheet.conditions and short.allowed == sheet.allowed
+    assert len(short.rules) <= len(sheet.rules) and len(short.declarations) <= len(sheet.declarations)
+    for key in sheet.wins:
+        assert short.values(*key) == sheet.values(*key), key
+    seen["shortened"] += len(short.rules) < len(sheet.rules)
+
+
+def check(condition_count, rule_count, value_count):
+    text = make_sheet(condition_count, rule_count, value_count)
+    report = subprocess.run(
+        [os.environ["PROGRAM"], "report", "-"], input=text, text=True, stdout=subprocess.PIPE, check=True
+    ).stdout
+    dead, diff, short = re.split(r"^(?=Differences in |// Shortened )", report, flags=re.M)
+    sheet = Sheet(text)
+    try:
+        check_dead(sheet, dead)
+        check_differences(sheet, diff)
+        check_shortened(sheet, short)
+    except AssertionError:
+        print(text, file=sys.stderr)
+        raise
+
+
+# Forty values take more than one palette.
+for conditions in range(9, 21):
+    check(conditions, rule_count=40, value_count=3)
+    check(conditions, rule_count=80 if conditions < 19 else 40, value_count=40)
+check(16, rule_count=400, value_count=6)
+check(16, rule_count=400, value_count=40)
+assert len(+seen) == 5, seen
+
+seen.clear()
+for conditions in range(21, 25):
+    check(conditions, rule_count=30, value_count=3)
+assert len(+seen) == 5, seen
