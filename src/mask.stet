@@ -4,8 +4,15 @@ import ./selector { ConditionCount, Selector, State, pattern_has_matches, word_c
 // State s is bit s % 64 of word s / 64. Masks that are combined must have the same size.
 pub data Mask { words: List<u64> }
 
+pub spec fn word_count(conditions: ConditionCount) -> Int {
+  1 << max(conditions - word_conditions, 0)
+}
+
 // Returns every state of this many conditions.
 pub fn Mask.full(conditions: ConditionCount) -> Mask {
+  claim result.words.size == word_count(conditions)
+  claim every state: State { result.has(state) == (state < 1 << conditions) }
+
   if conditions < word_conditions { return Mask { words: [(u64(1) << (1 << conditions)) - 1] } }
 
   Mask { words: List.filled(1 << (conditions - word_conditions), u64.max_value()) }

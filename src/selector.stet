@@ -42,6 +42,10 @@ pub proof fn matches_each_condition(selector: Selector, state: State) {
   } by bits
 }
 
+pub spec fn none_matches(selectors: [Selector], state: State) -> Bool {
+  every at in 0..selectors.size { not selectors[at].matches(state) }
+}
+
 // Has a bit for each term, so that one instruction can test them all.
 pub fn Selector.word(self) -> u64 { u64(@on) | (u64(@off) << 32) }
 

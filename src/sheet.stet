@@ -1,6 +1,7 @@
 // A list of style rules, with the names that it declares.
 import ./mask { Mask }
-import ./selector { Condition, Selector, max_conditions }
+import ./meaning { is_allowed, no_two_are_on, permits }
+import ./selector { Condition, Selector, State, max_conditions, none_matches }
 
 // These are positions in a Sheet's lists of names.
 pub type Style = Size
@@ -35,33 +36,102 @@ pub fn Sheet.all_styles(self) -> List<Style> { List.filled_by(@styles.size, styl
 
 // Returns the states that every constraint permits.
 pub fn Sheet.allowed(self) -> Mask {
+  claim result.words.size == mask.word_count(@conditions.size)
+  claim every state: State { result.has(state) == is_allowed(self, state) }
+
   var allowed = Mask.full(@conditions.size)
-  for constraint in @constraints { constraint.apply(edit allowed) }
+  for done, constraint in @constraints {
+    invariant every state: State {
+      allowed.has(state)
+        == (state < 1 << @conditions.size
+          and every at in 0..done { permits(@constraints[at], state) })
+    }
+
+    constraint.apply(edit allowed)
+  }
+
   allowed
 }
 
 pub fn Constraint.apply(self, edit allowed: Mask) {
-  for states in @forbidden() { _ = allowed.remove(states) }
+  claim allowed.words.size == (old allowed).words.size
+  claim every state: State {
+    allowed.has(state) == ((old allowed).has(state) and permits(self, state))
+  }
+
+  forbidden = @forbidden()
+  for done, states in forbidden {
+    invariant every state: State {
+      allowed.has(state)
+        == ((old allowed).has(state) and every at in 0..done { not forbidden[at].matches(state) })
+    }
+
+    _ = allowed.remove(states)
+  }
 }
 
 // Returns selectors for the states that the constraint rules out.
 pub fn Constraint.forbidden(self) -> List<Selector> {
+  claim every state: State { none_matches(result, state) == permits(self, state) }
+
   match self {
     :forbid(states) => [states]
     :at_most_one(group) => pairs(group)
     :exactly_one(group) => {
-      var off = u32(0)
-      for condition in group { off |= selector.bit(condition) }
-      pairs(group) + [Selector { off }]
+      var found = pairs(group)
+      found.push(all_off(group))
+      found
     }
   }
 }
 
+fn all_off(group: [Condition]) -> Selector {
+  claim every state: State {
+    result.matches(state) == every c in group { not has_bit(state, c) }
+  }
+
+  var off = u32(0)
+  for done, condition in group {
+    invariant every state: State {
+      (state & off == 0) == every at in 0..done { not has_bit(state, group[at]) }
+    }
+
+    prove every state: State {
+      (state & (off | selector.bit(condition)) == 0)
+        == (state & off == 0 and not has_bit(state, condition))
+    } by bits
+
+    off |= selector.bit(condition)
+  }
+
+  Selector { off }
+}
+
+fn both_on(first: Condition, second: Condition) -> Selector {
+  claim every state: State {
+    result.matches(state) == (has_bit(state, first) and has_bit(state, second))
+  } by bits
+
+  Selector { on: selector.bit(first) | selector.bit(second) }
+}
+
 fn pairs(group: [Condition]) -> List<Selector> {
+  claim every state: State { none_matches(result, state) == no_two_are_on(group, state) }
+
   var found = List<Selector>()
   for at, first in group {
-    for second in group[..at] {
-      found.push(Selector { on: selector.bit(first) | selector.bit(second) })
+    invariant every state: State {
+      none_matches(found, state) == no_two_are_on(group[..at], state)
+    }
+
+    for done, second in group[..at] {
+      invariant every state: State {
+        none_matches(found, state)
+          == (no_two_are_on(group[..at], state)
+            and every i in 0..done { not (has_bit(state, group[i]) and has_bit(state, first)) })
+      }
+
+      found.push(both_on(first, second))
     }
   }
 
