@@ -1,5 +1,6 @@
 // Finds exactly where two styles differ.
-import ../cascade { Cascade, Entry, Partition }
+import ../cascade { Cascade, Entry }
+import ./partition { Partition }
 import ./cover
 import ../mask { Mask }
 import ../model

@@ -1,5 +1,6 @@
 // Checks a shortened list against its original in every state. It uses none of the draft's code.
-import ../cascade { Cascade, Entry, Partition, is_unmatched, value_in }
+import ../cascade { Cascade, Entry, is_unmatched, value_in }
+import ./partition { Partition }
 import ../mask { Mask }
 import ../selector { State }
 import ../sheet { Sheet }
