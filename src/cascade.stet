@@ -1,10 +1,13 @@
 // Ranks the declarations that compete for each property of each style.
+part proofs/cascade
+
+import ./meaning { declares, outranks }
 import ./selector { Selector, State }
 import ./sheet { Declaration, Property, Sheet, Style, Value }
 
 // One comparison of these words settles any contest. From the top, they have a zero sign bit, one
 // bit for `!important`, six for the number of conditions, and 56 for the rule's position.
-pub type Priority = Int
+pub type Priority = Int where it >= 0
 pub type TermCount = Int where 0 <= it < 64
 pub type Position = Int where 0 <= it < 1 << 56
 
@@ -52,24 +55,129 @@ pub fn Entry.new(
 // A stack has the entries for one property of one style, strongest first.
 pub type Cascade { by_style: List<List<List<Entry>>> }
 
+// The stack has an entry for each of the sheet's declarations for this style and property, has no
+// others, and is in order.
+pub spec fn is_stack_of(sheet: Sheet, style: Int, property: Int, stack: [Entry]) -> Bool {
+  opaque
+  (every at in 0..stack.size { is_entry_of(sheet, style, property, stack[at]) })
+    and (every rule in 0..sheet.rules.size {
+      every slot in 0..sheet.rules[rule].declarations.size {
+        if declares(sheet, style, property, rule, slot) { has_entry(stack, rule, slot) }
+      }
+    })
+    and every j in 0..stack.size {
+      every i in 0..j {
+        not outranks(sheet, stack[j].rule, stack[j].slot, stack[i].rule, stack[i].slot)
+      }
+    }
+}
+
+pub spec fn has_entry(stack: [Entry], rule: Int, slot: Int) -> Bool {
+  any entry in stack { entry.rule == rule and entry.slot == slot }
+}
+
+pub spec fn is_entry_of(sheet: Sheet, style: Int, property: Int, entry: Entry) -> Bool {
+  if not declares(sheet, style, property, entry.rule, entry.slot) { return false }
+  rule = sheet.rules[entry.rule]
+  declaration = rule.declarations[entry.slot]
+  entry.selector == rule.selector
+    and entry.value == declaration.value
+    and entry.line == declaration.line
+    and rule.selector.term_count() < 64
+    and entry.priority == priority(declaration.is_important, rule.selector.term_count(), entry.rule)
+}
+
+pub spec fn Cascade.stack_at(self, style: Int, property: Int) -> [Entry] {
+  stack_in(@by_style, style, property)
+}
+
+spec fn stack_in(by_style: [List<List<Entry>>], style: Int, property: Int) -> [Entry] {
+  if 0 <= style < by_style.size and 0 <= property < by_style[style].size {
+    by_style[style][property]
+  } else {
+    []
+  }
+}
+
+pub spec fn Cascade.ranks(self, sheet: Sheet) -> Bool {
+  every style: Style {
+    every property: Property {
+      is_stack_of(sheet, style, property, @stack_at(style, property))
+    }
+  }
+}
+
 pub fn Cascade.new(sheet: Sheet) -> Cascade {
+  claim result.ranks(sheet)
+
   var by_style = List.filled(sheet.styles.size, List.filled(sheet.properties.size, List<Entry>()))
   for position, rule in sheet.rules {
+    invariant are_gathered(sheet, by_style, position - 1, 0)
+
     // If a rule sets a property twice, this puts the later one first, and the sort is stable.
+    proof start_rule(sheet, by_style, position)
     for slot, declaration in reverse rule.declarations {
+      invariant are_gathered(sheet, by_style, position, slot)
+
       entry = Entry.new(rule.selector, declaration, position, slot)
-      for style in rule.styles { by_style[style][declaration.property].push(entry) }
+      for done, style in rule.styles {
+        invariant is_gathering(sheet, by_style, position, slot, done)
+
+        spec before = by_style
+        by_style[style][declaration.property].push(entry)
+        proof gather_one(sheet, before, by_style, entry, done)
+      }
+
+      proof finish_declaration(sheet, by_style, position, slot)
     }
   }
 
-  for edit stacks in by_style {
-    for edit stack in stacks { stack.sort_by_int(entry => -entry.priority) }
+  spec gathered = by_style
+  for done, edit stacks in by_style {
+    invariant by_style.size == gathered.size
+    invariant every style in 0..done { are_sortings_of(by_style[style], gathered[style]) }
+    invariant every style in done..gathered.size { by_style[style] == gathered[style] }
+
+    sort_each(edit stacks)
+  }
+
+  prove every style: Style {
+    every property: Property {
+      is_stack_of(sheet, style, property, stack_in(by_style, style, property))
+    }
+  } by {
+    sorting_ranks(
+      sheet,
+      style,
+      property,
+      stack_in(gathered, style, property),
+      stack_in(by_style, style, property),
+    )
   }
 
   Cascade { by_style }
 }
 
+fn sort_each(edit stacks: [List<Entry>]) {
+  claim are_sortings_of(stacks, old stacks)
+
+  for done, edit stack in stacks {
+    invariant every at in 0..done { is_sorting_of(stacks[at], (old stacks)[at]) }
+    invariant every at in done..stacks.size { stacks[at] == (old stacks)[at] }
+
+    sort(edit stack)
+  }
+}
+
+fn sort(edit stack: [Entry]) {
+  claim is_sorting_of(stack, old stack)
+
+  stack.sort_by_int(entry => -entry.priority)
+}
+
 pub fn Cascade.stack(self, style: Style, property: Property) -> [Entry] {
+  claim result == @stack_at(style, property)
+
   @by_style[style][property]
 }
 
@@ -97,3 +205,34 @@ pub fn winner(stack: [Entry], state: State) -> Entry? {
 }
 
 pub spec fn value_in(stack: [Entry], state: State) -> Value? { winner(stack, state)?.value }
+
+// The first entry that matches is the declaration that wins, and no other does.
+pub proof fn first_match_wins(
+  sheet: Sheet,
+  style: Int,
+  property: Int,
+  stack: [Entry],
+  state: State,
+) {
+  require is_stack_of(sheet, style, property, stack)
+  claim every rule: Int {
+    every slot: Int {
+      meaning.wins(sheet, style, property, state, rule, slot)
+        == (winner(stack, state) is some(entry) and entry.rule == rule and entry.slot == slot)
+    }
+  } by {
+    unfold is_stack_of(sheet, style, property, stack)
+    if stack.find_where(entry => entry.selector.matches(state)) is some(at) {
+      prove wins(stack, at, state)
+      first_wins(sheet, style, property, stack, state, at)
+    }
+  }
+
+  claim if winner(stack, state) is some(entry) { is_entry_of(sheet, style, property, entry) } by {
+    unfold is_stack_of(sheet, style, property, stack)
+  }
+
+  claim every value: Value {
+    meaning.has_value(sheet, style, property, state, value) == (value_in(stack, state) == value)
+  }
+}

@@ -21,3 +21,57 @@ pub spec fn no_two_are_on(group: [Condition], state: State) -> Bool {
     every i in 0..j { not (has_bit(state, group[i]) and has_bit(state, group[j])) }
   }
 }
+
+// A declaration is named by its rule's position and its own within that rule. This says that there
+// is one there, and that it's for this property of this style.
+pub spec fn declares(sheet: Sheet, style: Int, property: Int, rule: Int, slot: Int) -> Bool {
+  0 <= rule < sheet.rules.size
+    and 0 <= slot < sheet.rules[rule].declarations.size
+    and sheet.rules[rule].declarations[slot].property == property
+    and any own in sheet.rules[rule].styles { own == style }
+}
+
+// `!important` beats more conditions, which beat a later place in the file.
+pub spec fn outranks(sheet: Sheet, rule: Int, slot: Int, other_rule: Int, other_slot: Int) -> Bool {
+  own = sheet.rules.get(rule) else return false
+  other = sheet.rules.get(other_rule) else return false
+  is_important = own.declarations.get(slot)?.is_important == true
+  if is_important != (other.declarations.get(other_slot)?.is_important == true) {
+    return is_important
+  }
+
+  terms = own.selector.term_count()
+  if terms != other.selector.term_count() { return terms > other.selector.term_count() }
+  if rule != other_rule { rule > other_rule } else { slot > other_slot }
+}
+
+// The declaration applies in this state, and no other that does outranks it.
+pub spec fn wins(
+  sheet: Sheet,
+  style: Int,
+  property: Int,
+  state: State,
+  rule: Int,
+  slot: Int,
+) -> Bool {
+  declares(sheet, style, property, rule, slot)
+    and sheet.rules[rule].selector.matches(state)
+    and every other_rule in 0..sheet.rules.size {
+      every other_slot in 0..sheet.rules[other_rule].declarations.size {
+        if declares(sheet, style, property, other_rule, other_slot)
+            and sheet.rules[other_rule].selector.matches(state) {
+          not outranks(sheet, other_rule, other_slot, rule, slot)
+        }
+      }
+    }
+}
+
+// The property has this value in this state. It's unset if it has none.
+pub spec fn has_value(sheet: Sheet, style: Int, property: Int, state: State, value: Int) -> Bool {
+  any rule in 0..sheet.rules.size {
+    any slot in 0..sheet.rules[rule].declarations.size {
+      wins(sheet, style, property, state, rule, slot)
+        and sheet.rules[rule].declarations[slot].value == value
+    }
+  }
+}
