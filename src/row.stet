@@ -20,6 +20,8 @@ pub inline fn row_of(word: fn(Lane) -> u64) -> Row {
 
 // Has a bit for each lane that isn't zero.
 pub inline fn used_lanes(states: Row) -> u8 {
+  claim every lane in 0..8 { has_bit(result, lane) == (states[lane] != 0) }
+
   var used = u8(0)
   for lane in 0..8 {
     used |= if states[lane] != 0 { u8(1) << lane } else { 0 }
@@ -28,20 +30,43 @@ pub inline fn used_lanes(states: Row) -> u8 {
   used
 }
 
-pub inline fn has_any(states: Row) -> Bool { used_lanes(states) != 0 }
+pub inline fn has_any(states: Row) -> Bool {
+  claim result == any place in 0..512 { has(states, place) }
+
+  prove if first(states) is some(place) { has(states, place) }
+  used_lanes(states) != 0
+}
 
 pub inline fn first(states: Row) -> Place? {
+  claim if result is some(place) {
+    has(states, place)
+  } else {
+    every place in 0..512 { not has(states, place) }
+  }
+
   used = used_lanes(states)
   if used == 0 { return none }
   lane = used.trailing_zeros()
   64 * lane + states[lane].trailing_zeros()
 }
 
-pub inline fn union(a: Row, b: Row) -> Row { row_of(lane => a[lane] | b[lane]) }
+pub inline fn union(a: Row, b: Row) -> Row {
+  claim every place in 0..512 { has(result, place) == (has(a, place) or has(b, place)) }
 
-pub inline fn common(a: Row, b: Row) -> Row { row_of(lane => a[lane] & b[lane]) }
+  row_of(lane => a[lane] | b[lane])
+}
 
-pub inline fn without(a: Row, b: Row) -> Row { row_of(lane => a[lane] & ~b[lane]) }
+pub inline fn common(a: Row, b: Row) -> Row {
+  claim every place in 0..512 { has(result, place) == (has(a, place) and has(b, place)) }
+
+  row_of(lane => a[lane] & b[lane])
+}
+
+pub inline fn without(a: Row, b: Row) -> Row {
+  claim every place in 0..512 { has(result, place) == (has(a, place) and not has(b, place)) }
+
+  row_of(lane => a[lane] & ~b[lane])
+}
 
 // What a selector matches within a row: the same `bits` in each of some `lanes`.
 pub data Stamp { bits: u64, lanes: u8 }
@@ -52,6 +77,10 @@ const all_off = List.filled_by(64, conditions => Selector { off: u32(conditions)
 
 // Looks only at the selector's first nine conditions.
 pub inline fn Stamp.new(terms: Selector) -> Stamp {
+  claim every place in 0..512 {
+    result.has(place) == Selector { on: terms.on & 511, off: terms.off & 511 }.matches(u32(place))
+  }
+
   lanes = all_on[(terms.on >> word_conditions) & 7] & all_off[(terms.off >> word_conditions) & 7]
   Stamp { bits: all_on[terms.on & 63] & all_off[terms.off & 63], lanes: u8(lanes & 0xff) }
 }
@@ -61,9 +90,15 @@ pub spec fn Stamp.has(self, place: Place) -> Bool {
 }
 
 pub inline fn Stamp.inside(self, states: Row) -> Row {
+  claim every place in 0..512 { has(result, place) == (has(states, place) and @has(place)) }
+
   row_of(lane => if (@lanes >> lane) & 1 == 1 { states[lane] & @bits } else { 0 })
 }
 
 pub inline fn Stamp.outside(self, states: Row) -> Row {
+  claim every place in 0..512 {
+    has(result, place) == (has(states, place) and not @has(place))
+  }
+
   row_of(lane => if (@lanes >> lane) & 1 == 1 { states[lane] & ~@bits } else { states[lane] })
 }
