@@ -8,7 +8,7 @@ part cover_row
 
 import masks
 import ./labels { Labels, Layout, forbidden, labels_of, states_with, unlabeled }
-import ./row { Lane, Row, Stamp, common, has_any, row_conditions, row_of, union, without }
+import ./row { Lane, Row, Stamp, common, full, has_any, row_conditions, row_of, union, without }
 import ./selector { Condition, Selector, max_conditions, stripes, word_conditions }
 
 // A selector and its label in one word, which sorts by label and then in the order of printing.

@@ -11,8 +11,6 @@ data Problems { must: [Row; 8], may: [Row; 8], cubes: Row }
 // Each problem's first selector, and its stamp.
 data Answers { cubes: Row, bits: Row, lanes: Row }
 
-const full: Row = [u64.max_value(); 8]
-
 // `left` is scratch space, with a row for each part.
 simd fn cover_rows(
   edit parts: [Part],

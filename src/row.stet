@@ -9,6 +9,7 @@ pub type Lane = Int where 0 <= it < 8
 pub type Place = Int where 0 <= it < 512
 
 pub const empty: Row = [0; 8]
+pub const full: Row = [u64.max_value(); 8]
 
 pub spec fn has(states: Row, place: Place) -> Bool { has_bit(states[place / 64], place % 64) }
 

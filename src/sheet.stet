@@ -53,6 +53,24 @@ pub fn Sheet.allowed(self) -> Mask {
   allowed
 }
 
+// Returns selectors for the states that any constraint rules out.
+pub fn Sheet.forbidden(self) -> List<Selector> {
+  claim every state: State {
+    none_matches(result, state) == every constraint in @constraints { permits(constraint, state) }
+  }
+
+  var found = List<Selector>()
+  for done, constraint in @constraints {
+    invariant every state: State {
+      none_matches(found, state) == every at in 0..done { permits(@constraints[at], state) }
+    }
+
+    found.append(constraint.forbidden())
+  }
+
+  found
+}
+
 pub fn Constraint.apply(self, edit allowed: Mask) {
   claim allowed.words.size == (old allowed).words.size
   claim every state: State {

@@ -2,76 +2,204 @@
 //
 // The nine conditions that the constraints mention least vary within a row. Each combination of the
 // others is a block, and is left out if it has no allowed state. The example's 128 rows become 24.
+part proofs/space
+
+import ./meaning { is_allowed }
+import ./places { Order, Places, are_distinct, gather }
 import ./row { Place, Row, Stamp, has_any, row_conditions }
-import ./selector { Condition, Selector }
+import ./selector { Condition, ConditionCount, Selector, State, none_matches }
 import ./sheet { Sheet }
 
 // `false_terms` are the terms that hold nowhere in the block, packed as `Selector.word` does.
 pub data Block { allowed: Row, false_terms: u64 }
 
-pub type Space {
-  pub readonly blocks: List<Block>,
+pub type Space { pub readonly blocks: List<Block>, places: Places }
+  claim every block in @blocks { is_block(@places, block) }
 
-  // For each byte of a set of conditions, those of them that vary within a row, by their places.
-  inner: [[u16; 256]; 3],
+// The block has each condition either on or off, apart from those that vary within a row.
+spec fn is_block(inner: Places, block: Block) -> Bool {
+  on_in(block) & inner.varying() == 0 and block.false_terms == false_terms_of(inner, on_in(block))
+}
 
-  // For each place in a row, which of those conditions are on there.
-  on_at: [u32; 512],
+spec fn on_in(block: Block) -> u32 { u32(block.false_terms >> 32) }
+
+fn false_terms_of(inner: Places, on: u32) -> u64 {
+  Selector { on: ~(on | inner.varying()), off: on }.word()
+}
+
+spec fn state_in(inner: Places, block: Block, place: Place) -> State {
+  on_in(block) | inner.on(place)
+}
+
+// The state that a place in a block stands for.
+pub spec fn Space.state_at(self, block: Block, place: Place) -> State {
+  state_in(@places, block, place)
+}
+
+pub spec fn Space.has(self, state: State) -> Bool {
+  any block in @blocks {
+    any place in 0..512 {
+      row.has(block.allowed, place) and @state_at(block, place) == state
+    }
+  }
 }
 
 // A selector's mask in a space, which is never stored: each row is either the stamp's or empty.
 pub data Shape { terms: u64, stamp: Stamp }
 
 pub fn Space.new(sheet: Sheet) -> Space {
-  forbidden = sheet.constraints.flat_map(constraint => constraint.forbidden())
+  claim every state: State { result.has(state) == is_allowed(sheet, state) }
 
-  // A sheet with fewer than nine conditions gets some that no rule mentions.
-  var conditions: List<Condition> =
-    List.filled_by(max(sheet.conditions.size, row_conditions), c => c)
-  conditions.sort_by(c => forbidden.count(terms => (terms.on | terms.off) & selector.bit(c) != 0))
-
-  var made = Space { blocks: [], inner: [[0; 256]; 3], on_at: [0; 512] }
-  for place, condition in conditions[..row_conditions] {
-    for byte in 0..256 {
-      made.inner[condition / 8][byte] |= u16((byte >> (condition % 8)) & 1) << place
+  forbidden = sheet.forbidden()
+  inner = Places.new(least_mentioned(sheet.conditions.size, forbidden))
+  declared = (u32(1) << sheet.conditions.size) - 1
+  var blocks = List<Block>()
+  combinations = subsets(declared & ~inner.varying())
+  whole = declared_places(inner, declared)
+  shapes = forbidden.map(terms => shape_of(inner, terms))
+  for done, on in combinations {
+    invariant every block in blocks { is_block(inner, block) and has_allowed(sheet, inner, block) }
+    invariant every at in 0..done {
+      every place in 0..512 {
+        if is_allowed(sheet, combinations[at] | inner.on(place)) {
+          any block in blocks { on_in(block) == combinations[at] }
+        }
+      }
     }
 
-    for at in 0..512 { made.on_at[at] |= u32((at >> place) & 1) << condition }
-  }
+    prove combinations.has(on)
+    proof is_within_both(on, declared, inner.varying())
+    var block = Block { allowed: whole, false_terms: false_terms_of(inner, on) }
+    proof makes_block(inner, on, block)
+    block.allowed = outside_all(block, shapes)
+    prove has_allowed(sheet, inner, block) by {
+      prove every place in 0..512 {
+        (state_in(inner, block, place) < 1 << sheet.conditions.size) == row.has(whole, place)
+      } by {
+        below_limit(on, inner.on(place), sheet.conditions.size)
+      }
 
-  var blocks: List<Block> = [Block { allowed: [u64.max_value(); 8], false_terms: 0 }]
-  for condition in conditions[row_conditions..] {
-    for at in 0..blocks.size {
-      off = blocks[at]
-      bit = selector.bit(condition)
-      blocks.push(Block { ..off, false_terms: off.false_terms | Selector { off: bit }.word() })
-      blocks[at].false_terms |= Selector { on: bit }.word()
+      prove every place in 0..512 {
+        none_matches(forbidden, state_in(inner, block, place))
+          == every shape in shapes { not shape.matches(block, place) }
+      }
     }
+
+    if has_any(block.allowed) { blocks.push(block) }
   }
 
-  for terms in forbidden {
-    shape = made.shape(terms)
-    for edit block in blocks { block.allowed = shape.in_block(block).outside(block.allowed) }
+  made = Space { blocks, places: inner }
+  prove every state: State {
+    if is_allowed(sheet, state) { made.has(state) }
+  } by {
+    on = state & ~inner.varying()
+    place = gather(inner.order, state)
+    places.scatter_undoes_gather(inner.order, state)
+    splits(state, inner.varying(), sheet.conditions.size)
+    prove on | inner.on(place) == state
+    prove combinations.has(on)
+    prove any block in made.blocks { on_in(block) == on }
   }
 
-  made.blocks = blocks.filter(block => has_any(block.allowed))
   made
 }
 
-pub inline fn Space.shape(self, terms: Selector) -> Shape {
-  Shape {
-    terms: terms.word(),
-    stamp: Stamp.new(Selector { on: @places(terms.on), off: @places(terms.off) }),
+// A sheet with fewer than nine conditions gets some that are never on.
+fn least_mentioned(count: ConditionCount, forbidden: [Selector]) -> Order {
+  claim are_distinct(result)
+
+  var conditions: List<Condition> = List.filled_by(max(count, row_conditions), c => c)
+  conditions.sort_by(c => forbidden.count(terms => (terms.on | terms.off) & selector.bit(c) != 0))
+  var order: Order = [0; row_conditions]
+  for k in 0..row_conditions { order[k] = conditions[k] }
+  order
+}
+
+// Returns the places at which only declared conditions are on.
+fn declared_places(inner: Places, declared: u32) -> Row {
+  claim every place in 0..512 { row.has(result, place) == (inner.on(place) & ~declared == 0) }
+
+  terms = Selector { off: ~declared & 0xff_ffff }
+  found = inner.stamp(terms).inside(row.full)
+  prove every place in 0..512 { row.has(found, place) == (inner.on(place) & ~declared == 0) } by {
+    places.scatter_stays_inside(inner.order, place)
   }
+
+  found
+}
+
+// Returns each combination of these conditions.
+fn subsets(conditions: u32) -> List<u32> {
+  claim has_subsets(result, conditions)
+
+  var found: List<u32> = [0], done = u32(0)
+  while done != conditions {
+    invariant has_subsets(found, done) and done & ~conditions == 0
+
+    bit = u32(1) << (conditions & ~done).trailing_zeros()
+    more = found.map(on => on | bit)
+    proof doubling_adds_a_condition(found, more, done, (conditions & ~done).trailing_zeros())
+    found.append(more)
+    done |= bit
+  }
+
+  found
+}
+
+fn outside_all(block: Block, shapes: [Shape]) -> Row {
+  claim every place in 0..512 {
+    row.has(result, place)
+      == (row.has(block.allowed, place)
+        and every shape in shapes { not shape.matches(block, place) })
+  }
+
+  var left = block.allowed
+  for done, shape in shapes {
+    invariant every place in 0..512 {
+      row.has(left, place)
+        == (row.has(block.allowed, place)
+          and every at in 0..done { not shapes[at].matches(block, place) })
+    }
+
+    left = shape.in_block(block).outside(left)
+  }
+
+  left
+}
+
+// The shape has a place just when the selector matches the state that it stands for.
+pub spec fn Space.is_shape_of(self, shape: Shape, terms: Selector) -> Bool {
+  every block in @blocks {
+    every place in 0..512 {
+      shape.matches(block, place) == terms.matches(@state_at(block, place))
+    }
+  }
+}
+
+pub inline fn Space.shape(self, terms: Selector) -> Shape {
+  claim @is_shape_of(result, terms)
+
+  shape_of(@places, terms)
+}
+
+inline fn shape_of(inner: Places, terms: Selector) -> Shape {
+  claim every block: Block {
+    every place in 0..512 {
+      if is_block(inner, block) {
+        result.matches(block, place) == terms.matches(state_in(inner, block, place))
+      }
+    }
+  } by {
+    places.scatter_stays_inside(inner.order, place)
+    matches_in_two_parts(terms, inner.varying(), on_in(block), inner.on(place))
+  }
+
+  Shape { terms: terms.word(), stamp: inner.stamp(terms) }
 }
 
 // Returns the terms that are false in one state.
 pub inline fn Space.false_terms(self, block: Block, place: Place) -> u64 {
-  block.false_terms | Selector { on: @on_at[511 - place], off: @on_at[place] }.word()
-}
-
-inline fn Space.places(self, conditions: u32) -> u32 {
-  @inner[0][conditions & 0xff] | @inner[1][(conditions >> 8) & 0xff] | @inner[2][conditions >> 16]
+  block.false_terms | Selector { on: @places.on(511 - place), off: @places.on(place) }.word()
 }
 
 pub inline fn Shape.reaches(self, block: Block) -> Bool { @terms & block.false_terms == 0 }
@@ -81,5 +209,7 @@ pub spec fn Shape.matches(self, block: Block, place: Place) -> Bool {
 }
 
 pub inline fn Shape.in_block(self, block: Block) -> Stamp {
+  claim every place in 0..512 { result.has(place) == @matches(block, place) }
+
   Stamp { bits: @stamp.bits, lanes: if @reaches(block) { @stamp.lanes } else { 0 } }
 }

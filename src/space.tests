@@ -4,13 +4,12 @@ test "a selector's shape has as many states as it matches" (seed: u64) {
   sample = model.wide_sheet(seed)
   space = Space.new(sample)
   allowed = sample.allowed()
-  copies = 1 << max(row_conditions - sample.conditions.size, 0)
   for rule in sample.rules {
     shape = space.shape(rule.selector)
     count = space.blocks.sum(block => {
       shape.in_block(block).inside(block.allowed).sum(word => word.count_ones())
     })
 
-    expect count == copies * allowed.matching(rule.selector).count()
+    expect count == allowed.matching(rule.selector).count()
   }
 }
