@@ -2,11 +2,21 @@
 // State s is in row s / 512.
 import ./mask { Mask }
 import ./row { Row, Stamp, row_conditions, row_of }
-import ./selector { Selector }
+import ./selector { Selector, State }
+
+pub spec fn has(states: [Row], state: State) -> Bool {
+  Int(state) / 512 < states.size and row.has(states[Int(state) / 512], Int(state) % 512)
+}
 
 // A mask with fewer than nine conditions is padded with states that it doesn't have.
 pub fn rows_of(states: Mask) -> List<Row> {
-  states.words.chunks(8).map(words => row_of(lane => words.get(lane) else 0))
+  claim result.size == (states.words.size + 7) / 8
+  claim every state: State { has(result, state) == states.has(state) }
+
+  List.filled_by(
+    (states.words.size + 7) / 8,
+    at => row_of(lane => states.words.get(8 * at + lane) else 0),
+  )
 }
 
 // Visits just the rows that the selector's higher conditions match, in rising order.

@@ -1,7 +1,7 @@
 // What a sheet means, one state at a time, in the words of README.md. The claims are stated in
 // these terms, so nothing here may use a mask, a priority word or a stack.
 import ./selector { Condition, State }
-import ./sheet { Constraint, Sheet }
+import ./sheet { Constraint, Property, Sheet, Style }
 
 pub spec fn is_allowed(sheet: Sheet, state: State) -> Bool {
   state < 1 << sheet.conditions.size
@@ -64,6 +64,16 @@ pub spec fn wins(
         }
       }
     }
+}
+
+pub spec fn wins_somewhere(sheet: Sheet, rule: Int, slot: Int) -> Bool {
+  any style: Style {
+    any property: Property {
+      any state: State {
+        is_allowed(sheet, state) and wins(sheet, style, property, state, rule, slot)
+      }
+    }
+  }
 }
 
 // The property has this value in this state. It's unset if it has none.

@@ -1,7 +1,10 @@
 // Works out once what every answer starts from: which entries win anywhere.
+part proofs/survey
+
 import masks
-import ./cascade { Cascade, Entry }
+import ./cascade { Cascade, Entry, is_unmatched, winner }
 import ./grid
+import ./meaning { is_allowed }
 import ./row { Row, has_any, union }
 import ./selector { Selector, State }
 import ./sheet { Property, Sheet, Style }
@@ -14,8 +17,30 @@ pub type Survey {
   pub readonly ranked: Cascade,
   by_property: List<List<Winners>>,
 }
+  claim every state: State { grid.has(@allowed, state) == is_allowed(@sheet, state) }
+  claim every state: State { @space.has(state) == is_allowed(@sheet, state) }
+  claim @ranked.ranks(@sheet)
+  claim @by_property.size == @sheet.properties.size
+  claim every property, by_style in @by_property {
+    by_style.size == @sheet.styles.size and every style, winners in by_style {
+      are_winners_of(@space, @ranked.stack_at(style, property), winners.entries)
+    }
+  }
+
+// The entries have the stack's winner in every allowed state, and each is the winner in one.
+pub spec fn are_winners_of(states: Space, stack: [Entry], entries: [Entry]) -> Bool {
+  opaque
+  (every state: State {
+    if states.has(state) { winner(entries, state) == winner(stack, state) }
+  })
+    and every entry in entries {
+      any state: State { states.has(state) and winner(stack, state) == entry }
+    }
+}
 
 pub fn Survey.new(take sheet: Sheet) -> Survey {
+  claim result.sheet == old sheet
+
   states = Space.new(sheet)
   ranked = Cascade.new(sheet)
   by_property = List.filled_by(sheet.properties.size, property => {
@@ -26,6 +51,8 @@ pub fn Survey.new(take sheet: Sheet) -> Survey {
 }
 
 pub fn Survey.winners(self, style: Style, property: Property) -> read Winners {
+  claim are_winners_of(@space, @ranked.stack_at(style, property), result.entries)
+
   @by_property[property][style]
 }
 
@@ -48,27 +75,110 @@ pub type Winners {
   // Each entry's `Selector.word`, and then words that match nothing.
   terms: List<[u64; 32]>,
 }
+  claim @entries.size <= 32 * @terms.size
+  claim every at in 0..32 * @terms.size { @terms[at / 32][at % 32] == word_at(@entries, at) }
+
+fn word_at(entries: [Entry], at: Size) -> u64 {
+  if at < entries.size { entries[at].selector.word() } else { u64.max_value() }
+}
 
 fn Winners.new(states: Space, stack: [Entry]) -> Winners {
-  wins = winning_shapes(states.blocks, stack.map(entry => states.shape(entry.selector)))
-  count = wins.count(does => does)
-  var entries = List<Entry>(), terms = List.filled(count.ceil_div(32), [u64.max_value(); 32])
-  entries.reserve_exact(count)
-  for at, entry in stack {
-    if not wins[at] { continue }
-    terms[entries.size / 32][entries.size % 32] = entry.selector.word()
-    entries.push(entry)
+  claim are_winners_of(states, stack, result.entries)
+
+  shapes = stack.map(entry => states.shape(entry.selector))
+  wins = winning_shapes(states.blocks, shapes)
+  proof shapes_win_as_entries_do(states, stack, shapes, wins)
+  entries = chosen(stack, wins)
+  proof unfold are_winners_of(states, stack, entries)
+  var terms = List.filled(entries.size.ceil_div(32), [u64.max_value(); 32])
+  for done, entry in entries {
+    invariant every at in 0..32 * terms.size {
+      terms[at / 32][at % 32]
+        == if at < done { entries[at].selector.word() } else { u64.max_value() }
+    }
+
+    terms[done / 32][done % 32] = entry.selector.word()
   }
 
   Winners { entries, terms }
 }
 
+// Leaving out other entries changes nothing in a state whose winner is chosen.
+fn chosen(stack: [Entry], is_chosen: [Bool]) -> List<Entry> {
+  require is_chosen.size == stack.size
+  claim every entry in result {
+    any at in 0..stack.size { is_chosen[at] and stack[at] == entry }
+  }
+
+  claim every state: State {
+    if keeps_winner(stack, is_chosen, state) { winner(result, state) == winner(stack, state) }
+  }
+
+  var entries = List<Entry>()
+  entries.reserve_exact(is_chosen.count(does => does))
+  for done, entry in stack {
+    invariant every kept in entries {
+      any at in 0..stack.size { is_chosen[at] and stack[at] == kept }
+    }
+
+    invariant every state: State {
+      if keeps_winner(stack, is_chosen, state) {
+        if is_unmatched(stack, done, state) {
+          is_unmatched(entries, entries.size, state)
+        } else {
+          winner(entries, state) == winner(stack, state)
+        }
+      }
+    }
+
+    if is_chosen[done] {
+      spec before = entries
+      entries.push(entry)
+      prove every state: State {
+        winner(entries, state)
+          == (winner(before, state)
+            else (if entry.selector.matches(state) { some(entry) } else { none }))
+      } by {
+        cascade.winner_after_push(before, entry, entries, state)
+      }
+    }
+  }
+
+  entries
+}
+
+spec fn keeps_winner(stack: [Entry], is_chosen: [Bool], state: State) -> Bool {
+  every at in 0..is_chosen.size { is_chosen[at] or not cascade.wins(stack, at, state) }
+}
+
 // Returns the entry that gives the property its value in an allowed state, or none if it's unset.
 pub inline fn Winners.in_state(self, state: State) -> read Entry? {
+  claim result == winner(@entries, state)
+
   false_terms = Selector { on: ~state, off: state }.word()
+  prove every at in 0..32 * @terms.size {
+    (word_at(@entries, at) & false_terms == 0)
+      == (at < @entries.size and @entries[at].selector.matches(state))
+  } by {
+    if at < @entries.size {
+      word_matches(@entries[at].selector, state)
+    } else {
+      word_matches(Selector {}, state)
+    }
+  }
+
   for at, terms in @terms {
+    invariant is_unmatched(@entries, 32 * at, state)
+
     matches = masks.bitmask_x32(k => terms[k] & false_terms == 0)
-    if matches != 0 { return @entries[32 * at + matches.trailing_zeros()] }
+    prove every i in 32 * at..32 * at + 32 {
+      has_bit(matches, i - 32 * at) == (i < @entries.size and @entries[i].selector.matches(state))
+    }
+
+    if matches != 0 {
+      prove cascade.wins(@entries, 32 * at + matches.trailing_zeros(), state)
+      return @entries[32 * at + matches.trailing_zeros()]
+    }
   }
 
   none
@@ -78,30 +188,69 @@ pub inline fn Winners.in_state(self, state: State) -> read Entry? {
 simd fn winning_shapes(blocks: [Block], stack: [Shape]) -> List<Bool> {
   claim result.size == stack.size
 
-  // An entry that's said not to win is the first match in no allowed state.
-  tested claim every at in 0..stack.size {
-    result[at] or every block in blocks {
-      every place in 0..512 { not wins_at(stack, at, block, place) }
-    }
-  }
+  // An entry is said to win just if it's the first match in some allowed state.
+  claim every at in 0..stack.size { result[at] == wins_in(blocks, stack, at) }
 
   var wins = List.filled(stack.size, false)
   if stack.is_empty() { return wins }
-  for block in blocks {
-    var left = block.allowed
-    for at, shape in stack {
-      stamp = shape.in_block(block)
-      wins[at] |= has_any(stamp.inside(left))
-      left = stamp.outside(left)
-      if not has_any(left) { break }
+  for done, block in blocks {
+    invariant wins.size == stack.size
+    invariant every at in 0..stack.size {
+      wins[at] == any k in 0..done { wins_in_block(stack, at, blocks[k]) }
     }
+
+    add_wins(edit wins, block, stack)
   }
 
   wins
 }
 
+inline fn add_wins(edit wins: [Bool], block: Block, stack: [Shape]) {
+  require wins.size == stack.size
+  claim every at in 0..stack.size {
+    wins[at] == ((old wins)[at] or wins_in_block(stack, at, block))
+  }
+
+  var left = block.allowed
+  for at, shape in stack {
+    invariant every place in 0..512 { row.has(left, place) == is_left(stack, at, block, place) }
+    invariant every k in 0..stack.size {
+      wins[k] == ((old wins)[k] or (k < at and wins_in_block(stack, k, block)))
+    }
+
+    stamp = shape.in_block(block)
+    prove every place in 0..512 {
+      row.has(stamp.inside(left), place) == wins_at(stack, at, block, place)
+    }
+
+    prove has_any(stamp.inside(left)) == wins_in_block(stack, at, block)
+    wins[at] |= has_any(stamp.inside(left))
+    left = stamp.outside(left)
+    if not has_any(left) {
+      prove every place in 0..512 {
+        not row.has(left, place) and not is_left(stack, at + 1, block, place)
+      }
+
+      prove every k in at + 1..stack.size { not wins_in_block(stack, k, block) }
+      break
+    }
+  }
+}
+
+spec fn wins_in(blocks: [Block], stack: [Shape], at: Int) -> Bool {
+  any block in blocks { wins_in_block(stack, at, block) }
+}
+
+spec fn wins_in_block(stack: [Shape], at: Int, block: Block) -> Bool {
+  any place in 0..512 { wins_at(stack, at, block, place) }
+}
+
 spec fn wins_at(stack: [Shape], at: Int, block: Block, place: row.Place) -> Bool {
+  0 <= at < stack.size and stack[at].matches(block, place) and is_left(stack, at, block, place)
+}
+
+// The place is allowed, and none of the first `count` shapes matches it.
+spec fn is_left(stack: [Shape], count: Int, block: Block, place: row.Place) -> Bool {
   row.has(block.allowed, place)
-    and stack[at].matches(block, place)
-    and every other in 0..at { not stack[other].matches(block, place) }
+    and every other in 0..min(count, stack.size) { not stack[other].matches(block, place) }
 }

@@ -205,3 +205,15 @@ proof fn first_wins(
 
   unfold is_stack_of(sheet, style, property, stack)
 }
+
+pub proof fn winner_after_push(stack: [Entry], entry: Entry, longer: [Entry], state: State) {
+  require longer == stack + [entry]
+  claim winner(longer, state)
+    == (winner(stack, state) else (if entry.selector.matches(state) { some(entry) } else { none }))
+
+  if stack.find_where(own => own.selector.matches(state)) is some(at) {
+    prove wins(stack, at, state) and wins(longer, at, state)
+  } else {
+    prove wins(longer, stack.size, state) == entry.selector.matches(state)
+  }
+}
