@@ -99,8 +99,13 @@ spec fn stack_in(by_style: [List<List<Entry>>], style: Int, property: Int) -> [E
   }
 }
 
+spec fn has_stack_for_each(sheet: Sheet, by_style: [List<List<Entry>>]) -> Bool {
+  by_style.size == sheet.styles.size
+    and every stacks in by_style { stacks.size == sheet.properties.size }
+}
+
 pub spec fn Cascade.ranks(self, sheet: Sheet) -> Bool {
-  every style: Style {
+  has_stack_for_each(sheet, @by_style) and every style: Style {
     every property: Property {
       is_stack_of(sheet, style, property, @stack_at(style, property))
     }
@@ -112,16 +117,18 @@ pub fn Cascade.new(sheet: Sheet) -> Cascade {
 
   var by_style = List.filled(sheet.styles.size, List.filled(sheet.properties.size, List<Entry>()))
   for position, rule in sheet.rules {
-    invariant are_gathered(sheet, by_style, position - 1, 0)
+    invariant has_stack_for_each(sheet, by_style) and are_gathered(sheet, by_style, position - 1, 0)
 
     // If a rule sets a property twice, this puts the later one first, and the sort is stable.
     proof start_rule(sheet, by_style, position)
     for slot, declaration in reverse rule.declarations {
-      invariant are_gathered(sheet, by_style, position, slot)
+      invariant has_stack_for_each(sheet, by_style)
+        and are_gathered(sheet, by_style, position, slot)
 
       entry = Entry.new(rule.selector, declaration, position, slot)
       for done, style in rule.styles {
-        invariant is_gathering(sheet, by_style, position, slot, done)
+        invariant has_stack_for_each(sheet, by_style)
+          and is_gathering(sheet, by_style, position, slot, done)
 
         spec before = by_style
         by_style[style][declaration.property].push(entry)

@@ -1,7 +1,9 @@
 // Finds the rules and declarations that never win.
 import ./grid { for_each_row }
+import ./meaning { wins_nowhere, wins_somewhere }
 import ./row { Row, Stamp }
 import ./selector { Selector }
+import ./sheet { Property, Rule, Sheet }
 import ./survey { Survey, Winners }
 
 // A declaration that wins in no allowed state of any of its rule's styles.
@@ -17,31 +19,90 @@ pub data Loser {
 pub data Finding { rule: Size, is_whole_rule: Bool, losers: List<Loser> }
 
 pub fn find(survey: Survey) -> List<Finding> {
+  // A rule is called dead only if it wins nowhere, and every rule that wins nowhere is.
+  claim every rule: Size {
+    (any found in result { found.rule == rule and found.is_whole_rule })
+      == wins_nowhere(survey.sheet, rule)
+  }
+
+  // So is a declaration.
+  claim every found in result { are_losers_of(survey.sheet, found.rule, found.losers) }
+  claim every position, rule in survey.sheet.rules {
+    every slot in 0..rule.declarations.size {
+      wins_somewhere(survey.sheet, position, slot) or any found in result { found.rule == position }
+    }
+  }
+
   var findings = List<Finding>(), lines = List<Int>()
   var scratch = List.filled(survey.allowed.size, row.empty)
   for position, is_live in survey.live_declarations() {
+    invariant every found in findings {
+      are_losers_of(survey.sheet, found.rule, found.losers)
+        and found.is_whole_rule == wins_nowhere(survey.sheet, found.rule)
+    }
+
+    invariant every rule in 0..position {
+      is_all_live(survey.sheet, rule) or any found in findings { found.rule == rule }
+    }
+
     rule = survey.sheet.rules[position]
     var losers = List<Loser>()
-    for slot, declaration in rule.declarations {
-      if is_live[slot] { continue }
-      lines.clear()
-      for style in rule.styles {
-        winners = survey.winners(style, declaration.property)
-        add_winners_over(rule.selector, survey.allowed, winners, edit scratch, edit lines)
+    for slot in 0..is_live.size {
+      invariant every loser in losers { loser.slot < slot and not is_live[loser.slot] }
+      invariant every at in 0..slot {
+        is_live[at] or any loser in losers { loser.slot == at }
       }
 
-      lines.sort()
-      lines.dedup()
+      if is_live[slot] { continue }
+      blame(survey, rule, rule.declarations[slot].property, edit scratch, edit lines)
       losers.push(Loser { slot, beaten_by: copy lines })
     }
 
-    is_whole_rule = losers.size == rule.declarations.size
+    is_whole_rule = not is_live.has(true)
+    prove are_losers_of(survey.sheet, position, losers)
+    prove is_whole_rule == wins_nowhere(survey.sheet, position)
     if is_whole_rule or losers.size > 0 {
       findings.push(Finding { rule: position, is_whole_rule, losers })
     }
   }
 
   findings
+}
+
+// These are all of the rule's declarations that win nowhere, and no others.
+spec fn are_losers_of(sheet: Sheet, rule: Size, losers: [Loser]) -> Bool {
+  rule < sheet.rules.size
+    and (every loser in losers {
+      loser.slot < sheet.rules[rule].declarations.size
+        and not wins_somewhere(sheet, rule, loser.slot)
+    })
+    and every slot in 0..sheet.rules[rule].declarations.size {
+      wins_somewhere(sheet, rule, slot) or any loser in losers { loser.slot == slot }
+    }
+}
+
+spec fn is_all_live(sheet: Sheet, rule: Int) -> Bool {
+  0 <= rule < sheet.rules.size
+    and sheet.rules[rule].declarations.size > 0
+    and every slot in 0..sheet.rules[rule].declarations.size { wins_somewhere(sheet, rule, slot) }
+}
+
+// Sets `lines` to those that beat the rule's dead declaration of this property.
+fn blame(
+  survey: Survey,
+  rule: Rule,
+  property: Property,
+  edit scratch: [Row],
+  edit lines: List<Int>,
+) {
+  lines.clear()
+  for style in rule.styles {
+    winners = survey.winners(style, property)
+    add_winners_over(rule.selector, survey.allowed, winners, edit scratch, edit lines)
+  }
+
+  lines.sort()
+  lines.dedup()
 }
 
 // Adds the lines of a few winners that between them match all of the loser's states. Each is the

@@ -76,6 +76,12 @@ pub spec fn wins_somewhere(sheet: Sheet, rule: Int, slot: Int) -> Bool {
   }
 }
 
+pub spec fn wins_nowhere(sheet: Sheet, rule: Int) -> Bool {
+  0 <= rule < sheet.rules.size and every slot in 0..sheet.rules[rule].declarations.size {
+    not wins_somewhere(sheet, rule, slot)
+  }
+}
+
 // The property has this value in this state. It's unset if it has none.
 pub spec fn has_value(sheet: Sheet, style: Int, property: Int, state: State, value: Int) -> Bool {
   any rule in 0..sheet.rules.size {

@@ -2,9 +2,9 @@
 part proofs/survey
 
 import masks
-import ./cascade { Cascade, Entry, is_unmatched, winner }
+import ./cascade { Cascade, Entry, has_entry, is_unmatched, winner }
 import ./grid
-import ./meaning { is_allowed }
+import ./meaning { is_allowed, wins_somewhere }
 import ./row { Row, has_any, union }
 import ./selector { Selector, State }
 import ./sheet { Property, Sheet, Style }
@@ -58,14 +58,56 @@ pub fn Survey.winners(self, style: Style, property: Property) -> read Winners {
 
 // Says of each declaration of each rule whether it wins anywhere.
 pub fn Survey.live_declarations(self) -> List<List<Bool>> {
+  claim has_flag_for_each(@sheet, result)
+  claim every rule, flags in result {
+    every slot, is_live in flags { is_live == wins_somewhere(@sheet, rule, slot) }
+  }
+
   var is_live = @sheet.rules.map(rule => List.filled(rule.declarations.size, false))
-  for by_style in @by_property {
-    for winners in by_style {
-      for entry in winners.entries { is_live[entry.rule][entry.slot] = true }
+  for property in 0..@sheet.properties.size {
+    invariant is_marked_up_to(@sheet, is_live, property, 0)
+
+    for style in 0..@sheet.styles.size {
+      invariant is_marked_up_to(@sheet, is_live, property, style)
+
+      entries = @winners(style, property).entries[..]
+      proof winners_win(self, style, property, entries)
+      mark(edit is_live, entries)
     }
   }
 
+  prove every rule, flags in is_live {
+    every slot, flag in flags { flag == wins_somewhere(@sheet, rule, slot) }
+  } by {
+    cascade.declarations_have_names(@sheet, @ranked, rule, slot)
+  }
+
   is_live
+}
+
+pub spec fn has_flag_for_each(sheet: Sheet, flags: [List<Bool>]) -> Bool {
+  flags.size == sheet.rules.size
+    and every at, rule in sheet.rules { flags[at].size == rule.declarations.size }
+}
+
+fn mark(edit flags: [List<Bool>], entries: [Entry]) {
+  claim every rule in 0..flags.size {
+    flags[rule].size == (old flags)[rule].size and every slot in 0..flags[rule].size {
+      flags[rule][slot] == ((old flags)[rule][slot] or has_entry(entries, rule, slot))
+    }
+  }
+
+  for done, entry in entries {
+    invariant every rule in 0..flags.size {
+      flags[rule].size == (old flags)[rule].size and every slot in 0..flags[rule].size {
+        flags[rule][slot]
+          == ((old flags)[rule][slot]
+            or any at in 0..done { entries[at].rule == rule and entries[at].slot == slot })
+      }
+    }
+
+    flags[entry.rule][entry.slot] = true
+  }
 }
 
 // The entries of a stack that win in some allowed state, strongest first.

@@ -217,3 +217,19 @@ pub proof fn winner_after_push(stack: [Entry], entry: Entry, longer: [Entry], st
     prove wins(longer, stack.size, state) == entry.selector.matches(state)
   }
 }
+
+pub proof fn declarations_have_names(sheet: Sheet, ranked: Cascade, rule: Int, slot: Int) {
+  require ranked.ranks(sheet)
+  claim every style: Style {
+    every property: Property {
+      if declares(sheet, style, property, rule, slot) {
+        style < sheet.styles.size and property < sheet.properties.size
+      }
+    }
+  } by {
+    stack = ranked.stack_at(style, property)
+    prove is_stack_of(sheet, style, property, stack)
+    unfold is_stack_of(sheet, style, property, stack)
+    prove has_entry(stack, rule, slot)
+  }
+}

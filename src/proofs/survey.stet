@@ -30,3 +30,58 @@ proof fn word_matches(terms: Selector, state: State) {
 proof fn words_meet(a: Selector, b: Selector) {
   claim (a.word() & b.word() == 0) == (a.on & b.on == 0 and a.off & b.off == 0) by bits
 }
+
+spec fn wins_for(sheet: Sheet, style: Int, property: Int, rule: Int, slot: Int) -> Bool {
+  any state: State {
+    is_allowed(sheet, state) and meaning.wins(sheet, style, property, state, rule, slot)
+  }
+}
+
+// The flags are those of the earlier properties, and of this one's earlier styles.
+spec fn is_marked_up_to(sheet: Sheet, flags: [List<Bool>], property: Int, style: Int) -> Bool {
+  has_flag_for_each(sheet, flags) and every rule in 0..flags.size {
+    every slot in 0..flags[rule].size {
+      flags[rule][slot] == any p in 0..sheet.properties.size {
+        any s in 0..sheet.styles.size {
+          (p < property or (p == property and s < style)) and wins_for(sheet, s, p, rule, slot)
+        }
+      }
+    }
+  }
+}
+
+proof fn winners_win(survey: Survey, style: Style, property: Property, entries: [Entry]) {
+  spec stack = survey.ranked.stack_at(style, property)
+
+  require are_winners_of(survey.space, stack, entries)
+
+  claim every rule: Int {
+    every slot: Int {
+      has_entry(entries, rule, slot) == wins_for(survey.sheet, style, property, rule, slot)
+    }
+  }
+
+  unfold are_winners_of(survey.space, stack, entries)
+  prove every entry in entries {
+    every state: State {
+      if winner(stack, state) == entry {
+        meaning.wins(survey.sheet, style, property, state, entry.rule, entry.slot)
+      }
+    }
+  } by {
+    cascade.first_match_wins(survey.sheet, style, property, stack, state)
+  }
+
+  prove every rule: Int {
+    every slot: Int {
+      every state: State {
+        if is_allowed(survey.sheet, state)
+            and meaning.wins(survey.sheet, style, property, state, rule, slot) {
+          has_entry(entries, rule, slot)
+        }
+      }
+    }
+  } by {
+    cascade.first_match_wins(survey.sheet, style, property, stack, state)
+  }
+}
