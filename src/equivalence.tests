@@ -1,4 +1,5 @@
 import ./model
+import ./parser
 import ./plain/equivalence as plain
 
 test "a damaged list passes just when the model sees no change" (
@@ -30,4 +31,16 @@ test "a wide list without one rule passes just when the plain check passes it" (
   expected = plain.are_equivalent(before, after)
   expect are_equivalent(Survey.new(before), after) == expected
   expect are_equivalent(Survey.new(after), before) == expected
+}
+
+test "a list with other names or constraints doesn't pass" {
+  before = parser.parse("styles a conditions x, y never x and y\na when x \{ p: 1 }")
+  after = each(
+    Sheet { ..before, styles: ["b"] },
+    Sheet { ..before, conditions: ["y", "x"] },
+    Sheet { ..before, constraints: [] },
+    Sheet { ..before, properties: ["q"] },
+    Sheet { ..before, values: ["2"] },
+  )
+  expect not are_equivalent(Survey.new(before), after)
 }

@@ -1,7 +1,7 @@
 // What a sheet means, one state at a time, in the words of README.md. The claims are stated in
 // these terms, so nothing here may use a mask, a priority word or a stack.
 import ./selector { Condition, State }
-import ./sheet { Constraint, Property, Sheet, Style }
+import ./sheet { Constraint, Property, Sheet, Style, Value }
 
 pub spec fn is_allowed(sheet: Sheet, state: State) -> Bool {
   state < 1 << sheet.conditions.size
@@ -90,4 +90,31 @@ pub spec fn has_value(sheet: Sheet, style: Int, property: Int, state: State, val
         and sheet.rules[rule].declarations[slot].value == value
     }
   }
+}
+
+// Each property of each style has the same value in both sheets in every allowed state, or is unset
+// in both.
+pub spec fn have_same_values(before: Sheet, after: Sheet) -> Bool {
+  every style: Style {
+    every property: Property { agree_on(before, after, style, property) }
+  }
+}
+
+pub spec fn agree_on(before: Sheet, after: Sheet, style: Int, property: Int) -> Bool {
+  every state: State {
+    every value: Value {
+      not is_allowed(before, state)
+        or has_value(before, style, property, state, value)
+          == has_value(after, style, property, state, value)
+    }
+  }
+}
+
+// The sheets differ only in their rules.
+pub spec fn have_same_header(a: Sheet, b: Sheet) -> Bool {
+  a.styles == b.styles
+    and a.conditions == b.conditions
+    and a.constraints == b.constraints
+    and a.properties == b.properties
+    and a.values == b.values
 }

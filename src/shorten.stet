@@ -6,10 +6,28 @@ import ./alike { mix }
 import ./cascade { Position, priority }
 import ./draft { Draft, Move }
 import ./equivalence
+import ./meaning { have_same_header, have_same_values }
 import ./sheet { Declaration, Property, Rule, Sheet, Style, Value }
 import ./survey { Survey }
 
 pub fn shorten(survey: Survey) -> Sheet {
+  // These hold because the answer is checked. That the checks never fail is only tested.
+  claim have_same_header(survey.sheet, result) and have_same_values(survey.sheet, result)
+  claim result.rules.size <= survey.sheet.rules.size
+  claim result.rules.sum(rule => rule.declarations.size)
+    <= survey.sheet.rules.sum(rule => rule.declarations.size)
+
+  short = edited(survey)
+  if not equivalence.are_equivalent(survey, short) { panic("shortening changed a value") }
+  if short.rules.size > survey.sheet.rules.size
+      or short.declaration_count() > survey.sheet.declaration_count() {
+    panic("shortening made the list longer")
+  }
+
+  short
+}
+
+fn edited(survey: Survey) -> Sheet {
   var short = copy survey.sheet
   is_kept = kept_declarations(survey)
   for position, edit rule in short.rules {
@@ -34,7 +52,6 @@ pub fn shorten(survey: Survey) -> Sheet {
   }
 
   short.rules.retain(rule => rule.declarations.size > 0)
-  if not equivalence.are_equivalent(survey, short) { panic("shortening changed a value") }
   short
 }
 
