@@ -118,3 +118,28 @@ pub spec fn have_same_header(a: Sheet, b: Sheet) -> Bool {
     and a.properties == b.properties
     and a.values == b.values
 }
+
+// Like `has_value`, but by name, since a sheet that's read back may number its names differently.
+pub spec fn shows(sheet: Sheet, style: Int, state: State, property: Text, value: Text) -> Bool {
+  any p in 0..sheet.properties.size {
+    any v in 0..sheet.values.size {
+      sheet.properties[p] == property
+        and sheet.values[v] == value
+        and has_value(sheet, style, p, state, v)
+    }
+  }
+}
+
+// The sheets allow the same states, and in each of those every style shows the same.
+pub spec fn look_the_same(a: Sheet, b: Sheet) -> Bool {
+  a.styles == b.styles and a.conditions == b.conditions and every state: State {
+    is_allowed(a, state) == is_allowed(b, state) and every style: Style {
+      every property: Text {
+        every value: Text {
+          not is_allowed(a, state)
+            or shows(a, style, state, property, value) == shows(b, style, state, property, value)
+        }
+      }
+    }
+  }
+}

@@ -5,12 +5,15 @@ import unicode
 import ./cascade { Cascade, Entry }
 import ./dead
 import ./difference { Comparison, Contrast, Difference }
+import ./meaning { look_the_same }
+import ./parser
 import ./phrases { Phrases }
 import ./printer
 import ./selector { Selector, State }
 import ./sheet { Declaration, Sheet, Style }
 import ./shorten
 import ./survey { Survey }
+import ./transcript
 
 // The differences can run to hundreds of megabytes, so they're printed in pieces of about this
 // size.
@@ -179,9 +182,16 @@ fn count_text(count: Int, noun: Str) -> Text {
 
 // The heading is a comment, so the whole text can be read as a sheet.
 pub fn shortened(survey: Survey) -> Text {
+  // This holds because the text is read back. That the check never fails is only tested.
+  claim parser.parse(result) returns kept and look_the_same(survey.sheet, kept)
+
   short = shorten.shorten(survey)
   heading = "// Shortened from {size_text(survey.sheet)} to {size_text(short)}."
-  "{heading}\n{printer.sheet_text(short)}"
+  text = "{heading}\n{printer.sheet_text(short)}"
+  kept = parser.parse(text) catch _ { panic("the shortened list can't be read back") }
+  if not transcript.is_faithful(short, kept) { panic("printing changed the shortened list") }
+  proof transcript.looks_carry_over(survey.sheet, short, kept)
+  text
 }
 
 fn size_text(sheet: Sheet) -> Text {
