@@ -19,17 +19,54 @@ pub fn rows_of(states: Mask) -> List<Row> {
   )
 }
 
-// Visits just the rows that the selector's higher conditions match, in rising order.
+// The selector's higher conditions match this row.
+pub spec fn reaches(terms: Selector, at: Size) -> Bool {
+  terms.on & terms.off == 0
+    and Int(terms.on >> row_conditions) & ~at == 0
+    and Int(terms.off >> row_conditions) & at == 0
+}
+
+pub proof fn matches_by_row_and_place(terms: Selector, state: State) {
+  claim terms.matches(state)
+    == (reaches(terms, Int(state) / 512) and Stamp.new(terms).has(Int(state) % 512))
+
+  matches_in_two_parts(terms, state)
+}
+
+proof fn matches_in_two_parts(terms: Selector, state: State) {
+  claim terms.matches(state)
+    == (reaches(terms, Int(state) / 512)
+      and Selector { on: terms.on & 511, off: terms.off & 511 }.matches(
+        u32(Int(state) % 512)
+      )) by bits
+}
+
+// Visits just the rows that the selector reaches, in rising order.
 pub inline fn for_each_row(terms: Selector, row_count: Size, visit: fn(Size)) {
-  if terms.on & terms.off != 0 { return }
-  first = Int(terms.on >> row_conditions)
-  free = (row_count - 1) & ~Int((terms.on | terms.off) >> row_conditions)
-  var chosen = 0
-  loop {
-    visit(first | chosen)
-    chosen = (chosen - free) & free  // This counts upward in just the bits of `free`.
-    if chosen == 0 { return }
+  var at = first_row(terms, row_count)
+  while at < row_count {
+    invariant at >= row_count or reaches(terms, at)
+
+    visit(at)
+    at = next_row(terms, at)
   }
+}
+
+pub inline fn first_row(terms: Selector, row_count: Size) -> Size {
+  claim result >= row_count or reaches(terms, result)
+  claim every at in 0..result { not reaches(terms, at) }
+
+  if terms.on & terms.off != 0 { row_count } else { Int(terms.on >> row_conditions) }
+}
+
+// Counts upward in just the bits that the selector leaves free.
+pub inline fn next_row(terms: Selector, at: Size) -> Size {
+  proved require reaches(terms, at)
+  claim result > at and reaches(terms, result) by bits
+  claim every between: Size { not (at < between < result and reaches(terms, between)) } by bits
+
+  fixed = Int((terms.on | terms.off) >> row_conditions)
+  (((at | fixed) + 1) & ~fixed) | Int(terms.on >> row_conditions)
 }
 
 pub inline fn remove(edit states: [Row], terms: Selector) {

@@ -1,8 +1,11 @@
 // The allowed states, divided up by the value that a stack gives in each.
-import ./cascade { Entry }
-import ./grid { for_each_row }
-import ./labels { Labels, Layout, relabeled }
+part proofs/palette
+
+import ./cascade { Entry, is_unmatched, value_in }
+import ./grid { first_row, next_row, reaches }
+import ./labels { Labels, Lanes, Layout, label_at, label_in, relabeled, set_word, word_at }
 import ./row { Row, Stamp }
+import ./selector { Selector, State }
 import ./sheet { Value }
 
 // With this many, a pair of codes and a flag fit in a label.
@@ -14,66 +17,245 @@ pub const elsewhere = u8(15)
 // Some of a stack's values, where none stands for unset. A state's code is its value's position.
 pub data Palette { values: List<Value?>, codes: List<Labels>, states: List<Row> }
 
+pub spec fn Palette.has(self, layout: Layout, state: State) -> Bool {
+  grid.has(layout.allowed, state) and label_in(@codes, layout.lanes, state) != elsewhere
+}
+
+// Each state that the palette has is coded with the value that the stack gives it.
+pub spec fn Palette.is_of(self, layout: Layout, stack: [Entry]) -> Bool {
+  @values.size <= max_values and are_distinct(@values) and every state: State {
+    not @has(layout, state)
+      or (label_in(@codes, layout.lanes, state) < @values.size
+        and @values[label_in(@codes, layout.lanes, state)] == value_in(stack, state)
+        and (@states.is_empty() or grid.has(@states, state)))
+  }
+}
+
+pub spec fn are_distinct(values: [Value?]) -> Bool {
+  every i in 0..values.size {
+    every j in 0..values.size { i == j or values[i] != values[j] }
+  }
+}
+
+pub spec fn are_palettes_of(layout: Layout, stack: [Entry], palettes: [Palette]) -> Bool {
+  (every palette in palettes { palette.is_of(layout, stack) }) and every state: State {
+    not grid.has(layout.allowed, state) or any palette in palettes { palette.has(layout, state) }
+  }
+}
+
 // Each entry in turn takes the states that it matches from those that are still unset.
 pub simd fn divide(layout: Layout, stack: [Entry]) -> List<Palette> {
-  var numbers = Map<Value?, Size>()
-  numbers[none] = 0
-  entry_numbers = stack.map(entry => {
-    next = numbers.size
-    Size(numbers.get_or_insert(entry.value, next))
-  })
+  claim are_palettes_of(layout, stack, result)
 
-  var palettes = numbers.keys().chunks(max_values).map(values => Palette {
-    values: copy values,
-    codes: List.filled(layout.word_count(), [elsewhere; 64]),
+  (values, numbers) = number_values(stack)
+  var palettes = List.filled_by(values.size.ceil_div(max_values), at => Palette {
+    values: copy values[at * max_values..min((at + 1) * max_values, values.size)],
+    codes: layout.filled(elsewhere),
     states: [],
   })
 
   var unset = copy layout.allowed
-  width = layout.lanes.size
-  for k, entry in stack {
-    edit codes = palettes[entry_numbers[k] / max_values].codes
-    code = u8(entry_numbers[k] % max_values)
-    stamp = Stamp.new(entry.selector)
-    for place, lane in layout.lanes {
-      if (stamp.lanes >> lane) & 1 == 0 { continue }
-      for_each_row(entry.selector, unset.size, at => {
-        taken = unset[at][lane] & stamp.bits
-        unset[at][lane] ^= taken
-        codes[at * width + place] = relabeled(codes[at * width + place], taken, code)
-      })
+  proof nothing_is_coded_at_first(layout, stack, values, palettes)
+  for done, entry in stack {
+    invariant are_chunks_of(values, palettes) and are_coded(layout, stack, palettes, unset)
+    invariant every state: State {
+      grid.has(unset, state)
+        == (grid.has(layout.allowed, state) and is_unmatched(stack, done, state))
     }
-  }
 
-  edit first = palettes[0].codes
-  for place, lane in layout.lanes {
-    for at, left in unset {
-      first[at * width + place] = relabeled(first[at * width + place], left[lane], 0)
+    prove every state: State {
+      if grid.has(unset, state) and entry.selector.matches(state) {
+        value_in(stack, state) == entry.value
+      }
+    } by {
+      prove cascade.wins(stack, done, state)
     }
+
+    give(edit palettes, layout, edit unset, entry.selector, numbers[done], stack, values)
   }
 
-  if palettes.size > 1 {
-    for edit palette in palettes { palette.states = states_of(layout, palette.codes) }
-  }
-
+  give(edit palettes, layout, edit unset, Selector {}, 0, stack, values)
+  prove every state: State { not grid.has(unset, state) }
+  prove are_palettes_of(layout, stack, palettes)
+  if palettes.size > 1 { fill_in_states(edit palettes, layout, stack) }
   palettes
 }
 
-simd fn states_of(layout: Layout, codes: [Labels]) -> List<Row> {
-  var states = copy layout.allowed
-  for at, edit found in states {
-    for place, lane in layout.lanes {
-      found[lane] &= ~labels.states_with(codes[at * layout.lanes.size + place], elsewhere)
+// Gives value number `number` to the unset states that the selector matches. The last two
+// parameters are only for the claims.
+inline fn give(
+  edit palettes: [Palette],
+  layout: Layout,
+  edit unset: [Row],
+  terms: Selector,
+  number: Size,
+  _stack: [Entry],
+  _values: [Value?],
+) {
+  proved require are_chunks_of(_values, palettes),
+    are_coded(layout, _stack, palettes, unset),
+    number < _values.size
+  proved require every state: State {
+    if grid.has(unset, state) and terms.matches(state) {
+      value_in(_stack, state) == _values[number]
     }
   }
 
-  states
+  claim are_chunks_of(_values, palettes) and are_coded(layout, _stack, palettes, unset)
+  claim every state: State {
+    grid.has(unset, state) == (grid.has(old unset, state) and not terms.matches(state))
+  }
+
+  prove every state: State {
+    if grid.has(unset, state) { layout.lanes.has(Int(state) % 512 / 64) }
+  } by {
+    labels.allowed_lanes_are_used(layout, state)
+  }
+
+  paint(
+    edit palettes[number / max_values].codes,
+    layout.lanes,
+    edit unset,
+    terms,
+    u8(number % max_values),
+  )
+  prove palettes[number / max_values].is_of(layout, _stack) by {
+    prove (old palettes)[number / max_values].is_of(layout, _stack)
+  }
+
+  prove every at in 0..palettes.size {
+    every state: State {
+      if (old palettes)[at].has(layout, state) { palettes[at].has(layout, state) }
+    }
+  }
+
+  prove every state: State {
+    if grid.has(old unset, state) and terms.matches(state) {
+      palettes[number / max_values].has(layout, state)
+    }
+  }
+}
+
+// Moves the states that the selector matches out of `unset`, and gives them this code.
+inline fn paint(edit codes: [Labels], lanes: Lanes, edit unset: [Row], terms: Selector, code: u8) {
+  proved require every state: State {
+    if grid.has(unset, state) { lanes.has(Int(state) % 512 / 64) }
+  }
+
+  claim every state: State {
+    is_taken = grid.has(old unset, state) and terms.matches(state)
+    grid.has(unset, state) == (grid.has(old unset, state) and not is_taken)
+      and label_in(codes, lanes, state)
+        == if is_taken { code } else { label_in(old codes, lanes, state) }
+  } by {
+    grid.matches_by_row_and_place(terms, state)
+  }
+
+  stamp = Stamp.new(terms)
+  for k, lane in lanes {
+    invariant is_painted(old codes, codes, lanes, old unset, unset, terms, stamp, code, k, 0)
+
+    if (stamp.lanes >> lane) & 1 == 0 { continue }
+    var at = first_row(terms, unset.size)
+    while at < unset.size {
+      invariant at >= unset.size or reaches(terms, at)
+      invariant is_painted(old codes, codes, lanes, old unset, unset, terms, stamp, code, k, at)
+
+      taken = unset[at][lane] & stamp.bits
+      unset[at][lane] ^= taken
+      set_word(edit codes, lanes, at, k, relabeled(word_at(codes, lanes, at, k), taken, code))
+      at = next_row(terms, at)
+    }
+  }
+}
+
+// Returns the different values, with none first, and the position of each entry's among them.
+fn number_values(stack: [Entry]) -> (List<Value?>, List<Size>) {
+  claim are_distinct(result.0) and result.0.size > 0 and result.0[0] is none
+  claim result.1.size == stack.size and every at, number in result.1 {
+    number < result.0.size and result.0[number] == stack[at].value
+  }
+
+  var values: List<Value?> = [none], known = Map<Value, Size>(), numbers = List<Size>()
+  for done, entry in stack {
+    invariant values.size > 0 and values[0] is none and are_distinct(values)
+    invariant every value, number in known { number < values.size and values[number] == value }
+    invariant every value in values {
+      if value is some(given) { known.has(given) }
+    }
+
+    invariant numbers.size == done
+      and every at, number in numbers { number < values.size and values[number] == stack[at].value }
+
+    number = known.get_or_insert(entry.value, values.size)
+    if number == values.size { values.push(entry.value) }
+    numbers.push(number)
+  }
+
+  (values, numbers)
+}
+
+inline fn fill_in_states(edit palettes: [Palette], layout: Layout, _stack: [Entry]) {
+  proved require are_palettes_of(layout, _stack, palettes)
+  claim are_palettes_of(layout, _stack, palettes)
+
+  for edit palette in palettes {
+    invariant are_all_of(layout, _stack, palettes)
+      and every at in 0..palettes.size { palettes[at].codes == (old palettes)[at].codes }
+
+    palette.states = states_of(layout, palette.codes)
+  }
+}
+
+simd fn states_of(layout: Layout, codes: [Labels]) -> List<Row> {
+  claim every state: State {
+    if grid.has(layout.allowed, state) and label_in(codes, layout.lanes, state) != elsewhere {
+      grid.has(result, state)
+    }
+  }
+
+  List.filled_by(layout.allowed.size, at => coded_in_row(layout, codes, at))
+}
+
+inline fn coded_in_row(layout: Layout, codes: [Labels], at: Size) -> Row {
+  require at < layout.allowed.size
+  claim every place in 0..512 {
+    if row.has(layout.allowed[at], place)
+        and label_at(codes, layout.lanes, at, place) != elsewhere {
+      row.has(result, place)
+    }
+  }
+
+  var found = layout.allowed[at]
+  for k, lane in layout.lanes {
+    invariant every place in 0..512 {
+      if row.has(layout.allowed[at], place)
+          and label_at(codes, layout.lanes, at, place) != elsewhere {
+        row.has(found, place)
+      }
+    }
+
+    found[lane] &= ~labels.states_with(word_at(codes, layout.lanes, at, k), elsewhere)
+  }
+
+  found
 }
 
 // Says whether any state has a value from each. `states` is left empty if a palette has them all.
 pub simd fn Palette.meets(self, other: Palette) -> Bool {
+  claim result
+    or (not @states.is_empty() and not other.states.is_empty() and every state: State {
+      not (grid.has(@states, state) and grid.has(other.states, state))
+    })
+
   if @states.is_empty() or other.states.is_empty() { return true }
   for at, own in @states {
+    invariant every before in 0..at {
+      before < other.states.size and every place in 0..512 {
+        not (row.has(@states[before], place) and row.has(other.states[before], place))
+      }
+    }
+
     if row.has_any(row.common(own, other.states[at])) { return true }
   }
 
