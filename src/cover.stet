@@ -4,11 +4,13 @@
 // turning it over leads to another label. It covers those states first, and then covers the rest
 // without the condition, by merging the two halves. All labels go through that together, and so do
 // all of the parts that don't have to wait for each other. cover_row.stet does the last nine.
-part cover_row
+part cover_row, proofs/cover_solve
 
 import masks
 import ./labels { Labels, Layout, forbidden, labels_of, states_with, unlabeled }
-import ./row { Lane, Row, Stamp, common, full, has_any, row_conditions, row_of, union, without }
+import ./row {
+  Lane, Place, Row, Stamp, common, full, has_any, row_conditions, row_of, union, without,
+}
 import ./selector { Condition, Selector, max_conditions, stripes, word_conditions }
 
 // A selector and its label in one word, which sorts by label and then in the order of printing.

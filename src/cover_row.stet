@@ -79,8 +79,33 @@ inline fn Problems.set(
 }
 
 inline fn Problems.solve(self) -> Answers {
+  claim every slot in 0..8 {
+    if @is_solvable(slot) {
+      result.is_stamped(slot, @cubes[slot]) and every place in 0..512 {
+        not result.has(slot, place) or has_bit(@may[place / 64][slot], place % 64)
+      }
+    }
+  }
+
   var must = @must, may = @may, found = Answers { cubes: @cubes, bits: full, lanes: full }
+  prove every slot in 0..8 {
+    if @is_solvable(slot) { found.is_stamped(slot, @cubes[slot]) }
+  } by {
+    starts_unstamped(@cubes[slot])
+  }
+
   for level in reverse 0..3 {
+    invariant found.bits == full
+    invariant every slot in 0..8 {
+      if @is_solvable(slot) {
+        found.is_stamped(slot, @cubes[slot])
+          and fits(must, may, 1 << level, slot)
+          and lanes_fit(@may, may, found.lanes[slot], 1 << level, slot)
+      }
+    }
+
+    spec before = found
+    spec may_before = may
     halve(
       edit must,
       edit may,
@@ -90,14 +115,66 @@ inline fn Problems.solve(self) -> Answers {
       edit found.cubes,
       edit found.lanes,
     )
+    prove every slot in 0..8 {
+      if @is_solvable(slot) {
+        found.is_stamped(slot, @cubes[slot])
+          and lanes_fit(@may, may, found.lanes[slot], 1 << level, slot)
+      }
+    } by {
+      lane_step(@may, may_before, may, before, found, @cubes[slot], level, slot)
+    }
   }
 
+  spec word = may[0]
+  spec lanes = found.lanes
   for condition in reverse 0..word_conditions {
+    invariant found.lanes == lanes
+    invariant every slot in 0..8 {
+      if @is_solvable(slot) {
+        found.is_stamped(slot, @cubes[slot])
+          and fits(must, may, 1, slot)
+          and is_narrow(must[0][slot], condition)
+          and bits_fit(word[slot], may[0][slot], found.bits[slot], condition)
+      }
+    }
+
     width = 1 << condition
+    spec before = found
+    spec must_word = must[0]
     must[1] = row_of(k => must[0][k] >> width)
     must[0] = row_of(k => must[0][k] & ~stripes[condition])
     may[1] = row_of(k => may[0][k] >> width)
+    prove every slot in 0..8 {
+      if @is_solvable(slot) {
+        fits(must, may, 2, slot) and is_narrow(must[0][slot] | must[1][slot], condition)
+      }
+    } by {
+      word_splits(must_word[slot], may[0][slot], condition)
+    }
+
+    spec may_before = may
+    spec must_before = must
     halve(edit must, edit may, 1, condition, stripes[condition], edit found.cubes, edit found.bits)
+    prove every slot in 0..8 {
+      if @is_solvable(slot) {
+        found.is_stamped(slot, @cubes[slot])
+          and bits_fit(word[slot], may[0][slot], found.bits[slot], condition)
+          and is_narrow(must[0][slot], condition)
+      }
+    } by {
+      bit_step(word[slot], may_before, may, before, found, @cubes[slot], condition, slot)
+      stays_narrow(must_before[0][slot] | must_before[1][slot], must[0][slot], condition)
+    }
+  }
+
+  prove every slot in 0..8 {
+    if @is_solvable(slot) {
+      every place in 0..512 {
+        not found.has(slot, place) or has_bit(@may[place / 64][slot], place % 64)
+      }
+    }
+  } by {
+    last_bit_fits(word[slot], must[0][slot], may[0][slot], found.bits[slot])
   }
 
   found
@@ -113,13 +190,58 @@ inline fn halve(
   edit cubes: Row,
   edit pattern: Row,
 ) {
+  proved require 1 <= half <= 4
+  claim every slot in 0..8 {
+    is_halved(
+      old may,
+      may,
+      half,
+      slot,
+      condition,
+      stripe,
+      (old cubes)[slot],
+      cubes[slot],
+      (old pattern)[slot],
+      pattern[slot],
+    )
+  }
+
+  claim every slot in 0..8 {
+    if fits(old must, old may, 2 * half, slot) { fits(must, may, half, slot) }
+  }
+
+  claim every slot in 0..8 {
+    must[0][slot] & ~((old must)[0][slot] | (old must)[half][slot]) == 0
+  }
+
   var needs_off = row.empty, needs_on = row.empty
   for w in 0..half {
+    invariant every slot in 0..8 {
+      are_needs(must, may, half, w, slot, needs_off[slot], needs_on[slot])
+    }
+
     needs_off = union(needs_off, without(must[w], may[half + w]))
     needs_on = union(needs_on, without(must[half + w], may[w]))
   }
 
   for w in 0..half {
+    invariant every v in w..8 { must[v] == (old must)[v] and may[v] == (old may)[v] }
+    invariant every v in 0..w {
+      every slot in 0..8 {
+        is_settled(
+          old must,
+          old may,
+          must[v][slot],
+          may[v][slot],
+          v,
+          half + v,
+          slot,
+          needs_off[slot],
+          needs_on[slot],
+        )
+      }
+    }
+
     off = without(must[w], may[half + w])
     on = without(must[half + w], may[w])
     must[w] = choose(needs_off, needs_on, off, on, union(must[w], must[half + w]))
@@ -129,8 +251,34 @@ inline fn halve(
   term = choose(needs_off, needs_on, [off_term(condition); 8], [on_term(condition); 8], row.empty)
   cubes = union(cubes, term)
   pattern = common(pattern, choose(needs_off, needs_on, [~stripe; 8], [stripe; 8], full))
+  prove every slot in 0..8 {
+    cubes[slot] == chosen(
+      needs_off[slot],
+      needs_on[slot],
+      (old cubes)[slot] | off_term(condition),
+      (old cubes)[slot] | on_term(condition),
+      (old cubes)[slot],
+    )
+      and pattern[slot] == chosen(
+        needs_off[slot],
+        needs_on[slot],
+        (old pattern)[slot] & ~stripe,
+        (old pattern)[slot] & stripe,
+        (old pattern)[slot],
+      )
+  }
+
+  prove every slot in 0..8 {
+    if fits(old must, old may, 2 * half, slot) { fits(must, may, half, slot) }
+  } by {
+    settling_fits(old must, old may, must, may, half, slot, needs_off[slot], needs_on[slot])
+  }
 }
 
 inline fn choose(needs_off: Row, needs_on: Row, off: Row, on: Row, either: Row) -> Row {
+  claim every k in 0..8 {
+    result[k] == chosen(needs_off[k], needs_on[k], off[k], on[k], either[k])
+  }
+
   row_of(k => if needs_off[k] != 0 { off[k] } else if needs_on[k] != 0 { on[k] } else { either[k] })
 }

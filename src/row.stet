@@ -52,18 +52,21 @@ pub inline fn first(states: Row) -> Place? {
 }
 
 pub inline fn union(a: Row, b: Row) -> Row {
+  claim every lane in 0..8 { result[lane] == a[lane] | b[lane] }
   claim every place in 0..512 { has(result, place) == (has(a, place) or has(b, place)) }
 
   row_of(lane => a[lane] | b[lane])
 }
 
 pub inline fn common(a: Row, b: Row) -> Row {
+  claim every lane in 0..8 { result[lane] == a[lane] & b[lane] }
   claim every place in 0..512 { has(result, place) == (has(a, place) and has(b, place)) }
 
   row_of(lane => a[lane] & b[lane])
 }
 
 pub inline fn without(a: Row, b: Row) -> Row {
+  claim every lane in 0..8 { result[lane] == a[lane] & ~b[lane] }
   claim every place in 0..512 { has(result, place) == (has(a, place) and not has(b, place)) }
 
   row_of(lane => a[lane] & ~b[lane])
