@@ -4,14 +4,18 @@
 // turning it over leads to another label. It covers those states first, and then covers the rest
 // without the condition, by merging the two halves. All labels go through that together, and so do
 // all of the parts that don't have to wait for each other. cover_row.stet does the last nine.
-part cover_row, proofs/cover_solve
+part cover_row, cover_split
+part proofs/cover_terms, proofs/cover_solve, proofs/cover_rows, proofs/cover_halves
 
 import masks
-import ./labels { Labels, Layout, forbidden, labels_of, states_with, unlabeled }
+import ./grid { is_size }
+import ./labels {
+  Labels, Lanes, Layout, forbidden, label_at, labels_of, set_word, states_with, unlabeled, word_at,
+}
 import ./row {
   Lane, Place, Row, Stamp, common, full, has_any, row_conditions, row_of, union, without,
 }
-import ./selector { Condition, Selector, max_conditions, stripes, word_conditions }
+import ./selector { Condition, Selector, State, max_conditions, stripes, word_conditions }
 
 // A selector and its label in one word, which sorts by label and then in the order of printing.
 // From the top, it has a byte for the label, one for the number of terms, and `on` and `off`.
@@ -34,8 +38,8 @@ data Part { at: Size, terms: Cube }
 
 // Working space, which can be used again and again.
 pub type Cover {
-  lanes: List<Lane>,
-  row_count: Size,
+  pub readonly lanes: Lanes,
+  pub readonly row_count: Size,
 
   // A part's rows have the states that it must cover, and afterward those that it did. The first
   // `row_count` are the whole problem, and merged parts are stacked after them.
@@ -49,6 +53,8 @@ pub type Cover {
 }
 
 pub fn Cover.new(layout: Layout) -> Cover {
+  claim result.lanes == layout.lanes and result.row_count == layout.allowed.size
+
   row_count = layout.allowed.size
   Cover {
     lanes: layout.lanes,
@@ -61,14 +67,71 @@ pub fn Cover.new(layout: Layout) -> Cover {
   }
 }
 
-// Labels every state. `word` is given a row, a lane and their place in the layout.
-pub inline fn Cover.label(edit self, word: fn(Size, Lane, Size) -> Labels) {
+pub spec fn Cover.label_in(self, state: State) -> u8 {
+  if Int(state) / 512 < @row_count { labels.label_in(@labels, @lanes, state) } else { forbidden }
+}
+
+pub spec fn is_real(label: u8) -> Bool { label != unlabeled and label != forbidden }
+
+// The states to cover are those that have a label.
+pub spec fn Cover.is_labeled(self) -> Bool {
+  is_size(@row_count) and @row_count <= @states.size and every at in 0..@row_count {
+    every place in 0..512 {
+      row.has(@states[at], place) == is_real(label_at(@labels, @lanes, at, place))
+    }
+  }
+}
+
+// The cube's label is that of each allowed state that it matches.
+pub spec fn Cover.is_described_by(self, cube: Cube) -> Bool {
+  is_real(label_of(cube)) and every state: State {
+    not selector_of(cube).matches(state)
+      or @label_in(state) == label_of(cube)
+      or @label_in(state) == forbidden
+  }
+}
+
+// Labels every state. `word` is given a row, and a lane's position in the layout.
+pub inline fn Cover.label(edit self, word: fn(Size, Size) -> Labels) {
+  proved require is_size(@row_count)
+  claim @lanes == old @lanes and @row_count == old @row_count and @is_labeled()
+  claim every state: State {
+    @label_in(state)
+      == if Int(state) / 512 < @row_count and @lanes.find(Int(state) % 512 / 64) is some(k) {
+        word(Int(state) / 512, k)[Int(state) % 64]
+      } else {
+        forbidden
+      }
+  }
+
   @states[..@row_count].fill(row.empty)
-  for place, lane in @lanes {
+  for k, lane in @lanes {
+    invariant every r in 0..@row_count {
+      every place in 0..512 {
+        if @lanes.find(place / 64) is some(j) and j < k {
+          label_at(@labels, @lanes, r, place) == word(r, j)[place % 64]
+            and row.has(@states[r], place) == is_real(label_at(@labels, @lanes, r, place))
+        } else {
+          not row.has(@states[r], place)
+        }
+      }
+    }
+
     for at in 0..@row_count {
-      made = word(at, lane, at * @lanes.size + place)
-      @labels[at * @lanes.size + place] = made
-      @states[at][lane] = masks.bitmask_x64(k => (made[k] != unlabeled) & (made[k] != forbidden))
+      invariant every r in 0..@row_count {
+        every place in 0..512 {
+          if @lanes.find(place / 64) is some(j) and (j < k or (j == k and r < at)) {
+            label_at(@labels, @lanes, r, place) == word(r, j)[place % 64]
+              and row.has(@states[r], place) == is_real(label_at(@labels, @lanes, r, place))
+          } else {
+            not row.has(@states[r], place)
+          }
+        }
+      }
+
+      made = word(at, k)
+      set_word(edit @labels, @lanes, at, k, made)
+      @states[at][lane] = masks.bitmask_x64(b => (made[b] != unlabeled) & (made[b] != forbidden))
     }
   }
 }
@@ -78,10 +141,14 @@ pub fn Cover.labeled(self) -> [Row] { @states[..@row_count] }
 
 // Returns the lowest state that has this label. It mustn't be lower than `least`.
 pub inline fn Cover.first_state(self, label: u8, least: u32) -> u32 {
+  claim @label_in(result) == label
+
   for at in Int(least) / 512..@row_count {
-    for place, lane in @lanes {
-      found = states_with(@labels[at * @lanes.size + place], label)
-      if found != 0 { return u32(512 * at + 64 * lane + found.trailing_zeros()) }
+    for k, lane in @lanes {
+      found = states_with(word_at(@labels, @lanes, at, k), label)
+      if found == 0 { continue }
+      prove label_at(@labels, @lanes, at, 64 * lane + found.trailing_zeros()) == label
+      return u32(512 * at + 64 * lane + found.trailing_zeros())
     }
   }
 
@@ -91,17 +158,55 @@ pub inline fn Cover.first_state(self, label: u8, least: u32) -> u32 {
 // Fills `cubes`, in no order. Each label's match just its states, of those that are allowed, and no
 // selector or term can be left out.
 pub fn Cover.describe(edit self) {
+  proved require @is_labeled()
+  claim @lanes == old @lanes and @row_count == old @row_count
+  claim every state: State { @label_in(state) == (old self).label_in(state) }
+  claim every cube in @cubes { (old self).is_described_by(cube) }
+  claim every state: State {
+    not is_real((old self).label_in(state))
+      or any cube in @cubes { selector_of(cube).matches(state) }
+  }
+
   @cubes.clear()
-  if @labeled().all(states => states == row.empty) { return }
+  spec goal = @goal()
+  spec whole = Part { at: 0, terms: 0 }
+  if @labeled().all(states => states == row.empty) {
+    prove every state: State { not is_real(@label_in(state)) } by {
+      prove not has(@states, Int(state) / 512, Int(state) % 512) or Int(state) / 512 >= @row_count
+    }
+
+    return
+  }
+
+  proof whole_is_ready(self)
   @parts[0] = Part { at: 0, terms: 0 }
-  @cover(Frame { start: 0, end: 1, size: @row_count, free_row: @row_count, free_deferred: 0 })
+  prove @parts[0..1] == [whole]
+  @cover(
+    Frame { start: 0, end: 1, size: @row_count, free_row: @row_count, free_deferred: 0 },
+    proof_only(goal),
+  )
+  proof whole_is_described(old self, @cubes)
 }
 
 // The parts from `start` to `end`, which have `size` rows each, and where the stacks are free.
 data Frame { start: Size, end: Size, size: Size, free_row: Size, free_deferred: Size }
 
-simd fn Cover.cover(edit self, frame: Frame) {
+simd fn Cover.cover(edit self, frame: Frame, goal: ProofOnly<Goal>) {
+  proved require @is_ready(goal, frame),
+    are_sound(goal, @cubes),
+    frame.free_deferred <= @deferred.size
+  claim are_sound(goal, @cubes) and extends(@cubes, old @cubes) and @keeps_stacks(old self, frame)
+  claim are_finished(
+    @cubes,
+    old @states,
+    @states,
+    (old @parts)[frame.start..frame.end],
+    frame.size,
+    frame.free_row,
+  )
+
   Frame { start, end, size, free_row, free_deferred } = frame
+  spec own = @parts[start..end]
   deferred_end = free_deferred + (end - start) * size
   if @deferred.size < deferred_end { @deferred.grow_to(deferred_end, row.empty) }
   if size == 1 {
@@ -112,168 +217,223 @@ simd fn Cover.cover(edit self, frame: Frame) {
       edit @states,
       edit @deferred[free_deferred..deferred_end],
       edit @cubes,
+      goal,
     )
     return
   }
 
   half = size / 2
-  find_clashes(@parts[start..end], half, @lanes, @labels, edit @deferred[free_deferred..])
+  proof size_halves(size)
+  named = @split_parts(frame, half, deferred_end, goal)
+  spec split = self
+  if named > 0 {
+    @cover(
+      Frame { start: end, end: end + named, size: half, free_row, free_deferred: deferred_end },
+      goal,
+    )
+  }
+
+  spec deferred = @deferred[free_deferred..deferred_end]
+  prove @parts[start..end] == own and deferred == split.deferred[free_deferred..deferred_end]
+  proof halves_finish_parts(
+    @cubes,
+    split.states,
+    @states,
+    own,
+    split.parts[end..end + named],
+    half,
+    free_row,
+  )
+  proof labels_stay(goal, split.labels, @labels, @lanes, own, deferred, half, free_row)
+  spec clashes = self
+  merged = @merge_parts(frame, half, deferred_end, goal)
+  spec stacked = self
+  spec kept = @parts[start..start + merged]
+  if merged > 0 {
+    @cover(
+      Frame {
+        start: end,
+        end: end + merged,
+        size: half,
+        free_row: free_row + merged * half,
+        free_deferred,
+      },
+      goal,
+    )
+  }
+
+  prove @parts[start..start + merged] == kept
+  proof merged_parts_finish(
+    @cubes,
+    stacked.states,
+    @states,
+    kept,
+    stacked.parts[end..end + merged],
+    half,
+    free_row,
+  )
+  proof all_is_covered(
+    clashes.cubes,
+    @cubes,
+    old @states,
+    split.states,
+    clashes.states,
+    stacked.states,
+    deferred,
+    own,
+    kept,
+    half,
+    free_row,
+  )
+  spec covered = @states
+  add_to_halves(@parts[start..start + merged], half, edit @states, free_row)
+  proof marks_are_covered(
+    clashes.cubes, @cubes, clashes.states, covered, @states, own, kept, half, free_row,
+  )
+}
+
+// Lists the halves that have states that clash from `frame.end` on, and returns how many there are.
+inline fn Cover.split_parts(
+  edit self,
+  frame: Frame,
+  half: Size,
+  deferred_end: Size,
+  goal: ProofOnly<Goal>,
+) -> Size {
+  spec own = (old @parts)[frame.start..frame.end]
+  proved require @is_ready(goal, frame),
+    frame.size == 2 * half,
+    is_size(half),
+    frame.free_deferred <= deferred_end <= @deferred.size
+  claim @cubes == old @cubes
+    and @labels == old @labels
+    and @keeps_stacks(old self, frame)
+    and @deferred.size == (old @deferred).size
+  claim frame.end + result <= @parts.size and @parts[..frame.end] == (old @parts)[..frame.end]
+  claim changes_only(old @states, @states, own, 2 * half, @states.size)
+  claim are_deferred(old @states, @states, @deferred[frame.free_deferred..deferred_end], own, half)
+  claim can_merge(@labels, @lanes, @deferred[frame.free_deferred..deferred_end], own, half)
+  claim are_halves(@states, own, @parts[frame.end..frame.end + result], half)
+  claim @is_ready(goal, Frame { ..frame, start: frame.end, end: frame.end + result, size: half })
+
+  Frame { start, end, free_row, free_deferred, .. } = frame
+  find_clashes(
+    @parts[start..end],
+    half,
+    @lanes,
+    @labels,
+    edit @deferred[free_deferred..deferred_end],
+  )
+  spec clashes = @deferred[free_deferred..deferred_end]
   named = split(
     @parts[..end][start..],
     half,
     edit @states,
-    edit @deferred[free_deferred..],
+    edit @deferred[free_deferred..deferred_end],
     edit @parts[end..],
   )
-  if named > 0 {
-    @cover(Frame {
-      start: end,
-      end: end + named,
-      size: half,
-      free_row,
-      free_deferred: deferred_end,
-    })
+  prove @parts[end..][..named] == @parts[end..end + named]
+  proof splitting_defers(
+    goal,
+    @labels,
+    @lanes,
+    old @states,
+    @states,
+    clashes,
+    @deferred[free_deferred..deferred_end],
+    own,
+    half,
+  )
+  proof halves_are_ready(
+    goal,
+    @labels,
+    @lanes,
+    old @states,
+    @states,
+    clashes,
+    @deferred[free_deferred..deferred_end],
+    own,
+    @parts[end..end + named],
+    half,
+    free_row,
+  )
+  named
+}
+
+// Moves to the front the parts that have deferred states still to cover, lists their merged halves
+// from `frame.end` on, and returns how many there are.
+inline fn Cover.merge_parts(
+  edit self,
+  frame: Frame,
+  half: Size,
+  deferred_end: Size,
+  goal: ProofOnly<Goal>,
+) -> Size {
+  spec own = (old @parts)[frame.start..frame.end]
+  spec deferred = (old @deferred)[frame.free_deferred..deferred_end]
+  proved require frame.start <= frame.end <= @parts.size,
+    frame.free_deferred <= deferred_end <= @deferred.size,
+    is_size(half),
+    is_size(2 * half)
+  proved require are_below(own, 2 * half, frame.free_row),
+    are_views(goal, @labels, @lanes, own, 2 * half),
+    can_merge(@labels, @lanes, deferred, own, half)
+  claim @cubes == old @cubes and @deferred == old @deferred and @keeps_stacks(old self, frame)
+  claim frame.start + result <= frame.end and frame.end + result <= @parts.size
+  claim are_same_below(old @states, @states, frame.free_row)
+  claim are_kept(
+    old @states,
+    @states,
+    deferred,
+    own,
+    @parts[frame.start..frame.start + result],
+    half,
+    frame.free_row,
+  )
+  claim are_merged(
+    @parts[frame.start..frame.start + result],
+    @parts[frame.end..frame.end + result],
+    half,
+    frame.free_row,
+  )
+  claim are_ready(goal, @labels, @lanes, @states, @parts[frame.end..frame.end + result], half)
+  claim every part in @parts[frame.end..frame.end + result] {
+    part.at + half <= frame.free_row + result * half
   }
 
+  Frame { start, end, free_row, free_deferred, .. } = frame
   merged = keep_unfinished(
     edit @parts[start..end],
     half,
-    @deferred[free_deferred..],
+    @deferred[free_deferred..deferred_end],
     edit @states,
     free_row,
   )
-  if merged == 0 { return }
-  width = half * @lanes.size
-  for k in 0..merged {
-    part = @parts[start + k]
-    @parts[end + k] = Part { at: free_row + k * half, terms: part.terms }
-    merge_labels(edit @labels, part.at * @lanes.size, free_row * @lanes.size + k * width, width)
-  }
-
-  @cover(Frame {
-    start: end,
-    end: end + merged,
-    size: half,
-    free_row: free_row + merged * half,
-    free_deferred,
-  })
-
-  add_to_halves(@parts[start..start + merged], half, edit @states[..free_row], @states[free_row..])
-}
-
-// `deferred` has a pair of rows for each row of a half. This sets the first to the places at which
-// the two halves have different labels.
-simd fn find_clashes(
-  parts: [Part],
-  half: Size,
-  lanes: [Lane],
-  words: [Labels],
-  edit deferred: [Row],
-) {
-  var next = 0
-  for part in parts {
-    var at = part.at * lanes.size
-    for _ in 0..half {
-      edit clashes = deferred[next]
-      for lane in lanes {
-        off = words[at]
-        on = words[at + half * lanes.size]
-        clashes[lane] =
-          masks.bitmask_x64(k => (off[k] != on[k]) & (max(off[k], on[k]) != forbidden))
-        at += 1
-      }
-
-      next += 2
-    }
-  }
-}
-
-// Moves the states that don't clash to `deferred`, and lists the halves that have any left.
-simd fn split(
-  parts: [Part],
-  half: Size,
-  edit states: [Row],
-  edit deferred: [Row],
-  edit halves: [Part],
-) -> Size {
-  condition = row_conditions + half.trailing_zeros()
-  var next = 0, count = 0
-  for part in parts {
-    var any_off = row.empty, any_on = row.empty
-    for at in part.at..part.at + half {
-      var clashes = deferred[next], off = states[at], on = states[at + half]
-      deferred[next] = without(off, clashes)
-      deferred[next + 1] = without(on, clashes)
-      off = common(off, clashes)
-      on = common(on, clashes)
-      states[at] = off
-      states[at + half] = on
-      any_off = union(any_off, off)
-      any_on = union(any_on, on)
-      next += 2
-    }
-
-    // An empty half is overwritten, since a branch here couldn't be predicted.
-    halves[count] = Part { at: part.at, terms: part.terms | off_term(condition) }
-    count += Int(has_any(any_off))
-    halves[count] = Part { at: part.at + half, terms: part.terms | on_term(condition) }
-    count += Int(has_any(any_on))
-  }
-
-  count
-}
-
-// Moves to the front the parts that have deferred states still to cover, and returns how many there
-// are. Stacks those states from `free_row` on, with their halves merged.
-simd fn keep_unfinished(
-  edit parts: [Part],
-  half: Size,
-  deferred: [Row],
-  edit states: [Row],
-  free_row: Size,
-) -> Size {
-  var next = 0, count = 0
-  for k in 0..parts.size {
-    part = parts[k]
-    var any = row.empty, to = free_row + count * half
-    for at in part.at..part.at + half {
-      rest =
-        union(without(deferred[next], states[at]), without(deferred[next + 1], states[at + half]))
-      states[to] = rest
-      any = union(any, rest)
-      next += 2
-      to += 1
-    }
-
-    parts[count] = part
-    count += Int(has_any(any))
-  }
-
-  count
-}
-
-// A state that isn't allowed goes along with any label.
-inline fn merge_labels(edit words: [Labels], from: Size, to: Size, width: Size) {
-  for at in 0..width {
-    off = words[from + at]
-    on = words[from + width + at]
-    words[to + at] = labels_of(k => {
-      if (off[k] != on[k]) & (max(off[k], on[k]) != forbidden) {
-        unlabeled
-      } else {
-        min(off[k], on[k])
-      }
-    })
-  }
-}
-
-inline fn add_to_halves(parts: [Part], half: Size, edit states: [Row], covered: [Row]) {
-  var next = 0
-  for part in parts {
-    for at in part.at..part.at + half {
-      states[at] = union(states[at], covered[next])
-      states[at + half] = union(states[at + half], covered[next])
-      next += 1
-    }
-  }
+  spec kept = @parts[start..start + merged]
+  prove kept == @parts[start..end][..merged]
+  stack_halves(
+    @parts[..end][start..start + merged],
+    half,
+    @lanes,
+    edit @labels,
+    free_row,
+    edit @parts[end..],
+  )
+  prove kept == @parts[start..start + merged]
+    and @parts[end..][..merged] == @parts[end..end + merged]
+  proof merged_parts_are_ready(
+    goal,
+    old @labels,
+    @labels,
+    @lanes,
+    old @states,
+    @states,
+    deferred,
+    own,
+    kept,
+    @parts[end..end + merged],
+    half,
+    free_row,
+  )
+  merged
 }

@@ -10,9 +10,11 @@ test "each label gets the plain version's selectors" (seed: u64) {
   var rng = random.new(seed), unclaimed = copy allowed, regions = List.filled(4, allowed.blank())
   for rule in sheet.rules { unclaimed.move_to(edit regions[rng.below(4)], rule.selector) }
 
-  var space = Cover.new(Layout.new(rows))
+  layout = Layout.new(rows)
+  var space = Cover.new(layout)
   for _ in 0..2 {
-    space.label((at, lane, _) => {
+    space.label((at, k) => {
+      lane = layout.lanes[k]
       var word = labels.relabeled([forbidden; 64], rows[at][lane], unlabeled)
       for label, region in regions {
         word = labels.relabeled(word, region.words[8 * at + lane], u8(label))

@@ -14,41 +14,179 @@ data Answers { cubes: Row, bits: Row, lanes: Row }
 // `left` is scratch space, with a row for each part.
 simd fn cover_rows(
   edit parts: [Part],
-  lanes: [Lane],
+  lanes: Lanes,
   words: [Labels],
   edit states: [Row],
   edit left: [Row],
   edit cubes: List<Cube>,
+  goal: ProofOnly<Goal>,
 ) {
   require left.size == parts.size
+  proved require are_ready(goal, words, lanes, states, parts, 1), are_sound(goal, cubes)
+  claim are_sound(goal, cubes) and extends(cubes, old cubes)
+  claim are_finished(cubes, old states, states, old parts, 1, states.size)
 
-  for k, part in parts { left[k] = replace(edit states[part.at], row.empty) }
+  for k, part in parts {
+    invariant every j in 0..k {
+      parts[j].at < states.size
+        and left[j] == (old states)[parts[j].at]
+        and states[parts[j].at] == row.empty
+    }
 
+    invariant every at in 0..states.size {
+      states[at] == (old states)[at] or any j in 0..k { parts[j].at == at }
+    }
+
+    left[k] = replace(edit states[part.at], row.empty)
+  }
+
+  proof rows_start(goal, words, lanes, old states, states, parts, left, cubes)
   var problems = Problems { must: [row.empty; 8], may: [full; 8], cubes: row.empty }
   var count = parts.size
   while count > 0 {
-    var unfinished = 0
-    for start in 0..count by 8 {
-      slots = min(count - start, 8)
-      for slot in 0..slots {
-        problems.set(slot, parts[start + slot], left[start + slot], lanes, words)
-      }
+    invariant count <= parts.size
+      and problems.uses_only(lanes)
+      and are_sound(goal, cubes)
+      and extends(cubes, old cubes)
+    invariant are_marked(cubes, old states, states, old parts)
+    invariant are_pending(words, lanes, old parts, parts, left, Queue {
+      unfinished: 0,
+      next: 0,
+      count,
+    })
 
-      found = problems.solve()
+    invariant are_owed(cubes, old states, old parts, parts, left, Queue {
+      unfinished: 0,
+      next: 0,
+      count,
+    })
+
+    var unfinished = 0, start = 0
+    while start < count {
+      invariant 0 <= unfinished <= start <= count
+        and problems.uses_only(lanes)
+        and are_sound(goal, cubes)
+        and extends(cubes, old cubes)
+      invariant are_marked(cubes, old states, states, old parts)
+      invariant are_pending(words, lanes, old parts, parts, left, Queue {
+        unfinished,
+        next: start,
+        count,
+      })
+
+      invariant are_owed(cubes, old states, old parts, parts, left, Queue {
+        unfinished,
+        next: start,
+        count,
+      })
+
+      slots = min(count - start, 8)
+      proof batch_is_posable(goal, words, lanes, old states, old parts, parts, left, Queue {
+        unfinished,
+        next: start,
+        count,
+      })
+
+      found = problems.answer(parts, left, start, slots, lanes, words, goal)
+      spec batch = parts
       for slot in 0..slots {
+        invariant 0 <= unfinished <= start + slot
+          and are_sound(goal, cubes)
+          and extends(cubes, old cubes)
+        invariant every k in start + slot..count { parts[k] == batch[k] }
+        invariant are_marked(cubes, old states, states, old parts)
+        invariant are_pending(words, lanes, old parts, parts, left, Queue {
+          unfinished,
+          next: start + slot,
+          count,
+        })
+
+        invariant are_owed(cubes, old states, old parts, parts, left, Queue {
+          unfinished,
+          next: start + slot,
+          count,
+        })
+
+        spec before = Work { parts, left, states, cubes }
         part = parts[start + slot]
-        stamp = Stamp { bits: found.bits[slot], lanes: u8(found.lanes[slot] & 0xff) }
-        cubes.push(counted(found.cubes[slot]))
+        stamp = found.stamp(slot)
+        cube = counted(found.cubes[slot])
+        cubes.push(cube)
         states[part.at] = union(states[part.at], stamp.inside(full))
         rest = stamp.outside(left[start + slot])
         left[unfinished] = rest
         parts[unfinished] = part
+        spec queue = Queue { unfinished, next: start + slot, count }
         unfinished += Int(has_any(rest))
+        proof answer_is_taken(
+          goal,
+          words,
+          lanes,
+          old states,
+          old parts,
+          old cubes,
+          before,
+          Work { parts, left, states, cubes },
+          queue,
+          cube,
+          stamp,
+        )
       }
+
+      start += slots
     }
 
+    proof queue_restarts(words, lanes, cubes, old states, old parts, parts, left, unfinished, count)
     count = unfinished
   }
+
+  proof rows_finish(cubes, old states, states, old parts, parts, left)
+}
+
+inline fn Answers.stamp(self, slot: Lane) -> Stamp {
+  claim every place in 0..512 { result.has(place) == @has(slot, place) }
+
+  Stamp { bits: @bits[slot], lanes: u8(@lanes[slot] & 0xff) }
+}
+
+// Finds a selector for each of this many parts from `start` on.
+inline fn Problems.answer(
+  edit self,
+  parts: [Part],
+  left: [Row],
+  start: Size,
+  slots: Size,
+  lanes: Lanes,
+  words: [Labels],
+  goal: ProofOnly<Goal>,
+) -> Answers {
+  proved require slots <= 8, start + slots <= parts.size, left.size == parts.size, @uses_only(lanes)
+  proved require every k in start..start + slots {
+    is_posable(goal, words, lanes, parts[k], left[k])
+  }
+
+  claim @uses_only(lanes)
+  claim every slot in 0..slots {
+    is_answer(goal, parts[start + slot].terms, counted(result.cubes[slot]), result.stamp(slot))
+  }
+
+  for slot in 0..slots {
+    invariant @uses_only(lanes)
+      and every done in 0..slot { @poses(done, words, lanes, parts[start + done]) }
+
+    prove is_posable(goal, words, lanes, parts[start + slot], left[start + slot])
+    @set(slot, parts[start + slot], left[start + slot], lanes, words)
+  }
+
+  found = @solve()
+  prove every slot in 0..slots {
+    is_answer(goal, parts[start + slot].terms, counted(found.cubes[slot]), found.stamp(slot))
+  } by {
+    prove is_posable(goal, words, lanes, parts[start + slot], left[start + slot])
+    solution_is_answer(goal, words, lanes, self, found, slot, parts[start + slot])
+  }
+
+  found
 }
 
 // Poses the problem for the label of the first state that's left.
@@ -57,25 +195,53 @@ inline fn Problems.set(
   slot: Lane,
   part: Part,
   left: Row,
-  lanes: [Lane],
+  lanes: Lanes,
   words: [Labels],
 ) {
-  own = words.chunk(part.at, lanes.size)
-  var place = 0, first_word = u64(0)
-  for k, lane in lanes {
-    place = if left[lane] != 0 { k } else { place }
-    first_word = if left[lane] != 0 { left[lane] } else { first_word }
-  }
+  proved require @uses_only(lanes), is_plain(part.terms), is_wanted(words, lanes, part.at, left)
+  claim @uses_only(lanes) and @poses(slot, words, lanes, part)
+  claim every other in 0..8 { other == slot or @has_same(old self, other) }
 
-  label = own[place][first_word.trailing_zeros()]
+  label = some_label(words, lanes, part.at, left)
   for k, lane in lanes {
-    word = own[k]
+    invariant @uses_only(lanes)
+      and every other in 0..8 { other == slot or @has_same(old self, other) }
+    invariant every w in 0..8 {
+      if lanes.find(w) is some(j) and j < k { @is_set(slot, w, words, lanes, part.at, left, label) }
+    }
+
+    word = word_at(words, lanes, part.at, k)
     may = masks.bitmask_x64(b => (word[b] == label) | (word[b] == forbidden))
     @may[lane][slot] = may
     @must[lane][slot] = may & left[lane]
+    prove @is_set(slot, lane, words, lanes, part.at, left, label)
   }
 
+  spec before = self
   @cubes[slot] = part.terms | (u64(label) << 56)
+  proof set_poses(before, self, slot, words, lanes, part, left, label)
+}
+
+// Returns the label of one of these states.
+inline fn some_label(words: [Labels], lanes: Lanes, at: Size, states: Row) -> u8 {
+  proved require is_wanted(words, lanes, at, states)
+  claim any place in 0..512 {
+    row.has(states, place) and label_at(words, lanes, at, place) == result
+  }
+
+  var last = 0, last_word = u64(0)
+  for k, lane in lanes {
+    invariant 0 <= last
+      and (last_word == 0 or (last < lanes.size and last_word == states[lanes[last]]))
+    invariant last_word != 0 or every j in 0..k { states[lanes[j]] == 0 }
+
+    last = if states[lane] != 0 { k } else { last }
+    last_word = if states[lane] != 0 { states[lane] } else { last_word }
+  }
+
+  prove last_word != 0 by { unfold is_wanted(words, lanes, at, states) }
+  prove row.has(states, 64 * lanes[last] + last_word.trailing_zeros())
+  word_at(words, lanes, at, last)[last_word.trailing_zeros()]
 }
 
 inline fn Problems.solve(self) -> Answers {

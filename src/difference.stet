@@ -3,6 +3,7 @@ import parallel
 import sorted/numbers
 import ./accident
 import ./cover { Cover, label_of, selector_of }
+import ./grid
 import ./labels { Layout, forbidden, labels_of, relabeled, unlabeled }
 import ./palette { Palette, elsewhere, max_values }
 import ./row { Row }
@@ -112,15 +113,19 @@ simd fn label_differences(
   right: Palette,
   accidents: [Row],
 ) {
+  proved require grid.is_size(space.row_count)
+  claim space.is_labeled() and space.row_count == (old space).row_count
+
   var same_code = [elsewhere; 16], first_label = [unlabeled; 16]
   for code, value in left.values {
     if right.values.find(value) is some(same) { same_code[code] = u8(same) }
     first_label[code] = u8(1 + code * max_values)
   }
 
-  space.label((at, lane, word) => {
-    a = left.codes[word]
-    b = right.codes[word]
+  space.label((at, position) => {
+    lane = layout.lanes[position]
+    a = left.codes[at * layout.lanes.size + position]
+    b = right.codes[at * layout.lanes.size + position]
     accidental = if accidents.is_empty() { 0 } else { accidents[at][lane] }
     made = labels_of(k => {
       label = (first_label[a[k] & 15] & 127) + (b[k] & 15)

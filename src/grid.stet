@@ -8,6 +8,11 @@ pub spec fn has(states: [Row], state: State) -> Bool {
   Int(state) / 512 < states.size and row.has(states[Int(state) / 512], Int(state) % 512)
 }
 
+// Masks have 2^n rows, up to 2^15.
+pub spec fn is_size(rows: Size) -> Bool {
+  1 <= rows <= 1 << 15 and rows == 1 << rows.trailing_zeros()
+}
+
 // A mask with fewer than nine conditions is padded with states that it doesn't have.
 pub fn rows_of(states: Mask) -> List<Row> {
   claim result.size == (states.words.size + 7) / 8
@@ -72,4 +77,8 @@ pub inline fn next_row(terms: Selector, at: Size) -> Size {
 pub inline fn remove(edit states: [Row], terms: Selector) {
   stamp = Stamp.new(terms)
   for_each_row(terms, states.size, at => { states[at] = stamp.outside(states[at]) })
+}
+
+pub proof fn masks_have_a_size(conditions: selector.ConditionCount) {
+  claim is_size((mask.word_count(conditions) + 7) / 8) by { cases conditions }
 }

@@ -17,6 +17,7 @@ pub type Survey {
   pub readonly ranked: Cascade,
   by_property: List<List<Winners>>,
 }
+  claim grid.is_size(@allowed.size)
   claim every state: State { grid.has(@allowed, state) == is_allowed(@sheet, state) }
   claim every state: State { @space.has(state) == is_allowed(@sheet, state) }
   claim @ranked.ranks(@sheet)
@@ -47,6 +48,7 @@ pub fn Survey.new(take sheet: Sheet) -> Survey {
     List.filled_by(sheet.styles.size, style => Winners.new(states, ranked.stack(style, property)))
   })
 
+  proof grid.masks_have_a_size(sheet.conditions.size)
   Survey { allowed: grid.rows_of(sheet.allowed()), sheet, space: states, ranked, by_property }
 }
 
