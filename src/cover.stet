@@ -8,6 +8,7 @@ part cover_row, cover_split
 part proofs/cover_terms, proofs/cover_solve, proofs/cover_rows, proofs/cover_halves
 
 import masks
+import sorted/numbers
 import ./grid { is_size }
 import ./labels {
   Labels, Lanes, Layout, forbidden, label_at, labels_of, set_word, states_with, unlabeled, word_at,
@@ -49,11 +50,11 @@ pub type Cover {
   // These are stacks too, with a frame for each condition that's being split.
   parts: List<Part>,
   deferred: List<Row>,
-  pub cubes: List<Cube>,
+  pub readonly cubes: List<Cube>,
 }
 
 pub fn Cover.new(layout: Layout) -> Cover {
-  claim result.lanes == layout.lanes and result.row_count == layout.allowed.size
+  claim result.fits(layout)
 
   row_count = layout.allowed.size
   Cover {
@@ -67,19 +68,30 @@ pub fn Cover.new(layout: Layout) -> Cover {
   }
 }
 
+pub spec fn Cover.fits(self, layout: Layout) -> Bool {
+  @lanes == layout.lanes and @row_count == layout.allowed.size
+}
+
 pub spec fn Cover.label_in(self, state: State) -> u8 {
   if Int(state) / 512 < @row_count { labels.label_in(@labels, @lanes, state) } else { forbidden }
 }
 
 pub spec fn is_real(label: u8) -> Bool { label != unlabeled and label != forbidden }
 
-// The states to cover are those that have a label.
-pub spec fn Cover.is_labeled(self) -> Bool {
-  is_size(@row_count) and @row_count <= @states.size and every at in 0..@row_count {
+// The states to cover are those that have a label, in the first `k` lanes of the layout, and in the
+// next one as far as row `end`. There are none after that.
+pub spec fn Cover.is_labeled_up_to(self, k: Int, end: Int) -> Bool {
+  @row_count <= @states.size and every at in 0..@row_count {
     every place in 0..512 {
-      row.has(@states[at], place) == is_real(label_at(@labels, @lanes, at, place))
+      row.has(@states[at], place)
+        == (labels.is_before(@lanes, at, place, k, end)
+          and is_real(label_at(@labels, @lanes, at, place)))
     }
   }
+}
+
+pub spec fn Cover.is_labeled(self) -> Bool {
+  is_size(@row_count) and @is_labeled_up_to(@lanes.size, 0)
 }
 
 // The cube's label is that of each allowed state that it matches.
@@ -91,49 +103,25 @@ pub spec fn Cover.is_described_by(self, cube: Cube) -> Bool {
   }
 }
 
-// Labels every state. `word` is given a row, and a lane's position in the layout.
-pub inline fn Cover.label(edit self, word: fn(Size, Size) -> Labels) {
-  proved require is_size(@row_count)
-  claim @lanes == old @lanes and @row_count == old @row_count and @is_labeled()
-  claim every state: State {
-    @label_in(state)
-      == if Int(state) / 512 < @row_count and @lanes.find(Int(state) % 512 / 64) is some(k) {
-        word(Int(state) / 512, k)[Int(state) % 64]
-      } else {
-        forbidden
-      }
-  }
+// Starts afresh. Each word then has to be set, a lane at a time.
+pub inline fn Cover.clear(edit self) {
+  claim @lanes == old @lanes and @row_count == old @row_count and @is_labeled_up_to(0, 0)
 
   @states[..@row_count].fill(row.empty)
-  for k, lane in @lanes {
-    invariant every r in 0..@row_count {
-      every place in 0..512 {
-        if @lanes.find(place / 64) is some(j) and j < k {
-          label_at(@labels, @lanes, r, place) == word(r, j)[place % 64]
-            and row.has(@states[r], place) == is_real(label_at(@labels, @lanes, r, place))
-        } else {
-          not row.has(@states[r], place)
-        }
-      }
-    }
+}
 
-    for at in 0..@row_count {
-      invariant every r in 0..@row_count {
-        every place in 0..512 {
-          if @lanes.find(place / 64) is some(j) and (j < k or (j == k and r < at)) {
-            label_at(@labels, @lanes, r, place) == word(r, j)[place % 64]
-              and row.has(@states[r], place) == is_real(label_at(@labels, @lanes, r, place))
-          } else {
-            not row.has(@states[r], place)
-          }
-        }
-      }
-
-      made = word(at, k)
-      set_word(edit @labels, @lanes, at, k, made)
-      @states[at][lane] = masks.bitmask_x64(b => (made[b] != unlabeled) & (made[b] != forbidden))
-    }
+// Sets the labels of lane `lanes[k]` in row `at`.
+pub inline fn Cover.set(edit self, at: Size, k: Size, word: Labels) {
+  proved require k < @lanes.size, at < @row_count, @is_labeled_up_to(k, at)
+  claim @lanes == old @lanes and @row_count == old @row_count and @is_labeled_up_to(k, at + 1)
+  claim every state: State {
+    is_set = Int(state) / 512 == at and Int(state) % 512 / 64 == @lanes[k]
+    @label_in(state)
+      == if is_set { word[Int(state) % 512 % 64] } else { (old self).label_in(state) }
   }
+
+  set_word(edit @labels, @lanes, at, k, word)
+  @states[at][@lanes[k]] = masks.bitmask_x64(b => (word[b] != unlabeled) & (word[b] != forbidden))
 }
 
 // Until `describe` is called, these are the states that have a label.
@@ -155,17 +143,18 @@ pub inline fn Cover.first_state(self, label: u8, least: u32) -> u32 {
   panic("some state has the label")
 }
 
-// Fills `cubes`, in no order. Each label's match just its states, of those that are allowed, and no
-// selector or term can be left out.
+// Each label's cubes match just its states, of those that are allowed.
+pub spec fn Cover.is_described(self) -> Bool {
+  (every cube in @cubes { @is_described_by(cube) }) and every state: State {
+    not is_real(@label_in(state)) or any cube in @cubes { selector_of(cube).matches(state) }
+  }
+}
+
+// Fills `cubes`, in order. No selector or term can be left out.
 pub fn Cover.describe(edit self) {
   proved require @is_labeled()
-  claim @lanes == old @lanes and @row_count == old @row_count
+  claim @lanes == old @lanes and @row_count == old @row_count and @is_described()
   claim every state: State { @label_in(state) == (old self).label_in(state) }
-  claim every cube in @cubes { (old self).is_described_by(cube) }
-  claim every state: State {
-    not is_real((old self).label_in(state))
-      or any cube in @cubes { selector_of(cube).matches(state) }
-  }
 
   @cubes.clear()
   spec goal = @goal()
@@ -186,6 +175,8 @@ pub fn Cover.describe(edit self) {
     proof_only(goal),
   )
   proof whole_is_described(old self, @cubes)
+  numbers.sort_u64s(edit @cubes)
+  prove every state: State { @label_in(state) == (old self).label_in(state) }
 }
 
 // The parts from `start` to `end`, which have `size` rows each, and where the stacks are free.

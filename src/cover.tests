@@ -13,19 +13,21 @@ test "each label gets the plain version's selectors" (seed: u64) {
   layout = Layout.new(rows)
   var space = Cover.new(layout)
   for _ in 0..2 {
-    space.label((at, k) => {
-      lane = layout.lanes[k]
-      var word = labels.relabeled([forbidden; 64], rows[at][lane], unlabeled)
-      for label, region in regions {
-        word = labels.relabeled(word, region.words[8 * at + lane], u8(label))
-      }
+    space.clear()
+    for k, lane in layout.lanes {
+      for at, states in rows {
+        var word = labels.relabeled([forbidden; 64], states[lane], unlabeled)
+        for label, region in regions {
+          word = labels.relabeled(word, region.words[8 * at + lane], u8(label))
+        }
 
-      word
-    })
+        space.set(at, k, word)
+      }
+    }
 
     space.describe()
     for label in 1..4 {
-      own = space.cubes.filter(cube => label_of(cube) == label).sorted()
+      own = space.cubes.filter(cube => label_of(cube) == label)
       expect own.map(selector_of) == plain.describe(regions[label], allowed)
       if regions[label].first() is some(state) { expect space.first_state(u8(label), 0) == state }
     }

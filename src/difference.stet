@@ -1,15 +1,20 @@
 // Finds exactly where two styles differ.
+part proofs/difference
+
 import parallel
-import sorted/numbers
 import ./accident
-import ./cover { Cover, label_of, selector_of }
+import ./cascade { Entry, value_in }
+import ./cover { Cover, Cube, is_real, label_of, selector_of }
 import ./grid
-import ./labels { Layout, forbidden, labels_of, relabeled, unlabeled }
-import ./palette { Palette, elsewhere, max_values }
-import ./row { Row }
+import ./labels {
+  Labels, Layout, forbidden, label_at, label_in, labels_of, relabeled, unlabeled, word_at,
+}
+import ./meaning { differ, is_allowed, is_steady }
+import ./palette { Palette, are_palettes_of, elsewhere, max_values }
+import ./row { Place, Row }
 import ./selector { Selector, State }
-import ./sheet { Property, Style }
-import ./survey { Survey }
+import ./sheet { Property, Sheet, Style, Value }
+import ./survey { Survey, are_winners_of }
 
 // The states in which a property has the two values that it has in the example.
 pub data Difference {
@@ -29,16 +34,34 @@ pub type Contrast {
   pub readonly differences: List<Difference> = [],
 
   // There can be millions of selectors, so their terms for the first sixteen conditions are kept
-  // apart from the rest, which most sheets don't have.
+  // apart from the rest, which most sheets don't have. That list ends at the last that has any.
   low_terms: List<(u16, u16)> = [],
   high_terms: List<(u8, u8)> = [],
 }
+  claim @high_terms.size <= @low_terms.size
+  claim every found in @differences { found.end <= @low_terms.size }
 
 pub inline fn Contrast.selector(self, at: Size) -> Selector {
-  (on, off) = @low_terms[at]
-  if @high_terms.is_empty() { return Selector { on, off } }
-  (high_on, high_off) = @high_terms[at]
-  Selector { on: u32(on) | (u32(high_on) << 16), off: u32(off) | (u32(high_off) << 16) }
+  claim result == @selector_at(at)
+
+  joined(@low_terms[at], @high_terms.get(at) else (0, 0))
+}
+
+pub spec fn Contrast.selector_at(self, at: Int) -> Selector {
+  joined(@low_terms.get(at) else (0, 0), @high_terms.get(at) else (0, 0))
+}
+
+inline fn joined(low: (u16, u16), high: (u8, u8)) -> Selector {
+  Selector { on: u32(low.0) | (u32(high.0) << 16), off: u32(low.1) | (u32(high.1) << 16) }
+}
+
+// One of the difference's `when` lines matches the state.
+pub spec fn Contrast.lists(self, found: Difference, state: State) -> Bool {
+  any at in Int(found.start)..Int(found.end) { @selector_at(at).matches(state) }
+}
+
+pub spec fn Contrast.has(self, state: State) -> Bool {
+  any found in @differences { @lists(found, state) }
 }
 
 // state_count is the number of allowed states in which any property differs. Only those properties
@@ -47,42 +70,67 @@ pub data Comparison { left: Style, right: Style, state_count: Int, contrasts: Li
 
 pub fn Comparison.difference_count(self) -> Int { @contrasts.sum(found => found.differences.size) }
 
+// There's a difference, and each can be seen in its example, which is allowed. In each allowed
+// state that it lists, both styles have the values that they have there.
+pub spec fn Contrast.is_true(self, sheet: Sheet, left: Style, right: Style) -> Bool {
+  opaque
+  @differences.size > 0 and every found in @differences {
+    is_allowed(sheet, found.example)
+      and differ(sheet, left, right, @property, found.example)
+      and every state: State {
+        not (is_allowed(sheet, state) and @lists(found, state))
+          or (is_steady(sheet, left, @property, state, found.example)
+            and is_steady(sheet, right, @property, state, found.example))
+      }
+  }
+}
+
+// Each allowed state in which the styles differ in this property is listed.
+pub spec fn misses_none(
+  contrasts: [Contrast],
+  sheet: Sheet,
+  left: Style,
+  right: Style,
+  property: Int,
+) -> Bool {
+  opaque
+  every state: State {
+    not (is_allowed(sheet, state) and differ(sheet, left, right, property, state))
+      or any contrast in contrasts { contrast.property == property and contrast.has(state) }
+  }
+}
+
+pub spec fn Comparison.is_exact(self, sheet: Sheet) -> Bool {
+  (every contrast in @contrasts { contrast.is_true(sheet, @left, @right) })
+    and every property: Property { misses_none(@contrasts, sheet, @left, @right, property) }
+}
+
 // Compares each pair of these styles, and puts the pairs that are most alike first.
 pub fn compare_all(survey: Survey, styles: [Style]) -> List<Comparison> {
-  var pairs = List<Pair>()
-  for left in 0..styles.size {
-    for right in left + 1..styles.size {
-      pairs.push(Pair { left, right, differing: List.filled(survey.allowed.size, row.empty) })
+  claim every pair in result { pair.is_exact(survey.sheet) }
+  claim every right in 0..styles.size {
+    every left in 0..right {
+      any pair in result { pair.left == styles[left] and pair.right == styles[right] }
     }
   }
 
+  var pairs = pairs_of(styles.size, survey.allowed.size)
   if pairs.is_empty() { return [] }
+  spec first = pairs
   layout = Layout.new(survey.allowed)
-  has_high_terms = survey.sheet.conditions.size > 16
   for property in 0..survey.sheet.properties.size {
-    rankings = accident.rankings(survey, property, styles)
-    palettes =
-      parallel.map(styles, style => palette.divide(layout, survey.winners(style, property).entries))
-    pairs.parallel_each((_, edit pair) => {
-      accidents = accident.states(layout.allowed, rankings[pair.left], rankings[pair.right])
-      var found = Contrast { property }, space = Cover.new(layout)
-      for own in palettes[pair.left] {
-        for other in palettes[pair.right] {
-          if not own.meets(other) { continue }
-          label_differences(edit space, layout, own, other, accidents)
-          add_all(edit pair.differing, space.labeled())
-          space.describe()
-          found.add(edit space, has_high_terms)
-        }
-      }
+    invariant are_same_pairs(first, pairs)
+      and every pair in pairs { pair.is_exact(survey.sheet, styles, property) }
 
-      found.differences.sort_by_int(difference => difference.example)
-      if found.differences.size > 0 { pair.contrasts.push(found) }
-    })
+    compare_property(edit pairs, survey, layout, styles, property)
   }
 
+  spec compared = pairs
   var comparisons = List<Comparison>()
-  for pair in take pairs {
+  for done, pair in take pairs {
+    invariant comparisons.size == done
+      and every at in 0..done { is_result_of(styles, compared[at], comparisons[at]) }
+
     comparisons.push(Comparison {
       left: styles[pair.left],
       right: styles[pair.right],
@@ -91,12 +139,157 @@ pub fn compare_all(survey: Survey, styles: [Style]) -> List<Comparison> {
     })
   }
 
+  prove every at in 0..comparisons.size { comparisons[at].is_exact(survey.sheet) } by {
+    every_property_is_compared(survey, styles, compared[at], comparisons[at])
+  }
+
+  prove every right in 0..styles.size {
+    every left in 0..right {
+      any pair in comparisons { pair.left == styles[left] and pair.right == styles[right] }
+    }
+  } by {
+    prove has_pair(first, left, right)
+  }
+
   comparisons.sort_by(comparison => (comparison.state_count, comparison.difference_count()))
   comparisons
 }
 
 // A comparison in progress, of the styles at two positions in the list of those that were chosen.
 data Pair { left: Size, right: Size, differing: List<Row>, contrasts: List<Contrast> = [] }
+
+fn pairs_of(count: Size, row_count: Size) -> List<Pair> {
+  claim every pair in result { pair.left < pair.right < count and pair.contrasts.is_empty() }
+  claim every right in 0..count {
+    every left in 0..right { has_pair(result, left, right) }
+  }
+
+  var pairs = List<Pair>()
+  for left in 0..count {
+    invariant every l in 0..left {
+      every r in l + 1..count { has_pair(pairs, l, r) }
+    }
+
+    for right in left + 1..count {
+      invariant every l in 0..left {
+        every r in l + 1..count { has_pair(pairs, l, r) }
+      }
+
+      invariant every r in left + 1..right { has_pair(pairs, left, r) }
+
+      pairs.push(Pair { left, right, differing: List.filled(row_count, row.empty) })
+    }
+  }
+
+  pairs
+}
+
+// One style's winners for a property, and the states in which they give each value.
+data Side { stack: [Entry], palettes: List<Palette> }
+
+fn side_of(survey: Survey, layout: Layout, style: Style, property: Property) -> Side {
+  claim is_side_of(survey, layout, style, property, result)
+
+  stack = survey.winners(style, property).entries[..]
+  Side { stack, palettes: palette.divide(layout, stack) }
+}
+
+fn compare_property(
+  edit pairs: [Pair],
+  survey: Survey,
+  layout: Layout,
+  styles: [Style],
+  property: Property,
+) {
+  proved require layout.allowed == survey.allowed,
+    every pair in pairs { pair.is_exact(survey.sheet, styles, property) }
+  claim are_same_pairs(old pairs, pairs)
+    and every pair in pairs { pair.is_exact(survey.sheet, styles, property + 1) }
+
+  rankings = accident.rankings(survey, property, styles)
+  sides = parallel.map(styles, style => side_of(survey, layout, style, property))
+  prove every at in 0..styles.size { is_side_of(survey, layout, styles[at], property, sides[at]) }
+  pairs.parallel_each((done, edit pair) => {
+    invariant are_same_pairs(old pairs, pairs)
+    invariant every at in 0..pairs.size {
+      pairs[at].is_exact(survey.sheet, styles, if at < done { property + 1 } else { property })
+    }
+
+    accidents = accident.states(layout.allowed, rankings[pair.left], rankings[pair.right])
+    found = contrast(
+      layout,
+      property,
+      sides[pair.left],
+      sides[pair.right],
+      accidents,
+      edit pair.differing,
+    )
+    spec before = pair
+    spec made = found
+    if found.differences.size > 0 { pair.contrasts.push(found) }
+    proof one_more_property(
+      survey,
+      layout,
+      styles,
+      before,
+      pair,
+      made,
+      sides[pair.left],
+      sides[pair.right],
+    )
+  })
+}
+
+// Lists the differences between two sides, and adds their states to `differing`.
+fn contrast(
+  layout: Layout,
+  property: Property,
+  left: Side,
+  right: Side,
+  accidents: [Row],
+  edit differing: [Row],
+) -> Contrast {
+  proved require grid.is_size(layout.allowed.size)
+  proved require are_palettes_of(layout, left.stack, left.palettes),
+    are_palettes_of(layout, right.stack, right.palettes)
+  claim result.property == property and result.shows_only(layout, left.stack, right.stack)
+  claim every state: State {
+    not is_seen(layout, left.stack, right.stack, state) or result.has(state)
+  }
+
+  var found = Contrast { property }, space = Cover.new(layout)
+  for i, own in left.palettes {
+    invariant space.fits(layout)
+      and found.property == property
+      and found.shows_only(layout, left.stack, right.stack)
+    invariant found.has_all_before(layout, left, right, i, 0)
+
+    for j, other in right.palettes {
+      invariant space.fits(layout)
+        and found.property == property
+        and found.shows_only(layout, left.stack, right.stack)
+      invariant found.has_all_before(layout, left, right, i, j)
+
+      spec before = found
+      if own.meets(other) {
+        label_differences(edit space, layout, own, other, accidents)
+        add_all(edit differing, space.labeled())
+        space.describe()
+        found.add(space)
+        proof labels_show_differences(
+          layout, left.stack, right.stack, own, other, space, before, found,
+        )
+      }
+
+      proof one_more_pair_of_palettes(layout, left, right, i, j, before, found)
+    }
+  }
+
+  spec unsorted = found
+  found.differences.sort_by_int(difference => difference.example)
+  proof sorting_keeps_differences(layout, left, right, unsorted, found)
+  found
+}
 
 simd fn add_all(edit states: [Row], more: [Row]) {
   for at, edit own in states { own = row.union(own, more[at]) }
@@ -113,49 +306,112 @@ simd fn label_differences(
   right: Palette,
   accidents: [Row],
 ) {
-  proved require grid.is_size(space.row_count)
-  claim space.is_labeled() and space.row_count == (old space).row_count
-
-  var same_code = [elsewhere; 16], first_label = [unlabeled; 16]
-  for code, value in left.values {
-    if right.values.find(value) is some(same) { same_code[code] = u8(same) }
-    first_label[code] = u8(1 + code * max_values)
+  proved require space.fits(layout), grid.is_size(layout.allowed.size)
+  claim space.fits(layout) and space.is_labeled()
+  claim if left.is_valid(layout) and right.is_valid(layout) {
+    every state: State {
+      is_label_for(layout, left, right, state, space.label_in(state))
+    }
   }
 
-  space.label((at, position) => {
-    lane = layout.lanes[position]
-    a = left.codes[at * layout.lanes.size + position]
-    b = right.codes[at * layout.lanes.size + position]
-    accidental = if accidents.is_empty() { 0 } else { accidents[at][lane] }
-    made = labels_of(k => {
-      label = (first_label[a[k] & 15] & 127) + (b[k] & 15)
-      differs = (same_code[a[k] & 15] != b[k]) & (max(a[k], b[k]) != elsewhere)
-      flagged = if (accidental >> k) & 1 == 1 { label | accident_label } else { label }
-      if differs { flagged } else { unlabeled }
-    })
+  key = Key.new(left.values, right.values)
+  space.clear()
+  for k in 0..layout.lanes.size {
+    invariant space.fits(layout)
+      and space.is_labeled_up_to(k, 0)
+      and is_keyed_up_to(space, layout, left, right, key, k, 0)
 
-    relabeled(made, ~layout.allowed[at][lane], forbidden)
-  })
+    for at in 0..layout.allowed.size {
+      invariant space.fits(layout)
+        and space.is_labeled_up_to(k, at)
+        and is_keyed_up_to(space, layout, left, right, key, k, at)
+
+      space.set(at, k, difference_word(layout, left, right, key, accidents, at, k))
+    }
+  }
+
+  prove every state: State {
+    if left.is_valid(layout) and right.is_valid(layout) {
+      is_label_for(layout, left, right, state, space.label_in(state))
+    }
+  } by {
+    labels.allowed_lanes_are_used(layout, state)
+    if grid.has(layout.allowed, state) {
+      label_is_right(layout, left, right, key, state, space.label_in(state))
+    }
+  }
+}
+
+// For each of the left palette's codes, the right's code for that value, and the first of its
+// labels.
+data Key { same_code: [u8; 16], first_label: [u8; 16] }
+
+fn Key.new(left: [Value?], right: [Value?]) -> Key {
+  claim result.is_for(left, right, left.size)
+
+  var key = Key { same_code: [elsewhere; 16], first_label: [unlabeled; 16] }
+  for code, value in left {
+    invariant key.is_for(left, right, code)
+      and every later in code..16 { key.same_code[later] == elsewhere }
+
+    if right.find(value) is some(same) { key.same_code[code] = u8(same) }
+    key.first_label[code] = u8(1 + code * max_values)
+  }
+
+  key
+}
+
+inline fn Key.label(self, a: u8, b: u8, is_accident: Bool) -> u8 {
+  label = (@first_label[a & 15] & 127) + (b & 15)
+  differs = (@same_code[a & 15] != b) & (max(a, b) != elsewhere)
+  flagged = if is_accident { label | accident_label } else { label }
+  if differs { flagged } else { unlabeled }
+}
+
+inline fn difference_word(
+  layout: Layout,
+  left: Palette,
+  right: Palette,
+  key: Key,
+  accidents: [Row],
+  at: Size,
+  k: Size,
+) -> Labels {
+  claim k < layout.lanes.size and at < layout.allowed.size and every place in 0..512 {
+    place / 64 != layout.lanes[k]
+      or is_keyed(layout, left, right, key, at, place, result[place % 64])
+  }
+
+  lane = layout.lanes[k]
+  a = word_at(left.codes, layout.lanes, at, k)
+  b = word_at(right.codes, layout.lanes, at, k)
+  accidental = if accidents.is_empty() { 0 } else { accidents[at][lane] }
+  made = labels_of(bit => key.label(a[bit], b[bit], (accidental >> bit) & 1 == 1))
+  relabeled(made, ~layout.allowed[at][lane], forbidden)
 }
 
 // Adds a difference for each label that has been described.
-simd fn Contrast.add(edit self, edit space: Cover, has_high_terms: Bool) {
-  numbers.sort_u64s(edit space.cubes)
+simd fn Contrast.add(edit self, space: Cover) {
+  proved require space.is_described()
+  claim @property == old @property and @adds(old self, space)
+
   cubes = space.cubes[..]
   base = @low_terms.size
-  @low_terms.reserve_exact(cubes.size)
-  for cube in cubes {
-    Selector { on, off } = selector_of(cube)
-    @low_terms.push((u16(on & 0xffff), u16(off & 0xffff)))
-    if has_high_terms { @high_terms.push((u8(on >> 16), u8(off >> 16))) }
-  }
-
+  add_terms(edit @low_terms, edit @high_terms, cubes)
+  spec termed = self
+  prove every at in 0..base { @selector_at(at) == (old self).selector_at(at) }
+  prove every at in 0..cubes.size { @selector_at(base + at) == selector_of(cubes[at]) }
   var end = 0
   while end < cubes.size {
+    invariant 0 <= end <= cubes.size and are_runs(space, base, old @differences, @differences, end)
+
     start = end
     label = label_of(cubes[start])
     var least = u32.max_value()
     while end < cubes.size and label_of(cubes[end]) == label {
+      invariant start <= end <= cubes.size
+        and every at in start..end { label_of(cubes[at]) == label }
+
       least = min(least, selector_of(cubes[end]).on)
       end += 1
     }
@@ -166,5 +422,27 @@ simd fn Contrast.add(edit self, edit space: Cover, has_high_terms: Bool) {
       start: u32(base + start),
       end: u32(base + end),
     })
+  }
+
+  prove every at in 0..base + cubes.size { @selector_at(at) == termed.selector_at(at) }
+  proof runs_are_added(old self, self, space)
+}
+
+inline fn add_terms(edit low: List<(u16, u16)>, edit high: List<(u8, u8)>, cubes: [Cube]) {
+  proved require high.size <= low.size
+  claim have_terms(old low, old high, low, high, cubes, cubes.size)
+
+  low.reserve_exact(cubes.size)
+  for done, cube in cubes {
+    invariant have_terms(old low, old high, low, high, cubes, done)
+
+    Selector { on, off } = selector_of(cube)
+    proof terms_rejoin(on, off)
+    if (on | off) >> 16 != 0 {
+      high.grow_to(low.size, (0, 0))
+      high.push((u8(on >> 16), u8(off >> 16)))
+    }
+
+    low.push((u16(on & 0xffff), u16(off & 0xffff)))
   }
 }

@@ -43,6 +43,11 @@ pub spec fn label_in(words: [Labels], lanes: Lanes, state: State) -> u8 {
   label_at(words, lanes, Int(state) / 512, Int(state) % 512)
 }
 
+// Going down each lane in turn, the place comes before row `end` of lane `lanes[k]`.
+pub spec fn is_before(lanes: Lanes, at: Int, place: Place, k: Int, end: Int) -> Bool {
+  lanes.find(place / 64) is some(j) and (j < k or (j == k and at < end))
+}
+
 // Returns a list that gives every state this label.
 pub fn Layout.filled(self, label: u8) -> List<Labels> {
   claim every at in 0..@allowed.size {

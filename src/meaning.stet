@@ -92,6 +92,21 @@ pub spec fn has_value(sheet: Sheet, style: Int, property: Int, state: State, val
   }
 }
 
+// The property has another value in the one style than in the other, or is unset in just one.
+pub spec fn differ(sheet: Sheet, left: Int, right: Int, property: Int, state: State) -> Bool {
+  any value: Value {
+    has_value(sheet, left, property, state, value)
+      != has_value(sheet, right, property, state, value)
+  }
+}
+
+// A style's property is the same in these two states.
+pub spec fn is_steady(sheet: Sheet, style: Int, property: Int, a: State, b: State) -> Bool {
+  every value: Value {
+    has_value(sheet, style, property, a, value) == has_value(sheet, style, property, b, value)
+  }
+}
+
 // Each property of each style has the same value in both sheets in every allowed state, or is unset
 // in both.
 pub spec fn have_same_values(before: Sheet, after: Sheet) -> Bool {

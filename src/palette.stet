@@ -31,6 +31,13 @@ pub spec fn Palette.is_of(self, layout: Layout, stack: [Entry]) -> Bool {
   }
 }
 
+// The same, whatever the stack is.
+pub spec fn Palette.is_valid(self, layout: Layout) -> Bool {
+  @values.size <= max_values and are_distinct(@values) and every state: State {
+    not @has(layout, state) or label_in(@codes, layout.lanes, state) < @values.size
+  }
+}
+
 pub spec fn are_distinct(values: [Value?]) -> Bool {
   every i in 0..values.size {
     every j in 0..values.size { i == j or values[i] != values[j] }

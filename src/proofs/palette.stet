@@ -64,7 +64,7 @@ spec fn is_painted(
 ) -> Bool {
   unset.size == unset_before.size and every at: Size {
     every place in 0..512 {
-      is_done = lanes.find(place / 64) is some(j) and (j < k or (j == k and at < end))
+      is_done = labels.is_before(lanes, at, place, k, end)
       is_taken = at < unset.size
         and is_done
         and reaches(terms, at)

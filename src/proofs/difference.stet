@@ -1,0 +1,560 @@
+part of difference
+
+// The stacks give different values in this allowed state.
+spec fn is_seen(layout: Layout, left: [Entry], right: [Entry], state: State) -> Bool {
+  grid.has(layout.allowed, state) and value_in(left, state) != value_in(right, state)
+}
+
+spec fn is_like(
+  layout: Layout,
+  left: [Entry],
+  right: [Entry],
+  state: State,
+  example: State,
+) -> Bool {
+  not grid.has(layout.allowed, state)
+    or (value_in(left, state) == value_in(left, example)
+      and value_in(right, state) == value_in(right, example))
+}
+
+spec fn Contrast.shows_only(self, layout: Layout, left: [Entry], right: [Entry]) -> Bool {
+  every found in @differences {
+    is_seen(layout, left, right, found.example) and every state: State {
+      not @lists(found, state) or is_like(layout, left, right, state, found.example)
+    }
+  }
+}
+
+// It lists the differences of the first `i` left palettes, and of the next with `j` right ones.
+spec fn Contrast.has_all_before(
+  self,
+  layout: Layout,
+  left: Side,
+  right: Side,
+  i: Int,
+  j: Int,
+) -> Bool {
+  every own in 0..left.palettes.size {
+    every other in 0..right.palettes.size {
+      not (own < i or (own == i and other < j))
+        or @has_all_of(layout, left.stack, right.stack, left.palettes[own], right.palettes[other])
+    }
+  }
+}
+
+spec fn Contrast.has_all_of(
+  self,
+  layout: Layout,
+  left: [Entry],
+  right: [Entry],
+  own: Palette,
+  other: Palette,
+) -> Bool {
+  every state: State {
+    not (own.has(layout, state)
+        and other.has(layout, state)
+        and is_seen(layout, left, right, state))
+      or @has(state)
+  }
+}
+
+spec fn Key.is_for(self, left: [Value?], right: [Value?], count: Int) -> Bool {
+  every code in 0..min(count, left.size) {
+    code < 16
+      and @first_label[code] == 1 + code * max_values
+      and @same_code[code] == (right.find(left[code]) else 15)
+  }
+}
+
+spec fn is_keyed(
+  layout: Layout,
+  left: Palette,
+  right: Palette,
+  key: Key,
+  at: Size,
+  place: Place,
+  label: u8,
+) -> Bool {
+  a = label_at(left.codes, layout.lanes, at, place)
+  b = label_at(right.codes, layout.lanes, at, place)
+  if at < layout.allowed.size and row.has(layout.allowed[at], place) {
+    label == key.label(a, b, false) or label == key.label(a, b, true)
+  } else {
+    label == forbidden
+  }
+}
+
+spec fn is_keyed_up_to(
+  space: Cover,
+  layout: Layout,
+  left: Palette,
+  right: Palette,
+  key: Key,
+  k: Int,
+  end: Int,
+) -> Bool {
+  every state: State {
+    at = Int(state) / 512
+    place = Int(state) % 512
+    at >= layout.allowed.size
+      or not labels.is_before(layout.lanes, at, place, k, end)
+      or is_keyed(layout, left, right, key, at, place, space.label_in(state))
+  }
+}
+
+// A state has a label just if the palettes give it different values, and the label says which.
+spec fn is_label_for(
+  layout: Layout,
+  left: Palette,
+  right: Palette,
+  state: State,
+  label: u8,
+) -> Bool {
+  if not grid.has(layout.allowed, state) { return label == forbidden }
+  a = Int(label_in(left.codes, layout.lanes, state))
+  b = Int(label_in(right.codes, layout.lanes, state))
+  if a < left.values.size and b < right.values.size and left.values[a] != right.values[b] {
+    label == 1 + a * max_values + b or label == 129 + a * max_values + b
+  } else {
+    label == unlabeled
+  }
+}
+
+proof fn label_is_right(
+  layout: Layout,
+  left: Palette,
+  right: Palette,
+  key: Key,
+  state: State,
+  label: u8,
+) {
+  require left.is_valid(layout),
+    right.is_valid(layout),
+    key.is_for(left.values, right.values, left.values.size)
+  require grid.has(layout.allowed, state),
+    is_keyed(layout, left, right, key, Int(state) / 512, Int(state) % 512, label)
+  claim is_label_for(layout, left, right, state, label)
+
+  a = label_in(left.codes, layout.lanes, state)
+  b = label_in(right.codes, layout.lanes, state)
+  prove left.has(layout, state) == (a < left.values.size)
+    and right.has(layout, state) == (b < right.values.size)
+  if a < left.values.size and b < right.values.size {
+    prove a & 15 == a and b & 15 == b
+    prove (key.same_code[a] == b) == (left.values[a] == right.values[b])
+    prove key.first_label[a] & 127 == 1 + a * max_values
+  }
+}
+
+// The lists have kept their selectors, and have gained those of the first `count` cubes.
+spec fn have_terms(
+  first_low: [(u16, u16)],
+  first_high: [(u8, u8)],
+  low: [(u16, u16)],
+  high: [(u8, u8)],
+  cubes: [Cube],
+  count: Int,
+) -> Bool {
+  0 <= count <= cubes.size
+    and low.size == first_low.size + count
+    and high.size <= low.size
+    and (every at in 0..first_low.size {
+      low[at] == first_low[at] and (high.get(at) else (0, 0)) == (first_high.get(at) else (0, 0))
+    })
+    and every at in 0..count {
+      joined(low[first_low.size + at], high.get(first_low.size + at) else (0, 0))
+        == selector_of(cubes[at])
+    }
+}
+
+proof fn terms_rejoin(on: u32, off: u32) {
+  require on < 1 << 24, off < 1 << 24
+  claim joined((u16(on & 0xffff), u16(off & 0xffff)), (u8(on >> 16), u8(off >> 16)))
+    == Selector { on, off } by bits
+  claim (on | off) >> 16 != 0 or (on >> 16 == 0 and off >> 16 == 0) by bits
+}
+
+// The new differences are runs of cubes with their example's label, and take in the first `count`.
+spec fn are_runs(
+  space: Cover,
+  base: Size,
+  before: [Difference],
+  differences: [Difference],
+  count: Int,
+) -> Bool {
+  count <= space.cubes.size
+    and before.size <= differences.size
+    and (every k in 0..before.size { differences[k] == before[k] })
+    and (every k in before.size..differences.size { is_run(space, base, differences[k]) })
+    and every at in 0..count {
+      any found in differences { found.start <= base + at < found.end }
+    }
+}
+
+spec fn is_run(space: Cover, base: Size, found: Difference) -> Bool {
+  base <= found.start < found.end <= base + space.cubes.size
+    and every at in found.start - base..found.end - base {
+      label_of(space.cubes[at]) == space.label_in(found.example)
+    }
+}
+
+// What was listed still is, and so is each label, with a state that has it and no other's states.
+spec fn Contrast.adds(self, before: Contrast, space: Cover) -> Bool {
+  (every state: State {
+    not (before.has(state) or is_real(space.label_in(state))) or @has(state)
+  })
+    and every found in @differences {
+      (before.differences.has(found)
+          and every state: State { @lists(found, state) == before.lists(found, state) })
+        or (is_real(space.label_in(found.example)) and every state: State {
+          not @lists(found, state)
+            or space.label_in(state) == forbidden
+            or space.label_in(state) == space.label_in(found.example)
+        })
+    }
+}
+
+proof fn runs_are_added(before: Contrast, after: Contrast, space: Cover) {
+  spec base = before.low_terms.size
+
+  require space.is_described(),
+    are_runs(space, base, before.differences, after.differences, space.cubes.size)
+  require every at in 0..base { after.selector_at(at) == before.selector_at(at) }
+  require every at in 0..space.cubes.size {
+    after.selector_at(base + at) == selector_of(space.cubes[at])
+  }
+
+  claim after.adds(before, space)
+
+  prove every found in before.differences {
+    every state: State { after.lists(found, state) == before.lists(found, state) }
+  }
+
+  prove every at in 0..space.cubes.size {
+    every state: State {
+      if selector_of(space.cubes[at]).matches(state) { after.has(state) }
+    }
+  } by {
+    prove after.selector_at(base + at).matches(state)
+  }
+
+  prove every k in before.differences.size..after.differences.size {
+    found = after.differences[k]
+    is_real(space.label_in(found.example)) and every at in Int(found.start)..Int(found.end) {
+      every state: State {
+        not after.selector_at(at).matches(state)
+          or space.label_in(state) == forbidden
+          or space.label_in(state) == space.label_in(found.example)
+      }
+    }
+  } by {
+    run_has_one_label(after, space, base, after.differences[k])
+  }
+}
+
+proof fn run_has_one_label(contrast: Contrast, space: Cover, base: Size, found: Difference) {
+  require space.is_described(), is_run(space, base, found)
+  require every at in 0..space.cubes.size {
+    contrast.selector_at(base + at) == selector_of(space.cubes[at])
+  }
+
+  claim is_real(space.label_in(found.example)) by {
+    prove space.is_described_by(space.cubes[found.start - base])
+  }
+
+  claim every at in Int(found.start)..Int(found.end) {
+    every state: State {
+      not contrast.selector_at(at).matches(state)
+        or space.label_in(state) == forbidden
+        or space.label_in(state) == space.label_in(found.example)
+    }
+  } by {
+    prove space.is_described_by(space.cubes[at - base])
+    prove contrast.selector_at(base + (at - base)) == selector_of(space.cubes[at - base])
+  }
+}
+
+proof fn labels_show_differences(
+  layout: Layout,
+  left: [Entry],
+  right: [Entry],
+  own: Palette,
+  other: Palette,
+  space: Cover,
+  before: Contrast,
+  after: Contrast,
+) {
+  require own.is_of(layout, left),
+    other.is_of(layout, right),
+    before.shows_only(layout, left, right),
+    after.adds(before, space)
+  require every state: State {
+    is_label_for(layout, own, other, state, space.label_in(state))
+  }
+
+  claim after.shows_only(layout, left, right) and after.has_all_of(layout, left, right, own, other)
+
+  prove every state: State {
+    (space.label_in(state) == forbidden) == not grid.has(layout.allowed, state)
+      and is_real(space.label_in(state))
+        == (own.has(layout, state)
+          and other.has(layout, state)
+          and is_seen(layout, left, right, state))
+  } by {
+    prove is_label_for(layout, own, other, state, space.label_in(state))
+  }
+
+  prove every state: State {
+    every example: State {
+      if is_real(space.label_in(example)) and space.label_in(state) == space.label_in(example) {
+        is_like(layout, left, right, state, example)
+      }
+    }
+  } by {
+    prove is_label_for(layout, own, other, state, space.label_in(state))
+      and is_label_for(layout, own, other, example, space.label_in(example))
+    prove label_in(own.codes, layout.lanes, state) == label_in(own.codes, layout.lanes, example)
+    prove label_in(other.codes, layout.lanes, state) == label_in(other.codes, layout.lanes, example)
+  }
+}
+
+proof fn one_more_pair_of_palettes(
+  layout: Layout,
+  left: Side,
+  right: Side,
+  i: Size,
+  j: Size,
+  before: Contrast,
+  after: Contrast,
+) {
+  require i < left.palettes.size,
+    j < right.palettes.size,
+    before.has_all_before(layout, left, right, i, j)
+  require every state: State { not before.has(state) or after.has(state) }
+  require after.has_all_of(layout, left.stack, right.stack, left.palettes[i], right.palettes[j])
+  claim after.has_all_before(layout, left, right, i, j + 1)
+}
+
+proof fn sorting_keeps_differences(
+  layout: Layout,
+  left: Side,
+  right: Side,
+  before: Contrast,
+  after: Contrast,
+) {
+  require are_palettes_of(layout, left.stack, left.palettes),
+    are_palettes_of(layout, right.stack, right.palettes)
+  require before.shows_only(layout, left.stack, right.stack),
+    before.has_all_before(layout, left, right, left.palettes.size, 0)
+  require after.low_terms == before.low_terms,
+    after.high_terms == before.high_terms,
+    is_permutation(after.differences, before.differences)
+  claim after.shows_only(layout, left.stack, right.stack)
+  claim every state: State {
+    not is_seen(layout, left.stack, right.stack, state) or after.has(state)
+  }
+
+  prove every found: Difference {
+    every state: State { after.lists(found, state) == before.lists(found, state) }
+  }
+
+  prove every state: State {
+    not is_seen(layout, left.stack, right.stack, state) or before.has(state)
+  }
+}
+
+spec fn is_side_of(
+  survey: Survey,
+  layout: Layout,
+  style: Style,
+  property: Property,
+  side: Side,
+) -> Bool {
+  are_winners_of(survey.space, survey.ranked.stack_at(style, property), side.stack)
+    and are_palettes_of(layout, side.stack, side.palettes)
+}
+
+spec fn has_pair(pairs: [Pair], left: Int, right: Int) -> Bool {
+  any pair in pairs { pair.left == left and pair.right == right }
+}
+
+spec fn are_same_pairs(before: [Pair], pairs: [Pair]) -> Bool {
+  pairs.size == before.size and every at, pair in pairs {
+    pair.left == before[at].left and pair.right == before[at].right
+  }
+}
+
+// The pair is exact in the first `count` properties.
+spec fn Pair.is_exact(self, sheet: Sheet, styles: [Style], count: Int) -> Bool {
+  @left < styles.size
+    and @right < styles.size
+    and (every contrast in @contrasts { contrast.is_true(sheet, styles[@left], styles[@right]) })
+    and every property in 0..count {
+      misses_none(@contrasts, sheet, styles[@left], styles[@right], property)
+    }
+}
+
+spec fn is_result_of(styles: [Style], pair: Pair, comparison: Comparison) -> Bool {
+  styles.get(pair.left) == comparison.left
+    and styles.get(pair.right) == comparison.right
+    and comparison.contrasts == pair.contrasts
+}
+
+// The stack gives the style's value in each allowed state.
+spec fn gives_values(sheet: Sheet, style: Style, property: Property, stack: [Entry]) -> Bool {
+  every state: State {
+    every value: Value {
+      not is_allowed(sheet, state)
+        or meaning.has_value(sheet, style, property, state, value)
+          == (value_in(stack, state) == value)
+    }
+  }
+}
+
+proof fn side_gives_values(
+  survey: Survey,
+  layout: Layout,
+  style: Style,
+  property: Property,
+  side: Side,
+) {
+  require is_side_of(survey, layout, style, property, side)
+  claim gives_values(survey.sheet, style, property, side.stack)
+
+  stack = survey.ranked.stack_at(style, property)
+  unfold are_winners_of(survey.space, stack, side.stack)
+  prove every state: State {
+    every value: Value {
+      not is_allowed(survey.sheet, state)
+        or meaning.has_value(survey.sheet, style, property, state, value)
+          == (value_in(side.stack, state) == value)
+    }
+  } by {
+    cascade.first_match_wins(survey.sheet, style, property, stack, state)
+  }
+}
+
+proof fn stacks_differ_as_styles_do(
+  sheet: Sheet,
+  left: Style,
+  right: Style,
+  property: Property,
+  own: [Entry],
+  other: [Entry],
+  state: State,
+) {
+  require gives_values(sheet, left, property, own),
+    gives_values(sheet, right, property, other),
+    is_allowed(sheet, state)
+  claim differ(sheet, left, right, property, state)
+    == (value_in(own, state) != value_in(other, state))
+
+  if value_in(own, state) is some(value) {
+    prove meaning.has_value(sheet, left, property, state, value)
+  }
+
+  if value_in(other, state) is some(value) {
+    prove meaning.has_value(sheet, right, property, state, value)
+  }
+}
+
+proof fn one_more_property(
+  survey: Survey,
+  layout: Layout,
+  styles: [Style],
+  before: Pair,
+  after: Pair,
+  found: Contrast,
+  own: Side,
+  other: Side,
+) {
+  spec sheet = survey.sheet
+
+  require layout.allowed == survey.allowed, before.left < styles.size, before.right < styles.size
+
+  spec left = styles[before.left]
+  spec right = styles[before.right]
+
+  require is_side_of(survey, layout, left, found.property, own),
+    is_side_of(survey, layout, right, found.property, other)
+  require found.shows_only(layout, own.stack, other.stack),
+    every state: State {
+      not is_seen(layout, own.stack, other.stack, state) or found.has(state)
+    }
+
+  require after.left == before.left, after.right == before.right
+  require after.contrasts
+    == if found.differences.size > 0 { before.contrasts + [found] } else { before.contrasts }
+
+  claim if before.is_exact(sheet, styles, found.property) {
+    after.is_exact(sheet, styles, found.property + 1)
+  }
+
+  side_gives_values(survey, layout, left, found.property, own)
+  side_gives_values(survey, layout, right, found.property, other)
+  prove every state: State {
+    is_seen(layout, own.stack, other.stack, state)
+      == (is_allowed(sheet, state) and differ(sheet, left, right, found.property, state))
+  } by {
+    if is_allowed(sheet, state) {
+      stacks_differ_as_styles_do(sheet, left, right, found.property, own.stack, other.stack, state)
+    }
+  }
+
+  prove found.differences.is_empty() or found.is_true(sheet, left, right) by {
+    unfold found.is_true(sheet, left, right)
+  }
+
+  prove misses_none(after.contrasts, sheet, left, right, found.property) by {
+    unfold misses_none(after.contrasts, sheet, left, right, found.property)
+  }
+
+  prove every property in 0..found.property {
+    if misses_none(before.contrasts, sheet, left, right, property) {
+      misses_none(after.contrasts, sheet, left, right, property)
+    }
+  } by {
+    unfold misses_none(before.contrasts, sheet, left, right, property)
+    unfold misses_none(after.contrasts, sheet, left, right, property)
+  }
+}
+
+proof fn every_property_is_compared(
+  survey: Survey,
+  styles: [Style],
+  pair: Pair,
+  comparison: Comparison,
+) {
+  require pair.is_exact(survey.sheet, styles, survey.sheet.properties.size),
+    is_result_of(styles, pair, comparison)
+  claim comparison.is_exact(survey.sheet)
+
+  prove every property: Property {
+    if property >= survey.sheet.properties.size {
+      misses_none(comparison.contrasts, survey.sheet, comparison.left, comparison.right, property)
+    }
+  } by {
+    prove every state: State {
+      not differ(survey.sheet, comparison.left, comparison.right, property, state)
+    } by {
+      cascade.first_match_wins(
+        survey.sheet,
+        comparison.left,
+        property,
+        survey.ranked.stack_at(comparison.left, property),
+        state,
+      )
+      cascade.first_match_wins(
+        survey.sheet,
+        comparison.right,
+        property,
+        survey.ranked.stack_at(comparison.right, property),
+        state,
+      )
+    }
+
+    unfold misses_none(
+      comparison.contrasts, survey.sheet, comparison.left, comparison.right, property,
+    )
+  }
+}
