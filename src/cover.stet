@@ -12,6 +12,7 @@ import sorted/numbers
 import ./grid { is_size }
 import ./labels {
   Labels, Lanes, Layout, forbidden, label_at, labels_of, set_word, states_with, unlabeled, word_at,
+  words_at,
 }
 import ./row {
   Lane, Place, Row, Stamp, common, full, has_any, row_conditions, row_of, union, without,

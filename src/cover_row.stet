@@ -203,6 +203,7 @@ inline fn Problems.set(
   claim every other in 0..8 { other == slot or @has_same(old self, other) }
 
   label = some_label(words, lanes, part.at, left)
+  own = words_at(words, lanes, part.at)
   for k, lane in lanes {
     invariant @uses_only(lanes)
       and every other in 0..8 { other == slot or @has_same(old self, other) }
@@ -210,7 +211,7 @@ inline fn Problems.set(
       if lanes.find(w) is some(j) and j < k { @is_set(slot, w, words, lanes, part.at, left, label) }
     }
 
-    word = word_at(words, lanes, part.at, k)
+    word = own[k]
     may = masks.bitmask_x64(b => (word[b] == label) | (word[b] == forbidden))
     @may[lane][slot] = may
     @must[lane][slot] = may & left[lane]

@@ -46,6 +46,7 @@ simd fn find_clashes(
 inline fn find_row_clashes(words: [Labels], lanes: Lanes, at: Size, half: Size, edit clashes: Row) {
   claim are_clashes(words, lanes, at, half, clashes)
 
+  (off, on) = (words_at(words, lanes, at), words_at(words, lanes, at + half))
   for k, lane in lanes {
     invariant every place in 0..512 {
       if lanes.find(place / 64) is some(j)
@@ -55,9 +56,7 @@ inline fn find_row_clashes(words: [Labels], lanes: Lanes, at: Size, half: Size, 
       }
     }
 
-    off = word_at(words, lanes, at, k)
-    on = word_at(words, lanes, at + half, k)
-    clashes[lane] = masks.bitmask_x64(b => clash(off[b], on[b]))
+    clashes[lane] = masks.bitmask_x64(b => clash(off[k][b], on[k][b]))
   }
 
   proof unfold are_clashes(words, lanes, at, half, clashes)
@@ -334,38 +333,17 @@ inline fn merge_labels(edit words: [Labels], lanes: Lanes, from: Size, half: Siz
   claim have_same_labels(old words, words, lanes, to)
     and has_merged_labels(old words, words, lanes, from, half, to)
 
-  for i in 0..half {
-    invariant have_same_labels(old words, words, lanes, to)
-    invariant every done in 0..i {
-      every place in 0..512 {
-        label_at(words, lanes, to + done, place)
-          == merged_at(old words, lanes, from + done, half, place)
-      }
-    }
+  (source, width, target) = (from * lanes.size, half * lanes.size, to * lanes.size)
+  prove source + 2 * width <= target
+  for at in 0..width {
+    invariant are_merged_words(old words, words, source, width, target, at)
 
-    merge_row(edit words, lanes, from + i, half, to + i)
-  }
-}
-
-inline fn merge_row(edit words: [Labels], lanes: Lanes, from: Size, half: Size, to: Size) {
-  proved require from + half < to
-  claim have_same_labels(old words, words, lanes, to)
-  claim every place in 0..512 {
-    label_at(words, lanes, to, place) == merged_at(old words, lanes, from, half, place)
+    off = words[source + at]
+    on = words[source + width + at]
+    words[target + at] = labels_of(b => merged_label(off[b], on[b]))
   }
 
-  for k in 0..lanes.size {
-    invariant have_same_labels(old words, words, lanes, to)
-    invariant every place in 0..512 {
-      if lanes.find(place / 64) is some(j) and j < k {
-        label_at(words, lanes, to, place) == merged_at(old words, lanes, from, half, place)
-      }
-    }
-
-    off = word_at(words, lanes, from, k)
-    on = word_at(words, lanes, from + half, k)
-    set_word(edit words, lanes, to, k, labels_of(b => merged_label(off[b], on[b])))
-  }
+  proof merging_words_merges_rows(old words, words, lanes, from, half, to)
 }
 
 // Adds what the merged parts covered, from `free_row` on, to both halves of these.

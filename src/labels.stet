@@ -61,6 +61,22 @@ pub fn Layout.filled(self, label: u8) -> List<Labels> {
   List.filled(@word_count(), [label; 64])
 }
 
+// Returns the labels of row `at`, with a word for each of the lanes.
+pub inline fn words_at(words: [Labels], lanes: Lanes, at: Size) -> [Labels] {
+  from words
+
+  claim result.size == lanes.size
+  claim every place in 0..512 {
+    if lanes.find(place / 64) is some(k) {
+      label_at(words, lanes, at, place) == result[k][place % 64]
+    }
+  } by {
+    unfold label_at(words, lanes, at, place)
+  }
+
+  words.chunk(at, lanes.size)
+}
+
 // Returns the labels of lane `lanes[k]` in row `at`.
 pub inline fn word_at(words: [Labels], lanes: Lanes, at: Size, k: Size) -> Labels {
   proved require k < lanes.size

@@ -698,6 +698,70 @@ spec fn has_merged_labels(
   }
 }
 
+// The first `count` words from `target` on are merged, and those before them are as they were.
+spec fn are_merged_words(
+  before: [Labels],
+  words: [Labels],
+  source: Int,
+  width: Int,
+  target: Int,
+  count: Int,
+) -> Bool {
+  0 <= source
+    and 0 <= count <= width
+    and source + 2 * width <= target
+    and words.size == before.size
+    and (count == 0 or target + count <= words.size)
+    and (every at in 0..min(target, words.size) { words[at] == before[at] })
+    and every at in 0..count {
+      every b in 0..64 {
+        words[target + at][b]
+          == merged_label(before[source + at][b], before[source + width + at][b])
+      }
+    }
+}
+
+proof fn merging_words_merges_rows(
+  before: [Labels],
+  words: [Labels],
+  lanes: Lanes,
+  from: Size,
+  half: Size,
+  to: Size,
+) {
+  spec width = half * lanes.size
+
+  require are_merged_words(before, words, from * lanes.size, width, to * lanes.size, width)
+
+  claim every at in 0..to {
+    every place in 0..512 {
+      label_at(words, lanes, at, place) == label_at(before, lanes, at, place)
+    }
+  } by {
+    unfold label_at(words, lanes, at, place)
+    unfold label_at(before, lanes, at, place)
+    prove (at + 1) * lanes.size <= to * lanes.size
+  }
+
+  claim every i in 0..half {
+    every place in 0..512 {
+      label_at(words, lanes, to + i, place) == merged_at(before, lanes, from + i, half, place)
+    }
+  } by {
+    unfold label_at(words, lanes, to + i, place)
+    unfold label_at(before, lanes, from + i, place)
+    unfold label_at(before, lanes, from + i + half, place)
+    if lanes.find(place / 64) is some(k) {
+      at = i * lanes.size + k
+      prove 0 <= at < width
+      prove words[to * lanes.size + at][place % 64] == merged_label(
+        before[from * lanes.size + at][place % 64],
+        before[from * lanes.size + width + at][place % 64],
+      )
+    }
+  }
+}
+
 proof fn merged_parts_are_ready(
   goal: Goal,
   before: [Labels],
