@@ -188,6 +188,33 @@ pub fn Cascade.stack(self, style: Style, property: Property) -> [Entry] {
   @by_style[style][property]
 }
 
+// The entry is for the one declaration that wins in this state, or is none if none applies.
+pub spec fn is_winner(
+  sheet: Sheet,
+  style: Int,
+  property: Int,
+  state: State,
+  found: Entry?,
+) -> Bool {
+  some(entry) = found else return not meaning.is_set(sheet, style, property, state)
+  is_entry_of(sheet, style, property, entry) and every rule: Int {
+    every slot: Int {
+      meaning.wins(sheet, style, property, state, rule, slot)
+        == (rule == entry.rule and slot == entry.slot)
+    }
+  }
+}
+
+pub fn Cascade.winner(self, style: Style, property: Property, state: State) -> Entry? {
+  claim every sheet: Sheet {
+    if @ranks(sheet) { is_winner(sheet, style, property, state, result) }
+  } by {
+    first_match_is_winner(sheet, style, property, @stack_at(style, property), state)
+  }
+
+  winner(@stack(style, property), state)
+}
+
 pub fn Cascade.set_stack(edit self, style: Style, property: Property, take stack: List<Entry>) {
   @by_style[style][property] = stack
 }

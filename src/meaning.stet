@@ -1,6 +1,6 @@
 // What a sheet means, one state at a time, in the words of README.md. The claims are stated in
 // these terms, so nothing here may use a mask, a priority word or a stack.
-import ./selector { Condition, State }
+import ./selector { Condition, Selector, State }
 import ./sheet { Constraint, Property, Sheet, Style, Value }
 
 pub spec fn is_allowed(sheet: Sheet, state: State) -> Bool {
@@ -31,6 +31,17 @@ pub spec fn declares(sheet: Sheet, style: Int, property: Int, rule: Int, slot: I
     and any own in sheet.rules[rule].styles { own == style }
 }
 
+// Some declaration applies in this state.
+pub spec fn is_set(sheet: Sheet, style: Int, property: Int, state: State) -> Bool {
+  any rule in 0..sheet.rules.size {
+    any slot in 0..sheet.rules[rule].declarations.size {
+      declares(sheet, style, property, rule, slot) and sheet.rules[rule].selector.matches(state)
+    }
+  }
+}
+
+spec fn term_count(terms: Selector) -> Int { terms.on.count_ones() + terms.off.count_ones() }
+
 // `!important` beats more conditions, which beat a later place in the file.
 pub spec fn outranks(sheet: Sheet, rule: Int, slot: Int, other_rule: Int, other_slot: Int) -> Bool {
   own = sheet.rules.get(rule) else return false
@@ -40,8 +51,8 @@ pub spec fn outranks(sheet: Sheet, rule: Int, slot: Int, other_rule: Int, other_
     return is_important
   }
 
-  terms = own.selector.term_count()
-  if terms != other.selector.term_count() { return terms > other.selector.term_count() }
+  terms = term_count(own.selector)
+  if terms != term_count(other.selector) { return terms > term_count(other.selector) }
   if rule != other_rule { rule > other_rule } else { slot > other_slot }
 }
 

@@ -37,7 +37,7 @@ pub fn state_table(sheet: Sheet, state: State) -> Text {
   for style, style_name in sheet.styles {
     var label = style_name
     for property, property_name in sheet.properties {
-      entry = cascade.winner(ranked.stack(style, property), state) else continue
+      entry = ranked.winner(style, property, state) else continue
       rows.push([label, "{property_name}: {sheet.values[entry.value]}", "line {entry.line}"])
       label = ""
     }
@@ -135,8 +135,8 @@ simd fn add_difference(
   found: Difference,
 ) {
   sheet = survey.sheet
-  left = survey.winners(pair.left, contrast.property).in_state(found.example)
-  right = survey.winners(pair.right, contrast.property).in_state(found.example)
+  left = survey.winner(pair.left, contrast.property, found.example)
+  right = survey.winner(pair.right, contrast.property, found.example)
   text.add("  {sheet.properties[contrast.property]}: ")
   text.add("{value_text(sheet, left)} in {sheet.styles[pair.left]}, ")
   text.add("{value_text(sheet, right)} in {sheet.styles[pair.right]}\n")

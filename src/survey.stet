@@ -58,6 +58,18 @@ pub fn Survey.winners(self, style: Style, property: Property) -> read Winners {
   @by_property[property][style]
 }
 
+pub inline fn Survey.winner(self, style: Style, property: Property, state: State) -> read Entry? {
+  claim if is_allowed(@sheet, state) {
+    cascade.is_winner(@sheet, style, property, state, result)
+  } by {
+    cascade.first_match_is_winner(@sheet, style, property, @ranked.stack_at(style, property), state)
+  }
+
+  own = @winners(style, property)
+  proof unfold are_winners_of(@space, @ranked.stack_at(style, property), own.entries)
+  own.in_state(state)
+}
+
 // Says of each declaration of each rule whether it wins anywhere.
 pub fn Survey.live_declarations(self) -> List<List<Bool>> {
   claim has_flag_for_each(@sheet, result)

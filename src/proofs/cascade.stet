@@ -233,3 +233,17 @@ pub proof fn declarations_have_names(sheet: Sheet, ranked: Cascade, rule: Int, s
     prove has_entry(stack, rule, slot)
   }
 }
+
+pub proof fn first_match_is_winner(
+  sheet: Sheet,
+  style: Int,
+  property: Int,
+  stack: [Entry],
+  state: State,
+) {
+  require is_stack_of(sheet, style, property, stack)
+  claim is_winner(sheet, style, property, state, winner(stack, state))
+
+  first_match_wins(sheet, style, property, stack, state)
+  unfold is_stack_of(sheet, style, property, stack)
+}
