@@ -1,9 +1,11 @@
 // Finds the rules and declarations that never win.
+part proofs/dead
+
 import ./grid { for_each_row }
-import ./meaning { wins_nowhere, wins_somewhere }
+import ./meaning { has_value, is_allowed, wins, wins_nowhere, wins_somewhere }
 import ./row { Row, Stamp }
-import ./selector { Selector }
-import ./sheet { Property, Rule, Sheet }
+import ./selector { Selector, State }
+import ./sheet { Property, Rule, Sheet, Style, Value }
 import ./survey { Survey, Winners }
 
 // A declaration that wins in no allowed state of any of its rule's styles.
@@ -81,10 +83,31 @@ spec fn are_losers_of(sheet: Sheet, rule: Size, losers: [Loser]) -> Bool {
     }
 }
 
-spec fn is_all_live(sheet: Sheet, rule: Int) -> Bool {
-  0 <= rule < sheet.rules.size
-    and sheet.rules[rule].declarations.size > 0
-    and every slot in 0..sheet.rules[rule].declarations.size { wins_somewhere(sheet, rule, slot) }
+// No harm comes of emptying any or all of the rules that win nowhere.
+pub proof fn dead_rules_can_go(survey: Survey, after: Sheet) {
+  require is_without_dead_rules(survey.sheet, after)
+  claim meaning.have_same_values(survey.sheet, after)
+
+  prove every style: Style {
+    every property: Property {
+      every state: State {
+        every value: Value {
+          if is_allowed(survey.sheet, state) {
+            has_value(survey.sheet, style, property, state, value)
+              == has_value(after, style, property, state, value)
+          }
+        }
+      }
+    }
+  } by {
+    winner_stays(survey, after, style, property, state)
+  }
+}
+
+spec fn is_without_dead_rules(before: Sheet, after: Sheet) -> Bool {
+  after.rules.size == before.rules.size and every at, rule in after.rules {
+    rule == before.rules[at] or (wins_nowhere(before, at) and rule.declarations.is_empty())
+  }
 }
 
 // Sets `lines` to those that beat the rule's dead declaration of this property.
