@@ -11,7 +11,7 @@
 
 ## Rules that must always hold
 1. The shortened list gives every property the same value in every allowed state, and leaves unset
-   what was unset.
+   what was unset. That goes for the text that's printed.
 2. A rule is called dead only if it wins nowhere, and every rule that wins nowhere is called dead.
 3. Each reported difference comes with an allowed state in which it can be seen.
 4. The differences are exact: none is left out, and each lists just the allowed states that show it.
@@ -23,7 +23,8 @@
 - A rule is dead if none of its declarations wins in any of its styles. An empty rule is dead. One
   that wins but changes nothing isn't dead, though shortening drops it.
 - "Always beaten by" names enough lines to beat a declaration everywhere, not every line that does.
-- A property that's unset differs from one that has any value.
+- A property that's unset differs from one that has any value. It's shown as `(unset)`, and so is a
+  value with that very text, but only the first comes from "no rule".
 - A difference's `when` lines may also match states that aren't allowed. Its example is its
   lowest-numbered state, so no condition can be turned off without leaving it.
 - The shortened list may not be the shortest possible. It drops comments, and may reorder rules and

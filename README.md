@@ -56,17 +56,39 @@ as text.
 
 ## What's proved, and what's tested
 
-- **Proved:** the packed priority word orders by importance, then number of conditions, then
-  position. A selector's pattern of 64-bit words has just the states that meet each of its
-  conditions. Given ranked declarations, `show` picks the first that matches.
-- **Checked on every run:** the shortened rules are compared with the original ones in every allowed
-  state before they're printed, and the program panics if any value differs. That comparison is
-  itself only tested.
-- **Claimed, but only tested:** a declaration that the masks find no win for is the first match in
-  no allowed state (`winning_shapes`), and the comparison accepts only rows of states that get the
-  same values (`agree`).
-- **Only tested,** against a model that looks at one state at a time, and the plain versions in
-  src/plain/: reading and printing, which states are allowed, laying masks out in rows of 512
-  states, gathering and sorting the declarations, combining the answers for all styles and
-  properties, that no dead rule or difference is missed, each difference's example, `when` lines and
-  verdict, and that the shortened list is no longer than the original.
+src/meaning.stet says what a sheet means, one state at a time and with no masks. The claims are in
+its terms, and src/proofs/ has the lemmas behind them.
+
+**Proved,** for every sheet of up to 24 conditions:
+- A rule or a declaration is called dead just if it wins in no allowed state (`dead.find`). Deleting
+  the dead rules changes no value (`dead_rules_can_go`).
+- Every pair of the chosen styles is compared. Each difference's example is an allowed state in which
+  the two differ, and each allowed state that its `when` lines match has the example's two values.
+  Each allowed state in which they differ is matched by some `when` line (`compare_all`).
+- The values and lines that `show` and `diff` look up are those of the one declaration that wins, by
+  importance, then number of conditions, then position (`Cascade.winner`, `Survey.winner`). The mask
+  of allowed states has just those that the constraints permit (`Sheet.allowed`).
+- The check of a shortened list passes just if it has the same names and constraints, and gives every
+  property the same value in every allowed state, or leaves it unset in both (`are_equivalent`).
+
+**Checked on every run,** by code that's proved. The program panics if one of these checks fails:
+- The shortened list passes that check, and has no more rules or declarations than yours (`shorten`).
+- The text that `shorten` and `report` print for it is read back first, and allows the same states
+  and gives the same values as yours (`report.shortened`).
+
+**Where the proofs stop.** They start from the sheet that the parser returns, so one that misread
+both your list and the shortened one in the same way would pass. Apart from the shortened text, they
+end before an answer is put into words. They cover the runs that finish, and don't say that a run
+won't panic, or how long it takes.
+
+**Only tested:**
+- Reading a sheet and the command line, and the wording of `dead`, `diff` and `show`.
+- That shortening passes its checks, and makes a list shorter.
+- The lines that are said to beat a dead declaration, and which differences are accidents.
+- That an example is the lowest state that its `when` lines match, that no state is listed twice,
+  the counts of states, and the order of everything.
+- Speed, with time limits on 10,000 rules and on 24 conditions (test/size.py).
+
+The tests compare the answers with a model that looks at one state at a time, up to eight conditions,
+and with the plain versions in src/plain/, up to twelve. They spread small sheets over as many as 20.
+test/exact.py checks the built program's `report` in every state, on 30 sheets of 9 to 24 conditions.
