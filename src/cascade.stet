@@ -127,9 +127,6 @@ pub fn Cascade.new(sheet: Sheet) -> Cascade {
 
       entry = Entry.new(rule.selector, declaration, position, slot)
       for done, style in rule.styles {
-        invariant has_stack_for_each(sheet, by_style)
-          and is_gathering(sheet, by_style, position, slot, done)
-
         spec before = by_style
         by_style[style][declaration.property].push(entry)
         proof gather_one(sheet, before, by_style, entry, done)
@@ -140,13 +137,7 @@ pub fn Cascade.new(sheet: Sheet) -> Cascade {
   }
 
   spec gathered = by_style
-  for done, edit stacks in by_style {
-    invariant by_style.size == gathered.size
-    invariant every style in 0..done { are_sortings_of(by_style[style], gathered[style]) }
-    invariant every style in done..gathered.size { by_style[style] == gathered[style] }
-
-    sort_each(edit stacks)
-  }
+  for edit stacks in by_style { sort_each(edit stacks) }
 
   prove every style: Style {
     every property: Property {
@@ -168,12 +159,7 @@ pub fn Cascade.new(sheet: Sheet) -> Cascade {
 fn sort_each(edit stacks: [List<Entry>]) {
   claim are_sortings_of(stacks, old stacks)
 
-  for done, edit stack in stacks {
-    invariant every at in 0..done { is_sorting_of(stacks[at], (old stacks)[at]) }
-    invariant every at in done..stacks.size { stacks[at] == (old stacks)[at] }
-
-    sort(edit stack)
-  }
+  for edit stack in stacks { sort(edit stack) }
 }
 
 fn sort(edit stack: [Entry]) {
@@ -255,16 +241,12 @@ pub proof fn first_match_wins(
         == (winner(stack, state) is some(entry) and entry.rule == rule and entry.slot == slot)
     }
   } by {
-    unfold is_stack_of(sheet, style, property, stack)
     if stack.find_where(entry => entry.selector.matches(state)) is some(at) {
-      prove wins(stack, at, state)
       first_wins(sheet, style, property, stack, state, at)
     }
   }
 
-  claim if winner(stack, state) is some(entry) { is_entry_of(sheet, style, property, entry) } by {
-    unfold is_stack_of(sheet, style, property, stack)
-  }
+  claim if winner(stack, state) is some(entry) { is_entry_of(sheet, style, property, entry) }
 
   claim every value: Value {
     meaning.has_value(sheet, style, property, state, value) == (value_in(stack, state) == value)

@@ -136,7 +136,6 @@ pub inline fn Cover.first_state(self, label: u8, least: u32) -> u32 {
     for k, lane in @lanes {
       found = states_with(word_at(@labels, @lanes, at, k), label)
       if found == 0 { continue }
-      prove label_at(@labels, @lanes, at, 64 * lane + found.trailing_zeros()) == label
       return u32(512 * at + 64 * lane + found.trailing_zeros())
     }
   }
@@ -159,18 +158,10 @@ pub fn Cover.describe(edit self) {
 
   @cubes.clear()
   spec goal = @goal()
-  spec whole = Part { at: 0, terms: 0 }
-  if @labeled().all(states => states == row.empty) {
-    prove every state: State { not is_real(@label_in(state)) } by {
-      prove not has(@states, Int(state) / 512, Int(state) % 512) or Int(state) / 512 >= @row_count
-    }
-
-    return
-  }
+  if @labeled().all(states => states == row.empty) { return }
 
   proof whole_is_ready(self)
   @parts[0] = Part { at: 0, terms: 0 }
-  prove @parts[0..1] == [whole]
   @cover(
     Frame { start: 0, end: 1, size: @row_count, free_row: @row_count, free_deferred: 0 },
     proof_only(goal),
@@ -183,6 +174,8 @@ pub fn Cover.describe(edit self) {
 // The parts from `start` to `end`, which have `size` rows each, and where the stacks are free.
 data Frame { start: Size, end: Size, size: Size, free_row: Size, free_deferred: Size }
 
+// Adds sound cubes for all of the parts' states, and leaves in their rows only states that are
+// covered.
 simd fn Cover.cover(edit self, frame: Frame, goal: ProofOnly<Goal>) {
   proved require @is_ready(goal, frame),
     are_sound(goal, @cubes),
@@ -215,7 +208,6 @@ simd fn Cover.cover(edit self, frame: Frame, goal: ProofOnly<Goal>) {
   }
 
   half = size / 2
-  proof size_halves(size)
   named = @split_parts(frame, half, deferred_end, goal)
   spec split = self
   if named > 0 {
@@ -226,7 +218,6 @@ simd fn Cover.cover(edit self, frame: Frame, goal: ProofOnly<Goal>) {
   }
 
   spec deferred = @deferred[free_deferred..deferred_end]
-  prove @parts[start..end] == own and deferred == split.deferred[free_deferred..deferred_end]
   proof halves_finish_parts(
     @cubes,
     split.states,
@@ -236,7 +227,6 @@ simd fn Cover.cover(edit self, frame: Frame, goal: ProofOnly<Goal>) {
     half,
     free_row,
   )
-  proof labels_stay(goal, split.labels, @labels, @lanes, own, deferred, half, free_row)
   spec clashes = self
   merged = @merge_parts(frame, half, deferred_end, goal)
   spec stacked = self
@@ -254,7 +244,7 @@ simd fn Cover.cover(edit self, frame: Frame, goal: ProofOnly<Goal>) {
     )
   }
 
-  prove @parts[start..start + merged] == kept
+  // A state either clashed, or was covered along with those that did, or went into a merged part.
   proof merged_parts_finish(
     @cubes,
     stacked.states,
@@ -324,7 +314,6 @@ inline fn Cover.split_parts(
     edit @deferred[free_deferred..deferred_end],
     edit @parts[end..],
   )
-  prove @parts[end..][..named] == @parts[end..end + named]
   proof splitting_defers(
     goal,
     @labels,
@@ -402,7 +391,6 @@ inline fn Cover.merge_parts(
     free_row,
   )
   spec kept = @parts[start..start + merged]
-  prove kept == @parts[start..end][..merged]
   stack_halves(
     @parts[..end][start..start + merged],
     half,
@@ -411,8 +399,6 @@ inline fn Cover.merge_parts(
     free_row,
     edit @parts[end..],
   )
-  prove kept == @parts[start..start + merged]
-    and @parts[end..][..merged] == @parts[end..end + merged]
   proof merged_parts_are_ready(
     goal,
     old @labels,

@@ -48,13 +48,13 @@ simd fn cover_rows(
       and problems.uses_only(lanes)
       and are_sound(goal, cubes)
       and extends(cubes, old cubes)
-    invariant are_marked(cubes, old states, states, old parts)
     invariant are_pending(words, lanes, old parts, parts, left, Queue {
       unfinished: 0,
       next: 0,
       count,
     })
 
+    // Each state that a part had is covered by now, or is still in `left`.
     invariant are_owed(cubes, old states, old parts, parts, left, Queue {
       unfinished: 0,
       next: 0,
@@ -136,11 +136,8 @@ simd fn cover_rows(
       start += slots
     }
 
-    proof queue_restarts(words, lanes, cubes, old states, old parts, parts, left, unfinished, count)
     count = unfinished
   }
-
-  proof rows_finish(cubes, old states, states, old parts, parts, left)
 }
 
 inline fn Answers.stamp(self, slot: Lane) -> Stamp {
@@ -174,7 +171,6 @@ inline fn Problems.answer(
     invariant @uses_only(lanes)
       and every done in 0..slot { @poses(done, words, lanes, parts[start + done]) }
 
-    prove is_posable(goal, words, lanes, parts[start + slot], left[start + slot])
     @set(slot, parts[start + slot], left[start + slot], lanes, words)
   }
 
@@ -182,7 +178,6 @@ inline fn Problems.answer(
   prove every slot in 0..slots {
     is_answer(goal, parts[start + slot].terms, counted(found.cubes[slot]), found.stamp(slot))
   } by {
-    prove is_posable(goal, words, lanes, parts[start + slot], left[start + slot])
     solution_is_answer(goal, words, lanes, self, found, slot, parts[start + slot])
   }
 
@@ -205,8 +200,6 @@ inline fn Problems.set(
   label = some_label(words, lanes, part.at, left)
   own = words_at(words, lanes, part.at)
   for k, lane in lanes {
-    invariant @uses_only(lanes)
-      and every other in 0..8 { other == slot or @has_same(old self, other) }
     invariant every w in 0..8 {
       if lanes.find(w) is some(j) and j < k { @is_set(slot, w, words, lanes, part.at, left, label) }
     }
@@ -234,14 +227,11 @@ inline fn some_label(words: [Labels], lanes: Lanes, at: Size, states: Row) -> u8
   for k, lane in lanes {
     invariant 0 <= last
       and (last_word == 0 or (last < lanes.size and last_word == states[lanes[last]]))
-    invariant last_word != 0 or every j in 0..k { states[lanes[j]] == 0 }
 
     last = if states[lane] != 0 { k } else { last }
     last_word = if states[lane] != 0 { states[lane] } else { last_word }
   }
 
-  prove last_word != 0 by { unfold is_wanted(words, lanes, at, states) }
-  prove row.has(states, 64 * lanes[last] + last_word.trailing_zeros())
   word_at(words, lanes, at, last)[last_word.trailing_zeros()]
 }
 
@@ -262,7 +252,6 @@ inline fn Problems.solve(self) -> Answers {
   }
 
   for level in reverse 0..3 {
-    invariant found.bits == full
     invariant every slot in 0..8 {
       if @is_solvable(slot) {
         found.is_stamped(slot, @cubes[slot])
@@ -293,9 +282,7 @@ inline fn Problems.solve(self) -> Answers {
   }
 
   spec word = may[0]
-  spec lanes = found.lanes
   for condition in reverse 0..word_conditions {
-    invariant found.lanes == lanes
     invariant every slot in 0..8 {
       if @is_solvable(slot) {
         found.is_stamped(slot, @cubes[slot])
@@ -392,7 +379,6 @@ inline fn halve(
   }
 
   for w in 0..half {
-    invariant every v in w..8 { must[v] == (old must)[v] and may[v] == (old may)[v] }
     invariant every v in 0..w {
       every slot in 0..8 {
         is_settled(

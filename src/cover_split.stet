@@ -18,7 +18,6 @@ simd fn find_clashes(
 
   var next = 0
   for done, part in parts {
-    invariant next == 2 * nth(done, half)
     invariant every j in 0..done {
       every i in 0..half {
         has_clashes(words, lanes, parts[j].at + i, half, deferred, 2 * (nth(j, half) + i))
@@ -31,10 +30,6 @@ simd fn find_clashes(
         every i in 0..half {
           has_clashes(words, lanes, parts[j].at + i, half, deferred, 2 * (nth(j, half) + i))
         }
-      }
-
-      invariant every i in 0..at {
-        has_clashes(words, lanes, part.at + i, half, deferred, 2 * (nth(done, half) + i))
       }
 
       find_row_clashes(words, lanes, part.at + at, half, edit deferred[next])
@@ -58,8 +53,6 @@ inline fn find_row_clashes(words: [Labels], lanes: Lanes, at: Size, half: Size, 
 
     clashes[lane] = masks.bitmask_x64(b => clash(off[k][b], on[k][b]))
   }
-
-  proof unfold are_clashes(words, lanes, at, half, clashes)
 }
 
 // A state that isn't allowed goes along with any label.
@@ -96,13 +89,6 @@ simd fn split(
   var next = 0, count = 0
   for done, part in parts {
     invariant next == nth(done, half) and 0 <= count <= halves.size
-    invariant changes_only(old states, states, parts[..done], 2 * half, states.size)
-    invariant every d in 2 * next..deferred.size { deferred[d] == (old deferred)[d] }
-    invariant every j in 0..done {
-      is_split(old states, states, old deferred, deferred, parts[j].at, half, nth(j, half))
-    }
-
-    invariant are_halves(states, parts[..done], halves[..count], half)
 
     spec before = Work { parts: halves[..count], left: deferred, states, cubes: [] }
     (has_off, has_on) = split_part(part.at, half, edit states, edit deferred, next)
@@ -113,10 +99,6 @@ simd fn split(
     halves[count] = part.on_half(half)
     count += Int(has_on)
     next += half
-    prove halves[..count]
-      == before.parts
-        + (if has_off { [part.off_half(half)] } else { [] })
-        + (if has_on { [part.on_half(half)] } else { [] })
     proof one_more_is_split(
       old states,
       before.states,
@@ -217,30 +199,17 @@ simd fn keep_unfinished(
 
   var count = 0
   for k in 0..parts.size {
-    invariant 0 <= count <= k and are_same_below(old states, states, free_row)
-    invariant every j in k..parts.size { parts[j] == (old parts)[j] }
-    invariant are_kept(
-      old states,
-      states,
-      deferred,
-      (old parts)[..k],
-      parts[..count],
-      half,
-      free_row,
-    )
+    // Of the parts so far, those that have something left are at the front.
+    invariant 0 <= count <= k
+      and are_kept(old states, states, deferred, (old parts)[..k], parts[..count], half, free_row)
 
     spec before = Work { parts: parts[..count], left: [], states, cubes: [] }
     part = parts[k]
-    prove k * half == nth(k, half) and count * half == nth(count, half) by {
-      unfold nth(k, half)
-      unfold nth(count, half)
-    }
 
     is_unfinished =
       stack_rest(part.at, half, deferred, k * half, edit states, free_row + count * half)
     parts[count] = part
     count += Int(is_unfinished)
-    prove parts[..count] == if is_unfinished { before.parts + [part] } else { before.parts }
     proof one_more_is_kept(
       old states,
       before.states,
@@ -274,7 +243,6 @@ inline fn stack_rest(
 
   var any = row.empty
   for i in 0..half {
-    invariant are_same_below(old states, states, to)
     invariant every done in 0..i {
       every place in 0..512 {
         has(states, to + done, place)
@@ -313,16 +281,11 @@ inline fn stack_halves(
   }
 
   for done, part in parts {
-    invariant done <= merged.size and every k in 0..done {
-      merged[k].at == free_row + nth(k, half) and merged[k].terms == parts[k].terms
-    }
-
     invariant have_same_labels(old words, words, lanes, free_row)
     invariant every k in 0..done {
       has_merged_labels(old words, words, lanes, parts[k].at, half, free_row + nth(k, half))
     }
 
-    prove done * half == nth(done, half) by { unfold nth(done, half) }
     merged[done] = Part { at: free_row + done * half, terms: part.terms }
     merge_labels(edit words, lanes, part.at, half, free_row + done * half)
   }
@@ -334,10 +297,7 @@ inline fn merge_labels(edit words: [Labels], lanes: Lanes, from: Size, half: Siz
     and has_merged_labels(old words, words, lanes, from, half, to)
 
   (source, width, target) = (from * lanes.size, half * lanes.size, to * lanes.size)
-  prove source + 2 * width <= target
   for at in 0..width {
-    invariant are_merged_words(old words, words, source, width, target, at)
-
     off = words[source + at]
     on = words[source + width + at]
     words[target + at] = labels_of(b => merged_label(off[b], on[b]))
@@ -352,13 +312,7 @@ inline fn add_to_halves(parts: [Part], half: Size, edit states: [Row], free_row:
   claim changes_only(old states, states, parts, 2 * half, states.size)
   claim are_added(old states, states, parts, half, free_row, parts.size)
 
-  for k, part in parts {
-    invariant changes_only(old states, states, parts, 2 * half, states.size)
-    invariant are_added(old states, states, parts, half, free_row, k)
-
-    prove k * half == nth(k, half) by { unfold nth(k, half) }
-    add_to_part(part.at, half, edit states, free_row + k * half)
-  }
+  for k, part in parts { add_to_part(part.at, half, edit states, free_row + k * half) }
 }
 
 inline fn add_to_part(start: Size, half: Size, edit states: [Row], from: Size) {
@@ -376,18 +330,6 @@ inline fn add_to_part(start: Size, half: Size, edit states: [Row], from: Size) {
   }
 
   for i in 0..half {
-    invariant every at in 0..states.size {
-      start <= at < start + 2 * half or states[at] == (old states)[at]
-    }
-
-    invariant every at in start..start + 2 * half {
-      every place in 0..512 {
-        not has(states, at, place)
-          or has(old states, at, place)
-          or has(old states, from + folded(at - start, half), place)
-      }
-    }
-
     covered = states[from + i]
     states[start + i] = union(states[start + i], covered)
     states[start + half + i] = union(states[start + half + i], covered)

@@ -50,11 +50,6 @@ pub fn find(survey: Survey) -> List<Finding> {
     rule = survey.sheet.rules[position]
     var losers = List<Loser>()
     for slot in 0..is_live.size {
-      invariant every loser in losers { loser.slot < slot and not is_live[loser.slot] }
-      invariant every at in 0..slot {
-        is_live[at] or any loser in losers { loser.slot == at }
-      }
-
       if is_live[slot] { continue }
       blame(survey, rule, rule.declarations[slot].property, edit scratch, edit lines)
       losers.push(Loser { slot, beaten_by: copy lines })

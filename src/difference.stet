@@ -171,12 +171,6 @@ fn pairs_of(count: Size, row_count: Size) -> List<Pair> {
     }
 
     for right in left + 1..count {
-      invariant every l in 0..left {
-        every r in l + 1..count { has_pair(pairs, l, r) }
-      }
-
-      invariant every r in left + 1..right { has_pair(pairs, left, r) }
-
       pairs.push(Pair { left, right, differing: List.filled(row_count, row.empty) })
     }
   }
@@ -208,9 +202,7 @@ fn compare_property(
 
   rankings = accident.rankings(survey, property, styles)
   sides = parallel.map(styles, style => side_of(survey, layout, style, property))
-  prove every at in 0..styles.size { is_side_of(survey, layout, styles[at], property, sides[at]) }
   pairs.parallel_each((done, edit pair) => {
-    invariant are_same_pairs(old pairs, pairs)
     invariant every at in 0..pairs.size {
       pairs[at].is_exact(survey.sheet, styles, if at < done { property + 1 } else { property })
     }
@@ -262,12 +254,8 @@ fn contrast(
     invariant space.fits(layout)
       and found.property == property
       and found.shows_only(layout, left.stack, right.stack)
-    invariant found.has_all_before(layout, left, right, i, 0)
 
     for j, other in right.palettes {
-      invariant space.fits(layout)
-        and found.property == property
-        and found.shows_only(layout, left.stack, right.stack)
       invariant found.has_all_before(layout, left, right, i, j)
 
       spec before = found
@@ -280,8 +268,6 @@ fn contrast(
           layout, left.stack, right.stack, own, other, space, before, found,
         )
       }
-
-      proof one_more_pair_of_palettes(layout, left, right, i, j, before, found)
     }
   }
 
@@ -335,7 +321,6 @@ simd fn label_differences(
       is_label_for(layout, left, right, state, space.label_in(state))
     }
   } by {
-    labels.allowed_lanes_are_used(layout, state)
     if grid.has(layout.allowed, state) {
       label_is_right(layout, left, right, key, state, space.label_in(state))
     }
@@ -351,9 +336,6 @@ fn Key.new(left: [Value?], right: [Value?]) -> Key {
 
   var key = Key { same_code: [elsewhere; 16], first_label: [unlabeled; 16] }
   for code, value in left {
-    invariant key.is_for(left, right, code)
-      and every later in code..16 { key.same_code[later] == elsewhere }
-
     if right.find(value) is some(same) { key.same_code[code] = u8(same) }
     key.first_label[code] = u8(1 + code * max_values)
   }
@@ -398,11 +380,9 @@ simd fn Contrast.add(edit self, space: Cover) {
   cubes = space.cubes[..]
   base = @low_terms.size
   add_terms(edit @low_terms, edit @high_terms, cubes)
-  spec termed = self
-  prove every at in 0..base { @selector_at(at) == (old self).selector_at(at) }
-  prove every at in 0..cubes.size { @selector_at(base + at) == selector_of(cubes[at]) }
   var end = 0
   while end < cubes.size {
+    // Each cube so far is in a run whose example has its label.
     invariant 0 <= end <= cubes.size and are_runs(space, base, old @differences, @differences, end)
 
     start = end
@@ -424,7 +404,6 @@ simd fn Contrast.add(edit self, space: Cover) {
     })
   }
 
-  prove every at in 0..base + cubes.size { @selector_at(at) == termed.selector_at(at) }
   proof runs_are_added(old self, self, space)
 }
 
@@ -433,11 +412,8 @@ inline fn add_terms(edit low: List<(u16, u16)>, edit high: List<(u8, u8)>, cubes
   claim have_terms(old low, old high, low, high, cubes, cubes.size)
 
   low.reserve_exact(cubes.size)
-  for done, cube in cubes {
-    invariant have_terms(old low, old high, low, high, cubes, done)
-
+  for cube in cubes {
     Selector { on, off } = selector_of(cube)
-    proof terms_rejoin(on, off)
     if (on | off) >> 16 != 0 {
       high.grow_to(low.size, (0, 0))
       high.push((u8(on >> 16), u8(off >> 16)))

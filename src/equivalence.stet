@@ -59,7 +59,6 @@ fn give_same_values(states: Space, before: [Entry], after: [Entry]) -> Bool {
   var values = Map<Value, Size>()
   layers_before = layers(states, before, edit values)
   layers_after = layers(states, after, edit values)
-  prove are_layers_of(states, before, values, layers_before)
   prove every block in states.blocks {
     every place in 0..512 {
       (value_at(layers_before, block, place) == value_at(layers_after, block, place))
@@ -153,17 +152,7 @@ simd fn agree(block: Block, before: [Layer], after: [Layer], edit expected: [Row
     unset_after = stamp.outside(unset_after)
   }
 
-  prove every place in 0..512 {
-    row.has(unset_after, place)
-      == (row.has(block.allowed, place) and value_at(after, block, place) is none)
-  }
-
   changed = union(changed, without(unset_after, unset_before))
-  prove every place in 0..512 {
-    row.has(changed, place)
-      == (row.has(block.allowed, place)
-        and value_at(before, block, place) != value_at(after, block, place))
-  }
 
   not has_any(changed)
 }
@@ -194,10 +183,7 @@ fn layers(states: Space, stack: [Entry], edit values: Map<Value, Size>) -> List<
 
   var made = List<Layer>()
   made.reserve_exact(stack.size)
-  for done, entry in stack {
-    invariant is_numbering(values) and are_layers_of(states, stack[..done], values, made)
-    invariant every value, number in old values { values.get(value) == number }
-
+  for entry in stack {
     next = values.size
     made.push(Layer {
       shape: states.shape(entry.selector),

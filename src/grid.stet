@@ -34,24 +34,12 @@ pub spec fn reaches(terms: Selector, at: Size) -> Bool {
 pub proof fn matches_by_row_and_place(terms: Selector, state: State) {
   claim terms.matches(state)
     == (reaches(terms, Int(state) / 512) and Stamp.new(terms).has(Int(state) % 512))
-
-  matches_in_two_parts(terms, state)
-}
-
-proof fn matches_in_two_parts(terms: Selector, state: State) {
-  claim terms.matches(state)
-    == (reaches(terms, Int(state) / 512)
-      and Selector { on: terms.on & 511, off: terms.off & 511 }.matches(
-        u32(Int(state) % 512)
-      )) by bits
 }
 
 // Visits just the rows that the selector reaches, in rising order.
 pub inline fn for_each_row(terms: Selector, row_count: Size, visit: fn(Size)) {
   var at = first_row(terms, row_count)
   while at < row_count {
-    invariant at >= row_count or reaches(terms, at)
-
     visit(at)
     at = next_row(terms, at)
   }
@@ -77,8 +65,4 @@ pub inline fn next_row(terms: Selector, at: Size) -> Size {
 pub inline fn remove(edit states: [Row], terms: Selector) {
   stamp = Stamp.new(terms)
   for_each_row(terms, states.size, at => { states[at] = stamp.outside(states[at]) })
-}
-
-pub proof fn masks_have_a_size(conditions: selector.ConditionCount) {
-  claim is_size((mask.word_count(conditions) + 7) / 8) by { cases conditions }
 }

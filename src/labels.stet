@@ -2,7 +2,6 @@
 part proofs/labels
 
 import masks
-import ./grid
 import ./row { Lane, Place, Row }
 import ./selector { State }
 
@@ -54,8 +53,6 @@ pub fn Layout.filled(self, label: u8) -> List<Labels> {
     every place in 0..512 {
       not @lanes.has(place / 64) or label_at(result, @lanes, at, place) == label
     }
-  } by {
-    unfold label_at(result, @lanes, at, place)
   }
 
   List.filled(@word_count(), [label; 64])
@@ -70,8 +67,6 @@ pub inline fn words_at(words: [Labels], lanes: Lanes, at: Size) -> [Labels] {
     if lanes.find(place / 64) is some(k) {
       label_at(words, lanes, at, place) == result[k][place % 64]
     }
-  } by {
-    unfold label_at(words, lanes, at, place)
   }
 
   words.chunk(at, lanes.size)
@@ -82,8 +77,6 @@ pub inline fn word_at(words: [Labels], lanes: Lanes, at: Size, k: Size) -> Label
   proved require k < lanes.size
   claim every place in 0..512 {
     if place / 64 == lanes[k] { label_at(words, lanes, at, place) == result[place % 64] }
-  } by {
-    unfold label_at(words, lanes, at, place)
   }
 
   words[at * lanes.size + k]
@@ -100,10 +93,6 @@ pub inline fn set_word(edit words: [Labels], lanes: Lanes, at: Size, k: Size, wo
           label_at(old words, lanes, other, place)
         }
     }
-  } by {
-    unfold label_at(words, lanes, other, place)
-    unfold label_at(old words, lanes, other, place)
-    if lanes.find(place / 64) is some(j) { words_are_apart(lanes.size, at, k, other, j) }
   }
 
   words[at * lanes.size + k] = word

@@ -64,26 +64,15 @@ pub simd fn divide(layout: Layout, stack: [Entry]) -> List<Palette> {
   var unset = copy layout.allowed
   proof nothing_is_coded_at_first(layout, stack, values, palettes)
   for done, entry in stack {
-    invariant are_chunks_of(values, palettes) and are_coded(layout, stack, palettes, unset)
     invariant every state: State {
       grid.has(unset, state)
         == (grid.has(layout.allowed, state) and is_unmatched(stack, done, state))
-    }
-
-    prove every state: State {
-      if grid.has(unset, state) and entry.selector.matches(state) {
-        value_in(stack, state) == entry.value
-      }
-    } by {
-      prove cascade.wins(stack, done, state)
     }
 
     give(edit palettes, layout, edit unset, entry.selector, numbers[done], stack, values)
   }
 
   give(edit palettes, layout, edit unset, Selector {}, 0, stack, values)
-  prove every state: State { not grid.has(unset, state) }
-  prove are_palettes_of(layout, stack, palettes)
   if palettes.size > 1 { fill_in_states(edit palettes, layout, stack) }
   palettes
 }
@@ -113,12 +102,6 @@ inline fn give(
     grid.has(unset, state) == (grid.has(old unset, state) and not terms.matches(state))
   }
 
-  prove every state: State {
-    if grid.has(unset, state) { layout.lanes.has(Int(state) % 512 / 64) }
-  } by {
-    labels.allowed_lanes_are_used(layout, state)
-  }
-
   paint(
     edit palettes[number / max_values].codes,
     layout.lanes,
@@ -126,21 +109,6 @@ inline fn give(
     terms,
     u8(number % max_values),
   )
-  prove palettes[number / max_values].is_of(layout, _stack) by {
-    prove (old palettes)[number / max_values].is_of(layout, _stack)
-  }
-
-  prove every at in 0..palettes.size {
-    every state: State {
-      if (old palettes)[at].has(layout, state) { palettes[at].has(layout, state) }
-    }
-  }
-
-  prove every state: State {
-    if grid.has(old unset, state) and terms.matches(state) {
-      palettes[number / max_values].has(layout, state)
-    }
-  }
 }
 
 // Moves the states that the selector matches out of `unset`, and gives them this code.
@@ -165,7 +133,6 @@ inline fn paint(edit codes: [Labels], lanes: Lanes, edit unset: [Row], terms: Se
     if (stamp.lanes >> lane) & 1 == 0 { continue }
     var at = first_row(terms, unset.size)
     while at < unset.size {
-      invariant at >= unset.size or reaches(terms, at)
       invariant is_painted(old codes, codes, lanes, old unset, unset, terms, stamp, code, k, at)
 
       taken = unset[at][lane] & stamp.bits
@@ -185,7 +152,6 @@ fn number_values(stack: [Entry]) -> (List<Value?>, List<Size>) {
 
   var values: List<Value?> = [none], known = Map<Value, Size>(), numbers = List<Size>()
   for done, entry in stack {
-    invariant values.size > 0 and values[0] is none and are_distinct(values)
     invariant every value, number in known { number < values.size and values[number] == value }
     invariant every value in values {
       if value is some(given) { known.has(given) }
@@ -206,12 +172,7 @@ inline fn fill_in_states(edit palettes: [Palette], layout: Layout, _stack: [Entr
   proved require are_palettes_of(layout, _stack, palettes)
   claim are_palettes_of(layout, _stack, palettes)
 
-  for edit palette in palettes {
-    invariant are_all_of(layout, _stack, palettes)
-      and every at in 0..palettes.size { palettes[at].codes == (old palettes)[at].codes }
-
-    palette.states = states_of(layout, palette.codes)
-  }
+  for edit palette in palettes { palette.states = states_of(layout, palette.codes) }
 }
 
 simd fn states_of(layout: Layout, codes: [Labels]) -> List<Row> {
@@ -235,13 +196,6 @@ inline fn coded_in_row(layout: Layout, codes: [Labels], at: Size) -> Row {
 
   var found = layout.allowed[at]
   for k, lane in layout.lanes {
-    invariant every place in 0..512 {
-      if row.has(layout.allowed[at], place)
-          and label_at(codes, layout.lanes, at, place) != elsewhere {
-        row.has(found, place)
-      }
-    }
-
     found[lane] &= ~labels.states_with(word_at(codes, layout.lanes, at, k), elsewhere)
   }
 
@@ -257,12 +211,6 @@ pub simd fn Palette.meets(self, other: Palette) -> Bool {
 
   if @states.is_empty() or other.states.is_empty() { return true }
   for at, own in @states {
-    invariant every before in 0..at {
-      before < other.states.size and every place in 0..512 {
-        not (row.has(@states[before], place) and row.has(other.states[before], place))
-      }
-    }
-
     if row.has_any(row.common(own, other.states[at])) { return true }
   }
 

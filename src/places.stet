@@ -97,9 +97,3 @@ pub proof fn scatter_stays_inside(order: Order, place: Place) {
   claim scatter(order, place) & ~scatter(order, 511) == 0 by bits
   claim scatter(order, place) < 1 << 24 by bits
 }
-
-pub proof fn varying_are_the_order(order: Order) {
-  claim every c in 0..32 {
-    has_bit(scatter(order, 511), c) == any k in 0..9 { order[k] == c }
-  } by bits
-}

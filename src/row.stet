@@ -34,7 +34,6 @@ pub inline fn used_lanes(states: Row) -> u8 {
 pub inline fn has_any(states: Row) -> Bool {
   claim result == any place in 0..512 { has(states, place) }
 
-  prove if first(states) is some(place) { has(states, place) }
   used_lanes(states) != 0
 }
 

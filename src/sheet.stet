@@ -40,15 +40,7 @@ pub fn Sheet.allowed(self) -> Mask {
   claim every state: State { result.has(state) == is_allowed(self, state) }
 
   var allowed = Mask.full(@conditions.size)
-  for done, constraint in @constraints {
-    invariant every state: State {
-      allowed.has(state)
-        == (state < 1 << @conditions.size
-          and every at in 0..done { permits(@constraints[at], state) })
-    }
-
-    constraint.apply(edit allowed)
-  }
+  for constraint in @constraints { constraint.apply(edit allowed) }
 
   allowed
 }
@@ -60,13 +52,7 @@ pub fn Sheet.forbidden(self) -> List<Selector> {
   }
 
   var found = List<Selector>()
-  for done, constraint in @constraints {
-    invariant every state: State {
-      none_matches(found, state) == every at in 0..done { permits(@constraints[at], state) }
-    }
-
-    found.append(constraint.forbidden())
-  }
+  for constraint in @constraints { found.append(constraint.forbidden()) }
 
   found
 }
@@ -109,11 +95,7 @@ fn all_off(group: [Condition]) -> Selector {
   }
 
   var off = u32(0)
-  for done, condition in group {
-    invariant every state: State {
-      (state & off == 0) == every at in 0..done { not has_bit(state, group[at]) }
-    }
-
+  for condition in group {
     prove every state: State {
       (state & (off | selector.bit(condition)) == 0)
         == (state & off == 0 and not has_bit(state, condition))
@@ -138,10 +120,6 @@ fn pairs(group: [Condition]) -> List<Selector> {
 
   var found = List<Selector>()
   for at, first in group {
-    invariant every state: State {
-      none_matches(found, state) == no_two_are_on(group[..at], state)
-    }
-
     for done, second in group[..at] {
       invariant every state: State {
         none_matches(found, state)

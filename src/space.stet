@@ -134,8 +134,6 @@ fn subsets(conditions: u32) -> List<u32> {
 
   var found: List<u32> = [0], done = u32(0)
   while done != conditions {
-    invariant has_subsets(found, done) and done & ~conditions == 0
-
     bit = u32(1) << (conditions & ~done).trailing_zeros()
     more = found.map(on => on | bit)
     proof doubling_adds_a_condition(found, more, done, (conditions & ~done).trailing_zeros())
@@ -154,15 +152,7 @@ fn outside_all(block: Block, shapes: [Shape]) -> Row {
   }
 
   var left = block.allowed
-  for done, shape in shapes {
-    invariant every place in 0..512 {
-      row.has(left, place)
-        == (row.has(block.allowed, place)
-          and every at in 0..done { not shapes[at].matches(block, place) })
-    }
-
-    left = shape.in_block(block).outside(left)
-  }
+  for shape in shapes { left = shape.in_block(block).outside(left) }
 
   left
 }

@@ -48,7 +48,6 @@ pub fn Survey.new(take sheet: Sheet) -> Survey {
     List.filled_by(sheet.styles.size, style => Winners.new(states, ranked.stack(style, property)))
   })
 
-  proof grid.masks_have_a_size(sheet.conditions.size)
   Survey { allowed: grid.rows_of(sheet.allowed()), sheet, space: states, ranked, by_property }
 }
 
@@ -66,7 +65,6 @@ pub inline fn Survey.winner(self, style: Style, property: Property, state: State
   }
 
   own = @winners(style, property)
-  proof unfold are_winners_of(@space, @ranked.stack_at(style, property), own.entries)
   own.in_state(state)
 }
 
@@ -111,17 +109,7 @@ fn mark(edit flags: [List<Bool>], entries: [Entry]) {
     }
   }
 
-  for done, entry in entries {
-    invariant every rule in 0..flags.size {
-      flags[rule].size == (old flags)[rule].size and every slot in 0..flags[rule].size {
-        flags[rule][slot]
-          == ((old flags)[rule][slot]
-            or any at in 0..done { entries[at].rule == rule and entries[at].slot == slot })
-      }
-    }
-
-    flags[entry.rule][entry.slot] = true
-  }
+  for entry in entries { flags[entry.rule][entry.slot] = true }
 }
 
 // The entries of a stack that win in some allowed state, strongest first.
@@ -145,16 +133,8 @@ fn Winners.new(states: Space, stack: [Entry]) -> Winners {
   wins = winning_shapes(states.blocks, shapes)
   proof shapes_win_as_entries_do(states, stack, shapes, wins)
   entries = chosen(stack, wins)
-  proof unfold are_winners_of(states, stack, entries)
   var terms = List.filled(entries.size.ceil_div(32), [u64.max_value(); 32])
-  for done, entry in entries {
-    invariant every at in 0..32 * terms.size {
-      terms[at / 32][at % 32]
-        == if at < done { entries[at].selector.word() } else { u64.max_value() }
-    }
-
-    terms[done / 32][done % 32] = entry.selector.word()
-  }
+  for done, entry in entries { terms[done / 32][done % 32] = entry.selector.word() }
 
   Winners { entries, terms }
 }
@@ -173,10 +153,6 @@ fn chosen(stack: [Entry], is_chosen: [Bool]) -> List<Entry> {
   var entries = List<Entry>()
   entries.reserve_exact(is_chosen.count(does => does))
   for done, entry in stack {
-    invariant every kept in entries {
-      any at in 0..stack.size { is_chosen[at] and stack[at] == kept }
-    }
-
     invariant every state: State {
       if keeps_winner(stack, is_chosen, state) {
         if is_unmatched(stack, done, state) {
@@ -187,17 +163,7 @@ fn chosen(stack: [Entry], is_chosen: [Bool]) -> List<Entry> {
       }
     }
 
-    if is_chosen[done] {
-      spec before = entries
-      entries.push(entry)
-      prove every state: State {
-        winner(entries, state)
-          == (winner(before, state)
-            else (if entry.selector.matches(state) { some(entry) } else { none }))
-      } by {
-        cascade.winner_after_push(before, entry, entries, state)
-      }
-    }
+    if is_chosen[done] { entries.push(entry) }
   }
 
   entries
@@ -216,11 +182,7 @@ pub inline fn Winners.in_state(self, state: State) -> read Entry? {
     (word_at(@entries, at) & false_terms == 0)
       == (at < @entries.size and @entries[at].selector.matches(state))
   } by {
-    if at < @entries.size {
-      word_matches(@entries[at].selector, state)
-    } else {
-      word_matches(Selector {}, state)
-    }
+    if at < @entries.size { word_matches(@entries[at].selector, state) }
   }
 
   for at, terms in @terms {
@@ -249,14 +211,7 @@ simd fn winning_shapes(blocks: [Block], stack: [Shape]) -> List<Bool> {
 
   var wins = List.filled(stack.size, false)
   if stack.is_empty() { return wins }
-  for done, block in blocks {
-    invariant wins.size == stack.size
-    invariant every at in 0..stack.size {
-      wins[at] == any k in 0..done { wins_in_block(stack, at, blocks[k]) }
-    }
-
-    add_wins(edit wins, block, stack)
-  }
+  for block in blocks { add_wins(edit wins, block, stack) }
 
   wins
 }
@@ -270,9 +225,6 @@ inline fn add_wins(edit wins: [Bool], block: Block, stack: [Shape]) {
   var left = block.allowed
   for at, shape in stack {
     invariant every place in 0..512 { row.has(left, place) == is_left(stack, at, block, place) }
-    invariant every k in 0..stack.size {
-      wins[k] == ((old wins)[k] or (k < at and wins_in_block(stack, k, block)))
-    }
 
     stamp = shape.in_block(block)
     prove every place in 0..512 {
@@ -287,7 +239,6 @@ inline fn add_wins(edit wins: [Bool], block: Block, stack: [Shape]) {
         not row.has(left, place) and not is_left(stack, at + 1, block, place)
       }
 
-      prove every k in at + 1..stack.size { not wins_in_block(stack, k, block) }
       break
     }
   }

@@ -1,11 +1,9 @@
 // Checks a sheet that was printed and read back against its original.
 part proofs/transcript
 
-import ./meaning {
-  declares, have_same_header, have_same_values, look_the_same, outranks, shows, wins,
-}
+import ./meaning { have_same_header, have_same_values, look_the_same, shows }
 import ./selector { State }
-import ./sheet { Declaration, Rule, Sheet, Style }
+import ./sheet { Declaration, Sheet, Style }
 
 // The two have to say the same, rule for rule. Only their line numbers may differ, and the numbers
 // that they give to properties and values.
@@ -16,10 +14,7 @@ pub fn is_faithful(a: Sheet, b: Sheet) -> Bool {
     return false
   }
 
-  if not are_distinct(a.properties) or not are_distinct(b.properties) { return false }
-  if not have_same_rules(a, b) { return false }
-  proof transcripts_look_the_same(a, b)
-  true
+  are_distinct(a.properties) and are_distinct(b.properties) and have_same_rules(a, b)
 }
 
 fn have_same_rules(a: Sheet, b: Sheet) -> Bool {
@@ -55,9 +50,7 @@ fn are_distinct(names: [Text]) -> Bool {
   claim if result { has_no_repeat(names) }
 
   var seen = Set<Text>()
-  for done, name in names {
-    invariant has_no_repeat(names[..done]) and every at in 0..done { seen.has(names[at]) }
-
+  for name in names {
     if seen.has(name) { return false }
     seen.add(name)
   }

@@ -117,15 +117,6 @@ proof fn gather_one(
   }
 
   claim is_gathering(sheet, after, entry.rule, entry.slot, done + 1)
-
-  push_gathers(sheet, own_style, own_property, stack_in(before, own_style, own_property), entry)
-}
-
-proof fn push_gathers(sheet: Sheet, style: Int, property: Int, stack: [Entry], entry: Entry) {
-  require is_entry_of(sheet, style, property, entry)
-  require is_gathered(sheet, style, property, stack, entry.rule, entry.slot)
-    or is_gathered(sheet, style, property, stack, entry.rule, entry.slot + 1)
-  claim is_gathered(sheet, style, property, stack + [entry], entry.rule, entry.slot)
 }
 
 proof fn finish_declaration(sheet: Sheet, by_style: [List<List<Entry>>], position: Int, slot: Int) {
@@ -160,7 +151,6 @@ proof fn sorting_ranks(sheet: Sheet, style: Int, property: Int, stack: [Entry], 
     is_sorting_of(sorted, stack)
   claim is_stack_of(sheet, style, property, sorted)
 
-  prove every at in 0..sorted.size { is_entry_of(sheet, style, property, sorted[at]) }
   prove every j in 0..sorted.size {
     every i in 0..j {
       not outranks(sheet, sorted[j].rule, sorted[j].slot, sorted[i].rule, sorted[i].slot)
@@ -168,8 +158,6 @@ proof fn sorting_ranks(sheet: Sheet, style: Int, property: Int, stack: [Entry], 
   } by {
     priority_outranks(sheet, style, property, sorted[j], sorted[i])
   }
-
-  unfold is_stack_of(sheet, style, property, sorted)
 }
 
 proof fn priority_outranks(sheet: Sheet, style: Int, property: Int, a: Entry, b: Entry) {
@@ -202,20 +190,6 @@ proof fn first_wins(
 ) {
   require is_stack_of(sheet, style, property, stack), wins(stack, at, state)
   claim meaning.wins(sheet, style, property, state, stack[at].rule, stack[at].slot)
-
-  unfold is_stack_of(sheet, style, property, stack)
-}
-
-pub proof fn winner_after_push(stack: [Entry], entry: Entry, longer: [Entry], state: State) {
-  require longer == stack + [entry]
-  claim winner(longer, state)
-    == (winner(stack, state) else (if entry.selector.matches(state) { some(entry) } else { none }))
-
-  if stack.find_where(own => own.selector.matches(state)) is some(at) {
-    prove wins(stack, at, state) and wins(longer, at, state)
-  } else {
-    prove wins(longer, stack.size, state) == entry.selector.matches(state)
-  }
 }
 
 pub proof fn declarations_have_names(sheet: Sheet, ranked: Cascade, rule: Int, slot: Int) {
@@ -226,11 +200,6 @@ pub proof fn declarations_have_names(sheet: Sheet, ranked: Cascade, rule: Int, s
         style < sheet.styles.size and property < sheet.properties.size
       }
     }
-  } by {
-    stack = ranked.stack_at(style, property)
-    prove is_stack_of(sheet, style, property, stack)
-    unfold is_stack_of(sheet, style, property, stack)
-    prove has_entry(stack, rule, slot)
   }
 }
 
@@ -245,5 +214,4 @@ pub proof fn first_match_is_winner(
   claim is_winner(sheet, style, property, state, winner(stack, state))
 
   first_match_wins(sheet, style, property, stack, state)
-  unfold is_stack_of(sheet, style, property, stack)
 }

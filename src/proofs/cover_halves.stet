@@ -65,19 +65,11 @@ proof fn runs_are_apart(j: Int, k: Int, half: Size) {
   about nth(j, half), nth(k, half)
   claim j >= k or nth(j, half) + half <= nth(k, half)
   claim j + 1 != k or nth(j, half) + half == nth(k, half)
-
-  unfold nth(j, half)
-  unfold nth(k, half)
 }
 
 // Which row of a half stands for this row of the whole.
 spec fn folded(at: Int, half: Int) -> Int {
   if at < half { at } else { at - half }
-}
-
-proof fn size_halves(size: Size) {
-  require is_size(size), size != 1
-  claim size == 2 * (size / 2) and is_size(size / 2) by { cases size.trailing_zeros() }
 }
 
 // A row of a part is in the half whose terms reach it.
@@ -90,7 +82,6 @@ proof fn row_is_in_a_half(part: Part, half: Size, r: RowNumber) {
     == (reaches(part.terms, r) and offset(r, 2 * half) >= half)
 
   c = half.trailing_zeros()
-  prove 0 <= c < 15 and half == 1 << c
   offset_has_bit(r, c)
   term_narrows_rows(part.terms, r, c)
 }
@@ -98,11 +89,6 @@ proof fn row_is_in_a_half(part: Part, half: Size, r: RowNumber) {
 proof fn offset_has_bit(r: RowNumber, c: Int) {
   require 0 <= c < 15
   claim offset(r, 2 * (1 << c)) == offset(r, 1 << c) + if has_bit(u64(r), c) { 1 << c } else { 0 }
-
-  unfold offset(r, 2 * (1 << c))
-  unfold offset(r, 1 << c)
-  prove r & (2 * (1 << c) - 1)
-    == (r & ((1 << c) - 1)) + if has_bit(u64(r), c) { 1 << c } else { 0 } by bits
 }
 
 proof fn term_narrows_rows(terms: Cube, r: RowNumber, c: Int) {
@@ -206,38 +192,6 @@ proof fn one_more_is_split(
   claim every j in 0..done + 1 {
     is_split(first_states, states, clashes, deferred, parts[j].at, half, nth(j, half))
   }
-
-  prove every at in start..before.size { before[at] == first_states[at] }
-  prove every i in 0..half {
-    is_row_split(first_states, states, clashes, deferred, start + i, half, 2 * (first + i))
-  } by {
-    prove is_row_split(before, states, deferred_before, deferred, start + i, half, 2 * (first + i))
-  }
-
-  prove every j in 0..done {
-    every i in 0..half {
-      is_row_split(
-        first_states,
-        states,
-        clashes,
-        deferred,
-        parts[j].at + i,
-        half,
-        2 * (nth(j, half) + i),
-      )
-    }
-  } by {
-    prove nth(j, half) + half <= first and parts[j].at + 2 * half <= start
-    prove is_row_split(
-      first_states,
-      before,
-      clashes,
-      deferred_before,
-      parts[j].at + i,
-      half,
-      2 * (nth(j, half) + i),
-    )
-  }
 }
 
 // `other` is one half of the part.
@@ -295,13 +249,6 @@ proof fn two_more_halves(
   claim are_halves(states, parts[..done + 1], halves, half)
 
   prove every other in listed { other.at + half <= part.at }
-  prove every at in 0..part.at - half + 1 {
-    has_some(states, at, half) == has_some(before, at, half)
-  }
-
-  prove is_half(part, part.off_half(half), half, false)
-    and is_half(part, part.on_half(half), half, true)
-  prove are_apart(halves, half)
 }
 
 // Each state that a part had is still there, or is deferred.
@@ -370,9 +317,7 @@ proof fn splitting_defers(
     is_split(before, states, clashes, deferred, part.at, half, nth(j, half))
   }
 
-  claim are_deferred(before, states, deferred, parts, half) by {
-    unfold are_deferred(before, states, deferred, parts, half)
-  }
+  claim are_deferred(before, states, deferred, parts, half)
 
   claim can_merge(words, lanes, deferred, parts, half) by {
     prove every j, part in parts {
@@ -383,22 +328,7 @@ proof fn splitting_defers(
             or is_real(merged_at(words, lanes, part.at + i, half, place))
         }
       }
-    } by {
-      prove has_clashes(words, lanes, part.at + i, half, clashes, 2 * (nth(j, half) + i))
-      prove is_row_split(
-        before,
-        states,
-        clashes,
-        deferred,
-        part.at + i,
-        half,
-        2 * (nth(j, half) + i),
-      )
-      unfold are_clashes(words, lanes, part.at + i, half, clashes[2 * (nth(j, half) + i)])
-      unfold has_work(words, lanes, before, part, 2 * half)
     }
-
-    unfold can_merge(words, lanes, deferred, parts, half)
   }
 }
 
@@ -467,7 +397,6 @@ proof fn half_is_view(
     part.at + half <= 1 << 56
   claim is_view(goal, words, lanes, other, half)
 
-  unfold is_view(goal, words, lanes, part, 2 * half)
   term_narrows_rows(part.terms, 0, half.trailing_zeros())
   prove every r: RowNumber {
     not reaches(other.terms, r)
@@ -475,8 +404,6 @@ proof fn half_is_view(
   } by {
     row_is_in_a_half(part, half, r)
   }
-
-  unfold is_view(goal, words, lanes, other, half)
 }
 
 proof fn halves_finish_parts(
@@ -510,55 +437,13 @@ proof fn halves_finish_parts(
     at = part.at + offset(r, 2 * half)
     is_on = offset(r, 2 * half) >= half
     row_is_in_a_half(part, half, r)
-    prove any other in halves { other.at <= at < other.at + half } by {
-      cases has(before, at, place), is_on
-    }
+    prove any other in halves { other.at <= at < other.at + half }
 
     if halves.first_where(other => other.at <= at < other.at + half) is some(other) {
-      prove is_half(part, other, half, is_on) by {
-        if parts.first_where(
-          owner => is_half(owner, other, half, false) or is_half(owner, other, half, true)
-        ) is some(owner) {
-          prove owner == part
-        }
-      }
+      prove is_half(part, other, half, is_on)
 
       unfold covers(cubes, before, other, half)
-      unfold covers(cubes, states, other, half)
     }
-  }
-
-  prove every part in parts {
-    covers(cubes, before, part, 2 * half) and covers(cubes, states, part, 2 * half)
-  } by {
-    unfold covers(cubes, before, part, 2 * half)
-    unfold covers(cubes, states, part, 2 * half)
-  }
-}
-
-proof fn labels_stay(
-  goal: Goal,
-  before: [Labels],
-  words: [Labels],
-  lanes: Lanes,
-  parts: [Part],
-  deferred: [Row],
-  half: Size,
-  limit: Size,
-) {
-  require is_size(half),
-    are_below(parts, 2 * half, limit),
-    have_same_labels(before, words, lanes, limit)
-  require are_views(goal, before, lanes, parts, 2 * half),
-    can_merge(before, lanes, deferred, parts, half)
-  claim every part in parts { is_view(goal, words, lanes, part, 2 * half) } by {
-    unfold is_view(goal, before, lanes, part, 2 * half)
-    unfold is_view(goal, words, lanes, part, 2 * half)
-  }
-
-  claim can_merge(words, lanes, deferred, parts, half) by {
-    unfold can_merge(before, lanes, deferred, parts, half)
-    unfold can_merge(words, lanes, deferred, parts, half)
   }
 }
 
@@ -658,23 +543,13 @@ proof fn one_more_is_kept(
   claim are_kept(first_states, states, deferred, parts[..done + 1], kept, half, free_row)
 
   prove is_rest(first_states, states, deferred, part.at, half, nth(done, half), to)
-  unfold is_stacked(first_states, states, deferred, part.at, half, done, to)
-  prove has_some(states, to, half)
-    or has_no_rest(first_states, deferred, part.at, half, nth(done, half))
   prove every k in 0..listed.size {
     every j in 0..done {
       if is_stacked(first_states, before, deferred, parts[j].at, half, j, free_row + nth(k, half)) {
         is_stacked(first_states, states, deferred, parts[j].at, half, j, free_row + nth(k, half))
       }
     }
-  } by {
-    prove nth(k, half) + half <= nth(listed.size, half)
-    unfold is_stacked(first_states, before, deferred, parts[j].at, half, j, free_row + nth(k, half))
-    unfold is_stacked(first_states, states, deferred, parts[j].at, half, j, free_row + nth(k, half))
   }
-
-  prove every own in listed { own.at + 2 * half <= part.at }
-  prove are_below(kept, 2 * half, free_row)
 }
 
 spec fn are_merged(kept: [Part], merged: [Part], half: Size, free_row: Size) -> Bool {
@@ -737,27 +612,11 @@ proof fn merging_words_merges_rows(
     every place in 0..512 {
       label_at(words, lanes, at, place) == label_at(before, lanes, at, place)
     }
-  } by {
-    unfold label_at(words, lanes, at, place)
-    unfold label_at(before, lanes, at, place)
-    prove (at + 1) * lanes.size <= to * lanes.size
   }
 
   claim every i in 0..half {
     every place in 0..512 {
       label_at(words, lanes, to + i, place) == merged_at(before, lanes, from + i, half, place)
-    }
-  } by {
-    unfold label_at(words, lanes, to + i, place)
-    unfold label_at(before, lanes, from + i, place)
-    unfold label_at(before, lanes, from + i + half, place)
-    if lanes.find(place / 64) is some(k) {
-      at = i * lanes.size + k
-      prove 0 <= at < width
-      prove words[to * lanes.size + at][place % 64] == merged_label(
-        before[from * lanes.size + at][place % 64],
-        before[from * lanes.size + width + at][place % 64],
-      )
     }
   }
 }
@@ -787,9 +646,7 @@ proof fn merged_parts_are_ready(
   }
 
   claim are_ready(goal, words, lanes, states, merged, half)
-  claim every part in merged { part.at + half <= free_row + kept.size * half } by {
-    unfold nth(kept.size, half)
-  }
+  claim every part in merged { part.at + half <= free_row + kept.size * half }
 
   prove every k, other in merged {
     every j, part in parts {
@@ -813,16 +670,7 @@ proof fn merged_parts_are_ready(
       every place in 0..512 {
         not has(states, at, place) or is_real(label_at(words, lanes, at, place))
       }
-    } by {
-      i = at - other.at
-      prove has(states, other.at + i, place)
-        == is_left(first_states, deferred, part.at + i, half, 2 * (nth(j, half) + i), place)
-      prove label_at(words, lanes, other.at + i, place)
-        == merged_at(before, lanes, part.at + i, half, place)
-      unfold can_merge(before, lanes, deferred, parts, half)
     }
-
-    unfold has_work(words, lanes, states, other, half)
   }
 }
 
@@ -843,7 +691,6 @@ proof fn merged_is_view(
   require has_merged_labels(before, words, lanes, part.at, half, other.at)
   claim is_view(goal, words, lanes, other, half)
 
-  unfold is_view(goal, before, lanes, part, 2 * half)
   prove every r: RowNumber {
     every place in 0..512 {
       label = label_at(words, lanes, other.at + offset(r, half), place)
@@ -856,11 +703,7 @@ proof fn merged_is_view(
     row_is_in_a_half(part, half, r)
     prove label_at(words, lanes, other.at + offset(r, half), place)
       == merged_at(before, lanes, part.at + offset(r, half), half, place)
-    own = label_at(before, lanes, part.at + offset(r, 2 * half), place)
-    prove own == unlabeled or own == goal.label(r, place)
   }
-
-  unfold is_view(goal, words, lanes, other, half)
 }
 
 // The cubes cover what's stacked for each part that was kept.
@@ -896,20 +739,6 @@ proof fn merged_parts_finish(
   claim are_same_below(before, states, free_row)
   claim covers_stacked(cubes, before, kept, half, free_row)
     and covers_stacked(cubes, states, kept, half, free_row)
-
-  prove every k, part in kept {
-    every r: RowNumber {
-      every place in 0..512 {
-        at = free_row + nth(k, half) + offset(r, half)
-        not reaches(part.terms, r)
-          or not (has(before, at, place) or has(states, at, place))
-          or is_covered(cubes, r, place)
-      }
-    }
-  } by {
-    unfold covers(cubes, before, merged[k], half)
-    unfold covers(cubes, states, merged[k], half)
-  }
 }
 
 proof fn all_is_covered(
@@ -933,9 +762,7 @@ proof fn all_is_covered(
     are_finished(first_cubes, split, covered, parts, 2 * half, free_row)
   require are_kept(covered, stacked, deferred, parts, kept, half, free_row),
     covers_stacked(cubes, stacked, kept, half, free_row)
-  claim every part in parts { covers(cubes, first_states, part, 2 * half) } by {
-    unfold covers(cubes, first_states, part, 2 * half)
-  }
+  claim every part in parts { covers(cubes, first_states, part, 2 * half) }
 
   prove every j, part in parts {
     every r: RowNumber {
@@ -946,27 +773,16 @@ proof fn all_is_covered(
       }
     }
   } by {
-    at = part.at + offset(r, 2 * half)
     i = offset(r, half)
     row_is_in_a_half(part, half, r)
-    prove not has(split, at, place) and not has(covered, at, place) by {
-      unfold covers(first_cubes, split, part, 2 * half)
-      unfold covers(first_cubes, covered, part, 2 * half)
-    }
 
-    prove is_left(covered, deferred, part.at + i, half, 2 * (nth(j, half) + i), place) by {
-      unfold are_deferred(first_states, split, deferred, parts, half)
-    }
+    prove is_left(covered, deferred, part.at + i, half, 2 * (nth(j, half) + i), place)
 
-    prove not has_no_rest(covered, deferred, part.at, half, nth(j, half))
     prove every k, own in kept {
       if own == part
           and is_stacked(covered, stacked, deferred, part.at, half, j, free_row + nth(k, half)) {
         is_covered(cubes, r, place)
       }
-    } by {
-      unfold is_stacked(covered, stacked, deferred, part.at, half, j, free_row + nth(k, half))
-      prove has(stacked, free_row + nth(k, half) + i, place)
     }
   }
 }
@@ -1010,9 +826,7 @@ proof fn marks_are_covered(
   require are_same_below(first_states, before, free_row),
     covers_stacked(cubes, before, kept, half, free_row)
   require are_added(before, states, kept, half, free_row, kept.size)
-  claim every part in parts { covers(cubes, states, part, 2 * half) } by {
-    unfold covers(cubes, states, part, 2 * half)
-  }
+  claim every part in parts { covers(cubes, states, part, 2 * half) }
 
   prove every part in parts {
     every r: RowNumber {
@@ -1033,10 +847,7 @@ proof fn marks_are_covered(
 proof fn whole_reaches_every_row(r: RowNumber, size: Size) {
   require is_size(size)
   claim reaches(0, r) and is_plain(0) by bits
-  claim r >= size or offset(r, size) == r by {
-    unfold offset(r, size)
-    cases size.trailing_zeros()
-  }
+  claim r >= size or offset(r, size) == r
 }
 
 proof fn whole_is_ready(space: Cover) {
@@ -1051,20 +862,13 @@ proof fn whole_is_ready(space: Cover) {
           or label_at(space.labels, space.lanes, offset(r, space.row_count), place)
             == space.goal().label(r, place)
       }
-    } by {
-      whole_reaches_every_row(r, space.row_count)
-      unfold space.goal().label(r, place)
     }
-
-    unfold is_view(space.goal(), space.labels, space.lanes, whole, space.row_count)
   }
 
   claim has_work(space.labels, space.lanes, space.states, whole, space.row_count) by {
     prove every at in 0..space.row_count {
       space.states[at] == row.empty or has_any(space.states[at])
     }
-
-    unfold has_work(space.labels, space.lanes, space.states, whole, space.row_count)
   }
 }
 
@@ -1075,7 +879,6 @@ proof fn cube_matches_as_selector(cube: Cube, state: State) {
 
   on_matches_in_two_parts(cube, state)
   off_matches_in_two_parts(cube, state)
-  unfold reaches(cube, Int(state) / 512)
 }
 
 proof fn on_matches_in_two_parts(cube: Cube, state: State) {
@@ -1106,7 +909,6 @@ proof fn whole_is_described(space: Cover, cubes: [Cube]) {
       }
     } by {
       cube_matches_as_selector(cube, state)
-      unfold space.goal().label(Int(state) / 512, Int(state) % 512)
     }
   }
 
@@ -1115,17 +917,8 @@ proof fn whole_is_described(space: Cover, cubes: [Cube]) {
       any cube in cubes { selector_of(cube).matches(state) }
     }
   } by {
-    whole_reaches_every_row(Int(state) / 512, space.row_count)
-    prove is_covered(cubes, Int(state) / 512, Int(state) % 512) by {
-      unfold covers(cubes, space.states, whole, space.row_count)
-    }
+    prove is_covered(cubes, Int(state) / 512, Int(state) % 512)
 
     unfold is_covered(cubes, Int(state) / 512, Int(state) % 512)
-    prove every cube in cubes {
-      selector_of(cube).matches(state)
-        == (reaches(cube, Int(state) / 512) and matches_place(cube, Int(state) % 512))
-    } by {
-      cube_matches_as_selector(cube, state)
-    }
   }
 }

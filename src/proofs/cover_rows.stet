@@ -70,8 +70,6 @@ proof fn labeling_keeps_terms(terms: Cube, label: u8) {
   require is_plain(terms)
   claim label_of(terms | (u64(label) << 56)) == label
     and (terms | (u64(label) << 56)) & row_terms == 0
-
-  unfold is_plain(terms)
 }
 
 proof fn set_poses(
@@ -98,28 +96,13 @@ proof fn set_poses(
     after.cubes[slot] == part.terms | (u64(label) << 56)
   claim after.poses(slot, words, lanes, part)
 
-  unfold is_wanted(words, lanes, part.at, left)
   labeling_keeps_terms(part.terms, label)
-  prove is_real(label)
-  prove every place in 0..512 {
-    if row.has(left, place) and label_at(words, lanes, part.at, place) == label {
-      after.must[place / 64][slot] != 0
-    }
-  } by {
-    prove lanes.has(place / 64)
-    prove has_bit(after.may[place / 64][slot], place % 64)
-  }
-
-  prove after.is_solvable(slot)
 }
 
 proof fn counting_keeps_terms(terms: Cube, label: u8, cube: Cube) {
   require is_plain(terms), cube & ~row_terms == terms | (u64(label) << 56)
   claim label_of(counted(cube)) == label
   claim every r: RowNumber { reaches(counted(cube), r) == reaches(terms, r) } by {
-    unfold reaches(counted(cube), r)
-    unfold reaches(terms, r)
-    same_higher_terms(terms, label, cube, u64((cube & 0xffff_ffff_ffff).count_ones()))
     prove (counted(cube) >> 9) & u64(r) == (counted(cube) >> 9) & 0x7fff & u64(r) by bits
     prove (terms >> 9) & u64(r) == (terms >> 9) & 0x7fff & u64(r) by bits
   }
@@ -130,7 +113,6 @@ proof fn counting_keeps_terms(terms: Cube, label: u8, cube: Cube) {
     same_row_terms(cube, u64((cube & 0xffff_ffff_ffff).count_ones()), place)
   }
 
-  unfold is_plain(terms)
   same_higher_terms(terms, label, cube, u64((cube & 0xffff_ffff_ffff).count_ones()))
 }
 
@@ -171,19 +153,14 @@ proof fn solution_is_answer(
   label = label_of(problems.cubes[slot])
   unfold is_stamp_of(found.cubes[slot], found.lanes[slot], found.bits[slot], problems.cubes[slot])
   counting_keeps_terms(part.terms, label, found.cubes[slot])
-  prove every place in 0..512 { found.has(slot, place) == matches_place(cube, place) }
   prove every place in 0..512 {
     if found.has(slot, place) {
       label_at(words, lanes, part.at, place) == label
         or label_at(words, lanes, part.at, place) == forbidden
     }
-  } by {
-    cases lanes.has(place / 64)
   }
 
-  unfold is_view(goal, words, lanes, part, 1)
-  prove is_sound(goal, cube) by { unfold is_sound(goal, cube) }
-  unfold is_answer(goal, part.terms, cube, found.stamp(slot))
+  prove is_sound(goal, cube)
 }
 
 // A pass has kept the first `unfinished` parts, and has yet to try those from `next` to `count`.
@@ -266,26 +243,11 @@ proof fn rows_start(
   }
 
   spec queue = Queue { unfinished: 0, next: 0, count: parts.size }
-  claim are_marked(cubes, before, states, parts) by {
-    prove every part in parts { covers(cubes, states, part, 1) } by {
-      unfold covers(cubes, states, part, 1)
-    }
+  claim are_marked(cubes, before, states, parts)
 
-    unfold are_marked(cubes, before, states, parts)
-  }
+  claim are_pending(words, lanes, parts, parts, left, queue)
 
-  claim are_pending(words, lanes, parts, parts, left, queue) by {
-    prove every k in 0..parts.size { is_wanted(words, lanes, parts[k].at, left[k]) } by {
-      unfold has_work(words, lanes, before, parts[k], 1)
-      unfold is_wanted(words, lanes, parts[k].at, left[k])
-    }
-
-    unfold are_pending(words, lanes, parts, parts, left, queue)
-  }
-
-  claim are_owed(cubes, before, parts, parts, left, queue) by {
-    unfold are_owed(cubes, before, parts, parts, left, queue)
-  }
+  claim are_owed(cubes, before, parts, parts, left, queue)
 }
 
 proof fn batch_is_posable(
@@ -301,38 +263,7 @@ proof fn batch_is_posable(
   require are_ready(goal, words, lanes, first_states, first_parts, 1),
     are_pending(words, lanes, first_parts, parts, left, queue)
   require 0 <= queue.next, queue.count <= parts.size, left.size == parts.size
-  claim every k in queue.next..queue.count {
-    is_posable(goal, words, lanes, parts[k], left[k])
-  } by {
-    unfold are_pending(words, lanes, first_parts, parts, left, queue)
-    prove is_view(goal, words, lanes, parts[k], 1)
-    unfold is_view(goal, words, lanes, parts[k], 1)
-  }
-}
-
-proof fn push_covers(
-  goal: Goal,
-  cubes: [Cube],
-  longer: [Cube],
-  terms: Cube,
-  cube: Cube,
-  stamp: Stamp,
-) {
-  require longer == cubes + [cube], is_answer(goal, terms, cube, stamp), are_sound(goal, cubes)
-  claim are_sound(goal, longer)
-  claim extends(longer, cubes)
-  claim every place in 0..512 { not stamp.has(place) or covers_place(longer, terms, place) }
-
-  unfold is_answer(goal, terms, cube, stamp)
-  prove every r: RowNumber {
-    every place in 0..512 {
-      is_covered(longer, r, place)
-        == (is_covered(cubes, r, place) or (reaches(cube, r) and matches_place(cube, place)))
-    }
-  } by {
-    unfold is_covered(longer, r, place)
-    unfold is_covered(cubes, r, place)
-  }
+  claim every k in queue.next..queue.count { is_posable(goal, words, lanes, parts[k], left[k]) }
 }
 
 proof fn answer_is_taken(
@@ -378,51 +309,8 @@ proof fn answer_is_taken(
   claim are_pending(words, lanes, first_parts, after.parts, after.left, next)
   claim are_owed(after.cubes, first_states, first_parts, after.parts, after.left, next)
 
-  push_covers(goal, before.cubes, after.cubes, part.terms, cube, stamp)
-  rest_is_pending(words, lanes, first_parts, before, after, queue, rest)
   stamp_is_marked(first_states, first_parts, before, after, part, stamp)
   rest_is_owed(first_states, first_parts, before, after, queue, stamp, rest)
-}
-
-proof fn rest_is_pending(
-  words: [Labels],
-  lanes: Lanes,
-  first_parts: [Part],
-  before: Work,
-  after: Work,
-  queue: Queue,
-  rest: Row,
-) {
-  require 0 <= queue.unfinished <= queue.next < queue.count <= before.parts.size,
-    before.left.size == before.parts.size
-
-  spec part = before.parts[queue.next]
-
-  require are_pending(words, lanes, first_parts, before.parts, before.left, queue)
-  require every place in 0..512 {
-    not row.has(rest, place) or row.has(before.left[queue.next], place)
-  }
-
-  require after.left == before.left.with_item_at(queue.unfinished, rest),
-    after.parts == before.parts.with_item_at(queue.unfinished, part)
-
-  spec next = Queue {
-    unfinished: queue.unfinished + Int(has_any(rest)),
-    next: queue.next + 1,
-    count: queue.count,
-  }
-
-  claim first_parts.has(part)
-  claim are_pending(words, lanes, first_parts, after.parts, after.left, next)
-
-  unfold are_pending(words, lanes, first_parts, before.parts, before.left, queue)
-  prove if has_any(rest) { is_wanted(words, lanes, part.at, rest) } by {
-    prove is_wanted(words, lanes, part.at, before.left[queue.next])
-    unfold is_wanted(words, lanes, part.at, before.left[queue.next])
-    unfold is_wanted(words, lanes, part.at, rest)
-  }
-
-  unfold are_pending(words, lanes, first_parts, after.parts, after.left, next)
 }
 
 proof fn stamp_is_marked(
@@ -443,15 +331,6 @@ proof fn stamp_is_marked(
     after.states
       == before.states.with_item_at(part.at, union(before.states[part.at], stamp.inside(full)))
   claim are_marked(after.cubes, first_states, after.states, first_parts)
-
-  unfold are_marked(before.cubes, first_states, before.states, first_parts)
-  prove every other in first_parts { covers(after.cubes, after.states, other, 1) } by {
-    prove other.at != part.at or other == part
-    unfold covers(before.cubes, before.states, other, 1)
-    unfold covers(after.cubes, after.states, other, 1)
-  }
-
-  unfold are_marked(after.cubes, first_states, after.states, first_parts)
 }
 
 proof fn rest_is_owed(
@@ -488,70 +367,4 @@ proof fn rest_is_owed(
   }
 
   claim are_owed(after.cubes, first_states, first_parts, after.parts, after.left, next)
-
-  prove every k in 0..before.parts.size {
-    every place in 0..512 {
-      if queue.has(k) and has(before.left, k, place) {
-        covers_place(after.cubes, before.parts[k].terms, place)
-          or is_queued(after.parts, after.left, next, before.parts[k], place)
-      }
-    }
-  } by {
-    to = if k == queue.next { queue.unfinished } else { k }
-    prove (k == queue.next and stamp.has(place))
-      or (next.has(to) and after.parts[to] == before.parts[k] and has(after.left, to, place))
-  }
-
-  unfold are_owed(before.cubes, first_states, first_parts, before.parts, before.left, queue)
-  unfold are_owed(after.cubes, first_states, first_parts, after.parts, after.left, next)
-}
-
-proof fn queue_restarts(
-  words: [Labels],
-  lanes: Lanes,
-  cubes: [Cube],
-  first_states: [Row],
-  first_parts: [Part],
-  parts: [Part],
-  left: [Row],
-  unfinished: Int,
-  count: Int,
-) {
-  spec ended = Queue { unfinished, next: count, count }
-  spec next = Queue { unfinished: 0, next: 0, count: unfinished }
-
-  require are_pending(words, lanes, first_parts, parts, left, ended),
-    are_owed(cubes, first_states, first_parts, parts, left, ended)
-
-  claim are_pending(words, lanes, first_parts, parts, left, next) by {
-    unfold are_pending(words, lanes, first_parts, parts, left, ended)
-    unfold are_pending(words, lanes, first_parts, parts, left, next)
-  }
-
-  claim are_owed(cubes, first_states, first_parts, parts, left, next) by {
-    unfold are_owed(cubes, first_states, first_parts, parts, left, ended)
-    unfold are_owed(cubes, first_states, first_parts, parts, left, next)
-  }
-}
-
-proof fn rows_finish(
-  cubes: [Cube],
-  first_states: [Row],
-  states: [Row],
-  first_parts: [Part],
-  parts: [Part],
-  left: [Row],
-) {
-  spec ended = Queue { unfinished: 0, next: 0, count: 0 }
-
-  require are_marked(cubes, first_states, states, first_parts),
-    are_owed(cubes, first_states, first_parts, parts, left, ended)
-
-  claim are_finished(cubes, first_states, states, first_parts, 1, states.size)
-
-  unfold are_marked(cubes, first_states, states, first_parts)
-  unfold are_owed(cubes, first_states, first_parts, parts, left, ended)
-  prove every part in first_parts { covers(cubes, first_states, part, 1) } by {
-    unfold covers(cubes, first_states, part, 1)
-  }
 }

@@ -87,10 +87,6 @@ spec fn is_narrow(must: u64, left: Int) -> Bool {
 proof fn starts_unstamped(cube: Cube) {
   require cube & row_terms == 0
   claim is_stamp_of(cube, u64.max_value(), u64.max_value(), cube)
-
-  prove every place in 0..512 { matches_place(cube, place) } by bits
-
-  unfold is_stamp_of(cube, u64.max_value(), u64.max_value(), cube)
 }
 
 proof fn term_narrows(cube: Cube, condition: Condition, place: Place) {
@@ -105,13 +101,9 @@ proof fn term_narrows(cube: Cube, condition: Condition, place: Place) {
 
 proof fn stripe_narrows(pattern: u64, c: Int, b: Int) {
   require 0 <= c < 6, 0 <= b < 64
-  claim has_bit(pattern & stripes[c], b) == (has_bit(pattern, b) and has_bit(u64(b), c)) by {
-    cases c
-  }
+  claim has_bit(pattern & stripes[c], b) == (has_bit(pattern, b) and has_bit(u64(b), c))
 
-  claim has_bit(pattern & ~stripes[c], b) == (has_bit(pattern, b) and not has_bit(u64(b), c)) by {
-    cases c
-  }
+  claim has_bit(pattern & ~stripes[c], b) == (has_bit(pattern, b) and not has_bit(u64(b), c))
 }
 
 proof fn place_has_bits(place: Place, c: Int) {
@@ -155,7 +147,6 @@ proof fn lane_step(
   claim lanes_fit(posed, may, found.lanes[slot], 1 << level, slot)
 
   unfold is_stamp_of(before.cubes[slot], before.lanes[slot], before.bits[slot], cube)
-  term_narrows(before.cubes[slot], 6 + level, 0)
   prove every place in 0..512 {
     found.has(slot, place) == matches_place(found.cubes[slot], place)
   } by {
@@ -164,14 +155,12 @@ proof fn lane_step(
     place_has_bits(place, level)
   }
 
-  unfold is_stamp_of(found.cubes[slot], found.lanes[slot], found.bits[slot], cube)
   prove every lane in 0..8 {
     not has_bit(found.lanes[slot], lane)
       or may[lane & ((1 << level) - 1)][slot] & ~posed[lane][slot] == 0
   } by {
     stripe_narrows(before.lanes[slot], level, lane)
     index_splits(lane, level)
-    cases level
   }
 }
 
@@ -203,7 +192,6 @@ proof fn bit_step(
   claim found.is_stamped(slot, cube)
   claim bits_fit(word, may[0][slot], found.bits[slot], c)
 
-  unfold is_stamp_of(before.cubes[slot], before.lanes[slot], before.bits[slot], cube)
   term_narrows(before.cubes[slot], c, 0)
   prove every place in 0..512 {
     found.has(slot, place) == matches_place(found.cubes[slot], place)
@@ -213,8 +201,6 @@ proof fn bit_step(
     place_has_bits(place, c)
   }
 
-  unfold is_stamp_of(found.cubes[slot], found.lanes[slot], found.bits[slot], cube)
-  unfold bits_fit(word, may_before[0][slot], before.bits[slot], c + 1)
   prove every b in 0..64 {
     not has_bit(found.bits[slot], b)
       or not has_bit(may[0][slot], b & ((1 << c) - 1))
@@ -222,17 +208,7 @@ proof fn bit_step(
   } by {
     stripe_narrows(before.bits[slot], c, b)
     index_splits(b, c)
-    halves_have_bit(may_before[0][slot], c, b & ((1 << c) - 1))
   }
-
-  unfold bits_fit(word, may[0][slot], found.bits[slot], c)
-}
-
-proof fn halves_have_bit(may: u64, c: Int, b: Int) {
-  require 0 <= c < 6, 0 <= b < 1 << c
-  claim has_bit(may >> (1 << c), b) == has_bit(may, b + (1 << c)) by bits
-  claim has_bit(may & (may >> (1 << c)), b)
-    == (has_bit(may, b) and has_bit(may, b + (1 << c))) by bits
 }
 
 proof fn word_splits(must: u64, may: u64, c: Int) {
@@ -240,23 +216,19 @@ proof fn word_splits(must: u64, may: u64, c: Int) {
 
   spec off = must & ~stripes[c]
   spec on = must >> (1 << c)
-  claim off != 0 or on != 0 by { cases c }
-  claim off & ~may == 0 and on & ~(may >> (1 << c)) == 0 by { cases c }
-  claim is_narrow(off | on, c) by { cases c }
+  claim off != 0 or on != 0
+  claim off & ~may == 0 and on & ~(may >> (1 << c)) == 0
+  claim is_narrow(off | on, c)
 }
 
 proof fn stays_narrow(before: u64, must: u64, c: Int) {
   require 0 <= c < 6, is_narrow(before, c), must & ~before == 0
-  claim is_narrow(must, c) by { cases c }
+  claim is_narrow(must, c)
 }
 
 proof fn last_bit_fits(word: u64, must: u64, may: u64, bits: u64) {
   require must != 0, must & ~may == 0, is_narrow(must, 0), bits_fit(word, may, bits, 0)
   claim every b in 0..64 { not has_bit(bits, b) or has_bit(word, b) }
-
-  prove has_bit(may, 0)
-
-  unfold bits_fit(word, may, bits, 0)
 }
 
 proof fn halves_fit(must_off: u64, must_on: u64, may_off: u64, may_on: u64) {
@@ -335,11 +307,5 @@ proof fn settling_fits(
 
   prove every w in 0..half { new_must[w][slot] & ~new_may[w][slot] == 0 } by {
     halves_fit(must[w][slot], must[half + w][slot], may[w][slot], may[half + w][slot])
-  }
-
-  if needs_off == 0 and needs_on == 0 {
-    prove every w in 0..2 * half {
-      must[w][slot] == 0 or new_must[if w < half { w } else { w - half }][slot] != 0
-    }
   }
 }

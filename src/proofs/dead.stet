@@ -30,7 +30,6 @@ proof fn winner_stays(
   cascade.first_match_is_winner(before, style, property, stack, state)
   if cascade.winner(stack, state) is some(entry) {
     prove wins(before, style, property, state, entry.rule, entry.slot)
-    prove wins_somewhere(before, entry.rule, entry.slot)
     prove after.rules[entry.rule] == before.rules[entry.rule]
     prove wins(after, style, property, state, entry.rule, entry.slot)
     prove every rule: Int {

@@ -134,16 +134,6 @@ proof fn label_is_right(
   require grid.has(layout.allowed, state),
     is_keyed(layout, left, right, key, Int(state) / 512, Int(state) % 512, label)
   claim is_label_for(layout, left, right, state, label)
-
-  a = label_in(left.codes, layout.lanes, state)
-  b = label_in(right.codes, layout.lanes, state)
-  prove left.has(layout, state) == (a < left.values.size)
-    and right.has(layout, state) == (b < right.values.size)
-  if a < left.values.size and b < right.values.size {
-    prove a & 15 == a and b & 15 == b
-    prove (key.same_code[a] == b) == (left.values[a] == right.values[b])
-    prove key.first_label[a] & 127 == 1 + a * max_values
-  }
 }
 
 // The lists have kept their selectors, and have gained those of the first `count` cubes.
@@ -165,13 +155,6 @@ spec fn have_terms(
       joined(low[first_low.size + at], high.get(first_low.size + at) else (0, 0))
         == selector_of(cubes[at])
     }
-}
-
-proof fn terms_rejoin(on: u32, off: u32) {
-  require on < 1 << 24, off < 1 << 24
-  claim joined((u16(on & 0xffff), u16(off & 0xffff)), (u8(on >> 16), u8(off >> 16)))
-    == Selector { on, off } by bits
-  claim (on | off) >> 16 != 0 or (on >> 16 == 0 and off >> 16 == 0) by bits
 }
 
 // The new differences are runs of cubes with their example's label, and take in the first `count`.
@@ -226,16 +209,10 @@ proof fn runs_are_added(before: Contrast, after: Contrast, space: Cover) {
 
   claim after.adds(before, space)
 
-  prove every found in before.differences {
-    every state: State { after.lists(found, state) == before.lists(found, state) }
-  }
-
   prove every at in 0..space.cubes.size {
     every state: State {
       if selector_of(space.cubes[at]).matches(state) { after.has(state) }
     }
-  } by {
-    prove after.selector_at(base + at).matches(state)
   }
 
   prove every k in before.differences.size..after.differences.size {
@@ -268,9 +245,6 @@ proof fn run_has_one_label(contrast: Contrast, space: Cover, base: Size, found: 
         or space.label_in(state) == forbidden
         or space.label_in(state) == space.label_in(found.example)
     }
-  } by {
-    prove space.is_described_by(space.cubes[at - base])
-    prove contrast.selector_at(base + (at - base)) == selector_of(space.cubes[at - base])
   }
 }
 
@@ -300,8 +274,6 @@ proof fn labels_show_differences(
         == (own.has(layout, state)
           and other.has(layout, state)
           and is_seen(layout, left, right, state))
-  } by {
-    prove is_label_for(layout, own, other, state, space.label_in(state))
   }
 
   prove every state: State {
@@ -310,29 +282,7 @@ proof fn labels_show_differences(
         is_like(layout, left, right, state, example)
       }
     }
-  } by {
-    prove is_label_for(layout, own, other, state, space.label_in(state))
-      and is_label_for(layout, own, other, example, space.label_in(example))
-    prove label_in(own.codes, layout.lanes, state) == label_in(own.codes, layout.lanes, example)
-    prove label_in(other.codes, layout.lanes, state) == label_in(other.codes, layout.lanes, example)
   }
-}
-
-proof fn one_more_pair_of_palettes(
-  layout: Layout,
-  left: Side,
-  right: Side,
-  i: Size,
-  j: Size,
-  before: Contrast,
-  after: Contrast,
-) {
-  require i < left.palettes.size,
-    j < right.palettes.size,
-    before.has_all_before(layout, left, right, i, j)
-  require every state: State { not before.has(state) or after.has(state) }
-  require after.has_all_of(layout, left.stack, right.stack, left.palettes[i], right.palettes[j])
-  claim after.has_all_before(layout, left, right, i, j + 1)
 }
 
 proof fn sorting_keeps_differences(
@@ -422,7 +372,6 @@ proof fn side_gives_values(
   claim gives_values(survey.sheet, style, property, side.stack)
 
   stack = survey.ranked.stack_at(style, property)
-  unfold are_winners_of(survey.space, stack, side.stack)
   prove every state: State {
     every value: Value {
       not is_allowed(survey.sheet, state)
@@ -501,21 +450,14 @@ proof fn one_more_property(
     }
   }
 
-  prove found.differences.is_empty() or found.is_true(sheet, left, right) by {
-    unfold found.is_true(sheet, left, right)
-  }
+  prove found.differences.is_empty() or found.is_true(sheet, left, right)
 
-  prove misses_none(after.contrasts, sheet, left, right, found.property) by {
-    unfold misses_none(after.contrasts, sheet, left, right, found.property)
-  }
+  prove misses_none(after.contrasts, sheet, left, right, found.property)
 
   prove every property in 0..found.property {
     if misses_none(before.contrasts, sheet, left, right, property) {
       misses_none(after.contrasts, sheet, left, right, property)
     }
-  } by {
-    unfold misses_none(before.contrasts, sheet, left, right, property)
-    unfold misses_none(after.contrasts, sheet, left, right, property)
   }
 }
 
@@ -552,9 +494,5 @@ proof fn every_property_is_compared(
         state,
       )
     }
-
-    unfold misses_none(
-      comparison.contrasts, survey.sheet, comparison.left, comparison.right, property,
-    )
   }
 }

@@ -51,8 +51,4 @@ proof fn layers_number_the_value(
   prove every at in 0..made.size {
     made[at].shape.matches(block, place) == stack[at].selector.matches(state)
   }
-
-  if made.find_where(layer => layer.shape.matches(block, place)) is some(at) {
-    prove cascade.wins(stack, at, state)
-  }
 }

@@ -41,12 +41,6 @@ proof fn nothing_is_coded_at_first(
   }
 
   claim are_coded(layout, stack, palettes, layout.allowed)
-
-  prove every palette in palettes {
-    every state: State { not palette.has(layout, state) }
-  } by {
-    labels.allowed_lanes_are_used(layout, state)
-  }
 }
 
 // The first `k` lanes are done, and the next one is as far as row `end`.

@@ -18,18 +18,9 @@ proof fn gather_matches(order: Order, terms: Selector, place: Place) {
 
   claim gathered.matches(u32(place)) == varying.matches(scatter(order, place))
 
-  state = scatter(order, place)
-  prove every k in 0..9 { has_bit(state, order[k]) == has_bit(u32(place), k) }
   prove gathered.matches(u32(place)) == every k in 0..9 { agrees(gathered, u32(place), k) } by {
     low_bits_match(gathered, u32(place))
   }
-
-  prove every k in 0..9 {
-    agrees(gathered, u32(place), k) == agrees(terms, state, order[k])
-  }
-
-  masked_match(terms, scatter(order, 511), state)
-  varying_are_the_order(order)
 }
 
 spec fn agrees(terms: Selector, state: State, c: Int) -> Bool {
@@ -39,9 +30,4 @@ spec fn agrees(terms: Selector, state: State, c: Int) -> Bool {
 proof fn low_bits_match(terms: Selector, state: State) {
   require terms.on < 512, terms.off < 512
   claim terms.matches(state) == every k in 0..9 { agrees(terms, state, k) } by bits
-}
-
-proof fn masked_match(terms: Selector, kept: u32, state: State) {
-  claim Selector { on: terms.on & kept, off: terms.off & kept }.matches(state)
-    == every c in 0..32 { not has_bit(kept, c) or agrees(terms, state, c) } by bits
 }

@@ -37,17 +37,12 @@ proof fn doubling_adds_a_condition(found: [u32], more: [u32], done: u32, c: Int)
   claim has_subsets(found + more, done | (u32(1) << c))
 
   bit = u32(1) << c
-  prove every on in found { on & ~(done | bit) == 0 and (on | bit) & ~(done | bit) == 0 } by {
-    prove found.has(on)
-    one_more(on, done, c)
-  }
 
   prove every on: u32 {
     if on & ~(done | bit) == 0 { (found + more).has(on) }
   } by {
     one_more(on, done, c)
     prove found.has(on & ~bit)
-    if found.find(on & ~bit) is some(at) { prove found[at] == on or more[at] == on }
   }
 }
 
