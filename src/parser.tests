@@ -75,3 +75,8 @@ test "an empty file, a byte-order mark and CR LF are accepted" {
   expect parse("") == Sheet {}
   expect parse("\u{feff}styles a\r\na \{\r\n  p: 1\r\n}\r\n").rules.size == 1
 }
+
+test "a comment that ends in a lone CR doesn't take the next rule with it" {
+  expect parse("styles a, b\na \{ p: 1 } // note\rb \{ p: 1 }\n").rules.size == 2
+  expect parse("// Buttons\rstyles a\ra \{ p: 1 }\r").rules.map(rule => rule.line) == [3]
+}
