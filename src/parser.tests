@@ -1,3 +1,7 @@
+import random
+import ./model
+import ./printer
+
 const header = "styles a, b\nconditions x, y, z\n"
 
 fn mistake(text: Str) -> Text {
@@ -79,4 +83,18 @@ test "an empty file, a byte-order mark and CR LF are accepted" {
 test "a comment that ends in a lone CR doesn't take the next rule with it" {
   expect parse("styles a, b\na \{ p: 1 } // note\rb \{ p: 1 }\n").rules.size == 2
   expect parse("// Buttons\rstyles a\ra \{ p: 1 }\r").rules.map(rule => rule.line) == [3]
+}
+
+test "line endings and comments change nothing that's read, even line numbers" (seed: u64) {
+  plain = printer.sheet_text(model.random_sheet(seed)).replace("; ", "\n").replace(" }", "\n}")
+  endings: List<Text> = ["\n", "\r\n", "\r"]
+  comments: List<Text> = ["", "//", " // s0 \{ p: 9 }", " // it's; (old"]
+  var rng = random.new(seed), dressed = ""
+
+  // The indent keeps a CR and an empty line's LF from making one ending.
+  for line in plain.lines() {
+    dressed.add(" {line}{comments[rng.below(comments.size)]}{endings[rng.below(endings.size)]}")
+  }
+
+  expect parse(dressed) == parse(plain)
 }
