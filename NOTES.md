@@ -31,6 +31,7 @@
   drop conditions or `!important`, so it relies on the constraints being true.
 - Names have ASCII letters, digits, `-` and `_`, and case matters. Styles are declared before the
   first rule, and conditions before they're used. They can't share a name or be a keyword.
+- A line ends at LF, CR LF or CR, and a file may mix them.
 - A value ends at the end of its line, or at a `;`, `}`, `!` or `//` outside quotes and parentheses.
   A `:` or `{` there is refused, as is a control character anywhere in it. Outside quotes, a run of
   blanks counts as one space.

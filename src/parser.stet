@@ -19,7 +19,9 @@ type Parser {
   constraint_offsets: List<Size> = [],
 }
 
-pub fn parse(text: Str) -> Sheet {
+pub fn parse(written: Str) -> Sheet {
+  // The scanner ends comments and counts lines only at LF.
+  text = written.replace("\r\n", "\n").replace("\r", "\n")
   var parser = Parser {
     input: scan.new(text, scan.Comments { line: "//" }),
     lines: scan.LineIndex.new(text),
@@ -158,7 +160,7 @@ fn Parser.declaration(edit self) -> Declaration {
 fn Parser.value(edit self) -> Text {
   start = @input.offset()
   var value = "", depth = 0
-  while @input.peek() is some(c) and c is not '\n' | '\r' {
+  while @input.peek() is some(c) and c != '\n' {
     if depth == 0 and (c is ';' | '}' | '!' or @is_at_comment()) { break }
 
     // A colon here nearly always means that two declarations have run together.
@@ -199,7 +201,7 @@ fn Parser.copy_quoted(edit self, edit value: Text) {
 fn Parser.copy_char(edit self, edit value: Text) -> Char {
   start = @input.offset()
   c = @input.next() else fail @input.error("expected a closing quote")
-  if c is '\n' | '\r' { fail @input.error_at(start, "expected a closing quote") }
+  if c == '\n' { fail @input.error_at(start, "expected a closing quote") }
   if c.is_unsafe_to_print() {
     fail @input.error_at(start, "a value can't have a control character")
   }
