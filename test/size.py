@@ -7,6 +7,7 @@ import subprocess
 import time
 
 STYLES = ["a", "b", "c", "d", "e"]
+SIXTEEN = [f"c{i}" for i in range(16)]
 rng = random.Random(1)
 
 
@@ -21,6 +22,17 @@ def make_sheet(rule_count, condition_count):
             for p in rng.sample(range(15), rng.randint(1, 4))
         )
         lines.append(f"{rng.choice(STYLES + ['all', 'a, b'])}{when} {{ {body} }}")
+    return "\n".join(lines)
+
+
+def make_table(conditions, value_in):
+    """Has a rule for each style and each combination of these conditions, as an export would."""
+    lines = [f"styles {', '.join(STYLES)}", f"conditions {', '.join(SIXTEEN)}"]
+    for state in range(1 << len(conditions)):
+        when = " and ".join(("" if state >> at & 1 else "not ") + c for at, c in enumerate(conditions))
+        for number, style in enumerate(STYLES):
+            body = "; ".join(f"p{p}: v{value_in(state, number, p)}" for p in range(4))
+            lines.append(f"{style} when {when} {{ {body} }}")
     return "\n".join(lines)
 
 
@@ -78,3 +90,7 @@ def check(rule_count, condition_count, seconds):
 check(300, 16, seconds=2)
 check(10_000, 16, seconds=10)
 check(30, 24, seconds=40)
+
+# Each style needs just two of its 1,024 rules.
+table = make_table(SIXTEEN[:10], lambda state, style, _: 2 * style + state % 2)
+assert len(read_rules(run("shorten", table, seconds=10))) == 10
