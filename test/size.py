@@ -11,15 +11,16 @@ SIXTEEN = [f"c{i}" for i in range(16)]
 rng = random.Random(1)
 
 
-def make_sheet(rule_count, condition_count):
+def make_sheet(rule_count, condition_count, term_counts=(0, 4), property_count=15):
     names = [f"c{i}" for i in range(condition_count)]
     lines = [f"styles {', '.join(STYLES)}", f"conditions {', '.join(names)}", "never c3 and c15"]
     for _ in range(rule_count):
-        terms = [rng.choice(["", "", "not "]) + name for name in rng.sample(names, rng.randint(0, 4))]
+        chosen = rng.sample(names, rng.randint(*term_counts))
+        terms = [rng.choice(["", "", "not "]) + name for name in chosen]
         when = " when " + " and ".join(terms) if terms else ""
         body = "; ".join(
             f"p{p}: v{rng.randrange(6)}" + (" !important" if rng.random() < 0.02 else "")
-            for p in rng.sample(range(15), rng.randint(1, 4))
+            for p in rng.sample(range(property_count), rng.randint(1, min(4, property_count)))
         )
         lines.append(f"{rng.choice(STYLES + ['all', 'a, b'])}{when} {{ {body} }}")
     return "\n".join(lines)
@@ -34,6 +35,17 @@ def make_table(conditions, value_in):
             body = "; ".join(f"p{p}: v{value_in(state, number, p)}" for p in range(4))
             lines.append(f"{style} when {when} {{ {body} }}")
     return "\n".join(lines)
+
+
+def make_cascade(condition_count):
+    """Returns a `value_in` that a few hidden rules decide, so that its table can be shortened."""
+
+    def hidden_rule():
+        terms = sum(1 << at for at in rng.sample(range(condition_count), rng.randint(1, 3)))
+        return terms, terms & rng.getrandbits(condition_count), rng.randrange(6)
+
+    stacks = [[[hidden_rule() for _ in range(rng.randint(0, 5))] for _ in range(4)] for _ in STYLES]
+    return lambda state, style, p: next((v for terms, on, v in stacks[style][p] if state & terms == on), 0)
 
 
 def run(command, sheet, seconds):
@@ -86,7 +98,16 @@ def check(rule_count, condition_count, seconds):
         assert seen.get((right, name), "(unset)") == right_value, state
 
 
-# Each limit is over ten times what a command takes, to allow for a slow or busy machine.
+def check_at_once(sheet):
+    short = read_rules(run("report", sheet, seconds=10).split("\n// Shortened ")[1])
+    rules = read_rules(sheet)
+    for _ in range(20):
+        on = {name for name in SIXTEEN if rng.random() < 0.5}
+        if not {"c3", "c15"} <= on:
+            assert values(short, on) == values(rules, on), on
+
+
+# Each limit is about ten times what a command takes, to allow for a slow or busy machine.
 check(300, 16, seconds=2)
 check(10_000, 16, seconds=10)
 check(30, 24, seconds=40)
@@ -94,3 +115,9 @@ check(30, 24, seconds=40)
 # Each style needs just two of its 1,024 rules.
 table = make_table(SIXTEEN[:10], lambda state, style, _: 2 * style + state % 2)
 assert len(read_rules(run("shorten", table, seconds=10))) == 10
+
+# Rules with many conditions seldom beat each other, so nearly all of them have to be edited.
+for _ in range(4):
+    check_at_once(make_table(rng.sample(SIXTEEN, 10), make_cascade(10)))
+for term_counts in [(6, 9), (10, 13), (14, 16)]:
+    check_at_once(make_sheet(5000, 16, term_counts, property_count=1))
