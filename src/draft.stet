@@ -248,11 +248,19 @@ simd fn witness(
   below: [Layer],
   fallback: Fallback,
 ) -> u64? {
+  // Most of a long stack has no state in common with the layer, so it's set aside once, and not in
+  // each block. What's left often shows that there's no witness, with no need to search.
+  over = overlapping(above, layer.shape)
+  if ends_in_cover(over, layer.shape) { return none }
+  under = overlapping(below, layer.shape)
+  can_be_unset = fallback is :unset and not ends_in_cover(under, layer.shape)
+  if not can_be_unset and under.all(other => other.value == layer.value) { return none }
+
   for block in states.blocks {
     if not layer.shape.reaches(block) { continue }
     var won = layer.shape.stamp.inside(block.allowed)
-    for other in above { won = other.shape.in_block(block).outside(won) }
-    for other in below {
+    for other in over { won = other.shape.in_block(block).outside(won) }
+    for other in under {
       if not has_any(won) { break }
       stamp = other.shape.in_block(block)
       if (other.value != layer.value) & has_any(stamp.inside(won)) {
@@ -262,10 +270,25 @@ simd fn witness(
       won = stamp.outside(won)
     }
 
-    if fallback is :unset and row.first(won) is some(place) {
-      return states.false_terms(block, place)
-    }
+    if can_be_unset and row.first(won) is some(place) { return states.false_terms(block, place) }
   }
 
   none
+}
+
+// Returns the layers that may match where the shape does, up to the first that covers all of it.
+inline fn overlapping(layers: [Layer], shape: Shape) -> List<read Layer> {
+  var found = List<read Layer>()
+  found.reserve(layers.size)
+  for layer in layers {
+    if not layer.shape.overlaps(shape) { continue }
+    found.push(layer)
+    if layer.shape.covers(shape) { break }
+  }
+
+  found
+}
+
+inline fn ends_in_cover(layers: [read Layer], shape: Shape) -> Bool {
+  layers.last() is some(last) and last.shape.covers(shape)
 }

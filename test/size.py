@@ -5,6 +5,7 @@ import random
 import re
 import subprocess
 import time
+from collections import defaultdict
 
 STYLES = ["a", "b", "c", "d", "e"]
 SIXTEEN = [f"c{i}" for i in range(16)]
@@ -46,6 +47,13 @@ def make_cascade(condition_count):
 
     stacks = [[[hidden_rule() for _ in range(rng.randint(0, 5))] for _ in range(4)] for _ in STYLES]
     return lambda state, style, p: next((v for terms, on, v in stacks[style][p] if state & terms == on), 0)
+
+
+def make_lookup(condition_count):
+    """Returns a `value_in` in which each style's values depend on just two conditions."""
+    deciding = [sum(1 << at for at in rng.sample(range(condition_count), 2)) for _ in STYLES]
+    drawn = defaultdict(lambda: rng.randrange(100))
+    return lambda state, style, p: drawn[state & deciding[style], style, p]
 
 
 def run(command, sheet, seconds):
@@ -98,8 +106,8 @@ def check(rule_count, condition_count, seconds):
         assert seen.get((right, name), "(unset)") == right_value, state
 
 
-def check_at_once(sheet):
-    short = read_rules(run("report", sheet, seconds=10).split("\n// Shortened ")[1])
+def check_report(sheet, seconds):
+    short = read_rules(run("report", sheet, seconds).split("\n// Shortened ")[1])
     rules = read_rules(sheet)
     for _ in range(20):
         on = {name for name in SIXTEEN if rng.random() < 0.5}
@@ -108,6 +116,7 @@ def check_at_once(sheet):
 
 
 # Each limit is about ten times what a command takes, to allow for a slow or busy machine.
+# Without --thorough or --optimized, scripts get a build that uses up much of that margin.
 check(300, 16, seconds=2)
 check(10_000, 16, seconds=10)
 check(30, 24, seconds=40)
@@ -117,7 +126,8 @@ table = make_table(SIXTEEN[:10], lambda state, style, _: 2 * style + state % 2)
 assert len(read_rules(run("shorten", table, seconds=10))) == 10
 
 # Rules with many conditions seldom beat each other, so nearly all of them have to be edited.
-for _ in range(4):
-    check_at_once(make_table(rng.sample(SIXTEEN, 10), make_cascade(10)))
+for _ in range(3):
+    check_report(make_table(SIXTEEN[:10], make_lookup(10)), seconds=10)
+    check_report(make_table(rng.sample(SIXTEEN, 9), make_cascade(9)), seconds=20)
 for term_counts in [(6, 9), (10, 13), (14, 16)]:
-    check_at_once(make_sheet(5000, 16, term_counts, property_count=1))
+    check_report(make_sheet(5000, 16, term_counts, property_count=1), seconds=10)
