@@ -98,3 +98,9 @@ test "line endings and comments change nothing that's read, even line numbers" (
 
   expect parse(dressed) == parse(plain)
 }
+
+test "a value can't pass for an unset property" {
+  expect mistake(header + "a \{ p: (unset) }")
+    == "3:7: (unset) can't be a value, since reports use it for a property that no rule sets"
+  expect value_of(`"(unset)"`) == `"(unset)"` and value_of("unset") == "unset"
+}
