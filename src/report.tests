@@ -1,4 +1,5 @@
 import random
+import scan
 import ./model
 import ./selector { Condition }
 import ./sheet { Constraint, Rule }
@@ -52,4 +53,23 @@ test "conditions that nothing mentions change no finding" (seed: u64, extra: u8)
   set_time_limit(120s)
   narrow = model.random_sheet(seed)
   expect findings(spread(narrow, 13 + extra % 8, seed)) == findings(narrow)
+}
+
+fn differences_text(rules: Str) -> Text {
+  surveyed = Survey.new(parser.parse("styles a, b\n{rules}"))
+  var bytes = List<u8>()
+  differences(surveyed, difference.compare_all(surveyed, [0, 1]), piece => bytes.extend(piece))
+  bytes.utf8_lossy()
+}
+
+// Tries each run of words in a report as a value, since a user may copy one into a rule.
+test "no value reads the same as an unset property" {
+  words = differences_text("a \{ p: 1 }").words().list()
+  for start in 0..words.size {
+    for end in start + 1..=min(start + 4, words.size) {
+      value = words[start..end].join(" ")
+      shown = differences_text("a \{ p: {value} }") catch scan.ParseError(_) { continue }
+      expect not shown.contains("p: {value} in a, {value} in b\n")
+    }
+  }
 }
