@@ -23,8 +23,8 @@
 - A rule is dead if none of its declarations wins in any of its styles. An empty rule is dead. One
   that wins but changes nothing isn't dead, though shortening drops it.
 - "Always beaten by" names enough lines to beat a declaration everywhere, not every line that does.
-- A property that's unset differs from one that has any value. It's shown as `(unset)`, and so is a
-  value with that very text, but only the first comes from "no rule".
+- A property that's unset differs from one that has any value. It's shown as `(unset)`, so a value
+  with that very text is refused.
 - A difference's `when` lines may also match states that aren't allowed. Its example is its
   lowest-numbered state, so no condition can be turned off without leaving it.
 - The shortened list may not be the shortest possible. It drops comments, and may reorder rules and

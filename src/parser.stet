@@ -2,7 +2,7 @@
 import scan
 import ./mask { Mask }
 import ./selector { Condition, Selector, Term, max_conditions }
-import ./sheet { Constraint, Declaration, Rule, Sheet, Style }
+import ./sheet { Constraint, Declaration, Rule, Sheet, Style, unset_text }
 
 const name_bytes = ascii_set_where(c => c is 'a'..='z' | 'A'..='Z' | '0'..='9' | '-' | '_')
 
@@ -178,6 +178,11 @@ fn Parser.value(edit self) -> Text {
 
   if depth > 0 { fail @input.error("expected a closing parenthesis") }
   if value.is_blank() { fail @input.error_at(start, "expected a value") }
+  if value.trim() == unset_text {
+    reason = "since reports use it for a property that no rule sets"
+    fail @input.error_at(start, "{unset_text} can't be a value, {reason}")
+  }
+
   value.trim()
 }
 

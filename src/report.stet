@@ -10,7 +10,7 @@ import ./parser
 import ./phrases { Phrases }
 import ./printer
 import ./selector { Selector, State }
-import ./sheet { Declaration, Sheet, Style }
+import ./sheet { Declaration, Sheet, Style, unset_text }
 import ./shorten
 import ./survey { Survey }
 import ./transcript
@@ -159,7 +159,7 @@ simd fn add_difference(
 }
 
 fn value_text(sheet: Sheet, winner: Entry?) -> Text {
-  if winner is some(entry) { sheet.values[entry.value] } else { "(unset)" }
+  if winner is some(entry) { sheet.values[entry.value] } else { unset_text }
 }
 
 fn source_text(winner: Entry?) -> Text {

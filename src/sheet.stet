@@ -8,6 +8,9 @@ pub type Style = Size
 pub type Property = Size
 pub type Value = Size
 
+// How reports show a property that no rule sets. The parser refuses it as a value.
+pub const unset_text = "(unset)"
+
 pub data Declaration { property: Property, value: Value, is_important: Bool, line: Int }
 
 // The styles are in rising order.
