@@ -5,9 +5,21 @@
   have both of the winning declarations, with the same conditions and values, so that only their
   order or an `!important` makes the styles differ. Other differences are reported without a verdict.
 - **How many conditions?** SPEC.md asks for sixteen. Each one more doubles every mask, so a sheet
-  with more than 24 (2 MB a mask) is refused with a message, and not left to run out of memory.
+  with more than 24 (2 MB a mask) is refused with a message. Should styles have a limit too? `diff`
+  keeps a mask for each pair of them, so with 24 conditions, 30 styles take 1.6 GB and 25 s, and 100
+  take over 11 GB. With sixteen, 100 styles take 2 s.
+- **How many rules?** SPEC.md doesn't say. Shortening slows with the square of the rules that set
+  one property, so rule 7 fails for the longest lists. With sixteen conditions, a rule for each of
+  1,024 states of five styles takes 1 to 2.5 s, 10,000 narrow rules for one property take 1 to 8 s,
+  and a rule for each of the 65,536 states takes over three minutes. Lists like that would need
+  another way to shorten, which might give other answers. Joining 20,000 rules into one takes about
+  10 s.
 - **Should it know CSS?** It doesn't. `#fff` and `white` are different values, and `padding` and
-  `padding-left` are unrelated properties, so write shorthands out before trusting a shortened list.
+  `padding-left` are unrelated properties, so it may reorder them or drop a rule that puts one back:
+  `a { padding-left: 0; padding: 4px } a { padding-left: 0 }` shortens to its first rule, which a
+  browser would draw differently. The alternative is a table of shorthands, to warn of or expand.
+- **Should values that only look alike be refused?** `8px 16px` with a pasted no-break space differs
+  from the one with a plain space, and `diff` prints the two alike, with no hint why.
 
 ## Rules that must always hold
 1. The shortened list gives every property the same value in every allowed state, and leaves unset

@@ -26,11 +26,12 @@ The file can be `-`, for standard input. To compare only some styles, name them:
         see it with: hovered disabled small (line 21 against line 26)
         accident: both styles have both rules, and rank them differently
 
-The exit code is 0 whatever is found, 1 for a mistake in the file, and 2 for a wrong command line or
-a file that can't be read.
+The exit code is 0 whatever is found, 1 for a mistake in the file, 2 for a wrong command line or a
+file that can't be read, and 3 if the output can't be written.
 
 `bench/load.py FOLDER ./untangle` times `report` on sheets of 2,000 and 8,000 rules over sixteen
-conditions. Each further condition, up to 24, doubles the size of every mask.
+conditions. Each further condition, up to 24, doubles the size of every mask. Shortening takes
+seconds or more once thousands of rules set one property (NOTES.md has figures).
 
 ## The notation
 
@@ -52,7 +53,8 @@ conditions. Each further condition, up to 24, doubles the size of every mask.
 
 Of the declarations that apply to a property, one that's `!important` wins, then the one with the
 most conditions, and then the last. Naming a style ranks no higher than `all`. Values are compared
-as text.
+as text, and each property stands alone. So write out shorthands such as `padding` if you also set
+`padding-left`, or a browser may draw the shortened list differently from yours.
 
 ## What's proved, and what's tested
 
@@ -76,10 +78,10 @@ its terms, and src/proofs/ has the lemmas behind them.
 - The text that `shorten` and `report` print for it is read back first, and allows the same states
   and gives the same values as yours (`report.shortened`).
 
-**Where the proofs stop.** They start from the sheet that the parser returns, so one that misread
-both your list and the shortened one in the same way would pass. Apart from the shortened text, they
-end before an answer is put into words. They cover the runs that finish, and don't say that a run
-won't panic, or how long it takes.
+**Where the proofs stop.** They start from the sheet that the parser returns, so a rule that it
+misread or skipped would be wrong in every answer, and no check would notice. Apart from the
+shortened text, they end before an answer is put into words. They cover the runs that finish, and
+don't say that a run won't panic, or how long it takes.
 
 **Only tested:**
 - Reading a sheet and the command line, and the wording of `dead`, `diff` and `show`.
@@ -87,7 +89,8 @@ won't panic, or how long it takes.
 - The lines that are said to beat a dead declaration, and which differences are accidents.
 - That an example is the lowest state that its `when` lines match, that no state is listed twice,
   the counts of states, and the order of everything.
-- Speed, with time limits on 10,000 rules and on 24 conditions (test/size.py).
+- Speed, with time limits on 10,000 rules, on lists with a rule for each of 1,024 states, and on 24
+  conditions (test/size.py).
 
 The tests compare the answers with a model that looks at one state at a time, up to eight conditions,
 and with the plain versions in src/plain/, up to twelve. They spread small sheets over as many as 20.
