@@ -82,3 +82,53 @@ test "a list is shortened just as the plain version does it" (seed: u64, is_wide
   original = if is_wide { model.wide_sheet(seed) } else { model.random_sheet(seed) }
   expect shorten(Survey.new(original)) == plain.shorten(original)
 }
+
+fn shortened_sheet(text: Str) -> Text {
+  printer.sheet_text(shorten(Survey.new(parser.parse(text))))
+}
+
+test "a shorthand keeps the rule, the importance and the place that let it beat its parts" {
+  text = each(
+    """
+      styles primary
+      conditions icon, small
+
+      primary \{ padding: 8px }
+      primary when icon \{ padding-left: 32px }
+      primary when icon and small \{ padding: 8px }
+      """,
+    """
+      styles danger
+      conditions hovered
+
+      danger \{ border-color: red !important }
+      danger when hovered \{ border: 1px solid gray }
+      """,
+    """
+      styles cta
+      conditions hovered, dark
+
+      cta when hovered \{ background-color: navy }
+      cta when dark \{ background: black }
+      cta when hovered \{ background-image: url(glow.png) }
+      """,
+  )
+  expect shortened_sheet(text) == "{text}\n"
+}
+
+test "a related declaration goes only if it's dead, and others are still shortened" {
+  expect shortened(
+    `a { padding: 4px; color: blue } a when y { padding-left: 8px; color: blue; padding: 4px }`
+      + ` a when x and z { padding: 0 }`
+  ) == `a { padding: 4px; color: blue } a when y { padding-left: 8px; padding: 4px }`
+  expect shortened(`a { padding-left: 0; padding: 4px } a { padding-left: 0 }`)
+    == `a { padding: 4px; padding-left: 0 }`
+}
+
+test "names that only start alike aren't related" {
+  expect shortened(
+    `a { font-size: 14px; pad: 1px }`
+      + ` a when y { font-weight: 700 !important; font-size: 14px; padding: 2px; pad: 1px }`
+  ) == `a { font-size: 14px; pad: 1px } a when y { font-weight: 700; padding: 2px }`
+  expect shortened(`a { p: 1 !important; p-: 2; P-q: 3 }`) == `a { p: 1; p-: 2; P-q: 3 }`
+}
