@@ -136,6 +136,51 @@ pub spec fn agree_on(before: Sheet, after: Sheet, style: Int, property: Int) -> 
   }
 }
 
+// The one name is the other followed by `-` and more.
+pub spec fn extends(name: Text, stem: Text) -> Bool {
+  stem.size + 1 < name.size and name[stem.size] == '-' and name.bytes[..stem.size] == stem.bytes
+}
+
+pub spec fn are_related(names: [Text], a: Int, b: Int) -> Bool {
+  0 <= a < names.size
+    and 0 <= b < names.size
+    and (extends(names[a], names[b]) or extends(names[b], names[a]))
+}
+
+// Both properties are set in this state, and the first one's winner outranks the other's.
+pub spec fn ranks_higher(
+  sheet: Sheet,
+  style: Int,
+  property: Int,
+  other: Int,
+  state: State,
+) -> Bool {
+  any rule: Int {
+    any slot: Int {
+      wins(sheet, style, property, state, rule, slot) and any other_rule: Int {
+        any other_slot: Int {
+          wins(sheet, style, other, state, other_rule, other_slot)
+            and outranks(sheet, rule, slot, other_rule, other_slot)
+        }
+      }
+    }
+  }
+}
+
+// Wherever two related properties are both set, the same one ranks higher in both sheets.
+pub spec fn have_same_ranks(before: Sheet, after: Sheet) -> Bool {
+  every style: Style {
+    every a: Property {
+      every b: Property {
+        every state: State {
+          not (are_related(before.properties, a, b) and is_allowed(before, state))
+            or ranks_higher(before, style, a, b, state) == ranks_higher(after, style, a, b, state)
+        }
+      }
+    }
+  }
+}
+
 // The sheets differ only in their rules.
 pub spec fn have_same_header(a: Sheet, b: Sheet) -> Bool {
   a.styles == b.styles

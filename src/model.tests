@@ -5,13 +5,13 @@ import ./selector { Selector }
 import ./sheet { Constraint, Declaration, Rule, Sheet }
 
 // Has few names, so that rules often overlap. Seven or eight conditions take more than one word.
-pub fn random_sheet(seed: u64) -> Sheet {
+pub fn random_sheet(seed: u64, properties: List<Text> = ["p", "q", "r"]) -> Sheet {
   var rng = random.new(seed)
   condition_count = rng.below(9)
   var made = Sheet {
     styles: List.filled_by(1 + rng.below(3), i => "s{i}"),
     conditions: List.filled_by(condition_count, i => "c{i}"),
-    properties: ["p", "q", "r"],
+    properties,
     values: ["0", "1", "2"],
   }
 
@@ -31,13 +31,36 @@ pub fn random_sheet(seed: u64) -> Sheet {
       styles: numbers(made.styles.size).filter(style => (members >> style) & 1 == 1),
       selector: selectors[rng.below(selectors.size)],
       declarations: List.filled_by(rng.below(4), _ => Declaration {
-        property: rng.below(3),
+        property: rng.below(properties.size),
         value: rng.below(3),
         is_important: rng.below(10) == 0,
         line,
       }),
       line,
     })
+  }
+
+  made
+}
+
+// Has two families of related properties, and two that are related to none. Most rules are copied
+// for each of their styles, with small changes, so that there's much to join and share.
+pub fn shorthand_sheet(seed: u64) -> Sheet {
+  var made = random_sheet(seed, ["p-x", "p", "p-x-y", "q", "q-x-y", "pp", "r-x"])
+  var rng = random.new(~seed)
+  for rule in made.rules.take() {
+    if rng.below(3) == 0 {
+      made.rules.push(rule)
+      continue
+    }
+
+    for style in rule.styles {
+      var pasted = Rule { ..rule, styles: [style] }
+      own = Declaration { property: rng.below(7), value: style, is_important: false, line: 0 }
+      if rng.below(2) == 0 { pasted.declarations.push(own) }
+      if rng.below(4) == 0 { rng.shuffle(edit pasted.declarations) }
+      made.rules.insert(made.rules.size - rng.below(min(made.rules.size, 3) + 1), pasted)
+    }
   }
 
   made
@@ -158,6 +181,57 @@ pub fn all_values(of: Sheet) -> List<Size?> {
   for state in allowed_states(of) {
     for style in 0..of.styles.size {
       for property in 0..of.properties.size { found.push(value(of, style, property, state)) }
+    }
+  }
+
+  found
+}
+
+pub fn are_related(a: Str, b: Str) -> Bool {
+  (a.starts_with("{b}-") and a != "{b}-") or (b.starts_with("{a}-") and b != "{a}-")
+}
+
+pub fn is_related(of: Sheet, property: Size) -> Bool {
+  of.properties.any(other => are_related(of.properties[property], other))
+}
+
+fn winning_rank(of: Sheet, style: Size, property: Size, state: u32) -> (Bool, Int, Size, Size)? {
+  (position, slot) = try winner(of, style, property, state)
+  rule = of.rules[position]
+  terms = rule.selector.on.count_ones() + rule.selector.off.count_ones()
+  (rule.declarations[slot].is_important, terms, position, slot)
+}
+
+// Says which of each two related properties ranks higher, wherever both are set.
+pub fn all_contests(of: Sheet) -> List<Bool> {
+  var rivals = List<(Size, Size)>(), found = List<Bool>()
+  for a, name in of.properties {
+    for b, other in of.properties[..a] {
+      if are_related(name, other) { rivals.push((a, b)) }
+    }
+  }
+
+  for state in allowed_states(of) {
+    for style in 0..of.styles.size {
+      for (a, b) in rivals {
+        own = winning_rank(of, style, a, state) else continue
+        other = winning_rank(of, style, b, state) else continue
+        found.push(own > other)
+      }
+    }
+  }
+
+  found
+}
+
+// Returns the places of the declarations that win somewhere.
+pub fn all_winners(of: Sheet) -> Set<(Size, Size)> {
+  var found = Set<(Size, Size)>()
+  for state in allowed_states(of) {
+    for style in 0..of.styles.size {
+      for property in 0..of.properties.size {
+        if winner(of, style, property, state) is some(place) { found.add(place) }
+      }
     }
   }
 

@@ -6,13 +6,14 @@ import ./alike { mix }
 import ./cascade { Position, priority }
 import ./draft { Draft, Move }
 import ./equivalence
-import ./meaning { have_same_header, have_same_values }
+import ./meaning { have_same_header, have_same_ranks, have_same_values }
 import ./sheet { Declaration, Property, Rule, Sheet, Style, Value }
 import ./survey { Survey }
 
 pub fn shorten(survey: Survey) -> Sheet {
   // These hold because the answer is checked. That the checks never fail is only tested.
   claim have_same_header(survey.sheet, result) and have_same_values(survey.sheet, result)
+  claim have_same_ranks(survey.sheet, result)
   claim result.rules.size <= survey.sheet.rules.size
   claim result.rules.sum(rule => rule.declarations.size)
     <= survey.sheet.rules.sum(rule => rule.declarations.size)

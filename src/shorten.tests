@@ -3,6 +3,7 @@ import ./model
 import ./parser
 import ./plain/shorten as plain
 import ./printer
+import ./selector { Selector }
 
 fn shortened(rules: Str) -> Text {
   original = parser.parse("styles a, b, c conditions x, y, z never x and z\n{rules}")
@@ -131,4 +132,41 @@ test "names that only start alike aren't related" {
       + ` a when y { font-weight: 700 !important; font-size: 14px; padding: 2px; pad: 1px }`
   ) == `a { font-size: 14px; pad: 1px } a when y { font-weight: 700; padding: 2px }`
   expect shortened(`a { p: 1 !important; p-: 2; P-q: 3 }`) == `a { p: 1; p-: 2; P-q: 3 }`
+}
+
+test "of two related properties, the same one ranks higher in the shortened list" (seed: u64) {
+  original = model.shorthand_sheet(seed)
+  short = shorten(Survey.new(original))
+  expect model.all_contests(short) == model.all_contests(original)
+  expect model.all_values(short) == model.all_values(original)
+}
+
+// Lists a style's declarations of related properties, in order, if their places pass the test.
+fn related_in(
+  of: Sheet,
+  style: Style,
+  is_listed: fn((Size, Size)) -> Bool,
+) -> List<(Selector, Setting)> {
+  var found = List<(Selector, Setting)>()
+  for position, rule in of.rules {
+    for slot, one in rule.declarations {
+      if rule.styles.has(style)
+          and model.is_related(of, one.property)
+          and is_listed((position, slot)) {
+        found.push((rule.selector, setting(one)))
+      }
+    }
+  }
+
+  found
+}
+
+test "each style keeps just its related declarations that win, as they were" (seed: u64) {
+  original = model.shorthand_sheet(seed)
+  short = shorten(Survey.new(original))
+  winners = model.all_winners(original)
+  for style in 0..original.styles.size {
+    expect related_in(short, style, _ => true)
+      == related_in(original, style, place => winners.has(place))
+  }
 }
