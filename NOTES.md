@@ -14,10 +14,6 @@
   and a rule for each of the 65,536 states takes over three minutes. Lists like that would need
   another way to shorten, which might give other answers. Joining 20,000 rules into one takes about
   10 s.
-- **Should it know CSS?** It doesn't. `#fff` and `white` are different values, and `padding` and
-  `padding-left` are unrelated properties, so it may reorder them or drop a rule that puts one back:
-  `a { padding-left: 0; padding: 4px } a { padding-left: 0 }` shortens to its first rule, which a
-  browser would draw differently. The alternative is a table of shorthands, to warn of or expand.
 - **Should values that only look alike be refused?** `8px 16px` with a pasted no-break space differs
   from the one with a plain space, and `diff` prints the two alike, with no hint why.
 
@@ -30,10 +26,13 @@
 5. `!important` beats more conditions, which beat a later place in the file.
 6. The shortened list never has more rules or more declarations than mine.
 7. A sheet with sixteen conditions is answered at once.
+8. Wherever two related properties are both set, in any style and allowed state, the same one ranks
+   higher in the shortened list as in mine.
 
 ## Other rules
 - A rule is dead if none of its declarations wins in any of its styles. An empty rule is dead. One
-  that wins but changes nothing isn't dead, though shortening drops it.
+  that wins but changes nothing isn't dead, though shortening drops it unless it sets a related
+  property.
 - "Always beaten by" names enough lines to beat a declaration everywhere, not every line that does.
 - A property that's unset differs from one that has any value. It's shown as `(unset)`, so a value
   with that very text is refused.
@@ -41,6 +40,9 @@
   lowest-numbered state, so no condition can be turned off without leaving it.
 - The shortened list may not be the shortest possible. It drops comments, and may reorder rules and
   drop conditions or `!important`, so it relies on the constraints being true.
+- A dead declaration is enough to make its property related. The order that's kept is that of all of
+  a style's related declarations, even two that aren't related to each other. One that wins in any
+  of its rule's styles is kept in all of them, and its whole rule keeps its conditions.
 - Names have ASCII letters, digits, `-` and `_`, and case matters. Styles are declared before the
   first rule, and conditions before they're used. They can't share a name or be a keyword.
 - A line ends at LF, CR LF or CR, and a file may mix them.

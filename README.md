@@ -53,8 +53,27 @@ seconds or more once thousands of rules set one property (NOTES.md has figures).
 
 Of the declarations that apply to a property, one that's `!important` wins, then the one with the
 most conditions, and then the last. Naming a style ranks no higher than `all`. Values are compared
-as text, and each property stands alone. So write out shorthands such as `padding` if you also set
-`padding-left`, or a browser may draw the shortened list differently from yours.
+as text, so `#fff` isn't `white`.
+
+### Shorthands
+
+Two properties are **related** if the file declares both, and one's name is the other's followed by
+`-` and more. So `border` and `border-radius` are related, but `font-size` and `font-weight` aren't.
+
+For a property that's related to any other, `shorten` and `report` keep every declaration that wins
+somewhere, and drop the rest. In each style, those that are kept have the same conditions, the same
+`!important` and the same order among themselves, inside a rule too. Their rules are joined or shared
+only where that stays true. So wherever two related properties are both set, the same one ranks
+higher in the shortened list as in yours. Other properties are shortened as usual.
+
+The rule goes by names alone, and has limits:
+- It misses a shorthand whose parts are named otherwise, such as `font` and `line-height`, `inset`
+  and `top`, or `border-color` and `border-top-color`. If you set both, a browser may draw the
+  shortened list differently from yours, so write the shorthand out as its parts.
+- It relates some that don't affect each other, such as `border` and `border-radius`. That only
+  leaves the list longer.
+- `dead`, `diff` and `show` take each property alone. A `padding-left` that a `padding` always
+  overrides isn't called dead, and styles that only rank the two differently are called identical.
 
 ## What's proved, and what's tested
 

@@ -21,6 +21,10 @@ pub data Rule {
   line: Int,
 }
 
+pub fn Rule.shares_style(self, other: Rule) -> Bool {
+  @styles.any(style => other.styles.has(style))
+}
+
 // Rules out the states that a button can't be in.
 pub type Constraint = forbid(Selector) | exactly_one(List<Condition>) | at_most_one(List<Condition>)
 

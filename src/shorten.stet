@@ -2,11 +2,16 @@
 //
 // Dropping a condition or moving a rule changes how it ranks, so no edit is assumed to be safe. The
 // result is one that none of these edits improves, which may not be the shortest possible.
+//
+// The draft takes each property alone, so it can't see an edit that puts `padding` below
+// `padding-left`. Related properties lose only their dead declarations. The rest keep their terms,
+// their importance and, in each style, their order.
 import ./alike { mix }
 import ./cascade { Position, priority }
 import ./draft { Draft, Move }
 import ./equivalence
 import ./meaning { have_same_header, have_same_ranks, have_same_values }
+import ./related { Related }
 import ./sheet { Declaration, Property, Rule, Sheet, Style, Value }
 import ./survey { Survey }
 
@@ -30,7 +35,8 @@ pub fn shorten(survey: Survey) -> Sheet {
 
 fn edited(survey: Survey) -> Sheet {
   var short = copy survey.sheet
-  is_kept = kept_declarations(survey)
+  related = Related.new(short.properties)
+  is_kept = kept_declarations(survey, related)
   for position, edit rule in short.rules {
     for slot in reverse 0..rule.declarations.size {
       if not is_kept[position][slot] { rule.declarations.remove(slot) }
@@ -42,12 +48,12 @@ fn edited(survey: Survey) -> Sheet {
   var trial = Draft.new(survey, entry => is_kept[entry.rule][entry.slot])
   var length = length_of(short.rules)
   loop {
-    drop_declarations(edit short.rules, edit trial)
-    drop_importance(edit short.rules, edit trial)
-    join_across_styles(edit short.rules, edit trial)
-    join_within_styles(edit short.rules, edit trial)
-    share_declarations(edit short.rules, edit trial, survey.sheet.rules.size)
-    drop_terms(edit short.rules, edit trial)
+    drop_declarations(edit short.rules, edit trial, related)
+    drop_importance(edit short.rules, edit trial, related)
+    join_across_styles(edit short.rules, edit trial, related)
+    join_within_styles(edit short.rules, edit trial, related)
+    share_declarations(edit short.rules, edit trial, related, survey.sheet.rules.size)
+    drop_terms(edit short.rules, edit trial, related)
     before = replace(edit length, length_of(short.rules))
     if length == before { break }
   }
@@ -71,13 +77,14 @@ fn length_of(rules: [Rule]) -> (Int, Int) {
 
 // With just these, no rule sets a property twice, as a draft requires. A dead default is left for
 // drop_declarations, because it reads better to keep it and drop a later rule that repeats it.
-fn kept_declarations(survey: Survey) -> List<List<Bool>> {
+fn kept_declarations(survey: Survey, related: Related) -> List<List<Bool>> {
   var is_kept = survey.live_declarations()
   for position, rule in survey.sheet.rules {
     if rule.selector.term_count() > 0 { continue }
     var counts = Map<Property, Int>()
     for declaration in rule.declarations { counts.increment(declaration.property) }
     for slot, declaration in rule.declarations {
+      if related.has(declaration) { continue }
       if counts.get(declaration.property) == 1 { is_kept[position][slot] = true }
     }
   }
@@ -86,19 +93,23 @@ fn kept_declarations(survey: Survey) -> List<List<Bool>> {
 }
 
 // Later rules are tried first, since they tend to be patches on earlier ones.
-fn drop_declarations(edit rules: [Rule], edit trial: Draft) {
+fn drop_declarations(edit rules: [Rule], edit trial: Draft, related: Related) {
   for position in reverse 0..rules.size {
     edit rule = rules[position]
     for slot in reverse 0..rule.declarations.size {
+      if related.has(rule.declarations[slot]) { continue }
       if trial.remove(position, rule, rule.declarations[slot]) { rule.declarations.remove(slot) }
     }
   }
 }
 
-fn drop_importance(edit rules: [Rule], edit trial: Draft) {
+fn drop_importance(edit rules: [Rule], edit trial: Draft, related: Related) {
   for position, edit rule in rules {
     for slot in 0..rule.declarations.size {
-      if not rule.declarations[slot].is_important { continue }
+      if not rule.declarations[slot].is_important or related.has(rule.declarations[slot]) {
+        continue
+      }
+
       quiet = priority(false, rule.selector.term_count(), position)
       var moves = List<Move>()
       trial.plan(edit moves, position, rule, rule.declarations[slot], quiet)
@@ -108,9 +119,9 @@ fn drop_importance(edit rules: [Rule], edit trial: Draft) {
 }
 
 // This also merges `when a and b` with `when a and not b`: one widens, and the other then goes.
-fn drop_terms(edit rules: [Rule], edit trial: Draft) {
+fn drop_terms(edit rules: [Rule], edit trial: Draft, related: Related) {
   for position, edit rule in rules {
-    if rule.declarations.size > 0 { trial.widen(position, edit rule) }
+    if rule.declarations.size > 0 and not related.is_in(rule) { trial.widen(position, edit rule) }
   }
 }
 
@@ -124,14 +135,21 @@ fn setting_hash(of: Declaration) -> u64 {
 }
 
 // Joins rules that differ only in their styles.
-fn join_across_styles(edit rules: [Rule], edit trial: Draft) {
-  join_alike(edit rules, settings_hash, have_same_settings, (edit all, earlier, later) => {
-    kept = try bring_together(all, edit trial, earlier, later)
-    all[kept].styles = styles_of(all, [earlier, later])
-    all[later].declarations.clear()
-    all[kept].declarations = all[earlier].declarations.take()
-    kept
-  })
+fn join_across_styles(edit rules: [Rule], edit trial: Draft, related: Related) {
+  join_alike(
+    edit rules,
+    settings_hash,
+    (a, b) => have_same_settings(a, b, related),
+    (edit all, earlier, later) => {
+      // A style that has both rules would lose one copy of each declaration.
+      if related.is_in(all[later]) and all[later].shares_style(all[earlier]) { return none }
+      kept = try bring_together(all, edit trial, related, earlier, later)
+      all[kept].styles = styles_of(all, [earlier, later])
+      all[later].declarations.clear()
+      all[kept].declarations = all[earlier].declarations.take()
+      kept
+    },
+  )
 }
 
 fn settings_hash(rule: Rule) -> u64 {
@@ -140,19 +158,20 @@ fn settings_hash(rule: Rule) -> u64 {
   sum
 }
 
-fn have_same_settings(a: Rule, b: Rule) -> Bool {
+fn have_same_settings(a: Rule, b: Rule, related: Related) -> Bool {
   a.declarations.map(setting).sorted() == b.declarations.map(setting).sorted()
+    and related.among(a.declarations) == related.among(b.declarations)
 }
 
 // Joins rules that differ only in their declarations.
-fn join_within_styles(edit rules: [Rule], edit trial: Draft) {
+fn join_within_styles(edit rules: [Rule], edit trial: Draft, related: Related) {
   join_alike(
     edit rules,
     styles_hash,
     (a, b) => a.styles == b.styles,
     (edit all, earlier, later) => {
       if compete(all[earlier], all[later]) { return none }
-      kept = try bring_together(all, edit trial, earlier, later)
+      kept = try bring_together(all, edit trial, related, earlier, later)
       var declarations = all[earlier].declarations.take()
       declarations.append(all[later].declarations.take())
       all[kept].declarations = declarations
@@ -206,12 +225,14 @@ inline fn join_alike(
 fn bring_together(
   rules: [Rule],
   edit trial: Draft,
+  related: Related,
   earlier: Position,
   later: Position,
 ) -> Position? {
   terms = rules[earlier].selector.term_count()
   var moves = List<Move>()
-  for kept in [earlier, later] {
+  for (kept, moved) in [(earlier, later), (later, earlier)] {
+    if not related.can_pass(rules[moved], rules[earlier + 1..later]) { continue }
     moves.clear()
     for position in [earlier, later] {
       for declaration in rules[position].declarations {
@@ -231,14 +252,18 @@ data Guest { host: Position, rule: Rule }
 
 // Moves declarations that several styles repeat into one rule for them all. That can add a rule, so
 // it's done only where it saves more declarations than it adds rules, and never past `max_rules`.
-fn share_declarations(edit rules: List<Rule>, edit trial: Draft, max_rules: Int) {
+fn share_declarations(edit rules: List<Rule>, edit trial: Draft, related: Related, max_rules: Int) {
   var rule_count = rules.count(rule => rule.declarations.size > 0), guests = List<Guest>()
   for members, repeated in repeats(rules) {
     for host in [members[0], members[members.size - 1]] {
-      movable = repeated.filter(declaration => {
+      var movable = repeated.filter(declaration => {
         var alone = moves_to(host, trial, rules, members, [declaration])
         trial.would_accept(edit alone)
       })
+
+      if not keeps_order(host, related, rules, members, movable) {
+        movable.retain(declaration => not related.has(declaration))
+      }
 
       growth = 1 - members.count(member => rules[member].declarations.size == movable.size)
       saving = movable.size * (members.size - 1)
@@ -262,6 +287,23 @@ fn share_declarations(edit rules: List<Rule>, edit trial: Draft, max_rules: Int)
   }
 
   if guests.size > 0 { insert_guests(edit rules, edit trial, guests) }
+}
+
+// Says whether the related ones of these declarations can all go just before the host. They only
+// ever go before a first member, and groups come in the order of those, so they pass no such guest.
+fn keeps_order(
+  host: Position,
+  related: Related,
+  rules: [Rule],
+  members: [Position],
+  declarations: [Declaration],
+) -> Bool {
+  moved = related.among(declarations)
+  moved.is_empty()
+    or (host == members[0] and members.all(member => {
+      related.among(rules[member].declarations).first_items(moved.size) == moved
+        and related.can_pass(rules[member], rules[host..member])
+    }))
 }
 
 fn moves_to(
@@ -309,6 +351,7 @@ fn insert_guests(edit rules: List<Rule>, edit trial: Draft, take guests: List<Gu
 }
 
 // Finds the declarations that appear under one selector in several rules, grouped by those rules.
+// The groups are in the order of their first rules.
 fn repeats(rules: [Rule]) -> Map<List<Position>, List<Declaration>> {
   var places = List<(Position, read Declaration)>()
   for position, rule in rules {

@@ -134,6 +134,23 @@ test "names that only start alike aren't related" {
   expect shortened(`a { p: 1 !important; p-: 2; P-q: 3 }`) == `a { p: 1; p-: 2; P-q: 3 }`
 }
 
+test "related declarations are joined and shared only where each style keeps their order" {
+  expect shortened(`a { p: 1; q: 0; p-x: 2 } b { q: 0; p: 1; p-x: 2 } c { p-x: 2; p: 1; q: 0 }`)
+    == `a, b { p: 1; q: 0; p-x: 2 } c { p-x: 2; p: 1; q: 0 }`
+  expect shortened(`a { p: 1 } b when y { p-x: 2 } b { p: 1 }`)
+    == `b when y { p-x: 2 } a, b { p: 1 }`
+  expect shortened(`a { p: 1; p-x: 2; q: 1 } b { p: 1; p-x: 2; q: 2 } c {}`)
+    == `a, b { p: 1; p-x: 2 } a { q: 1 } b { q: 2 }`
+  rules = `a { p-x: 1; p: 0 } b { p-x: 2; p: 0 } c { p-x: 3; p: 0 }`
+  expect shortened(rules + ` a {}`) == rules
+}
+
+test "a dead declaration makes a property related, and then goes" {
+  expect shortened(`a { p: 1 !important } a when x and z { p-x: 2 }`) == `a { p: 1 !important }`
+  expect shortened(`a { p: 0; p-x: 0 } a when not x { p: 0 } a when x { p: 1 }`)
+    == `a { p-x: 0 } a when not x { p: 0 } a when x { p: 1 }`
+}
+
 test "of two related properties, the same one ranks higher in the shortened list" (seed: u64) {
   original = model.shorthand_sheet(seed)
   short = shorten(Survey.new(original))
@@ -169,4 +186,9 @@ test "each style keeps just its related declarations that win, as they were" (se
     expect related_in(short, style, _ => true)
       == related_in(original, style, place => winners.has(place))
   }
+}
+
+test "a list with related properties is shortened just as the plain version does it" (seed: u64) {
+  original = model.shorthand_sheet(seed)
+  expect shorten(Survey.new(original)) == plain.shorten(original)
 }
