@@ -91,9 +91,12 @@ its terms, and src/proofs/ has the lemmas behind them.
   of allowed states has just those that the constraints permit (`Sheet.allowed`).
 - The check of a shortened list passes just if it has the same names and constraints, and gives every
   property the same value in every allowed state, or leaves it unset in both (`are_equivalent`).
+- A second check passes only if, wherever two related properties are both set, the same one ranks
+  higher in both lists (`ranks.are_kept`).
 
 **Checked on every run,** by code that's proved. The program panics if one of these checks fails:
-- The shortened list passes that check, and has no more rules or declarations than yours (`shorten`).
+- The shortened list passes both checks, and has no more rules or declarations than yours
+  (`shorten`).
 - The text that `shorten` and `report` print for it is read back first, and allows the same states
   and gives the same values as yours (`report.shortened`).
 
@@ -105,6 +108,8 @@ don't say that a run won't panic, or how long it takes.
 **Only tested:**
 - Reading a sheet and the command line, and the wording of `dead`, `diff` and `show`.
 - That shortening passes its checks, and makes a list shorter.
+- That related properties keep just their winning declarations, unchanged and in order, and that no
+  others are taken for related. The claim about their ranks is on the list, and not on its text.
 - The lines that are said to beat a dead declaration, and which differences are accidents.
 - That an example is the lowest state that its `when` lines match, that no state is listed twice,
   the counts of states, and the order of everything.

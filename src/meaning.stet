@@ -137,7 +137,7 @@ pub spec fn agree_on(before: Sheet, after: Sheet, style: Int, property: Int) -> 
 }
 
 // The one name is the other followed by `-` and more.
-pub spec fn extends(name: Text, stem: Text) -> Bool {
+pub spec fn extends(name: Str, stem: Str) -> Bool {
   stem.size + 1 < name.size and name[stem.size] == '-' and name.bytes[..stem.size] == stem.bytes
 }
 
@@ -169,13 +169,15 @@ pub spec fn ranks_higher(
 
 // Wherever two related properties are both set, the same one ranks higher in both sheets.
 pub spec fn have_same_ranks(before: Sheet, after: Sheet) -> Bool {
-  every style: Style {
-    every a: Property {
-      every b: Property {
-        every state: State {
-          not (are_related(before.properties, a, b) and is_allowed(before, state))
-            or ranks_higher(before, style, a, b, state) == ranks_higher(after, style, a, b, state)
-        }
+  every style in 0..before.styles.size { ranks_alike(before, after, style) }
+}
+
+pub spec fn ranks_alike(before: Sheet, after: Sheet, style: Int) -> Bool {
+  every a: Property {
+    every b: Property {
+      every state: State {
+        not (are_related(before.properties, a, b) and is_allowed(before, state))
+          or ranks_higher(before, style, a, b, state) == ranks_higher(after, style, a, b, state)
       }
     }
   }

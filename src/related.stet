@@ -1,26 +1,59 @@
 // Finds the properties that a browser may not take alone, such as `padding` and `padding-left`.
 // Which of two such declarations ranks higher matters, though each has the same value as before.
+import ./meaning { are_related, extends }
 import ./sheet { Declaration, Property, Rule }
 
 // The properties that are related to some other.
 pub type Related { flags: List<Bool> }
 
-pub fn Related.new(names: [Text]) -> Related {
-  var numbers = Map<Text, Property>()
-  for property, name in names { numbers[name] = property }
+pub spec fn Related.has_property(self, property: Int) -> Bool { @flags.get(property) == true }
 
-  var flags = List.filled(names.size, false)
-  for property, name in names {
-    for end in 0..name.size - 1 {
-      if name[end] != '-' { continue }
-      stem = numbers.get(name[..end]) else continue
-      flags[stem] = true
-      flags[property] = true
+pub spec fn Related.has_all_of(self, names: [Text]) -> Bool {
+  every a in 0..names.size {
+    every b in 0..names.size {
+      if are_related(names, a, b) { @has_property(a) }
     }
   }
-
-  Related { flags }
 }
+
+pub fn Related.new(names: [Text]) -> Related {
+  claim result.has_all_of(names)
+
+  var known = Set<Str>(), stems = Set<Str>()
+  for done, name in names {
+    invariant every at in 0..done {
+      known.has(names[at])
+        and every other in names { not extends(names[at], other) or stems.has(other) }
+    }
+
+    known.add(name)
+    stems.extend(stems_of(name))
+  }
+
+  Related {
+    flags: names.map(name => stems.has(name) or stems_of(name).any(stem => known.has(stem))),
+  }
+}
+
+// The stems of `border-top-color` are `border` and `border-top`.
+fn stems_of(name: Str) -> List<Str> {
+  claim every stem: Text {
+    if extends(name, stem) { result.has(stem) }
+  }
+
+  var stems = List<Str>()
+  for end in 0..name.size - 1 {
+    invariant every stem: Text {
+      if extends(name, stem) and stem.size < end { stems.has(stem) }
+    }
+
+    if name[end] == '-' { stems.push(name[..end]) }
+  }
+
+  stems
+}
+
+pub fn Related.is_empty(self) -> Bool { not @flags.has(true) }
 
 pub fn Related.has(self, declaration: Declaration) -> Bool { @flags[declaration.property] }
 

@@ -11,6 +11,7 @@ import ./cascade { Position, priority }
 import ./draft { Draft, Move }
 import ./equivalence
 import ./meaning { have_same_header, have_same_ranks, have_same_values }
+import ./ranks
 import ./related { Related }
 import ./sheet { Declaration, Property, Rule, Sheet, Style, Value }
 import ./survey { Survey }
@@ -25,6 +26,7 @@ pub fn shorten(survey: Survey) -> Sheet {
 
   short = edited(survey)
   if not equivalence.are_equivalent(survey, short) { panic("shortening changed a value") }
+  if not ranks.are_kept(survey, short) { panic("shortening changed a related declaration") }
   if short.rules.size > survey.sheet.rules.size
       or short.declaration_count() > survey.sheet.declaration_count() {
     panic("shortening made the list longer")

@@ -74,13 +74,24 @@ def read_rules(sheet):
     ]
 
 
-def values(rules, on):
+def applying(rules, on):
+    """Lists the declarations that apply, weakest first."""
     applied = []
     for styles, terms, body in rules:
         if all(term[4:] not in on if term.startswith("not ") else term in on for term in terms):
-            for name, value, important in re.findall(r"(\w+): (\w+)( !important)?", body):
+            for name, value, important in re.findall(r"([\w-]+): (\w+)( !important)?", body):
                 applied += [((important, len(terms)), (style, name), value) for style in styles]
-    return {key: value for _, key, value in sorted(applied, key=lambda item: item[0])}
+    return [(key, value) for _, key, value in sorted(applied, key=lambda item: item[0])]
+
+
+def values(rules, on):
+    return dict(applying(rules, on))
+
+
+def ranked_winners(rules, on):
+    """Lists each style's properties, from the strongest winner to the weakest."""
+    keys = dict.fromkeys(key for key, _ in reversed(applying(rules, on)))
+    return sorted(keys, key=lambda key: key[0])
 
 
 def check(rule_count, condition_count, seconds):
@@ -131,3 +142,14 @@ for _ in range(3):
     check_report(make_table(rng.sample(SIXTEEN, 9), make_cascade(9)), seconds=20)
 for term_counts in [(6, 9), (10, 13), (14, 16)]:
     check_report(make_sheet(5000, 16, term_counts, property_count=1), seconds=10)
+
+# Every declaration here is related, and whether a rule may be joined depends on all that it passes.
+for term_counts in [(1, 4), (6, 9)]:
+    sheet = re.sub(r"\bp(\d+):", r"p-\1:", make_sheet(10_000, 16, term_counts)).replace("p-0:", "p:")
+    short = read_rules(run("shorten", sheet, seconds=10))
+    rules = read_rules(sheet)
+    for _ in range(20):
+        on = {name for name in SIXTEEN if rng.random() < 0.5}
+        if not {"c3", "c15"} <= on:
+            assert values(short, on) == values(rules, on), on
+            assert ranked_winners(short, on) == ranked_winners(rules, on), on

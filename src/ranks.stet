@@ -1,0 +1,74 @@
+// Checks that a shortened list ranks related properties as its original does.
+part proofs/ranks
+
+import ./cascade
+import ./meaning {
+  declares, have_same_ranks, ranks_alike, is_allowed, outranks, ranks_higher, wins,
+}
+import ./related { Related }
+import ./selector { State }
+import ./sheet { Property, Sheet, Style }
+import ./survey { Survey }
+
+// A declaration is number `slot` in rule number `rule`.
+data Spot { rule: Size, slot: Size }
+
+// Each style has to have just those of its related declarations that won somewhere, unchanged and
+// in the same order.
+pub fn are_kept(before: Survey, after: Sheet) -> Bool {
+  claim if result { have_same_ranks(before.sheet, after) }
+
+  sheet = before.sheet
+  related = Related.new(sheet.properties)
+  if related.is_empty() { return true }
+  is_live = before.live_declarations()
+  for style in 0..sheet.styles.size {
+    invariant every done in 0..style { ranks_alike(sheet, after, done) }
+
+    expected = spots(sheet, related, style).filter(spot => is_live[spot.rule][spot.slot])
+    found = spots(after, related, style)
+    if not are_copies(sheet, expected, after, found) { return false }
+    prove is_list_for(sheet, style, expected)
+    prove has_all_winners(sheet, related, style, expected)
+    proof pairing_keeps_ranks(before, after, related, style, expected, found)
+  }
+
+  true
+}
+
+// Lists the style's declarations of related properties, in the order of the file.
+fn spots(sheet: Sheet, related: Related, style: Style) -> List<Spot> {
+  claim is_list_for(sheet, style, result)
+    and has_all_before(sheet, related, style, result, sheet.rules.size, 0)
+
+  var found = List<Spot>()
+  for position, rule in sheet.rules {
+    invariant is_list_for(sheet, style, found)
+      and has_all_before(sheet, related, style, found, position, 0)
+    invariant every spot in found { spot.rule < position }
+
+    if not rule.styles.has(style) { continue }
+    for slot, declaration in rule.declarations {
+      invariant is_list_for(sheet, style, found)
+        and has_all_before(sheet, related, style, found, position, slot)
+      invariant every spot in found { is_before(spot, Spot { rule: position, slot }) }
+
+      if related.has(declaration) { found.push(Spot { rule: position, slot }) }
+    }
+  }
+
+  found
+}
+
+fn are_copies(before: Sheet, expected: [Spot], after: Sheet, found: [Spot]) -> Bool {
+  expected.size == found.size
+    and every at, spot in expected { is_copy(before, spot, after, found[at]) }
+}
+
+fn is_copy(before: Sheet, spot: Spot, after: Sheet, twin: Spot) -> Bool {
+  own = before.rules[spot.rule].declarations[spot.slot]
+  other = after.rules[twin.rule].declarations[twin.slot]
+  before.rules[spot.rule].selector == after.rules[twin.rule].selector
+    and own.property == other.property
+    and own.is_important == other.is_important
+}
