@@ -143,3 +143,21 @@ test "a bad sheet exits with 1, and a bad request with 2" with scenarios {
     expect run_command("").exit_code == 2
   })
 }
+
+test "a hidden space in a value is refused, unless it's in quotes" with scenarios {
+  pasted = "styles a, b\na \{ padding: 8px 16px }\nb \{ padding: 8px\u{a0}16px }\n"
+  quoted = "styles a\na \{ content: \"1\u{a0}kg\" } // a\u{a0}note\n"
+  expected = """
+    // Shortened from 1 rule (1 declaration) to 1 rule (1 declaration).
+    styles a
+
+    a \{ content: "1\u{a0}kg" }
+    """
+  with_tool(() => {
+    expect run_command("diff -", input: pasted)
+      == refused(1, "-:3:17: a value can't have the space U+00A0 outside quotes")
+    expect run_command("dead -", input: "styles a\na \{ color: red\u{200b}; margin: 0 }\n")
+      == refused(1, "-:2:15: a value can't have the space U+200B outside quotes")
+    expect run_command("shorten -", input: quoted) == printed(expected)
+  })
+}
