@@ -104,3 +104,36 @@ test "a value can't pass for an unset property" {
     == "3:7: (unset) can't be a value, since reports use it for a property that no rule sets"
   expect value_of(`"(unset)"`) == `"(unset)"` and value_of("unset") == "unset"
 }
+
+// Unicode's White_Space characters, apart from the plain space, the tab, LF and CR, and the two
+// spaces that have no width.
+fn is_listed(code: Int) -> Bool {
+  code is 0x0b | 0x0c | 0x85 | 0xa0 | 0x1680 | 0x2000..=0x200b | 0x2028 | 0x2029 | 0x202f | 0x205f
+    | 0x3000 | 0xfeff
+}
+
+test "of all characters, just the unusual spaces are refused as spaces" {
+  for code in 0..0x1_0000 {
+    c = Char.of(u32(code)) else continue
+    expect mistake("styles a a \{ p: 1{c}2 }").contains("U+") == is_listed(code)
+  }
+}
+
+test "an unusual space is named wherever it is in a value, and only there" {
+  code = each(model.numbers(0x1_0000).filter(code => is_listed(code)))
+  c = Char.of(u32(code)) else panic("these are all characters")
+  for value in [
+    "_", "_1", " _ 1", "1_", "1 _ !important", "é\t_2", "f(1,_2)", "url(//_)", "'1'_'2'",
+  ] {
+    column = 7 + value.cut('_').0.char_count()
+    expect mistake("{header}a \{ p:{value.replace("_", "{c}")} }")
+      == "3:{column}: a value can't have the space U+{code.hex(4).upper_ascii()} outside quotes"
+  }
+
+  expect value_of("1 // {c}") == "1"
+  if c.is_unsafe_to_print() {
+    expect mistake("{header}a \{ p: '{c}' }") == "3:9: a value can't have a control character"
+  } else {
+    for value in ["'{c}'", "f(\"\\\"{c}\")"] { expect value_of(value) == value }
+  }
+}
