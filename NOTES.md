@@ -14,8 +14,6 @@
   and a rule for each of the 65,536 states takes over three minutes. Lists like that would need
   another way to shorten, which might give other answers. Joining 20,000 rules into one takes about
   10 s.
-- **Should values that only look alike be refused?** `8px 16px` with a pasted no-break space differs
-  from the one with a plain space, and `diff` prints the two alike, with no hint why.
 
 ## Rules that must always hold
 1. The shortened list gives every property the same value in every allowed state, and leaves unset

@@ -55,6 +55,10 @@ Of the declarations that apply to a property, one that's `!important` wins, then
 most conditions, and then the last. Naming a style ranks no higher than `all`. Values are compared
 as text, so `#fff` isn't `white`.
 
+Outside quotes, a value can't have a Unicode space other than the plain one or a tab, or U+200B or
+U+FEFF. The message gives the character's line, column and code, as in `U+00A0`. Other characters
+that look alike aren't caught, such as a Cyrillic `а` for a Latin `a`, or a soft hyphen.
+
 ### Shorthands
 
 Two properties are **related** if the file declares both, and one's name is the other's followed by

@@ -170,6 +170,10 @@ fn Parser.value(edit self) -> Text {
       value.add(" ")
     } else if c is '"' | '\'' {
       @copy_quoted(edit value)
+    } else if c.is_space() or c is '\u{200b}' | '\u{feff}' {
+      // A report would print it like a plain space, or not at all.
+      code = Int(c).hex(4).upper_ascii()
+      fail @input.error("a value can't have the space U+{code} outside quotes")
     } else {
       depth += Int(c == '(') - Int(c == ')')
       _ = @copy_char(edit value)
