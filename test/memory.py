@@ -2,6 +2,7 @@
 """Checks that comparing many styles over many conditions takes little memory."""
 import itertools
 import os
+import random
 import subprocess
 import tempfile
 
@@ -33,3 +34,20 @@ def verdicts(command, sheet):
 for style_count, command in itertools.product([40, 100], ["diff", "report"]):
     pairs = itertools.combinations(range(style_count), 2)
     assert verdicts(command, header(style_count, 24)) == [f"  s{a} and s{b} are identical" for a, b in pairs]
+
+
+def check_drawn(command, style_count, condition_count):
+    """Each style turns blue with one condition, so most pairs differ, in half of the states."""
+    own = [rng.randrange(condition_count) for _ in range(style_count)]
+    rules = "".join(f"s{style} when c{c} {{ color: blue }}\n" for style, c in enumerate(own))
+    pairs = list(itertools.combinations(range(style_count), 2))
+    half = 1 << (condition_count - 1)
+    expected = [f"  s{a} and s{b} are identical" for a, b in pairs if own[a] == own[b]]
+    expected += [f"  s{a} and s{b} differ in {half:,} states: color" for a, b in pairs if own[a] != own[b]]
+    assert verdicts(command, header(style_count, condition_count) + rules) == expected
+
+
+# In each of these, a bit for each pair and state would be over the limit by itself.
+rng = random.Random(1)
+for style_count, condition_count in [(23, 24), (46, 22), (91, 20), (182, 18), (363, 16)]:
+    check_drawn(rng.choice(["diff", "report"]), style_count, condition_count)
