@@ -114,10 +114,70 @@ pub fn compare_all(survey: Survey, styles: [Style]) -> List<Comparison> {
     }
   }
 
-  var pairs = pairs_of(styles.size, survey.allowed.size)
+  compare_in_groups(survey, styles, group_size(survey.allowed.size))
+}
+
+type GroupSize = Size where it > 0
+
+// Comparing two groups of n styles takes a mask for each of the n * n pairs, and a palette the size
+// of eight masks for each of the 2 * n styles. This is the largest n for which those fit in 160 MB,
+// which is 135 with sixteen conditions, and four with 24.
+fn group_size(row_count: Size) -> GroupSize {
+  mask_count = (160 << 20) / (64 * row_count)
+  (mask_count + 64).isqrt() - 8
+}
+
+// Compares the styles within each group, and then with each earlier group.
+fn compare_in_groups(survey: Survey, styles: [Style], size: GroupSize) -> List<Comparison> {
+  claim are_exact(survey.sheet, result) and has_pairs_up_to(result, styles, styles.size)
+
+  layout = Layout.new(survey.allowed)
+  var comparisons = List<Comparison>(), start = 0
+  while start < styles.size {
+    invariant 0 <= start <= styles.size
+      and are_exact(survey.sheet, comparisons)
+      and has_pairs_up_to(comparisons, styles, start)
+
+    end = min(start + size, styles.size)
+    group = styles[start..end]
+    comparisons.append(compare_batch(survey, layout, group, none))
+    var earlier = 0
+    while earlier < start {
+      rivals = styles[earlier..min(earlier + size, start)]
+      comparisons.append(compare_batch(survey, layout, rivals + group, rivals.size))
+      earlier += rivals.size
+    }
+
+    start = end
+  }
+
+  // Pairs that are equally alike go in the order that their styles were given.
+  var places = List.filled(survey.sheet.styles.size, 0)
+  for at, style in styles { places[style] = at }
+  comparisons.sort_by(
+    pair => (pair.state_count, pair.difference_count(), places[pair.left], places[pair.right])
+  )
+  comparisons
+}
+
+// Compares each style before the split with each one after it, or every pair if there's no split.
+fn compare_batch(
+  survey: Survey,
+  layout: Layout,
+  styles: [Style],
+  split: Size?,
+) -> List<Comparison> {
+  proved require layout.allowed == survey.allowed
+  claim are_exact(survey.sheet, result)
+  claim every right in 0..styles.size {
+    every left in 0..right {
+      if is_across(split, left, right) { is_compared(result, styles[left], styles[right]) }
+    }
+  }
+
+  var pairs = pairs_of(styles.size, split, survey.allowed.size)
   if pairs.is_empty() { return [] }
   spec first = pairs
-  layout = Layout.new(survey.allowed)
   for property in 0..survey.sheet.properties.size {
     invariant are_same_pairs(first, pairs)
       and every pair in pairs { pair.is_exact(survey.sheet, styles, property) }
@@ -145,32 +205,41 @@ pub fn compare_all(survey: Survey, styles: [Style]) -> List<Comparison> {
 
   prove every right in 0..styles.size {
     every left in 0..right {
-      any pair in comparisons { pair.left == styles[left] and pair.right == styles[right] }
+      if is_across(split, left, right) { is_compared(comparisons, styles[left], styles[right]) }
     }
   } by {
     prove has_pair(first, left, right)
   }
 
-  comparisons.sort_by(comparison => (comparison.state_count, comparison.difference_count()))
   comparisons
 }
 
-// A comparison in progress, of the styles at two positions in the list of those that were chosen.
+// A comparison in progress, of the styles at two positions in its batch.
 data Pair { left: Size, right: Size, differing: List<Row>, contrasts: List<Contrast> = [] }
 
-fn pairs_of(count: Size, row_count: Size) -> List<Pair> {
+fn is_across(split: Size?, left: Int, right: Int) -> Bool {
+  at = split else return true
+  left < at <= right
+}
+
+fn pairs_of(count: Size, split: Size?, row_count: Size) -> List<Pair> {
   claim every pair in result { pair.left < pair.right < count and pair.contrasts.is_empty() }
   claim every right in 0..count {
-    every left in 0..right { has_pair(result, left, right) }
+    every left in 0..right {
+      if is_across(split, left, right) { has_pair(result, left, right) }
+    }
   }
 
   var pairs = List<Pair>()
   for left in 0..count {
     invariant every l in 0..left {
-      every r in l + 1..count { has_pair(pairs, l, r) }
+      every r in l + 1..count {
+        if is_across(split, l, r) { has_pair(pairs, l, r) }
+      }
     }
 
     for right in left + 1..count {
+      if not is_across(split, left, right) { continue }
       pairs.push(Pair { left, right, differing: List.filled(row_count, row.empty) })
     }
   }
@@ -200,15 +269,38 @@ fn compare_property(
   claim are_same_pairs(old pairs, pairs)
     and every pair in pairs { pair.is_exact(survey.sheet, styles, property + 1) }
 
+  // Each batch works out its sides anew, which is wasted where the same rules win for all.
+  stacks = styles.map(style => survey.winners(style, property).entries[..])
+  if stacks.all(stack => stack == stacks[0]) { return }
+
   rankings = accident.rankings(survey, property, styles)
   sides = parallel.map(styles, style => side_of(survey, layout, style, property))
-  pairs.parallel_each((done, edit pair) => {
+
+  // Each thread has a Cover the size of two palettes, so their number is limited too.
+  chunk_size = pairs.size.ceil_div(group_size(layout.allowed.size))
+  pairs.parallel_chunks(chunk_size, (_, edit chunk) => {
+    compare_chunk(edit chunk, survey, layout, styles, property, rankings, sides)
+  })
+}
+
+fn compare_chunk(
+  edit pairs: [Pair],
+  survey: Survey,
+  layout: Layout,
+  styles: [Style],
+  property: Property,
+  rankings: [accident.Ranking],
+  sides: [Side],
+) {
+  var space = Cover.new(layout)
+  for done, edit pair in pairs {
     invariant every at in 0..pairs.size {
       pairs[at].is_exact(survey.sheet, styles, if at < done { property + 1 } else { property })
     }
 
     accidents = accident.states(layout.allowed, rankings[pair.left], rankings[pair.right])
     found = contrast(
+      edit space,
       layout,
       property,
       sides[pair.left],
@@ -229,11 +321,12 @@ fn compare_property(
       sides[pair.left],
       sides[pair.right],
     )
-  })
+  }
 }
 
 // Lists the differences between two sides, and adds their states to `differing`.
 fn contrast(
+  edit space: Cover,
   layout: Layout,
   property: Property,
   left: Side,
@@ -241,15 +334,16 @@ fn contrast(
   accidents: [Row],
   edit differing: [Row],
 ) -> Contrast {
-  proved require grid.is_size(layout.allowed.size)
+  proved require space.fits(layout), grid.is_size(layout.allowed.size)
   proved require are_palettes_of(layout, left.stack, left.palettes),
     are_palettes_of(layout, right.stack, right.palettes)
+  claim space.fits(layout)
   claim result.property == property and result.shows_only(layout, left.stack, right.stack)
   claim every state: State {
     not is_seen(layout, left.stack, right.stack, state) or result.has(state)
   }
 
-  var found = Contrast { property }, space = Cover.new(layout)
+  var found = Contrast { property }
   for i, own in left.palettes {
     invariant space.fits(layout)
       and found.property == property

@@ -6,8 +6,13 @@ import ./sheet { Sheet }
 
 // The plain version's own tests compare it with the model.
 fn expect_plain_answer(sheet: Sheet) {
-  found = compare_all(Survey.new(sheet), sheet.all_styles())
-  expected = plain.compare_all(sheet, sheet.all_styles())
+  expect_same(
+    compare_all(Survey.new(sheet), sheet.all_styles()),
+    plain.compare_all(sheet, sheet.all_styles()),
+  )
+}
+
+fn expect_same(found: [Comparison], expected: [plain.Comparison]) {
   expect found.map(pair => (pair.left, pair.right, pair.state_count))
     == expected.map(pair => (pair.left, pair.right, pair.state_count))
   for at, pair in found {
@@ -27,6 +32,17 @@ fn selectors(contrast: Contrast, one: Difference) -> List<Selector> {
 
 test "the differences are the plain version's" (seed: u64, is_wide: Bool) {
   expect_plain_answer(if is_wide { model.wide_sheet(seed) } else { model.random_sheet(seed) })
+}
+
+test "groups of any size give the plain version's differences, in its order" (seed: u64, size: u8) {
+  sheet = model.random_sheet(seed, max_styles: 8)
+  var rng = random.new(seed), chosen = sheet.all_styles()
+  rng.shuffle(edit chosen)
+  chosen.truncate(7)
+  expect_same(
+    compare_in_groups(Survey.new(sheet), chosen, 1 + size % 4),
+    plain.compare_all(sheet, chosen),
+  )
 }
 
 // Each style has the same narrow rules in its own order, with too many values for one palette.

@@ -5,11 +5,15 @@ import ./selector { Selector }
 import ./sheet { Constraint, Declaration, Rule, Sheet }
 
 // Has few names, so that rules often overlap. Seven or eight conditions take more than one word.
-pub fn random_sheet(seed: u64, properties: List<Text> = ["p", "q", "r"]) -> Sheet {
+pub fn random_sheet(
+  seed: u64,
+  properties: List<Text> = ["p", "q", "r"],
+  max_styles: Int = 3,
+) -> Sheet {
   var rng = random.new(seed)
   condition_count = rng.below(9)
   var made = Sheet {
-    styles: List.filled_by(1 + rng.below(3), i => "s{i}"),
+    styles: List.filled_by(1 + rng.below(max_styles), i => "s{i}"),
     conditions: List.filled_by(condition_count, i => "c{i}"),
     properties,
     values: ["0", "1", "2"],

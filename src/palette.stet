@@ -127,19 +127,27 @@ inline fn paint(edit codes: [Labels], lanes: Lanes, edit unset: [Row], terms: Se
   }
 
   stamp = Stamp.new(terms)
-  for k, lane in lanes {
-    invariant is_painted(old codes, codes, lanes, old unset, unset, terms, stamp, code, k, 0)
+  var at = first_row(terms, unset.size)
+  while at < unset.size {
+    invariant is_painted(old codes, codes, lanes, old unset, unset, terms, stamp, code, at)
 
-    if (stamp.lanes >> lane) & 1 == 0 { continue }
-    var at = first_row(terms, unset.size)
-    while at < unset.size {
-      invariant is_painted(old codes, codes, lanes, old unset, unset, terms, stamp, code, k, at)
-
-      taken = unset[at][lane] & stamp.bits
-      unset[at][lane] ^= taken
-      set_word(edit codes, lanes, at, k, relabeled(word_at(codes, lanes, at, k), taken, code))
-      at = next_row(terms, at)
+    taken = stamp.inside(unset[at])
+    if row.has_any(taken) {
+      unset[at] = stamp.outside(unset[at])
+      paint_row(edit codes, lanes, at, taken, code)
     }
+
+    at = next_row(terms, at)
+  }
+}
+
+inline fn paint_row(edit codes: [Labels], lanes: Lanes, at: Size, states: Row, code: u8) {
+  claim is_row_painted(old codes, codes, lanes, at, states, code, lanes.size)
+
+  for k, lane in lanes {
+    invariant is_row_painted(old codes, codes, lanes, at, states, code, k)
+
+    set_word(edit codes, lanes, at, k, relabeled(word_at(codes, lanes, at, k), states[lane], code))
   }
 }
 

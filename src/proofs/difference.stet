@@ -324,6 +324,21 @@ spec fn is_side_of(
     and are_palettes_of(layout, side.stack, side.palettes)
 }
 
+spec fn are_exact(sheet: Sheet, comparisons: [Comparison]) -> Bool {
+  every pair in comparisons { pair.is_exact(sheet) }
+}
+
+spec fn is_compared(comparisons: [Comparison], left: Style, right: Style) -> Bool {
+  any pair in comparisons { pair.left == left and pair.right == right }
+}
+
+// Each two of the first `count` styles are compared.
+spec fn has_pairs_up_to(comparisons: [Comparison], styles: [Style], count: Int) -> Bool {
+  every right in 0..min(count, styles.size) {
+    every left in 0..right { is_compared(comparisons, styles[left], styles[right]) }
+  }
+}
+
 spec fn has_pair(pairs: [Pair], left: Int, right: Int) -> Bool {
   any pair in pairs { pair.left == left and pair.right == right }
 }

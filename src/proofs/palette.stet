@@ -43,7 +43,27 @@ proof fn nothing_is_coded_at_first(
   claim are_coded(layout, stack, palettes, layout.allowed)
 }
 
-// The first `k` lanes are done, and the next one is as far as row `end`.
+// The first `count` lanes of row `at` are done.
+spec fn is_row_painted(
+  before: [Labels],
+  codes: [Labels],
+  lanes: Lanes,
+  at: Size,
+  states: Row,
+  code: u8,
+  count: Int,
+) -> Bool {
+  every other: Size {
+    every place in 0..512 {
+      is_taken =
+        other == at and row.has(states, place) and lanes.find(place / 64) is some(k) and k < count
+      label_at(codes, lanes, other, place)
+        == if is_taken { code } else { label_at(before, lanes, other, place) }
+    }
+  }
+}
+
+// The rows before `end` are done.
 spec fn is_painted(
   codes_before: [Labels],
   codes: [Labels],
@@ -53,12 +73,11 @@ spec fn is_painted(
   terms: Selector,
   stamp: Stamp,
   code: u8,
-  k: Int,
   end: Int,
 ) -> Bool {
   unset.size == unset_before.size and every at: Size {
     every place in 0..512 {
-      is_done = labels.is_before(lanes, at, place, k, end)
+      is_done = at < end and lanes.has(place / 64)
       is_taken = at < unset.size
         and is_done
         and reaches(terms, at)
