@@ -143,6 +143,17 @@ fn compare_in_groups(survey: Survey, styles: [Style], size: GroupSize) -> List<C
     comparisons.append(compare_batch(survey, layout, group, none))
     var earlier = 0
     while earlier < start {
+      invariant 0 <= earlier <= start
+        and are_exact(survey.sheet, comparisons)
+        and has_pairs_up_to(comparisons, styles, start)
+      invariant every right in start..end {
+        every left in 0..right {
+          if left < earlier or left >= start {
+            is_compared(comparisons, styles[left], styles[right])
+          }
+        }
+      }
+
       rivals = styles[earlier..min(earlier + size, start)]
       comparisons.append(compare_batch(survey, layout, rivals + group, rivals.size))
       earlier += rivals.size
@@ -269,16 +280,24 @@ fn compare_property(
   claim are_same_pairs(old pairs, pairs)
     and every pair in pairs { pair.is_exact(survey.sheet, styles, property + 1) }
 
-  // Each batch works out its sides anew, which is wasted where the same rules win for all.
+  // Sides are costly, and there are no differences if every style has the same winners.
   stacks = styles.map(style => survey.winners(style, property).entries[..])
-  if stacks.all(stack => stack == stacks[0]) { return }
+  if stacks.all(stack => stack == stacks[0]) {
+    prove every pair in pairs { pair.is_exact(survey.sheet, styles, property + 1) } by {
+      same_winners_agree(survey, styles, pair, property, stacks[0])
+    }
+
+    return
+  }
 
   rankings = accident.rankings(survey, property, styles)
   sides = parallel.map(styles, style => side_of(survey, layout, style, property))
 
   // Each thread has a Cover the size of two palettes, so their number is limited too.
   chunk_size = pairs.size.ceil_div(group_size(layout.allowed.size))
-  pairs.parallel_chunks(chunk_size, (_, edit chunk) => {
+  pairs.parallel_chunks(chunk_size, (start, edit chunk) => {
+    invariant are_compared_up_to(survey.sheet, styles, property, old pairs, pairs, start)
+
     compare_chunk(edit chunk, survey, layout, styles, property, rankings, sides)
   })
 }
@@ -292,11 +311,14 @@ fn compare_chunk(
   rankings: [accident.Ranking],
   sides: [Side],
 ) {
+  proved require layout.allowed == survey.allowed,
+    are_sides_of(survey, layout, styles, property, sides)
+  claim are_compared_up_to(survey.sheet, styles, property, old pairs, pairs, pairs.size)
+
   var space = Cover.new(layout)
   for done, edit pair in pairs {
-    invariant every at in 0..pairs.size {
-      pairs[at].is_exact(survey.sheet, styles, if at < done { property + 1 } else { property })
-    }
+    invariant space.fits(layout)
+      and are_compared_up_to(survey.sheet, styles, property, old pairs, pairs, done)
 
     accidents = accident.states(layout.allowed, rankings[pair.left], rankings[pair.right])
     found = contrast(

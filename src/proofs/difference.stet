@@ -324,6 +324,17 @@ spec fn is_side_of(
     and are_palettes_of(layout, side.stack, side.palettes)
 }
 
+spec fn are_sides_of(
+  survey: Survey,
+  layout: Layout,
+  styles: [Style],
+  property: Property,
+  sides: [Side],
+) -> Bool {
+  sides.size == styles.size
+    and every at in 0..styles.size { is_side_of(survey, layout, styles[at], property, sides[at]) }
+}
+
 spec fn are_exact(sheet: Sheet, comparisons: [Comparison]) -> Bool {
   every pair in comparisons { pair.is_exact(sheet) }
 }
@@ -359,6 +370,21 @@ spec fn Pair.is_exact(self, sheet: Sheet, styles: [Style], count: Int) -> Bool {
     }
 }
 
+// The first `count` pairs have gone on to be exact in this property too.
+spec fn are_compared_up_to(
+  sheet: Sheet,
+  styles: [Style],
+  property: Int,
+  before: [Pair],
+  pairs: [Pair],
+  count: Int,
+) -> Bool {
+  are_same_pairs(before, pairs) and every at in 0..pairs.size {
+    not before[at].is_exact(sheet, styles, property)
+      or pairs[at].is_exact(sheet, styles, if at < count { property + 1 } else { property })
+  }
+}
+
 spec fn is_result_of(styles: [Style], pair: Pair, comparison: Comparison) -> Bool {
   styles.get(pair.left) == comparison.left
     and styles.get(pair.right) == comparison.right
@@ -376,22 +402,16 @@ spec fn gives_values(sheet: Sheet, style: Style, property: Property, stack: [Ent
   }
 }
 
-proof fn side_gives_values(
-  survey: Survey,
-  layout: Layout,
-  style: Style,
-  property: Property,
-  side: Side,
-) {
-  require is_side_of(survey, layout, style, property, side)
-  claim gives_values(survey.sheet, style, property, side.stack)
+proof fn winners_give_values(survey: Survey, style: Style, property: Property, winners: [Entry]) {
+  require are_winners_of(survey.space, survey.ranked.stack_at(style, property), winners)
+  claim gives_values(survey.sheet, style, property, winners)
 
   stack = survey.ranked.stack_at(style, property)
   prove every state: State {
     every value: Value {
       not is_allowed(survey.sheet, state)
         or meaning.has_value(survey.sheet, style, property, state, value)
-          == (value_in(side.stack, state) == value)
+          == (value_in(winners, state) == value)
     }
   } by {
     cascade.first_match_wins(survey.sheet, style, property, stack, state)
@@ -420,6 +440,26 @@ proof fn stacks_differ_as_styles_do(
   if value_in(other, state) is some(value) {
     prove meaning.has_value(sheet, right, property, state, value)
   }
+}
+
+proof fn same_winners_agree(
+  survey: Survey,
+  styles: [Style],
+  pair: Pair,
+  property: Property,
+  winners: [Entry],
+) {
+  require pair.is_exact(survey.sheet, styles, property)
+  require every style in styles {
+    are_winners_of(survey.space, survey.ranked.stack_at(style, property), winners)
+  }
+
+  claim pair.is_exact(survey.sheet, styles, property + 1)
+
+  (left, right) = (styles[pair.left], styles[pair.right])
+  winners_give_values(survey, left, property, winners)
+  winners_give_values(survey, right, property, winners)
+  prove misses_none(pair.contrasts, survey.sheet, left, right, property)
 }
 
 proof fn one_more_property(
@@ -454,8 +494,8 @@ proof fn one_more_property(
     after.is_exact(sheet, styles, found.property + 1)
   }
 
-  side_gives_values(survey, layout, left, found.property, own)
-  side_gives_values(survey, layout, right, found.property, other)
+  winners_give_values(survey, left, found.property, own.stack)
+  winners_give_values(survey, right, found.property, other.stack)
   prove every state: State {
     is_seen(layout, own.stack, other.stack, state)
       == (is_allowed(sheet, state) and differ(sheet, left, right, found.property, state))

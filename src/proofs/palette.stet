@@ -77,7 +77,7 @@ spec fn is_painted(
 ) -> Bool {
   unset.size == unset_before.size and every at: Size {
     every place in 0..512 {
-      is_done = at < end and lanes.has(place / 64)
+      is_done = at < end
       is_taken = at < unset.size
         and is_done
         and reaches(terms, at)
@@ -86,7 +86,11 @@ spec fn is_painted(
       (at >= unset.size
           or row.has(unset[at], place) == (row.has(unset_before[at], place) and not is_taken))
         and label_at(codes, lanes, at, place)
-          == if is_taken { code } else { label_at(codes_before, lanes, at, place) }
+          == if is_taken and lanes.has(place / 64) {
+            code
+          } else {
+            label_at(codes_before, lanes, at, place)
+          }
     }
   }
 }
