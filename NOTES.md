@@ -1,19 +1,9 @@
 # Notes
 
 ## Open questions
-- **What is an accident?** SPEC.md doesn't say. Here a difference is an accident where both styles
-  have both of the winning declarations, with the same conditions and values, so that only their
-  order or an `!important` makes the styles differ. Other differences are reported without a verdict.
-- **How many conditions?** SPEC.md asks for sixteen. Each one more doubles every mask, so a sheet
-  with more than 24 (2 MB a mask) is refused with a message. Should styles have a limit too? `diff`
-  keeps a mask for each pair of them, so with 24 conditions, 30 styles take 1.6 GB and 25 s, and 100
-  take over 11 GB. With sixteen, 100 styles take 2 s.
-- **How many rules?** SPEC.md doesn't say. Shortening slows with the square of the rules that set
-  one property, so rule 7 fails for the longest lists. With sixteen conditions, a rule for each of
-  1,024 states of five styles takes 1 to 2.5 s, 10,000 narrow rules for one property take 1 to 8 s,
-  and a rule for each of the 65,536 states takes over three minutes. Lists like that would need
-  another way to shorten, which might give other answers. Joining 20,000 rules into one takes about
-  10 s.
+- **Should more properties count as related?** The rule by names misses common pairs, such as
+  `border-color` and `border-top-color`, unless the file also declares `border`. A browser may still
+  draw those differently after shortening.
 
 ## Rules that must always hold
 1. The shortened list gives every property the same value in every allowed state, and leaves unset
@@ -23,11 +13,17 @@
 4. The differences are exact: none is left out, and each lists just the allowed states that show it.
 5. `!important` beats more conditions, which beat a later place in the file.
 6. The shortened list never has more rules or more declarations than mine.
-7. A sheet with sixteen conditions is answered at once.
+7. A sheet with sixteen conditions, and up to 10,000 rules with a few conditions each, is answered at
+   once. Shortening thousands of narrow rules for one property may take longer.
 8. Wherever two related properties are both set, in any style and allowed state, the same one ranks
    higher in the shortened list as in mine.
+9. Memory may grow with the file and with the answer, but not with pairs of styles times states.
 
 ## Other rules
+- A sheet with more than 24 conditions is refused. Styles and rules have no limit.
+- A difference is an accident where both styles have both of the winning declarations, with the same
+  conditions and values, so that only their order or an `!important` makes the styles differ. Other
+  differences are reported without a verdict.
 - A rule is dead if none of its declarations wins in any of its styles. An empty rule is dead. One
   that wins but changes nothing isn't dead, though shortening drops it unless it sets a related
   property.
@@ -46,6 +42,7 @@
 - A line ends at LF, CR LF or CR, and a file may mix them.
 - A value ends at the end of its line, or at a `;`, `}`, `!` or `//` outside quotes and parentheses.
   A `:` or `{` there is refused, as is a control character anywhere in it. Outside quotes, a run of
-  blanks counts as one space.
+  blanks counts as one space. An unusual space that's outside any value, as after `!important`, is
+  refused as a mistake in the notation, without its code.
 - Repeating a condition in a selector is refused. `a and not a` is accepted, and matches nothing.
 - Constraints that allow no state at all are refused.

@@ -31,7 +31,12 @@ file that can't be read, and 3 if the output can't be written.
 
 `bench/load.py FOLDER ./untangle` times `report` on sheets of 2,000 and 8,000 rules over sixteen
 conditions. Each further condition, up to 24, doubles the size of every mask. Shortening takes
-seconds or more once thousands of rules set one property (NOTES.md has figures).
+seconds or more once thousands of narrow rules set one property: 1 to 8 s for 10,000, and over three
+minutes for a rule for each of 65,536 states.
+
+`diff` compares a few styles at a time, so its memory doesn't grow with pairs times states. With 24
+conditions, 100 styles that each have a rule of their own take about 360 MB and 35 s. It needs more
+for a long answer, or where one style gives a property more than ten values.
 
 ## The notation
 
@@ -119,6 +124,7 @@ don't say that a run won't panic, or how long it takes.
   the counts of states, and the order of everything.
 - Speed, with time limits on 10,000 rules, on lists with a rule for each of 1,024 states, and on 24
   conditions (test/size.py).
+- Memory, with a limit of 500 MB on 23 to 363 styles and 16 to 24 conditions (test/memory.py).
 
 The tests compare the answers with a model that looks at one state at a time, up to eight conditions,
 and with the plain versions in src/plain/, up to twelve. They spread small sheets over as many as 20.
