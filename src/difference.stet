@@ -143,9 +143,6 @@ fn compare_in_groups(survey: Survey, styles: [Style], size: GroupSize) -> List<C
     comparisons.append(compare_batch(survey, layout, group, none))
     var earlier = 0
     while earlier < start {
-      invariant 0 <= earlier <= start
-        and are_exact(survey.sheet, comparisons)
-        and has_pairs_up_to(comparisons, styles, start)
       invariant every right in start..end {
         every left in 0..right {
           if left < earlier or left >= start {
@@ -188,11 +185,7 @@ fn compare_batch(
 
   var pairs = pairs_of(styles.size, split, survey.allowed.size)
   if pairs.is_empty() { return [] }
-  spec first = pairs
   for property in 0..survey.sheet.properties.size {
-    invariant are_same_pairs(first, pairs)
-      and every pair in pairs { pair.is_exact(survey.sheet, styles, property) }
-
     compare_property(edit pairs, survey, layout, styles, property)
   }
 
@@ -212,14 +205,6 @@ fn compare_batch(
 
   prove every at in 0..comparisons.size { comparisons[at].is_exact(survey.sheet) } by {
     every_property_is_compared(survey, styles, compared[at], comparisons[at])
-  }
-
-  prove every right in 0..styles.size {
-    every left in 0..right {
-      if is_across(split, left, right) { is_compared(comparisons, styles[left], styles[right]) }
-    }
-  } by {
-    prove has_pair(first, left, right)
   }
 
   comparisons
@@ -367,10 +352,6 @@ fn contrast(
 
   var found = Contrast { property }
   for i, own in left.palettes {
-    invariant space.fits(layout)
-      and found.property == property
-      and found.shows_only(layout, left.stack, right.stack)
-
     for j, other in right.palettes {
       invariant found.has_all_before(layout, left, right, i, j)
 
@@ -435,10 +416,6 @@ simd fn label_differences(
   prove every state: State {
     if left.is_valid(layout) and right.is_valid(layout) {
       is_label_for(layout, left, right, state, space.label_in(state))
-    }
-  } by {
-    if grid.has(layout.allowed, state) {
-      label_is_right(layout, left, right, key, state, space.label_in(state))
     }
   }
 }

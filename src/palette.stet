@@ -145,8 +145,6 @@ inline fn paint_row(edit codes: [Labels], lanes: Lanes, at: Size, states: Row, c
   claim is_row_painted(old codes, codes, lanes, at, states, code, lanes.size)
 
   for k, lane in lanes {
-    invariant is_row_painted(old codes, codes, lanes, at, states, code, k)
-
     set_word(edit codes, lanes, at, k, relabeled(word_at(codes, lanes, at, k), states[lane], code))
   }
 }

@@ -23,12 +23,9 @@ pub fn are_kept(before: Survey, after: Sheet) -> Bool {
   if related.is_empty() { return true }
   is_live = before.live_declarations()
   for style in 0..sheet.styles.size {
-    invariant every done in 0..style { ranks_alike(sheet, after, done) }
-
     expected = spots(sheet, related, style).filter(spot => is_live[spot.rule][spot.slot])
     found = spots(after, related, style)
     if not are_copies(sheet, expected, after, found) { return false }
-    prove is_list_for(sheet, style, expected)
     prove has_all_winners(sheet, related, style, expected)
     proof pairing_keeps_ranks(before, after, related, style, expected, found)
   }
@@ -43,10 +40,6 @@ fn spots(sheet: Sheet, related: Related, style: Style) -> List<Spot> {
 
   var found = List<Spot>()
   for position, rule in sheet.rules {
-    invariant is_list_for(sheet, style, found)
-      and has_all_before(sheet, related, style, found, position, 0)
-    invariant every spot in found { spot.rule < position }
-
     if not rule.styles.has(style) { continue }
     for slot, declaration in rule.declarations {
       invariant is_list_for(sheet, style, found)

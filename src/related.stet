@@ -43,10 +43,6 @@ fn stems_of(name: Str) -> List<Str> {
 
   var stems = List<Str>()
   for end in 0..name.size - 1 {
-    invariant every stem: Text {
-      if extends(name, stem) and stem.size < end { stems.has(stem) }
-    }
-
     if name[end] == '-' { stems.push(name[..end]) }
   }
 

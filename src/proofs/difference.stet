@@ -120,22 +120,6 @@ spec fn is_label_for(
   }
 }
 
-proof fn label_is_right(
-  layout: Layout,
-  left: Palette,
-  right: Palette,
-  key: Key,
-  state: State,
-  label: u8,
-) {
-  require left.is_valid(layout),
-    right.is_valid(layout),
-    key.is_for(left.values, right.values, left.values.size)
-  require grid.has(layout.allowed, state),
-    is_keyed(layout, left, right, key, Int(state) / 512, Int(state) % 512, label)
-  claim is_label_for(layout, left, right, state, label)
-}
-
 // The lists have kept their selectors, and have gained those of the first `count` cubes.
 spec fn have_terms(
   first_low: [(u16, u16)],
@@ -459,7 +443,6 @@ proof fn same_winners_agree(
   (left, right) = (styles[pair.left], styles[pair.right])
   winners_give_values(survey, left, property, winners)
   winners_give_values(survey, right, property, winners)
-  prove misses_none(pair.contrasts, survey.sheet, left, right, property)
 }
 
 proof fn one_more_property(

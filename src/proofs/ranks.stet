@@ -89,6 +89,8 @@ proof fn copies_rank_alike(
   claim outranks(before, expected[i].rule, expected[i].slot, expected[j].rule, expected[j].slot)
     == outranks(after, found[i].rule, found[i].slot, found[j].rule, found[j].slot)
 
+  // Copies have the same importance and terms, which leaves their places, and both lists are in
+  // order.
   prove is_before(expected[j], expected[i]) == (j < i) and is_before(found[j], found[i]) == (j < i)
 }
 
@@ -194,11 +196,6 @@ proof fn winners_decide(
     == (0 <= i < list.size
       and 0 <= j < list.size
       and outranks(sheet, list[i].rule, list[i].slot, list[j].rule, list[j].slot))
-
-  if 0 <= i < list.size and 0 <= j < list.size {
-    prove wins(sheet, style, a, state, list[i].rule, list[i].slot)
-      and wins(sheet, style, b, state, list[j].rule, list[j].slot)
-  }
 }
 
 proof fn pairing_keeps_ranks(
