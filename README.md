@@ -35,7 +35,7 @@ seconds or more once thousands of narrow rules set one property: 1 to 8 s for 10
 minutes for a rule for each of 65,536 states.
 
 `diff` compares a few styles at a time, so its memory doesn't grow with pairs times states. With 24
-conditions, 100 styles that each have a rule of their own take about 360 MB and 35 s. It needs more
+conditions, 100 styles that each have a rule of their own take about 370 MB and 30 s. It needs more
 for a long answer, or where one style gives a property more than ten values.
 
 ## The notation

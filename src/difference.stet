@@ -183,7 +183,7 @@ fn compare_batch(
     }
   }
 
-  var pairs = pairs_of(styles.size, split, survey.allowed.size)
+  var pairs = pairs_of(styles.size, split)
   if pairs.is_empty() { return [] }
   for property in 0..survey.sheet.properties.size {
     compare_property(edit pairs, survey, layout, styles, property)
@@ -210,15 +210,16 @@ fn compare_batch(
   comparisons
 }
 
-// A comparison in progress, of the styles at two positions in its batch.
-data Pair { left: Size, right: Size, differing: List<Row>, contrasts: List<Contrast> = [] }
+// A comparison in progress, of the styles at two positions in its batch. `differing` has no rows
+// until it's needed.
+data Pair { left: Size, right: Size, differing: List<Row> = [], contrasts: List<Contrast> = [] }
 
 fn is_across(split: Size?, left: Int, right: Int) -> Bool {
   at = split else return true
   left < at <= right
 }
 
-fn pairs_of(count: Size, split: Size?, row_count: Size) -> List<Pair> {
+fn pairs_of(count: Size, split: Size?) -> List<Pair> {
   claim every pair in result { pair.left < pair.right < count and pair.contrasts.is_empty() }
   claim every right in 0..count {
     every left in 0..right {
@@ -236,7 +237,7 @@ fn pairs_of(count: Size, split: Size?, row_count: Size) -> List<Pair> {
 
     for right in left + 1..count {
       if not is_across(split, left, right) { continue }
-      pairs.push(Pair { left, right, differing: List.filled(row_count, row.empty) })
+      pairs.push(Pair { left, right })
     }
   }
 
@@ -305,6 +306,7 @@ fn compare_chunk(
     invariant space.fits(layout)
       and are_compared_up_to(survey.sheet, styles, property, old pairs, pairs, done)
 
+    if pair.differing.is_empty() { pair.differing = List.filled(layout.allowed.size, row.empty) }
     accidents = accident.states(layout.allowed, rankings[pair.left], rankings[pair.right])
     found = contrast(
       edit space,
