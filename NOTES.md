@@ -1,9 +1,7 @@
 # Notes
 
 ## Open questions
-- **Should more properties count as related?** The rule by names misses common pairs, such as
-  `border-color` and `border-top-color`, unless the file also declares `border`. A browser may still
-  draw those differently after shortening.
+None.
 
 ## Rules that must always hold
 1. The shortened list gives every property the same value in every allowed state, and leaves unset
@@ -14,10 +12,16 @@
 5. `!important` beats more conditions, which beat a later place in the file.
 6. The shortened list never has more rules or more declarations than mine.
 7. A sheet with sixteen conditions, and up to 10,000 rules with a few conditions each, is answered at
-   once. Shortening thousands of narrow rules for one property may take longer.
+   once, and so are two of them in `compare`. Shortening thousands of narrow rules for one property
+   may take longer.
 8. Wherever two related properties are both set, in any style and allowed state, the same one ranks
    higher in the shortened list as in mine.
 9. Memory may grow with the file and with the answer, but not with pairs of styles times states.
+   That goes for `compare` and its partners too.
+10. `compare` reports every change and nothing else, each with a state that shows it. It exits with 0
+    just when there's none. A change is another value, another order of two related properties that
+    are set in both files, a style that's removed or added, or a state that only one file allows.
+11. A sheet compared with itself, or with its shortened list, is unchanged.
 
 ## Other rules
 - A sheet with more than 24 conditions is refused. Styles and rules have no limit.
@@ -46,3 +50,9 @@
   refused as a mistake in the notation, without its code.
 - Repeating a condition in a selector is refused. `a and not a` is accepted, and matches nothing.
 - Constraints that allow no state at all are refused.
+- If two files allow no state in common, `compare` calls every partner unchanged, in 0 states. It
+  still exits with 4, since the allowed states differ.
+- A condition that only one file declares is no change by itself, but it doubles the counts of states.
+- `compare` doesn't set accidents apart, and reports a change of rank even where a value changed too.
+- `compare` refuses a malformed rename before it reads the files, and a repeated old style even if
+  both renames say the same. One file with over 24 conditions is still a mistake in that file (code 1).
