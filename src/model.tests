@@ -1,6 +1,8 @@
 // Random sheets, and a slow model of what they mean. It looks at one state at a time, and uses no
 // masks, no priority words and none of the program's functions.
 import random
+import ./parser
+import ./printer
 import ./selector { Selector }
 import ./sheet { Constraint, Declaration, Rule, Sheet }
 
@@ -120,6 +122,56 @@ pub fn wide_sheet(seed: u64) -> Sheet {
   made
 }
 
+// A sheet and its version after a few edits, with at most eight conditions between them. Both are
+// read from text, where their names come in different orders.
+pub fn edited_pair(seed: u64) -> (Sheet, Sheet) {
+  before = shorthand_sheet(seed)
+  var rng = random.new(seed +% 1), after = copy before
+  if after.conditions.size < 8 and rng.below(3) == 0 { after.conditions.push("extra") }
+  for _ in 0..rng.below(5) { edit_once(edit after, edit rng) }
+  if rng.below(4) == 0 { after.styles[0] = "renamed" }
+  if rng.below(4) == 0 { rng.shuffle(edit after.rules) }
+  (first, second) = (read_back(before, edit rng), read_back(after, edit rng))
+  if rng.below(2) == 0 { (first, second) } else { (second, first) }
+}
+
+fn edit_once(edit sheet: Sheet, edit rng: random.Rng) {
+  terms = random_selector(edit rng, sheet.conditions.size)
+  kind = rng.below(8)
+  if kind == 0 { sheet.constraints.pop() }
+  if kind == 1 {
+    sheet.constraints.push(:forbid(terms))
+    if allowed_states(sheet).is_empty() { sheet.constraints.pop() }
+  }
+
+  if sheet.rules.is_empty() { return }
+  at = rng.below(sheet.rules.size)
+  match kind {
+    2 => _ = sheet.rules.remove(at)
+    3 => sheet.rules.swap(at, rng.below(sheet.rules.size))
+    4 => sheet.rules[at].selector = terms
+    5 => sheet.rules[at].declarations.reverse()
+    6 => for edit one in sheet.rules[at].declarations { one.is_important = not one.is_important }
+    7 => for edit one in sheet.rules[at].declarations { one.value = rng.below(3) }
+    else => {}
+  }
+}
+
+fn read_back(sheet: Sheet, edit rng: random.Rng) -> Sheet {
+  var text = ""
+  for line in printer.sheet_text(sheet).lines() {
+    if line.cut(' ') is ("styles" | "conditions", some(list)) {
+      var names = list.split(',').map(name => "{name.trim()}")
+      rng.shuffle(edit names)
+      text.add("{line.cut(' ').0} {names.join(", ")}\n")
+    } else {
+      text.add("{line}\n")
+    }
+  }
+
+  parser.parse(text)
+}
+
 fn random_selector(edit rng: random.Rng, condition_count: Int, max_terms: Int = 3) -> Selector {
   var made = Selector {}
   if condition_count == 0 { return made }
@@ -204,6 +256,25 @@ fn winning_rank(of: Sheet, style: Size, property: Size, state: u32) -> (Bool, In
   rule = of.rules[position]
   terms = rule.selector.on.count_ones() + rule.selector.off.count_ones()
   (rule.declarations[slot].is_important, terms, position, slot)
+}
+
+// What a property's winner says, and where. Of two, the one with the greater rank is higher.
+pub data Outcome { value: Text, line: Int, rank: (Bool, Int, Size, Size) }
+
+pub fn look_up(of: Sheet, style: Size, property: Text, state: u32) -> Outcome? {
+  rank = try winning_rank(of, style, try of.properties.find(property), state)
+  declaration = of.rules[rank.2].declarations[rank.3]
+  Outcome { value: of.values[declaration.value], line: declaration.line, rank }
+}
+
+// Given a state of the conditions in `names`, returns the sheet's own that has the same ones on.
+pub fn state_in(of: Sheet, names: [Text], state: u32) -> u32 {
+  var own = u32(0)
+  for c, name in names {
+    if is_on(state, c) and of.conditions.find(name) is some(at) { own |= u32(1) << at }
+  }
+
+  own
 }
 
 // Says which of each two related properties ranks higher, wherever both are set.
