@@ -24,6 +24,8 @@ pub fn rows_of(states: Mask) -> List<Row> {
   )
 }
 
+pub simd fn count(states: [Row]) -> Int { states.sum(own => own.sum(word => word.count_ones())) }
+
 // The selector's higher conditions match this row.
 pub spec fn reaches(terms: Selector, at: Size) -> Bool {
   terms.on & terms.off == 0
