@@ -333,6 +333,23 @@ fn compare_chunk(
   }
 }
 
+// Lists where two stacks differ, with one difference for each pair of values, and adds those states
+// to `differing`. The stacks may come from different sheets, so nothing is called an accident.
+pub fn between(
+  layout: Layout,
+  property: Property,
+  left: [Entry],
+  right: [Entry],
+  edit differing: [Row],
+) -> Contrast {
+  proved require grid.is_size(layout.allowed.size)
+
+  own = Side { stack: left, palettes: palette.divide(layout, left) }
+  other = Side { stack: right, palettes: palette.divide(layout, right) }
+  var space = Cover.new(layout)
+  contrast(edit space, layout, property, own, other, [], edit differing)
+}
+
 // Lists the differences between two sides, and adds their states to `differing`.
 fn contrast(
   edit space: Cover,

@@ -53,7 +53,7 @@ spec fn stacks_agree(states: Space, before: [Entry], after: [Entry]) -> Bool {
 // `value` counts just the values of the stacks that are being compared.
 data Layer { shape: Shape, value: Size }
 
-fn give_same_values(states: Space, before: [Entry], after: [Entry]) -> Bool {
+pub fn give_same_values(states: Space, before: [Entry], after: [Entry]) -> Bool {
   claim result == stacks_agree(states, before, after)
 
   var values = Map<Value, Size>()

@@ -3,6 +3,7 @@ import io
 import parallel
 import unicode
 import ./cascade { Cascade, Entry }
+import ./changes { Changes, Match }
 import ./dead
 import ./difference { Comparison, Contrast, Difference }
 import ./meaning { look_the_same }
@@ -140,21 +141,34 @@ simd fn add_difference(
   text.add("  {sheet.properties[contrast.property]}: ")
   text.add("{value_text(sheet, left)} in {sheet.styles[pair.left]}, ")
   text.add("{value_text(sheet, right)} in {sheet.styles[pair.right]}\n")
-  if contrast.selector(found.start) == Selector {} {
-    text.add("    in every state\n")
-  } else {
-    for at in 0..found.end - found.start {
-      text.add(if at == 0 { "    when " } else { "      or " })
-      phrases.add_to(edit text, contrast.selector(found.start + at))
-      text.push('\n')
-    }
-  }
-
-  text.add("    see it with: ")
-  add_state(edit text, sheet, found.example)
-  text.add("({source_text(left)} against {source_text(right)})\n")
+  add_when_lines(
+    edit text,
+    phrases,
+    found.end - found.start,
+    at => contrast.selector(found.start + at),
+  )
+  add_example(edit text, sheet, found.example)
+  text.add(" ({source_text(left)} against {source_text(right)})\n")
   if found.is_accident {
     text.add("    accident: both styles have both rules, and rank them differently\n")
+  }
+}
+
+inline fn add_when_lines(
+  edit text: Text,
+  phrases: Phrases,
+  count: Size,
+  terms_at: fn(Size) -> Selector,
+) {
+  if terms_at(0) == Selector {} {
+    text.add("    in every state\n")
+    return
+  }
+
+  for at in 0..count {
+    text.add(if at == 0 { "    when " } else { "      or " })
+    phrases.add_to(edit text, terms_at(at))
+    text.push('\n')
   }
 }
 
@@ -167,17 +181,78 @@ fn source_text(winner: Entry?) -> Text {
 }
 
 // Names the conditions that are on, as the show command takes them.
-fn add_state(edit text: Text, sheet: Sheet, state: State) {
-  if state == 0 { text.add("all conditions off ") }
+fn add_example(edit text: Text, sheet: Sheet, state: State) {
+  text.add("    see it with:")
+  if state == 0 { text.add(" all conditions off") }
   var left = state
   while left != 0 {
-    text.add("{sheet.conditions[left.trailing_zeros()]} ")
+    text.add(" {sheet.conditions[left.trailing_zeros()]}")
     left &= left - 1
   }
 }
 
 fn count_text(count: Int, noun: Str) -> Text {
   "{count.with_commas()} {noun}{if count == 1 { "" } else { "s" }}"
+}
+
+// Sums up each style in a line, and then lists what changed.
+pub fn changes(before: Survey, after: Survey, found: Changes, print: fn([u8]) fails io.Error) {
+  print("Compared in {count_text(found.state_count, "state")} that both files allow\n")
+  for style, matched in found.matches {
+    if matched is some(own) {
+      print("  {match_name(before, after, style, own)} {match_verdict(before.sheet, own)}\n")
+    } else {
+      print("  {before.sheet.styles[style]} was removed\n")
+    }
+  }
+
+  for style in found.added { print("  {after.sheet.styles[style]} was added\n") }
+
+  phrases = Phrases.new(before.sheet)
+  for style, matched in found.matches {
+    some(own) = matched else continue
+    if not own.is_unchanged() { print("\n{match_name(before, after, style, own)}\n") }
+    for contrast in own.contrasts {
+      for one in contrast.differences {
+        was = before.winner(style, contrast.property, one.example)
+        now = after.winner(own.partner, contrast.property, one.example)
+        print(value_change_text(before.sheet, phrases, contrast, one, was, now))
+      }
+    }
+  }
+}
+
+fn match_name(before: Survey, after: Survey, style: Style, matched: Match) -> Text {
+  name = before.sheet.styles[style]
+  partner = after.sheet.styles[matched.partner]
+  if name == partner { name } else { "{name} as {partner}" }
+}
+
+fn match_verdict(sheet: Sheet, matched: Match) -> Text {
+  if matched.is_unchanged() { return "is unchanged" }
+  names = matched.contrasts.map(found => sheet.properties[found.property])
+  "changed in {count_text(matched.state_count, "state")}: {names.join(", ")}"
+}
+
+fn value_change_text(
+  sheet: Sheet,
+  phrases: Phrases,
+  contrast: Contrast,
+  found: Difference,
+  was: Entry?,
+  now: Entry?,
+) -> Text {
+  var text = "  {sheet.properties[contrast.property]}: "
+  text.add("{value_text(sheet, was)} before, {value_text(sheet, now)} now\n")
+  add_when_lines(
+    edit text,
+    phrases,
+    found.end - found.start,
+    at => contrast.selector(found.start + at),
+  )
+  add_example(edit text, sheet, found.example)
+  text.add(" ({source_text(was)} against {source_text(now)})\n")
+  text
 }
 
 // The heading is a comment, so the whole text can be read as a sheet.
