@@ -1,13 +1,16 @@
 // untangle COMMAND FILE
 //
-// Reads a list of style rules, and answers one question about it.
+// Reads a list of style rules, and answers one question about it, or compares two such lists.
 import cli
 import io
+import parallel
 import system
+import ./alignment
+import ./changes
 import ./difference
 import ./parser
 import ./report
-import ./selector { State }
+import ./selector { State, max_conditions }
 import ./sheet { Sheet, Style }
 import ./survey { Survey }
 
@@ -20,6 +23,8 @@ type Command =
   | diff(file: cli.FileOrDash, styles: List<Text>)      // compare these styles, or else all of them
   | shorten(file: cli.FileOrDash)                       // print a shorter list that means the same
   | show(file: cli.FileOrDash, conditions: List<Text>)  // show the styles with these conditions on
+  // say what changed, with renames such as cta=primary
+  | compare(old: cli.FileOrDash, new: cli.FileOrDash, renames: List<Text>)
 
 Options is cli.Cli { command as "COMMAND" }
 
@@ -65,7 +70,66 @@ fn styles_named(sheet: Sheet, names: [Text]) -> List<Style> {
   styles
 }
 
-fn answer(command: Command, print: fn([u8]) fails io.Error) {
+// Returns the new name of each old style that's renamed.
+fn read_renames(written: [Text]) -> Map<Text, Text> {
+  var renames = Map<Text, Text>()
+  for rename in written {
+    names = rename.split('=').list()
+    if names.size != 2 or names.has("") {
+      fail Failure.bad_request("`{rename}` isn't a rename, such as cta=primary")
+    }
+
+    if renames.has(names[0]) {
+      fail Failure.bad_request("{rename}: {names[0]} is already renamed")
+    }
+
+    renames[names[0]] = names[1]
+  }
+
+  renames
+}
+
+// Returns the new style, if any, that each old one is compared with.
+fn partners_named(before: Sheet, after: Sheet, renames: Map<Text, Text>) -> List<Style?> {
+  for name, partner in renames {
+    if not before.styles.has(name) {
+      fail Failure.bad_request("{name}={partner}: the old file has no style {name}")
+    }
+
+    if not after.styles.has(partner) {
+      fail Failure.bad_request("{name}={partner}: the new file has no style {partner}")
+    }
+  }
+
+  before.styles.map(name => Style(try after.styles.find(renames.get(name) else name)))
+}
+
+// Returns whether anything changed.
+fn compare(
+  old_file: cli.FileOrDash,
+  new_file: cli.FileOrDash,
+  written_renames: [Text],
+  print: fn([u8]) fails io.Error,
+) -> Bool {
+  if old_file.path() is none and new_file.path() is none {
+    fail Failure.bad_request("only one of the files can be -")
+  }
+
+  renames = read_renames(written_renames)
+  (old_sheet, new_sheet) = (read_sheet(old_file), read_sheet(new_file))
+  partners = partners_named(old_sheet, new_sheet, renames)
+  (first, second) = alignment.align(old_sheet, new_sheet) else fail Failure.bad_request(
+    "the files can have at most {max_conditions} conditions between them"
+  )
+
+  (before, after) = parallel.both_complete(() => Survey.new(first), () => Survey.new(second))
+  found = changes.find(before, after, partners)
+  report.changes(before, after, found, print)
+  not found.is_empty()
+}
+
+// Returns the exit code.
+fn answer(command: Command, print: fn([u8]) fails io.Error) -> u8 {
   match command {
     :report(file) => report.everything(Survey.new(read_sheet(file)), print)
     :dead(file) => print(report.dead_rules(Survey.new(read_sheet(file))))
@@ -80,7 +144,12 @@ fn answer(command: Command, print: fn([u8]) fails io.Error) {
       sheet = read_sheet(file)
       print(report.state_table(sheet, state_named(sheet, conditions)))
     }
+    :compare(old_file, new_file, renames) => if compare(old_file, new_file, renames, print) {
+      return 4
+    }
   }
+
+  0
 }
 
 fn report_error(exit_code: u8, message: Str) -> u8 {
@@ -89,7 +158,8 @@ fn report_error(exit_code: u8, message: Str) -> u8 {
 
 fn main() -> u8 {
   options = cli.read<Options>("untangle") catch e { return cli.report(e) }
-  io.with_stdout(print => answer(options.command, print)) catch failure {
+  var exit_code = u8(0)
+  io.with_stdout(print => { exit_code = answer(options.command, print) }) catch failure {
     return match failure {
       Failure(:bad_sheet(message)) => report_error(1, message)
       Failure(:bad_request(message)) => report_error(2, message)
@@ -97,5 +167,5 @@ fn main() -> u8 {
     }
   }
 
-  0
+  exit_code
 }

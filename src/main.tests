@@ -1,5 +1,5 @@
 // These tests run the real main on a simulated machine.
-import server/scenarios { CommandResult, run_command }
+import server/scenarios { CommandResult, run_command, write_file }
 
 const sample = """
   styles solid, copy, ghost
@@ -159,5 +159,192 @@ test "a hidden space in a value is refused, unless it's in quotes" with scenario
     expect run_command("dead -", input: "styles a\na \{ color: red\u{200b}; margin: 0 }\n")
       == refused(1, "-:2:15: a value can't have the space U+200B outside quotes")
     expect run_command("shorten -", input: quoted) == printed(expected)
+  })
+}
+
+fn changed(text: Str) -> CommandResult { CommandResult { ..printed(text), exit_code: 4 } }
+
+// Either file may come from standard input.
+fn expect_comparison(before: Str, after: Str, expected: CommandResult, renames: Str = "") {
+  with_tool(() => {
+    write_file("old", before)
+    write_file("new", after)
+    expect run_command("compare old new {renames}") == expected
+    expect run_command("compare - new {renames}", input: before) == expected
+    expect run_command("compare old - {renames}", input: after) == expected
+  })
+}
+
+test "compare exits with 0 if the sheets are only written differently" with scenarios {
+  before = """
+    styles primary, cta, ghost
+    conditions hovered, small, large, legacy
+    at most one of small, large
+    primary \{ background: blue }
+    cta \{ background: blue !important }
+    primary, cta when hovered \{ background: navy !important }
+    all when small and large \{ color: red }
+    ghost \{ color: blue }
+    """
+  after = """
+    styles ghost, primary
+    conditions large, small, hovered
+    never small and large
+    ghost \{ color: blue }
+    primary when hovered \{ background: navy }
+    primary when not hovered \{ background: blue }
+    """
+  expected = """
+    Compared in 12 states that both files allow
+      primary is unchanged
+      cta as primary is unchanged
+      ghost is unchanged
+    """
+  expect_comparison(before, after, printed(expected), "cta=primary")
+}
+
+test "compare shows what a dropped !important changed" with scenarios {
+  before = """
+    styles primary, ghost
+    conditions loading, toolbar
+    all \{ cursor: pointer }
+    all when loading \{ cursor: progress !important }
+    all when loading and toolbar \{ cursor: wait }
+    """
+  after = """
+    styles primary, ghost
+    conditions loading, toolbar
+    all when loading and toolbar \{ cursor: wait }
+    all when loading \{ cursor: progress }
+    all \{ cursor: pointer }
+    """
+  expected = """
+    Compared in 4 states that both files allow
+      primary changed in 1 state: cursor
+      ghost changed in 1 state: cursor
+
+    primary
+      cursor: progress before, wait now
+        when loading and toolbar
+        see it with: loading toolbar (line 4 against line 3)
+
+    ghost
+      cursor: progress before, wait now
+        when loading and toolbar
+        see it with: loading toolbar (line 4 against line 3)
+    """
+  expect_comparison(before, after, changed(expected))
+}
+
+test "compare pairs renamed styles, and lists those without a partner" with scenarios {
+  before = """
+    styles primary, cta, ghost
+    conditions hovered, disabled
+    primary, cta \{ background: blue }
+    primary when hovered \{ background: navy }
+    all when disabled \{ background: gray }
+    cta when hovered \{ background: navy }
+    """
+  after = """
+    styles link, primary, cta
+    conditions hovered, disabled
+    primary \{ background: blue }
+    primary when hovered \{ background: navy }
+    all when disabled \{ background: gray }
+    """
+  expected = """
+    Compared in 4 states that both files allow
+      primary is unchanged
+      cta as primary changed in 1 state: background
+      ghost was removed
+      link was added
+      cta was added
+
+    cta as primary
+      background: navy before, gray now
+        when hovered and disabled
+        see it with: hovered disabled (line 6 against line 5)
+    """
+  expect_comparison(before, after, changed(expected), "cta=primary primary=primary")
+}
+
+test "compare matches conditions and properties by name" with scenarios {
+  before = """
+    styles primary
+    conditions small, wide
+    primary \{ color: white; weight: 600 }
+    primary when wide \{ width: 100% }
+    """
+  after = """
+    styles primary
+    conditions dark, small
+    primary when small and dark \{ outline: none }
+    primary \{ weight: 700; color: white }
+    primary when dark and not small \{ color: snow }
+    primary when dark and small \{ color: ivory }
+    """
+  expected = """
+    Compared in 8 states that both files allow
+      primary changed in 8 states: color, weight, width, outline
+
+    primary
+      color: white before, snow now
+        when not small and dark
+        see it with: dark (line 3 against line 5)
+      color: white before, ivory now
+        when small and dark
+        see it with: small dark (line 3 against line 6)
+      weight: 600 before, 700 now
+        in every state
+        see it with: all conditions off (line 3 against line 4)
+      width: 100% before, (unset) now
+        when wide
+        see it with: wide (line 4 against no rule)
+      outline: (unset) before, none now
+        when small and dark
+        see it with: small dark (no rule against line 3)
+    """
+  expect_comparison(before, after, changed(expected))
+}
+
+test "a style that's only removed, or only added, is a change" with scenarios {
+  heading = "Compared in 1 state that both files allow\n  a is unchanged"
+  (before, after, line) =
+    each(("styles a, b", "styles a", "b was removed"), ("styles a", "styles b, a", "b was added"))
+
+  expect_comparison(before, after, changed("{heading}\n  {line}"))
+}
+
+test "compare refuses a bad rename, and names it" with scenarios {
+  (renames, message) = each(
+    ("cta", "`cta` isn't a rename, such as cta=primary"),
+    ("cta=", "`cta=` isn't a rename, such as cta=primary"),
+    ("=primary", "`=primary` isn't a rename, such as cta=primary"),
+    ("cta=main=primary", "`cta=main=primary` isn't a rename, such as cta=primary"),
+    ("cta=main", "cta=main: the new file has no style main"),
+    ("primary=primary", "primary=primary: the old file has no style primary"),
+    ("cta=primary cta=primary", "cta=primary: cta is already renamed"),
+  )
+
+  expect_comparison("styles cta, main", "styles primary", refused(2, message), renames)
+}
+
+test "compare refuses more than 24 conditions between the files" with scenarios {
+  names = List.filled_by(25, c => "c{c}")
+  expect_comparison(
+    "styles a\nconditions {names[..13].join(", ")}",
+    "styles a\nconditions {names[12..].join(", ")}",
+    refused(2, "the files can have at most 24 conditions between them"),
+  )
+}
+
+test "compare names the file that it can't read" with scenarios {
+  with_tool(() => {
+    write_file("bad", "styles a\nb")
+    expect run_command("compare bad in") == refused(1, "bad:2:1: there's no style b")
+    expect run_command("compare in bad") == refused(1, "bad:2:1: there's no style b")
+    expect run_command("compare in x") == refused(2, "\"x\": no such file or folder")
+    expect run_command("compare - -", input: sample) == refused(2, "only one of the files can be -")
+    expect run_command("compare in").exit_code == 2
   })
 }
