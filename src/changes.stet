@@ -3,7 +3,8 @@ import ./difference { Contrast }
 import ./equivalence
 import ./grid
 import ./labels { Layout }
-import ./row
+import ./region { Region }
+import ./row { Row }
 import ./sheet { Sheet, Style }
 import ./space { Space }
 import ./survey { Survey }
@@ -21,11 +22,19 @@ pub data Changes {
   // One for each old style, which is none if the style was removed.
   matches: List<Match?>,
   added: List<Style>,
+
+  // The states that just one sheet allows.
+  only_before: Region?,
+  only_after: Region?,
 }
 
 pub fn Changes.is_empty(self) -> Bool {
-  @matches.all(found => found is some(own) and own.is_unchanged()) and @added.is_empty()
+  @matches.all(found => found is some(own) and own.is_unchanged())
+    and @added.is_empty()
+    and @allows_the_same()
 }
+
+pub fn Changes.allows_the_same(self) -> Bool { @only_before is none and @only_after is none }
 
 // `partners` has the new style, if any, that each old style is compared with.
 pub fn find(before: Survey, after: Survey, partners: [Style?]) -> Changes {
@@ -40,7 +49,18 @@ pub fn find(before: Survey, after: Survey, partners: [Style?]) -> Changes {
     state_count: grid.count(allowed),
     matches: List.filled_by(partners.size, style => versions.compare(style, try partners[style])),
     added: after.sheet.all_styles().filter(style => not partners.has(style)),
+    only_before: only_in(before.allowed, after.allowed),
+    only_after: only_in(after.allowed, before.allowed),
   }
+}
+
+// Its selectors may also match states that neither sheet allows.
+fn only_in(own: [Row], other: [Row]) -> Region? {
+  either = List.filled_by(own.size, at => row.union(own[at], other[at]))
+  region.describe(
+    Layout.new(either),
+    List.filled_by(own.size, at => row.without(own[at], other[at])),
+  )
 }
 
 // The layout and the space each have the states that both sheets allow.

@@ -307,6 +307,54 @@ test "compare matches conditions and properties by name" with scenarios {
   expect_comparison(before, after, changed(expected))
 }
 
+test "compare lists the states that only one file allows" with scenarios {
+  before = """
+    styles primary
+    conditions hovered, pressed, disabled, touch
+    never pressed and disabled
+    primary \{ color: white }
+    primary when hovered and touch \{ color: red }
+    """
+  after = """
+    styles primary
+    conditions hovered, pressed, disabled, touch
+    never hovered and touch
+    primary \{ color: white }
+    primary when pressed and disabled \{ color: gray }
+    """
+  expected = """
+    Compared in 9 states that both files allow
+      primary is unchanged
+
+    Allowed states
+      3 states only in the old file
+        when hovered and touch
+        see it with: hovered touch
+      3 states only in the new file
+        when pressed and disabled
+        see it with: pressed disabled
+    """
+  expect_comparison(before, after, changed(expected))
+}
+
+test "files that allow no state in common differ only in that" with scenarios {
+  before = "styles a conditions x never x\na \{ p: 1; p-x: 1 }"
+  after = "styles a conditions x never not x\na \{ p-x: 2; p: 2 }"
+  expected = """
+    Compared in 0 states that both files allow
+      a is unchanged
+
+    Allowed states
+      1 state only in the old file
+        when not x
+        see it with: all conditions off
+      1 state only in the new file
+        when x
+        see it with: x
+    """
+  expect_comparison(before, after, changed(expected))
+}
+
 test "a style that's only removed, or only added, is a change" with scenarios {
   heading = "Compared in 1 state that both files allow\n  a is unchanged"
   (before, after, line) =

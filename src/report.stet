@@ -10,6 +10,7 @@ import ./meaning { look_the_same }
 import ./parser
 import ./phrases { Phrases }
 import ./printer
+import ./region { Region }
 import ./selector { Selector, State }
 import ./sheet { Declaration, Sheet, Style, unset_text }
 import ./shorten
@@ -209,6 +210,9 @@ pub fn changes(before: Survey, after: Survey, found: Changes, print: fn([u8]) fa
   for style in found.added { print("  {after.sheet.styles[style]} was added\n") }
 
   phrases = Phrases.new(before.sheet)
+  if not found.allows_the_same() { print("\nAllowed states\n") }
+  if found.only_before is some(states) { print(only_in_text(before.sheet, phrases, states, "old")) }
+  if found.only_after is some(states) { print(only_in_text(after.sheet, phrases, states, "new")) }
   for style, matched in found.matches {
     some(own) = matched else continue
     if not own.is_unchanged() { print("\n{match_name(before, after, style, own)}\n") }
@@ -232,6 +236,19 @@ fn match_verdict(sheet: Sheet, matched: Match) -> Text {
   if matched.is_unchanged() { return "is unchanged" }
   names = matched.contrasts.map(found => sheet.properties[found.property])
   "changed in {count_text(matched.state_count, "state")}: {names.join(", ")}"
+}
+
+fn only_in_text(sheet: Sheet, phrases: Phrases, states: Region, file: Str) -> Text {
+  heading = "{count_text(states.state_count, "state")} only in the {file} file"
+  "  {heading}\n{region_text(sheet, phrases, states)}\n"
+}
+
+// Leaves the example's line open.
+fn region_text(sheet: Sheet, phrases: Phrases, states: Region) -> Text {
+  var text = ""
+  add_when_lines(edit text, phrases, states.selectors.size, at => states.selectors[at])
+  add_example(edit text, sheet, states.example)
+  text
 }
 
 fn value_change_text(

@@ -18,8 +18,8 @@ pub fn answer(before: Sheet, after: Sheet, renames: Map<Text, Text>) -> (Text, B
   var all = Sheet {}
   for name in before.conditions + after.conditions { all.conditions.push_unique(name) }
   for name in before.properties + after.properties { all.properties.push_unique(name) }
-  allowed_after = allowed_states(after, all)
-  shared = allowed_states(before, all).filter(state => allowed_after.has(state))
+  (allowed_before, allowed_after) = (allowed_states(before, all), allowed_states(after, all))
+  shared = allowed_before.filter(state => allowed_after.has(state))
   versions = Versions { before, after, all, shared }
 
   var summary = List<Text>(), blocks = "", partners = List<Text>()
@@ -44,9 +44,21 @@ pub fn answer(before: Sheet, after: Sheet, renames: Map<Text, Text>) -> (Text, B
     if not partners.has(name) { summary.push("{name} was added") }
   }
 
+  var allowed = ""
+  for (file, own) in [("old", allowed_before), ("new", allowed_after)] {
+    states = own.filter(state => not shared.has(state))
+    if states.is_empty() { continue }
+    if allowed.is_empty() { allowed.add("\nAllowed states\n") }
+    allowed.add("  {counted(states)} only in the {file} file\n")
+    allowed.add("{states_text(all, states, allowed_before + allowed_after)}\n")
+  }
+
   heading = "Compared in {counted(shared)} that both files allow\n"
-  text = heading + summary.map(line => "  {line}\n").join("") + blocks
-  (text, not summary.all(line => line.ends_with(" is unchanged")))
+  text = heading + summary.map(line => "  {line}\n").join("") + allowed + blocks
+  (
+    text,
+    allowed_before != allowed_after or not summary.all(line => line.ends_with(" is unchanged")),
+  )
 }
 
 fn allowed_states(of: Sheet, all: Sheet) -> List<u32> {
