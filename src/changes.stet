@@ -1,19 +1,33 @@
 // Finds what changed between a sheet and its edited version, once their names are aligned.
+import ./contest { Contest }
 import ./difference { Contrast }
 import ./equivalence
 import ./grid
 import ./labels { Layout }
 import ./region { Region }
+import ./related
 import ./row { Row }
-import ./sheet { Sheet, Style }
+import ./sheet { Property, Sheet, Style }
 import ./space { Space }
 import ./survey { Survey }
 
+// The states in which a property now outranks a related one that outranked it before.
+pub data Upset { higher: Property, lower: Property, states: Region }
+
 // How an old style differs from its partner, in the states that both sheets allow. state_count is
 // the number of those in which anything changed. Only properties that changed have a contrast.
-pub data Match { partner: Style, state_count: Int, contrasts: List<Contrast> }
+pub data Match { partner: Style, state_count: Int, contrasts: List<Contrast>, upsets: List<Upset> }
 
-pub fn Match.is_unchanged(self) -> Bool { @contrasts.is_empty() }
+pub fn Match.is_unchanged(self) -> Bool { @contrasts.is_empty() and @upsets.is_empty() }
+
+// Lists the properties that are involved in any change, in order.
+pub fn Match.properties(self) -> List<Property> {
+  var found = @contrasts.map(contrast => contrast.property)
+  for upset in @upsets { found.extend([upset.higher, upset.lower]) }
+  found.sort()
+  found.dedup()
+  found
+}
 
 pub data Changes {
   // How many states both sheets allow.
@@ -44,7 +58,14 @@ pub fn find(before: Survey, after: Survey, partners: [Style?]) -> Changes {
   }
 
   allowed = grid.rows_of(both.allowed())
-  versions = Versions { before, after, layout: Layout.new(allowed), space: Space.new(both) }
+  versions = Versions {
+    before,
+    after,
+    layout: Layout.new(allowed),
+    space: Space.new(both),
+    rivals: related.pairs(before.sheet.properties),
+  }
+
   Changes {
     state_count: grid.count(allowed),
     matches: List.filled_by(partners.size, style => versions.compare(style, try partners[style])),
@@ -64,10 +85,24 @@ fn only_in(own: [Row], other: [Row]) -> Region? {
 }
 
 // The layout and the space each have the states that both sheets allow.
-data Versions { before: read Survey, after: read Survey, layout: Layout, space: Space }
+data Versions {
+  before: read Survey,
+  after: read Survey,
+  layout: Layout,
+  space: Space,
+  rivals: List<(Property, Property)>,
+}
 
 fn Versions.compare(self, style: Style, partner: Style) -> Match {
-  var changed = List.filled(@layout.allowed.size, row.empty), contrasts = List<Contrast>()
+  var changed = List.filled(@layout.allowed.size, row.empty)
+  contrasts = @contrasts(style, partner, edit changed)
+  upsets = @upsets(style, partner, edit changed)
+  Match { partner, state_count: grid.count(changed), contrasts, upsets }
+}
+
+// Lists the changes of value, and adds their states to `changed`.
+fn Versions.contrasts(self, style: Style, partner: Style, edit changed: [Row]) -> List<Contrast> {
+  var contrasts = List<Contrast>()
   for property in 0..@before.sheet.properties.size {
     was = @before.winners(style, property).entries[..]
     now = @after.winners(partner, property).entries[..]
@@ -77,5 +112,27 @@ fn Versions.compare(self, style: Style, partner: Style) -> Match {
     contrasts.push(difference.between(@layout, property, was, now, edit changed))
   }
 
-  Match { partner, state_count: grid.count(changed), contrasts }
+  contrasts
+}
+
+// Lists the changes of rank, and adds their states to `changed`.
+fn Versions.upsets(self, style: Style, partner: Style, edit changed: [Row]) -> List<Upset> {
+  var upsets = List<Upset>()
+  for (higher, lower) in @rivals {
+    states = contest.overtaken(
+      @layout.allowed,
+      contest_in(@before, style, higher, lower),
+      contest_in(@after, partner, higher, lower),
+    )
+
+    some(found) = region.describe(@layout, states) else continue
+    grid.add_all(edit changed, states)
+    upsets.push(Upset { higher, lower, states: found })
+  }
+
+  upsets
+}
+
+fn contest_in(survey: Survey, style: Style, own: Property, rival: Property) -> Contest {
+  Contest { own: survey.winners(style, own).entries, rival: survey.winners(style, rival).entries }
 }

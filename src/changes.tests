@@ -1,6 +1,7 @@
 import random
 import ./alignment
 import ./model
+import ./parser
 import ./plain/changes as plain
 import ./report
 
@@ -23,4 +24,14 @@ test "the changes are the model's, word for word" (seed: u64) {
   }
 
   expect answer(before, after, renames) == plain.answer(before, after, renames)
+}
+
+test "a sheet is unchanged from itself, and from its shortened list" (seed: u64, is_wide: Bool) {
+  sheet = if is_wide { model.wide_sheet(seed) } else { model.shorthand_sheet(seed) }
+  short = parser.parse(report.shortened(Survey.new(sheet)))
+  for (before, after) in [(sheet, sheet), (sheet, short), (short, sheet)] {
+    (text, has_changed) = answer(before, after)
+    expect not has_changed
+    expect text.cut('\n').1 == sheet.styles.map(name => "  {name} is unchanged\n").join("")
+  }
 }

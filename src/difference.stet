@@ -198,7 +198,7 @@ fn compare_batch(
     comparisons.push(Comparison {
       left: styles[pair.left],
       right: styles[pair.right],
-      state_count: pair.differing.sum(states => states.sum(word => word.count_ones())),
+      state_count: grid.count(pair.differing),
       contrasts: pair.contrasts,
     })
   }
@@ -377,7 +377,7 @@ fn contrast(
       spec before = found
       if own.meets(other) {
         label_differences(edit space, layout, own, other, accidents)
-        add_all(edit differing, space.labeled())
+        grid.add_all(edit differing, space.labeled())
         space.describe()
         found.add(space)
         proof labels_show_differences(
@@ -391,10 +391,6 @@ fn contrast(
   found.differences.sort_by_int(difference => difference.example)
   proof sorting_keeps_differences(layout, left, right, unsorted, found)
   found
-}
-
-simd fn add_all(edit states: [Row], more: [Row]) {
-  for at, edit own in states { own = row.union(own, more[at]) }
 }
 
 // A label has this added if it's for accidents.

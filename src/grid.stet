@@ -26,6 +26,10 @@ pub fn rows_of(states: Mask) -> List<Row> {
 
 pub simd fn count(states: [Row]) -> Int { states.sum(own => own.sum(word => word.count_ones())) }
 
+pub simd fn add_all(edit states: [Row], more: [Row]) {
+  for at, edit own in states { own = row.union(own, more[at]) }
+}
+
 // The selector's higher conditions match this row.
 pub spec fn reaches(terms: Selector, at: Size) -> Bool {
   terms.on & terms.off == 0
@@ -36,6 +40,13 @@ pub spec fn reaches(terms: Selector, at: Size) -> Bool {
 pub proof fn matches_by_row_and_place(terms: Selector, state: State) {
   claim terms.matches(state)
     == (reaches(terms, Int(state) / 512) and Stamp.new(terms).has(Int(state) % 512))
+}
+
+// Returns what the selector matches in row `at`.
+pub inline fn stamp_in(terms: Selector, at: Size) -> Stamp {
+  stamp = Stamp.new(terms)
+  missed = (Int(terms.on >> row_conditions) & ~at) | (Int(terms.off >> row_conditions) & at)
+  Stamp { ..stamp, lanes: if missed == 0 { stamp.lanes } else { 0 } }
 }
 
 // Visits just the rows that the selector reaches, in rising order.

@@ -307,6 +307,55 @@ test "compare matches conditions and properties by name" with scenarios {
   expect_comparison(before, after, changed(expected))
 }
 
+test "compare reports a shorthand and its part that changed places" with scenarios {
+  before = """
+    styles primary
+    conditions icon, small
+    primary \{ padding: 8px; color: white }
+    primary when icon \{ padding-left: 32px }
+    primary when small \{ padding: 4px }
+    """
+  after = """
+    styles primary
+    conditions icon, small
+    primary \{ padding: 8px; color: white }
+    primary when small \{ padding: 4px }
+    primary when icon \{ padding-left: 32px }
+    primary when small and not icon \{ color: snow }
+    """
+  expected = """
+    Compared in 4 states that both files allow
+      primary changed in 2 states: padding, color, padding-left
+
+    primary
+      color: white before, snow now
+        when not icon and small
+        see it with: small (line 3 against line 6)
+      padding-left now outranks padding
+        when icon and small
+        see it with: icon small (line 5 over line 4)
+    """
+  expect_comparison(before, after, changed(expected))
+}
+
+test "a change of rank is a change, though every value is the same" with scenarios {
+  before = "styles a conditions x\na \{ p: 1; p-x: 2 }\na when x \{ p: 1 }"
+  after = "styles a conditions x\na \{ p-x: 2; p: 1 }\na when x \{ p-x: 2 }"
+  expected = """
+    Compared in 2 states that both files allow
+      a changed in 2 states: p, p-x
+
+    a
+      p now outranks p-x
+        when not x
+        see it with: all conditions off (line 2 over line 2)
+      p-x now outranks p
+        when x
+        see it with: x (line 3 over line 2)
+    """
+  expect_comparison(before, after, changed(expected))
+}
+
 test "compare lists the states that only one file allows" with scenarios {
   before = """
     styles primary

@@ -12,7 +12,7 @@ const inside = u8(1)
 
 // Looks only at the states that the layout allows, and returns none if the set has none of those.
 pub simd fn describe(layout: Layout, states: [Row]) -> Region? {
-  require states.size == layout.allowed.size
+  require states.is_empty() or states.size == layout.allowed.size
 
   if states.all(own => own == row.empty) { return none }
   var space = Cover.new(layout)

@@ -35,6 +35,22 @@ pub fn Related.new(names: [Text]) -> Related {
   }
 }
 
+// Lists each two related properties both ways round, in order.
+pub fn pairs(names: [Text]) -> List<(Property, Property)> {
+  known = Set.of(names)
+  var found = List<(Property, Property)>()
+  for property, name in names {
+    for stem in stems_of(name) {
+      other = known.position(stem) else continue
+      found.push((property, other))
+      found.push((other, property))
+    }
+  }
+
+  found.sort()
+  found
+}
+
 // The stems of `border-top-color` are `border` and `border-top`.
 fn stems_of(name: Str) -> List<Str> {
   claim every stem: Text {

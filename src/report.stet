@@ -3,7 +3,7 @@ import io
 import parallel
 import unicode
 import ./cascade { Cascade, Entry }
-import ./changes { Changes, Match }
+import ./changes { Changes, Match, Upset }
 import ./dead
 import ./difference { Comparison, Contrast, Difference }
 import ./meaning { look_the_same }
@@ -223,6 +223,8 @@ pub fn changes(before: Survey, after: Survey, found: Changes, print: fn([u8]) fa
         print(value_change_text(before.sheet, phrases, contrast, one, was, now))
       }
     }
+
+    for upset in own.upsets { print(upset_text(after, phrases, own.partner, upset)) }
   }
 }
 
@@ -234,7 +236,7 @@ fn match_name(before: Survey, after: Survey, style: Style, matched: Match) -> Te
 
 fn match_verdict(sheet: Sheet, matched: Match) -> Text {
   if matched.is_unchanged() { return "is unchanged" }
-  names = matched.contrasts.map(found => sheet.properties[found.property])
+  names = matched.properties().map(property => sheet.properties[property])
   "changed in {count_text(matched.state_count, "state")}: {names.join(", ")}"
 }
 
@@ -270,6 +272,15 @@ fn value_change_text(
   add_example(edit text, sheet, found.example)
   text.add(" ({source_text(was)} against {source_text(now)})\n")
   text
+}
+
+fn upset_text(after: Survey, phrases: Phrases, partner: Style, upset: Upset) -> Text {
+  sheet = after.sheet
+  higher = after.winner(partner, upset.higher, upset.states.example)
+  lower = after.winner(partner, upset.lower, upset.states.example)
+  heading = "{sheet.properties[upset.higher]} now outranks {sheet.properties[upset.lower]}"
+  sources = "{source_text(higher)} over {source_text(lower)}"
+  "  {heading}\n{region_text(sheet, phrases, upset.states)} ({sources})\n"
 }
 
 // The heading is a comment, so the whole text can be read as a sheet.

@@ -32,7 +32,7 @@ pub fn answer(before: Sheet, after: Sheet, renames: Map<Text, Text>) -> (Text, B
     }
 
     title = if partner_name == name { name } else { "{name} as {partner_name}" }
-    findings = versions.value_findings(style, partner)
+    findings = versions.value_findings(style, partner) + versions.rank_findings(style, partner)
     summary.push("{title} {versions.verdict(findings)}")
     if findings.size > 0 { blocks.add("\n{title}\n") }
     for found in findings {
@@ -86,6 +86,27 @@ fn Versions.value_findings(self, style: Style, partner: Style) -> List<Finding> 
       sources = "{source(was)} against {source(now)}"
       first = Finding { heading, properties: [property], states: [], sources }
       findings.get_or_insert(heading, first).states.push(state)
+    }
+  }
+
+  findings.values()
+}
+
+fn Versions.rank_findings(self, style: Style, partner: Style) -> List<Finding> {
+  var findings = Map<Text, Finding>()
+  for higher in @all.properties {
+    for lower in @all.properties.filter(name => model.are_related(higher, name)) {
+      for state in @shared {
+        was_higher = @was(style, higher, state) else continue
+        was_lower = @was(style, lower, state) else continue
+        now_higher = @now(partner, higher, state) else continue
+        now_lower = @now(partner, lower, state) else continue
+        if was_higher.rank > was_lower.rank or now_higher.rank < now_lower.rank { continue }
+        heading = "{higher} now outranks {lower}"
+        sources = "line {now_higher.line} over line {now_lower.line}"
+        first = Finding { heading, properties: [higher, lower], states: [], sources }
+        findings.get_or_insert(heading, first).states.push(state)
+      }
     }
   }
 
