@@ -68,7 +68,7 @@ pub fn find(before: Survey, after: Survey, partners: [Style?]) -> Changes {
 
   Changes {
     state_count: grid.count(allowed),
-    matches: List.filled_by(partners.size, style => versions.compare(style, try partners[style])),
+    matches: versions.compare_all(partners),
     added: after.sheet.all_styles().filter(style => not partners.has(style)),
     only_before: only_in(before.allowed, after.allowed),
     only_after: only_in(after.allowed, before.allowed),
@@ -92,6 +92,23 @@ data Versions {
   space: Space,
   rivals: List<(Property, Property)>,
 }
+
+fn Versions.compare_all(self, partners: [Style?]) -> List<Match?> {
+  var matches = List<Match?>.filled(partners.size, none)
+  if partners.is_empty() { return matches }
+  chunk_size = partners.size.ceil_div(max_threads(@layout.allowed.size))
+  matches.parallel_chunks(chunk_size, (start, edit chunk) => {
+    for at, edit found in chunk {
+      if partners[start + at] is some(partner) { found = @compare(start + at, partner) }
+    }
+  })
+
+  matches
+}
+
+// A thread's Cover, two palettes and masks are the size of about 40 masks. This is how many of
+// those fit in 160 MB, which is 512 with sixteen conditions, and two with 24.
+fn max_threads(row_count: Size) -> Int { (160 << 20) / (40 * 64 * row_count) }
 
 fn Versions.compare(self, style: Style, partner: Style) -> Match {
   var changed = List.filled(@layout.allowed.size, row.empty)
