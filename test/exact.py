@@ -1,5 +1,5 @@
 #!/usr/bin/env python3
-"""Checks every line of `report` in every state, on sheets of 9 to 24 conditions.
+"""Checks every line of `report` and `compare` in every state, on sheets of 9 to 24 conditions.
 
 The answers are worked out from the sheet's text, with a Python integer for each set of states.
 An argument gives another seed.
@@ -10,6 +10,7 @@ import random
 import re
 import subprocess
 import sys
+import tempfile
 from collections import Counter, defaultdict, namedtuple
 
 STYLES = ["a", "b", "c"]
@@ -46,9 +47,9 @@ def make_sheet(condition_count, rule_count, value_count):
 
 
 class Sheet:
-    def __init__(self, text):
+    def __init__(self, text, conditions=None, properties=("p0", "p1")):
         self.lines = text.splitlines()
-        self.conditions = re.search(r"^conditions (.*)", text, re.M)[1].split(", ")
+        self.conditions = conditions or re.search(r"^conditions (.*)", text, re.M)[1].split(", ")
         constraints = re.findall(r"^(never|one of|at most one of) (.*)", text, re.M)
         self.allowed = self.matching([])
         for kind, rest in constraints:
@@ -64,11 +65,11 @@ class Sheet:
             if found := re.fullmatch(r"(.*?)(?: when (.*))? \{ (.*) \}", rule):
                 styles = tuple(STYLES if found[1] == "all" else found[1].split(", "))
                 terms = frozenset(found[2].split(" and ") if found[2] else [])
-                body = re.findall(r"(\w+): (\w+)( !important)?", found[3])
+                body = re.findall(r"([\w-]+): (\w+)( !important)?", found[3])
                 self.rules[line] = [Declaration(line, slot, styles, terms, *d) for slot, d in enumerate(body)]
         self.declarations = [one for rule in self.rules.values() for one in rule]
         self.properties = list(dict.fromkeys(one.property for one in self.declarations))
-        self.wins = {key: self.cascade(*key) for key in itertools.product(STYLES, ["p0", "p1"])}
+        self.wins = {key: self.cascade(*key) for key in itertools.product(STYLES, properties)}
 
     def matching(self, terms):
         states = 1
@@ -183,19 +184,28 @@ def check_difference(sheet, left, right, key, states, lines):
         assert lines.pop().startswith("    accident: "), lines
     heading, *whens, example = lines
     assert heading == f"  {property}: {a} in {left}, {b} in {right}"
-    selectors = [[] if when == "    in every state" else when[len("    when ") :].split(" and ") for when in whens]
+    selectors = read_selectors(whens)
     assert union(map(sheet.matching, selectors)) & sheet.allowed == states, lines
 
-    state = lowest(states)
-    on = " ".join(name for at, name in enumerate(sheet.conditions) if state >> at & 1)
-    winners = [
-        next(one for one, won in sheet.wins[style, property].items() if won >> state & 1)
-        for style in [left, right]
-    ]
-    sources = " against ".join(f"line {one.line}" if one else "no rule" for one in winners)
-    assert example == f"    see it with: {on or 'all conditions off'} ({sources})", example
+    sources = " against ".join(source(sheet, style, property, states) for style in [left, right])
+    assert example == f"{example_text(sheet, states)} ({sources})", example
     seen["accident" if is_accident else "difference"] += 1
     seen["last condition"] += any(sheet.conditions[-1] in terms for terms in selectors)
+
+
+def read_selectors(whens):
+    return [[] if when == "    in every state" else when[len("    when ") :].split(" and ") for when in whens]
+
+
+def example_text(sheet, states):
+    on = " ".join(name for at, name in enumerate(sheet.conditions) if lowest(states) >> at & 1)
+    return f"    see it with: {on or 'all conditions off'}"
+
+
+def source(sheet, style, property, states):
+    """Names the winner in the lowest of these states."""
+    one = next(one for one, won in sheet.wins[style, property].items() if won >> lowest(states) & 1)
+    return f"line {one.line}" if one else "no rule"
 
 
 def check_shortened(sheet, text):
@@ -223,6 +233,94 @@ def check(condition_count, rule_count, value_count):
         raise
 
 
+def edited(text):
+    """Moves and changes some rules, adds a constraint, and lists the conditions in another order."""
+    styles, conditions, *lines = text.splitlines()
+    names = conditions.removeprefix("conditions ").split(", ")
+    rng.shuffle(names)
+    for _ in range(4):
+        lines.insert(rng.randrange(len(lines)), lines.pop(rng.randrange(len(lines))))
+        at = rng.randrange(len(lines))
+        lines[at] = lines[at].replace(": v", ": w", 1).replace(" !important", "")
+    extra = [f"never {names[0]} and {names[1]} and {names[2]}", f"c when {names[3]} and extra {{ p0: v0 }}"]
+    return "\n".join([styles, f"conditions extra, {', '.join(names)}"] + lines + extra)
+
+
+def outranking(sheet, style, higher, lower):
+    """Returns the states in which both properties are set, and the first ranks higher."""
+    return union(
+        won & union(states for other, states in sheet.wins[style, lower].items() if other and rank(one) > rank(other))
+        for one, won in sheet.wins[style, higher].items()
+        if one
+    )
+
+
+def style_changes(before, after, style, partner, properties):
+    """Returns the heading, properties, states and sources of each entry, in the order of printing."""
+    found = []
+    for property in properties:
+        sides = before.values(style, property).items(), after.values(partner, property).items()
+        regions = [(a, b, own & other) for ((a, _), own), ((b, _), other) in itertools.product(*sides) if a != b]
+        for a, b, states in sorted((one for one in regions if one[2]), key=lambda one: lowest(one[2])):
+            sources = f"{source(before, style, property, states)} against {source(after, partner, property, states)}"
+            found.append((f"{property}: {a} before, {b} now", [property], states, f" ({sources})"))
+            seen["value"] += 1
+    for higher, lower in [properties, properties[::-1]]:
+        if states := outranking(before, style, lower, higher) & outranking(after, partner, higher, lower):
+            sources = " over ".join(source(after, partner, property, states) for property in [higher, lower])
+            found.append((f"{higher} now outranks {lower}", properties, states, f" ({sources})"))
+            seen["rank"] += 1
+    return found
+
+
+def counted(states):
+    count = bin(states).count("1")
+    return f"{count:,} state{'s' * (count != 1)}"
+
+
+def check_changes(before, after, text):
+    shared = before.allowed & after.allowed
+    summary = [f"Compared in {counted(shared)} that both files allow"]
+    only = [("old", before.allowed & ~shared), ("new", after.allowed & ~shared)]
+    entries = [(f"{counted(states)} only in the {file} file", [], states, "") for file, states in only if states]
+    blocks = [("Allowed states", entries, before.allowed | after.allowed)]
+    seen["allowed"] += len(entries)
+    for style, partner in [("a", "a"), ("b", "a"), ("c", "c")]:
+        title = style if style == partner else f"{style} as {partner}"
+        entries = style_changes(before, after, style, partner, before.properties)
+        names = ", ".join(name for name in before.properties if any(name in entry[1] for entry in entries))
+        states = union(entry[2] for entry in entries)
+        summary.append(f"  {title} changed in {counted(states)}: {names}" if entries else f"  {title} is unchanged")
+        blocks.append((title, entries, shared))
+
+    shown_summary, *sections = text.strip("\n").split("\n\n")
+    assert shown_summary.split("\n") == summary + ["  b was added"]
+    for (title, entries, possible), section in zip([one for one in blocks if one[1]], sections, strict=True):
+        shown_title, *listed = re.split(r"\n  (?=\S)", section)
+        assert shown_title == title
+        for (heading, _, states, sources), shown in zip(entries, listed, strict=True):
+            shown_heading, *whens, example = shown.split("\n")
+            assert shown_heading == heading and example == example_text(before, states) + sources, shown
+            assert union(map(before.matching, read_selectors(whens))) & possible == states, shown
+
+
+def check_compare(condition_count, rule_count, value_count):
+    """The two properties are related here, and one of the files has a condition of its own."""
+    original = make_sheet(condition_count - 1, rule_count, value_count).replace("p1:", "p0-x:")
+    texts = rng.sample([original, edited(original)], 2)
+    with tempfile.NamedTemporaryFile("w", dir=".") as file:
+        print(texts[0], file=file, flush=True)
+        command = [os.environ["PROGRAM"], "compare", file.name, "-", "b=a"]
+        run = subprocess.run(command, input=texts[1], text=True, stdout=subprocess.PIPE)
+    declared = [name for text in texts for name in re.search(r"^conditions (.*)", text, re.M)[1].split(", ")]
+    try:
+        assert run.returncode == 4
+        check_changes(*[Sheet(text, list(dict.fromkeys(declared)), ["p0", "p0-x"]) for text in texts], run.stdout)
+    except AssertionError:
+        print(*texts, sep="\n\n", file=sys.stderr)
+        raise
+
+
 # Forty values take more than one palette.
 for conditions in range(9, 21):
     check(conditions, rule_count=40, value_count=3)
@@ -235,3 +333,14 @@ seen.clear()
 for conditions in range(21, 25):
     check(conditions, rule_count=30, value_count=3)
 assert len(+seen) == 5, seen
+
+seen.clear()
+for conditions in range(9, 21):
+    check_compare(conditions, rule_count=40, value_count=3)
+    check_compare(conditions, rule_count=80 if conditions < 19 else 40, value_count=40)
+assert len(+seen) == 3, seen
+
+seen.clear()
+for conditions in [22, 24]:
+    check_compare(conditions, rule_count=20, value_count=3)
+assert len(+seen) == 3, seen

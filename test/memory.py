@@ -15,20 +15,24 @@ def header(style_count, condition_count):
     return f"styles {styles}\nconditions {conditions}\nall {{ color: red }}\n"
 
 
-def verdicts(command, sheet):
-    """Returns the line that sums up each pair."""
+def run(arguments, sheet, exit_code=0):
     with tempfile.TemporaryFile("w+") as output:
         child = subprocess.Popen(
-            [os.environ["PROGRAM"], command, "-"], stdin=subprocess.PIPE, stdout=output, text=True
+            [os.environ["PROGRAM"], *arguments], stdin=subprocess.PIPE, stdout=output, text=True
         )
         child.stdin.write(sheet)
         child.stdin.close()
         _, status, usage = os.wait4(child.pid, 0)
-        assert status == 0
+        assert os.waitstatus_to_exitcode(status) == exit_code
         megabytes = usage.ru_maxrss * 1024 / 1e6
-        assert megabytes < MAX_MEGABYTES, f"{command} took {megabytes:,.0f} MB"
+        assert megabytes < MAX_MEGABYTES, f"{arguments[0]} took {megabytes:,.0f} MB"
         output.seek(0)
-        return output.read().split("closest pair first\n")[1].split("\n\n")[0].splitlines()
+        return output.read()
+
+
+def verdicts(command, sheet):
+    """Returns the line that sums up each pair."""
+    return run([command, "-"], sheet).split("closest pair first\n")[1].split("\n\n")[0].splitlines()
 
 
 for style_count, command in itertools.product([40, 100], ["diff", "report"]):
@@ -51,3 +55,18 @@ def check_drawn(command, style_count, condition_count):
 rng = random.Random(1)
 for style_count, condition_count in [(23, 24), (46, 22), (91, 20), (182, 18), (363, 16)]:
     check_drawn(rng.choice(["diff", "report"]), style_count, condition_count)
+
+
+def check_compare(style_count, condition_count):
+    """Each style gains a value with one condition, and with it a part overtakes its shorthand."""
+    sheet = header(style_count, condition_count) + "all { p-x: 0; p: 0 }\n"
+    rules = "".join(f"s{style} when c{style % condition_count} {{ p-x: 1 }}\n" for style in range(style_count))
+    with tempfile.NamedTemporaryFile("w", dir=".") as file:
+        print(sheet, file=file, flush=True)
+        summary = run(["compare", file.name, "-"], sheet + rules, exit_code=4).split("\n\n")[0]
+    half = 1 << (condition_count - 1)
+    assert summary.splitlines()[1:] == [f"  s{style} changed in {half:,} states: p-x, p" for style in range(style_count)]
+
+
+# Here too, a bit for each style and state would be over the limit by itself.
+check_compare(250, 24)

@@ -4,6 +4,7 @@ import os
 import random
 import re
 import subprocess
+import tempfile
 import time
 from collections import defaultdict
 
@@ -66,6 +67,18 @@ def run(command, sheet, seconds):
     return output
 
 
+def compare(before, after, seconds):
+    """Returns the exit code and the output."""
+    with tempfile.NamedTemporaryFile("w", dir=".") as file:
+        print(before, file=file, flush=True)
+        start = time.monotonic()
+        command = [os.environ["PROGRAM"], "compare", file.name, "-"]
+        done = subprocess.run(command, input=after, text=True, stdout=subprocess.PIPE)
+    took = time.monotonic() - start
+    assert took < seconds, f"compare took {took:.1f} s"
+    return done.returncode, done.stdout
+
+
 def read_rules(sheet):
     found = re.findall(r"^(.*?)(?: when (.*))? \{ (.*) \}$", sheet, re.M)
     return [
@@ -126,6 +139,27 @@ def check_report(sheet, seconds):
             assert values(short, on) == values(rules, on), on
 
 
+def check_compare(sheet, seconds):
+    """Compares a sheet with its shortened list, and with its rules in another order."""
+    code, output = compare(sheet, run("shorten", sheet, seconds), seconds)
+    assert code == 0 and output.splitlines()[1:] == [f"  {style} is unchanged" for style in STYLES]
+
+    lines = sheet.splitlines()
+    shuffled = "\n".join(lines[:3] + rng.sample(lines[3:], len(lines) - 3))
+    code, output = compare(sheet, shuffled, seconds)
+    assert code == 4
+    before, after = read_rules(sheet), read_rules(shuffled)
+    block = output.split("\n\nc\n")[1].split("\n\n")[0]
+    example = r"\n(?:    .*\n)+?    see it with: (.*) \("
+    for name, was, now, state in rng.choices(re.findall(r"^  (\S+): (\S+) before, (\S+) now" + example, block, re.M), k=10):
+        on = set(state.split())
+        assert was == values(before, on)["c", name] != values(after, on)["c", name] == now, state
+    for higher, lower, state in rng.choices(re.findall(r"^  (\S+) now outranks (\S+)" + example, block, re.M), k=10):
+        was, now = (ranked_winners(rules, set(state.split())) for rules in [before, after])
+        assert was.index(("c", lower)) < was.index(("c", higher)), state
+        assert now.index(("c", higher)) < now.index(("c", lower)), state
+
+
 # Each limit is about ten times what a command takes, to allow for a slow or busy machine.
 # Without --thorough or --optimized, scripts get a build that uses up much of that margin.
 check(300, 16, seconds=2)
@@ -153,3 +187,8 @@ for term_counts in [(1, 4), (6, 9)]:
         if not {"c3", "c15"} <= on:
             assert values(short, on) == values(rules, on), on
             assert ranked_winners(short, on) == ranked_winners(rules, on), on
+
+# The second sheet has one shorthand and 900 parts.
+for property_count, seconds in [(15, 5), (1000, 10)]:
+    sheet = re.sub(r"\bp(\d+):", r"p-\1:", make_sheet(10_000, 16, (1, 4), property_count))
+    check_compare(re.sub(r"\bp-\d*0:", "p:", sheet), seconds)
