@@ -1,11 +1,32 @@
 // Finds the states in which one property has overtaken another, between two versions of a style.
-import ./cascade { Entry }
+part proofs/contest
+
+import ./cascade { Entry, is_entry_of, is_unmatched, winner }
 import ./grid
+import ./meaning { is_allowed, outranks, ranks_higher }
 import ./row { Row, has_any, union, without }
-import ./selector { Selector }
+import ./selector { Selector, State }
+import ./sheet { Property, Sheet, Style }
+import ./survey { Survey, are_winners_of }
 
 // One style's winners for a property, and for its rival.
 pub data Contest { own: [Entry], rival: [Entry] }
+
+pub spec fn Contest.is_set(self, state: State) -> Bool {
+  not is_unmatched(@own, @own.size, state) and not is_unmatched(@rival, @rival.size, state)
+}
+
+// One of the property's own entries matches, and is above each of the rival's that does.
+pub spec fn Contest.is_led(self, state: State) -> Bool {
+  any own in @own {
+    own.selector.matches(state)
+      and every rival in @rival { not rival.selector.matches(state) or is_above(own, rival) }
+  }
+}
+
+spec fn is_above(a: Entry, b: Entry) -> Bool {
+  a.priority > b.priority or (a.priority == b.priority and a.slot > b.slot)
+}
 
 // An entry from either side of a contest.
 data Layer { terms: Selector, is_own: Bool }
@@ -13,6 +34,10 @@ data Layer { terms: Selector, is_own: Bool }
 // Returns the allowed states in which both properties are set in both versions, and the rival
 // ranked higher before but doesn't now. There are no rows if it's plain that there are none.
 pub simd fn overtaken(allowed: [Row], before: Contest, after: Contest) -> List<Row> {
+  claim every state: State {
+    grid.has(result, state) == (grid.has(allowed, state) and is_overtaken(before, after, state))
+  }
+
   var stacks = [before.own, before.rival, after.own, after.rival]
   if stacks.any(stack => stack.is_empty()) { return [] }
   (was, now) = (before.merged(), after.merged())
@@ -22,7 +47,25 @@ pub simd fn overtaken(allowed: [Row], before: Contest, after: Contest) -> List<R
   stacks.sort_by(stack => stack.size)
   var found = copy allowed
   for at, edit states in found {
-    for stack in stacks { states = matched(stack, at, states) }
+    invariant found.size == allowed.size
+      and (every i in at..found.size { found[i] == allowed[i] })
+      and every state: State {
+        Int(state) / 512 >= at
+          or grid.has(found, state)
+            == (grid.has(allowed, state) and is_overtaken(before, after, state))
+      }
+
+    for done, stack in stacks {
+      invariant every state: State {
+        Int(state) / 512 != at
+          or has(states, state)
+            == (has(allowed[at], state)
+              and every k in 0..done { not is_unmatched(stacks[k], stacks[k].size, state) })
+      }
+
+      states = matched(stack, at, states)
+    }
+
     states = led(now, at, states)
     states = without(states, led(was, at, states))
   }
@@ -32,15 +75,33 @@ pub simd fn overtaken(allowed: [Row], before: Contest, after: Contest) -> List<R
 
 // Lists the entries of both sides, strongest first.
 fn Contest.merged(self) -> List<Layer> {
+  claim every state: State { is_own_first(result, result.size, state) == @is_led(state) }
+
   var entries = @own.map(entry => (entry, true)) + @rival.map(entry => (entry, false))
-  entries.sort_by(((entry, _)) => (-entry.priority, -entry.slot))
-  entries.map(((entry, is_own)) => Layer { terms: entry.selector, is_own })
+  entries.sort_by(((entry, is_own)) => (-entry.priority, -entry.slot, is_own))
+  layers = entries.map(((entry, is_own)) => Layer { terms: entry.selector, is_own })
+  prove is_merging(self, entries, layers)
+  prove every state: State { is_own_first(layers, layers.size, state) == @is_led(state) } by {
+    first_match_leads(self, entries, layers, state)
+  }
+
+  layers
 }
 
 // Returns those of these states, in row `at`, that any of the entries matches.
 inline fn matched(stack: [Entry], at: Size, states: Row) -> Row {
+  claim every state: State {
+    Int(state) / 512 != at
+      or has(result, state) == (has(states, state) and not is_unmatched(stack, stack.size, state))
+  }
+
   var left = states
-  for entry in stack {
+  for done, entry in stack {
+    invariant every state: State {
+      Int(state) / 512 != at
+        or has(left, state) == (has(states, state) and is_unmatched(stack, done, state))
+    }
+
     if not has_any(left) { break }
     left = grid.stamp_in(entry.selector, at).outside(left)
   }
@@ -50,8 +111,19 @@ inline fn matched(stack: [Entry], at: Size, states: Row) -> Row {
 
 // Returns those of these states, in row `at`, whose first match is one of the property's own.
 inline fn led(layers: [Layer], at: Size, states: Row) -> Row {
+  claim every state: State {
+    Int(state) / 512 != at
+      or has(result, state) == (has(states, state) and is_own_first(layers, layers.size, state))
+  }
+
   var left = states, won = row.empty
-  for layer in layers {
+  for done, layer in layers {
+    invariant every state: State {
+      Int(state) / 512 != at
+        or (has(left, state) == (has(states, state) and none_matches(layers, done, state))
+          and has(won, state) == (has(states, state) and is_own_first(layers, done, state)))
+    }
+
     if not has_any(left) { break }
     stamp = grid.stamp_in(layer.terms, at)
     if layer.is_own { won = union(won, stamp.inside(left)) }

@@ -343,6 +343,8 @@ pub fn between(
   edit differing: [Row],
 ) -> Contrast {
   proved require grid.is_size(layout.allowed.size)
+  claim result.property == property and result.shows_only(layout, left, right)
+  claim every state: State { not is_seen(layout, left, right, state) or result.has(state) }
 
   own = Side { stack: left, palettes: palette.divide(layout, left) }
   other = Side { stack: right, palettes: palette.divide(layout, right) }

@@ -44,7 +44,7 @@ pub fn are_equivalent(before: Survey, after: Sheet) -> Bool {
   true
 }
 
-spec fn stacks_agree(states: Space, before: [Entry], after: [Entry]) -> Bool {
+pub spec fn stacks_agree(states: Space, before: [Entry], after: [Entry]) -> Bool {
   every state: State {
     not states.has(state) or value_in(before, state) == value_in(after, state)
   }

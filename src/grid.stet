@@ -44,6 +44,12 @@ pub proof fn matches_by_row_and_place(terms: Selector, state: State) {
 
 // Returns what the selector matches in row `at`.
 pub inline fn stamp_in(terms: Selector, at: Size) -> Stamp {
+  claim every state: State {
+    Int(state) / 512 != at or result.has(Int(state) % 512) == terms.matches(state)
+  } by {
+    matches_by_row_and_place(terms, state)
+  }
+
   stamp = Stamp.new(terms)
   missed = (Int(terms.on >> row_conditions) & ~at) | (Int(terms.off >> row_conditions) & at)
   Stamp { ..stamp, lanes: if missed == 0 { stamp.lanes } else { 0 } }

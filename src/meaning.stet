@@ -183,6 +183,53 @@ pub spec fn ranks_alike(before: Sheet, after: Sheet, style: Int) -> Bool {
   }
 }
 
+// The next four are about two versions of a sheet, which number their names alike.
+pub spec fn both_allow(before: Sheet, after: Sheet, state: State) -> Bool {
+  is_allowed(before, state) and is_allowed(after, state)
+}
+
+// The property has another value in the partner than it had in the style, or is unset in just one.
+pub spec fn value_changed(
+  before: Sheet,
+  style: Int,
+  after: Sheet,
+  partner: Int,
+  property: Int,
+  state: State,
+) -> Bool {
+  any value: Value {
+    has_value(before, style, property, state, value)
+      != has_value(after, partner, property, state, value)
+  }
+}
+
+// Two related properties are set in both versions, and the one that ranked lower now ranks higher.
+pub spec fn rank_changed(
+  before: Sheet,
+  style: Int,
+  after: Sheet,
+  partner: Int,
+  higher: Int,
+  lower: Int,
+  state: State,
+) -> Bool {
+  are_related(before.properties, higher, lower)
+    and ranks_higher(before, style, lower, higher, state)
+    and ranks_higher(after, partner, higher, lower, state)
+}
+
+pub spec fn is_unchanged(before: Sheet, style: Int, after: Sheet, partner: Int) -> Bool {
+  every state: State {
+    every property: Property {
+      not both_allow(before, after, state)
+        or (not value_changed(before, style, after, partner, property, state)
+          and every lower: Property {
+            not rank_changed(before, style, after, partner, property, lower, state)
+          })
+    }
+  }
+}
+
 // The sheets differ only in their rules.
 pub spec fn have_same_header(a: Sheet, b: Sheet) -> Bool {
   a.styles == b.styles

@@ -2,6 +2,7 @@
 // Which of two such declarations ranks higher matters, though each has the same value as before.
 import ./meaning { are_related, extends }
 import ./sheet { Declaration, Property, Rule }
+import ./transcript
 
 // The properties that are related to some other.
 pub type Related { flags: List<Bool> }
@@ -37,18 +38,40 @@ pub fn Related.new(names: [Text]) -> Related {
 
 // Lists each two related properties both ways round, in order.
 pub fn pairs(names: [Text]) -> List<(Property, Property)> {
+  require transcript.are_distinct(names)
+  claim every pair in result { are_related(names, pair.0, pair.1) }
+  claim every a: Property {
+    every b: Property {
+      if are_related(names, a, b) { result.has((a, b)) }
+    }
+  }
+
   known = Set.of(names)
+  prove known.keys() == names
   var found = List<(Property, Property)>()
   for property, name in names {
-    for stem in stems_of(name) {
-      other = known.position(stem) else continue
-      found.push((property, other))
-      found.push((other, property))
+    invariant every pair in found { are_related(names, pair.0, pair.1) }
+    invariant every a in 0..property {
+      every b in 0..names.size {
+        if extends(names[a], names[b]) { found.has((a, b)) and found.has((b, a)) }
+      }
     }
+
+    stems = known_stems(name, known)
+    found.append(stems.map(stem => (property, stem)))
+    found.append(stems.map(stem => (stem, property)))
   }
 
   found.sort()
   found
+}
+
+// Returns the positions of the name's stems that are in the set.
+fn known_stems(name: Str, known: Set<Text>) -> List<Size> {
+  claim every at in result { at < known.size and extends(name, known.keys()[at]) }
+  claim every at, stem in known.keys() { not extends(name, stem) or result.has(at) }
+
+  stems_of(name).filter_map(stem => Size(try known.position(stem)))
 }
 
 // The stems of `border-top-color` are `border` and `border-top`.
@@ -56,6 +79,8 @@ fn stems_of(name: Str) -> List<Str> {
   claim every stem: Text {
     if extends(name, stem) { result.has(stem) }
   }
+
+  claim every stem in result { extends(name, stem) }
 
   var stems = List<Str>()
   for end in 0..name.size - 1 {

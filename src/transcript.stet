@@ -40,13 +40,13 @@ fn is_same_name(names: [Text], at: Size, other_names: [Text], other_at: Size) ->
   at < names.size and other_at < other_names.size and names[at] == other_names[other_at]
 }
 
-spec fn has_no_repeat(names: [Text]) -> Bool {
+pub spec fn has_no_repeat(names: [Text]) -> Bool {
   every i in 0..names.size {
     every j in 0..names.size { i == j or names[i] != names[j] }
   }
 }
 
-fn are_distinct(names: [Text]) -> Bool {
+pub fn are_distinct(names: [Text]) -> Bool {
   claim if result { has_no_repeat(names) }
 
   var seen = Set<Text>()

@@ -156,15 +156,23 @@ proof fn sorting_ranks(sheet: Sheet, style: Int, property: Int, stack: [Entry], 
       not outranks(sheet, sorted[j].rule, sorted[j].slot, sorted[i].rule, sorted[i].slot)
     }
   } by {
-    priority_outranks(sheet, style, property, sorted[j], sorted[i])
+    priority_outranks(sheet, style, property, sorted[j], property, sorted[i])
   }
 }
 
-proof fn priority_outranks(sheet: Sheet, style: Int, property: Int, a: Entry, b: Entry) {
-  require is_entry_of(sheet, style, property, a), is_entry_of(sheet, style, property, b)
+pub proof fn priority_outranks(
+  sheet: Sheet,
+  style: Int,
+  property: Int,
+  a: Entry,
+  other_property: Int,
+  b: Entry,
+) {
+  require is_entry_of(sheet, style, property, a), is_entry_of(sheet, style, other_property, b)
   claim outranks(sheet, a.rule, a.slot, b.rule, b.slot)
     == (a.priority > b.priority
       or (a.priority == b.priority and a.rule == b.rule and a.slot > b.slot))
+  claim a.priority != b.priority or a.rule == b.rule
 
   own = (
     sheet.rules[a.rule].declarations[a.slot].is_important,

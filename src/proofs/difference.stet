@@ -1,7 +1,7 @@
 part of difference
 
 // The stacks give different values in this allowed state.
-spec fn is_seen(layout: Layout, left: [Entry], right: [Entry], state: State) -> Bool {
+pub spec fn is_seen(layout: Layout, left: [Entry], right: [Entry], state: State) -> Bool {
   grid.has(layout.allowed, state) and value_in(left, state) != value_in(right, state)
 }
 
@@ -17,7 +17,7 @@ spec fn is_like(
       and value_in(right, state) == value_in(right, example))
 }
 
-spec fn Contrast.shows_only(self, layout: Layout, left: [Entry], right: [Entry]) -> Bool {
+pub spec fn Contrast.shows_only(self, layout: Layout, left: [Entry], right: [Entry]) -> Bool {
   every found in @differences {
     is_seen(layout, left, right, found.example) and every state: State {
       not @lists(found, state) or is_like(layout, left, right, state, found.example)
@@ -376,7 +376,7 @@ spec fn is_result_of(styles: [Style], pair: Pair, comparison: Comparison) -> Boo
 }
 
 // The stack gives the style's value in each allowed state.
-spec fn gives_values(sheet: Sheet, style: Style, property: Property, stack: [Entry]) -> Bool {
+pub spec fn gives_values(sheet: Sheet, style: Style, property: Property, stack: [Entry]) -> Bool {
   every state: State {
     every value: Value {
       not is_allowed(sheet, state)
@@ -386,7 +386,12 @@ spec fn gives_values(sheet: Sheet, style: Style, property: Property, stack: [Ent
   }
 }
 
-proof fn winners_give_values(survey: Survey, style: Style, property: Property, winners: [Entry]) {
+pub proof fn winners_give_values(
+  survey: Survey,
+  style: Style,
+  property: Property,
+  winners: [Entry],
+) {
   require are_winners_of(survey.space, survey.ranked.stack_at(style, property), winners)
   claim gives_values(survey.sheet, style, property, winners)
 

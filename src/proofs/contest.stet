@@ -1,0 +1,145 @@
+part of contest
+
+pub spec fn is_overtaken(before: Contest, after: Contest, state: State) -> Bool {
+  before.is_set(state) and after.is_set(state) and after.is_led(state) and not before.is_led(state)
+}
+
+// The row has the state's place, whichever row the state is in.
+spec fn has(states: Row, state: State) -> Bool { row.has(states, Int(state) % 512) }
+
+spec fn none_matches(layers: [Layer], count: Int, state: State) -> Bool {
+  every at in 0..min(count, layers.size) { not layers[at].terms.matches(state) }
+}
+
+// The first match is among the first `count` layers, and is one of the property's own.
+spec fn is_own_first(layers: [Layer], count: Int, state: State) -> Bool {
+  any at in 0..min(count, layers.size) {
+    layers[at].is_own and layers[at].terms.matches(state) and none_matches(layers, at, state)
+  }
+}
+
+// The entries are those of both sides in order, with the rival's first in a tie.
+spec fn is_merging(contest: Contest, entries: [(Entry, Bool)], layers: [Layer]) -> Bool {
+  layers.size == entries.size
+    and (every at, layer in layers {
+      layer.terms == entries[at].0.selector and layer.is_own == entries[at].1
+    })
+    and (every one in entries {
+      if one.1 { contest.own.has(one.0) } else { contest.rival.has(one.0) }
+    })
+    and (every entry in contest.own { entries.has((entry, true)) })
+    and (every entry in contest.rival { entries.has((entry, false)) })
+    and every j in 0..entries.size {
+      every i in 0..j {
+        not is_above(entries[j].0, entries[i].0)
+          and (not entries[i].1 or entries[j].1 or is_above(entries[i].0, entries[j].0))
+      }
+    }
+}
+
+proof fn first_match_leads(
+  contest: Contest,
+  entries: [(Entry, Bool)],
+  layers: [Layer],
+  state: State,
+) {
+  require is_merging(contest, entries, layers)
+  claim is_own_first(layers, layers.size, state) == contest.is_led(state)
+
+  if layers.find_where(layer => layer.terms.matches(state)) is some(first) {
+    prove is_own_first(layers, layers.size, state) == layers[first].is_own
+    prove contest.is_led(state) == layers[first].is_own
+  }
+}
+
+// The entries are all this property's, and the first that matches is the declaration that wins.
+spec fn are_entries_for(
+  sheet: Sheet,
+  style: Style,
+  property: Property,
+  entries: [Entry],
+  state: State,
+) -> Bool {
+  (every entry in entries { is_entry_of(sheet, style, property, entry) })
+    and cascade.is_winner(sheet, style, property, state, winner(entries, state))
+}
+
+proof fn winners_are_entries(
+  survey: Survey,
+  style: Style,
+  property: Property,
+  entries: [Entry],
+  state: State,
+) {
+  spec stack = survey.ranked.stack_at(style, property)
+
+  require are_winners_of(survey.space, stack, entries), is_allowed(survey.sheet, state)
+
+  claim are_entries_for(survey.sheet, style, property, entries, state)
+
+  unfold are_winners_of(survey.space, stack, entries)
+  cascade.first_match_is_winner(survey.sheet, style, property, stack, state)
+  prove every entry in entries {
+    every other: State {
+      if winner(stack, other) == entry { is_entry_of(survey.sheet, style, property, entry) }
+    }
+  } by {
+    cascade.first_match_wins(survey.sheet, style, property, stack, other)
+  }
+}
+
+proof fn winner_is_highest(
+  sheet: Sheet,
+  style: Style,
+  property: Property,
+  entries: [Entry],
+  state: State,
+  best: Entry,
+) {
+  require are_entries_for(sheet, style, property, entries, state), winner(entries, state) == best
+  claim entries.has(best) and best.selector.matches(state)
+  claim every entry in entries {
+    not (entry.selector.matches(state) and is_above(entry, best))
+  } by {
+    prove meaning.wins(sheet, style, property, state, best.rule, best.slot)
+    cascade.priority_outranks(sheet, style, property, entry, property, best)
+  }
+}
+
+// Where both are set, the property that leads is the one that ranks higher.
+pub proof fn leader_ranks_higher(
+  survey: Survey,
+  style: Style,
+  own: Property,
+  rival: Property,
+  contest: Contest,
+  state: State,
+) {
+  spec sheet = survey.sheet
+
+  require own != rival, is_allowed(sheet, state)
+  require are_winners_of(survey.space, survey.ranked.stack_at(style, own), contest.own),
+    are_winners_of(survey.space, survey.ranked.stack_at(style, rival), contest.rival)
+
+  claim ranks_higher(sheet, style, own, rival, state)
+    == (contest.is_set(state) and contest.is_led(state))
+  claim ranks_higher(sheet, style, rival, own, state)
+    == (contest.is_set(state) and not contest.is_led(state))
+
+  winners_are_entries(survey, style, own, contest.own, state)
+  winners_are_entries(survey, style, rival, contest.rival, state)
+  if winner(contest.own, state) is some(a) and winner(contest.rival, state) is some(b) {
+    winner_is_highest(sheet, style, own, contest.own, state, a)
+    winner_is_highest(sheet, style, rival, contest.rival, state, b)
+    cascade.priority_outranks(sheet, style, own, a, rival, b)
+    cascade.priority_outranks(sheet, style, rival, b, own, a)
+    prove contest.is_led(state) == is_above(a, b)
+    prove is_above(b, a) == not is_above(a, b)
+    prove meaning.wins(sheet, style, own, state, a.rule, a.slot)
+      and meaning.wins(sheet, style, rival, state, b.rule, b.slot)
+    prove ranks_higher(sheet, style, own, rival, state)
+      == outranks(sheet, a.rule, a.slot, b.rule, b.slot)
+    prove ranks_higher(sheet, style, rival, own, state)
+      == outranks(sheet, b.rule, b.slot, a.rule, a.slot)
+  }
+}
