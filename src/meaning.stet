@@ -263,3 +263,55 @@ pub spec fn look_the_same(a: Sheet, b: Sheet) -> Bool {
     }
   }
 }
+
+// Like `ranks_higher`, but by name.
+pub spec fn shows_higher(
+  sheet: Sheet,
+  style: Int,
+  state: State,
+  property: Text,
+  other: Text,
+) -> Bool {
+  any a in 0..sheet.properties.size {
+    any b in 0..sheet.properties.size {
+      sheet.properties[a] == property
+        and sheet.properties[b] == other
+        and ranks_higher(sheet, style, a, b, state)
+    }
+  }
+}
+
+// Each state is one of its own sheet's, and they agree about each condition that both declare.
+pub spec fn is_same_state(sheet: Sheet, own: State, wide: Sheet, state: State) -> Bool {
+  own < 1 << sheet.conditions.size
+    and state < 1 << wide.conditions.size
+    and every c, name in sheet.conditions {
+      every w, other in wide.conditions { name != other or has_bit(own, c) == has_bit(state, w) }
+    }
+}
+
+// The wide sheet has the other's conditions, and perhaps more, which it ignores. By name, it allows
+// the same states, and gives the same values and ranks.
+pub spec fn is_widening(sheet: Sheet, wide: Sheet) -> Bool {
+  wide.styles == sheet.styles
+    and (every name in sheet.conditions { wide.conditions.has(name) })
+    and every own: State {
+      every state: State {
+        not is_same_state(sheet, own, wide, state) or mean_the_same(sheet, own, wide, state)
+      }
+    }
+}
+
+pub spec fn mean_the_same(sheet: Sheet, own: State, wide: Sheet, state: State) -> Bool {
+  is_allowed(sheet, own) == is_allowed(wide, state) and every style: Style {
+    every property: Text {
+      (every value: Text {
+        shows(sheet, style, own, property, value) == shows(wide, style, state, property, value)
+      })
+        and every other: Text {
+          shows_higher(sheet, style, own, property, other)
+            == shows_higher(wide, style, state, property, other)
+        }
+    }
+  }
+}
