@@ -59,7 +59,6 @@ fn renumbered(sheet: Sheet, names: Sheet) -> Sheet {
     values: positions(sheet.values, names.values),
   }
 
-  prove numbering.is_for(sheet, names)
   wide = Sheet {
     ..names,
     styles: sheet.styles,
@@ -77,7 +76,6 @@ fn positions(own: [Text], names: [Text]) -> List<Size> {
   claim are_positions(result, own, names)
 
   known = Set.of(names)
-  prove known.keys() == names
   own.map(name => known.position(name) else panic("the names include the sheet's own"))
 }
 

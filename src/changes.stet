@@ -243,8 +243,6 @@ fn Versions.compare_all(self, partners: [Style?]) -> List<Match?> {
   if partners.is_empty() { return matches }
   chunk_size = partners.size.ceil_div(max_threads(@layout.allowed.size))
   matches.parallel_chunks(chunk_size, (start, edit chunk) => {
-    invariant every style in 0..start { @is_match(style, partners[style], matches[style]) }
-
     for at, edit found in chunk { found = @compare(start + at, partners[start + at]) }
   })
 

@@ -80,7 +80,6 @@ fn Contest.merged(self) -> List<Layer> {
   var entries = @own.map(entry => (entry, true)) + @rival.map(entry => (entry, false))
   entries.sort_by(((entry, is_own)) => (-entry.priority, -entry.slot, is_own))
   layers = entries.map(((entry, is_own)) => Layer { terms: entry.selector, is_own })
-  prove is_merging(self, entries, layers)
   prove every state: State { is_own_first(layers, layers.size, state) == @is_led(state) } by {
     first_match_leads(self, entries, layers, state)
   }

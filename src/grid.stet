@@ -46,8 +46,6 @@ pub proof fn matches_by_row_and_place(terms: Selector, state: State) {
 pub inline fn stamp_in(terms: Selector, at: Size) -> Stamp {
   claim every state: State {
     Int(state) / 512 != at or result.has(Int(state) % 512) == terms.matches(state)
-  } by {
-    matches_by_row_and_place(terms, state)
   }
 
   stamp = Stamp.new(terms)

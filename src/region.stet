@@ -37,10 +37,6 @@ pub simd fn describe(layout: Layout, states: [Row]) -> Region? {
   var space = Cover.new(layout)
   space.clear()
   for k, lane in layout.lanes {
-    invariant space.fits(layout)
-      and space.is_labeled_up_to(k, 0)
-      and is_marked_up_to(space, layout, states, k, 0)
-
     for at, own in states {
       invariant space.fits(layout)
         and space.is_labeled_up_to(k, at)

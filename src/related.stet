@@ -50,7 +50,6 @@ pub fn pairs(names: [Text]) -> List<(Property, Property)> {
   prove known.keys() == names
   var found = List<(Property, Property)>()
   for property, name in names {
-    invariant every pair in found { are_related(names, pair.0, pair.1) }
     invariant every a in 0..property {
       every b in 0..names.size {
         if extends(names[a], names[b]) { found.has((a, b)) and found.has((b, a)) }

@@ -135,7 +135,6 @@ proof fn renumbering_widens(sheet: Sheet, wide: Sheet, numbering: Numbering) {
     }
   } by {
     prove numbering.pairs(own, state)
-    prove is_allowed(sheet, own) == is_allowed(wide, state)
     prove every style: Style {
       every property: Text {
         (every value: Text {

@@ -160,23 +160,4 @@ proof fn undeclared_is_unchanged(
 proof fn nothing_listed_is_no_change(found: Match, before: Sheet, style: Style, after: Sheet) {
   require found.is_exact(before, style, after)
   claim found.is_unchanged() == is_unchanged(before, style, after, found.partner)
-
-  if found.contrasts.first() is some(contrast) {
-    unfold is_true(contrast, before, style, after, found.partner)
-    prove value_changed(
-      before,
-      style,
-      after,
-      found.partner,
-      contrast.property,
-      contrast.differences[0].example,
-    )
-  }
-
-  if found.upsets.first() is some(upset) {
-    unfold upset.is_true(before, style, after, found.partner)
-    prove rank_changed(
-      before, style, after, found.partner, upset.higher, upset.lower, upset.states.example,
-    )
-  }
 }

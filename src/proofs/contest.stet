@@ -77,15 +77,7 @@ proof fn winners_are_entries(
 
   claim are_entries_for(survey.sheet, style, property, entries, state)
 
-  unfold are_winners_of(survey.space, stack, entries)
   cascade.first_match_is_winner(survey.sheet, style, property, stack, state)
-  prove every entry in entries {
-    every other: State {
-      if winner(stack, other) == entry { is_entry_of(survey.sheet, style, property, entry) }
-    }
-  } by {
-    cascade.first_match_wins(survey.sheet, style, property, stack, other)
-  }
 }
 
 proof fn winner_is_highest(
@@ -101,7 +93,6 @@ proof fn winner_is_highest(
   claim every entry in entries {
     not (entry.selector.matches(state) and is_above(entry, best))
   } by {
-    prove meaning.wins(sheet, style, property, state, best.rule, best.slot)
     cascade.priority_outranks(sheet, style, property, entry, property, best)
   }
 }
@@ -134,12 +125,7 @@ pub proof fn leader_ranks_higher(
     cascade.priority_outranks(sheet, style, own, a, rival, b)
     cascade.priority_outranks(sheet, style, rival, b, own, a)
     prove contest.is_led(state) == is_above(a, b)
-    prove is_above(b, a) == not is_above(a, b)
     prove meaning.wins(sheet, style, own, state, a.rule, a.slot)
       and meaning.wins(sheet, style, rival, state, b.rule, b.slot)
-    prove ranks_higher(sheet, style, own, rival, state)
-      == outranks(sheet, a.rule, a.slot, b.rule, b.slot)
-    prove ranks_higher(sheet, style, rival, own, state)
-      == outranks(sheet, b.rule, b.slot, a.rule, a.slot)
   }
 }
