@@ -159,7 +159,7 @@ pub spec fn is_same(before: Sheet, after: Sheet, partners: [Style?]) -> Bool {
     and every state: State { is_allowed(before, state) == is_allowed(after, state) }
 }
 
-// `shorten` claims the second case of its result.
+// A sheet has no change from itself, or from a list that meets the claims of `shorten`.
 pub proof fn copies_are_the_same(sheet: Sheet, other: Sheet, partners: [Style?]) {
   require other == sheet
     or (have_same_header(sheet, other)
@@ -172,7 +172,8 @@ pub proof fn copies_are_the_same(sheet: Sheet, other: Sheet, partners: [Style?])
 // `partners` has the new style, if any, that each old style is compared with.
 pub fn find(before: Survey, after: Survey, partners: [Style?]) -> Changes {
   require before.sheet.conditions == after.sheet.conditions,
-    before.sheet.properties == after.sheet.properties
+    before.sheet.properties == after.sheet.properties,
+    before.sheet.values == after.sheet.values
   claim result.matches.size == partners.size and every style, found in result.matches {
     found?.partner == partners[style]
       and if found is some(own) { own.is_exact(before.sheet, style, after.sheet) }

@@ -1,4 +1,4 @@
-// untangle COMMAND FILE
+// untangle COMMAND FILE...
 //
 // Reads a list of style rules, and answers one question about it, or compares two such lists.
 import cli
