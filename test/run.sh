@@ -16,3 +16,11 @@ grep -q '^Dead rules: 4 of 33$' out
 grep -q 'primary and cta differ ONLY BY ACCIDENT, in 1,536 states: background' out
 grep -q 'from 33 rules (46 declarations) to 24 rules (32 declarations)' out
 test "$("$PROGRAM" shorten "$buttons" | "$PROGRAM" dead -)" = "Dead rules: 0 of 24"
+
+"$PROGRAM" shorten "$buttons" | "$PROGRAM" compare "$buttons" - > out
+test "$(grep -c ' is unchanged$' out)" = 5
+
+code=0
+sed 's/progress !important/progress/' "$buttons" | "$PROGRAM" compare "$buttons" - > out || code=$?
+test "$code" = 4
+test "$(grep -c '^  cursor: progress before, ' out)" -ge 5
