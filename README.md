@@ -1,8 +1,9 @@
 # untangle
 
 Reads a list of overlapping style rules, and reports the rules that never win, the exact differences
-between styles, and a shorter list that means the same. It looks at every state: each combination of
-conditions is one bit of a mask, and each rule in turn subtracts the states that it wins.
+between styles, and a shorter list that means the same. After an edit, it says what changed. It looks
+at every state: each combination of conditions is one bit of a mask, and each rule in turn subtracts
+the states that it wins.
 
     stet build -o untangle
 
@@ -13,6 +14,7 @@ conditions is one bit of a mask, and each rule in turn subtracts the states that
 | `./untangle shorten examples/buttons.rules` | A shorter list, in the same notation |
 | `./untangle report examples/buttons.rules` | All three |
 | `./untangle show examples/buttons.rules hovered disabled small` | Every style with just those conditions on |
+| `./untangle compare old.rules new.rules cta=primary` | What changed between two versions of a sheet |
 
 The file can be `-`, for standard input. To compare only some styles, name them:
 
@@ -26,8 +28,9 @@ The file can be `-`, for standard input. To compare only some styles, name them:
         see it with: hovered disabled small (line 21 against line 26)
         accident: both styles have both rules, and rank them differently
 
-The exit code is 0 whatever is found, 1 for a mistake in the file, 2 for a wrong command line or a
-file that can't be read, and 3 if the output can't be written.
+The exit code is 1 for a mistake in a file, 2 for a wrong command line or a file that can't be read,
+3 if the output can't be written, and 4 if `compare` finds a change. Otherwise it's 0, whatever is
+found.
 
 `bench/load.py FOLDER ./untangle` times `report` on sheets of 2,000 and 8,000 rules over sixteen
 conditions. Each further condition, up to 24, doubles the size of every mask. Shortening takes
@@ -37,6 +40,52 @@ minutes for a rule for each of 65,536 states.
 `diff` compares a few styles at a time, so its memory doesn't grow with pairs times states. With 24
 conditions, 100 styles that each have a rule of their own take about 370 MB and 30 s. It needs more
 for a long answer, or where one style gives a property more than ten values.
+
+## Comparing two versions
+
+`untangle compare OLD NEW [RENAMES...]` reports every change between two files, one of which can be
+`-`. It exits with 0 if every old style is unchanged, none was added, and the same states are allowed.
+Otherwise it exits with 4, so that a script can stop a bad edit.
+
+    $ ./untangle compare old.rules new.rules cta=primary
+    Compared in 6 states that both files allow
+      primary is unchanged
+      cta as primary changed in 4 states: color, padding, padding-left
+      ghost was removed
+      link was added
+
+    Allowed states
+      2 states only in the old file
+        when small and large
+        see it with: small large
+
+    cta as primary
+      color: white before, (unset) now
+        when small
+        see it with: small (line 4 against no rule)
+      padding-left now outranks padding
+        when icon
+        see it with: icon (line 7 over line 6)
+
+- Styles, conditions and properties match by name, in any order. The rename `cta=primary` makes NEW's
+  `primary` the partner of OLD's `cta`, and several old styles may share a partner. An old style
+  without one was removed, and a new style that's nobody's partner was added. A rename that's
+  malformed, names an unknown style or repeats an old one is refused, with code 2.
+- States range over OLD's conditions and then NEW's others. More than 24 in all are refused, with code
+  2. A file ignores those that it doesn't declare, so leave them out when you give an example to `show`.
+- Partners are compared in the states that both files allow. A style changed in a state if any
+  property's value differs, unset included. It also changed if two [related](#shorthands) properties
+  are both set in both files, and a different one ranks higher. **A change of rank can be harmless,**
+  as with `border` and `border-radius`, which don't affect each other. One between properties whose
+  names aren't related, such as `font` and `line-height`, isn't reported.
+- `against` gives the winner's line in OLD and then in NEW, and `over` gives both winners' lines in
+  NEW. `when` lines may also match states that neither file allows and, under a style, those that
+  only one does.
+
+With sixteen conditions and 10,000 rules, `compare` usually takes under half a second. It can take 1
+to 3 s if one shorthand has thousands of rules and thousands of parts. With 24 conditions, 100 styles
+that all changed take about 170 MB and 9 s. As in `diff`, it needs more for a long answer, or where a
+property that changed has more than ten values in one style: 1 GB for 300 values.
 
 ## The notation
 
@@ -102,6 +151,15 @@ its terms, and src/proofs/ has the lemmas behind them.
   property the same value in every allowed state, or leaves it unset in both (`are_equivalent`).
 - A second check passes only if, wherever two related properties are both set, the same one ranks
   higher in both lists (`ranks.are_kept`).
+- `compare` first numbers both files' names alike. That leaves each file with the same allowed states,
+  values and ranks, by name (`alignment.align`).
+- Given each old style's partner, `compare` finds every change of value or rank in the states that
+  both files allow, the added styles, and the states that only one file allows, and nothing else. Each
+  change of value, rank or allowed states can be seen in its example. Of the states that are compared,
+  its `when` lines match only those with the same change, and none is missed. The answer is empty
+  just if nothing changed (`changes.find`).
+- A sheet has no change from itself, or from a shortened list that passes both checks
+  (`copies_are_the_same`). That's about the list before it's printed.
 
 **Checked on every run,** by code that's proved. The program panics if one of these checks fails:
 - The shortened list passes both checks, and has no more rules or declarations than yours
@@ -115,7 +173,10 @@ shortened text, they end before an answer is put into words. They cover the runs
 don't say that a run won't panic, or how long it takes.
 
 **Only tested:**
-- Reading a sheet and the command line, and the wording of `dead`, `diff` and `show`.
+- Reading a sheet and the command line, and the wording of `dead`, `diff`, `show` and `compare`.
+- Finding each style's partner from the names and renames, the lines that `compare` cites, its limit
+  of 24 conditions, and that an empty answer gives exit code 0 and any other 4.
+- That comparing a sheet with the printed text of its shortened list finds no change.
 - That shortening passes its checks, and makes a list shorter.
 - That related properties keep just their winning declarations, unchanged and in order, and that no
   others are taken for related. The claim about their ranks is on the list, and not on its text.
@@ -124,8 +185,10 @@ don't say that a run won't panic, or how long it takes.
   the counts of states, and the order of everything.
 - Speed, with time limits on 10,000 rules, on lists with a rule for each of 1,024 states, and on 24
   conditions (test/size.py).
-- Memory, with a limit of 500 MB on 23 to 363 styles and 16 to 24 conditions (test/memory.py).
+- Memory, with a limit of 500 MB on 23 to 363 styles and 16 to 24 conditions, and for `compare` on
+  250 styles and 24 conditions (test/memory.py).
 
 The tests compare the answers with a model that looks at one state at a time, up to eight conditions,
 and with the plain versions in src/plain/, up to twelve. They spread small sheets over as many as 20.
-test/exact.py checks the built program's `report` in every state, on 30 sheets of 9 to 24 conditions.
+test/exact.py checks the built program's `report` in every state, on 30 sheets of 9 to 24 conditions,
+and its `compare` on 26 pairs of them.
