@@ -1,7 +1,15 @@
 # Notes
 
 ## Open questions
-None.
+- Is it right that grouping gives way where it would change a button? A later rule wins a tie, so
+  moving `all when disabled { color: gray }` above `primary when hovered { color: navy }` would turn a
+  hovered, disabled button navy. Rules 1 and 8 outrank the order that was asked for, so on just such
+  sheets a style's rules can still be in several places, as they are for examples/buttons.rules.
+  Grouping those fully would mean rewording rules, which rule 12 forbids.
+- May grouping swap related declarations where no rank that rule 8 covers would change? The list used
+  to keep all of a style's in order. Now `all { padding: 8px }` goes above an earlier
+  `a when icon { padding-left: 0 }`, and `border-top` may pass `border-color`, as they aren't related
+  to each other.
 
 ## Rules that must always hold
 1. The shortened list gives every property the same value in every allowed state, and leaves unset
@@ -22,6 +30,8 @@ None.
     just when there's none. A change is another value, another order of two related properties that
     are set in both files, a style that's removed or added, or a state that only one file allows.
 11. A sheet compared with itself, or with its shortened list, is unchanged.
+12. Grouping the shortened list by style only moves whole rules, and those that name the same styles
+    stay in order.
 
 ## Other rules
 - A sheet with more than 24 conditions is refused. Styles and rules have no limit.
@@ -38,9 +48,12 @@ None.
   lowest-numbered state, so no condition can be turned off without leaving it.
 - The shortened list may not be the shortest possible. It drops comments, and may reorder rules and
   drop conditions or `!important`, so it relies on the constraints being true.
-- A dead declaration is enough to make its property related. The order that's kept is that of all of
-  a style's related declarations, even two that aren't related to each other. One that wins in any
-  of its rule's styles is kept in all of them, and its whole rule keeps its conditions.
+- The list is grouped in just the order that was asked for, unless that order would break rule 1 or 8.
+  Then it's filled from the bottom: each place gets the rule that belongs lowest, of those that can go
+  there. A rule that names every style is in the first group, however it was written.
+- A dead declaration is enough to make its property related. Until the list is grouped, all of a
+  style's related declarations stay in order, even two that aren't related to each other. One that
+  wins in any of its rule's styles is kept in all of them, and its whole rule keeps its conditions.
 - Names have ASCII letters, digits, `-` and `_`, and case matters. Styles are declared before the
   first rule, and conditions before they're used. They can't share a name or be a keyword.
 - A line ends at LF, CR LF or CR, and a file may mix them.
