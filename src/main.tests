@@ -115,8 +115,11 @@ test "shorten prints a whole sheet" with scenarios {
     never hovered and dark
 
     solid, copy \{ color: blue }
+
     solid when hovered \{ color: navy }
+
     solid, copy when disabled \{ color: gray }
+
     copy when hovered \{ color: navy }
     copy \{ border: none }
     """

@@ -7,8 +7,11 @@ pub fn sheet_text(sheet: Sheet) -> Text {
   if sheet.styles.size > 0 { text.add("styles {sheet.styles.join(", ")}\n") }
   if sheet.conditions.size > 0 { text.add("conditions {sheet.conditions.join(", ")}\n") }
   for constraint in sheet.constraints { text.add("{constraint_text(sheet, constraint)}\n") }
-  if sheet.rules.size > 0 { text.add("\n") }
-  for rule in sheet.rules { text.add("{rule_text(sheet, rule)}\n") }
+  for at, rule in sheet.rules {
+    if at == 0 or rule.styles != sheet.rules[at - 1].styles { text.add("\n") }
+    text.add("{rule_text(sheet, rule)}\n")
+  }
+
   text
 }
 

@@ -33,8 +33,11 @@ const tidy = """
   at most one of x, y
 
   all \{ p: 1 }
+
   a, c when not x and y \{ p: 2 !important; q: f(1; 2) }
+
   b \{}
+  b when x \{ q: 3 }
 
   """
 
