@@ -24,7 +24,7 @@ pub spec fn Contest.is_led(self, state: State) -> Bool {
   }
 }
 
-spec fn is_above(a: Entry, b: Entry) -> Bool {
+pub fn is_above(a: Entry, b: Entry) -> Bool {
   a.priority > b.priority or (a.priority == b.priority and a.slot > b.slot)
 }
 

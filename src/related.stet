@@ -65,6 +65,24 @@ pub fn pairs(names: [Text]) -> List<(Property, Property)> {
   found
 }
 
+// Lists, for each property, those whose names extend its own.
+pub fn parts(names: [Text]) -> List<List<Property>> {
+  require transcript.are_distinct(names)
+  claim result.size == names.size and every stem, own in result {
+    every part: Property {
+      own.has(part) == (part < names.size and extends(names[part], names[stem]))
+    }
+  }
+
+  known = Set.of(names)
+  var found = List.filled(names.size, List<Property>())
+  for part, name in names {
+    for stem in known_stems(name, known) { found[stem].push(part) }
+  }
+
+  found
+}
+
 // Returns the positions of the name's stems that are in the set.
 fn known_stems(name: Str, known: Set<Text>) -> List<Size> {
   claim every at in result { at < known.size and extends(name, known.keys()[at]) }

@@ -1,0 +1,29 @@
+import random
+import ./model
+import ./parser
+
+fn sheet_of(rules: Str) -> Sheet { parser.parse("styles a, b conditions x, y\n{rules}") }
+
+test "the check refuses a move only if it changes which of two related properties is higher" {
+  before = Survey.new(sheet_of(`all { p: 0 } b when x { p-x: 1 } all when y { p: 2 }`))
+  expect rank_alike(before, before.sheet)
+  expect not rank_alike(before, sheet_of(`b when y { p: 2 } b when x { p-x: 1 } all { p: 0 }`))
+  expect rank_alike(
+    before,
+    sheet_of(`a when y { p: 2 } b when x { p-x: 1 } b when y { p: 2 } all { p: 0 }`),
+  )
+}
+
+test "the check passes a reordered sheet just if the model ranks it alike" (seed: u64) {
+  before = model.shorthand_sheet(seed)
+  var rng = random.new(seed), after = copy before
+  for _ in 0..min(after.rules.size, 1 + rng.below(4)) {
+    after.rules.swap(rng.below(after.rules.size), rng.below(after.rules.size))
+    if rng.below(3) == 0 {
+      after.rules[rng.below(after.rules.size)].declarations.reverse()
+    }
+  }
+
+  expect rank_alike(Survey.new(before), after)
+    == (model.all_contests(after) == model.all_contests(before))
+}
