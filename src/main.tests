@@ -126,6 +126,254 @@ test "shorten prints a whole sheet" with scenarios {
   with_tool(() => { expect run_command("shorten in") == printed(expected) })
 }
 
+test "shorten puts the rules for every style first, and then each style's own" with scenarios {
+  input = """
+    styles primary, cta
+    conditions hovered, disabled
+    cta \{ background: green }
+    primary \{ background: blue }
+    all \{ radius: 6px }
+    primary when hovered \{ background: navy }
+    all when disabled \{ cursor: not-allowed }
+    """
+  expected = """
+    // Shortened from 5 rules (5 declarations) to 5 rules (5 declarations).
+    styles primary, cta
+    conditions hovered, disabled
+
+    all \{ radius: 6px }
+    all when disabled \{ cursor: not-allowed }
+
+    primary \{ background: blue }
+    primary when hovered \{ background: navy }
+
+    cta \{ background: green }
+    """
+  with_tool(() => {
+    expect run_command("shorten -", input: input) == printed(expected)
+  })
+}
+
+test "shorten puts rules for more styles first, and ties go by the styles line" with scenarios {
+  input = """
+    styles primary, cta, danger, ghost
+    conditions hovered, focused, small, icon, wide
+    ghost when hovered \{ color: skyblue }
+    cta, danger when small \{ weight: 600 }
+    danger, primary when icon \{ gap: 4px }
+    cta, danger, ghost when wide \{ width: 100% }
+    primary, cta when hovered \{ shadow: soft }
+    ghost, danger, cta, primary when focused \{ outline: 2px solid blue }
+    primary \{ color: white }
+    """
+  expected = """
+    // Shortened from 7 rules (7 declarations) to 7 rules (7 declarations).
+    styles primary, cta, danger, ghost
+    conditions hovered, focused, small, icon, wide
+
+    all when focused \{ outline: 2px solid blue }
+
+    cta, danger, ghost when wide \{ width: 100% }
+
+    primary, cta when hovered \{ shadow: soft }
+
+    primary, danger when icon \{ gap: 4px }
+
+    cta, danger when small \{ weight: 600 }
+
+    primary \{ color: white }
+
+    ghost when hovered \{ color: skyblue }
+    """
+  with_tool(() => {
+    expect run_command("shorten -", input: input) == printed(expected)
+  })
+}
+
+test "shorten keeps the order of rules that name the same styles" with scenarios {
+  input = """
+    styles secondary, danger
+    conditions hovered, dark, small, large
+    at most one of small, large
+    danger when hovered and dark \{ background: pink }
+    secondary when dark \{ color: white }
+    danger \{ background: red }
+    all when large \{ padding: 12px }
+    secondary \{ color: black }
+    danger when hovered \{ background: maroon }
+    all when small \{ padding: 4px }
+    """
+  expected = """
+    // Shortened from 7 rules (7 declarations) to 7 rules (7 declarations).
+    styles secondary, danger
+    conditions hovered, dark, small, large
+    at most one of small, large
+
+    all when large \{ padding: 12px }
+    all when small \{ padding: 4px }
+
+    secondary when dark \{ color: white }
+    secondary \{ color: black }
+
+    danger when hovered and dark \{ background: pink }
+    danger \{ background: red }
+    danger when hovered \{ background: maroon }
+    """
+  with_tool(() => {
+    expect run_command("shorten -", input: input) == printed(expected)
+  })
+}
+
+test "shorten groups the rules that are left after joining and dropping" with scenarios {
+  input = """
+    styles primary, cta, ghost
+    conditions hovered, pressed, disabled
+    never pressed and disabled
+    ghost \{ color: blue }
+    cta \{ background: blue; weight: 700 }
+    primary \{ background: blue; weight: 700 }
+    ghost when pressed and disabled \{ color: pink }
+    primary when hovered \{ background: navy }
+    ghost when hovered \{ color: skyblue }
+    all \{ radius: 4px }
+    """
+  expected = """
+    // Shortened from 7 rules (9 declarations) to 5 rules (6 declarations).
+    styles primary, cta, ghost
+    conditions hovered, pressed, disabled
+    never pressed and disabled
+
+    all \{ radius: 4px }
+
+    primary, cta \{ background: blue; weight: 700 }
+
+    primary when hovered \{ background: navy }
+
+    ghost \{ color: blue }
+    ghost when hovered \{ color: skyblue }
+    """
+  with_tool(() => {
+    expect run_command("shorten -", input: input) == printed(expected)
+  })
+}
+
+test "shorten groups rules with related properties too" with scenarios {
+  input = """
+    styles link, chip
+    conditions icon, hovered
+    chip \{ padding: 4px }
+    link when hovered \{ color: navy }
+    chip when icon \{ padding-left: 24px }
+    link \{ color: blue }
+    """
+  expected = """
+    // Shortened from 4 rules (4 declarations) to 4 rules (4 declarations).
+    styles link, chip
+    conditions icon, hovered
+
+    link when hovered \{ color: navy }
+    link \{ color: blue }
+
+    chip \{ padding: 4px }
+    chip when icon \{ padding-left: 24px }
+    """
+  with_tool(() => {
+    expect run_command("shorten -", input: input) == printed(expected)
+  })
+}
+
+test "report groups its list, and cites the lines of the file" with scenarios {
+  input = """
+    styles primary, danger
+    conditions hovered
+    danger \{ background: red }
+    primary \{ background: blue }
+    danger when hovered and not hovered \{ background: pink }
+    all when hovered \{ cursor: pointer }
+    """
+  expected = """
+    Dead rules: 1 of 4
+      line 5: danger when hovered and not hovered \{ background: pink }
+        matches no allowed state
+
+    Differences in 2 allowed states, closest pair first
+      primary and danger differ in 2 states: background
+
+    primary and danger
+      background: blue in primary, red in danger
+        in every state
+        see it with: all conditions off (line 4 against line 3)
+
+    // Shortened from 4 rules (4 declarations) to 3 rules (3 declarations).
+    styles primary, danger
+    conditions hovered
+
+    all when hovered \{ cursor: pointer }
+
+    primary \{ background: blue }
+
+    danger \{ background: red }
+    """
+  with_tool(() => {
+    expect run_command("report -", input: input) == printed(expected)
+  })
+}
+
+test "shorten prints no blank line among the rules of a sheet with one style" with scenarios {
+  input = """
+    styles primary
+    conditions hovered, dark
+    primary when hovered and dark \{ color: snow }
+    primary \{ color: white }
+    primary when dark \{ background: black }
+    """
+  expected = """
+    // Shortened from 3 rules (3 declarations) to 3 rules (3 declarations).
+    styles primary
+    conditions hovered, dark
+
+    primary when hovered and dark \{ color: snow }
+    primary \{ color: white }
+    primary when dark \{ background: black }
+    """
+  with_tool(() => {
+    expect run_command("shorten -", input: input) == printed(expected)
+  })
+}
+
+test "shorten leaves a group in pieces, if a value or a rank depends on it" with scenarios {
+  input = """
+    styles primary, cta
+    conditions hovered, disabled, icon, small
+    cta when icon \{ padding-left: 24px }
+    primary when hovered \{ background: navy }
+    all \{ radius: 6px }
+    all when disabled \{ background: gray }
+    all when small \{ padding: 4px }
+    primary \{ color: white }
+    """
+  expected = """
+    // Shortened from 6 rules (6 declarations) to 6 rules (6 declarations).
+    styles primary, cta
+    conditions hovered, disabled, icon, small
+
+    all \{ radius: 6px }
+
+    primary when hovered \{ background: navy }
+
+    all when disabled \{ background: gray }
+
+    cta when icon \{ padding-left: 24px }
+
+    all when small \{ padding: 4px }
+
+    primary \{ color: white }
+    """
+  with_tool(() => {
+    expect run_command("shorten -", input: input) == printed(expected)
+  })
+}
+
 test "report gives all three answers" with scenarios {
   with_tool(() => {
     parts = ["dead in", "diff in", "shorten in"].map(command => run_command(command).stdout)

@@ -5,11 +5,13 @@
 //
 // The draft takes each property alone, so it can't see an edit that puts `padding` below
 // `padding-left`. Related properties lose only their dead declarations. The rest keep their terms,
-// their importance and, in each style, their order.
+// their importance and, in each style, their order, until the list is grouped by style.
 import ./alike { mix }
 import ./cascade { Position, priority }
 import ./draft { Draft, Move }
 import ./equivalence
+import ./family
+import ./grouping
 import ./meaning { have_same_header, have_same_ranks, have_same_values }
 import ./ranks
 import ./related { Related }
@@ -24,9 +26,11 @@ pub fn shorten(survey: Survey) -> Sheet {
   claim result.rules.sum(rule => rule.declarations.size)
     <= survey.sheet.rules.sum(rule => rule.declarations.size)
 
-  short = edited(survey)
+  ungrouped = edited(survey)
+  if not ranks.are_kept(survey, ungrouped) { panic("shortening changed a related declaration") }
+  short = grouping.by_style(ungrouped, survey.space)
   if not equivalence.are_equivalent(survey, short) { panic("shortening changed a value") }
-  if not ranks.are_kept(survey, short) { panic("shortening changed a related declaration") }
+  if not family.rank_alike(survey, short) { panic("grouping changed a rank") }
   if short.rules.size > survey.sheet.rules.size
       or short.declaration_count() > survey.sheet.declaration_count() {
     panic("shortening made the list longer")

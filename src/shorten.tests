@@ -1,15 +1,18 @@
 import ./dead
 import ./model
 import ./parser
+import ./plain/grouping as plain_grouping
 import ./plain/shorten as plain
 import ./printer
 import ./selector { Selector }
 
-fn shortened(rules: Str) -> Text {
-  original = parser.parse("styles a, b, c conditions x, y, z never x and z\n{rules}")
-  short = shorten(Survey.new(original))
-  short.rules.map(rule => printer.rule_text(short, rule)).join(" ")
+fn survey_of(rules: Str) -> Survey {
+  Survey.new(parser.parse("styles a, b, c conditions x, y, z never x and z\n{rules}"))
 }
+
+fn rules_text(of: Sheet) -> Text { of.rules.map(rule => printer.rule_text(of, rule)).join(" ") }
+
+fn shortened(rules: Str) -> Text { rules_text(shorten(survey_of(rules))) }
 
 test "what's dead or changes nothing is dropped" {
   expect shortened(`a { p: 0; p: 1 } a when x { p: 1 } a when x and z { p: 2 }`) == `a { p: 1 }`
@@ -137,7 +140,7 @@ test "names that only start alike aren't related" {
 test "related declarations are joined and shared only where each style keeps their order" {
   expect shortened(`a { p: 1; q: 0; p-x: 2 } b { q: 0; p: 1; p-x: 2 } c { p-x: 2; p: 1; q: 0 }`)
     == `a, b { p: 1; q: 0; p-x: 2 } c { p-x: 2; p: 1; q: 0 }`
-  expect shortened(`a { p: 1 } b when y { p-x: 2 } b { p: 1 }`)
+  expect rules_text(edited(survey_of(`a { p: 1 } b when y { p-x: 2 } b { p: 1 }`)))
     == `b when y { p-x: 2 } a, b { p: 1 }`
   expect shortened(`a { p: 1; p-x: 2; q: 1 } b { p: 1; p-x: 2; q: 2 } c {}`)
     == `a, b { p: 1; p-x: 2 } a { q: 1 } b { q: 2 }`
@@ -180,7 +183,7 @@ fn related_in(
 
 test "each style keeps just its related declarations that win, as they were" (seed: u64) {
   original = model.shorthand_sheet(seed)
-  short = shorten(Survey.new(original))
+  short = edited(Survey.new(original))
   winners = model.all_winners(original)
   for style in 0..original.styles.size {
     expect related_in(short, style, _ => true)
@@ -191,4 +194,10 @@ test "each style keeps just its related declarations that win, as they were" (se
 test "a list with related properties is shortened just as the plain version does it" (seed: u64) {
   original = model.shorthand_sheet(seed)
   expect shorten(Survey.new(original)) == plain.shorten(original)
+}
+
+test "grouping only moves whole rules, and none past another for the same styles" (seed: u64) {
+  survey = Survey.new(each(model.shorthand_sheet(seed), model.wide_sheet(seed)))
+  expect plain_grouping.wholly_grouped(shorten(survey))
+    == plain_grouping.wholly_grouped(edited(survey))
 }

@@ -6,6 +6,7 @@ import ../cascade { Cascade, Position }
 import ./dead
 import ./draft { Draft, Placed }
 import ./equivalence
+import ./grouping
 import ../mask { Mask }
 import ../model
 import ../selector { Selector }
@@ -38,7 +39,7 @@ pub fn shorten(original: Sheet) -> Sheet {
   }
 
   if not equivalence.are_equivalent(original, short) { panic("shortening changed a value") }
-  short
+  grouping.by_style(short)
 }
 
 // Afterward no rule sets a property twice, as a draft requires. A dead default is left for
