@@ -6,9 +6,9 @@
 // any allowed state. The last rule that isn't placed passes nothing, so it's never refused.
 import ./cascade { Cascade, Entry, Position, Priority }
 import ./related
-import ./row { common, has_any }
+import ./row { Row, common, has_any }
 import ./sheet { Property, Rule, Sheet, Style }
-import ./space { Shape, Space }
+import ./space { Block, Shape, Space }
 
 pub type Ties {
   rules: [Rule],
@@ -18,6 +18,10 @@ pub type Ties {
   // For each property, those that it's related to.
   rivals: List<List<Property>>,
   is_placed: List<Bool>,
+
+  // How many of each rule's pairs of a declaration and a style are known to have no clash. Placing
+  // other rules can't give them one.
+  cleared: List<Size>,
 }
 
 // No rule may set a property twice.
@@ -30,6 +34,7 @@ pub fn Ties.new(sheet: Sheet, states: Space) -> Ties {
     ranked: Cascade.new(sheet),
     rivals,
     is_placed: List.filled(sheet.rules.size, false),
+    cleared: List.filled(sheet.rules.size, 0),
   }
 }
 
@@ -47,10 +52,12 @@ pub fn Clash.involves(self, rule: Rule) -> Bool {
 // Places the rule, or else says why it can't be placed yet.
 pub fn Ties.place(edit self, position: Position) -> Clash? {
   rule = @rules[position]
-  for slot, declaration in rule.declarations {
-    moved = Entry.new(rule.selector, declaration, position, slot)
-    for style in rule.styles {
-      if @clash(style, declaration.property, moved) is some(found) { return found }
+  for pair in @cleared[position]..rule.declarations.size * rule.styles.size {
+    (slot, style) = (pair / rule.styles.size, rule.styles[pair % rule.styles.size])
+    moved = Entry.new(rule.selector, rule.declarations[slot], position, slot)
+    if @clash(style, rule.declarations[slot].property, moved) is some(found) {
+      @cleared[position] = pair
+      return found
     }
   }
 
@@ -58,93 +65,104 @@ pub fn Ties.place(edit self, position: Position) -> Clash? {
   none
 }
 
-// An entry that may match where a moved one does. `side` is its property's position in a Move.
-data Layer { shape: Shape, side: Size, entry: read Entry }
+// An entry that a moved one passes. `side` is its property's position in a Move.
+data Layer { shape: Shape, side: Size, disagrees: Bool, rule: Position, slot: Size }
 
-// What an entry meets on its way. The first property is its own, and the others are related to it.
-data Move {
-  properties: List<Property> = [],
+// `above` has the property's entries that will still outrank the moved one.
+data Side { property: Property, above: List<Shape> }
 
-  // These will still outrank it.
-  above: List<Layer> = [],
-
-  // These outrank it now, and won't then.
-  passed: List<Layer> = [],
-}
+// What an entry meets on its way. The first side is its own property, and the others are related
+// to that. It outranks none of the passed layers now, and will then outrank them all.
+data Move { sides: List<Side> = [], passed: List<Layer> = [] }
 
 fn Ties.clash(self, style: Style, property: Property, moved: Entry) -> Clash? {
   var move = Move {}
-  @add_side(edit move, style, property, moved)
+  @add_passed(edit move, @ranked.stack(style, property), moved)
+  move.sides.push(Side { property, above: [] })
   for rival in @rivals[property] {
-    if @ranked.stack(style, rival).any(entry => @is_passed(entry, moved)) {
-      @add_side(edit move, style, rival, moved)
-    }
+    count = move.passed.size
+    @add_passed(edit move, @ranked.stack(style, rival), moved)
+    if move.passed.size > count { move.sides.push(Side { property: rival, above: [] }) }
   }
 
-  if not move.passed.any(layer => layer.disagrees(moved)) { return none }
-  move.passed.sort_by(layer => (-layer.entry.rule, -layer.entry.slot))
-  (side, false_terms) = try witness(@space, move, moved)
-  Clash { style, property, rival: move.properties[side], false_terms }
-}
-
-fn Ties.add_side(self, edit move: Move, style: Style, property: Property, moved: Entry) {
-  side = move.properties.size
-  move.properties.push(property)
-  for entry in @ranked.stack(style, property) {
-    if tier(entry) < tier(moved) { break }
-    if not entry.selector.overlaps(moved.selector) { continue }
-    layer = Layer { shape: @space.shape(entry.selector), side, entry }
-    if @stays_above(entry, moved) { move.above.push(layer) }
-    if @is_passed(entry, moved) { move.passed.push(layer) }
+  if not move.passed.any(layer => layer.disagrees) { return none }
+  move.passed.sort_by(layer => (-layer.rule, -layer.slot))
+  for edit side in move.sides {
+    side.above = @above(@ranked.stack(style, side.property), moved)
   }
+
+  (side, false_terms) = try witness(@space, move, @space.shape(moved.selector))
+  Clash { style, property, rival: move.sides[side].property, false_terms }
 }
 
 // Two entries tie if they have the same tier.
 fn tier(entry: Entry) -> Priority { entry.priority - entry.rule }
 
-fn Ties.stays_above(self, entry: Entry, moved: Entry) -> Bool {
-  if tier(entry) != tier(moved) { return tier(entry) > tier(moved) }
-  @is_placed[entry.rule] or (entry.rule == moved.rule and entry.slot > moved.slot)
+// Adds the layers of the next side.
+inline fn Ties.add_passed(self, edit move: Move, stack: [Entry], moved: Entry) {
+  side = move.sides.size
+  for entry in stack[stack.partition_point(other => tier(other) > tier(moved))..] {
+    if entry.priority <= moved.priority { break }
+    if @is_placed[entry.rule] or not entry.selector.overlaps(moved.selector) { continue }
+    move.passed.push(Layer {
+      shape: @space.shape(entry.selector),
+      side,
+      disagrees: side != 0 or entry.value != moved.value,
+      rule: entry.rule,
+      slot: entry.slot,
+    })
+  }
 }
 
-fn Ties.is_passed(self, entry: Entry, moved: Entry) -> Bool {
-  tier(entry) == tier(moved)
-    and entry.rule > moved.rule
-    and not @is_placed[entry.rule]
-    and entry.selector.overlaps(moved.selector)
-}
+fn Ties.above(self, stack: [Entry], moved: Entry) -> List<Shape> {
+  var shapes = List<Shape>()
+  for entry in stack {
+    if tier(entry) < tier(moved) { break }
+    stays_above = tier(entry) > tier(moved)
+      or @is_placed[entry.rule]
+      or (entry.rule == moved.rule and entry.slot > moved.slot)
+    if stays_above and entry.selector.overlaps(moved.selector) {
+      shapes.push(@space.shape(entry.selector))
+    }
+  }
 
-fn Layer.disagrees(self, moved: Entry) -> Bool { @side != 0 or @entry.value != moved.value }
+  shapes
+}
 
 // Looks for a state in which the move could be seen. Returns the side that would lose there, and
 // the terms that are false.
-simd fn witness(states: Space, move: Move, moved: Entry) -> (Size, u64)? {
-  shape = states.shape(moved.selector)
-
-  // For each side, the places at which nothing of its own stays above the moved entry.
-  var open = List.filled(move.properties.size, row.empty)
+simd fn witness(states: Space, move: Move, moved: Shape) -> (Size, u64)? {
+  var open = List.filled(move.sides.size, row.empty)
   for block in states.blocks {
-    if not shape.reaches(block) { continue }
-    open.fill(shape.stamp.inside(block.allowed))
-    for layer in move.above {
-      open[layer.side] = layer.shape.in_block(block).outside(open[layer.side])
-    }
+    if not moved.reaches(block) { continue }
+    if not move.passed.any(layer => layer.disagrees and layer.shape.reaches(block)) { continue }
+
+    // Each side is open where the moved entry will win, and nothing of its own is above that.
+    var won = outside_all(move.sides[0].above, block, moved.stamp.inside(block.allowed))
+    if not has_any(won) { continue }
+    open[0] = won
+    for side in 1..open.size { open[side] = outside_all(move.sides[side].above, block, won) }
 
     // The earliest rule is likely to be placed last, so its clash saves the most tries.
     var found: (Size, u64)? = none
     for layer in move.passed {
-      if not has_any(open[0]) { break }
       stamp = layer.shape.in_block(block)
-      if layer.disagrees(moved)
-          and row.first(stamp.inside(common(open[0], open[layer.side]))) is some(place) {
+      seen = stamp.inside(common(won, open[layer.side]))
+      if layer.disagrees and row.first(seen) is some(place) {
         found = (layer.side, states.false_terms(block, place))
       }
 
-      if layer.side == 0 { open[0] = stamp.outside(open[0]) }
+      if layer.side == 0 { won = stamp.outside(won) }
     }
 
     if found is not none { return found }
   }
 
   none
+}
+
+inline fn outside_all(shapes: [Shape], block: Block, places: Row) -> Row {
+  var left = places
+  for shape in shapes { left = shape.in_block(block).outside(left) }
+  left
 }
