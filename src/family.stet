@@ -3,11 +3,14 @@
 //
 // A family is a property, its stem, and the parts whose names extend that one's. A stem can have
 // thousands of parts, so its stack is subtracted just once for them all.
-import ./cascade { Cascade, Entry }
-import ./contest { is_above }
-import ./meaning { have_same_ranks }
+part proofs/family
+
+import ./cascade { Cascade, Entry, is_stack_of }
+import ./contest { Contest, is_above }
+import ./meaning { have_same_ranks, is_allowed, ranks_higher }
 import ./related
-import ./row { Row, union, without }
+import ./row { Place, Row, union, without }
+import ./selector { State }
 import ./sheet { Property, Sheet, Style }
 import ./space { Block, Shape, Space }
 import ./survey { Survey }
@@ -20,14 +23,26 @@ pub fn rank_alike(before: Survey, after: Sheet) -> Bool {
   if parts_by_stem.all(parts => parts.is_empty()) { return true }
   ranked_after = Cascade.new(after)
   for stem, parts in parts_by_stem {
+    invariant every done in 0..stem {
+      every style in 0..after.styles.size {
+        is_kept(before.sheet, after, style, done, parts_by_stem[done])
+      }
+    }
+
     if parts.is_empty() { continue }
     for style in 0..after.styles.size {
+      invariant every done in 0..style { is_kept(before.sheet, after, done, stem, parts) }
+
+      proof stack_is_sorted(before.sheet, style, stem, before.ranked.stack_at(style, stem))
+      proof stack_is_sorted(after, style, stem, ranked_after.stack_at(style, stem))
       was = Family.new(before.space, before.ranked, style, stem, parts)
       now = Family.new(before.space, ranked_after, style, stem, parts)
       if not stand_alike(before.space, was, now) { return false }
+      proof standing_keeps_ranks(before, after, ranked_after, style, stem, parts, was, now)
     }
   }
 
+  proof families_keep_ranks(before.sheet, after, parts_by_stem)
   true
 }
 
@@ -44,6 +59,9 @@ fn Family.new(
   stem: Property,
   parts: [Property],
 ) -> Family {
+  proved require is_sorted(ranked.stack_at(style, stem))
+  claim result.is_of(states, ranked, style, stem, parts)
+
   stack = ranked.stack(style, stem)
   Family {
     stem: stack.map(entry => states.shape(entry.selector)),
@@ -52,6 +70,9 @@ fn Family.new(
 }
 
 fn layers(states: Space, part: [Entry], stem: [Entry]) -> List<Layer> {
+  proved require is_sorted(stem)
+  claim are_layers_of(states, part, stem, result)
+
   part.map(entry => Layer {
     shape: states.shape(entry.selector),
     above: stem.partition_point(other => not is_above(entry, other)),
@@ -59,13 +80,23 @@ fn layers(states: Space, part: [Entry], stem: [Entry]) -> List<Layer> {
 }
 
 simd fn stand_alike(states: Space, was: Family, now: Family) -> Bool {
+  claim if result {
+    every block in states.blocks { agree_in(block, was, now, was.parts.size) }
+  }
+
   var left_before = List.filled(was.stem.size + 1, row.empty)
   var left_after = List.filled(now.stem.size + 1, row.empty)
-  for block in states.blocks {
+  for done, block in states.blocks {
+    invariant left_before.size == was.stem.size + 1 and left_after.size == now.stem.size + 1
+    invariant every at in 0..done { agree_in(states.blocks[at], was, now, was.parts.size) }
+
     subtract(block, was.stem, edit left_before)
     subtract(block, now.stem, edit left_after)
     for at, part in was.parts {
-      if standing(block, part, left_before) != standing(block, now.parts[at], left_after) {
+      invariant agree_in(block, was, now, at)
+
+      if standing(block, was.stem, part, left_before)
+          != standing(block, now.stem, now.parts[at], left_after) {
         return false
       }
     }
@@ -76,20 +107,38 @@ simd fn stand_alike(states: Space, was: Family, now: Family) -> Bool {
 
 // Sets `left[n]` to the allowed places that none of the first n shapes matches.
 inline fn subtract(block: Block, stem: [Shape], edit left: [Row]) {
+  require left.size == stem.size + 1
+  claim are_left(block, stem, left, stem.size)
+
   left[0] = block.allowed
-  for at, shape in stem { left[at + 1] = shape.in_block(block).outside(left[at]) }
+  for at, shape in stem {
+    invariant are_left(block, stem, left, at)
+
+    left[at + 1] = shape.in_block(block).outside(left[at])
+  }
 }
 
 // The places at which a part and its stem are both set, by how the part ranks.
 data Standing { higher: Row, lower: Row }
 
-inline fn standing(block: Block, part: [Layer], left: [Row]) -> Standing {
+inline fn standing(block: Block, stem: [Shape], part: [Layer], left: [Row]) -> Standing {
+  proved require left.size == stem.size + 1, are_left(block, stem, left, stem.size)
+  claim every place in 0..512 {
+    row.has(result.higher, place) == is_higher(block, place, stem, part)
+      and row.has(result.lower, place) == is_lower(block, place, stem, part)
+  }
+
   var matched = row.empty, led = row.empty
-  for layer in part {
+  for done, layer in part {
+    invariant every place in 0..512 {
+      row.has(matched, place) == is_matched(block, place, part, done)
+        and row.has(led, place) == is_led(block, place, stem, part, done)
+    }
+
     stamp = layer.shape.in_block(block)
     matched = union(matched, stamp.inside(block.allowed))
     led = union(led, stamp.inside(left[layer.above]))
   }
 
-  Standing { higher: without(led, left[left.size - 1]), lower: without(matched, led) }
+  Standing { higher: without(led, left[stem.size]), lower: without(matched, led) }
 }

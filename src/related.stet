@@ -75,12 +75,31 @@ pub fn parts(names: [Text]) -> List<List<Property>> {
   }
 
   known = Set.of(names)
+  prove known.keys() == names
   var found = List.filled(names.size, List<Property>())
   for part, name in names {
-    for stem in known_stems(name, known) { found[stem].push(part) }
+    invariant has_parts(names, found, part, [])
+
+    stems = known_stems(name, known)
+    for done, stem in stems {
+      invariant has_parts(names, found, part, stems[..done])
+
+      found[stem].push(part)
+    }
   }
 
   found
+}
+
+// Each list has its parts among the first `count` names, and those of `stems` have the next too.
+spec fn has_parts(names: [Text], found: [List<Property>], count: Int, stems: [Size]) -> Bool {
+  found.size == names.size and every stem, own in found {
+    every part: Property {
+      own.has(part)
+        == ((part < min(count, names.size) and extends(names[part], names[stem]))
+          or (part == count and stems.has(stem)))
+    }
+  }
 }
 
 // Returns the positions of the name's stems that are in the set.

@@ -119,6 +119,49 @@ pub proof fn leader_ranks_higher(
 
   winners_are_entries(survey, style, own, contest.own, state)
   winners_are_entries(survey, style, rival, contest.rival, state)
+  first_matches_decide(sheet, style, own, rival, contest, state)
+}
+
+// That goes for whole stacks too, in any state.
+pub proof fn stack_leader_ranks_higher(
+  sheet: Sheet,
+  style: Style,
+  own: Property,
+  rival: Property,
+  contest: Contest,
+  state: State,
+) {
+  require own != rival
+  require cascade.is_stack_of(sheet, style, own, contest.own),
+    cascade.is_stack_of(sheet, style, rival, contest.rival)
+
+  claim ranks_higher(sheet, style, own, rival, state)
+    == (contest.is_set(state) and contest.is_led(state))
+  claim ranks_higher(sheet, style, rival, own, state)
+    == (contest.is_set(state) and not contest.is_led(state))
+
+  cascade.first_match_is_winner(sheet, style, own, contest.own, state)
+  cascade.first_match_is_winner(sheet, style, rival, contest.rival, state)
+  first_matches_decide(sheet, style, own, rival, contest, state)
+}
+
+proof fn first_matches_decide(
+  sheet: Sheet,
+  style: Style,
+  own: Property,
+  rival: Property,
+  contest: Contest,
+  state: State,
+) {
+  require own != rival
+  require are_entries_for(sheet, style, own, contest.own, state),
+    are_entries_for(sheet, style, rival, contest.rival, state)
+
+  claim ranks_higher(sheet, style, own, rival, state)
+    == (contest.is_set(state) and contest.is_led(state))
+  claim ranks_higher(sheet, style, rival, own, state)
+    == (contest.is_set(state) and not contest.is_led(state))
+
   if winner(contest.own, state) is some(a) and winner(contest.rival, state) is some(b) {
     winner_is_highest(sheet, style, own, contest.own, state, a)
     winner_is_highest(sheet, style, rival, contest.rival, state, b)

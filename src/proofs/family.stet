@@ -1,0 +1,226 @@
+part of family
+
+spec fn is_sorted(stack: [Entry]) -> Bool {
+  every j in 0..stack.size {
+    every i in 0..j { not is_above(stack[j], stack[i]) }
+  }
+}
+
+proof fn stack_is_sorted(sheet: Sheet, style: Style, property: Property, stack: [Entry]) {
+  require is_stack_of(sheet, style, property, stack)
+  claim is_sorted(stack)
+
+  prove every j in 0..stack.size {
+    every i in 0..j { not is_above(stack[j], stack[i]) }
+  } by {
+    cascade.priority_outranks(sheet, style, property, stack[j], property, stack[i])
+  }
+}
+
+spec fn are_shapes_of(states: Space, stack: [Entry], shapes: [Shape]) -> Bool {
+  shapes.size == stack.size
+    and every at, shape in shapes { states.is_shape_of(shape, stack[at].selector) }
+}
+
+spec fn are_layers_of(states: Space, part: [Entry], stem: [Entry], made: [Layer]) -> Bool {
+  made.size == part.size and every at, layer in made {
+    states.is_shape_of(layer.shape, part[at].selector)
+      and every k in 0..stem.size { is_above(part[at], stem[k]) == (k >= layer.above) }
+  }
+}
+
+spec fn Family.is_of(
+  self,
+  states: Space,
+  ranked: Cascade,
+  style: Style,
+  stem: Property,
+  parts: [Property],
+) -> Bool {
+  stack = ranked.stack_at(style, stem)
+  are_shapes_of(states, stack, @stem) and @parts.size == parts.size and every at, part in parts {
+    are_layers_of(states, ranked.stack_at(style, part), stack, @parts[at])
+  }
+}
+
+// The place is allowed, and none of the first `count` shapes matches it.
+spec fn is_left(block: Block, place: Place, stem: [Shape], count: Int) -> Bool {
+  row.has(block.allowed, place)
+    and every at in 0..min(count, stem.size) { not stem[at].matches(block, place) }
+}
+
+spec fn are_left(block: Block, stem: [Shape], left: [Row], last: Int) -> Bool {
+  every count in 0..min(last + 1, left.size) {
+    every place in 0..512 {
+      row.has(left[count], place) == is_left(block, place, stem, count)
+    }
+  }
+}
+
+spec fn is_matched(block: Block, place: Place, part: [Layer], count: Int) -> Bool {
+  row.has(block.allowed, place)
+    and any at in 0..min(count, part.size) { part[at].shape.matches(block, place) }
+}
+
+// One of the first `count` layers matches, and nothing of the stem's that's above it does.
+spec fn is_led(block: Block, place: Place, stem: [Shape], part: [Layer], count: Int) -> Bool {
+  any at in 0..min(count, part.size) {
+    part[at].shape.matches(block, place) and is_left(block, place, stem, part[at].above)
+  }
+}
+
+spec fn is_higher(block: Block, place: Place, stem: [Shape], part: [Layer]) -> Bool {
+  is_led(block, place, stem, part, part.size) and not is_left(block, place, stem, stem.size)
+}
+
+spec fn is_lower(block: Block, place: Place, stem: [Shape], part: [Layer]) -> Bool {
+  is_matched(block, place, part, part.size) and not is_led(block, place, stem, part, part.size)
+}
+
+// The first `count` parts stand alike in this block.
+spec fn agree_in(block: Block, was: Family, now: Family, count: Int) -> Bool {
+  every at in 0..count {
+    at < was.parts.size and at < now.parts.size and every place in 0..512 {
+      is_higher(block, place, was.stem, was.parts[at])
+          == is_higher(block, place, now.stem, now.parts[at])
+        and is_lower(block, place, was.stem, was.parts[at])
+          == is_lower(block, place, now.stem, now.parts[at])
+    }
+  }
+}
+
+proof fn standing_is_rank(
+  sheet: Sheet,
+  states: Space,
+  style: Style,
+  part: Property,
+  stem: Property,
+  stacks: Contest,
+  made: [Layer],
+  shapes: [Shape],
+  block: Block,
+  place: Place,
+) {
+  spec state = states.state_at(block, place)
+
+  require part != stem, states.blocks.has(block), row.has(block.allowed, place)
+  require is_stack_of(sheet, style, part, stacks.own), is_stack_of(sheet, style, stem, stacks.rival)
+  require are_shapes_of(states, stacks.rival, shapes),
+    are_layers_of(states, stacks.own, stacks.rival, made)
+
+  claim ranks_higher(sheet, style, part, stem, state) == is_higher(block, place, shapes, made)
+  claim ranks_higher(sheet, style, stem, part, state) == is_lower(block, place, shapes, made)
+
+  contest.stack_leader_ranks_higher(sheet, style, part, stem, stacks, state)
+  prove every at in 0..shapes.size {
+    shapes[at].matches(block, place) == stacks.rival[at].selector.matches(state)
+  }
+
+  prove every at in 0..made.size {
+    made[at].shape.matches(block, place) == stacks.own[at].selector.matches(state)
+  }
+
+  prove stacks.is_led(state) == is_led(block, place, shapes, made, made.size)
+  prove stacks.is_set(state)
+    == (is_matched(block, place, made, made.size)
+      and not is_left(block, place, shapes, shapes.size))
+}
+
+spec fn is_pair_kept(
+  before: Sheet,
+  after: Sheet,
+  style: Int,
+  stem: Int,
+  part: Int,
+  state: State,
+) -> Bool {
+  ranks_higher(before, style, part, stem, state) == ranks_higher(after, style, part, stem, state)
+    and ranks_higher(before, style, stem, part, state)
+      == ranks_higher(after, style, stem, part, state)
+}
+
+// In this style, each of the parts ranks against the stem as it did.
+spec fn is_kept(before: Sheet, after: Sheet, style: Int, stem: Int, parts: [Property]) -> Bool {
+  every part in parts {
+    every state: State {
+      not is_allowed(before, state) or is_pair_kept(before, after, style, stem, part, state)
+    }
+  }
+}
+
+spec fn stacks_in(ranked: Cascade, style: Style, part: Property, stem: Property) -> Contest {
+  Contest { own: ranked.stack_at(style, part), rival: ranked.stack_at(style, stem) }
+}
+
+proof fn standing_keeps_ranks(
+  before: Survey,
+  after: Sheet,
+  ranked: Cascade,
+  style: Style,
+  stem: Property,
+  parts: [Property],
+  was: Family,
+  now: Family,
+) {
+  spec states = before.space
+
+  require ranked.ranks(after), not parts.has(stem)
+  require was.is_of(states, before.ranked, style, stem, parts),
+    now.is_of(states, ranked, style, stem, parts)
+  require every block in states.blocks { agree_in(block, was, now, parts.size) }
+
+  claim is_kept(before.sheet, after, style, stem, parts)
+
+  prove every at, part in parts {
+    every block in states.blocks {
+      every place in 0..512 {
+        if row.has(block.allowed, place) {
+          is_pair_kept(before.sheet, after, style, stem, part, states.state_at(block, place))
+        }
+      }
+    }
+  } by {
+    standing_is_rank(
+      before.sheet,
+      states,
+      style,
+      part,
+      stem,
+      stacks_in(before.ranked, style, part, stem),
+      was.parts[at],
+      was.stem,
+      block,
+      place,
+    )
+    standing_is_rank(
+      after,
+      states,
+      style,
+      part,
+      stem,
+      stacks_in(ranked, style, part, stem),
+      now.parts[at],
+      now.stem,
+      block,
+      place,
+    )
+  }
+}
+
+// Of any two related properties, one is a part of the other.
+proof fn families_keep_ranks(before: Sheet, after: Sheet, parts_by_stem: [List<Property>]) {
+  spec names = before.properties
+
+  require parts_by_stem.size == names.size,
+    every stem, parts in parts_by_stem {
+      every part in 0..names.size {
+        not meaning.extends(names[part], names[stem]) or parts.has(part)
+      }
+    }
+
+  require every stem, parts in parts_by_stem {
+    every style in 0..before.styles.size { is_kept(before, after, style, stem, parts) }
+  }
+
+  claim have_same_ranks(before, after)
+}
