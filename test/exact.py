@@ -1,5 +1,5 @@
 #!/usr/bin/env python3
-"""Checks every line of `report` and `compare` in every state, on sheets of 9 to 24 conditions.
+"""Checks every line of `report`, `shorten` and `compare` in every state, on sheets of 9 to 24 conditions.
 
 The answers are worked out from the sheet's text, with a Python integer for each set of states.
 An argument gives another seed.
@@ -321,6 +321,39 @@ def check_compare(condition_count, rule_count, value_count):
         raise
 
 
+def meaning(text):
+    sheet = Sheet(text, properties=["p0", "p0-x"])
+    return [sheet.values(*key) for key in sheet.wins], [outranking(sheet, style, "p0", "p0-x") for style in STYLES]
+
+
+def group(rule):
+    head = re.split(r" when | \{", rule)[0]
+    styles = STYLES if head == "all" else head.split(", ")
+    return -len(styles), styles
+
+
+def check_grouped(condition_count, rule_count, is_related):
+    """A rule is above one that belongs higher only if it would change something to swap the two."""
+    text = make_sheet(condition_count, rule_count, value_count=3)
+    text = text.replace("p1:", "p0-x:" if is_related else "p0:")
+    text = "\n".join(text.splitlines()[: rng.choice([-3, None])])
+    short = subprocess.run(
+        [os.environ["PROGRAM"], "shorten", "-"], input=text, text=True, stdout=subprocess.PIPE, check=True
+    ).stdout
+    header, *blocks = short.rstrip("\n").split("\n\n")
+    rules = [rule for block in blocks for rule in block.split("\n")]
+    assert blocks == ["\n".join(same) for _, same in itertools.groupby(rules, group)], text
+    expected = meaning(text)
+    assert meaning(short) == expected, text
+
+    wanted = sorted(rules, key=group)
+    assert (rules == wanted) == (meaning("\n".join([header] + wanted)) == expected), text
+    seen["whole" if rules == wanted else "in pieces"] += 1
+    for at, (upper, lower) in enumerate(zip(rules, rules[1:])):
+        if group(upper) > group(lower):
+            assert meaning("\n".join([header] + rules[:at] + [lower, upper] + rules[at + 2 :])) != expected, text
+
+
 # Forty values take more than one palette.
 for conditions in range(9, 21):
     check(conditions, rule_count=40, value_count=3)
@@ -344,3 +377,10 @@ seen.clear()
 for conditions in [22, 24]:
     check_compare(conditions, rule_count=20, value_count=3)
 assert len(+seen) == 3, seen
+
+seen.clear()
+for conditions, is_related in itertools.product(range(9, 21), [False, True]):
+    check_grouped(conditions, rule_count=10, is_related=is_related)
+    check_grouped(conditions, rule_count=40, is_related=is_related)
+check_grouped(24, rule_count=10, is_related=True)
+assert len(+seen) == 2, seen

@@ -107,6 +107,12 @@ def ranked_winners(rules, on):
     return sorted(keys, key=lambda key: key[0])
 
 
+def above_shorthand(rules, on):
+    """Says of each style's winners whether they outrank its `p`, to which all others are related."""
+    places = {key: at for at, key in enumerate(ranked_winners(rules, on))}
+    return {key: at < places[key[0], "p"] for key, at in places.items() if (key[0], "p") in places}
+
+
 def check(rule_count, condition_count, seconds):
     sheet = make_sheet(rule_count, condition_count)
     rules = read_rules(sheet)
@@ -186,9 +192,30 @@ for term_counts in [(1, 4), (6, 9)]:
         on = {name for name in SIXTEEN if rng.random() < 0.5}
         if not {"c3", "c15"} <= on:
             assert values(short, on) == values(rules, on), on
-            assert ranked_winners(short, on) == ranked_winners(rules, on), on
+            assert above_shorthand(short, on) == above_shorthand(rules, on), on
 
 # The second sheet has one shorthand and 900 parts.
 for property_count, seconds in [(15, 5), (1000, 10)]:
     sheet = re.sub(r"\bp(\d+):", r"p-\1:", make_sheet(10_000, 16, (1, 4), property_count))
     check_compare(re.sub(r"\bp-\d*0:", "p:", sheet), seconds)
+
+
+def check_groups(style_count, name_of, seconds):
+    """Nearly every rule names its own set of styles, and ties with many others."""
+    styles = [f"s{i}" for i in range(style_count)]
+    lines = [f"styles {', '.join(styles)}", f"conditions {', '.join(SIXTEEN)}"]
+    for at in range(10_000):
+        when = " and ".join(rng.sample(SIXTEEN, 3))
+        lines.append(f"{', '.join(rng.sample(styles, rng.randint(1, 5)))} when {when} {{ {name_of(at)}: v{at} }}")
+    sheet = "\n".join(lines)
+    short = run("shorten", sheet, seconds)
+    assert compare(sheet, short, seconds)[0] == 0
+    return [[int(style[1:]) for style in rule[0]] for rule in read_rules(short)]
+
+
+check_groups(30, lambda at: f"p{at % 10}", seconds=10)
+check_groups(30, lambda at: "p" if at % 10 == 0 else f"p-{at % 300}", seconds=10)
+
+# No two of these rules compete, so every group is whole.
+named = check_groups(30, lambda at: f"p{at}", seconds=10)
+assert len(named) > 9000 and named == sorted(named, key=lambda styles: (-len(styles), styles))
