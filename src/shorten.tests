@@ -79,7 +79,7 @@ test "the model gives a shortened list the same values, and it's no longer" (see
   expect model.all_values(short) == model.all_values(original)
   expect short.rules.size <= original.rules.size
   expect short.declaration_count() <= original.declaration_count()
-  expect dead.find(Survey.new(short)).is_empty()
+  expect dead.find(Survey.new(edited(Survey.new(original)))).is_empty()
 }
 
 test "a list is shortened just as the plain version does it" (seed: u64, is_wide: Bool) {
@@ -200,4 +200,15 @@ test "grouping only moves whole rules, and none past another for the same styles
   survey = Survey.new(each(model.shorthand_sheet(seed), model.wide_sheet(seed)))
   expect plain_grouping.wholly_grouped(shorten(survey))
     == plain_grouping.wholly_grouped(edited(survey))
+}
+
+test "a rule is kept, though grouping leaves it dead" {
+  original = parser.parse(
+    `styles a, b conditions x, y, z never y and not x never x and z and not y`
+      + ` a when x { p: 1; q: 1 } b when x { p: 1; q: 2 } all when z { p: 2 } all when y { p: 1 }`
+  )
+  short = shorten(Survey.new(original))
+  expect rules_text(short)
+    == `all when z { p: 2 } all when y { p: 1 } a when x { p: 1; q: 1 } b when x { p: 1; q: 2 }`
+  expect dead.find(Survey.new(short)).map(finding => finding.rule) == [1]
 }
