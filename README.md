@@ -11,7 +11,7 @@ the states that it wins.
 |-|-|
 | `./untangle dead examples/buttons.rules` | Rules and declarations that never win, and what beats them |
 | `./untangle diff examples/buttons.rules` | Where each pair of styles differs, closest pair first |
-| `./untangle shorten examples/buttons.rules` | A shorter list, in the same notation |
+| `./untangle shorten examples/buttons.rules` | A shorter list, in the same notation, grouped by style |
 | `./untangle report examples/buttons.rules` | All three |
 | `./untangle show examples/buttons.rules hovered disabled small` | Every style with just those conditions on |
 | `./untangle compare old.rules new.rules cta=primary` | What changed between two versions of a sheet |
@@ -40,6 +40,43 @@ minutes for a rule for each of 65,536 states.
 `diff` compares a few styles at a time, so its memory doesn't grow with pairs times states. With 24
 conditions, 100 styles that each have a rule of their own take about 370 MB and 30 s. It needs more
 for a long answer, or where one style gives a property more than ten values.
+
+## The order of the shortened list
+
+`shorten` and `report` gather the list's rules by the styles that they name:
+
+1. The rules for every style.
+2. The rules for several styles, those with more styles first. Ties go by the `styles` line: with
+   `styles a, b, c`, that's `a, b`, then `a, c`, then `b, c`.
+3. Each style's own rules, in the order of the `styles` line.
+
+Grouping comes after shortening, and only moves whole rules. Those that name the same styles stay in
+order, and a blank line separates neighbors that name different styles.
+
+**Grouping gives way where it would change a button.** Of two declarations with the same importance
+and number of conditions, the later one wins. So if the order above would change a value in any
+allowed state, or which of two [related](#shorthands) properties ranks higher, a rule stays above the
+one that it has to lose to, and so do the earlier rules of its group. Here a hovered, disabled button
+has to stay gray:
+
+    all { radius: 6px }
+
+    primary when hovered { background: navy }
+
+    all when disabled { background: gray }
+
+    primary { color: white }
+
+    cta { background: green }
+
+- Such a list is filled from the bottom, and each place gets the rule that belongs lowest, of those
+  that can go there. That may not give the fewest pieces, and a long-patched sheet can have many.
+- Grouping doesn't know of shorthands whose parts are named otherwise, so it may move `font` past
+  `line-height`, or `border-color` past `border-top`.
+- Rarely, a rule ends up hidden by others with the same value. It's kept, and `dead` then lists it.
+- With sixteen conditions and 10,000 rules, grouping usually adds up to 0.2 s. It can add about a
+  second if a shorthand has a thousand rules or more and hundreds of parts, or there are hundreds of
+  styles.
 
 ## Comparing two versions
 
@@ -121,8 +158,9 @@ Two properties are **related** if the file declares both, and one's name is the 
 For a property that's related to any other, `shorten` and `report` keep every declaration that wins
 somewhere, and drop the rest. In each style, those that are kept have the same conditions, the same
 `!important` and the same order among themselves, inside a rule too. Their rules are joined or shared
-only where that stays true. So wherever two related properties are both set, the same one ranks
-higher in the shortened list as in yours. Other properties are shortened as usual.
+only where that stays true. Grouping may then reorder those rules, but wherever two related
+properties are both set, the same one ranks higher in the shortened list as in yours. Other
+properties are shortened as usual.
 
 The rule goes by names alone, and has limits:
 - It misses a shorthand whose parts are named otherwise, such as `font` and `line-height`, `inset`
@@ -150,7 +188,8 @@ its terms, and src/proofs/ has the lemmas behind them.
 - The check of a shortened list passes just if it has the same names and constraints, and gives every
   property the same value in every allowed state, or leaves it unset in both (`are_equivalent`).
 - A second check passes only if, wherever two related properties are both set, the same one ranks
-  higher in both lists (`ranks.are_kept`).
+  higher in both lists (`ranks.are_kept` before grouping, and `family.rank_alike` after it).
+- Grouping leaves the list with the same rules, names and constraints (`grouping.by_style`).
 - `compare` first numbers both files' names alike. That leaves each file with the same allowed states,
   values and ranks, by name (`alignment.align`).
 - Given each old style's partner, `compare` finds every change of value or rank in the states that
@@ -162,8 +201,8 @@ its terms, and src/proofs/ has the lemmas behind them.
   (`copies_are_the_same`). That's about the list before it's printed.
 
 **Checked on every run,** by code that's proved. The program panics if one of these checks fails:
-- The shortened list passes both checks, and has no more rules or declarations than yours
-  (`shorten`).
+- The shortened list, once it's grouped, passes both checks, and has no more rules or declarations
+  than yours (`shorten`).
 - The text that `shorten` and `report` print for it is read back first, and allows the same states
   and gives the same values as yours (`report.shortened`).
 
@@ -177,9 +216,12 @@ don't say that a run won't panic, or how long it takes.
 - Finding each style's partner from the names and renames, the lines that `compare` cites, its limit
   of 24 conditions, and that an empty answer gives exit code 0 and any other 4.
 - That comparing a sheet with the printed text of its shortened list finds no change.
-- That shortening passes its checks, and makes a list shorter.
-- That related properties keep just their winning declarations, unchanged and in order, and that no
-  others are taken for related. The claim about their ranks is on the list, and not on its text.
+- That shortening and grouping pass their checks, and that a list gets shorter.
+- The order of the groups and of the rules in each, that grouping gives way only where it has to, and
+  the blank lines.
+- That related properties keep just their winning declarations, unchanged and, until they're grouped,
+  in order, and that no others are taken for related. The claim about their ranks is on the list, and
+  not on its text.
 - The lines that are said to beat a dead declaration, and which differences are accidents.
 - That an example is the lowest state that its `when` lines match, that no state is listed twice,
   the counts of states, and the order of everything.
@@ -191,4 +233,4 @@ don't say that a run won't panic, or how long it takes.
 The tests compare the answers with a model that looks at one state at a time, up to eight conditions,
 and with the plain versions in src/plain/, up to twelve. They spread small sheets over as many as 20.
 test/exact.py checks the built program's `report` in every state, on 30 sheets of 9 to 24 conditions,
-and its `compare` on 26 pairs of them.
+its `compare` on 26 pairs of them, and its grouping on 49 more.

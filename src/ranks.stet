@@ -1,4 +1,4 @@
-// Checks that a shortened list ranks related properties as its original does.
+// Checks that a shortened list ranks related properties as its original does, before it's grouped.
 part proofs/ranks
 
 import ./cascade
