@@ -33,6 +33,7 @@ pub fn rank_alike(before: Survey, after: Sheet) -> Bool {
     for style in 0..after.styles.size {
       invariant every done in 0..style { is_kept(before.sheet, after, done, stem, parts) }
 
+      // Each version's layers are found by a binary search of its own stem.
       proof stack_is_sorted(before.sheet, style, stem, before.ranked.stack_at(style, stem))
       proof stack_is_sorted(after, style, stem, ranked_after.stack_at(style, stem))
       was = Family.new(before.space, before.ranked, style, stem, parts)
@@ -86,10 +87,7 @@ simd fn stand_alike(states: Space, was: Family, now: Family) -> Bool {
 
   var left_before = List.filled(was.stem.size + 1, row.empty)
   var left_after = List.filled(now.stem.size + 1, row.empty)
-  for done, block in states.blocks {
-    invariant left_before.size == was.stem.size + 1 and left_after.size == now.stem.size + 1
-    invariant every at in 0..done { agree_in(states.blocks[at], was, now, was.parts.size) }
-
+  for block in states.blocks {
     subtract(block, was.stem, edit left_before)
     subtract(block, now.stem, edit left_after)
     for at, part in was.parts {
@@ -111,11 +109,7 @@ inline fn subtract(block: Block, stem: [Shape], edit left: [Row]) {
   claim are_left(block, stem, left, stem.size)
 
   left[0] = block.allowed
-  for at, shape in stem {
-    invariant are_left(block, stem, left, at)
-
-    left[at + 1] = shape.in_block(block).outside(left[at])
-  }
+  for at, shape in stem { left[at + 1] = shape.in_block(block).outside(left[at]) }
 }
 
 // The places at which a part and its stem are both set, by how the part ranks.

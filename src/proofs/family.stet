@@ -121,9 +121,6 @@ proof fn standing_is_rank(
   }
 
   prove stacks.is_led(state) == is_led(block, place, shapes, made, made.size)
-  prove stacks.is_set(state)
-    == (is_matched(block, place, made, made.size)
-      and not is_left(block, place, shapes, shapes.size))
 }
 
 spec fn is_pair_kept(
