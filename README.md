@@ -177,51 +177,54 @@ src/meaning.stet says what a sheet means, one state at a time and with no masks.
 its terms, and src/proofs/ has the lemmas behind them.
 
 **Proved,** for every sheet of up to 24 conditions:
+- The allowed states are just those that the constraints permit (`Sheet.allowed`).
 - A rule or a declaration is called dead just if it wins in no allowed state (`dead.find`). Deleting
   the dead rules changes no value (`dead_rules_can_go`).
-- Every pair of the chosen styles is compared. Each difference's example is an allowed state in which
-  the two differ, and each allowed state that its `when` lines match has the example's two values.
-  Each allowed state in which they differ is matched by some `when` line (`compare_all`).
-- The values and lines that `show` and `diff` look up are those of the one declaration that wins, by
-  importance, then number of conditions, then position (`Cascade.winner`, `Survey.winner`). The mask
-  of allowed states has just those that the constraints permit (`Sheet.allowed`).
-- The check of a shortened list passes just if it has the same names and constraints, and gives every
-  property the same value in every allowed state, or leaves it unset in both (`are_equivalent`).
-- A second check passes only if, wherever two related properties are both set, the same one ranks
-  higher in both lists (`ranks.are_kept` before grouping, and `family.rank_alike` after it).
-- Grouping leaves the list with the same rules, names and constraints (`grouping.by_style`).
-- `compare` first numbers both files' names alike. That leaves each file with the same allowed states,
-  values and ranks, by name (`alignment.align`).
-- Given each old style's partner, `compare` finds every change of value or rank in the states that
-  both files allow, the added styles, and the states that only one file allows, and nothing else. Each
-  change of value, rank or allowed states can be seen in its example. Of the states that are compared,
-  its `when` lines match only those with the same change, and none is missed. The answer is empty
-  just if nothing changed (`changes.find`).
-- A sheet has no change from itself, or from a shortened list that passes both checks
-  (`copies_are_the_same`). That's about the list before it's printed.
+- `diff` compares every pair of the chosen styles, and misses no allowed state in which a value
+  differs. Each difference can be seen in its example, which is allowed, and in every allowed state
+  that its `when` lines match (`compare_all`).
+- The value and line that `show` and `diff` give for a property are those of the declaration that
+  wins, by importance, then number of conditions, then position (`Cascade.winner`, `Survey.winner`).
+- Grouping only reorders the shortened list. No rule is added, lost or reworded (`grouping.by_style`).
+- `compare` matches two files' conditions, properties and values by name, without changing what
+  either file means (`alignment.align`).
+- Once each old style has its partner, `compare` finds every change and nothing else: values that
+  changed, related properties that swapped ranks, added styles, and states that only one file allows
+  (`changes.find`). Each change of value, rank or allowed states can be seen in its example. Of the
+  states that are compared, its `when` lines match only those with the same change, and none is missed.
+- A sheet has no such change from itself, or from its shortened list before that's printed
+  (`copies_are_the_same`).
 
-**Checked on every run,** by code that's proved. The program panics if one of these checks fails:
-- The shortened list, once it's grouped, passes both checks, and has no more rules or declarations
-  than yours (`shorten`).
-- The text that `shorten` and `report` print for it is read back first, and allows the same states
-  and gives the same values as yours (`report.shortened`).
+**Checked each time `shorten` or `report` runs.** Shortening itself isn't proved, but these checks of
+its result are. If one fails, the program panics and prints no list.
+- The shortened list has your names and constraints. In every allowed state, it gives each property
+  the same value as yours, or leaves it unset as yours does (`are_equivalent`).
+- Wherever two related properties are both set, the same one ranks higher in both lists
+  (`ranks.are_kept` before grouping, and `family.rank_alike` after it).
+- It has no more rules or declarations than yours (`shorten`).
+- Its printed text, when it's read back, allows the same states and gives the same values as yours
+  (`report.shortened`).
 
-**Where the proofs stop.** They start from the sheet that the parser returns, so a rule that it
-misread or skipped would be wrong in every answer, and no check would notice. Apart from the
-shortened text, they end before an answer is put into words. They cover the runs that finish, and
-don't say that a run won't panic, or how long it takes.
+**Where the proofs stop.**
+- They don't say that a browser draws two lists alike. They compare each property's value as text,
+  and ranks only between properties that are [related by name](#shorthands). So `shorten` can swap
+  `border-top` and `border-color`, which a browser shows, and `compare` will find no change.
+- They start once a file has been read. A rule that was misread or skipped would be wrong in every
+  answer, and no check would notice.
+- Apart from the shortened text, they end before an answer is put into words.
+- They don't say that a run won't panic, or how long it takes.
 
 **Only tested:**
 - Reading a sheet and the command line, and the wording of `dead`, `diff`, `show` and `compare`.
 - Finding each style's partner from the names and renames, the lines that `compare` cites, its limit
-  of 24 conditions, and that an empty answer gives exit code 0 and any other 4.
-- That comparing a sheet with the printed text of its shortened list finds no change.
+  of 24 conditions, and that it exits with 4 if it found a change, and otherwise with 0.
+- That related properties keep their ranks in the printed text of the shortened list, and that
+  comparing a sheet with that text finds no change.
 - That shortening and grouping pass their checks, and that a list gets shorter.
 - The order of the groups and of the rules in each, that grouping gives way only where it has to, and
   the blank lines.
 - That related properties keep just their winning declarations, unchanged and, until they're grouped,
-  in order, and that no others are taken for related. The claim about their ranks is on the list, and
-  not on its text.
+  in order, and that no others are taken for related.
 - The lines that are said to beat a dead declaration, and which differences are accidents.
 - That an example is the lowest state that its `when` lines match, that no state is listed twice,
   the counts of states, and the order of everything.
