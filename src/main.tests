@@ -413,6 +413,32 @@ test "a hidden space in a value is refused, unless it's in quotes" with scenario
   })
 }
 
+test "a CSS comment in a value is refused, unless it's in quotes or a comment" with scenarios {
+  message = "a value can't have /* outside quotes, so use // for a comment"
+  hiding = "styles a, b\na \{ margin: 0 /* was 4px; color: blue */ }\n"
+  nested = "styles a\na \{\n  color: rgb(0, 0, /* brand */ 128)\n}\n"
+  harmless = """
+    styles a
+    conditions wide
+    a \{ content: "/* new */" } // /* not a value */
+    a when wide \{ width: calc(2*50%/3) }
+    """
+  expected = """
+    // Shortened from 2 rules (2 declarations) to 2 rules (2 declarations).
+    styles a
+    conditions wide
+
+    a \{ content: "/* new */" }
+    a when wide \{ width: calc(2*50%/3) }
+    """
+  with_tool(() => {
+    write_file("old", "styles a\na \{ color: rgb(0, 0, 128) }\n")
+    expect run_command("report -", input: hiding) == refused(1, "-:2:15: {message}")
+    expect run_command("compare old -", input: nested) == refused(1, "-:3:20: {message}")
+    expect run_command("shorten -", input: harmless) == printed(expected)
+  })
+}
+
 fn changed(text: Str) -> CommandResult { CommandResult { ..printed(text), exit_code: 4 } }
 
 // Either file may come from standard input.
