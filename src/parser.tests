@@ -99,6 +99,34 @@ test "line endings and comments change nothing that's read, even line numbers" (
   expect parse(dressed) == parse(plain)
 }
 
+// Whatever a browser would skip is never read as part of a sheet.
+test "a CSS comment is refused wherever it's put, unless it's quoted or in a comment" (seed: u64) {
+  var sheet = model.random_sheet(seed), rng = random.new(seed)
+  sheet.values = ["1px/2 * 3", "f(1; g(//x))", `"a" 'b'`]
+  text = printer.sheet_text(sheet).replace(" }\n", " } // note\n")
+  remark = each("/**/", "/* x; q: 1 */", "/* } s0 \{ q: 1 */", "/*\n*/")
+  for _ in 0..20 {
+    at = rng.below(text.size + 1)
+    line = text[..at].cut_last('\n').1 else text[..at]
+    is_quoted = (line.count("\"") + line.count("'")) % 2 == 1
+    is_in_comment = (line + "/").contains("} //")
+    was_refused = mistake("{text[..at]}{remark}{text[at..]}") != "no mistake"
+    expect was_refused == (remark.has('\n') or not (is_quoted or is_in_comment))
+  }
+}
+
+test "a CSS comment is named at its slash, wherever it is in a value" {
+  remark = each("/*", "/* it's; q: 1 */")
+  for value in ["_", "1_", "1 _ !important", "é\t_2", "f(1,_2)", "f(g(_))", "url(/_)", "'1'_'2'"] {
+    column = 7 + value.cut('_').0.char_count()
+    expect mistake("{header}a \{ p:{value.replace("_", remark)} }")
+      == "3:{column}: a value can't have /* outside quotes, so use // for a comment"
+  }
+
+  for value in ["1 / *2", "2*/3", `"\"/*"`, "f('/*')"] { expect value_of(value) == value }
+  expect value_of("1 //* note */") == "1"
+}
+
 test "a value can't pass for an unset property" {
   expect mistake(header + "a \{ p: (unset) }")
     == "3:7: (unset) can't be a value, since reports use it for a property that no rule sets"
