@@ -146,6 +146,9 @@ Of the declarations that apply to a property, one that's `!important` wins, then
 most conditions, and then the last. Naming a style ranks no higher than `all`. Values are compared
 as text, so `#fff` isn't `white`.
 
+Comments begin with `//`. A `/*` in a value is refused unless it's in quotes, even inside
+parentheses, so write `url("a/*.png")` with them.
+
 Outside quotes, a value can't have a Unicode space other than the plain one or a tab, or U+200B or
 U+FEFF. The message gives the character's line, column and code, as in `U+00A0`. Other characters
 that look alike aren't caught, such as a Cyrillic `а` for a Latin `a`, or a soft hyphen.

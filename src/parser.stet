@@ -161,7 +161,10 @@ fn Parser.value(edit self) -> Text {
   start = @input.offset()
   var value = "", depth = 0
   while @input.peek() is some(c) and c != '\n' {
-    if depth == 0 and (c is ';' | '}' | '!' or @is_at_comment()) { break }
+    if depth == 0 and (c is ';' | '}' | '!' or @is_at("//")) { break }
+    if @is_at("/*") {
+      fail @input.error("a value can't have /* outside quotes, so use // for a comment")
+    }
 
     // A colon here nearly always means that two declarations have run together.
     if depth == 0 and c is ':' | '{' | ')' { fail @input.error("unexpected {c} in a value") }
@@ -192,10 +195,7 @@ fn Parser.value(edit self) -> Text {
 
 const blanks = ascii_set(" \t")
 
-fn Parser.is_at_comment(self) -> Bool {
-  var ahead = copy @input
-  ahead.eat("//")
-}
+fn Parser.is_at(self, text: Str) -> Bool { @input.rest.starts_with(text) }
 
 fn Parser.copy_quoted(edit self, edit value: Text) {
   quote = @copy_char(edit value)
