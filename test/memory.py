@@ -1,5 +1,5 @@
 #!/usr/bin/env python3
-"""Checks that comparing many styles over many conditions takes little memory."""
+"""Checks that sheets with many styles take little memory, for all their conditions and properties."""
 import itertools
 import os
 import random
@@ -9,13 +9,17 @@ import tempfile
 MAX_MEGABYTES = 500
 
 
-def header(style_count, condition_count):
+def names(style_count, condition_count):
     styles = ", ".join(f"s{i}" for i in range(style_count))
     conditions = ", ".join(f"c{i}" for i in range(condition_count))
-    return f"styles {styles}\nconditions {conditions}\nall {{ color: red }}\n"
+    return f"styles {styles}\nconditions {conditions}\n"
 
 
-def run(arguments, sheet, exit_code=0):
+def header(style_count, condition_count):
+    return names(style_count, condition_count) + "all { color: red }\n"
+
+
+def run(arguments, sheet, exit_code=0, max_megabytes=MAX_MEGABYTES):
     with tempfile.TemporaryFile("w+") as output:
         child = subprocess.Popen(
             [os.environ["PROGRAM"], *arguments], stdin=subprocess.PIPE, stdout=output, text=True
@@ -25,7 +29,7 @@ def run(arguments, sheet, exit_code=0):
         _, status, usage = os.wait4(child.pid, 0)
         assert os.waitstatus_to_exitcode(status) == exit_code
         megabytes = usage.ru_maxrss * 1024 / 1e6
-        assert megabytes < MAX_MEGABYTES, f"{arguments[0]} took {megabytes:,.0f} MB"
+        assert megabytes < max_megabytes, f"{arguments[0]} took {megabytes:,.0f} MB"
         output.seek(0)
         return output.read()
 
@@ -34,6 +38,22 @@ def verdicts(command, sheet):
     """Returns the line that sums up each pair."""
     return run([command, "-"], sheet).split("closest pair first\n")[1].split("\n\n")[0].splitlines()
 
+
+def check_components(sheet):
+    """Returns what `dead` and `shorten` print. None of these answers is much longer than the sheet."""
+    dead, short = (run([command, "-"], sheet, max_megabytes=200) for command in ["dead", "shorten"])
+    with tempfile.NamedTemporaryFile("w", dir=".") as file:
+        print(sheet, file=file, flush=True)
+        run(["compare", file.name, "-"], sheet, max_megabytes=200)
+    return dead, short
+
+
+# Each of 2,000 styles has five variables of its own.
+dead, short = check_components(names(2000, 16) + "".join(f"s{n % 2000} {{ --t{n}: 1 }}\n" for n in range(10_000)))
+assert dead == "Dead rules: 0 of 10000\n"
+assert short.rstrip("\n").split("\n\n")[1:] == [
+    f"s{style} {{ {'; '.join(f'--t{n}: 1' for n in range(style, 10_000, 2000))} }}" for style in range(2000)
+]
 
 for style_count, command in itertools.product([40, 100], ["diff", "report"]):
     pairs = itertools.combinations(range(style_count), 2)
