@@ -55,6 +55,25 @@ assert short.rstrip("\n").split("\n\n")[1:] == [
     f"s{style} {{ {'; '.join(f'--t{n}: 1' for n in range(style, 10_000, 2000))} }}" for style in range(2000)
 ]
 
+def check_sparse(style_count):
+    """Each style sets a few of very many properties. Some are shared, overridden or related."""
+    lines = []
+    for n in range(10_000):
+        styles = ", ".join(f"s{style}" for style in rng.sample(range(style_count), rng.randint(1, 3)))
+        when = rng.choice(["", f" when c{rng.randrange(16)}"])
+        name = rng.choice([f"--t{n}", f"--t{n}", f"--t{rng.randrange(n + 1)}", f"--t{n // 2}-x"])
+        lines.append(f"{styles}{when} {{ {name}: {rng.randrange(3)} }}\n")
+    sheet = names(style_count, 16) + "".join(lines)
+    check_components(sheet)
+    for arguments in [["show", "-", "c0"], ["diff", "-", "s0", "s1", "s2"]]:
+        run(arguments, sheet, max_megabytes=200)
+
+
+# Whatever the command, a list for each style and property would be over the limit by itself.
+rng = random.Random(1)
+for style_count in [1500, 4000]:
+    check_sparse(style_count)
+
 for style_count, command in itertools.product([40, 100], ["diff", "report"]):
     pairs = itertools.combinations(range(style_count), 2)
     assert verdicts(command, header(style_count, 24)) == [f"  s{a} and s{b} are identical" for a, b in pairs]
