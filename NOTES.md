@@ -24,8 +24,8 @@
    may take longer.
 8. Wherever two related properties are both set, in any style and allowed state, the same one ranks
    higher in the shortened list as in mine.
-9. Memory may grow with the file and with the answer, but not with pairs of styles times states.
-   That goes for `compare` and its partners too.
+9. Memory may grow with the file and with the answer, but not with pairs of styles times states, or
+   with the properties that a style never sets. That goes for `compare` and its partners too.
 10. `compare` reports every change and nothing else, each with a state that shows it. It exits with 0
     just when there's none. A change is another value, another order of two related properties that
     are set in both files, a style that's removed or added, or a state that only one file allows.

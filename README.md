@@ -234,7 +234,8 @@ its result are. If one fails, the program panics and prints no list.
 - Speed, with time limits on 10,000 rules, on lists with a rule for each of 1,024 states, and on 24
   conditions (test/size.py).
 - Memory, with a limit of 500 MB on 23 to 363 styles and 16 to 24 conditions, and for `compare` on
-  250 styles and 24 conditions (test/memory.py).
+  250 styles and 24 conditions. The limit is 200 MB for up to 4,000 styles that each set a few of
+  thousands of properties (test/memory.py).
 
 The tests compare the answers with a model that looks at one state at a time, up to eight conditions,
 and with the plain versions in src/plain/, up to twelve. They spread small sheets over as many as 20.

@@ -52,8 +52,11 @@ pub fn Entry.new(
   }
 }
 
-// A stack has the entries for one property of one style, strongest first.
-pub type Cascade { by_style: List<List<List<Entry>>> }
+// A stack has the entries for one property of one style, strongest first. A style may set few of a
+// sheet's properties, so there are stacks only for those that it does.
+pub type Cascade { pub readonly stacks: Stacks }
+
+type Stacks = Map<(Style, Property), List<Entry>>
 
 // The stack has an entry for each of the sheet's declarations for this style and property, has no
 // others, and is in order.
@@ -88,24 +91,23 @@ pub spec fn is_entry_of(sheet: Sheet, style: Int, property: Int, entry: Entry) -
 }
 
 pub spec fn Cascade.stack_at(self, style: Int, property: Int) -> [Entry] {
-  stack_in(@by_style, style, property)
+  stack_in(@stacks, style, property)
 }
 
-spec fn stack_in(by_style: [List<List<Entry>>], style: Int, property: Int) -> [Entry] {
-  if 0 <= style < by_style.size and 0 <= property < by_style[style].size {
-    by_style[style][property]
+spec fn stack_in(stacks: Stacks, style: Int, property: Int) -> [Entry] {
+  if Size.of(style) is some(s) and Size.of(property) is some(p) and stacks.has((s, p)) {
+    stacks[(s, p)]
   } else {
     []
   }
 }
 
-spec fn has_stack_for_each(sheet: Sheet, by_style: [List<List<Entry>>]) -> Bool {
-  by_style.size == sheet.styles.size
-    and every stacks in by_style { stacks.size == sheet.properties.size }
+spec fn has_only_names_of(sheet: Sheet, stacks: Stacks) -> Bool {
+  every key, _ in stacks { key.0 < sheet.styles.size and key.1 < sheet.properties.size }
 }
 
 pub spec fn Cascade.ranks(self, sheet: Sheet) -> Bool {
-  has_stack_for_each(sheet, @by_style) and every style: Style {
+  has_only_names_of(sheet, @stacks) and every style: Style {
     every property: Property {
       is_stack_of(sheet, style, property, @stack_at(style, property))
     }
@@ -115,33 +117,35 @@ pub spec fn Cascade.ranks(self, sheet: Sheet) -> Bool {
 pub fn Cascade.new(sheet: Sheet) -> Cascade {
   claim result.ranks(sheet)
 
-  var by_style = List.filled(sheet.styles.size, List.filled(sheet.properties.size, List<Entry>()))
+  var stacks: Stacks = Map()
   for position, rule in sheet.rules {
-    invariant has_stack_for_each(sheet, by_style) and are_gathered(sheet, by_style, position - 1, 0)
+    invariant has_only_names_of(sheet, stacks) and are_gathered(sheet, stacks, position - 1, 0)
 
     // If a rule sets a property twice, this puts the later one first, and the sort is stable.
-    proof start_rule(sheet, by_style, position)
+    proof start_rule(sheet, stacks, position)
     for slot, declaration in reverse rule.declarations {
-      invariant has_stack_for_each(sheet, by_style)
-        and are_gathered(sheet, by_style, position, slot)
+      invariant has_only_names_of(sheet, stacks) and are_gathered(sheet, stacks, position, slot)
 
       entry = Entry.new(rule.selector, declaration, position, slot)
       for done, style in rule.styles {
-        spec before = by_style
-        by_style[style][declaration.property].push(entry)
-        proof gather_one(sheet, before, by_style, entry, done)
+        invariant has_only_names_of(sheet, stacks)
+          and is_gathering(sheet, stacks, position, slot, done)
+
+        spec before = stacks
+        push(edit stacks, sheet, style, declaration.property, entry)
+        proof gather_one(sheet, before, stacks, entry, done)
       }
 
-      proof finish_declaration(sheet, by_style, position, slot)
+      proof finish_declaration(sheet, stacks, position, slot)
     }
   }
 
-  spec gathered = by_style
-  for edit stacks in by_style { sort_each(edit stacks) }
+  spec gathered = stacks
+  sort_each(edit stacks)
 
   prove every style: Style {
     every property: Property {
-      is_stack_of(sheet, style, property, stack_in(by_style, style, property))
+      is_stack_of(sheet, style, property, stack_in(stacks, style, property))
     }
   } by {
     sorting_ranks(
@@ -149,17 +153,23 @@ pub fn Cascade.new(sheet: Sheet) -> Cascade {
       style,
       property,
       stack_in(gathered, style, property),
-      stack_in(by_style, style, property),
+      stack_in(stacks, style, property),
     )
   }
 
-  Cascade { by_style }
+  Cascade { stacks }
 }
 
-fn sort_each(edit stacks: [List<Entry>]) {
+fn push(edit stacks: Stacks, sheet: Sheet, style: Style, property: Property, entry: Entry) {
+  require style < sheet.styles.size, property < sheet.properties.size
+
+  stacks.get_or_insert((style, property), []).push(entry)
+}
+
+fn sort_each(edit stacks: Stacks) {
   claim are_sortings_of(stacks, old stacks)
 
-  for edit stack in stacks { sort(edit stack) }
+  for _, edit stack in stacks { sort(edit stack) }
 }
 
 fn sort(edit stack: [Entry]) {
@@ -171,7 +181,7 @@ fn sort(edit stack: [Entry]) {
 pub fn Cascade.stack(self, style: Style, property: Property) -> [Entry] {
   claim result == @stack_at(style, property)
 
-  @by_style[style][property]
+  @stacks.get((style, property)) else []
 }
 
 // The entry is for the one declaration that wins in this state, or is none if none applies.
@@ -202,7 +212,7 @@ pub fn Cascade.winner(self, style: Style, property: Property, state: State) -> E
 }
 
 pub fn Cascade.set_stack(edit self, style: Style, property: Property, take stack: List<Entry>) {
-  @by_style[style][property] = stack
+  @stacks[(style, property)] = stack
 }
 
 // None of the stack's first `count` entries matches the state.

@@ -2,15 +2,16 @@
 //
 // An edit is refused by finding a witness, which is a state whose value it would change. The same
 // edits are tried round after round, so a refusal is remembered until an edit touches its witness.
-import ./cascade { Entry, Position, Priority }
+import ./cascade { Cascade, Entry, Position, Priority }
 import ./row { has_any }
 import ./selector { Condition, Selector, max_conditions }
 import ./sheet { Declaration, Property, Rule, Style, Value }
 import ./space { Shape, Space }
 import ./survey { Survey }
 
-// No rule may set a property twice, so a priority identifies a layer within its stack.
-pub type Draft { space: read Space, style_count: Size, stacks: List<List<Layer>> }
+// No rule may set a property twice, so a priority identifies a layer within its stack. The stacks
+// are in the order of the original's, since no edit gives a style a new property.
+pub type Draft { space: read Space, original: read Cascade, stacks: List<List<Layer>> }
 
 data Layer {
   shape: Shape,
@@ -29,22 +30,19 @@ const whole_layer = u32(1) << max_conditions
 
 // Starts with the sheet's entries that pass the test, which have to include all that win.
 pub fn Draft.new(survey: Survey, is_kept: fn(Entry) -> Bool) -> Draft {
-  sheet = survey.sheet
   var stacks = List<List<Layer>>(), stack = List<Layer>()
-  for property in 0..sheet.properties.size {
-    for style in 0..sheet.styles.size {
-      stack.clear()
-      for entry in survey.ranked.stack(style, property) {
-        if not is_kept(entry) { continue }
-        shape = survey.space.shape(entry.selector)
-        stack.push(Layer { shape, value: entry.value, priority: entry.priority })
-      }
-
-      stacks.push(copy stack)
+  for _, entries in survey.ranked.stacks {
+    stack.clear()
+    for entry in entries {
+      if not is_kept(entry) { continue }
+      shape = survey.space.shape(entry.selector)
+      stack.push(Layer { shape, value: entry.value, priority: entry.priority })
     }
+
+    stacks.push(copy stack)
   }
 
-  Draft { space: survey.space, style_count: sheet.styles.size, stacks }
+  Draft { space: survey.space, original: survey.ranked, stacks }
 }
 
 // Where one style's copy of a declaration is.
@@ -57,7 +55,8 @@ fn Draft.spot(
   rule: Rule,
   declaration: Declaration,
 ) -> Spot {
-  stack = declaration.property * @style_count + style
+  stack = @original.stacks.position((style, declaration.property))
+    else panic("the style had this property from the start")
   Spot { stack, at: count_above(@stacks[stack], rank(position, rule.selector, declaration)) }
 }
 
@@ -188,7 +187,7 @@ pub fn Draft.move_all(edit self, edit moves: [Move]) -> Bool {
 // Gives each declaration a new position. They have to stay in the same order.
 pub fn Draft.renumber(edit self, new_position: fn(Position, Property) -> Position) {
   for stack, edit layers in @stacks {
-    property = stack / @style_count
+    (_, property) = @original.stacks.key_at(stack)
     for edit layer in layers {
       position = cascade.position_in(layer.priority)
       layer.priority += new_position(position, property) - position

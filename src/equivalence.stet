@@ -20,19 +20,15 @@ pub fn are_equivalent(before: Survey, after: Sheet) -> Bool {
   if after.properties != properties or after.values != values { return false }
 
   ranked_after = Cascade.new(after)
-  for style in 0..styles.size {
-    invariant every s in 0..style {
-      every p in 0..properties.size { agree_on(before.sheet, after, s, p) }
-    }
+  keys = before.ranked.stacks.keys()
+    + ranked_after.stacks.keys().filter(key => not before.ranked.stacks.has(key))
+  for done, (style, property) in keys {
+    invariant every key in keys[..done] { agree_on(before.sheet, after, key.0, key.1) }
 
-    for property in 0..properties.size {
-      invariant every p in 0..property { agree_on(before.sheet, after, style, p) }
-
-      stack_before = before.ranked.stack(style, property)
-      stack_after = ranked_after.stack(style, property)
-      proof stacks_agree_as_sheets_do(before, after, ranked_after, style, property)
-      if not give_same_values(before.space, stack_before, stack_after) { return false }
-    }
+    stack_before = before.ranked.stack(style, property)
+    stack_after = ranked_after.stack(style, property)
+    proof stacks_agree_as_sheets_do(before, after, ranked_after, style, property)
+    if not give_same_values(before.space, stack_before, stack_after) { return false }
   }
 
   prove every style: Style {

@@ -15,18 +15,19 @@ pub type Survey {
   pub readonly allowed: List<Row>,
   pub readonly space: Space,
   pub readonly ranked: Cascade,
-  by_property: List<List<Winners>>,
+
+  // These are for each of the cascade's stacks in turn, and for a property that a style never sets.
+  by_stack: List<Winners>,
+  no_winners: Winners,
 }
   claim grid.is_size(@allowed.size)
   claim every state: State { grid.has(@allowed, state) == is_allowed(@sheet, state) }
   claim every state: State { @space.has(state) == is_allowed(@sheet, state) }
   claim @ranked.ranks(@sheet)
-  claim @by_property.size == @sheet.properties.size
-  claim every property, by_style in @by_property {
-    by_style.size == @sheet.styles.size and every style, winners in by_style {
-      are_winners_of(@space, @ranked.stack_at(style, property), winners.entries)
-    }
+  claim @by_stack.size == @ranked.stacks.size and every at, winners in @by_stack {
+    are_winners_of(@space, @ranked.stacks.value_at(at), winners.entries)
   }
+  claim are_winners_of(@space, [], @no_winners.entries)
 
 // The entries have the stack's winner in every allowed state, and each is the winner in one.
 pub spec fn are_winners_of(states: Space, stack: [Entry], entries: [Entry]) -> Bool {
@@ -44,17 +45,24 @@ pub fn Survey.new(take sheet: Sheet) -> Survey {
 
   states = Space.new(sheet)
   ranked = Cascade.new(sheet)
-  by_property = List.filled_by(sheet.properties.size, property => {
-    List.filled_by(sheet.styles.size, style => Winners.new(states, ranked.stack(style, property)))
-  })
-
-  Survey { allowed: grid.rows_of(sheet.allowed()), sheet, space: states, ranked, by_property }
+  Survey {
+    allowed: grid.rows_of(sheet.allowed()),
+    by_stack: List.filled_by(
+      ranked.stacks.size,
+      at => Winners.new(states, ranked.stacks.value_at(at)),
+    ),
+    no_winners: Winners.new(states, []),
+    sheet,
+    space: states,
+    ranked,
+  }
 }
 
 pub fn Survey.winners(self, style: Style, property: Property) -> read Winners {
   claim are_winners_of(@space, @ranked.stack_at(style, property), result.entries)
 
-  @by_property[property][style]
+  at = @ranked.stacks.position((style, property)) else return @no_winners
+  @by_stack[at]
 }
 
 pub inline fn Survey.winner(self, style: Style, property: Property, state: State) -> read Entry? {
@@ -76,22 +84,16 @@ pub fn Survey.live_declarations(self) -> List<List<Bool>> {
   }
 
   var is_live = @sheet.rules.map(rule => List.filled(rule.declarations.size, false))
-  for property in 0..@sheet.properties.size {
-    invariant is_marked_up_to(@sheet, is_live, property, 0)
+  for done, winners in @by_stack {
+    invariant is_marked_up_to(self, is_live, done)
 
-    for style in 0..@sheet.styles.size {
-      invariant is_marked_up_to(@sheet, is_live, property, style)
-
-      entries = @winners(style, property).entries[..]
-      proof winners_win(self, style, property, entries)
-      mark(edit is_live, entries)
-    }
+    mark(edit is_live, winners.entries)
   }
 
   prove every rule, flags in is_live {
     every slot, flag in flags { flag == wins_somewhere(@sheet, rule, slot) }
   } by {
-    cascade.declarations_have_names(@sheet, @ranked, rule, slot)
+    some_stack_has_winner(self, rule, slot)
   }
 
   is_live

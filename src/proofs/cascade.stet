@@ -36,34 +36,23 @@ spec fn is_gathered(
     }
 }
 
-spec fn are_gathered(
-  sheet: Sheet,
-  by_style: [List<List<Entry>>],
-  position: Int,
-  from: Int,
-) -> Bool {
+spec fn are_gathered(sheet: Sheet, stacks: Stacks, position: Int, from: Int) -> Bool {
   every style: Style {
     every property: Property {
-      is_gathered(sheet, style, property, stack_in(by_style, style, property), position, from)
+      is_gathered(sheet, style, property, stack_in(stacks, style, property), position, from)
     }
   }
 }
 
 // The first `done` of a rule's styles have been given the declaration in this slot.
-spec fn is_gathering(
-  sheet: Sheet,
-  by_style: [List<List<Entry>>],
-  position: Int,
-  slot: Int,
-  done: Int,
-) -> Bool {
+spec fn is_gathering(sheet: Sheet, stacks: Stacks, position: Int, slot: Int, done: Int) -> Bool {
   every style: Style {
     every property: Property {
       is_gathered(
         sheet,
         style,
         property,
-        stack_in(by_style, style, property),
+        stack_in(stacks, style, property),
         position,
         if is_given(sheet, style, property, position, slot, done) { slot } else { slot + 1 },
       )
@@ -85,18 +74,12 @@ spec fn is_given(
     }
 }
 
-proof fn start_rule(sheet: Sheet, by_style: [List<List<Entry>>], position: Int) {
-  require 0 <= position < sheet.rules.size, are_gathered(sheet, by_style, position - 1, 0)
-  claim are_gathered(sheet, by_style, position, sheet.rules[position].declarations.size)
+proof fn start_rule(sheet: Sheet, stacks: Stacks, position: Int) {
+  require 0 <= position < sheet.rules.size, are_gathered(sheet, stacks, position - 1, 0)
+  claim are_gathered(sheet, stacks, position, sheet.rules[position].declarations.size)
 }
 
-proof fn gather_one(
-  sheet: Sheet,
-  before: [List<List<Entry>>],
-  after: [List<List<Entry>>],
-  entry: Entry,
-  done: Int,
-) {
+proof fn gather_one(sheet: Sheet, before: Stacks, after: Stacks, entry: Entry, done: Int) {
   require entry.rule < sheet.rules.size, entry.slot < sheet.rules[entry.rule].declarations.size
   require 0 <= done < sheet.rules[entry.rule].styles.size
 
@@ -119,10 +102,10 @@ proof fn gather_one(
   claim is_gathering(sheet, after, entry.rule, entry.slot, done + 1)
 }
 
-proof fn finish_declaration(sheet: Sheet, by_style: [List<List<Entry>>], position: Int, slot: Int) {
+proof fn finish_declaration(sheet: Sheet, stacks: Stacks, position: Int, slot: Int) {
   require 0 <= position < sheet.rules.size
-  require is_gathering(sheet, by_style, position, slot, sheet.rules[position].styles.size)
-  claim are_gathered(sheet, by_style, position, slot)
+  require is_gathering(sheet, stacks, position, slot, sheet.rules[position].styles.size)
+  claim are_gathered(sheet, stacks, position, slot)
 }
 
 spec fn is_sorting_of(sorted: [Entry], stack: [Entry]) -> Bool {
@@ -141,9 +124,11 @@ spec fn is_sorting_of(sorted: [Entry], stack: [Entry]) -> Bool {
     }
 }
 
-spec fn are_sortings_of(sorted: [List<Entry>], stacks: [List<Entry>]) -> Bool {
-  sorted.size == stacks.size
-    and every at in 0..stacks.size { is_sorting_of(sorted[at], stacks[at]) }
+spec fn are_sortings_of(sorted: Stacks, stacks: Stacks) -> Bool {
+  every key: (Style, Property) {
+    sorted.has(key) == stacks.has(key)
+      and if stacks.has(key) { is_sorting_of(sorted[key], stacks[key]) }
+  }
 }
 
 proof fn sorting_ranks(sheet: Sheet, style: Int, property: Int, stack: [Entry], sorted: [Entry]) {

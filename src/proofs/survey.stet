@@ -37,15 +37,45 @@ spec fn wins_for(sheet: Sheet, style: Int, property: Int, rule: Int, slot: Int) 
   }
 }
 
-// The flags are those of the earlier properties, and of this one's earlier styles.
-spec fn is_marked_up_to(sheet: Sheet, flags: [List<Bool>], property: Int, style: Int) -> Bool {
-  has_flag_for_each(sheet, flags) and every rule in 0..flags.size {
+// The declaration is among the winners of the first `count` stacks.
+spec fn is_among_winners(survey: Survey, rule: Int, slot: Int, count: Int) -> Bool {
+  any at in 0..min(count, survey.by_stack.size) {
+    has_entry(survey.by_stack[at].entries, rule, slot)
+  }
+}
+
+spec fn is_marked_up_to(survey: Survey, flags: [List<Bool>], count: Int) -> Bool {
+  has_flag_for_each(survey.sheet, flags) and every rule in 0..flags.size {
     every slot in 0..flags[rule].size {
-      flags[rule][slot] == any p in 0..sheet.properties.size {
-        any s in 0..sheet.styles.size {
-          (p < property or (p == property and s < style)) and wins_for(sheet, s, p, rule, slot)
-        }
+      flags[rule][slot] == is_among_winners(survey, rule, slot, count)
+    }
+  }
+}
+
+proof fn some_stack_has_winner(survey: Survey, rule: Int, slot: Int) {
+  spec stacks = survey.ranked.stacks
+
+  claim is_among_winners(survey, rule, slot, stacks.size)
+    == wins_somewhere(survey.sheet, rule, slot)
+
+  prove every at, winners in survey.by_stack {
+    has_entry(winners.entries, rule, slot)
+      == wins_for(survey.sheet, stacks.key_at(at).0, stacks.key_at(at).1, rule, slot)
+  } by {
+    winners_win(survey, stacks.key_at(at).0, stacks.key_at(at).1, winners.entries)
+  }
+
+  prove every style: Style {
+    every property: Property {
+      if wins_for(survey.sheet, style, property, rule, slot) {
+        stacks.position((style, property)) is some(at)
+          and has_entry(survey.by_stack[at].entries, rule, slot)
       }
+    }
+  } by {
+    if not stacks.has((style, property)) {
+      winners_win(survey, style, property, survey.no_winners.entries)
+      unfold are_winners_of(survey.space, [], survey.no_winners.entries)
     }
   }
 }
