@@ -219,3 +219,22 @@ check_groups(30, lambda at: "p" if at % 10 == 0 else f"p-{at % 300}", seconds=10
 # No two of these rules compete, so every group is whole.
 named = check_groups(30, lambda at: f"p{at}", seconds=10)
 assert len(named) > 9000 and named == sorted(named, key=lambda styles: (-len(styles), styles))
+
+
+def names(style_count, conditions=SIXTEEN):
+    styles = f"styles {', '.join(f's{i}' for i in range(style_count))}\n"
+    return styles + (f"conditions {', '.join(conditions)}\n" if conditions else "")
+
+
+def check_tokens(style_count, per_rule, seconds):
+    """Each rule has tokens of its own, so they all join into one."""
+    tokens = [f"--token-{n}: 1" for n in range(10_000 * per_rule)]
+    rules = [f"all {{ {'; '.join(tokens[at : at + per_rule])} }}\n" for at in range(0, len(tokens), per_rule)]
+    for command in ["shorten", "report"]:
+        output = run(command, names(style_count) + "".join(rules), seconds)
+        assert output.endswith(f"\n\nall {{ {'; '.join(tokens)} }}\n")
+
+
+check_tokens(5, per_rule=1, seconds=2)
+check_tokens(20, per_rule=1, seconds=5)
+check_tokens(20, per_rule=4, seconds=20)
