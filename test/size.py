@@ -3,6 +3,7 @@
 import os
 import random
 import re
+import resource
 import subprocess
 import tempfile
 import time
@@ -238,3 +239,36 @@ def check_tokens(style_count, per_rule, seconds):
 check_tokens(5, per_rule=1, seconds=2)
 check_tokens(20, per_rule=1, seconds=5)
 check_tokens(20, per_rule=4, seconds=20)
+
+
+def work(command, sheet):
+    """Returns the processor time of the best of three runs, which a busy machine changes little."""
+    times = []
+    for _ in range(3):
+        before = sum(resource.getrusage(resource.RUSAGE_CHILDREN)[:2])
+        run(command, sheet, seconds=120)
+        times.append(sum(resource.getrusage(resource.RUSAGE_CHILDREN)[:2]) - before)
+    return min(times)
+
+
+def check_growth(opening, heads, is_shared=False):
+    """Each token is set under one of a few heads, or under all, so the rules join into long ones."""
+
+    def sheet(count):
+        rules = [
+            f"{head} {{ --token-{n}: {rng.randrange(2)} }}\n"
+            for n in range(count // len(heads) if is_shared else count)
+            for head in (heads if is_shared else [rng.choice(heads)])
+        ]
+        return names(3) + opening + "".join(rules)
+
+    # Sixteen times the rules would take 256 times as long, if the time grew with their square.
+    growth = work("shorten", sheet(40_000)) / work("shorten", sheet(2500))
+    assert growth < 64, f"16 times the rules took {growth:.0f} times as long under {heads}"
+
+
+for styles in [["all"], ["s0", "s1, s2"], ["s0", "s1", "s2"]]:
+    heads = [own + rng.choice(["", f" when {rng.choice(SIXTEEN)}"]) for own in styles]
+    check_growth("", heads)
+    check_growth("all { --token: 0 }\n", heads)
+check_growth("", ["s0", "s1", "s2"], is_shared=True)
