@@ -236,6 +236,17 @@ pub fn winner(stack: [Entry], state: State) -> Entry? {
 
 pub spec fn value_in(stack: [Entry], state: State) -> Value? { winner(stack, state)?.value }
 
+// The stacks have the same selectors and values in the same order, wherever those were written.
+pub fn are_alike(a: [Entry], b: [Entry]) -> Bool {
+  claim if result {
+    every state: State { value_in(a, state) == value_in(b, state) }
+  }
+
+  a.size == b.size and every at, entry in a {
+    entry.selector == b[at].selector and entry.value == b[at].value
+  }
+}
+
 // The first entry that matches is the declaration that wins, and no other does.
 pub proof fn first_match_wins(
   sheet: Sheet,

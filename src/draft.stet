@@ -60,6 +60,16 @@ fn Draft.spot(
   Spot { stack, at: count_above(@stacks[stack], rank(position, rule.selector, declaration)) }
 }
 
+// Says whether the rule sets a property, without going through its declarations.
+pub fn Draft.sets(self, position: Position, rule: Rule, property: Property) -> Bool {
+  stack = @original.stacks.position((rule.styles[0], property)) else return false
+  layers = @stacks[stack]
+  [false, true].any(is_important => {
+    priority = cascade.priority(is_important, rule.selector.term_count(), position)
+    layers.get(count_above(layers, priority))?.priority == priority
+  })
+}
+
 fn rank(position: Position, terms: Selector, declaration: Declaration) -> Priority {
   cascade.priority(declaration.is_important, terms.term_count(), position)
 }
@@ -151,7 +161,7 @@ pub fn Draft.plan(
 }
 
 // Says whether these moves would change no value. Those within one stack have to bring together
-// copies of one declaration, which then become one.
+// copies of one declaration, which then become one. A copy that's in place already needs no move.
 pub fn Draft.would_accept(self, edit moves: [Move]) -> Bool {
   moves.sort_by(move => (move.from.stack, move.from.at))
   for copies in moves.chunks_by(move => move.from.stack) {
@@ -219,9 +229,11 @@ fn forget(edit layers: [Layer], changed: Shape) {
   }
 }
 
+// Adds the layer, unless a copy of it is there.
 fn insert(edit layers: List<Layer>, shape: Shape, value: Value, priority: Priority) {
   forget(edit layers, shape)
-  layers.insert(count_above(layers, priority), Layer { shape, value, priority })
+  at = count_above(layers, priority)
+  if layers.get(at)?.priority != priority { layers.insert(at, Layer { shape, value, priority }) }
 }
 
 fn can_move(states: Space, layers: [Layer], at: Size, to: Priority) -> Bool {

@@ -52,6 +52,7 @@ data Layer { shape: Shape, value: Size }
 pub fn give_same_values(states: Space, before: [Entry], after: [Entry]) -> Bool {
   claim result == stacks_agree(states, before, after)
 
+  if cascade.are_alike(before, after) { return true }
   var values = Map<Value, Size>()
   layers_before = layers(states, before, edit values)
   layers_after = layers(states, after, edit values)

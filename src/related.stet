@@ -137,8 +137,8 @@ pub fn Related.among(self, declarations: [Declaration]) -> List<Property> {
   declarations.filter(one => @has(one)).map(one => one.property)
 }
 
-// Says whether each of the rule's styles keeps its related declarations in order, if the rule is
-// moved past these others.
-pub fn Related.can_pass(self, rule: Rule, others: [Rule]) -> Bool {
-  not @is_in(rule) or not others.any(other => @is_in(other) and rule.shares_style(other))
+// Says whether moving a rule that has related declarations past this other would put some style's
+// out of order.
+pub fn Related.is_in_way(self, other: Rule, rule: Rule) -> Bool {
+  @is_in(other) and rule.shares_style(other)
 }

@@ -146,10 +146,10 @@ fn join_across_styles(edit rules: [Rule], edit trial: Draft, related: Related) {
     edit rules,
     settings_hash,
     (a, b) => have_same_settings(a, b, related),
-    (edit all, earlier, later) => {
+    (edit all, earlier, between, later) => {
       // A style that has both rules would lose one copy of each declaration.
       if related.is_in(all[later]) and all[later].shares_style(all[earlier]) { return none }
-      kept = try bring_together(all, edit trial, related, earlier, later)
+      kept = try bring_together(all, edit trial, related, earlier, between, later)
       all[kept].styles = styles_of(all, [earlier, later])
       all[later].declarations.clear()
       all[kept].declarations = all[earlier].declarations.take()
@@ -175,9 +175,12 @@ fn join_within_styles(edit rules: [Rule], edit trial: Draft, related: Related) {
     edit rules,
     styles_hash,
     (a, b) => a.styles == b.styles,
-    (edit all, earlier, later) => {
-      if compete(all[earlier], all[later]) { return none }
-      kept = try bring_together(all, edit trial, related, earlier, later)
+    (edit all, earlier, between, later) => {
+      if all[later].declarations.any(one => trial.sets(earlier, all[earlier], one.property)) {
+        return none
+      }
+
+      kept = try bring_together(all, edit trial, related, earlier, between, later)
       var declarations = all[earlier].declarations.take()
       declarations.append(all[later].declarations.take())
       all[kept].declarations = declarations
@@ -192,19 +195,14 @@ fn styles_hash(rule: Rule) -> u64 {
   hash
 }
 
-fn compete(a: Rule, b: Rule) -> Bool { b.declarations.any(one => sets(a, one.property)) }
-
-fn sets(rule: Rule, property: Property) -> Bool {
-  rule.declarations.any(declaration => declaration.property == property)
-}
-
-// Offers `join` each rule with the latest one before it that has the same selector and is alike. If
-// it joins them, it returns the position that it kept.
+// Offers `join` each rule with the latest one before it that has the same selector and is alike,
+// and the rules that are left between them. If it joins them, it returns the position that it kept.
+// The earlier one may have taken in thousands of others, so `join` mustn't go through all of it.
 inline fn join_alike(
   edit rules: [Rule],
   hash: fn(Rule) -> u64,
   are_alike: fn(Rule, Rule) -> Bool,
-  join: fn(edit [Rule], Position, Position) -> Position?,
+  join: fn(edit [Rule], Position, [Position], Position) -> Position?,
 ) {
   var positions = List<Position>()
   for position, rule in rules {
@@ -217,34 +215,42 @@ inline fn join_alike(
     (a, b) => rules[a].selector == rules[b].selector and are_alike(rules[a], rules[b]),
   )
 
-  var latest = copy positions
+  var latest = copy positions, remaining = List<Position>()
   for at, group in groups {
-    if group == at { continue }
     (earlier, later) = (latest[group], positions[at])
-    kept = join(edit rules, earlier, later)
-    if kept == later { rules[later].line = rules[earlier].line }
-    latest[group] = kept else later
+    if group != at {
+      place = remaining.partition_point(position => position < earlier)
+      kept = join(edit rules, earlier, remaining[place + 1..], later)
+      if kept == earlier { continue }
+      if kept == later {
+        rules[later].line = rules[earlier].line
+        remaining.remove(place)
+      }
+    }
+
+    latest[group] = later
+    remaining.push(later)
   }
 }
 
-// Tries ranking both rules in the place of each of the two, and returns the place that worked.
+// Tries ranking each of the two rules in the place of the other, and returns the place that worked.
 fn bring_together(
   rules: [Rule],
   edit trial: Draft,
   related: Related,
   earlier: Position,
+  between: [Position],
   later: Position,
 ) -> Position? {
   terms = rules[earlier].selector.term_count()
   var moves = List<Move>()
   for (kept, moved) in [(earlier, later), (later, earlier)] {
-    if not related.can_pass(rules[moved], rules[earlier + 1..later]) { continue }
+    rule = rules[moved]
+    if related.is_in(rule) and between.any(at => related.is_in_way(rules[at], rule)) { continue }
     moves.clear()
-    for position in [earlier, later] {
-      for declaration in rules[position].declarations {
-        to = priority(declaration.is_important, terms, kept)
-        trial.plan(edit moves, position, rules[position], declaration, to)
-      }
+    for declaration in rule.declarations {
+      to = priority(declaration.is_important, terms, kept)
+      trial.plan(edit moves, moved, rule, declaration, to)
     }
 
     if trial.move_all(edit moves) { return kept }
@@ -282,8 +288,9 @@ fn share_declarations(edit rules: List<Rule>, edit trial: Draft, related: Relate
 
       Rule { selector, line, .. } = rules[members[0]]
       shared = Rule { styles: styles_of(rules, members), selector, declarations: movable, line }
+      moved = Set.of(shared.declarations.map(declaration => declaration.property))
       for member in members {
-        rules[member].declarations.retain(declaration => not sets(shared, declaration.property))
+        rules[member].declarations.retain(declaration => not moved.has(declaration.property))
       }
 
       guests.push(Guest { host, rule: shared })
@@ -308,7 +315,7 @@ fn keeps_order(
   moved.is_empty()
     or (host == members[0] and members.all(member => {
       related.among(rules[member].declarations).first_items(moved.size) == moved
-        and related.can_pass(rules[member], rules[host..member])
+        and not rules[host..member].any(other => related.is_in_way(other, rules[member]))
     }))
 }
 
@@ -334,25 +341,22 @@ fn moves_to(
 fn insert_guests(edit rules: List<Rule>, edit trial: Draft, take guests: List<Guest>) {
   guests.sort_by(guest => guest.host)
 
-  // What was at position p is now somewhere from starts[p] up to starts[p + 1].
-  var starts: List<Position> = [0], merged = List<Rule>(), next = 0
+  // What was at position p is now at places[p], unless a guest took it.
+  var places = List<Position>(), taken = Map<(Position, Property), Position>()
+  var merged = List<Rule>(), next = 0
   merged.reserve_exact(rules.size + guests.size)
   for position, rule in take rules.take() {
     while next < guests.size and guests[next].host == position {
+      for one in guests[next].rule.declarations { taken[(position, one.property)] = merged.size }
       merged.push(guests[next].rule)
       next += 1
     }
 
+    places.push(merged.size)
     merged.push(rule)
-    starts.push(merged.size)
   }
 
-  trial.renumber((position, property) => {
-    var at = starts[position]
-    while at + 1 < starts[position + 1] and not sets(merged[at], property) { at += 1 }
-    at
-  })
-
+  trial.renumber((position, property) => taken.get((position, property)) else places[position])
   rules = merged
 }
 

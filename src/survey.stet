@@ -212,8 +212,10 @@ simd fn winning_shapes(blocks: [Block], stack: [Shape]) -> List<Bool> {
   claim every at in 0..stack.size { result[at] == wins_in(blocks, stack, at) }
 
   var wins = List.filled(stack.size, false)
-  if stack.is_empty() { return wins }
-  for block in blocks { add_wins(edit wins, block, stack) }
+  for block in blocks {
+    if not wins.has(false) { break }
+    add_wins(edit wins, block, stack)
+  }
 
   wins
 }
