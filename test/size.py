@@ -272,3 +272,14 @@ for styles in [["all"], ["s0", "s1, s2"], ["s0", "s1", "s2"]]:
     check_growth("", heads)
     check_growth("all { --token: 0 }\n", heads)
 check_growth("", ["s0", "s1", "s2"], is_shared=True)
+
+
+def without_counts(output):
+    return re.sub(r"in [\d,]+ (allowed )?states?", "", output)
+
+
+# Each of 100 styles has 100 variables of its own, and no rule uses a condition.
+themes = "".join(f"s{n % 100} {{ --t{n}: 1 }}\n" for n in range(10_000))
+expected = run("diff", names(100, conditions=[]) + "\n" + themes, seconds=30)
+assert expected.count("\n    in every state\n") == 4950 * 200
+assert without_counts(run("diff", names(100) + themes, seconds=30)) == without_counts(expected)
