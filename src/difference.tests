@@ -45,6 +45,19 @@ test "groups of any size give the plain version's differences, in its order" (se
   )
 }
 
+// It takes this many pairs for a thread to have several, so that they can share a contrast.
+test "a hundred styles of a few kinds give the plain version's differences" (seed: u64) {
+  set_time_limit(120s)
+  var sheet = model.random_sheet(seed, max_styles: 4), rng = random.new(seed)
+  originals = List.filled_by(100, _ => rng.below(sheet.styles.size))
+  sheet.styles = List.filled_by(100, style => "s{style}")
+  for edit rule in sheet.rules {
+    rule.styles = model.numbers(100).filter(style => rule.styles.has(originals[style]))
+  }
+
+  expect_plain_answer(sheet)
+}
+
 // Each style has the same narrow rules in its own order, with too many values for one palette.
 test "many values and many accidents give the plain version's differences" (seed: u64) {
   var rng = random.new(seed)

@@ -283,3 +283,27 @@ themes = "".join(f"s{n % 100} {{ --t{n}: 1 }}\n" for n in range(10_000))
 expected = run("diff", names(100, conditions=[]) + "\n" + themes, seconds=30)
 assert expected.count("\n    in every state\n") == 4950 * 200
 assert without_counts(run("diff", names(100) + themes, seconds=30)) == without_counts(expected)
+
+
+def check_themes(style_count, rule_count, has_defaults):
+    """Few styles set each variable. Conditions that few rules use mustn't cost much."""
+    rules = [
+        (", ".join(f"s{style}" for style in rng.sample(range(style_count), rng.randint(1, 2))), f"--t{n}: v{n}")
+        for n in range(rule_count)
+    ]
+    defaults = "".join(f"all {{ --t{n}: 0 }}\n" for n in range(rule_count) if has_defaults)
+    plain = names(style_count, conditions=[]) + defaults
+    wide = names(style_count) + "never c3 and c15\n" + defaults
+    for styles, body in rules:
+        when = f" when {' and '.join(rng.sample(SIXTEEN, 2))}" if rng.random() < 0.02 else ""
+        plain += f"{styles} {{ {body} }}\n"
+        wide += f"{styles}{when} {{ {body} }}\n"
+
+    # A mask is 128 times as large with the conditions.
+    growth = work("diff", wide) / work("diff", plain)
+    assert growth < 12, f"conditions made diff take {growth:.0f} times as long for {style_count} styles"
+
+
+check_themes(60, 2000, has_defaults=True)
+check_themes(100, 1000, has_defaults=False)
+check_themes(200, 500, has_defaults=False)
