@@ -232,7 +232,8 @@ its result are. If one fails, the program panics and prints no list.
 - That an example is the lowest state that its `when` lines match, that no state is listed twice,
   the counts of states, and the order of everything.
 - Speed, with time limits on 10,000 rules, on lists with a rule for each of 1,024 states, and on 24
-  conditions. The time to shorten a list of tokens has to grow in step with it (test/size.py).
+  conditions. The time to shorten a list of tokens has to grow in step with it, and conditions that
+  few rules use mustn't add much to `diff` on up to 200 themes (test/size.py).
 - Memory, with a limit of 500 MB on 23 to 363 styles and 16 to 24 conditions, and for `compare` on
   250 styles and 24 conditions. The limit is 200 MB for up to 4,000 styles that each set a few of
   thousands of properties (test/memory.py).

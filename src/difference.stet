@@ -3,6 +3,7 @@ part proofs/difference
 
 import parallel
 import ./accident
+import ./alike { mix }
 import ./cascade { Entry, value_in }
 import ./cover { Cover, Cube, is_real, label_of, selector_of }
 import ./grid
@@ -186,6 +187,13 @@ fn compare_batch(
   var pairs = pairs_of(styles.size, split)
   if pairs.is_empty() { return [] }
   for property in 0..survey.sheet.properties.size {
+    invariant every pair in pairs { pair.is_exact(survey.sheet, styles, property) }
+    invariant every right in 0..styles.size {
+      every left in 0..right {
+        if is_across(split, left, right) { has_pair(pairs, left, right) }
+      }
+    }
+
     compare_property(edit pairs, survey, layout, styles, property)
   }
 
@@ -211,8 +219,14 @@ fn compare_batch(
 }
 
 // A comparison in progress, of the styles at two positions in its batch. `differing` has no rows
-// until it's needed.
-data Pair { left: Size, right: Size, differing: List<Row> = [], contrasts: List<Contrast> = [] }
+// until it's needed, and is left alone once it has every allowed state.
+data Pair {
+  left: Size,
+  right: Size,
+  differing: List<Row> = [],
+  differs_everywhere: Bool = false,
+  contrasts: List<Contrast> = [],
+}
 
 fn is_across(split: Size?, left: Int, right: Int) -> Bool {
   at = split else return true
@@ -254,6 +268,35 @@ fn side_of(survey: Survey, layout: Layout, style: Style, property: Property) -> 
   Side { stack, palettes: palette.divide(layout, stack) }
 }
 
+// Styles are of one kind, for a property, if their stacks are alike. `models` has the first of each
+// kind, and `numbers` has each style's position in that list.
+data Kinds { models: List<Style>, numbers: List<Size> }
+
+fn kinds_of(survey: Survey, styles: [Style], property: Property) -> Kinds {
+  claim result.are_of(survey, styles, property)
+
+  stacks = styles.map(style => survey.ranked.stack(style, property))
+  var kinds = Kinds { models: [], numbers: [] }
+  for at, first in alike.firsts(stacks, stack_hash, cascade.are_alike) {
+    invariant kinds.are_of(survey, styles[..at], property)
+
+    kinds.numbers.push(if first == at { kinds.models.size } else { kinds.numbers[first] })
+    if first == at { kinds.models.push(styles[at]) }
+    proof alike_stacks_agree(survey, styles[at], styles[first], property)
+  }
+
+  kinds
+}
+
+fn stack_hash(stack: [Entry]) -> u64 {
+  var hash = u64(0)
+  for entry in stack {
+    hash = mix(mix(hash, entry.selector.word()), u64(entry.value + 1))
+  }
+
+  hash
+}
+
 fn compare_property(
   edit pairs: [Pair],
   survey: Survey,
@@ -263,8 +306,8 @@ fn compare_property(
 ) {
   proved require layout.allowed == survey.allowed,
     every pair in pairs { pair.is_exact(survey.sheet, styles, property) }
-  claim are_same_pairs(old pairs, pairs)
-    and every pair in pairs { pair.is_exact(survey.sheet, styles, property + 1) }
+  claim every pair in old pairs { has_pair(pairs, pair.left, pair.right) }
+  claim every pair in pairs { pair.is_exact(survey.sheet, styles, property + 1) }
 
   // Sides are costly, and there are no differences if every style has the same winners.
   stacks = styles.map(style => survey.winners(style, property).entries[..])
@@ -276,61 +319,102 @@ fn compare_property(
     return
   }
 
-  rankings = accident.rankings(survey, property, styles)
-  sides = parallel.map(styles, style => side_of(survey, layout, style, property))
+  kinds = kinds_of(survey, styles, property)
+  rankings = accident.rankings(survey, property, kinds.models)
+  sides = parallel.map(kinds.models, style => side_of(survey, layout, style, property))
+  unlike = gather_unlike(edit pairs, kinds)
 
   // Each thread has a Cover the size of two palettes, so their number is limited too.
   chunk_size = pairs.size.ceil_div(group_size(layout.allowed.size))
-  pairs.parallel_chunks(chunk_size, (start, edit chunk) => {
-    invariant are_compared_up_to(survey.sheet, styles, property, old pairs, pairs, start)
+  spec gathered = pairs
+  pairs[..unlike].parallel_chunks(chunk_size, (start, edit chunk) => {
+    invariant are_compared_up_to(survey.sheet, styles, property, gathered, pairs, start)
+      and every at in unlike..pairs.size { pairs[at] == gathered[at] }
 
-    compare_chunk(edit chunk, survey, layout, styles, property, rankings, sides)
+    compare_chunk(edit chunk, survey, layout, styles, property, kinds, rankings, sides)
   })
+
+  prove every at in unlike..pairs.size {
+    pairs[at].is_exact(survey.sheet, styles, property + 1)
+  } by {
+    one_kind_agrees(survey, styles, property, kinds, pairs[at])
+  }
 }
 
+// Moves to the front the pairs that have two kinds, and returns how many there are. Those with the
+// same two end up together.
+fn gather_unlike(edit pairs: [Pair], kinds: Kinds) -> Size {
+  claim is_permutation(pairs, old pairs)
+  claim result <= pairs.size and every pair in pairs[result..] { kinds.are_same_in(pair) }
+
+  var count = 0
+  for at in 0..pairs.size {
+    invariant is_permutation(pairs, old pairs)
+    invariant 0 <= count <= at and every i in count..at { kinds.are_same_in(pairs[i]) }
+
+    if kinds.numbers[pairs[at].left] == kinds.numbers[pairs[at].right] { continue }
+    pairs.swap(count, at)
+    count += 1
+  }
+
+  pairs[..count].sort_by_int(
+    pair => kinds.numbers[pair.left] * kinds.models.size + kinds.numbers[pair.right]
+  )
+  count
+}
+
+// Neighboring pairs with the same two kinds share the work of one contrast.
 fn compare_chunk(
   edit pairs: [Pair],
   survey: Survey,
   layout: Layout,
   styles: [Style],
   property: Property,
+  kinds: Kinds,
   rankings: [accident.Ranking],
   sides: [Side],
 ) {
   proved require layout.allowed == survey.allowed,
-    are_sides_of(survey, layout, styles, property, sides)
+    kinds.are_of(survey, styles, property),
+    are_sides_of(survey, layout, kinds.models, property, sides)
   claim are_compared_up_to(survey.sheet, styles, property, old pairs, pairs, pairs.size)
 
-  var space = Cover.new(layout)
+  var space = Cover.new(layout), states = List.filled(layout.allowed.size, row.empty)
+  var latest: (Size, Size)? = none, found = Contrast { property }
   for done, edit pair in pairs {
     invariant space.fits(layout)
       and are_compared_up_to(survey.sheet, styles, property, old pairs, pairs, done)
+    invariant found.property == property
+      and if latest is some((left, right)) {
+        left < sides.size
+          and right < sides.size
+          and found.is_between(layout, sides[left].stack, sides[right].stack)
+      }
 
-    if pair.differing.is_empty() { pair.differing = List.filled(layout.allowed.size, row.empty) }
-    accidents = accident.states(layout.allowed, rankings[pair.left], rankings[pair.right])
-    found = contrast(
-      edit space,
-      layout,
-      property,
-      sides[pair.left],
-      sides[pair.right],
-      accidents,
-      edit pair.differing,
-    )
+    (left, right) = (kinds.numbers[pair.left], kinds.numbers[pair.right])
+    if latest != (left, right) {
+      accidents = accident.states(layout.allowed, rankings[left], rankings[right])
+      states.fill(row.empty)
+      found =
+        contrast(edit space, layout, property, sides[left], sides[right], accidents, edit states)
+      latest = (left, right)
+    }
+
     spec before = pair
-    spec made = found
-    if found.differences.size > 0 { pair.contrasts.push(found) }
-    proof one_more_property(
-      survey,
-      layout,
-      styles,
-      before,
-      pair,
-      made,
-      sides[pair.left],
-      sides[pair.right],
-    )
+    if found.differences.size > 0 { pair.add(found, states, layout.allowed) }
+    proof kinds_give_values(survey, layout, styles, property, kinds, sides, pair.left)
+    proof kinds_give_values(survey, layout, styles, property, kinds, sides, pair.right)
+    proof one_more_property(survey, layout, styles, before, pair, found, sides[left], sides[right])
   }
+}
+
+fn Pair.add(edit self, found: Contrast, states: [Row], allowed: [Row]) {
+  claim @left == old @left and @right == old @right and @contrasts == old @contrasts + [found]
+
+  @contrasts.push(found)
+  if @differs_everywhere { return }
+  if @differing.is_empty() { @differing = states } else { grid.add_all(edit @differing, states) }
+  @differs_everywhere = @differing == allowed
 }
 
 // Lists where two stacks differ, with one difference for each pair of values, and adds those states

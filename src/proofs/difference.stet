@@ -25,6 +25,12 @@ pub spec fn Contrast.shows_only(self, layout: Layout, left: [Entry], right: [Ent
   }
 }
 
+// It lists just the differences between the two stacks.
+spec fn Contrast.is_between(self, layout: Layout, left: [Entry], right: [Entry]) -> Bool {
+  @shows_only(layout, left, right)
+    and every state: State { not is_seen(layout, left, right, state) or @has(state) }
+}
+
 // It lists the differences of the first `i` left palettes, and of the next with `j` right ones.
 spec fn Contrast.has_all_before(
   self,
@@ -467,12 +473,9 @@ proof fn one_more_property(
   spec left = styles[before.left]
   spec right = styles[before.right]
 
-  require is_side_of(survey, layout, left, found.property, own),
-    is_side_of(survey, layout, right, found.property, other)
-  require found.shows_only(layout, own.stack, other.stack),
-    every state: State {
-      not is_seen(layout, own.stack, other.stack, state) or found.has(state)
-    }
+  require gives_values(sheet, left, found.property, own.stack),
+    gives_values(sheet, right, found.property, other.stack),
+    found.is_between(layout, own.stack, other.stack)
 
   require after.left == before.left, after.right == before.right
   require after.contrasts
@@ -482,8 +485,6 @@ proof fn one_more_property(
     after.is_exact(sheet, styles, found.property + 1)
   }
 
-  winners_give_values(survey, left, found.property, own.stack)
-  winners_give_values(survey, right, found.property, other.stack)
   prove every state: State {
     is_seen(layout, own.stack, other.stack, state)
       == (is_allowed(sheet, state) and differ(sheet, left, right, found.property, state))
@@ -538,4 +539,74 @@ proof fn every_property_is_compared(
       )
     }
   }
+}
+
+spec fn Kinds.are_of(self, survey: Survey, styles: [Style], property: Property) -> Bool {
+  @numbers.size == styles.size and every at, number in @numbers {
+    number < @models.size and are_alike_in(survey.sheet, styles[at], @models[number], property)
+  }
+}
+
+// The two styles have the same value in every state.
+spec fn are_alike_in(sheet: Sheet, style: Style, other: Style, property: Property) -> Bool {
+  every state: State {
+    every value: Value {
+      meaning.has_value(sheet, style, property, state, value)
+        == meaning.has_value(sheet, other, property, state, value)
+    }
+  }
+}
+
+spec fn Kinds.are_same_in(self, pair: Pair) -> Bool {
+  @numbers.get(pair.left) == @numbers.get(pair.right)
+}
+
+proof fn alike_stacks_agree(survey: Survey, style: Style, other: Style, property: Property) {
+  spec own = survey.ranked.stack_at(style, property)
+  spec others = survey.ranked.stack_at(other, property)
+
+  require every state: State { value_in(own, state) == value_in(others, state) }
+
+  claim are_alike_in(survey.sheet, style, other, property)
+
+  prove every state: State {
+    every value: Value {
+      meaning.has_value(survey.sheet, style, property, state, value)
+        == meaning.has_value(survey.sheet, other, property, state, value)
+    }
+  } by {
+    cascade.first_match_wins(survey.sheet, style, property, own, state)
+    cascade.first_match_wins(survey.sheet, other, property, others, state)
+  }
+}
+
+proof fn kinds_give_values(
+  survey: Survey,
+  layout: Layout,
+  styles: [Style],
+  property: Property,
+  kinds: Kinds,
+  sides: [Side],
+  at: Size,
+) {
+  require kinds.are_of(survey, styles, property),
+    are_sides_of(survey, layout, kinds.models, property, sides),
+    at < styles.size
+  claim gives_values(survey.sheet, styles[at], property, sides[kinds.numbers[at]].stack)
+
+  kind = kinds.numbers[at]
+  winners_give_values(survey, kinds.models[kind], property, sides[kind].stack)
+}
+
+proof fn one_kind_agrees(
+  survey: Survey,
+  styles: [Style],
+  property: Property,
+  kinds: Kinds,
+  pair: Pair,
+) {
+  require kinds.are_of(survey, styles, property),
+    kinds.are_same_in(pair),
+    pair.is_exact(survey.sheet, styles, property)
+  claim pair.is_exact(survey.sheet, styles, property + 1)
 }
