@@ -374,6 +374,107 @@ test "shorten leaves a group in pieces, if a value or a rank depends on it" with
   })
 }
 
+fn expect_shortened(input: Str, expected: Str) {
+  with_tool(() => {
+    expect run_command("shorten -", input: input) == printed(expected)
+    expect run_command("report -", input: input).stdout.ends_with("\n{expected}\n")
+  })
+}
+
+test "shorten keeps two parts of one shorthand in order" with scenarios {
+  input = """
+    styles primary, cta
+    conditions focused, error
+    primary \{ border: 1px solid gray }
+    primary when focused \{ border-top: 2px solid blue }
+    all when error \{ border-color: red }
+    """
+  expected = """
+    // Shortened from 3 rules (3 declarations) to 3 rules (3 declarations).
+    styles primary, cta
+    conditions focused, error
+
+    primary \{ border: 1px solid gray }
+    primary when focused \{ border-top: 2px solid blue }
+
+    all when error \{ border-color: red }
+    """
+  expect_shortened(input, expected)
+}
+
+test "grouping gives way only for the parts that have to stay in order" with scenarios {
+  input = """
+    styles link, chip
+    conditions icon, small
+    chip \{ padding: 8px }
+    chip when icon \{ padding-left: 24px }
+    link \{ color: blue }
+    all when small \{ padding-inline: 4px }
+    """
+  expected = """
+    // Shortened from 4 rules (4 declarations) to 4 rules (4 declarations).
+    styles link, chip
+    conditions icon, small
+
+    chip \{ padding: 8px }
+    chip when icon \{ padding-left: 24px }
+
+    all when small \{ padding-inline: 4px }
+
+    link \{ color: blue }
+    """
+  expect_shortened(input, expected)
+}
+
+test "parts of one shorthand are grouped if no allowed state has both" with scenarios {
+  input = """
+    styles link, chip
+    conditions icon, small
+    never icon and small
+    chip \{ padding: 8px }
+    chip when icon \{ padding-left: 24px }
+    link \{ color: blue }
+    all when small \{ padding-inline: 4px }
+    """
+  expected = """
+    // Shortened from 4 rules (4 declarations) to 4 rules (4 declarations).
+    styles link, chip
+    conditions icon, small
+    never icon and small
+
+    all when small \{ padding-inline: 4px }
+
+    link \{ color: blue }
+
+    chip \{ padding: 8px }
+    chip when icon \{ padding-left: 24px }
+    """
+  expect_shortened(input, expected)
+}
+
+test "parts of one shorthand are grouped if their conditions settle their ranks" with scenarios {
+  input = """
+    styles primary, cta
+    conditions focused, error, wide
+    primary \{ border: 1px solid gray; margin: 0 }
+    primary when focused \{ border-top: 2px solid blue }
+    all when error and wide \{ border-color: red }
+    all when wide \{ margin-left: auto }
+    """
+  expected = """
+    // Shortened from 4 rules (5 declarations) to 4 rules (5 declarations).
+    styles primary, cta
+    conditions focused, error, wide
+
+    all when error and wide \{ border-color: red }
+    all when wide \{ margin-left: auto }
+
+    primary \{ border: 1px solid gray; margin: 0 }
+    primary when focused \{ border-top: 2px solid blue }
+    """
+  expect_shortened(input, expected)
+}
+
 test "report gives all three answers" with scenarios {
   with_tool(() => {
     parts = ["dead in", "diff in", "shorten in"].map(command => run_command(command).stdout)
