@@ -147,6 +147,25 @@ pub spec fn are_related(names: [Text], a: Int, b: Int) -> Bool {
     and (extends(names[a], names[b]) or extends(names[b], names[a]))
 }
 
+// The shorthand's name, followed by `-`, begins this one.
+pub spec fn is_part(name: Str, shorthand: Str) -> Bool {
+  shorthand.size < name.size
+    and name[shorthand.size] == '-'
+    and name.bytes[..shorthand.size] == shorthand.bytes
+}
+
+pub spec fn are_parts_of_one(names: [Text], a: Int, b: Int) -> Bool {
+  0 <= a < names.size
+    and 0 <= b < names.size
+    and names[a] != names[b]
+    and any third in names { is_part(names[a], third) and is_part(names[b], third) }
+}
+
+// Shortening has to keep these two properties' ranks.
+pub spec fn are_rivals(names: [Text], a: Int, b: Int) -> Bool {
+  are_related(names, a, b) or are_parts_of_one(names, a, b)
+}
+
 // Both properties are set in this state, and the first one's winner outranks the other's.
 pub spec fn ranks_higher(
   sheet: Sheet,
@@ -167,7 +186,8 @@ pub spec fn ranks_higher(
   }
 }
 
-// Wherever two related properties are both set, the same one ranks higher in both sheets.
+// Wherever two related properties, or two parts of one shorthand, are both set, the same one ranks
+// higher in both sheets.
 pub spec fn have_same_ranks(before: Sheet, after: Sheet) -> Bool {
   every style in 0..before.styles.size { ranks_alike(before, after, style) }
 }
@@ -176,7 +196,7 @@ pub spec fn ranks_alike(before: Sheet, after: Sheet, style: Int) -> Bool {
   every a: Property {
     every b: Property {
       every state: State {
-        not (are_related(before.properties, a, b) and is_allowed(before, state))
+        not (are_rivals(before.properties, a, b) and is_allowed(before, state))
           or ranks_higher(before, style, a, b, state) == ranks_higher(after, style, a, b, state)
       }
     }

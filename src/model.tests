@@ -49,11 +49,21 @@ pub fn random_sheet(
   made
 }
 
-// Has two families of related properties, and two that are related to none. Most rules are copied
-// for each of their styles, with small changes, so that there's much to join and share.
+// Returns two families of related properties and two that are related to none, or else a choice of
+// names with several parts, whose shorthand may be missing.
+fn shorthand_names(edit rng: random.Rng) -> List<Text> {
+  if rng.below(2) == 0 { return ["p-x", "p", "p-x-y", "q", "q-x-y", "pp", "r-x"] }
+  var names: List<Text> = ["p", "p-", "p-x", "p-y", "p-x-", "p-x-y", "p-x-z", "q", "q-x", "q-y"]
+  rng.shuffle(edit names)
+  names.truncate(7)
+  names
+}
+
+// Has seven properties, many of them related. Most rules are copied for each of their styles, with
+// small changes, so that there's much to join and share.
 pub fn shorthand_sheet(seed: u64) -> Sheet {
-  var made = random_sheet(seed, ["p-x", "p", "p-x-y", "q", "q-x-y", "pp", "r-x"])
   var rng = random.new(~seed)
+  var made = random_sheet(seed, shorthand_names(edit rng))
   for rule in made.rules.take() {
     if rng.below(3) == 0 {
       made.rules.push(rule)
@@ -247,8 +257,14 @@ pub fn are_related(a: Str, b: Str) -> Bool {
   (a.starts_with("{b}-") and a != "{b}-") or (b.starts_with("{a}-") and b != "{a}-")
 }
 
-pub fn is_related(of: Sheet, property: Size) -> Bool {
-  of.properties.any(other => are_related(of.properties[property], other))
+// They're related, or are parts of one shorthand that's among the names.
+pub fn are_rivals(names: [Text], a: Str, b: Str) -> Bool {
+  are_related(a, b)
+    or (a != b and names.any(third => a.starts_with("{third}-") and b.starts_with("{third}-")))
+}
+
+pub fn has_rival(of: Sheet, property: Size) -> Bool {
+  of.properties.any(other => are_rivals(of.properties, of.properties[property], other))
 }
 
 fn winning_rank(of: Sheet, style: Size, property: Size, state: u32) -> (Bool, Int, Size, Size)? {
@@ -277,12 +293,12 @@ pub fn state_in(of: Sheet, names: [Text], state: u32) -> u32 {
   own
 }
 
-// Says which of each two related properties ranks higher, wherever both are set.
+// Says which of each two rivals ranks higher, wherever both are set.
 pub fn all_contests(of: Sheet) -> List<Bool> {
   var rivals = List<(Size, Size)>(), found = List<Bool>()
   for a, name in of.properties {
     for b, other in of.properties[..a] {
-      if are_related(name, other) { rivals.push((a, b)) }
+      if are_rivals(of.properties, name, other) { rivals.push((a, b)) }
     }
   }
 

@@ -8,10 +8,10 @@ fn names_from(spellings: [List<u8>]) -> List<Text> {
   )
 }
 
-test "a property is related just if the model relates it to another" (spellings: List<List<u8>>) {
+test "a property is flagged just if the model gives it a rival" (spellings: List<List<u8>>) {
   names = names_from(spellings)
   expect Related.new(names).flags
-    == names.map(name => names.any(other => model.are_related(name, other)))
+    == names.map(name => names.any(other => model.are_rivals(names, name, other)))
 }
 
 test "the pairs are those that the model relates, in order" (spellings: List<List<u8>>) {

@@ -154,7 +154,14 @@ test "a dead declaration makes a property related, and then goes" {
     == `a { p-x: 0 } a when not x { p: 0 } a when x { p: 1 }`
 }
 
-test "of two related properties, the same one ranks higher in the shortened list" (seed: u64) {
+test "a part whose name ends at the dash keeps its rank against the other parts" {
+  rules = `a { p: 0; p-: 1 !important; p-x: 2 }`
+  expect shortened(rules) == rules
+}
+
+test "of two related properties or two parts, the same one ranks higher when shortened" (
+  seed: u64,
+) {
   original = model.shorthand_sheet(seed)
   short = shorten(Survey.new(original))
   expect model.all_contests(short) == model.all_contests(original)
@@ -171,7 +178,7 @@ fn related_in(
   for position, rule in of.rules {
     for slot, one in rule.declarations {
       if rule.styles.has(style)
-          and model.is_related(of, one.property)
+          and model.has_rival(of, one.property)
           and is_listed((position, slot)) {
         found.push((rule.selector, setting(one)))
       }

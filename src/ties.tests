@@ -17,6 +17,8 @@ test "a rule can't pass one that it ties with and has to lose to" {
       `a when x { p: 1 } all when y { p-x: 1 }`,
       `a when x { p-x: 1 } all when y { p: 1 }`,
       `a when x { p: 1; p-x: 1 } all when y { p: 1 }`,
+      `a when x { p-x: 1 } all when y { p-y: 2 } all { p: 0 }`,
+      `a when x { p-x-y: 1 } all when y { p-z: 2 } b { p: 0 }`,
     )
   )
 }
@@ -30,7 +32,10 @@ test "a rule can pass another if no allowed state would show it" {
       `a when x { p: 1 } all when y { p: 2 !important }`,
       `a when x { p: 1 } all when y { p: 2 } a when x and y { p: 3 }`,
       `a when x { p-x: 1 } all { p: 2 }`,
-      `a when x { p-x: 1 } all when y { p-y: 2 } all { p: 0 }`,
+      `a when x { p-x: 1 } all when y { p-y: 2 }`,
+      `a when x { p-x: 1 } all when z { p-y: 2 } all { p: 0 }`,
+      `a when x { p-x: 1 } all when y { p-y: 2 } all { p: 0 } a when x and y { p-y: 3 }`,
+      `a when x { p-: 1 } all when y { p: 2 } all { p-x: 0 }`,
       `a when x { p-x: 1 } all when y { p: 2 } a when x and y { p: 3 }`,
       `a when x { p: 1; p-x: 1 } all when y { p-x: 1 }`,
     )

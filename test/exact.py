@@ -321,9 +321,11 @@ def check_compare(condition_count, rule_count, value_count):
         raise
 
 
-def meaning(text):
-    sheet = Sheet(text, properties=["p0", "p0-x"])
-    return [sheet.values(*key) for key in sheet.wins], [outranking(sheet, style, "p0", "p0-x") for style in STYLES]
+def meaning(text, properties):
+    """Each of these properties keeps its rank against the others."""
+    sheet = Sheet(text, properties=properties)
+    ranks = [outranking(sheet, style, *two) for style in STYLES for two in itertools.combinations(properties, 2)]
+    return [sheet.values(*key) for key in sheet.wins], ranks
 
 
 def group(rule):
@@ -332,26 +334,27 @@ def group(rule):
     return -len(styles), styles
 
 
-def check_grouped(condition_count, rule_count, is_related):
+def check_grouped(condition_count, rule_count, properties):
     """A rule is above one that belongs higher only if it would change something to swap the two."""
     text = make_sheet(condition_count, rule_count, value_count=3)
-    text = text.replace("p1:", "p0-x:" if is_related else "p0:")
-    text = "\n".join(text.splitlines()[: rng.choice([-3, None])])
+    text = re.sub(r"p1:", lambda _: f"{rng.choice(properties[1:] or properties)}:", text)
+    text = "\n".join(text.splitlines()[: rng.choice([-3, None])] + ["a { p0: v0 }"])
     short = subprocess.run(
         [os.environ["PROGRAM"], "shorten", "-"], input=text, text=True, stdout=subprocess.PIPE, check=True
     ).stdout
     header, *blocks = short.rstrip("\n").split("\n\n")
     rules = [rule for block in blocks for rule in block.split("\n")]
     assert blocks == ["\n".join(same) for _, same in itertools.groupby(rules, group)], text
-    expected = meaning(text)
-    assert meaning(short) == expected, text
+    expected = meaning(text, properties)
+    assert meaning(short, properties) == expected, text
 
     wanted = sorted(rules, key=group)
-    assert (rules == wanted) == (meaning("\n".join([header] + wanted)) == expected), text
+    assert (rules == wanted) == (meaning("\n".join([header] + wanted), properties) == expected), text
     seen["whole" if rules == wanted else "in pieces"] += 1
     for at, (upper, lower) in enumerate(zip(rules, rules[1:])):
         if group(upper) > group(lower):
-            assert meaning("\n".join([header] + rules[:at] + [lower, upper] + rules[at + 2 :])) != expected, text
+            swapped = "\n".join([header] + rules[:at] + [lower, upper] + rules[at + 2 :])
+            assert meaning(swapped, properties) != expected, text
 
 
 # Forty values take more than one palette.
@@ -379,8 +382,10 @@ for conditions in [22, 24]:
 assert len(+seen) == 3, seen
 
 seen.clear()
-for conditions, is_related in itertools.product(range(9, 21), [False, True]):
-    check_grouped(conditions, rule_count=10, is_related=is_related)
-    check_grouped(conditions, rule_count=40, is_related=is_related)
-check_grouped(24, rule_count=10, is_related=True)
+FAMILY = ["p0", "p0-x", "p0-y", "p0-y-z"]
+for conditions, size in itertools.product(range(9, 21), [1, 2, 4]):
+    check_grouped(conditions, rule_count=10, properties=FAMILY[:size])
+    check_grouped(conditions, rule_count=40, properties=FAMILY[:size])
+for size in [2, 4]:
+    check_grouped(24, rule_count=10, properties=FAMILY[:size])
 assert len(+seen) == 2, seen

@@ -108,12 +108,6 @@ def ranked_winners(rules, on):
     return sorted(keys, key=lambda key: key[0])
 
 
-def above_shorthand(rules, on):
-    """Says of each style's winners whether they outrank its `p`, to which all others are related."""
-    places = {key: at for at, key in enumerate(ranked_winners(rules, on))}
-    return {key: at < places[key[0], "p"] for key, at in places.items() if (key[0], "p") in places}
-
-
 def check(rule_count, condition_count, seconds):
     sheet = make_sheet(rule_count, condition_count)
     rules = read_rules(sheet)
@@ -184,7 +178,7 @@ for _ in range(3):
 for term_counts in [(6, 9), (10, 13), (14, 16)]:
     check_report(make_sheet(5000, 16, term_counts, property_count=1), seconds=10)
 
-# Every declaration here is related, and whether a rule may be joined depends on all that it passes.
+# Every property here is `p` or a part of it, and whether a rule may be joined depends on all that it passes.
 for term_counts in [(1, 4), (6, 9)]:
     sheet = re.sub(r"\bp(\d+):", r"p-\1:", make_sheet(10_000, 16, term_counts)).replace("p-0:", "p:")
     short = read_rules(run("shorten", sheet, seconds=10))
@@ -193,7 +187,7 @@ for term_counts in [(1, 4), (6, 9)]:
         on = {name for name in SIXTEEN if rng.random() < 0.5}
         if not {"c3", "c15"} <= on:
             assert values(short, on) == values(rules, on), on
-            assert above_shorthand(short, on) == above_shorthand(rules, on), on
+            assert ranked_winners(short, on) == ranked_winners(rules, on), on
 
 # The second sheet has one shorthand and 900 parts.
 for property_count, seconds in [(15, 5), (1000, 10)]:

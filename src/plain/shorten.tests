@@ -12,14 +12,14 @@ import ../model
 import ../selector { Selector }
 import ../sheet { Declaration, Property, Rule, Sheet, Style, Value }
 
-// The properties that are related to any other.
+// The properties that are related to any other, or are parts of one shorthand with any.
 type Related = Set<Property>
 
 pub fn shorten(original: Sheet) -> Sheet {
   allowed = original.allowed()
   var short = copy original
   related =
-    Set.of(model.numbers(original.properties.size).filter(p => model.is_related(original, p)))
+    Set.of(model.numbers(original.properties.size).filter(p => model.has_rival(original, p)))
   drop_dead(edit short, allowed, related)
 
   // This ends, since each edit removes a declaration, or else removes something and adds nothing.
