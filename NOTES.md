@@ -1,15 +1,7 @@
 # Notes
 
 ## Open questions
-- Is it right that grouping gives way where it would change a button? A later rule wins a tie, so
-  moving `all when disabled { color: gray }` above `primary when hovered { color: navy }` would turn a
-  hovered, disabled button navy. Rules 1 and 8 outrank the order that was asked for, so on just such
-  sheets a style's rules can still be in several places, as they are for examples/buttons.rules.
-  Grouping those fully would mean rewording rules, which rule 12 forbids.
-- May grouping swap related declarations where no rank that rule 8 covers would change? The list used
-  to keep all of a style's in order. Now `all { padding: 8px }` goes above an earlier
-  `a when icon { padding-left: 0 }`, and `border-top` may pass `border-color`, as they aren't related
-  to each other.
+None.
 
 ## Rules that must always hold
 1. The shortened list gives every property the same value in every allowed state, and leaves unset
@@ -22,8 +14,8 @@
 7. A sheet with sixteen conditions, and up to 10,000 rules with a few conditions each, is answered at
    once, and so are two of them in `compare`. Shortening thousands of narrow rules for one property
    may take longer.
-8. Wherever two related properties are both set, in any style and allowed state, the same one ranks
-   higher in the shortened list as in mine.
+8. Wherever two related properties, or two parts of one shorthand, are both set, in any style and
+   allowed state, the same one ranks higher in the shortened list as in mine.
 9. Memory may grow with the file and with the answer, but not with pairs of styles times states, or
    with the properties that a style never sets. That goes for `compare` and its partners too.
 10. `compare` reports every change and nothing else, each with a state that shows it. It exits with 0
@@ -51,9 +43,12 @@
 - The list is grouped in just the order that was asked for, unless that order would break rule 1 or 8.
   Then it's filled from the bottom: each place gets the rule that belongs lowest, of those that can go
   there. A rule that names every style is in the first group, however it was written.
-- A dead declaration is enough to make its property related. Until the list is grouped, all of a
-  style's related declarations stay in order, even two that aren't related to each other. One that
-  wins in any of its rule's styles is kept in all of them, and its whole rule keeps its conditions.
+- A dead declaration is enough to make its property related, or a shorthand. Until the list is
+  grouped, all of a style's related declarations stay in order, even two that aren't related to each
+  other. One that wins in any of its rule's styles is kept in all of them, and its whole rule keeps
+  its conditions.
+- `p-` is a part of `p`, though it isn't related to it. Where `p` has another part, `p-` is kept as a
+  related property is, and keeps its rank against the other parts, but not against `p`.
 - Names have ASCII letters, digits, `-` and `_`, and case matters. Styles are declared before the
   first rule, and conditions before they're used. They can't share a name or be a keyword.
 - A line ends at LF, CR LF or CR, and a file may mix them.

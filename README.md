@@ -55,9 +55,9 @@ order, and a blank line separates neighbors that name different styles.
 
 **Grouping gives way where it would change a button.** Of two declarations with the same importance
 and number of conditions, the later one wins. So if the order above would change a value in any
-allowed state, or which of two [related](#shorthands) properties ranks higher, a rule stays above the
-one that it has to lose to, and so do the earlier rules of its group. Here a hovered, disabled button
-has to stay gray:
+allowed state, or the ranks of two [related properties or parts of one shorthand](#shorthands), a rule
+stays above the one that it has to lose to, and so do the earlier rules of its group. Here a hovered,
+disabled button has to stay gray:
 
     all { radius: 6px }
 
@@ -72,7 +72,7 @@ has to stay gray:
 - Such a list is filled from the bottom, and each place gets the rule that belongs lowest, of those
   that can go there. That may not give the fewest pieces, and a long-patched sheet can have many.
 - Grouping doesn't know of shorthands whose parts are named otherwise, so it may move `font` past
-  `line-height`, or `border-color` past `border-top`.
+  `line-height`. It may move `border-color` past `border-top` if the file never declares `border`.
 - Rarely, a rule ends up hidden by others with the same value. It's kept, and `dead` then lists it.
 - With sixteen conditions and 10,000 rules, grouping usually adds up to 0.2 s. It can add about a
   second if a shorthand has a thousand rules or more and hundreds of parts, or there are hundreds of
@@ -114,7 +114,8 @@ Otherwise it exits with 4, so that a script can stop a bad edit.
   property's value differs, unset included. It also changed if two [related](#shorthands) properties
   are both set in both files, and a different one ranks higher. **A change of rank can be harmless,**
   as with `border` and `border-radius`, which don't affect each other. One between properties whose
-  names aren't related, such as `font` and `line-height`, isn't reported.
+  names aren't related, such as `font` and `line-height`, isn't reported. Nor is one between two parts
+  of one shorthand, such as `border-top` and `border-color`.
 - `against` gives the winner's line in OLD and then in NEW, and `over` gives both winners' lines in
   NEW. `when` lines may also match states that neither file allows and, under a style, those that
   only one does.
@@ -157,18 +158,20 @@ that look alike aren't caught, such as a Cyrillic `а` for a Latin `a`, or a sof
 
 Two properties are **related** if the file declares both, and one's name is the other's followed by
 `-` and more. So `border` and `border-radius` are related, but `font-size` and `font-weight` aren't.
+Two properties are **parts of one shorthand** if the file declares a third whose name, followed by
+`-`, begins both of theirs. So `border-top` and `border-color` are, in a file that declares `border`.
 
 For a property that's related to any other, `shorten` and `report` keep every declaration that wins
 somewhere, and drop the rest. In each style, those that are kept have the same conditions, the same
 `!important` and the same order among themselves, inside a rule too. Their rules are joined or shared
 only where that stays true. Grouping may then reorder those rules, but wherever two related
-properties are both set, the same one ranks higher in the shortened list as in yours. Other
-properties are shortened as usual.
+properties or two parts of one shorthand are both set, the same one ranks higher in the shortened
+list as in yours. Other properties are shortened as usual.
 
 The rule goes by names alone, and has limits:
 - It misses a shorthand whose parts are named otherwise, such as `font` and `line-height`, `inset`
-  and `top`, or `border-color` and `border-top-color`. If you set both, a browser may draw the
-  shortened list differently from yours, so write the shorthand out as its parts.
+  and `top`, or `border-color` and `border-top-color` in a file without `border`. If you set both, a
+  browser may draw the shortened list differently from yours, so write the shorthand out as its parts.
 - It relates some that don't affect each other, such as `border` and `border-radius`. That only
   leaves the list longer.
 - `dead`, `diff` and `show` take each property alone. A `padding-left` that a `padding` always

@@ -52,6 +52,9 @@ pub fn Entry.new(
   }
 }
 
+// Two entries tie if they have the same tier.
+pub fn Entry.tier(self) -> Priority { @priority - @rule }
+
 // A stack has the entries for one property of one style, strongest first. A style may set few of a
 // sheet's properties, so there are stacks only for those that it does.
 pub type Cascade { pub readonly stacks: Stacks }

@@ -1,10 +1,12 @@
 // Finds the properties that a browser may not take alone, such as `padding` and `padding-left`.
 // Which of two such declarations ranks higher matters, though each has the same value as before.
-import ./meaning { are_related, extends }
-import ./sheet { Declaration, Property, Rule }
+// So it does for two parts of one shorthand. Both kinds of pair are called rivals.
+import ./cascade { Cascade }
+import ./meaning { are_related, are_rivals, extends, is_part }
+import ./sheet { Declaration, Property, Rule, Style }
 import ./transcript
 
-// The properties that are related to some other.
+// The properties that have a rival.
 pub type Related { flags: List<Bool> }
 
 pub spec fn Related.has_property(self, property: Int) -> Bool { @flags.get(property) == true }
@@ -12,7 +14,7 @@ pub spec fn Related.has_property(self, property: Int) -> Bool { @flags.get(prope
 pub spec fn Related.has_all_of(self, names: [Text]) -> Bool {
   every a in 0..names.size {
     every b in 0..names.size {
-      if are_related(names, a, b) { @has_property(a) }
+      if are_rivals(names, a, b) { @has_property(a) }
     }
   }
 }
@@ -31,9 +33,66 @@ pub fn Related.new(names: [Text]) -> Related {
     stems.extend(stems_of(name))
   }
 
+  // `p-` is a part of `p` without being related to it, so it has a rival only if `p` has one.
   Related {
-    flags: names.map(name => stems.has(name) or stems_of(name).any(stem => known.has(stem))),
+    flags: names.map(name => {
+      stems.has(name) or shorthands_of(name).any(stem => known.has(stem) and stems.has(stem))
+    }),
   }
+}
+
+// A family is a shorthand that's no part of another, its head, with all of its parts. Any two of
+// those are rivals, apart from the head and the part whose name just adds a `-` to its own.
+pub type Families { pub readonly heads: List<Property>, is_bare: List<Bool> }
+
+pub spec fn Families.has_all_of(self, names: [Text]) -> Bool {
+  @heads.size == names.size and @is_bare.size == names.size and every a in 0..names.size {
+    every b in 0..names.size {
+      if are_rivals(names, a, b) { @are_rivals(a, b) }
+    }
+  }
+}
+
+pub fn Families.new(names: [Text]) -> Families {
+  require transcript.are_distinct(names)
+  claim result.has_all_of(names)
+
+  known = Set.of(names)
+  heads = List.filled_by(names.size, property => head_of(property, known))
+  Families {
+    is_bare: List.filled_by(names.size, at => names[at].size == names[heads[at]].size + 1),
+    heads,
+  }
+}
+
+fn head_of(property: Property, known: Set<Text>) -> Property {
+  for shorthand in shorthands_of(known.key_at(property)) {
+    if known.position(shorthand) is some(head) { return head }
+  }
+
+  property
+}
+
+pub fn Families.are_rivals(self, a: Property, b: Property) -> Bool {
+  head = @heads[a]
+  a != b
+    and @heads[b] == head
+    and not (a == head and @is_bare[b])
+    and not (b == head and @is_bare[a])
+}
+
+// Lists the properties that each style sets, under their heads, where it sets two or more.
+pub fn Families.members(self, ranked: Cascade) -> Map<(Style, Property), List<Property>> {
+  var sizes = List.filled(@heads.size, 0), found = Map<(Style, Property), List<Property>>()
+  for head in @heads { sizes[head] += 1 }
+  for (style, property), _ in ranked.stacks {
+    if sizes[@heads[property]] > 1 {
+      found.get_or_insert((style, @heads[property]), []).push(property)
+    }
+  }
+
+  found.retain((_, members) => members.size > 1)
+  found
 }
 
 // Lists each two related properties both ways round, in order.
@@ -124,6 +183,13 @@ fn stems_of(name: Str) -> List<Str> {
   }
 
   stems
+}
+
+// Lists the names that this one would be a part of, shortest first.
+fn shorthands_of(name: Str) -> List<Str> {
+  var found = stems_of(name)
+  if name.strip_suffix("-") is some(stem) { found.push(stem) }
+  found
 }
 
 pub fn Related.is_empty(self) -> Bool { not @flags.has(true) }

@@ -21,3 +21,15 @@ test "the pairs are those that the model relates, in order" (spellings: List<Lis
     a => numbers.filter(b => model.are_related(names[a], names[b])).map(b => (a, b))
   )
 }
+
+test "two properties are rivals in a family just if they are in the model" (
+  spellings: List<List<u8>>,
+) {
+  names = Set.of(names_from(spellings)).into_list()
+  families = Families.new(names)
+  for a, name in names {
+    for b, other in names {
+      expect families.are_rivals(a, b) == model.are_rivals(names, name, other)
+    }
+  }
+}

@@ -2,11 +2,14 @@
 //
 // Order matters only in a tie, between declarations with the same importance and number of
 // conditions. A rule is placed below all that aren't placed yet, so it wins its ties with those.
-// That's refused if it would change a value, or which of two related properties ranks higher, in
-// any allowed state. The last rule that isn't placed passes nothing, so it's never refused.
+// That's refused if it would change a value, or which of two rivals ranks higher, in any allowed
+// state. The last rule that isn't placed passes nothing, so it's never refused.
 import ./cascade { Cascade, Entry, Position, Priority }
-import ./related
-import ./row { Row, common, has_any }
+import ./contest { is_above }
+import ./reach { Reach }
+import ./related { Families }
+import ./row { Place, Row, has_any }
+import ./selector { Selector }
 import ./sheet { Property, Rule, Sheet, Style }
 import ./space { Block, Shape, Space }
 
@@ -14,32 +17,49 @@ pub type Ties {
   rules: [Rule],
   space: read Space,
   ranked: Cascade,
-
-  // For each property, those that it's related to.
-  rivals: List<List<Property>>,
+  families: Families,
   is_placed: List<Bool>,
+
+  // A family can have thousands of parts, so the entries that tie in it are kept together. These
+  // are the ones that aren't placed, in the order of the file, by style, head and tier.
+  unplaced: Map<(Style, Property, Priority), List<Member>>,
 
   // How many of each rule's pairs of a declaration and a style are known to have no clash. Placing
   // other rules can't give them one.
   cleared: List<Size>,
 }
 
+data Member { property: Property, entry: Entry, reach: Reach }
+
 // No rule may set a property twice.
 pub fn Ties.new(sheet: Sheet, states: Space) -> Ties {
-  var rivals = List.filled(sheet.properties.size, List<Property>())
-  for (property, rival) in related.pairs(sheet.properties) { rivals[property].push(rival) }
+  ranked = Cascade.new(sheet)
+  families = Families.new(sheet.properties)
+  var unplaced = Map<(Style, Property, Priority), List<Member>>()
+  for (style, head), properties in families.members(ranked) {
+    for property in properties {
+      stack = ranked.stack(style, property)
+      for at, own in reach.of(states, stack) {
+        member = Member { property, entry: stack[at], reach: own }
+        unplaced.get_or_insert((style, head, member.entry.tier()), []).push(member)
+      }
+    }
+  }
+
+  for _, edit members in unplaced { members.sort_by(one => (one.entry.rule, one.entry.slot)) }
   Ties {
     rules: sheet.rules,
     space: states,
-    ranked: Cascade.new(sheet),
-    rivals,
+    ranked,
+    families,
     is_placed: List.filled(sheet.rules.size, false),
+    unplaced,
     cleared: List.filled(sheet.rules.size, 0),
   }
 }
 
 // A state in which a rule's property has to lose to another rule's, given by the terms that are
-// false there. The rival is the same property, or a related one.
+// false there. `rival` is the other's, which may be the same property.
 pub type Clash { style: Style, property: Property, rival: Property, false_terms: u64 }
 
 // A clash lasts at least until such a rule is placed.
@@ -54,111 +74,143 @@ pub fn Ties.place(edit self, position: Position) -> Clash? {
   rule = @rules[position]
   for pair in @cleared[position]..rule.declarations.size * rule.styles.size {
     (slot, style) = (pair / rule.styles.size, rule.styles[pair % rule.styles.size])
+    property = rule.declarations[slot].property
     moved = Entry.new(rule.selector, rule.declarations[slot], position, slot)
-    if @clash(style, rule.declarations[slot].property, moved) is some(found) {
+    if @clash(style, property, moved) is some(found) {
       @cleared[position] = pair
       return found
     }
   }
 
   @is_placed[position] = true
+  for slot, declaration in rule.declarations {
+    tier = Entry.new(rule.selector, declaration, position, slot).tier()
+    for style in rule.styles {
+      edit members =
+        @unplaced.get((style, @families.heads[declaration.property], tier)) else continue
+      members.remove_range(count_before(members, position), count_before(members, position + 1))
+    }
+  }
+
   none
 }
 
-// An entry that a moved one passes. `side` is its property's position in a Move.
-data Layer { shape: Shape, side: Size, disagrees: Bool, rule: Position, slot: Size }
-
-// `above` has the property's entries that will still outrank the moved one.
-data Side { property: Property, above: List<Shape> }
-
-// What an entry meets on its way. The first side is its own property, and the others are related
-// to that. It outranks none of the passed layers now, and will then outrank them all.
-data Move { sides: List<Side> = [], passed: List<Layer> = [] }
-
-fn Ties.clash(self, style: Style, property: Property, moved: Entry) -> Clash? {
-  var move = Move {}
-  @add_passed(edit move, @ranked.stack(style, property), moved)
-  move.sides.push(Side { property, above: [] })
-  for rival in @rivals[property] {
-    count = move.passed.size
-    @add_passed(edit move, @ranked.stack(style, rival), moved)
-    if move.passed.size > count { move.sides.push(Side { property: rival, above: [] }) }
-  }
-
-  if not move.passed.any(layer => layer.disagrees) { return none }
-  move.passed.sort_by(layer => (-layer.rule, -layer.slot))
-  for edit side in move.sides {
-    side.above = @above(@ranked.stack(style, side.property), moved)
-  }
-
-  (side, false_terms) = try witness(@space, move, @space.shape(moved.selector))
-  Clash { style, property, rival: move.sides[side].property, false_terms }
+fn count_before(members: [Member], position: Int) -> Size {
+  members.partition_point(one => one.entry.rule < position)
 }
 
-// Two entries tie if they have the same tier.
-fn tier(entry: Entry) -> Priority { entry.priority - entry.rule }
+// An entry of its own property that a moved one passes.
+data Layer { shape: Shape, disagrees: Bool, entry: read Entry }
 
-// Adds the layers of the next side.
-inline fn Ties.add_passed(self, edit move: Move, stack: [Entry], moved: Entry) {
-  side = move.sides.size
-  for entry in stack[stack.partition_point(other => tier(other) > tier(moved))..] {
+simd fn Ties.clash(self, style: Style, property: Property, moved: Entry) -> Clash? {
+  stack = @ranked.stack(style, property)
+  passed = @passed(stack, moved)
+  members = @passed_members(style, property, moved)
+  if not passed.any(layer => layer.disagrees)
+      and not members.any(other => @may_clash(property, moved, other)) {
+    return none
+  }
+
+  // The moved entry will win in just these places.
+  shape = @space.shape(moved.selector)
+  above = @above(stack, moved, moved.selector)
+  var won = List<Block>(), own = Reach.empty()
+  for block in @space.blocks {
+    if not shape.reaches(block) { continue }
+    places = outside_all(above, block, shape.stamp.inside(block.allowed))
+    if not has_any(places) { continue }
+    if value_lost(passed, block, places) is some(place) {
+      return Clash {
+        style,
+        property,
+        rival: property,
+        false_terms: @space.false_terms(block, place),
+      }
+    }
+
+    won.push(Block { ..block, allowed: places })
+    own.add(block, places)
+  }
+
+  // Entries that aren't placed are in their first order, so each wins only within its reach. The
+  // earliest rule is likely to be placed last, so its clash saves the most tries.
+  for other in members {
+    if not (@may_clash(property, moved, other) and other.reach.meets(own)) { continue }
+
+    // No rank changes where the property's winner is above the other entry already.
+    hiding = passed.filter(layer => is_above(layer.entry, other.entry)).map(layer => layer.shape)
+      + @above(
+        @ranked.stack(style, other.property),
+        moved,
+        moved.selector.joined(other.entry.selector),
+      )
+    target = @space.shape(other.entry.selector)
+    for block in won {
+      if not target.reaches(block) { continue }
+      place =
+        row.first(outside_all(hiding, block, target.stamp.inside(block.allowed))) else continue
+      return Clash {
+        style,
+        property,
+        rival: other.property,
+        false_terms: @space.false_terms(block, place),
+      }
+    }
+  }
+
+  none
+}
+
+// Lists the entries that the moved one passes and overlaps, strongest first.
+inline fn Ties.passed(self, stack: [Entry], moved: Entry) -> List<Layer> {
+  var layers = List<Layer>()
+  for entry in stack[stack.partition_point(other => other.tier() > moved.tier())..] {
     if entry.priority <= moved.priority { break }
     if @is_placed[entry.rule] or not entry.selector.overlaps(moved.selector) { continue }
-    move.passed.push(Layer {
+    layers.push(Layer {
       shape: @space.shape(entry.selector),
-      side,
-      disagrees: side != 0 or entry.value != moved.value,
-      rule: entry.rule,
-      slot: entry.slot,
+      disagrees: entry.value != moved.value,
+      entry,
     })
   }
+
+  layers
 }
 
-fn Ties.above(self, stack: [Entry], moved: Entry) -> List<Shape> {
+fn Ties.passed_members(self, style: Style, property: Property, moved: Entry) -> [Member] {
+  members = @unplaced.get((style, @families.heads[property], moved.tier())) else return []
+  members[count_before(members, moved.rule + 1)..]
+}
+
+inline fn Ties.may_clash(self, property: Property, moved: Entry, other: Member) -> Bool {
+  other.entry.selector.overlaps(moved.selector) and @families.are_rivals(property, other.property)
+}
+
+// Lists the entries that will still outrank the moved one, if they overlap these terms.
+fn Ties.above(self, stack: [Entry], moved: Entry, terms: Selector) -> List<Shape> {
   var shapes = List<Shape>()
   for entry in stack {
-    if tier(entry) < tier(moved) { break }
-    stays_above = tier(entry) > tier(moved)
+    if entry.tier() < moved.tier() { break }
+    stays_above = entry.tier() > moved.tier()
       or @is_placed[entry.rule]
       or (entry.rule == moved.rule and entry.slot > moved.slot)
-    if stays_above and entry.selector.overlaps(moved.selector) {
-      shapes.push(@space.shape(entry.selector))
-    }
+    if stays_above and entry.selector.overlaps(terms) { shapes.push(@space.shape(entry.selector)) }
   }
 
   shapes
 }
 
-// Looks for a state in which the move could be seen. Returns the side that would lose there, and
-// the terms that are false.
-simd fn witness(states: Space, move: Move, moved: Shape) -> (Size, u64)? {
-  var open = List.filled(move.sides.size, row.empty)
-  for block in states.blocks {
-    if not moved.reaches(block) { continue }
-    if not move.passed.any(layer => layer.disagrees and layer.shape.reaches(block)) { continue }
-
-    // Each side is open where the moved entry will win, and nothing of its own is above that.
-    var won = outside_all(move.sides[0].above, block, moved.stamp.inside(block.allowed))
-    if not has_any(won) { continue }
-    open[0] = won
-    for side in 1..open.size { open[side] = outside_all(move.sides[side].above, block, won) }
-
-    // The earliest rule is likely to be placed last, so its clash saves the most tries.
-    var found: (Size, u64)? = none
-    for layer in move.passed {
-      stamp = layer.shape.in_block(block)
-      seen = stamp.inside(common(won, open[layer.side]))
-      if layer.disagrees and row.first(seen) is some(place) {
-        found = (layer.side, states.false_terms(block, place))
-      }
-
-      if layer.side == 0 { won = stamp.outside(won) }
-    }
-
-    if found is not none { return found }
+// Looks among these places for one that a layer with another value wins. It prefers the earliest
+// rule, which is likely to be placed last.
+inline fn value_lost(passed: [Layer], block: Block, places: Row) -> Place? {
+  var left = places, found: Place? = none
+  for layer in passed {
+    stamp = layer.shape.in_block(block)
+    if layer.disagrees and row.first(stamp.inside(left)) is some(place) { found = place }
+    left = stamp.outside(left)
   }
 
-  none
+  found
 }
 
 inline fn outside_all(shapes: [Shape], block: Block, places: Row) -> Row {
