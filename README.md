@@ -205,16 +205,16 @@ its terms, and src/proofs/ has the lemmas behind them.
 its result are. If one fails, the program panics and prints no list.
 - The shortened list has your names and constraints. In every allowed state, it gives each property
   the same value as yours, or leaves it unset as yours does (`are_equivalent`).
-- Wherever two related properties are both set, the same one ranks higher in both lists
-  (`ranks.are_kept` before grouping, and `family.rank_alike` after it).
+- Wherever two related properties, or two parts of one shorthand, are both set, the same one ranks
+  higher in both lists (`ranks.are_kept` before grouping, and `family.rank_alike` after it).
 - It has no more rules or declarations than yours (`shorten`).
 - Its printed text, when it's read back, allows the same states and gives the same values as yours
   (`report.shortened`).
 
 **Where the proofs stop.**
 - They don't say that a browser draws two lists alike. They compare each property's value as text,
-  and ranks only between properties that are [related by name](#shorthands). So `shorten` can swap
-  `border-top` and `border-color`, which a browser shows, and `compare` will find no change.
+  and ranks only between properties whose [names](#shorthands) connect them. So `shorten` can swap
+  `font` and `line-height`, which a browser shows, and `compare` will find no change.
 - They start once a file has been read. A rule that was misread or skipped would be wrong in every
   answer, and no check would notice.
 - Apart from the shortened text, they end before an answer is put into words.
@@ -224,8 +224,8 @@ its result are. If one fails, the program panics and prints no list.
 - Reading a sheet and the command line, and the wording of `dead`, `diff`, `show` and `compare`.
 - Finding each style's partner from the names and renames, the lines that `compare` cites, its limit
   of 24 conditions, and that it exits with 4 if it found a change, and otherwise with 0.
-- That related properties keep their ranks in the printed text of the shortened list, and that
-  comparing a sheet with that text finds no change.
+- That related properties and parts of one shorthand keep their ranks in the printed text of the
+  shortened list, and that comparing a sheet with that text finds no change.
 - That shortening and grouping pass their checks, and that a list gets shorter.
 - The order of the groups and of the rules in each, that grouping gives way only where it has to, and
   the blank lines.
@@ -244,4 +244,4 @@ its result are. If one fails, the program panics and prints no list.
 The tests compare the answers with a model that looks at one state at a time, up to eight conditions,
 and with the plain versions in src/plain/, up to twelve. They spread small sheets over as many as 20.
 test/exact.py checks the built program's `report` in every state, on 30 sheets of 9 to 24 conditions,
-its `compare` on 26 pairs of them, and its grouping on 49 more.
+its `compare` on 26 pairs of them, and its grouping on 74 more.

@@ -1,56 +1,92 @@
-// Checks that a list ranks related properties as its original does, whatever order its rules are
-// in.
+// Checks that a list ranks rivals as it did before its rules were reordered.
 //
-// A family is a property, its stem, and the parts whose names extend that one's. A stem can have
-// thousands of parts, so its stack is subtracted just once for them all.
+// Most pairs plainly haven't changed places, and the rest are compared in every state. One
+// property, the stem, can have thousands of such rivals, so its stack is subtracted just once for
+// them all.
 part proofs/family
 
+import parallel
 import ./cascade { Cascade, Entry, is_stack_of }
 import ./contest { Contest, is_above }
 import ./meaning { have_same_ranks, is_allowed, ranks_higher }
-import ./related
+import ./overtaking { Suspects, leads }
+import ./related { Families }
 import ./row { Place, Row, union, without }
 import ./selector { State }
 import ./sheet { Property, Sheet, Style }
 import ./space { Block, Shape, Space }
-import ./survey { Survey }
 
-pub fn rank_alike(before: Survey, after: Sheet) -> Bool {
-  require after.styles == before.sheet.styles, after.properties == before.sheet.properties
-  claim if result { have_same_ranks(before.sheet, after) }
+// `after` is refused unless each family's declarations have the selectors that they had.
+pub fn rank_alike(before: Sheet, after: Sheet) -> Bool {
+  require after.styles == before.styles, after.properties == before.properties
+  claim if result { have_same_ranks(before, after) }
 
-  parts_by_stem = related.parts(after.properties)
-  if parts_by_stem.all(parts => parts.is_empty()) { return true }
-  ranked_after = Cascade.new(after)
-  for stem, parts in parts_by_stem {
-    invariant every done in 0..stem {
-      every style in 0..after.styles.size {
-        is_kept(before.sheet, after, style, done, parts_by_stem[done])
-      }
-    }
-
-    if parts.is_empty() { continue }
-    for style in 0..after.styles.size {
-      invariant every done in 0..style { is_kept(before.sheet, after, done, stem, parts) }
-
-      // Each version's layers are found by a binary search of its own stem.
-      proof stack_is_sorted(before.sheet, style, stem, before.ranked.stack_at(style, stem))
-      proof stack_is_sorted(after, style, stem, ranked_after.stack_at(style, stem))
-      was = Family.new(before.space, before.ranked, style, stem, parts)
-      now = Family.new(before.space, ranked_after, style, stem, parts)
-      if not stand_alike(before.space, was, now) { return false }
-      proof standing_keeps_ranks(before, after, ranked_after, style, stem, parts, was, now)
-    }
+  families = Families.new(before.properties)
+  if families.is_empty() { return true }
+  lists = Lists {
+    before,
+    after,
+    was: Cascade.new(before),
+    now: Cascade.new(after),
+    states: Space.new(before),
+    families,
   }
 
-  proof families_keep_ranks(before.sheet, after, parts_by_stem)
+  if not lists.now.stacks.all((key, _) => lists.was.stacks.has(key)) { return false }
+  groups = lists.families.members(lists.was)
+  verdicts = parallel.filled_by(
+    groups.size,
+    at => lists.rank_alike(groups.key_at(at).0, groups.value_at(at)),
+  )
+
+  if verdicts.has(false) { return false }
+  prove every at in 0..groups.size {
+    verdicts[at] and lists.keeps(groups.key_at(at).0, groups.value_at(at))
+  }
+
+  proof families_keep_ranks(lists, groups)
+  true
+}
+
+data Lists {
+  before: read Sheet,
+  after: read Sheet,
+  was: Cascade,
+  now: Cascade,
+  states: Space,
+  families: Families,
+}
+
+// Checks the members of one family in one style.
+fn Lists.rank_alike(self, style: Style, members: [Property]) -> Bool {
+  proved require @is_valid()
+  claim if result { @keeps(style, members) }
+
+  found = overtaking.suspects(@states, @families, @was, @now, style, members) else return false
+  for at in 0..found.size {
+    invariant every done in 0..at {
+      is_kept(@before, @after, style, found.key_at(done), found.value_at(done).keys())
+    }
+
+    // Each version's layers are found by a binary search of its own stem.
+    (stem, parts) = (found.key_at(at), found.value_at(at).keys())
+    proof stack_is_sorted(@before, style, stem, @was.stack_at(style, stem))
+    proof stack_is_sorted(@after, style, stem, @now.stack_at(style, stem))
+    was = Family.new(@states, @was, style, stem, parts)
+    now = Family.new(@states, @now, style, stem, parts)
+    if not stand_alike(@states, was, now) { return false }
+    proof standing_keeps_ranks(self, style, stem, parts, was, now)
+  }
+
+  proof suspects_are_enough(self, style, members, found)
   true
 }
 
 // One of a part's entries. It ranks below the first `above` of the stem's, and above the rest.
 data Layer { shape: Shape, above: Size }
 
-// One style's stacks for a family.
+// One style's stacks for a stem, and for the rivals that it's compared with, which are its parts
+// here.
 data Family { stem: List<Shape>, parts: List<List<Layer>> }
 
 fn Family.new(

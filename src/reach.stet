@@ -12,10 +12,14 @@ pub spec fn Reach.has(self, block: Block, place: Place) -> Bool {
   row.has(@places, place) and @always & ~block.false_terms == 0 and block.false_terms & ~@ever == 0
 }
 
-pub inline fn Reach.meets(self, other: Reach) -> Bool {
-  claim result or every block: Block {
+pub spec fn Reach.is_apart_from(self, other: Reach) -> Bool {
+  every block: Block {
     every place in 0..512 { not (@has(block, place) and other.has(block, place)) }
   }
+}
+
+pub inline fn Reach.meets(self, other: Reach) -> Bool {
+  claim result or @is_apart_from(other)
 
   (@always & ~other.ever) | (other.always & ~@ever) == 0 and has_any(common(@places, other.places))
 }
@@ -36,28 +40,34 @@ pub fn Reach.empty() -> Reach {
   Reach { places: row.empty, always: u64.max_value(), ever: 0 }
 }
 
-// Each entry's reach has the allowed states in which it wins.
-pub spec fn are_reaches_of(states: Space, stack: [Entry], found: [Reach]) -> Bool {
-  found.size == stack.size
-    and every block in states.blocks { have_wins(states, stack, found, block, stack.size) }
-}
-
-// The first `count` reaches have the places in this block at which their entries win.
-spec fn have_wins(states: Space, stack: [Entry], found: [Reach], block: Block, count: Int) -> Bool {
-  every at in 0..min(count, found.size) {
-    every place in 0..512 {
-      not (row.has(block.allowed, place) and cascade.wins(stack, at, states.state_at(block, place)))
-        or found[at].has(block, place)
-    }
+// The reach has the places in this block at which the stack's entry wins.
+spec fn Reach.has_wins_in(self, states: Space, stack: [Entry], at: Int, block: Block) -> Bool {
+  every place in 0..512 {
+    not (row.has(block.allowed, place) and cascade.wins(stack, at, states.state_at(block, place)))
+      or @has(block, place)
   }
 }
 
+pub spec fn Reach.has_wins(self, states: Space, stack: [Entry], at: Int) -> Bool {
+  every block in states.blocks { @has_wins_in(states, stack, at, block) }
+}
+
+spec fn have_wins(states: Space, stack: [Entry], found: [Reach], block: Block, count: Int) -> Bool {
+  every at in 0..min(count, found.size) { found[at].has_wins_in(states, stack, at, block) }
+}
+
 pub simd fn of(states: Space, stack: [Entry]) -> List<Reach> {
-  claim are_reaches_of(states, stack, result)
+  claim result.size == stack.size and every at, own in result { own.has_wins(states, stack, at) }
 
   shapes = stack.map(entry => states.shape(entry.selector))
   var found = List.filled(stack.size, Reach.empty())
-  for block in states.blocks { add_wins(edit found, states, stack, shapes, block) }
+  for done, block in states.blocks {
+    invariant found.size == stack.size and every at in 0..done {
+      have_wins(states, stack, found, states.blocks[at], stack.size)
+    }
+
+    add_wins(edit found, states, stack, shapes, block)
+  }
 
   found
 }

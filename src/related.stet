@@ -1,6 +1,8 @@
 // Finds the properties that a browser may not take alone, such as `padding` and `padding-left`.
 // Which of two such declarations ranks higher matters, though each has the same value as before.
 // So it does for two parts of one shorthand. Both kinds of pair are called rivals.
+part proofs/related
+
 import ./cascade { Cascade }
 import ./meaning { are_related, are_rivals, extends, is_part }
 import ./sheet { Declaration, Property, Rule, Style }
@@ -45,10 +47,18 @@ pub fn Related.new(names: [Text]) -> Related {
 // those are rivals, apart from the head and the part whose name just adds a `-` to its own.
 pub type Families { pub readonly heads: List<Property>, is_bare: List<Bool> }
 
+pub spec fn Families.pairs(self, a: Int, b: Int) -> Bool {
+  a != b
+    and @heads.get(a) is some(head)
+    and @heads.get(b) == head
+    and not (a == head and @is_bare.get(b) == true)
+    and not (b == head and @is_bare.get(a) == true)
+}
+
 pub spec fn Families.has_all_of(self, names: [Text]) -> Bool {
   @heads.size == names.size and @is_bare.size == names.size and every a in 0..names.size {
     every b in 0..names.size {
-      if are_rivals(names, a, b) { @are_rivals(a, b) }
+      if are_rivals(names, a, b) { @pairs(a, b) }
     }
   }
 }
@@ -58,22 +68,40 @@ pub fn Families.new(names: [Text]) -> Families {
   claim result.has_all_of(names)
 
   known = Set.of(names)
+  prove known.keys() == names
   heads = List.filled_by(names.size, property => head_of(property, known))
-  Families {
+  made = Families {
     is_bare: List.filled_by(names.size, at => names[at].size == names[heads[at]].size + 1),
     heads,
   }
+
+  prove every a in 0..names.size {
+    every b in 0..names.size {
+      if are_rivals(names, a, b) { made.pairs(a, b) }
+    }
+  } by {
+    rivals_share_a_head(names, a, b, made.heads[a], made.heads[b])
+  }
+
+  made
 }
 
 fn head_of(property: Property, known: Set<Text>) -> Property {
-  for shorthand in shorthands_of(known.key_at(property)) {
-    if known.position(shorthand) is some(head) { return head }
-  }
+  claim is_head(known.keys(), property, result)
 
-  property
+  shorthands_of(known.key_at(property))
+      .filter_map(shorthand => Size(try known.position(shorthand)))
+      .min_by(shorthand => known.key_at(shorthand).size)
+    else property
+}
+
+pub fn Families.is_empty(self) -> Bool {
+  every property, head in @heads { head == property }
 }
 
 pub fn Families.are_rivals(self, a: Property, b: Property) -> Bool {
+  claim result == @pairs(a, b)
+
   head = @heads[a]
   a != b
     and @heads[b] == head
@@ -83,14 +111,27 @@ pub fn Families.are_rivals(self, a: Property, b: Property) -> Bool {
 
 // Lists the properties that each style sets, under their heads, where it sets two or more.
 pub fn Families.members(self, ranked: Cascade) -> Map<(Style, Property), List<Property>> {
-  var sizes = List.filled(@heads.size, 0), found = Map<(Style, Property), List<Property>>()
-  for head in @heads { sizes[head] += 1 }
-  for (style, property), _ in ranked.stacks {
-    if sizes[@heads[property]] > 1 {
-      found.get_or_insert((style, @heads[property]), []).push(property)
+  claim @are_members(ranked, result)
+
+  var has_parts = List.filled(@heads.size, false)
+  for done, head in @heads {
+    invariant has_parts.size == @heads.size and every property in 0..done {
+      @heads[property] == property or has_parts.get(@heads[property]) == true
     }
+
+    if head != done { has_parts[head] = true }
   }
 
+  var found = Map<(Style, Property), List<Property>>()
+  for at in 0..ranked.stacks.size {
+    invariant every done in 0..at { @is_listed(has_parts, found, ranked.stacks.key_at(done)) }
+
+    (style, property) = ranked.stacks.key_at(at)
+    head = @heads[property]
+    if has_parts[head] { found.get_or_insert((style, head), []).push(property) }
+  }
+
+  prove every key, _ in ranked.stacks { @is_listed(has_parts, found, key) }
   found.retain((_, members) => members.size > 1)
   found
 }
@@ -124,43 +165,6 @@ pub fn pairs(names: [Text]) -> List<(Property, Property)> {
   found
 }
 
-// Lists, for each property, those whose names extend its own.
-pub fn parts(names: [Text]) -> List<List<Property>> {
-  require transcript.are_distinct(names)
-  claim result.size == names.size and every stem, own in result {
-    every part: Property {
-      own.has(part) == (part < names.size and extends(names[part], names[stem]))
-    }
-  }
-
-  known = Set.of(names)
-  prove known.keys() == names
-  var found = List.filled(names.size, List<Property>())
-  for part, name in names {
-    invariant has_parts(names, found, part, [])
-
-    stems = known_stems(name, known)
-    for done, stem in stems {
-      invariant has_parts(names, found, part, stems[..done])
-
-      found[stem].push(part)
-    }
-  }
-
-  found
-}
-
-// Each list has its parts among the first `count` names, and those of `stems` have the next too.
-spec fn has_parts(names: [Text], found: [List<Property>], count: Int, stems: [Size]) -> Bool {
-  found.size == names.size and every stem, own in found {
-    every part: Property {
-      own.has(part)
-        == ((part < min(count, names.size) and extends(names[part], names[stem]))
-          or (part == count and stems.has(stem)))
-    }
-  }
-}
-
 // Returns the positions of the name's stems that are in the set.
 fn known_stems(name: Str, known: Set<Text>) -> List<Size> {
   claim every at in result { at < known.size and extends(name, known.keys()[at]) }
@@ -185,8 +189,11 @@ fn stems_of(name: Str) -> List<Str> {
   stems
 }
 
-// Lists the names that this one would be a part of, shortest first.
+// Lists the names that this one would be a part of.
 fn shorthands_of(name: Str) -> List<Str> {
+  claim every stem: Text { not is_part(name, stem) or result.has(stem) }
+  claim every stem in result { is_part(name, stem) }
+
   var found = stems_of(name)
   if name.strip_suffix("-") is some(stem) { found.push(stem) }
   found

@@ -4,8 +4,9 @@
 // result is one that none of these edits improves, which may not be the shortest possible.
 //
 // The draft takes each property alone, so it can't see an edit that puts `padding` below
-// `padding-left`. Related properties lose only their dead declarations. The rest keep their terms,
-// their importance and, in each style, their order, until the list is grouped by style.
+// `padding-left`. Properties with a rival lose only their dead declarations. The rest keep their
+// terms, their importance and, in each style, their order, until the list is grouped by style.
+import parallel
 import ./alike { mix }
 import ./cascade { Position, priority }
 import ./draft { Draft, Move }
@@ -27,10 +28,18 @@ pub fn shorten(survey: Survey) -> Sheet {
     <= survey.sheet.rules.sum(rule => rule.declarations.size)
 
   ungrouped = edited(survey)
-  if not ranks.are_kept(survey, ungrouped) { panic("shortening changed a related declaration") }
-  short = grouping.by_style(ungrouped, survey.space)
-  if not equivalence.are_equivalent(survey, short) { panic("shortening changed a value") }
-  if not family.rank_alike(survey, short) { panic("grouping changed a rank") }
+  (is_kept, short) = parallel.both_complete(
+    () => ranks.are_kept(survey, ungrouped),
+    () => grouping.by_style(ungrouped, survey.space),
+  )
+  if not is_kept { panic("shortening changed a related declaration") }
+
+  (has_values, has_ranks) = parallel.both_complete(
+    () => equivalence.are_equivalent(survey, short),
+    () => family.rank_alike(ungrouped, short),
+  )
+  if not has_values { panic("shortening changed a value") }
+  if not has_ranks { panic("grouping changed a rank") }
   if short.rules.size > survey.sheet.rules.size
       or short.declaration_count() > survey.sheet.declaration_count() {
     panic("shortening made the list longer")

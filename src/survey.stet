@@ -2,6 +2,7 @@
 part proofs/survey
 
 import masks
+import parallel
 import ./cascade { Cascade, Entry, has_entry, is_unmatched, winner }
 import ./grid
 import ./meaning { is_allowed, wins_somewhere }
@@ -47,7 +48,7 @@ pub fn Survey.new(take sheet: Sheet) -> Survey {
   ranked = Cascade.new(sheet)
   Survey {
     allowed: grid.rows_of(sheet.allowed()),
-    by_stack: List.filled_by(
+    by_stack: parallel.filled_by(
       ranked.stacks.size,
       at => Winners.new(states, ranked.stacks.value_at(at)),
     ),

@@ -4,6 +4,7 @@
 // conditions. A rule is placed below all that aren't placed yet, so it wins its ties with those.
 // That's refused if it would change a value, or which of two rivals ranks higher, in any allowed
 // state. The last rule that isn't placed passes nothing, so it's never refused.
+import parallel
 import ./cascade { Cascade, Entry, Position, Priority }
 import ./contest { is_above }
 import ./reach { Reach }
@@ -21,7 +22,7 @@ pub type Ties {
   is_placed: List<Bool>,
 
   // A family can have thousands of parts, so the entries that tie in it are kept together. These
-  // are the ones that aren't placed, in the order of the file, by style, head and tier.
+  // are the ones that aren't placed, in the order of their rules, by style, head and tier.
   unplaced: Map<(Style, Property, Priority), List<Member>>,
 
   // How many of each rule's pairs of a declaration and a style are known to have no clash. Placing
@@ -35,18 +36,20 @@ data Member { property: Property, entry: Entry, reach: Reach }
 pub fn Ties.new(sheet: Sheet, states: Space) -> Ties {
   ranked = Cascade.new(sheet)
   families = Families.new(sheet.properties)
+  groups = families.members(ranked)
+  gathered = parallel.filled_by(
+    groups.size,
+    at => members_of(states, ranked, groups.key_at(at).0, groups.value_at(at)),
+  )
+
   var unplaced = Map<(Style, Property, Priority), List<Member>>()
-  for (style, head), properties in families.members(ranked) {
-    for property in properties {
-      stack = ranked.stack(style, property)
-      for at, own in reach.of(states, stack) {
-        member = Member { property, entry: stack[at], reach: own }
-        unplaced.get_or_insert((style, head, member.entry.tier()), []).push(member)
-      }
+  for at, members in take gathered {
+    (style, head) = groups.key_at(at)
+    for tied in members.chunks_by(one => one.entry.tier()) {
+      unplaced[(style, head, tied[0].entry.tier())] = tied
     }
   }
 
-  for _, edit members in unplaced { members.sort_by(one => (one.entry.rule, one.entry.slot)) }
   Ties {
     rules: sheet.rules,
     space: states,
@@ -56,6 +59,25 @@ pub fn Ties.new(sheet: Sheet, states: Space) -> Ties {
     unplaced,
     cleared: List.filled(sheet.rules.size, 0),
   }
+}
+
+// Lists a style's entries for these properties, weakest first.
+fn members_of(
+  states: Space,
+  ranked: Cascade,
+  style: Style,
+  properties: [Property],
+) -> List<Member> {
+  var members = List<Member>()
+  for property in properties {
+    stack = ranked.stack(style, property)
+    for at, own in reach.of(states, stack) {
+      members.push(Member { property, entry: stack[at], reach: own })
+    }
+  }
+
+  members.sort_by_int(one => one.entry.priority)
+  members
 }
 
 // A state in which a rule's property has to lose to another rule's, given by the terms that are

@@ -149,53 +149,70 @@ spec fn stacks_in(ranked: Cascade, style: Style, part: Property, stem: Property)
   Contest { own: ranked.stack_at(style, part), rival: ranked.stack_at(style, stem) }
 }
 
+spec fn Lists.is_valid(self) -> Bool {
+  @was.ranks(@before)
+    and @now.ranks(@after)
+    and @families.has_all_of(@before.properties)
+    and every state: State { @states.has(state) == is_allowed(@before, state) }
+}
+
+// In this style, each two rivals among the members rank as they did.
+spec fn Lists.keeps(self, style: Style, members: [Property]) -> Bool {
+  every a in members {
+    every b in members {
+      every state: State {
+        not (@families.pairs(a, b) and is_allowed(@before, state))
+          or is_pair_kept(@before, @after, style, a, b, state)
+      }
+    }
+  }
+}
+
 proof fn standing_keeps_ranks(
-  before: Survey,
-  after: Sheet,
-  ranked: Cascade,
+  lists: Lists,
   style: Style,
   stem: Property,
   parts: [Property],
   was: Family,
   now: Family,
 ) {
-  spec states = before.space
+  spec states = lists.states
 
-  require ranked.ranks(after), not parts.has(stem)
-  require was.is_of(states, before.ranked, style, stem, parts),
-    now.is_of(states, ranked, style, stem, parts)
+  require lists.is_valid(), not parts.has(stem)
+  require was.is_of(states, lists.was, style, stem, parts),
+    now.is_of(states, lists.now, style, stem, parts)
   require every block in states.blocks { agree_in(block, was, now, parts.size) }
 
-  claim is_kept(before.sheet, after, style, stem, parts)
+  claim is_kept(lists.before, lists.after, style, stem, parts)
 
   prove every at, part in parts {
     every block in states.blocks {
       every place in 0..512 {
         if row.has(block.allowed, place) {
-          is_pair_kept(before.sheet, after, style, stem, part, states.state_at(block, place))
+          is_pair_kept(lists.before, lists.after, style, stem, part, states.state_at(block, place))
         }
       }
     }
   } by {
     standing_is_rank(
-      before.sheet,
+      lists.before,
       states,
       style,
       part,
       stem,
-      stacks_in(before.ranked, style, part, stem),
+      stacks_in(lists.was, style, part, stem),
       was.parts[at],
       was.stem,
       block,
       place,
     )
     standing_is_rank(
-      after,
+      lists.after,
       states,
       style,
       part,
       stem,
-      stacks_in(ranked, style, part, stem),
+      stacks_in(lists.now, style, part, stem),
       now.parts[at],
       now.stem,
       block,
@@ -204,20 +221,90 @@ proof fn standing_keeps_ranks(
   }
 }
 
-// Of any two related properties, one is a part of the other.
-proof fn families_keep_ranks(before: Sheet, after: Sheet, parts_by_stem: [List<Property>]) {
-  spec names = before.properties
+// Where both are set, one of two properties ranks higher, and its winner leads.
+proof fn higher_leads(
+  sheet: Sheet,
+  ranked: Cascade,
+  style: Style,
+  a: Property,
+  b: Property,
+  state: State,
+) {
+  spec stacks = stacks_in(ranked, style, a, b)
 
-  require parts_by_stem.size == names.size,
-    every stem, parts in parts_by_stem {
-      every part in 0..names.size {
-        not meaning.extends(names[part], names[stem]) or parts.has(part)
-      }
-    }
+  require ranked.ranks(sheet), a != b
 
-  require every stem, parts in parts_by_stem {
-    every style in 0..before.styles.size { is_kept(before, after, style, stem, parts) }
+  claim if ranks_higher(sheet, style, a, b, state) { leads(stacks.own, stacks.rival, state) }
+  claim (ranks_higher(sheet, style, a, b, state) or ranks_higher(sheet, style, b, a, state))
+    == stacks.is_set(state)
+
+  contest.stack_leader_ranks_higher(sheet, style, a, b, stacks, state)
+  stack_is_sorted(sheet, style, a, stacks.own)
+  if stacks.own.find_where(entry => entry.selector.matches(state)) is some(first) {
+    prove cascade.wins(stacks.own, first, state)
+  }
+}
+
+proof fn suspects_are_enough(lists: Lists, style: Style, members: [Property], found: Suspects) {
+  require lists.is_valid(),
+    overtaking.are_suspects(
+      lists.states, lists.families, lists.was, lists.now, style, members, found,
+    )
+  require every at in 0..found.size {
+    is_kept(lists.before, lists.after, style, found.key_at(at), found.value_at(at).keys())
   }
 
-  claim have_same_ranks(before, after)
+  claim lists.keeps(style, members)
+
+  prove every a in members {
+    every b in members {
+      every state: State {
+        if lists.families.pairs(a, b) and is_allowed(lists.before, state) {
+          is_pair_kept(lists.before, lists.after, style, a, b, state)
+        }
+      }
+    }
+  } by {
+    higher_leads(lists.before, lists.was, style, a, b, state)
+    higher_leads(lists.before, lists.was, style, b, a, state)
+    higher_leads(lists.after, lists.now, style, a, b, state)
+    higher_leads(lists.after, lists.now, style, b, a, state)
+    if found.position(a) is some(at) and found[a].has(b) {
+      prove found.value_at(at).keys().has(b)
+    } else if found.position(b) is some(at) and found[b].has(a) {
+      prove found.value_at(at).keys().has(a)
+    } else {
+      prove not (ranks_higher(lists.before, style, a, b, state)
+        and ranks_higher(lists.after, style, b, a, state))
+      prove not (ranks_higher(lists.before, style, b, a, state)
+        and ranks_higher(lists.after, style, a, b, state))
+      prove stacks_in(lists.was, style, a, b).is_set(state)
+        == stacks_in(lists.now, style, a, b).is_set(state)
+    }
+  }
+}
+
+// Two rivals that a style sets are members of one family, and any others have no rank to keep.
+proof fn families_keep_ranks(lists: Lists, groups: Map<(Style, Property), List<Property>>) {
+  require lists.is_valid(), lists.families.are_members(lists.was, groups)
+  require every key, _ in lists.now.stacks { lists.was.stacks.has(key) }
+  require every at in 0..groups.size { lists.keeps(groups.key_at(at).0, groups.value_at(at)) }
+
+  claim have_same_ranks(lists.before, lists.after)
+
+  prove every style: Style {
+    every a: Property {
+      every b: Property {
+        every state: State {
+          if meaning.are_rivals(lists.before.properties, a, b) and is_allowed(lists.before, state) {
+            is_pair_kept(lists.before, lists.after, style, a, b, state)
+          }
+        }
+      }
+    }
+  } by {
+    prove lists.families.pairs(a, b)
+    higher_leads(lists.before, lists.was, style, a, b, state)
+    higher_leads(lists.after, lists.now, style, a, b, state)
+  }
 }

@@ -216,7 +216,7 @@ proof fn pairing_keeps_ranks(
   prove every a: Property {
     every b: Property {
       every state: State {
-        if meaning.are_related(before.properties, a, b) and is_allowed(before, state) {
+        if meaning.are_rivals(before.properties, a, b) and is_allowed(before, state) {
           ranks_higher(before, style, a, b, state) == ranks_higher(after, style, a, b, state)
         }
       }
