@@ -221,6 +221,17 @@ def names(style_count, conditions=SIXTEEN):
     return styles + (f"conditions {', '.join(conditions)}\n" if conditions else "")
 
 
+def check_parts(opening, rules, seconds):
+    """Thousands of parts of one shorthand pass each other, and no state shows it."""
+    short = run("shorten", names(2) + opening + "all { p: 0 }\n" + "".join(rules), seconds)
+    assert [block.split()[0] for block in short.split("\n\n")[1:]] == ["all", "s0"]
+
+
+heads = ["s0 when c0", "all when c11", "all when c0 and c11"]
+check_parts("", [f"{head} {{ p-{n}: {v} }}\n" for n in range(3333) for v, head in enumerate(heads)], seconds=5)
+check_parts("one of c0, c11\n", [f"{head} {{ p-{n}: 1 }}\n" for head in heads[:2] for n in range(5000)], seconds=5)
+
+
 def check_tokens(style_count, per_rule, seconds):
     """Each rule has tokens of its own, so they all join into one."""
     tokens = [f"--token-{n}: 1" for n in range(10_000 * per_rule)]
