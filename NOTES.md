@@ -12,8 +12,9 @@ None.
 5. `!important` beats more conditions, which beat a later place in the file.
 6. The shortened list never has more rules or more declarations than mine.
 7. A sheet with sixteen conditions, and up to 10,000 rules with a few conditions each, is answered at
-   once, and so are two of them in `compare`. Shortening thousands of narrow rules for one property
-   may take longer.
+   once, and so are two of them in `compare`. Shortening thousands of narrow rules for one property,
+   or of overridden ones, may take longer. So may `diff`, for a long answer or for hundreds of values
+   of one property.
 8. Wherever two related properties, or two parts of one shorthand, are both set, in any style and
    allowed state, the same one ranks higher in the shortened list as in mine.
 9. Memory may grow with the file and with the answer, but not with pairs of styles times states, or

@@ -35,11 +35,25 @@ found.
 `bench/load.py FOLDER ./untangle` times `report` on sheets of 2,000 and 8,000 rules over sixteen
 conditions. Each further condition, up to 24, doubles the size of every mask. Shortening takes
 seconds or more once thousands of narrow rules set one property: 1 to 8 s for 10,000, and over three
-minutes for a rule for each of 65,536 states.
+minutes for a rule for each of 65,536 states. Thousands of overridden rules slow it too, the more so
+with many styles: 10,000 `all` rules for the same properties take minutes with 100.
 
 `diff` compares a few styles at a time, so its memory doesn't grow with pairs times states. With 24
 conditions, 100 styles that each have a rule of their own take about 370 MB and 30 s. It needs more
-for a long answer, or where one style gives a property more than ten values.
+for a long answer, or where one style gives a property more than ten values. Hundreds of values for
+one property cost it both time and memory, which can come to a minute or to gigabytes.
+
+## Before you use a shortened list
+
+Shortening knows only what's in the sheet, and compares names and values as text. So a browser may
+draw its list differently in these cases, and `compare` won't tell you:
+
+- It drops fallback values, such as the `100px` in `width: 100px; width: fit-content`.
+- It drops an `!important` that beats nothing in the sheet, though it may be there to beat an inline
+  style or another file's rule.
+- It may move a rule past `all: unset`, or `Color` past `color`, as it takes those for properties
+  that have nothing to do with each other.
+- It misses [shorthands](#shorthands) whose parts are named otherwise.
 
 ## The order of the shortened list
 
@@ -55,9 +69,9 @@ order, and a blank line separates neighbors that name different styles.
 
 **Grouping gives way where it would change a button.** Of two declarations with the same importance
 and number of conditions, the later one wins. So if the order above would change a value in any
-allowed state, or the ranks of two [related properties or parts of one shorthand](#shorthands), a rule
-stays above the one that it has to lose to, and so do the earlier rules of its group. Here a hovered,
-disabled button has to stay gray:
+allowed state, or the ranks of two [related properties or parts of one shorthand](#shorthands), a
+rule stays above the one that it has to lose to, and so do the earlier rules of its group. Here a
+hovered, disabled button has to stay gray:
 
     all { radius: 6px }
 
@@ -114,8 +128,8 @@ Otherwise it exits with 4, so that a script can stop a bad edit.
   property's value differs, unset included. It also changed if two [related](#shorthands) properties
   are both set in both files, and a different one ranks higher. **A change of rank can be harmless,**
   as with `border` and `border-radius`, which don't affect each other. One between properties whose
-  names aren't related, such as `font` and `line-height`, isn't reported. Nor is one between two parts
-  of one shorthand, such as `border-top` and `border-color`.
+  names aren't related, such as `font` and `line-height`, isn't reported. Nor is one between two
+  parts of one shorthand, such as `border-top` and `border-color`.
 - `against` gives the winner's line in OLD and then in NEW, and `over` gives both winners' lines in
   NEW. `when` lines may also match states that neither file allows and, under a style, those that
   only one does.
@@ -171,7 +185,8 @@ list as in yours. Other properties are shortened as usual.
 The rule goes by names alone, and has limits:
 - It misses a shorthand whose parts are named otherwise, such as `font` and `line-height`, `inset`
   and `top`, or `border-color` and `border-top-color` in a file without `border`. If you set both, a
-  browser may draw the shortened list differently from yours, so write the shorthand out as its parts.
+  browser may draw the shortened list differently from yours, so write the shorthand out as its
+  parts.
 - It relates some that don't affect each other, such as `border` and `border-radius`. That only
   leaves the list longer.
 - `dead`, `diff` and `show` take each property alone. A `padding-left` that a `padding` always
