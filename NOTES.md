@@ -1,7 +1,9 @@
 # Notes
 
 ## Open questions
-None.
+- May rule 7 give way to rule 8 where thousands of parts of one shorthand all pass each other in
+  grouping? Showing that no state sees it can take 20 s, on the contrived sheets that README.md
+  describes. The ranks are kept, and the time is spent.
 
 ## Rules that must always hold
 1. The shortened list gives every property the same value in every allowed state, and leaves unset

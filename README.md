@@ -88,9 +88,10 @@ hovered, disabled button has to stay gray:
 - Grouping doesn't know of shorthands whose parts are named otherwise, so it may move `font` past
   `line-height`. It may move `border-color` past `border-top` if the file never declares `border`.
 - Rarely, a rule ends up hidden by others with the same value. It's kept, and `dead` then lists it.
-- With sixteen conditions and 10,000 rules, grouping usually adds up to 0.2 s. It can add about a
-  second if a shorthand has a thousand rules or more and hundreds of parts, or there are hundreds of
-  styles.
+- With sixteen conditions and 10,000 rules, grouping usually adds up to 0.2 s. It can add a
+  second or two if rules name dozens of styles each. In a sheet whose rules use ten conditions or
+  more, it can add 20 s if thousands of parts of one shorthand all pass each other, and only long
+  constraints or rules with many conditions hide the swaps.
 
 ## Comparing two versions
 

@@ -10,6 +10,7 @@ import ./cascade { Cascade, Entry, is_stack_of }
 import ./contest { Contest, is_above }
 import ./meaning { have_same_ranks, is_allowed, ranks_higher }
 import ./overtaking { Suspects, leads }
+import ./reach
 import ./related { Families }
 import ./row { Place, Row, union, without }
 import ./selector { State }
@@ -28,7 +29,7 @@ pub fn rank_alike(before: Sheet, after: Sheet) -> Bool {
     after,
     was: Cascade.new(before),
     now: Cascade.new(after),
-    states: Space.new(before),
+    states: reach.space_for(before),
     families,
   }
 

@@ -1,12 +1,25 @@
 // Sums up where each entry of a stack wins, so that a few instructions can tell that two never win
 // in the same state.
 import ./cascade { Entry, is_unmatched }
+import ./meaning { is_allowed }
 import ./row { Place, Row, common, has_any, union }
+import ./selector { State }
+import ./sheet { Sheet }
 import ./space { Block, Shape, Space }
 
 // Has some states, and perhaps more. `places` are theirs in any block. `always` and `ever` are the
 // terms that are false in all of their blocks, and in any.
 pub type Reach { places: Row, always: u64, ever: u64 }
+
+// Returns the allowed states. If the rules' conditions can all vary within a row they do, because
+// two reaches then meet only if they have a state in common.
+pub fn space_for(sheet: Sheet) -> Space {
+  claim every state: State { result.has(state) == is_allowed(sheet, state) }
+
+  var used = u32(0)
+  for rule in sheet.rules { used |= rule.selector.on | rule.selector.off }
+  Space.new(sheet, favored: if used.count_ones() <= row.row_conditions { used } else { 0 })
+}
 
 pub spec fn Reach.has(self, block: Block, place: Place) -> Bool {
   row.has(@places, place) and @always & ~block.false_terms == 0 and block.false_terms & ~@ever == 0

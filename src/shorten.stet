@@ -15,6 +15,7 @@ import ./family
 import ./grouping
 import ./meaning { have_same_header, have_same_ranks, have_same_values }
 import ./ranks
+import ./reach
 import ./related { Related }
 import ./sheet { Declaration, Property, Rule, Sheet, Style, Value }
 import ./survey { Survey }
@@ -30,7 +31,7 @@ pub fn shorten(survey: Survey) -> Sheet {
   ungrouped = edited(survey)
   (is_kept, short) = parallel.both_complete(
     () => ranks.are_kept(survey, ungrouped),
-    () => grouping.by_style(ungrouped, survey.space),
+    () => grouping.by_style(ungrouped, reach.space_for(ungrouped)),
   )
   if not is_kept { panic("shortening changed a related declaration") }
 

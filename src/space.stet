@@ -47,11 +47,12 @@ pub spec fn Space.has(self, state: State) -> Bool {
 // A selector's mask in a space, which is never stored: each row is either the stamp's or empty.
 pub data Shape { terms: u64, stamp: Stamp }
 
-pub fn Space.new(sheet: Sheet) -> Space {
+// The favored conditions are the first to vary within a row, whatever the constraints mention.
+pub fn Space.new(sheet: Sheet, favored: u32 = 0) -> Space {
   claim every state: State { result.has(state) == is_allowed(sheet, state) }
 
   forbidden = sheet.forbidden()
-  inner = Places.new(least_mentioned(sheet.conditions.size, forbidden))
+  inner = Places.new(least_mentioned(sheet.conditions.size, forbidden, favored))
   declared = (u32(1) << sheet.conditions.size) - 1
   var blocks = List<Block>()
   combinations = subsets(declared & ~inner.varying())
@@ -105,11 +106,16 @@ pub fn Space.new(sheet: Sheet) -> Space {
 }
 
 // A sheet with fewer than nine conditions gets some that are never on.
-fn least_mentioned(count: ConditionCount, forbidden: [Selector]) -> Order {
+fn least_mentioned(count: ConditionCount, forbidden: [Selector], favored: u32) -> Order {
   claim are_distinct(result)
 
   var conditions: List<Condition> = List.filled_by(max(count, row_conditions), c => c)
-  conditions.sort_by(c => forbidden.count(terms => (terms.on | terms.off) & selector.bit(c) != 0))
+  conditions.sort_by(
+    c => (
+      favored & selector.bit(c) == 0,
+      forbidden.count(terms => (terms.on | terms.off) & selector.bit(c) != 0),
+    )
+  )
   var order: Order = [0; row_conditions]
   for k in 0..row_conditions { order[k] = conditions[k] }
   order

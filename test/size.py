@@ -227,9 +227,12 @@ def check_parts(opening, rules, seconds):
     assert [block.split()[0] for block in short.split("\n\n")[1:]] == ["all", "s0"]
 
 
-heads = ["s0 when c0", "all when c11", "all when c0 and c11"]
-check_parts("", [f"{head} {{ p-{n}: {v} }}\n" for n in range(3333) for v, head in enumerate(heads)], seconds=5)
-check_parts("one of c0, c11\n", [f"{head} {{ p-{n}: 1 }}\n" for head in heads[:2] for n in range(5000)], seconds=5)
+for own, other in [("c0", "c11"), ("c0 and c11", "c1 and c12")]:
+    heads = [f"s0 when {own}", f"all when {other}", f"all when {own} and {other}"]
+    hidden = [f"{head} {{ p-{n}: {v} }}\n" for n in range(3333) for v, head in enumerate(heads)]
+    check_parts("", hidden, seconds=5)
+    apart = [f"{head} {{ p-{n}: 1 }}\n" for head in heads[:2] for n in range(5000)]
+    check_parts(f"never {own} and {other}\n", apart, seconds=5)
 
 
 def check_tokens(style_count, per_rule, seconds):
