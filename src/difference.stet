@@ -187,7 +187,6 @@ fn compare_batch(
   var pairs = pairs_of(styles.size, split)
   if pairs.is_empty() { return [] }
   for property in 0..survey.sheet.properties.size {
-    invariant every pair in pairs { pair.is_exact(survey.sheet, styles, property) }
     invariant every right in 0..styles.size {
       every left in 0..right {
         if is_across(split, left, right) { has_pair(pairs, left, right) }
@@ -349,9 +348,6 @@ fn gather_unlike(edit pairs: [Pair], kinds: Kinds) -> Size {
 
   var count = 0
   for at in 0..pairs.size {
-    invariant is_permutation(pairs, old pairs)
-    invariant 0 <= count <= at and every i in count..at { kinds.are_same_in(pairs[i]) }
-
     if kinds.numbers[pairs[at].left] == kinds.numbers[pairs[at].right] { continue }
     pairs.swap(count, at)
     count += 1
@@ -381,9 +377,7 @@ fn compare_chunk(
 
   var space = Cover.new(layout), states = List.filled(layout.allowed.size, row.empty)
   var latest: (Size, Size)? = none, found = Contrast { property }
-  for done, edit pair in pairs {
-    invariant space.fits(layout)
-      and are_compared_up_to(survey.sheet, styles, property, old pairs, pairs, done)
+  for edit pair in pairs {
     invariant found.property == property
       and if latest is some((left, right)) {
         left < sides.size

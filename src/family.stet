@@ -41,9 +41,6 @@ pub fn rank_alike(before: Sheet, after: Sheet) -> Bool {
   )
 
   if verdicts.has(false) { return false }
-  prove every at in 0..groups.size {
-    verdicts[at] and lists.keeps(groups.key_at(at).0, groups.value_at(at))
-  }
 
   proof families_keep_ranks(lists, groups)
   true

@@ -136,7 +136,6 @@ simd fn overtaken(families: Families, twins: [Twin]) -> Suspects {
       }
     }
 
-    prove every i in 0..at { has_swap(families, twins[i], twin, found) }
     sorted.insert(place, at)
   }
 

@@ -131,7 +131,6 @@ pub fn Families.members(self, ranked: Cascade) -> Map<(Style, Property), List<Pr
     if has_parts[head] { found.get_or_insert((style, head), []).push(property) }
   }
 
-  prove every key, _ in ranked.stacks { @is_listed(has_parts, found, key) }
   found.retain((_, members) => members.size > 1)
   found
 }

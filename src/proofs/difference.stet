@@ -497,12 +497,6 @@ proof fn one_more_property(
   prove found.differences.is_empty() or found.is_true(sheet, left, right)
 
   prove misses_none(after.contrasts, sheet, left, right, found.property)
-
-  prove every property in 0..found.property {
-    if misses_none(before.contrasts, sheet, left, right, property) {
-      misses_none(after.contrasts, sheet, left, right, property)
-    }
-  }
 }
 
 proof fn every_property_is_compared(

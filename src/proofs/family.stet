@@ -240,9 +240,6 @@ proof fn higher_leads(
 
   contest.stack_leader_ranks_higher(sheet, style, a, b, stacks, state)
   stack_is_sorted(sheet, style, a, stacks.own)
-  if stacks.own.find_where(entry => entry.selector.matches(state)) is some(first) {
-    prove cascade.wins(stacks.own, first, state)
-  }
 }
 
 proof fn suspects_are_enough(lists: Lists, style: Style, members: [Property], found: Suspects) {
@@ -278,8 +275,6 @@ proof fn suspects_are_enough(lists: Lists, style: Style, members: [Property], fo
         and ranks_higher(lists.after, style, b, a, state))
       prove not (ranks_higher(lists.before, style, b, a, state)
         and ranks_higher(lists.after, style, a, b, state))
-      prove stacks_in(lists.was, style, a, b).is_set(state)
-        == stacks_in(lists.now, style, a, b).is_set(state)
     }
   }
 }

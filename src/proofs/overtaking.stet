@@ -90,10 +90,6 @@ proof fn twins_show_suspects(
   claim are_suspects(states, families, before, after, style, members, found)
 
   prove every a in members {
-    is_set_alike(before.stack_at(style, a), after.stack_at(style, a))
-  }
-
-  prove every a in members {
     every b in members {
       every block in states.blocks {
         every place in 0..512 {

@@ -91,7 +91,6 @@ proof fn winners_win(survey: Survey, style: Style, property: Property, entries: 
     }
   }
 
-  unfold are_winners_of(survey.space, stack, entries)
   prove every entry in entries {
     every state: State {
       if winner(stack, state) == entry {
