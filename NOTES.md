@@ -1,38 +1,35 @@
 # Notes
 
-## Open questions
-- May rule 7 give way to rule 8 where thousands of parts of one shorthand all pass each other in
-  grouping? Showing that no state sees it can take 20 s, on the contrived sheets that README.md
-  describes. The ranks are kept, and the time is spent.
-
 ## Rules that must always hold
 1. The shortened list gives every property the same value in every allowed state, and leaves unset
    what was unset. That goes for the text that's printed.
-2. A rule is called dead only if it wins nowhere, and every rule that wins nowhere is called dead.
-3. Each reported difference comes with an allowed state in which it can be seen.
-4. The differences are exact: none is left out, and each lists just the allowed states that show it.
+2. A rule is called dead just if it wins nowhere.
+3. The differences are exact. None is left out, and each lists just the allowed states that show it,
+   with one of those as its example.
+4. `compare` reports every change and nothing else, each with a state that shows it, and exits with 0
+   just when there's none, as between a sheet and itself or its shortened list. A change is another
+   value, another order of two related properties that are set in both files, a style that's removed
+   or added, or a state that only one file allows.
 5. `!important` beats more conditions, which beat a later place in the file.
-6. The shortened list never has more rules or more declarations than mine.
+6. The shortened list never has more rules or more declarations than mine. Grouping it by style only
+   moves whole rules, and those that name the same styles stay in order.
 7. A sheet with sixteen conditions, and up to 10,000 rules with a few conditions each, is answered at
-   once, and so are two of them in `compare`. Shortening thousands of narrow rules for one property,
-   or of overridden ones, may take longer. So may `diff`, for a long answer or for hundreds of values
-   of one property.
+   once, and so are two of them in `compare`. These may take longer:
+   - Shortening thousands of narrow rules for one property, or of overridden ones.
+   - `diff`, for a long answer or for hundreds of values of one property.
+   - Grouping, on the contrived sheets in which thousands of parts of one shorthand all pass each
+     other. Rule 8 comes before speed there.
 8. Wherever two related properties, or two parts of one shorthand, are both set, in any style and
    allowed state, the same one ranks higher in the shortened list as in mine.
 9. Memory may grow with the file and with the answer, but not with pairs of styles times states, or
    with the properties that a style never sets. That goes for `compare` and its partners too.
-10. `compare` reports every change and nothing else, each with a state that shows it. It exits with 0
-    just when there's none. A change is another value, another order of two related properties that
-    are set in both files, a style that's removed or added, or a state that only one file allows.
-11. A sheet compared with itself, or with its shortened list, is unchanged.
-12. Grouping the shortened list by style only moves whole rules, and those that name the same styles
-    stay in order.
 
 ## Other rules
-- A sheet with more than 24 conditions is refused. Styles and rules have no limit.
+- A sheet with more than 24 conditions is a mistake in that file (code 1), in `compare` too. Styles
+  and rules have no limit.
 - A difference is an accident where both styles have both of the winning declarations, with the same
   conditions and values, so that only their order or an `!important` makes the styles differ. Other
-  differences are reported without a verdict.
+  differences are reported without a verdict, as are all of `compare`'s changes.
 - A rule is dead if none of its declarations wins in any of its styles. An empty rule is dead. One
   that wins but changes nothing isn't dead, though shortening drops it unless it sets a related
   property.
@@ -43,9 +40,7 @@
   lowest-numbered state, so no condition can be turned off without leaving it.
 - The shortened list may not be the shortest possible. It drops comments, and may reorder rules and
   drop conditions or `!important`, so it relies on the constraints being true.
-- The list is grouped in just the order that was asked for, unless that order would break rule 1 or 8.
-  Then it's filled from the bottom: each place gets the rule that belongs lowest, of those that can go
-  there. A rule that names every style is in the first group, however it was written.
+- A rule that names every style is in the shortened list's first group, however it was written.
 - A dead declaration is enough to make its property related, or a shorthand. Until the list is
   grouped, all of a style's related declarations stay in order, even two that aren't related to each
   other. One that wins in any of its rule's styles is kept in all of them, and its whole rule keeps
@@ -64,6 +59,6 @@
 - If two files allow no state in common, `compare` calls every partner unchanged, in 0 states. It
   still exits with 4, since the allowed states differ.
 - A condition that only one file declares is no change by itself, but it doubles the counts of states.
-- `compare` doesn't set accidents apart, and reports a change of rank even where a value changed too.
+- `compare` reports a change of rank even where a value changed too.
 - `compare` refuses a malformed rename before it reads the files, and a repeated old style even if
-  both renames say the same. One file with over 24 conditions is still a mistake in that file (code 1).
+  both renames say the same.
