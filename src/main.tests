@@ -36,6 +36,35 @@ test "show gives each style's values in a state" with scenarios {
   })
 }
 
+test "show gives the winner by importance, then conditions, then place" with scenarios {
+  input = """
+    styles primary, ghost
+    conditions hovered, disabled, dark
+    primary \{ background: blue; color: white }
+    primary when disabled \{ background: gray !important }
+    primary when hovered and dark \{ background: navy }
+    primary when dark \{ color: snow }
+    primary when hovered \{ color: ivory }
+    """
+  expected = """
+    primary  background: gray  line 4
+             color: ivory      line 7
+    ghost    nothing is set
+    """
+  with_tool(() => {
+    expect run_command("show - dark hovered disabled", input: input) == printed(expected)
+  })
+}
+
+test "show refuses a state that lacks one of a group" with scenarios {
+  input =
+    "styles primary\nconditions small, large\none of small, large\nprimary \{ color: white }\n"
+  with_tool(() => {
+    expect run_command("show -", input: input)
+      == refused(2, "the sheet's constraints don't allow that state")
+  })
+}
+
 test "dead says why each rule never wins" with scenarios {
   expected = """
     Dead rules: 1 of 6
@@ -58,6 +87,29 @@ test "dead says why each rule never wins" with scenarios {
     expect run_command("dead in") == printed(expected)
     expect run_command("dead -", input: others) == printed(expected_of_others)
     expect run_command("dead -") == printed("Dead rules: 0 of 0")
+  })
+}
+
+test "dead counts lines that end in LF, CR LF or CR" with scenarios {
+  input = "styles link, chip\r\nconditions small, large\rone of small, large // sizes\r"
+    + "link \{ padding: 8px }\nlink when small \{ padding: 4px }\r\n"
+    + "link when large \{ padding: 12px; color: red; color: blue }\n"
+    + "chip when small and large \{ color: red }\nchip \{}\n"
+  expected = """
+    Dead rules: 3 of 5
+      line 4: link \{ padding: 8px }
+        always beaten by lines 5, 6
+      line 7: chip when small and large \{ color: red }
+        matches no allowed state
+      line 8: chip \{}
+        sets nothing
+
+    Dead declarations in other rules: 1
+      line 6: color: red
+        always beaten by line 6
+    """
+  with_tool(() => {
+    expect run_command("dead -", input: input) == printed(expected)
   })
 }
 
@@ -104,6 +156,67 @@ test "diff compares every pair, closest first" with scenarios {
     expect run_command("diff -", input: input) == printed(expected)
     expect run_command("diff -", input: "styles a")
       == printed("There are no two styles to compare.")
+  })
+}
+
+test "diff takes two styles in the order that they're named" with scenarios {
+  input = """
+    styles primary, cta, ghost
+    conditions hovered, disabled
+    primary, cta \{ background: blue }
+    primary when hovered \{ background: navy }
+    all when disabled \{ background: gray }
+    cta when hovered \{ background: navy }
+    cta \{ weight: 700 }
+    """
+  expected = """
+    Differences in 4 allowed states, closest pair first
+      cta and primary differ, partly by accident, in 4 states: background, weight
+
+    cta and primary
+      background: navy in cta, gray in primary
+        when hovered and disabled
+        see it with: hovered disabled (line 6 against line 5)
+        accident: both styles have both rules, and rank them differently
+      weight: 700 in cta, (unset) in primary
+        in every state
+        see it with: all conditions off (line 7 against no rule)
+    """
+  with_tool(() => {
+    expect run_command("diff - cta primary", input: input) == printed(expected)
+  })
+}
+
+test "diff lists pairs that are equally close in the order of the styles" with scenarios {
+  input = """
+    styles link, chip, tab
+    conditions hovered, focused
+    all \{ color: blue }
+    link when hovered \{ color: navy }
+    link when focused \{ color: navy }
+    tab when hovered \{ color: navy }
+    tab when focused \{ color: navy }
+    """
+  expected = """
+    Differences in 4 allowed states, closest pair first
+      link and tab are identical
+      link and chip differ in 3 states: color
+      chip and tab differ in 3 states: color
+
+    link and chip
+      color: navy in link, blue in chip
+        when hovered
+          or focused
+        see it with: hovered (line 4 against line 3)
+
+    chip and tab
+      color: blue in chip, navy in tab
+        when hovered
+          or focused
+        see it with: hovered (line 3 against line 6)
+    """
+  with_tool(() => {
+    expect run_command("diff -", input: input) == printed(expected)
   })
 }
 
@@ -475,6 +588,32 @@ test "parts of one shorthand are grouped if their conditions settle their ranks"
   expect_shortened(input, expected)
 }
 
+test "a part whose name ends at the dash may pass its shorthand, but not another part"
+    with scenarios {
+  input = """
+    styles a, b
+    conditions x, y, z
+    a when x \{ p-: 1 }
+    all when y \{ p: 2 }
+    b when x \{ p-: 3 }
+    all when z \{ p-x: 4 }
+    """
+  expected = """
+    // Shortened from 4 rules (4 declarations) to 4 rules (4 declarations).
+    styles a, b
+    conditions x, y, z
+
+    all when y \{ p: 2 }
+
+    a when x \{ p-: 1 }
+
+    b when x \{ p-: 3 }
+
+    all when z \{ p-x: 4 }
+    """
+  expect_shortened(input, expected)
+}
+
 test "report gives all three answers" with scenarios {
   with_tool(() => {
     parts = ["dead in", "diff in", "shorten in"].map(command => run_command(command).stdout)
@@ -493,6 +632,21 @@ test "a bad sheet exits with 1, and a bad request with 2" with scenarios {
     expect run_command("diff in solid tiny") == refused(2, "there's no style tiny")
     expect run_command("diff in solid solid") == refused(2, "name at least two styles, or none")
     expect run_command("").exit_code == 2
+  })
+}
+
+test "the constraint that leaves no state allowed is refused" with scenarios {
+  input = """
+    styles primary
+    conditions light, dark
+    one of light, dark
+    never light
+    never dark
+    primary \{ color: white }
+    """
+  with_tool(() => {
+    expect run_command("report -", input: input)
+      == refused(1, "-:5:1: after this constraint, no state is allowed")
   })
 }
 
@@ -732,6 +886,28 @@ test "a change of rank is a change, though every value is the same" with scenari
         see it with: x (line 3 over line 2)
     """
   expect_comparison(before, after, changed(expected))
+}
+
+test "compare doesn't report two parts of one shorthand that changed places" with scenarios {
+  before = """
+    styles primary
+    conditions focused, error
+    primary \{ border: 1px solid gray }
+    primary when focused \{ border-top: 2px solid blue }
+    primary when error \{ border-color: red }
+    """
+  after = """
+    styles primary
+    conditions focused, error
+    primary \{ border: 1px solid gray }
+    primary when error \{ border-color: red }
+    primary when focused \{ border-top: 2px solid blue }
+    """
+  expected = """
+    Compared in 4 states that both files allow
+      primary is unchanged
+    """
+  expect_comparison(before, after, printed(expected))
 }
 
 test "compare lists the states that only one file allows" with scenarios {
