@@ -77,13 +77,13 @@ pub fn states(allowed: [Row], left: Ranking, right: Ranking) -> List<Row> {
   for rank, kind in right.kinds {
     winner = right.winners[rank]
     while start < twinned.size and twinned[start].1 <= rank { start += 1 }
-    for (rival, twin_rank) in twinned[start..] {
-      if rival >= left.ranks[kind] { break }
-      other = left.winners[rival]
+    for (left_rank, twin_rank) in twinned[start..] {
+      if left_rank >= left.ranks[kind] { break }
+      other = left.winners[left_rank]
       if twin_rank > rank
           and other.value != winner.value
           and other.selector.overlaps(winner.selector) {
-        in_left[rival] = true
+        in_left[left_rank] = true
         in_right[rank] = true
       }
     }

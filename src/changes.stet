@@ -12,10 +12,10 @@ import ./meaning {
   is_steady, is_unchanged, rank_changed, value_changed,
 }
 import ./region { Region }
-import ./related
 import ./row { Row }
 import ./selector { State }
 import ./sheet { Property, Sheet, Style }
+import ./shorthands
 import ./space { Space }
 import ./survey { Survey, are_winners_of }
 
@@ -198,7 +198,7 @@ pub fn find(before: Survey, after: Survey, partners: [Style?]) -> Changes {
     after,
     layout: Layout.new(allowed),
     space: Space.new(both),
-    rivals: related.pairs(before.sheet.properties),
+    related: shorthands.related_pairs(before.sheet.properties),
   }
 
   Changes {
@@ -232,7 +232,7 @@ data Versions {
   after: read Survey,
   layout: Layout,
   space: Space,
-  rivals: List<(Property, Property)>,
+  related: List<(Property, Property)>,
 }
 
 fn Versions.compare_all(self, partners: [Style?]) -> List<Match?> {
@@ -311,9 +311,9 @@ fn Versions.upsets(self, style: Style, partner: Style, edit changed: [Row]) -> L
   }
 
   var upsets = List<Upset>()
-  for done, (higher, lower) in @rivals {
+  for done, (higher, lower) in @related {
     invariant every upset in upsets { upset.is_true(@before.sheet, style, @after.sheet, partner) }
-    invariant every pair in @rivals[..done] {
+    invariant every pair in @related[..done] {
       misses_no_rank(upsets, @before.sheet, style, @after.sheet, partner, pair.0, pair.1)
     }
 

@@ -152,9 +152,9 @@ fn compare_in_groups(survey: Survey, styles: [Style], size: GroupSize) -> List<C
         }
       }
 
-      rivals = styles[earlier..min(earlier + size, start)]
-      comparisons.append(compare_batch(survey, layout, rivals + group, rivals.size))
-      earlier += rivals.size
+      others = styles[earlier..min(earlier + size, start)]
+      comparisons.append(compare_batch(survey, layout, others + group, others.size))
+      earlier += others.size
     }
 
     start = end

@@ -11,7 +11,7 @@ import ./contest { Contest, is_above }
 import ./meaning { have_same_ranks, is_allowed, ranks_higher }
 import ./overtaking { Suspects, leads }
 import ./reach
-import ./related { Families }
+import ./rivals { Families, Rivals }
 import ./row { Place, Row, union, without }
 import ./selector { State }
 import ./sheet { Property, Sheet, Style }
@@ -22,27 +22,27 @@ pub fn rank_alike(before: Sheet, after: Sheet) -> Bool {
   require after.styles == before.styles, after.properties == before.properties
   claim if result { have_same_ranks(before, after) }
 
-  families = Families.new(before.properties)
-  if families.is_empty() { return true }
+  rivals = Rivals.new(before.properties)
+  if rivals.is_empty() { return true }
   lists = Lists {
     before,
     after,
     was: Cascade.new(before),
     now: Cascade.new(after),
     states: reach.space_for(before),
-    families,
+    rivals,
   }
 
   if not lists.now.stacks.all((key, _) => lists.was.stacks.has(key)) { return false }
-  groups = lists.families.members(lists.was)
+  families = lists.rivals.families(lists.was)
   verdicts = parallel.filled_by(
-    groups.size,
-    at => lists.rank_alike(groups.key_at(at).0, groups.value_at(at)),
+    families.size,
+    at => lists.rank_alike(families.key_at(at).0, families.value_at(at)),
   )
 
   if verdicts.has(false) { return false }
 
-  proof families_keep_ranks(lists, groups)
+  proof families_keep_ranks(lists, families)
   true
 }
 
@@ -52,7 +52,7 @@ data Lists {
   was: Cascade,
   now: Cascade,
   states: Space,
-  families: Families,
+  rivals: Rivals,
 }
 
 // Checks the members of one family in one style.
@@ -60,7 +60,7 @@ fn Lists.rank_alike(self, style: Style, members: [Property]) -> Bool {
   proved require @is_valid()
   claim if result { @keeps(style, members) }
 
-  found = overtaking.suspects(@states, @families, @was, @now, style, members) else return false
+  found = overtaking.suspects(@states, @rivals, @was, @now, style, members) else return false
   for at in 0..found.size {
     invariant every done in 0..at {
       is_kept(@before, @after, style, found.key_at(done), found.value_at(done).keys())

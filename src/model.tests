@@ -49,6 +49,17 @@ pub fn random_sheet(
   made
 }
 
+// Spells short names with `a` and `-`, so that many are parts of others. As in a sheet, no name is
+// repeated.
+pub fn property_names(spellings: [List<u8>]) -> List<Text> {
+  names = spellings.map(
+    spelling => spelling.first_items(4)
+      .map(letter => if letter % 2 == 0 { "a" } else { "-" })
+      .join("")
+  )
+  Set.of(names).into_list()
+}
+
 // Returns two families of related properties and two that are related to none, or else a choice of
 // names with several parts, whose shorthand may be missing.
 fn shorthand_names(edit rng: random.Rng) -> List<Text> {

@@ -7,7 +7,7 @@ part proofs/overtaking
 import ./cascade { Cascade, Entry, is_unmatched }
 import ./contest { is_above }
 import ./reach { Reach }
-import ./related { Families }
+import ./rivals { Rivals }
 import ./selector { State }
 import ./sheet { Property, Style }
 import ./space { Space }
@@ -28,7 +28,7 @@ pub spec fn leads(own: [Entry], rival: [Entry], state: State) -> Bool {
 // state isn't led by the other there now.
 pub spec fn are_suspects(
   states: Space,
-  families: Families,
+  rivals: Rivals,
   before: Cascade,
   after: Cascade,
   style: Style,
@@ -37,7 +37,7 @@ pub spec fn are_suspects(
 ) -> Bool {
   has_no_loop(found) and every a in members {
     is_set_alike(before.stack_at(style, a), after.stack_at(style, a)) and every b in members {
-      not families.pairs(a, b) or lists(found, a, b) or every state: State {
+      not rivals.pairs(a, b) or lists(found, a, b) or every state: State {
         not (states.has(state)
           and leads(before.stack_at(style, a), before.stack_at(style, b), state)
           and leads(after.stack_at(style, b), after.stack_at(style, a), state))
@@ -52,14 +52,14 @@ data Twin { property: Property, was: read Entry, now: read Entry, won: Reach, wi
 // Returns none if a member's entries don't have the same selectors in both lists.
 pub fn suspects(
   states: Space,
-  families: Families,
+  rivals: Rivals,
   before: Cascade,
   after: Cascade,
   style: Style,
   members: [Property],
 ) -> Suspects? {
   claim if result is some(found) {
-    are_suspects(states, families, before, after, style, members, found)
+    are_suspects(states, rivals, before, after, style, members, found)
   }
 
   var twins = List<Twin>()
@@ -71,8 +71,8 @@ pub fn suspects(
   }
 
   twins.sort_by(twin => (-twin.was.priority, -twin.was.slot))
-  found = overtaken(families, twins)
-  proof twins_show_suspects(states, families, before, after, style, members, twins, found)
+  found = overtaken(rivals, twins)
+  proof twins_show_suspects(states, rivals, before, after, style, members, twins, found)
   found
 }
 
@@ -115,23 +115,23 @@ fn by_selector(stack: [Entry]) -> List<Size> {
 
 // Sorts the twins from their old order to their new one by insertion, which meets each two that
 // changed places, and no others.
-simd fn overtaken(families: Families, twins: [Twin]) -> Suspects {
-  claim has_no_loop(result) and has_swaps(families, twins, result, twins.size)
+simd fn overtaken(rivals: Rivals, twins: [Twin]) -> Suspects {
+  claim has_no_loop(result) and has_swaps(rivals, twins, result, twins.size)
 
   var found: Suspects = Map(), sorted = List<Size>()
   for at, twin in twins {
     invariant has_no_loop(found)
-      and has_swaps(families, twins, found, at)
+      and has_swaps(rivals, twins, found, at)
       and is_new_order(twins, sorted, at)
 
     place = sorted.partition_point(other => not is_above(twin.now, twins[other].now))
     for k in place..sorted.size {
       invariant has_no_loop(found)
-        and has_swaps(families, twins, found, at)
-        and every done in place..k { has_swap(families, twins[sorted[done]], twin, found) }
+        and has_swaps(rivals, twins, found, at)
+        and every done in place..k { has_swap(rivals, twins[sorted[done]], twin, found) }
 
       other = twins[sorted[k]]
-      if other.won.meets(twin.wins) and families.are_rivals(other.property, twin.property) {
+      if other.won.meets(twin.wins) and rivals.are_rivals(other.property, twin.property) {
         add(edit found, other.property, twin.property)
       }
     }

@@ -1,11 +1,11 @@
-// Checks that a shortened list ranks related properties as its original does, before it's grouped.
+// Checks that a shortened list ranks rivals as its original does, before it's grouped.
 part proofs/ranks
 
 import ./cascade
 import ./meaning {
   declares, have_same_ranks, ranks_alike, is_allowed, outranks, ranks_higher, wins,
 }
-import ./related { Related }
+import ./rivals { Rivals }
 import ./selector { State }
 import ./sheet { Property, Sheet, Style }
 import ./survey { Survey }
@@ -13,40 +13,40 @@ import ./survey { Survey }
 // A declaration is number `slot` in rule number `rule`.
 data Spot { rule: Size, slot: Size }
 
-// Each style has to have just those of its related declarations that won somewhere, unchanged and
+// Each style has to have just those of its declarations of rivals that won somewhere, unchanged and
 // in the same order.
 pub fn are_kept(before: Survey, after: Sheet) -> Bool {
   claim if result { have_same_ranks(before.sheet, after) }
 
   sheet = before.sheet
-  related = Related.new(sheet.properties)
-  if related.is_empty() { return true }
+  rivals = Rivals.new(sheet.properties)
+  if rivals.is_empty() { return true }
   is_live = before.live_declarations()
   for style in 0..sheet.styles.size {
-    expected = spots(sheet, related, style).filter(spot => is_live[spot.rule][spot.slot])
-    found = spots(after, related, style)
+    expected = spots(sheet, rivals, style).filter(spot => is_live[spot.rule][spot.slot])
+    found = spots(after, rivals, style)
     if not are_copies(sheet, expected, after, found) { return false }
-    prove has_all_winners(sheet, related, style, expected)
-    proof pairing_keeps_ranks(before, after, related, style, expected, found)
+    prove has_all_winners(sheet, rivals, style, expected)
+    proof pairing_keeps_ranks(before, after, rivals, style, expected, found)
   }
 
   true
 }
 
-// Lists the style's declarations of related properties, in the order of the file.
-fn spots(sheet: Sheet, related: Related, style: Style) -> List<Spot> {
+// Lists the style's declarations of rivals, in the order of the file.
+fn spots(sheet: Sheet, rivals: Rivals, style: Style) -> List<Spot> {
   claim is_list_for(sheet, style, result)
-    and has_all_before(sheet, related, style, result, sheet.rules.size, 0)
+    and has_all_before(sheet, rivals, style, result, sheet.rules.size, 0)
 
   var found = List<Spot>()
   for position, rule in sheet.rules {
     if not rule.styles.has(style) { continue }
     for slot, declaration in rule.declarations {
       invariant is_list_for(sheet, style, found)
-        and has_all_before(sheet, related, style, found, position, slot)
+        and has_all_before(sheet, rivals, style, found, position, slot)
       invariant every spot in found { is_before(spot, Spot { rule: position, slot }) }
 
-      if related.has(declaration) { found.push(Spot { rule: position, slot }) }
+      if rivals.has(declaration) { found.push(Spot { rule: position, slot }) }
     }
   }
 

@@ -16,7 +16,7 @@ import ./grouping
 import ./meaning { have_same_header, have_same_ranks, have_same_values }
 import ./ranks
 import ./reach
-import ./related { Related }
+import ./rivals { Rivals }
 import ./sheet { Declaration, Property, Rule, Sheet, Style, Value }
 import ./survey { Survey }
 
@@ -51,8 +51,8 @@ pub fn shorten(survey: Survey) -> Sheet {
 
 fn edited(survey: Survey) -> Sheet {
   var short = copy survey.sheet
-  related = Related.new(short.properties)
-  is_kept = kept_declarations(survey, related)
+  rivals = Rivals.new(short.properties)
+  is_kept = kept_declarations(survey, rivals)
   for position, edit rule in short.rules {
     for slot in reverse 0..rule.declarations.size {
       if not is_kept[position][slot] { rule.declarations.remove(slot) }
@@ -64,12 +64,12 @@ fn edited(survey: Survey) -> Sheet {
   var trial = Draft.new(survey, entry => is_kept[entry.rule][entry.slot])
   var length = length_of(short.rules)
   loop {
-    drop_declarations(edit short.rules, edit trial, related)
-    drop_importance(edit short.rules, edit trial, related)
-    join_across_styles(edit short.rules, edit trial, related)
-    join_within_styles(edit short.rules, edit trial, related)
-    share_declarations(edit short.rules, edit trial, related, survey.sheet.rules.size)
-    drop_terms(edit short.rules, edit trial, related)
+    drop_declarations(edit short.rules, edit trial, rivals)
+    drop_importance(edit short.rules, edit trial, rivals)
+    join_across_styles(edit short.rules, edit trial, rivals)
+    join_within_styles(edit short.rules, edit trial, rivals)
+    share_declarations(edit short.rules, edit trial, rivals, survey.sheet.rules.size)
+    drop_terms(edit short.rules, edit trial, rivals)
     before = replace(edit length, length_of(short.rules))
     if length == before { break }
   }
@@ -93,14 +93,14 @@ fn length_of(rules: [Rule]) -> (Int, Int) {
 
 // With just these, no rule sets a property twice, as a draft requires. A dead default is left for
 // drop_declarations, because it reads better to keep it and drop a later rule that repeats it.
-fn kept_declarations(survey: Survey, related: Related) -> List<List<Bool>> {
+fn kept_declarations(survey: Survey, rivals: Rivals) -> List<List<Bool>> {
   var is_kept = survey.live_declarations()
   for position, rule in survey.sheet.rules {
     if rule.selector.term_count() > 0 { continue }
     var counts = Map<Property, Int>()
     for declaration in rule.declarations { counts.increment(declaration.property) }
     for slot, declaration in rule.declarations {
-      if related.has(declaration) { continue }
+      if rivals.has(declaration) { continue }
       if counts.get(declaration.property) == 1 { is_kept[position][slot] = true }
     }
   }
@@ -109,20 +109,20 @@ fn kept_declarations(survey: Survey, related: Related) -> List<List<Bool>> {
 }
 
 // Later rules are tried first, since they tend to be patches on earlier ones.
-fn drop_declarations(edit rules: [Rule], edit trial: Draft, related: Related) {
+fn drop_declarations(edit rules: [Rule], edit trial: Draft, rivals: Rivals) {
   for position in reverse 0..rules.size {
     edit rule = rules[position]
     for slot in reverse 0..rule.declarations.size {
-      if related.has(rule.declarations[slot]) { continue }
+      if rivals.has(rule.declarations[slot]) { continue }
       if trial.remove(position, rule, rule.declarations[slot]) { rule.declarations.remove(slot) }
     }
   }
 }
 
-fn drop_importance(edit rules: [Rule], edit trial: Draft, related: Related) {
+fn drop_importance(edit rules: [Rule], edit trial: Draft, rivals: Rivals) {
   for position, edit rule in rules {
     for slot in 0..rule.declarations.size {
-      if not rule.declarations[slot].is_important or related.has(rule.declarations[slot]) {
+      if not rule.declarations[slot].is_important or rivals.has(rule.declarations[slot]) {
         continue
       }
 
@@ -135,9 +135,9 @@ fn drop_importance(edit rules: [Rule], edit trial: Draft, related: Related) {
 }
 
 // This also merges `when a and b` with `when a and not b`: one widens, and the other then goes.
-fn drop_terms(edit rules: [Rule], edit trial: Draft, related: Related) {
+fn drop_terms(edit rules: [Rule], edit trial: Draft, rivals: Rivals) {
   for position, edit rule in rules {
-    if rule.declarations.size > 0 and not related.is_in(rule) { trial.widen(position, edit rule) }
+    if rule.declarations.size > 0 and not rivals.any_in(rule) { trial.widen(position, edit rule) }
   }
 }
 
@@ -151,15 +151,15 @@ fn setting_hash(of: Declaration) -> u64 {
 }
 
 // Joins rules that differ only in their styles.
-fn join_across_styles(edit rules: [Rule], edit trial: Draft, related: Related) {
+fn join_across_styles(edit rules: [Rule], edit trial: Draft, rivals: Rivals) {
   join_alike(
     edit rules,
     settings_hash,
-    (a, b) => have_same_settings(a, b, related),
+    (a, b) => have_same_settings(a, b, rivals),
     (edit all, earlier, between, later) => {
       // A style that has both rules would lose one copy of each declaration.
-      if related.is_in(all[later]) and all[later].shares_style(all[earlier]) { return none }
-      kept = try bring_together(all, edit trial, related, earlier, between, later)
+      if rivals.any_in(all[later]) and all[later].shares_style(all[earlier]) { return none }
+      kept = try bring_together(all, edit trial, rivals, earlier, between, later)
       all[kept].styles = styles_of(all, [earlier, later])
       all[later].declarations.clear()
       all[kept].declarations = all[earlier].declarations.take()
@@ -174,13 +174,13 @@ fn settings_hash(rule: Rule) -> u64 {
   sum
 }
 
-fn have_same_settings(a: Rule, b: Rule, related: Related) -> Bool {
+fn have_same_settings(a: Rule, b: Rule, rivals: Rivals) -> Bool {
   a.declarations.map(setting).sorted() == b.declarations.map(setting).sorted()
-    and related.among(a.declarations) == related.among(b.declarations)
+    and rivals.among(a.declarations) == rivals.among(b.declarations)
 }
 
 // Joins rules that differ only in their declarations.
-fn join_within_styles(edit rules: [Rule], edit trial: Draft, related: Related) {
+fn join_within_styles(edit rules: [Rule], edit trial: Draft, rivals: Rivals) {
   join_alike(
     edit rules,
     styles_hash,
@@ -190,7 +190,7 @@ fn join_within_styles(edit rules: [Rule], edit trial: Draft, related: Related) {
         return none
       }
 
-      kept = try bring_together(all, edit trial, related, earlier, between, later)
+      kept = try bring_together(all, edit trial, rivals, earlier, between, later)
       var declarations = all[earlier].declarations.take()
       declarations.append(all[later].declarations.take())
       all[kept].declarations = declarations
@@ -247,7 +247,7 @@ inline fn join_alike(
 fn bring_together(
   rules: [Rule],
   edit trial: Draft,
-  related: Related,
+  rivals: Rivals,
   earlier: Position,
   between: [Position],
   later: Position,
@@ -256,7 +256,7 @@ fn bring_together(
   var moves = List<Move>()
   for (kept, moved) in [(earlier, later), (later, earlier)] {
     rule = rules[moved]
-    if related.is_in(rule) and between.any(at => related.is_in_way(rules[at], rule)) { continue }
+    if rivals.any_in(rule) and between.any(at => rivals.is_in_way(rules[at], rule)) { continue }
     moves.clear()
     for declaration in rule.declarations {
       to = priority(declaration.is_important, terms, kept)
@@ -274,7 +274,7 @@ data Guest { host: Position, rule: Rule }
 
 // Moves declarations that several styles repeat into one rule for them all. That can add a rule, so
 // it's done only where it saves more declarations than it adds rules, and never past `max_rules`.
-fn share_declarations(edit rules: List<Rule>, edit trial: Draft, related: Related, max_rules: Int) {
+fn share_declarations(edit rules: List<Rule>, edit trial: Draft, rivals: Rivals, max_rules: Int) {
   var rule_count = rules.count(rule => rule.declarations.size > 0), guests = List<Guest>()
   for members, repeated in repeats(rules) {
     for host in [members[0], members[members.size - 1]] {
@@ -283,8 +283,8 @@ fn share_declarations(edit rules: List<Rule>, edit trial: Draft, related: Relate
         trial.would_accept(edit alone)
       })
 
-      if not keeps_order(host, related, rules, members, movable) {
-        movable.retain(declaration => not related.has(declaration))
+      if not keeps_order(host, rivals, rules, members, movable) {
+        movable.retain(declaration => not rivals.has(declaration))
       }
 
       growth = 1 - members.count(member => rules[member].declarations.size == movable.size)
@@ -312,20 +312,20 @@ fn share_declarations(edit rules: List<Rule>, edit trial: Draft, related: Relate
   if guests.size > 0 { insert_guests(edit rules, edit trial, guests) }
 }
 
-// Says whether the related ones of these declarations can all go just before the host. They only
-// ever go before a first member, and groups come in the order of those, so they pass no such guest.
+// Says whether the rivals among these declarations can all go just before the host. They only ever
+// go before a first member, and groups come in the order of those, so they pass no such guest.
 fn keeps_order(
   host: Position,
-  related: Related,
+  rivals: Rivals,
   rules: [Rule],
   members: [Position],
   declarations: [Declaration],
 ) -> Bool {
-  moved = related.among(declarations)
+  moved = rivals.among(declarations)
   moved.is_empty()
     or (host == members[0] and members.all(member => {
-      related.among(rules[member].declarations).first_items(moved.size) == moved
-        and not rules[host..member].any(other => related.is_in_way(other, rules[member]))
+      rivals.among(rules[member].declarations).first_items(moved.size) == moved
+        and not rules[host..member].any(other => rivals.is_in_way(other, rules[member]))
     }))
 }
 

@@ -168,8 +168,8 @@ test "of two related properties or two parts, the same one ranks higher when sho
   expect model.all_values(short) == model.all_values(original)
 }
 
-// Lists a style's declarations of related properties, in order, if their places pass the test.
-fn related_in(
+// Lists a style's declarations of rivals, in order, if their places pass the test.
+fn rivals_in(
   of: Sheet,
   style: Style,
   is_listed: fn((Size, Size)) -> Bool,
@@ -188,13 +188,13 @@ fn related_in(
   found
 }
 
-test "each style keeps just its related declarations that win, as they were" (seed: u64) {
+test "each style keeps just its declarations of rivals that win, as they were" (seed: u64) {
   original = model.shorthand_sheet(seed)
   short = edited(Survey.new(original))
   winners = model.all_winners(original)
   for style in 0..original.styles.size {
-    expect related_in(short, style, _ => true)
-      == related_in(original, style, place => winners.has(place))
+    expect rivals_in(short, style, _ => true)
+      == rivals_in(original, style, place => winners.has(place))
   }
 }
 

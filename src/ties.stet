@@ -8,7 +8,7 @@ import parallel
 import ./cascade { Cascade, Entry, Position, Priority }
 import ./contest { is_above }
 import ./reach { Reach }
-import ./related { Families }
+import ./rivals { Rivals }
 import ./row { Place, Row, has_any }
 import ./selector { Selector }
 import ./sheet { Property, Rule, Sheet, Style }
@@ -18,7 +18,7 @@ pub type Ties {
   rules: [Rule],
   space: read Space,
   ranked: Cascade,
-  families: Families,
+  rivals: Rivals,
   is_placed: List<Bool>,
 
   // A family can have thousands of parts, so the entries that tie in it are kept together. These
@@ -35,16 +35,16 @@ data Member { property: Property, entry: Entry, reach: Reach }
 // No rule may set a property twice.
 pub fn Ties.new(sheet: Sheet, states: Space) -> Ties {
   ranked = Cascade.new(sheet)
-  families = Families.new(sheet.properties)
-  groups = families.members(ranked)
+  rivals = Rivals.new(sheet.properties)
+  families = rivals.families(ranked)
   gathered = parallel.filled_by(
-    groups.size,
-    at => members_of(states, ranked, groups.key_at(at).0, groups.value_at(at)),
+    families.size,
+    at => members_of(states, ranked, families.key_at(at).0, families.value_at(at)),
   )
 
   var unplaced = Map<(Style, Property, Priority), List<Member>>()
   for at, members in take gathered {
-    (style, head) = groups.key_at(at)
+    (style, head) = families.key_at(at)
     for tied in members.chunks_by(one => one.entry.tier()) {
       unplaced[(style, head, tied[0].entry.tier())] = tied
     }
@@ -54,7 +54,7 @@ pub fn Ties.new(sheet: Sheet, states: Space) -> Ties {
     rules: sheet.rules,
     space: states,
     ranked,
-    families,
+    rivals,
     is_placed: List.filled(sheet.rules.size, false),
     unplaced,
     cleared: List.filled(sheet.rules.size, 0),
@@ -81,14 +81,14 @@ fn members_of(
 }
 
 // A state in which a rule's property has to lose to another rule's, given by the terms that are
-// false there. `rival` is the other's, which may be the same property.
-pub type Clash { style: Style, property: Property, rival: Property, false_terms: u64 }
+// false there. `other` is that rule's property, which is the same one or a rival.
+pub type Clash { style: Style, property: Property, other: Property, false_terms: u64 }
 
 // A clash lasts at least until such a rule is placed.
 pub fn Clash.involves(self, rule: Rule) -> Bool {
   rule.selector.word() & @false_terms == 0
     and rule.styles.has(@style)
-    and rule.declarations.any(one => one.property == @property or one.property == @rival)
+    and rule.declarations.any(one => one.property == @property or one.property == @other)
 }
 
 // Places the rule, or else says why it can't be placed yet.
@@ -108,8 +108,7 @@ pub fn Ties.place(edit self, position: Position) -> Clash? {
   for slot, declaration in rule.declarations {
     tier = Entry.new(rule.selector, declaration, position, slot).tier()
     for style in rule.styles {
-      edit members =
-        @unplaced.get((style, @families.heads[declaration.property], tier)) else continue
+      edit members = @unplaced.get((style, @rivals.head(declaration.property), tier)) else continue
       members.remove_range(count_before(members, position), count_before(members, position + 1))
     }
   }
@@ -145,7 +144,7 @@ simd fn Ties.clash(self, style: Style, property: Property, moved: Entry) -> Clas
       return Clash {
         style,
         property,
-        rival: property,
+        other: property,
         false_terms: @space.false_terms(block, place),
       }
     }
@@ -174,7 +173,7 @@ simd fn Ties.clash(self, style: Style, property: Property, moved: Entry) -> Clas
       return Clash {
         style,
         property,
-        rival: other.property,
+        other: other.property,
         false_terms: @space.false_terms(block, place),
       }
     }
@@ -200,12 +199,12 @@ inline fn Ties.passed(self, stack: [Entry], moved: Entry) -> List<Layer> {
 }
 
 fn Ties.passed_members(self, style: Style, property: Property, moved: Entry) -> [Member] {
-  members = @unplaced.get((style, @families.heads[property], moved.tier())) else return []
+  members = @unplaced.get((style, @rivals.head(property), moved.tier())) else return []
   members[count_before(members, moved.rule + 1)..]
 }
 
 inline fn Ties.may_clash(self, property: Property, moved: Entry, other: Member) -> Bool {
-  other.entry.selector.overlaps(moved.selector) and @families.are_rivals(property, other.property)
+  other.entry.selector.overlaps(moved.selector) and @rivals.are_rivals(property, other.property)
 }
 
 // Lists the entries that will still outrank the moved one, if they overlap these terms.

@@ -13,28 +13,27 @@ import ../selector { Selector }
 import ../sheet { Declaration, Property, Rule, Sheet, Style, Value }
 
 // The properties that are related to any other, or are parts of one shorthand with any.
-type Related = Set<Property>
+type Rivals = Set<Property>
 
 pub fn shorten(original: Sheet) -> Sheet {
   allowed = original.allowed()
   var short = copy original
-  related =
-    Set.of(model.numbers(original.properties.size).filter(p => model.has_rival(original, p)))
-  drop_dead(edit short, allowed, related)
+  rivals = Set.of(model.numbers(original.properties.size).filter(p => model.has_rival(original, p)))
+  drop_dead(edit short, allowed, rivals)
 
   // This ends, since each edit removes a declaration, or else removes something and adds nothing.
   // Terms are dropped last, because rules that have lost different ones can't be joined.
   loop {
     before = copy short.rules
-    run_pass(edit short, allowed, related, drop_declarations)
-    run_pass(edit short, allowed, related, drop_importance)
-    run_pass(edit short, allowed, related, join_across_styles)
-    run_pass(edit short, allowed, related, join_within_styles)
-    run_pass(edit short, allowed, related, (edit rules, edit trial, _) => {
-      share_declarations(edit rules, edit trial, related, original.rules.size)
+    run_pass(edit short, allowed, rivals, drop_declarations)
+    run_pass(edit short, allowed, rivals, drop_importance)
+    run_pass(edit short, allowed, rivals, join_across_styles)
+    run_pass(edit short, allowed, rivals, join_within_styles)
+    run_pass(edit short, allowed, rivals, (edit rules, edit trial, _) => {
+      share_declarations(edit rules, edit trial, rivals, original.rules.size)
     })
 
-    run_pass(edit short, allowed, related, drop_terms)
+    run_pass(edit short, allowed, rivals, drop_terms)
     if short.rules == before { break }
   }
 
@@ -44,7 +43,7 @@ pub fn shorten(original: Sheet) -> Sheet {
 
 // Afterward no rule sets a property twice, as a draft requires. A dead default is left for
 // drop_declarations, because it reads better to keep it and drop a later rule that repeats it.
-fn drop_dead(edit sheet: Sheet, allowed: Mask, related: Related) {
+fn drop_dead(edit sheet: Sheet, allowed: Mask, rivals: Rivals) {
   is_live = dead.live_declarations(sheet, allowed, Cascade.new(sheet))
   for position, edit rule in sheet.rules {
     var counts = Map<Property, Int>()
@@ -53,7 +52,7 @@ fn drop_dead(edit sheet: Sheet, allowed: Mask, related: Related) {
       is_only = counts.get(rule.declarations[slot].property) == 1
       is_default = is_only
         and rule.selector.term_count() == 0
-        and not related.has(rule.declarations[slot].property)
+        and not rivals.has(rule.declarations[slot].property)
       if not is_live[position][slot] and not is_default { _ = rule.declarations.remove(slot) }
     }
   }
@@ -63,20 +62,20 @@ fn drop_dead(edit sheet: Sheet, allowed: Mask, related: Related) {
 fn run_pass(
   edit sheet: Sheet,
   allowed: Mask,
-  related: Related,
-  pass: fn(edit List<Rule>, edit Draft, Related),
+  rivals: Rivals,
+  pass: fn(edit List<Rule>, edit Draft, Rivals),
 ) {
   var trial = Draft.new(sheet, allowed)
-  pass(edit sheet.rules, edit trial, related)
+  pass(edit sheet.rules, edit trial, rivals)
   sheet.rules.retain(rule => rule.declarations.size > 0)
 }
 
 // Later rules are tried first, since they tend to be patches on earlier ones.
-fn drop_declarations(edit rules: List<Rule>, edit trial: Draft, related: Related) {
+fn drop_declarations(edit rules: List<Rule>, edit trial: Draft, rivals: Rivals) {
   for position in reverse 0..rules.size {
     edit rule = rules[position]
     for slot in reverse 0..rule.declarations.size {
-      if related.has(rule.declarations[slot].property) { continue }
+      if rivals.has(rule.declarations[slot].property) { continue }
       if trial.replace([part(position, rule, [rule.declarations[slot]])], []) {
         _ = rule.declarations.remove(slot)
       }
@@ -84,11 +83,11 @@ fn drop_declarations(edit rules: List<Rule>, edit trial: Draft, related: Related
   }
 }
 
-fn drop_importance(edit rules: List<Rule>, edit trial: Draft, related: Related) {
+fn drop_importance(edit rules: List<Rule>, edit trial: Draft, rivals: Rivals) {
   for position, edit rule in rules {
     for slot in 0..rule.declarations.size {
       loud = rule.declarations[slot]
-      if not loud.is_important or related.has(loud.property) { continue }
+      if not loud.is_important or rivals.has(loud.property) { continue }
       quiet = Declaration { ..loud, is_important: false }
       if trial.replace([part(position, rule, [loud])], [part(position, rule, [quiet])]) {
         rule.declarations[slot] = quiet
@@ -98,9 +97,9 @@ fn drop_importance(edit rules: List<Rule>, edit trial: Draft, related: Related) 
 }
 
 // This also merges `when a and b` with `when a and not b`: one widens, and the other then goes.
-fn drop_terms(edit rules: List<Rule>, edit trial: Draft, related: Related) {
+fn drop_terms(edit rules: List<Rule>, edit trial: Draft, rivals: Rivals) {
   for position, edit rule in rules {
-    if related_settings(rule.declarations, related).size > 0 { continue }
+    if rival_settings(rule.declarations, rivals).size > 0 { continue }
     for term in reverse rule.selector.terms() {
       wider = Rule { ..rule, selector: rule.selector.minus(term) }
       if trial.replace(
@@ -118,27 +117,27 @@ type Setting = (Property, Value, Bool)
 
 fn setting(of: Declaration) -> Setting { (of.property, of.value, of.is_important) }
 
-fn related_settings(declarations: [Declaration], related: Related) -> List<Setting> {
-  declarations.filter(one => related.has(one.property)).map(setting)
+fn rival_settings(declarations: [Declaration], rivals: Rivals) -> List<Setting> {
+  declarations.filter(one => rivals.has(one.property)).map(setting)
 }
 
-// Some style has a related declaration in each of these, so they have to stay in order.
-fn are_ordered(a: Rule, b: Rule, related: Related) -> Bool {
-  related_settings(a.declarations, related).size > 0
-    and related_settings(b.declarations, related).size > 0
+// Some style sets a rival in each of these, so they have to stay in order.
+fn are_ordered(a: Rule, b: Rule, rivals: Rivals) -> Bool {
+  rival_settings(a.declarations, rivals).size > 0
+    and rival_settings(b.declarations, rivals).size > 0
     and Set.of(a.styles).has_any(Set.of(b.styles))
 }
 
 // Joins rules that differ only in their styles.
-fn join_across_styles(edit rules: List<Rule>, edit trial: Draft, related: Related) {
+fn join_across_styles(edit rules: List<Rule>, edit trial: Draft, rivals: Rivals) {
   var latest = Map<(Selector, List<Setting>, List<Setting>), Position>()
   for later in 0..rules.size {
     Rule { selector, declarations, .. } = rules[later]
-    key = (selector, declarations.map(setting).sorted(), related_settings(declarations, related))
+    key = (selector, declarations.map(setting).sorted(), rival_settings(declarations, rivals))
     latest[key] = if latest.get(key) is some(earlier)
-        and not are_ordered(rules[earlier], rules[later], related) {
+        and not are_ordered(rules[earlier], rules[later], rivals) {
       joined = Rule { ..copy rules[earlier], styles: styles_of(rules, [earlier, later]) }
-      join(edit rules, edit trial, related, earlier, later, joined)
+      join(edit rules, edit trial, rivals, earlier, later, joined)
     } else {
       later
     }
@@ -146,14 +145,14 @@ fn join_across_styles(edit rules: List<Rule>, edit trial: Draft, related: Relate
 }
 
 // Joins rules that differ only in their declarations.
-fn join_within_styles(edit rules: List<Rule>, edit trial: Draft, related: Related) {
+fn join_within_styles(edit rules: List<Rule>, edit trial: Draft, rivals: Rivals) {
   var latest = Map<(Selector, List<Style>), Position>()
   for later in 0..rules.size {
     key = (rules[later].selector, rules[later].styles)
     latest[key] = if latest.get(key) is some(earlier)
         and not compete(rules[earlier], rules[later]) {
       declarations = rules[earlier].declarations + rules[later].declarations
-      join(edit rules, edit trial, related, earlier, later, Rule {
+      join(edit rules, edit trial, rivals, earlier, later, Rule {
         ..copy rules[earlier],
         declarations,
       })
@@ -173,14 +172,14 @@ fn compete(a: Rule, b: Rule) -> Bool {
 fn join(
   edit rules: List<Rule>,
   edit trial: Draft,
-  related: Related,
+  rivals: Rivals,
   earlier: Position,
   later: Position,
   joined: Rule,
 ) -> Position {
   both = [earlier, later].map(position => Placed { position, rule: rules[position] })
   for (kept, emptied) in [(earlier, later), (later, earlier)] {
-    if rules[earlier + 1..later].any(other => are_ordered(rules[emptied], other, related)) {
+    if rules[earlier + 1..later].any(other => are_ordered(rules[emptied], other, rivals)) {
       continue
     }
 
@@ -196,7 +195,7 @@ fn join(
 
 // Moves declarations that several styles repeat into one rule for them all. That can add a rule, so
 // it's done only where it saves more declarations than it adds rules, and never past `max_rules`.
-fn share_declarations(edit rules: List<Rule>, edit trial: Draft, related: Related, max_rules: Int) {
+fn share_declarations(edit rules: List<Rule>, edit trial: Draft, rivals: Rivals, max_rules: Int) {
   var rule_count = rules.size, new_rules = List<Placed>()
   for members, repeated in repeats(rules) {
     template = Rule { ..copy rules[members[0]], styles: styles_of(rules, members) }
@@ -207,17 +206,17 @@ fn share_declarations(edit rules: List<Rule>, edit trial: Draft, related: Relate
         ])
       })
 
-      // Related declarations go only to the first member, and only if none passes another.
-      moving = related_settings(movable, related)
+      // Declarations of rivals go only to the first member, and only if none passes another.
+      moving = rival_settings(movable, rivals)
       is_in_order = host == members[0] and members.all(member => {
         passed = rules[host..member]
           + new_rules.filter(placed => host < placed.position <= member).map(placed => placed.rule)
-        related_settings(rules[member].declarations, related).first_items(moving.size) == moving
-          and not passed.any(other => are_ordered(rules[member], other, related))
+        rival_settings(rules[member].declarations, rivals).first_items(moving.size) == moving
+          and not passed.any(other => are_ordered(rules[member], other, rivals))
       })
 
       if not is_in_order {
-        movable.retain(declaration => not related.has(declaration.property))
+        movable.retain(declaration => not rivals.has(declaration.property))
       }
 
       growth = 1 - members.count(member => rules[member].declarations.size == movable.size)

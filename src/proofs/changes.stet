@@ -10,9 +10,9 @@ spec fn Versions.is_valid(self) -> Bool {
     and (every state: State {
       @space.has(state) == both_allow(@before.sheet, @after.sheet, state)
     })
-    and (every pair in @rivals { are_related(names, pair.0, pair.1) })
+    and (every pair in @related { are_related(names, pair.0, pair.1) })
     and every a: Property {
-      every b: Property { not are_related(names, a, b) or @rivals.has((a, b)) }
+      every b: Property { not are_related(names, a, b) or @related.has((a, b)) }
     }
 }
 

@@ -152,7 +152,7 @@ spec fn stacks_in(ranked: Cascade, style: Style, part: Property, stem: Property)
 spec fn Lists.is_valid(self) -> Bool {
   @was.ranks(@before)
     and @now.ranks(@after)
-    and @families.has_all_of(@before.properties)
+    and @rivals.has_all_of(@before.properties)
     and every state: State { @states.has(state) == is_allowed(@before, state) }
 }
 
@@ -161,7 +161,7 @@ spec fn Lists.keeps(self, style: Style, members: [Property]) -> Bool {
   every a in members {
     every b in members {
       every state: State {
-        not (@families.pairs(a, b) and is_allowed(@before, state))
+        not (@rivals.pairs(a, b) and is_allowed(@before, state))
           or is_pair_kept(@before, @after, style, a, b, state)
       }
     }
@@ -244,9 +244,7 @@ proof fn higher_leads(
 
 proof fn suspects_are_enough(lists: Lists, style: Style, members: [Property], found: Suspects) {
   require lists.is_valid(),
-    overtaking.are_suspects(
-      lists.states, lists.families, lists.was, lists.now, style, members, found,
-    )
+    overtaking.are_suspects(lists.states, lists.rivals, lists.was, lists.now, style, members, found)
   require every at in 0..found.size {
     is_kept(lists.before, lists.after, style, found.key_at(at), found.value_at(at).keys())
   }
@@ -256,7 +254,7 @@ proof fn suspects_are_enough(lists: Lists, style: Style, members: [Property], fo
   prove every a in members {
     every b in members {
       every state: State {
-        if lists.families.pairs(a, b) and is_allowed(lists.before, state) {
+        if lists.rivals.pairs(a, b) and is_allowed(lists.before, state) {
           is_pair_kept(lists.before, lists.after, style, a, b, state)
         }
       }
@@ -280,10 +278,10 @@ proof fn suspects_are_enough(lists: Lists, style: Style, members: [Property], fo
 }
 
 // Two rivals that a style sets are members of one family, and any others have no rank to keep.
-proof fn families_keep_ranks(lists: Lists, groups: Map<(Style, Property), List<Property>>) {
-  require lists.is_valid(), lists.families.are_members(lists.was, groups)
+proof fn families_keep_ranks(lists: Lists, families: Families) {
+  require lists.is_valid(), lists.rivals.are_families(lists.was, families)
   require every key, _ in lists.now.stacks { lists.was.stacks.has(key) }
-  require every at in 0..groups.size { lists.keeps(groups.key_at(at).0, groups.value_at(at)) }
+  require every at in 0..families.size { lists.keeps(families.key_at(at).0, families.value_at(at)) }
 
   claim have_same_ranks(lists.before, lists.after)
 
@@ -298,7 +296,7 @@ proof fn families_keep_ranks(lists: Lists, groups: Map<(Style, Property), List<P
       }
     }
   } by {
-    prove lists.families.pairs(a, b)
+    prove lists.rivals.pairs(a, b)
     higher_leads(lists.before, lists.was, style, a, b, state)
     higher_leads(lists.after, lists.now, style, a, b, state)
   }

@@ -7,7 +7,7 @@ spec fn lists(found: Suspects, a: Property, b: Property) -> Bool {
 }
 
 spec fn has_no_loop(found: Suspects) -> Bool {
-  every property, rivals in found { not rivals.has(property) }
+  every property, others in found { not others.has(property) }
 }
 
 spec fn is_set_alike(was: [Entry], now: [Entry]) -> Bool {
@@ -48,16 +48,16 @@ spec fn has_twins(
 }
 
 // The two are listed, if the second has overtaken the first where that could be seen.
-spec fn has_swap(families: Families, first: Twin, second: Twin, found: Suspects) -> Bool {
+spec fn has_swap(rivals: Rivals, first: Twin, second: Twin, found: Suspects) -> Bool {
   not is_above(second.now, first.now)
-    or not families.pairs(first.property, second.property)
+    or not rivals.pairs(first.property, second.property)
     or first.won.is_apart_from(second.wins)
     or lists(found, first.property, second.property)
 }
 
-spec fn has_swaps(families: Families, twins: [Twin], found: Suspects, count: Int) -> Bool {
+spec fn has_swaps(rivals: Rivals, twins: [Twin], found: Suspects, count: Int) -> Bool {
   every j in 0..min(count, twins.size) {
-    every i in 0..j { has_swap(families, twins[i], twins[j], found) }
+    every i in 0..j { has_swap(rivals, twins[i], twins[j], found) }
   }
 }
 
@@ -72,7 +72,7 @@ spec fn is_new_order(twins: [Twin], sorted: [Size], count: Int) -> Bool {
 
 proof fn twins_show_suspects(
   states: Space,
-  families: Families,
+  rivals: Rivals,
   before: Cascade,
   after: Cascade,
   style: Style,
@@ -82,19 +82,19 @@ proof fn twins_show_suspects(
 ) {
   require are_copies(before, after, style, twins),
     every own in members { has_twins(states, before, after, style, own, twins) }
-  require has_no_loop(found), has_swaps(families, twins, found, twins.size)
+  require has_no_loop(found), has_swaps(rivals, twins, found, twins.size)
   require every j in 0..twins.size {
     every i in 0..j { not is_above(twins[j].was, twins[i].was) }
   }
 
-  claim are_suspects(states, families, before, after, style, members, found)
+  claim are_suspects(states, rivals, before, after, style, members, found)
 
   prove every a in members {
     every b in members {
       every block in states.blocks {
         every place in 0..512 {
           state = states.state_at(block, place)
-          not (families.pairs(a, b)
+          not (rivals.pairs(a, b)
               and row.has(block.allowed, place)
               and leads(before.stack_at(style, a), before.stack_at(style, b), state)
               and leads(after.stack_at(style, b), after.stack_at(style, a), state))

@@ -25,10 +25,10 @@ spec fn is_list_for(sheet: Sheet, style: Int, list: [Spot]) -> Bool {
   is_in_order(list) and every spot in list { is_for(sheet, style, spot) }
 }
 
-// The list has each of the style's related declarations that comes before this place.
+// The list has each of the style's declarations of rivals that comes before this place.
 spec fn has_all_before(
   sheet: Sheet,
-  related: Related,
+  rivals: Rivals,
   style: Int,
   list: [Spot],
   end: Int,
@@ -38,19 +38,19 @@ spec fn has_all_before(
     every slot in 0..sheet.rules[rule].declarations.size {
       property = sheet.rules[rule].declarations[slot].property
       not ((rule < end or (rule == end and slot < last))
-          and related.has_property(property)
+          and rivals.has_property(property)
           and declares(sheet, style, property, rule, slot))
         or has_spot(list, rule, slot)
     }
   }
 }
 
-spec fn has_all_winners(sheet: Sheet, related: Related, style: Int, list: [Spot]) -> Bool {
+spec fn has_all_winners(sheet: Sheet, rivals: Rivals, style: Int, list: [Spot]) -> Bool {
   every rule in 0..sheet.rules.size {
     every slot in 0..sheet.rules[rule].declarations.size {
       property = sheet.rules[rule].declarations[slot].property
       not (meaning.wins_somewhere(sheet, rule, slot)
-          and related.has_property(property)
+          and rivals.has_property(property)
           and declares(sheet, style, property, rule, slot))
         or has_spot(list, rule, slot)
     }
@@ -61,29 +61,29 @@ spec fn has_all_winners(sheet: Sheet, related: Related, style: Int, list: [Spot]
 spec fn are_paired(
   before: Sheet,
   after: Sheet,
-  related: Related,
+  rivals: Rivals,
   style: Int,
   expected: [Spot],
   found: [Spot],
 ) -> Bool {
   is_list_for(before, style, expected)
     and is_list_for(after, style, found)
-    and has_all_winners(before, related, style, expected)
-    and has_all_before(after, related, style, found, after.rules.size, 0)
+    and has_all_winners(before, rivals, style, expected)
+    and has_all_before(after, rivals, style, found, after.rules.size, 0)
     and are_copies(before, expected, after, found)
 }
 
 proof fn copies_rank_alike(
   before: Sheet,
   after: Sheet,
-  related: Related,
+  rivals: Rivals,
   style: Style,
   expected: [Spot],
   found: [Spot],
   i: Int,
   j: Int,
 ) {
-  require are_paired(before, after, related, style, expected, found),
+  require are_paired(before, after, rivals, style, expected, found),
     0 <= i < expected.size,
     0 <= j < expected.size
   claim outranks(before, expected[i].rule, expected[i].slot, expected[j].rule, expected[j].slot)
@@ -119,7 +119,7 @@ spec fn winner_in(survey: Survey, style: Int, property: Int, state: State, list:
 proof fn copy_of_winner_wins(
   survey: Survey,
   after: Sheet,
-  related: Related,
+  rivals: Rivals,
   style: Style,
   expected: [Spot],
   found: [Spot],
@@ -129,8 +129,8 @@ proof fn copy_of_winner_wins(
   spec before = survey.sheet
   spec at = winner_in(survey, style, property, state, expected)
 
-  require are_paired(before, after, related, style, expected, found),
-    related.has_property(property),
+  require are_paired(before, after, rivals, style, expected, found),
+    rivals.has_property(property),
     is_allowed(before, state)
 
   claim is_only_winner(before, style, property, state, expected, at)
@@ -151,7 +151,7 @@ proof fn copy_of_winner_wins(
         not outranks(after, found[other].rule, found[other].slot, found[at].rule, found[at].slot)
       }
     } by {
-      copies_rank_alike(before, after, related, style, expected, found, other, at)
+      copies_rank_alike(before, after, rivals, style, expected, found, other, at)
       prove if declares(after, style, property, found[other].rule, found[other].slot) {
         declares(before, style, property, expected[other].rule, expected[other].slot)
       }
@@ -201,15 +201,15 @@ proof fn winners_decide(
 proof fn pairing_keeps_ranks(
   survey: Survey,
   after: Sheet,
-  related: Related,
+  rivals: Rivals,
   style: Style,
   expected: [Spot],
   found: [Spot],
 ) {
   spec before = survey.sheet
 
-  require are_paired(before, after, related, style, expected, found),
-    related.has_all_of(before.properties)
+  require are_paired(before, after, rivals, style, expected, found),
+    rivals.has_all_of(before.properties)
 
   claim ranks_alike(before, after, style)
 
@@ -224,12 +224,12 @@ proof fn pairing_keeps_ranks(
   } by {
     i = winner_in(survey, style, a, state, expected)
     j = winner_in(survey, style, b, state, expected)
-    copy_of_winner_wins(survey, after, related, style, expected, found, a, state)
-    copy_of_winner_wins(survey, after, related, style, expected, found, b, state)
+    copy_of_winner_wins(survey, after, rivals, style, expected, found, a, state)
+    copy_of_winner_wins(survey, after, rivals, style, expected, found, b, state)
     winners_decide(before, style, a, b, state, expected, i, j)
     winners_decide(after, style, a, b, state, found, i, j)
     if 0 <= i < expected.size and 0 <= j < expected.size {
-      copies_rank_alike(before, after, related, style, expected, found, i, j)
+      copies_rank_alike(before, after, rivals, style, expected, found, i, j)
     }
   }
 }
