@@ -338,6 +338,9 @@ fn Versions.upsets(self, style: Style, partner: Style, edit changed: [Row]) -> L
   upsets
 }
 
-fn contest_in(survey: Survey, style: Style, own: Property, rival: Property) -> Contest {
-  Contest { own: survey.winners(style, own).entries, rival: survey.winners(style, rival).entries }
+fn contest_in(survey: Survey, style: Style, challenger: Property, defender: Property) -> Contest {
+  Contest {
+    challenger: survey.winners(style, challenger).entries,
+    defender: survey.winners(style, defender).entries,
+  }
 }

@@ -9,18 +9,19 @@ import ./selector { Selector, State }
 import ./sheet { Property, Sheet, Style }
 import ./survey { Survey, are_winners_of }
 
-// One style's winners for a property, and for its rival.
-pub data Contest { own: [Entry], rival: [Entry] }
+// One style's entries for two properties.
+pub data Contest { challenger: [Entry], defender: [Entry] }
 
 pub spec fn Contest.is_set(self, state: State) -> Bool {
-  not is_unmatched(@own, @own.size, state) and not is_unmatched(@rival, @rival.size, state)
+  not is_unmatched(@challenger, @challenger.size, state)
+    and not is_unmatched(@defender, @defender.size, state)
 }
 
-// One of the property's own entries matches, and is above each of the rival's that does.
+// One of the challenger's entries matches, and is above each of the defender's that does.
 pub spec fn Contest.is_led(self, state: State) -> Bool {
-  any own in @own {
+  any own in @challenger {
     own.selector.matches(state)
-      and every rival in @rival { not rival.selector.matches(state) or is_above(own, rival) }
+      and every other in @defender { not other.selector.matches(state) or is_above(own, other) }
   }
 }
 
@@ -29,16 +30,16 @@ pub fn is_above(a: Entry, b: Entry) -> Bool {
 }
 
 // An entry from either side of a contest.
-data Layer { terms: Selector, is_own: Bool }
+data Layer { terms: Selector, is_challenger: Bool }
 
-// Returns the allowed states in which both properties are set in both versions, and the rival
+// Returns the allowed states in which both properties are set in both versions, and the defender
 // ranked higher before but doesn't now. There are no rows if it's plain that there are none.
 pub simd fn overtaken(allowed: [Row], before: Contest, after: Contest) -> List<Row> {
   claim every state: State {
     grid.has(result, state) == (grid.has(allowed, state) and is_overtaken(before, after, state))
   }
 
-  var stacks = [before.own, before.rival, after.own, after.rival]
+  var stacks = [before.challenger, before.defender, after.challenger, after.defender]
   if stacks.any(stack => stack.is_empty()) { return [] }
   (was, now) = (before.merged(), after.merged())
   if was == now { return [] }
@@ -75,12 +76,16 @@ pub simd fn overtaken(allowed: [Row], before: Contest, after: Contest) -> List<R
 
 // Lists the entries of both sides, strongest first.
 fn Contest.merged(self) -> List<Layer> {
-  claim every state: State { is_own_first(result, result.size, state) == @is_led(state) }
+  claim every state: State {
+    is_challenger_first(result, result.size, state) == @is_led(state)
+  }
 
-  var entries = @own.map(entry => (entry, true)) + @rival.map(entry => (entry, false))
-  entries.sort_by(((entry, is_own)) => (-entry.priority, -entry.slot, is_own))
-  layers = entries.map(((entry, is_own)) => Layer { terms: entry.selector, is_own })
-  prove every state: State { is_own_first(layers, layers.size, state) == @is_led(state) } by {
+  var entries = @challenger.map(entry => (entry, true)) + @defender.map(entry => (entry, false))
+  entries.sort_by(((entry, is_challenger)) => (-entry.priority, -entry.slot, is_challenger))
+  layers = entries.map(((entry, is_challenger)) => Layer { terms: entry.selector, is_challenger })
+  prove every state: State {
+    is_challenger_first(layers, layers.size, state) == @is_led(state)
+  } by {
     first_match_leads(self, entries, layers, state)
   }
 
@@ -108,11 +113,12 @@ inline fn matched(stack: [Entry], at: Size, states: Row) -> Row {
   without(states, left)
 }
 
-// Returns those of these states, in row `at`, whose first match is one of the property's own.
+// Returns those of these states, in row `at`, whose first match is one of the challenger's.
 inline fn led(layers: [Layer], at: Size, states: Row) -> Row {
   claim every state: State {
     Int(state) / 512 != at
-      or has(result, state) == (has(states, state) and is_own_first(layers, layers.size, state))
+      or has(result, state)
+        == (has(states, state) and is_challenger_first(layers, layers.size, state))
   }
 
   var left = states, won = row.empty
@@ -120,12 +126,12 @@ inline fn led(layers: [Layer], at: Size, states: Row) -> Row {
     invariant every state: State {
       Int(state) / 512 != at
         or (has(left, state) == (has(states, state) and none_matches(layers, done, state))
-          and has(won, state) == (has(states, state) and is_own_first(layers, done, state)))
+          and has(won, state) == (has(states, state) and is_challenger_first(layers, done, state)))
     }
 
     if not has_any(left) { break }
     stamp = grid.stamp_in(layer.terms, at)
-    if layer.is_own { won = union(won, stamp.inside(left)) }
+    if layer.is_challenger { won = union(won, stamp.inside(left)) }
     left = stamp.outside(left)
   }
 

@@ -1,8 +1,7 @@
 // Checks that a list ranks rivals as it did before its rules were reordered.
 //
 // Most pairs plainly haven't changed places, and the rest are compared in every state. One
-// property, the stem, can have thousands of such rivals, so its stack is subtracted just once for
-// them all.
+// property can have thousands of such rivals, so its stack is subtracted just once for them all.
 part proofs/family
 
 import parallel
@@ -66,69 +65,69 @@ fn Lists.rank_alike(self, style: Style, members: [Property]) -> Bool {
       is_kept(@before, @after, style, found.key_at(done), found.value_at(done).keys())
     }
 
-    // Each version's layers are found by a binary search of its own stem.
-    (stem, parts) = (found.key_at(at), found.value_at(at).keys())
-    proof stack_is_sorted(@before, style, stem, @was.stack_at(style, stem))
-    proof stack_is_sorted(@after, style, stem, @now.stack_at(style, stem))
-    was = Family.new(@states, @was, style, stem, parts)
-    now = Family.new(@states, @now, style, stem, parts)
+    // Each version's layers are found by a binary search of the property's stack in that version.
+    (own, rivals) = (found.key_at(at), found.value_at(at).keys())
+    proof stack_is_sorted(@before, style, own, @was.stack_at(style, own))
+    proof stack_is_sorted(@after, style, own, @now.stack_at(style, own))
+    was = Matchup.new(@states, @was, style, own, rivals)
+    now = Matchup.new(@states, @now, style, own, rivals)
     if not stand_alike(@states, was, now) { return false }
-    proof standing_keeps_ranks(self, style, stem, parts, was, now)
+    proof standing_keeps_ranks(self, style, own, rivals, was, now)
   }
 
   proof suspects_are_enough(self, style, members, found)
   true
 }
 
-// One of a part's entries. It ranks below the first `above` of the stem's, and above the rest.
+// One of a rival's entries. It ranks below the first `above` of the property's own, and above the
+// rest.
 data Layer { shape: Shape, above: Size }
 
-// One style's stacks for a stem, and for the rivals that it's compared with, which are its parts
-// here.
-data Family { stem: List<Shape>, parts: List<List<Layer>> }
+// One style's stacks for a property, and for the rivals that it's compared with.
+data Matchup { own: List<Shape>, rivals: List<List<Layer>> }
 
-fn Family.new(
+fn Matchup.new(
   states: Space,
   ranked: Cascade,
   style: Style,
-  stem: Property,
-  parts: [Property],
-) -> Family {
-  proved require is_sorted(ranked.stack_at(style, stem))
-  claim result.is_of(states, ranked, style, stem, parts)
+  own: Property,
+  rivals: [Property],
+) -> Matchup {
+  proved require is_sorted(ranked.stack_at(style, own))
+  claim result.is_of(states, ranked, style, own, rivals)
 
-  stack = ranked.stack(style, stem)
-  Family {
-    stem: stack.map(entry => states.shape(entry.selector)),
-    parts: parts.map(part => layers(states, ranked.stack(style, part), stack)),
+  stack = ranked.stack(style, own)
+  Matchup {
+    own: stack.map(entry => states.shape(entry.selector)),
+    rivals: rivals.map(rival => layers(states, ranked.stack(style, rival), stack)),
   }
 }
 
-fn layers(states: Space, part: [Entry], stem: [Entry]) -> List<Layer> {
-  proved require is_sorted(stem)
-  claim are_layers_of(states, part, stem, result)
+fn layers(states: Space, rival: [Entry], own: [Entry]) -> List<Layer> {
+  proved require is_sorted(own)
+  claim are_layers_of(states, rival, own, result)
 
-  part.map(entry => Layer {
+  rival.map(entry => Layer {
     shape: states.shape(entry.selector),
-    above: stem.partition_point(other => not is_above(entry, other)),
+    above: own.partition_point(other => not is_above(entry, other)),
   })
 }
 
-simd fn stand_alike(states: Space, was: Family, now: Family) -> Bool {
+simd fn stand_alike(states: Space, was: Matchup, now: Matchup) -> Bool {
   claim if result {
-    every block in states.blocks { agree_in(block, was, now, was.parts.size) }
+    every block in states.blocks { agree_in(block, was, now, was.rivals.size) }
   }
 
-  var left_before = List.filled(was.stem.size + 1, row.empty)
-  var left_after = List.filled(now.stem.size + 1, row.empty)
+  var left_before = List.filled(was.own.size + 1, row.empty)
+  var left_after = List.filled(now.own.size + 1, row.empty)
   for block in states.blocks {
-    subtract(block, was.stem, edit left_before)
-    subtract(block, now.stem, edit left_after)
-    for at, part in was.parts {
+    subtract(block, was.own, edit left_before)
+    subtract(block, now.own, edit left_after)
+    for at, rival in was.rivals {
       invariant agree_in(block, was, now, at)
 
-      if standing(block, was.stem, part, left_before)
-          != standing(block, now.stem, now.parts[at], left_after) {
+      if standing(block, was.own, rival, left_before)
+          != standing(block, now.own, now.rivals[at], left_after) {
         return false
       }
     }
@@ -138,29 +137,29 @@ simd fn stand_alike(states: Space, was: Family, now: Family) -> Bool {
 }
 
 // Sets `left[n]` to the allowed places that none of the first n shapes matches.
-inline fn subtract(block: Block, stem: [Shape], edit left: [Row]) {
-  require left.size == stem.size + 1
-  claim are_left(block, stem, left, stem.size)
+inline fn subtract(block: Block, own: [Shape], edit left: [Row]) {
+  require left.size == own.size + 1
+  claim are_left(block, own, left, own.size)
 
   left[0] = block.allowed
-  for at, shape in stem { left[at + 1] = shape.in_block(block).outside(left[at]) }
+  for at, shape in own { left[at + 1] = shape.in_block(block).outside(left[at]) }
 }
 
-// The places at which a part and its stem are both set, by how the part ranks.
+// The places at which a property and its rival are both set, by how the rival ranks.
 data Standing { higher: Row, lower: Row }
 
-inline fn standing(block: Block, stem: [Shape], part: [Layer], left: [Row]) -> Standing {
-  proved require left.size == stem.size + 1, are_left(block, stem, left, stem.size)
+inline fn standing(block: Block, own: [Shape], rival: [Layer], left: [Row]) -> Standing {
+  proved require left.size == own.size + 1, are_left(block, own, left, own.size)
   claim every place in 0..512 {
-    row.has(result.higher, place) == is_higher(block, place, stem, part)
-      and row.has(result.lower, place) == is_lower(block, place, stem, part)
+    row.has(result.higher, place) == is_higher(block, place, own, rival)
+      and row.has(result.lower, place) == is_lower(block, place, own, rival)
   }
 
   var matched = row.empty, led = row.empty
-  for done, layer in part {
+  for done, layer in rival {
     invariant every place in 0..512 {
-      row.has(matched, place) == is_matched(block, place, part, done)
-        and row.has(led, place) == is_led(block, place, stem, part, done)
+      row.has(matched, place) == is_matched(block, place, rival, done)
+        and row.has(led, place) == is_led(block, place, own, rival, done)
     }
 
     stamp = layer.shape.in_block(block)
@@ -168,5 +167,5 @@ inline fn standing(block: Block, stem: [Shape], part: [Layer], left: [Row]) -> S
     led = union(led, stamp.inside(left[layer.above]))
   }
 
-  Standing { higher: without(led, left[stem.size]), lower: without(matched, led) }
+  Standing { higher: without(led, left[own.size]), lower: without(matched, led) }
 }

@@ -11,24 +11,24 @@ spec fn none_matches(layers: [Layer], count: Int, state: State) -> Bool {
   every at in 0..min(count, layers.size) { not layers[at].terms.matches(state) }
 }
 
-// The first match is among the first `count` layers, and is one of the property's own.
-spec fn is_own_first(layers: [Layer], count: Int, state: State) -> Bool {
+// The first match is among the first `count` layers, and is one of the challenger's.
+spec fn is_challenger_first(layers: [Layer], count: Int, state: State) -> Bool {
   any at in 0..min(count, layers.size) {
-    layers[at].is_own and layers[at].terms.matches(state) and none_matches(layers, at, state)
+    layers[at].is_challenger and layers[at].terms.matches(state) and none_matches(layers, at, state)
   }
 }
 
-// The entries are those of both sides in order, with the rival's first in a tie.
+// The entries are those of both sides in order, with the defender's first in a tie.
 spec fn is_merging(contest: Contest, entries: [(Entry, Bool)], layers: [Layer]) -> Bool {
   layers.size == entries.size
     and (every at, layer in layers {
-      layer.terms == entries[at].0.selector and layer.is_own == entries[at].1
+      layer.terms == entries[at].0.selector and layer.is_challenger == entries[at].1
     })
     and (every one in entries {
-      if one.1 { contest.own.has(one.0) } else { contest.rival.has(one.0) }
+      if one.1 { contest.challenger.has(one.0) } else { contest.defender.has(one.0) }
     })
-    and (every entry in contest.own { entries.has((entry, true)) })
-    and (every entry in contest.rival { entries.has((entry, false)) })
+    and (every entry in contest.challenger { entries.has((entry, true)) })
+    and (every entry in contest.defender { entries.has((entry, false)) })
     and every j in 0..entries.size {
       every i in 0..j {
         not is_above(entries[j].0, entries[i].0)
@@ -44,11 +44,11 @@ proof fn first_match_leads(
   state: State,
 ) {
   require is_merging(contest, entries, layers)
-  claim is_own_first(layers, layers.size, state) == contest.is_led(state)
+  claim is_challenger_first(layers, layers.size, state) == contest.is_led(state)
 
   if layers.find_where(layer => layer.terms.matches(state)) is some(first) {
-    prove is_own_first(layers, layers.size, state) == layers[first].is_own
-    prove contest.is_led(state) == layers[first].is_own
+    prove is_challenger_first(layers, layers.size, state) == layers[first].is_challenger
+    prove contest.is_led(state) == layers[first].is_challenger
   }
 }
 
@@ -101,74 +101,78 @@ proof fn winner_is_highest(
 pub proof fn leader_ranks_higher(
   survey: Survey,
   style: Style,
-  own: Property,
-  rival: Property,
+  challenger: Property,
+  defender: Property,
   contest: Contest,
   state: State,
 ) {
   spec sheet = survey.sheet
 
-  require own != rival, is_allowed(sheet, state)
-  require are_winners_of(survey.space, survey.ranked.stack_at(style, own), contest.own),
-    are_winners_of(survey.space, survey.ranked.stack_at(style, rival), contest.rival)
+  require challenger != defender, is_allowed(sheet, state)
+  require are_winners_of(
+    survey.space,
+    survey.ranked.stack_at(style, challenger),
+    contest.challenger,
+  ),
+    are_winners_of(survey.space, survey.ranked.stack_at(style, defender), contest.defender)
 
-  claim ranks_higher(sheet, style, own, rival, state)
+  claim ranks_higher(sheet, style, challenger, defender, state)
     == (contest.is_set(state) and contest.is_led(state))
-  claim ranks_higher(sheet, style, rival, own, state)
+  claim ranks_higher(sheet, style, defender, challenger, state)
     == (contest.is_set(state) and not contest.is_led(state))
 
-  winners_are_entries(survey, style, own, contest.own, state)
-  winners_are_entries(survey, style, rival, contest.rival, state)
-  first_matches_decide(sheet, style, own, rival, contest, state)
+  winners_are_entries(survey, style, challenger, contest.challenger, state)
+  winners_are_entries(survey, style, defender, contest.defender, state)
+  first_matches_decide(sheet, style, challenger, defender, contest, state)
 }
 
 // That goes for whole stacks too, in any state.
 pub proof fn stack_leader_ranks_higher(
   sheet: Sheet,
   style: Style,
-  own: Property,
-  rival: Property,
+  challenger: Property,
+  defender: Property,
   contest: Contest,
   state: State,
 ) {
-  require own != rival
-  require cascade.is_stack_of(sheet, style, own, contest.own),
-    cascade.is_stack_of(sheet, style, rival, contest.rival)
+  require challenger != defender
+  require cascade.is_stack_of(sheet, style, challenger, contest.challenger),
+    cascade.is_stack_of(sheet, style, defender, contest.defender)
 
-  claim ranks_higher(sheet, style, own, rival, state)
+  claim ranks_higher(sheet, style, challenger, defender, state)
     == (contest.is_set(state) and contest.is_led(state))
-  claim ranks_higher(sheet, style, rival, own, state)
+  claim ranks_higher(sheet, style, defender, challenger, state)
     == (contest.is_set(state) and not contest.is_led(state))
 
-  cascade.first_match_is_winner(sheet, style, own, contest.own, state)
-  cascade.first_match_is_winner(sheet, style, rival, contest.rival, state)
-  first_matches_decide(sheet, style, own, rival, contest, state)
+  cascade.first_match_is_winner(sheet, style, challenger, contest.challenger, state)
+  cascade.first_match_is_winner(sheet, style, defender, contest.defender, state)
+  first_matches_decide(sheet, style, challenger, defender, contest, state)
 }
 
 proof fn first_matches_decide(
   sheet: Sheet,
   style: Style,
-  own: Property,
-  rival: Property,
+  challenger: Property,
+  defender: Property,
   contest: Contest,
   state: State,
 ) {
-  require own != rival
-  require are_entries_for(sheet, style, own, contest.own, state),
-    are_entries_for(sheet, style, rival, contest.rival, state)
+  require challenger != defender
+  require are_entries_for(sheet, style, challenger, contest.challenger, state),
+    are_entries_for(sheet, style, defender, contest.defender, state)
 
-  claim ranks_higher(sheet, style, own, rival, state)
+  claim ranks_higher(sheet, style, challenger, defender, state)
     == (contest.is_set(state) and contest.is_led(state))
-  claim ranks_higher(sheet, style, rival, own, state)
+  claim ranks_higher(sheet, style, defender, challenger, state)
     == (contest.is_set(state) and not contest.is_led(state))
 
-  if winner(contest.own, state) is some(a) and winner(contest.rival, state) is some(b) {
-    winner_is_highest(sheet, style, own, contest.own, state, a)
-    winner_is_highest(sheet, style, rival, contest.rival, state, b)
-    cascade.priority_outranks(sheet, style, own, a, rival, b)
-    cascade.priority_outranks(sheet, style, rival, b, own, a)
+  if winner(contest.challenger, state) is some(a) and winner(contest.defender, state) is some(b) {
+    winner_is_highest(sheet, style, challenger, contest.challenger, state, a)
+    winner_is_highest(sheet, style, defender, contest.defender, state, b)
+    cascade.priority_outranks(sheet, style, challenger, a, defender, b)
+    cascade.priority_outranks(sheet, style, defender, b, challenger, a)
     prove contest.is_led(state) == is_above(a, b)
-    prove meaning.wins(sheet, style, own, state, a.rule, a.slot)
-      and meaning.wins(sheet, style, rival, state, b.rule, b.slot)
+    prove meaning.wins(sheet, style, challenger, state, a.rule, a.slot)
+      and meaning.wins(sheet, style, defender, state, b.rule, b.slot)
   }
 }

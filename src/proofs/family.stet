@@ -22,69 +22,69 @@ spec fn are_shapes_of(states: Space, stack: [Entry], shapes: [Shape]) -> Bool {
     and every at, shape in shapes { states.is_shape_of(shape, stack[at].selector) }
 }
 
-spec fn are_layers_of(states: Space, part: [Entry], stem: [Entry], made: [Layer]) -> Bool {
-  made.size == part.size and every at, layer in made {
-    states.is_shape_of(layer.shape, part[at].selector)
-      and every k in 0..stem.size { is_above(part[at], stem[k]) == (k >= layer.above) }
+spec fn are_layers_of(states: Space, rival: [Entry], own: [Entry], made: [Layer]) -> Bool {
+  made.size == rival.size and every at, layer in made {
+    states.is_shape_of(layer.shape, rival[at].selector)
+      and every k in 0..own.size { is_above(rival[at], own[k]) == (k >= layer.above) }
   }
 }
 
-spec fn Family.is_of(
+spec fn Matchup.is_of(
   self,
   states: Space,
   ranked: Cascade,
   style: Style,
-  stem: Property,
-  parts: [Property],
+  own: Property,
+  rivals: [Property],
 ) -> Bool {
-  stack = ranked.stack_at(style, stem)
-  are_shapes_of(states, stack, @stem) and @parts.size == parts.size and every at, part in parts {
-    are_layers_of(states, ranked.stack_at(style, part), stack, @parts[at])
+  stack = ranked.stack_at(style, own)
+  are_shapes_of(states, stack, @own) and @rivals.size == rivals.size and every at, rival in rivals {
+    are_layers_of(states, ranked.stack_at(style, rival), stack, @rivals[at])
   }
 }
 
 // The place is allowed, and none of the first `count` shapes matches it.
-spec fn is_left(block: Block, place: Place, stem: [Shape], count: Int) -> Bool {
+spec fn is_left(block: Block, place: Place, own: [Shape], count: Int) -> Bool {
   row.has(block.allowed, place)
-    and every at in 0..min(count, stem.size) { not stem[at].matches(block, place) }
+    and every at in 0..min(count, own.size) { not own[at].matches(block, place) }
 }
 
-spec fn are_left(block: Block, stem: [Shape], left: [Row], last: Int) -> Bool {
+spec fn are_left(block: Block, own: [Shape], left: [Row], last: Int) -> Bool {
   every count in 0..min(last + 1, left.size) {
     every place in 0..512 {
-      row.has(left[count], place) == is_left(block, place, stem, count)
+      row.has(left[count], place) == is_left(block, place, own, count)
     }
   }
 }
 
-spec fn is_matched(block: Block, place: Place, part: [Layer], count: Int) -> Bool {
+spec fn is_matched(block: Block, place: Place, rival: [Layer], count: Int) -> Bool {
   row.has(block.allowed, place)
-    and any at in 0..min(count, part.size) { part[at].shape.matches(block, place) }
+    and any at in 0..min(count, rival.size) { rival[at].shape.matches(block, place) }
 }
 
-// One of the first `count` layers matches, and nothing of the stem's that's above it does.
-spec fn is_led(block: Block, place: Place, stem: [Shape], part: [Layer], count: Int) -> Bool {
-  any at in 0..min(count, part.size) {
-    part[at].shape.matches(block, place) and is_left(block, place, stem, part[at].above)
+// One of the first `count` layers matches, and none of the property's own that's above it does.
+spec fn is_led(block: Block, place: Place, own: [Shape], rival: [Layer], count: Int) -> Bool {
+  any at in 0..min(count, rival.size) {
+    rival[at].shape.matches(block, place) and is_left(block, place, own, rival[at].above)
   }
 }
 
-spec fn is_higher(block: Block, place: Place, stem: [Shape], part: [Layer]) -> Bool {
-  is_led(block, place, stem, part, part.size) and not is_left(block, place, stem, stem.size)
+spec fn is_higher(block: Block, place: Place, own: [Shape], rival: [Layer]) -> Bool {
+  is_led(block, place, own, rival, rival.size) and not is_left(block, place, own, own.size)
 }
 
-spec fn is_lower(block: Block, place: Place, stem: [Shape], part: [Layer]) -> Bool {
-  is_matched(block, place, part, part.size) and not is_led(block, place, stem, part, part.size)
+spec fn is_lower(block: Block, place: Place, own: [Shape], rival: [Layer]) -> Bool {
+  is_matched(block, place, rival, rival.size) and not is_led(block, place, own, rival, rival.size)
 }
 
-// The first `count` parts stand alike in this block.
-spec fn agree_in(block: Block, was: Family, now: Family, count: Int) -> Bool {
+// The first `count` rivals stand alike in this block.
+spec fn agree_in(block: Block, was: Matchup, now: Matchup, count: Int) -> Bool {
   every at in 0..count {
-    at < was.parts.size and at < now.parts.size and every place in 0..512 {
-      is_higher(block, place, was.stem, was.parts[at])
-          == is_higher(block, place, now.stem, now.parts[at])
-        and is_lower(block, place, was.stem, was.parts[at])
-          == is_lower(block, place, now.stem, now.parts[at])
+    at < was.rivals.size and at < now.rivals.size and every place in 0..512 {
+      is_higher(block, place, was.own, was.rivals[at])
+          == is_higher(block, place, now.own, now.rivals[at])
+        and is_lower(block, place, was.own, was.rivals[at])
+          == is_lower(block, place, now.own, now.rivals[at])
     }
   }
 }
@@ -93,8 +93,8 @@ proof fn standing_is_rank(
   sheet: Sheet,
   states: Space,
   style: Style,
-  part: Property,
-  stem: Property,
+  rival: Property,
+  own: Property,
   stacks: Contest,
   made: [Layer],
   shapes: [Shape],
@@ -103,21 +103,22 @@ proof fn standing_is_rank(
 ) {
   spec state = states.state_at(block, place)
 
-  require part != stem, states.blocks.has(block), row.has(block.allowed, place)
-  require is_stack_of(sheet, style, part, stacks.own), is_stack_of(sheet, style, stem, stacks.rival)
-  require are_shapes_of(states, stacks.rival, shapes),
-    are_layers_of(states, stacks.own, stacks.rival, made)
+  require rival != own, states.blocks.has(block), row.has(block.allowed, place)
+  require is_stack_of(sheet, style, rival, stacks.challenger),
+    is_stack_of(sheet, style, own, stacks.defender)
+  require are_shapes_of(states, stacks.defender, shapes),
+    are_layers_of(states, stacks.challenger, stacks.defender, made)
 
-  claim ranks_higher(sheet, style, part, stem, state) == is_higher(block, place, shapes, made)
-  claim ranks_higher(sheet, style, stem, part, state) == is_lower(block, place, shapes, made)
+  claim ranks_higher(sheet, style, rival, own, state) == is_higher(block, place, shapes, made)
+  claim ranks_higher(sheet, style, own, rival, state) == is_lower(block, place, shapes, made)
 
-  contest.stack_leader_ranks_higher(sheet, style, part, stem, stacks, state)
+  contest.stack_leader_ranks_higher(sheet, style, rival, own, stacks, state)
   prove every at in 0..shapes.size {
-    shapes[at].matches(block, place) == stacks.rival[at].selector.matches(state)
+    shapes[at].matches(block, place) == stacks.defender[at].selector.matches(state)
   }
 
   prove every at in 0..made.size {
-    made[at].shape.matches(block, place) == stacks.own[at].selector.matches(state)
+    made[at].shape.matches(block, place) == stacks.challenger[at].selector.matches(state)
   }
 
   prove stacks.is_led(state) == is_led(block, place, shapes, made, made.size)
@@ -127,26 +128,26 @@ spec fn is_pair_kept(
   before: Sheet,
   after: Sheet,
   style: Int,
-  stem: Int,
-  part: Int,
+  own: Int,
+  rival: Int,
   state: State,
 ) -> Bool {
-  ranks_higher(before, style, part, stem, state) == ranks_higher(after, style, part, stem, state)
-    and ranks_higher(before, style, stem, part, state)
-      == ranks_higher(after, style, stem, part, state)
+  ranks_higher(before, style, rival, own, state) == ranks_higher(after, style, rival, own, state)
+    and ranks_higher(before, style, own, rival, state)
+      == ranks_higher(after, style, own, rival, state)
 }
 
-// In this style, each of the parts ranks against the stem as it did.
-spec fn is_kept(before: Sheet, after: Sheet, style: Int, stem: Int, parts: [Property]) -> Bool {
-  every part in parts {
+// In this style, each of the rivals ranks against the property as it did.
+spec fn is_kept(before: Sheet, after: Sheet, style: Int, own: Int, rivals: [Property]) -> Bool {
+  every rival in rivals {
     every state: State {
-      not is_allowed(before, state) or is_pair_kept(before, after, style, stem, part, state)
+      not is_allowed(before, state) or is_pair_kept(before, after, style, own, rival, state)
     }
   }
 }
 
-spec fn stacks_in(ranked: Cascade, style: Style, part: Property, stem: Property) -> Contest {
-  Contest { own: ranked.stack_at(style, part), rival: ranked.stack_at(style, stem) }
+spec fn stacks_in(ranked: Cascade, style: Style, a: Property, b: Property) -> Contest {
+  Contest { challenger: ranked.stack_at(style, a), defender: ranked.stack_at(style, b) }
 }
 
 spec fn Lists.is_valid(self) -> Bool {
@@ -171,25 +172,25 @@ spec fn Lists.keeps(self, style: Style, members: [Property]) -> Bool {
 proof fn standing_keeps_ranks(
   lists: Lists,
   style: Style,
-  stem: Property,
-  parts: [Property],
-  was: Family,
-  now: Family,
+  own: Property,
+  rivals: [Property],
+  was: Matchup,
+  now: Matchup,
 ) {
   spec states = lists.states
 
-  require lists.is_valid(), not parts.has(stem)
-  require was.is_of(states, lists.was, style, stem, parts),
-    now.is_of(states, lists.now, style, stem, parts)
-  require every block in states.blocks { agree_in(block, was, now, parts.size) }
+  require lists.is_valid(), not rivals.has(own)
+  require was.is_of(states, lists.was, style, own, rivals),
+    now.is_of(states, lists.now, style, own, rivals)
+  require every block in states.blocks { agree_in(block, was, now, rivals.size) }
 
-  claim is_kept(lists.before, lists.after, style, stem, parts)
+  claim is_kept(lists.before, lists.after, style, own, rivals)
 
-  prove every at, part in parts {
+  prove every at, rival in rivals {
     every block in states.blocks {
       every place in 0..512 {
         if row.has(block.allowed, place) {
-          is_pair_kept(lists.before, lists.after, style, stem, part, states.state_at(block, place))
+          is_pair_kept(lists.before, lists.after, style, own, rival, states.state_at(block, place))
         }
       }
     }
@@ -198,11 +199,11 @@ proof fn standing_keeps_ranks(
       lists.before,
       states,
       style,
-      part,
-      stem,
-      stacks_in(lists.was, style, part, stem),
-      was.parts[at],
-      was.stem,
+      rival,
+      own,
+      stacks_in(lists.was, style, rival, own),
+      was.rivals[at],
+      was.own,
       block,
       place,
     )
@@ -210,11 +211,11 @@ proof fn standing_keeps_ranks(
       lists.after,
       states,
       style,
-      part,
-      stem,
-      stacks_in(lists.now, style, part, stem),
-      now.parts[at],
-      now.stem,
+      rival,
+      own,
+      stacks_in(lists.now, style, rival, own),
+      now.rivals[at],
+      now.own,
       block,
       place,
     )
@@ -234,12 +235,15 @@ proof fn higher_leads(
 
   require ranked.ranks(sheet), a != b
 
-  claim if ranks_higher(sheet, style, a, b, state) { leads(stacks.own, stacks.rival, state) }
+  claim if ranks_higher(sheet, style, a, b, state) {
+    leads(stacks.challenger, stacks.defender, state)
+  }
+
   claim (ranks_higher(sheet, style, a, b, state) or ranks_higher(sheet, style, b, a, state))
     == stacks.is_set(state)
 
   contest.stack_leader_ranks_higher(sheet, style, a, b, stacks, state)
-  stack_is_sorted(sheet, style, a, stacks.own)
+  stack_is_sorted(sheet, style, a, stacks.challenger)
 }
 
 proof fn suspects_are_enough(lists: Lists, style: Style, members: [Property], found: Suspects) {
