@@ -222,7 +222,7 @@ its result are. If one fails, the program panics and prints no list.
 - The shortened list has your names and constraints. In every allowed state, it gives each property
   the same value as yours, or leaves it unset as yours does (`are_equivalent`).
 - Wherever two related properties, or two parts of one shorthand, are both set, the same one ranks
-  higher in both lists (`ranks.are_kept` before grouping, and `family.rank_alike` after it).
+  higher in both lists (`after_editing.are_kept` and `after_grouping.are_kept`).
 - It has no more rules or declarations than yours (`shorten`).
 - Its printed text, when it's read back, allows the same states and gives the same values as yours
   (`report.shortened`).

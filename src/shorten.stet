@@ -6,16 +6,20 @@
 // The draft takes each property alone, so it can't see an edit that puts `padding` below
 // `padding-left`. Properties with a rival lose only their dead declarations. The rest keep their
 // terms, their importance and, in each style, their order, until the list is grouped by style.
+//
+// The two steps keep ranks for different reasons, so each has its own check in rank_checks/. The
+// edits drop declarations but keep the order of the rest, which takes no states to check. Grouping
+// changes the order but keeps every declaration, which lets its check pair each with its copy.
 import parallel
 import ./alike { mix }
 import ./cascade { Position, priority }
 import ./draft { Draft, Move }
 import ./equivalence
-import ./family
-import ./grouping
+import ./grouping/grouping
+import ./grouping/reach
 import ./meaning { have_same_header, have_same_ranks, have_same_values }
-import ./ranks
-import ./reach
+import ./rank_checks/after_editing
+import ./rank_checks/after_grouping
 import ./rivals { Rivals }
 import ./sheet { Declaration, Property, Rule, Sheet, Style, Value }
 import ./survey { Survey }
@@ -30,14 +34,14 @@ pub fn shorten(survey: Survey) -> Sheet {
 
   ungrouped = edited(survey)
   (is_kept, short) = parallel.both_complete(
-    () => ranks.are_kept(survey, ungrouped),
+    () => after_editing.are_kept(survey, ungrouped),
     () => grouping.by_style(ungrouped, reach.space_for(ungrouped)),
   )
   if not is_kept { panic("shortening changed a related declaration") }
 
   (has_values, has_ranks) = parallel.both_complete(
     () => equivalence.are_equivalent(survey, short),
-    () => family.rank_alike(ungrouped, short),
+    () => after_grouping.are_kept(ungrouped, short),
   )
   if not has_values { panic("shortening changed a value") }
   if not has_ranks { panic("grouping changed a rank") }

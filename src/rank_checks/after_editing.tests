@@ -1,4 +1,4 @@
-import ./parser
+import ../parser
 
 fn sheet_of(rules: Str) -> Sheet { parser.parse("styles a, b conditions x, y\n{rules}") }
 

@@ -1,8 +1,8 @@
-import ./model
-import ./parser
-import ./plain/grouping as plain
-import ./printer
-import ./sheet { Property }
+import ../model
+import ../parser
+import ../plain/grouping as plain
+import ../printer
+import ../sheet { Property }
 
 fn grouped(sheet: Sheet) -> Sheet { by_style(sheet, Space.new(sheet)) }
 

@@ -1,11 +1,11 @@
 // Sums up where each entry of a stack wins, so that a few instructions can tell that two never win
-// in the same state.
-import ./cascade { Entry, is_unmatched }
-import ./meaning { is_allowed }
-import ./row { Place, Row, common, has_any, union }
-import ./selector { State }
-import ./sheet { Sheet }
-import ./space { Block, Shape, Space }
+// in the same state. Grouping uses that to pass over most pairs of rivals, and so does its check.
+import ../cascade { Entry, is_unmatched }
+import ../meaning { is_allowed }
+import ../row { Place, Row, common, has_any, union }
+import ../selector { State }
+import ../sheet { Sheet }
+import ../space { Block, Shape, Space }
 
 // Has some states, and perhaps more. `places` are theirs in any block. `always` and `ever` are the
 // terms that are false in all of their blocks, and in any.

@@ -1,14 +1,17 @@
-// Checks that a shortened list ranks rivals as its original does, before it's grouped.
-part proofs/ranks
+// The first of `shorten`'s two checks of ranks: the edited list ranks rivals as the original does.
+//
+// Editing may join, share and drop rules, but each style keeps its declarations of rivals in order.
+// So this only pairs them off, and looks at no state.
+part proofs/after_editing
 
-import ./cascade
-import ./meaning {
+import ../cascade
+import ../meaning {
   declares, have_same_ranks, ranks_alike, is_allowed, outranks, ranks_higher, wins,
 }
-import ./rivals { Rivals }
-import ./selector { State }
-import ./sheet { Property, Sheet, Style }
-import ./survey { Survey }
+import ../rivals { Rivals }
+import ../selector { State }
+import ../sheet { Property, Sheet, Style }
+import ../survey { Survey }
 
 // A declaration is number `slot` in rule number `rule`.
 data Spot { rule: Size, slot: Size }

@@ -1,6 +1,6 @@
 import random
-import ./model
-import ./parser
+import ../model
+import ../parser
 
 fn can_go_last(rules: Str) -> Bool {
   sheet = parser.parse("styles a, b conditions x, y, z never x and z\n{rules}")

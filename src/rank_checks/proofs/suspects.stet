@@ -1,6 +1,6 @@
-part of overtaking
+part of suspects
 
-import ../row
+import ../../row
 
 spec fn lists(found: Suspects, a: Property, b: Property) -> Bool {
   (found.has(a) and found[a].has(b)) or (found.has(b) and found[b].has(a))

@@ -1,9 +1,9 @@
 // Gathers a list's rules by the styles that they name, as far as that changes no value or rank.
-import ./cascade { Position }
-import ./meaning { have_same_header }
-import ./sheet { Rule, Sheet }
-import ./space { Space }
 import ./ties { Clash, Ties }
+import ../cascade { Position }
+import ../meaning { have_same_header }
+import ../sheet { Rule, Sheet }
+import ../space { Space }
 
 // `states` has the sheet's allowed states. No rule may set a property twice.
 pub fn by_style(take sheet: Sheet, states: Space) -> Sheet {

@@ -1,4 +1,4 @@
-part of family
+part of after_grouping
 
 spec fn is_sorted(stack: [Entry]) -> Bool {
   every j in 0..stack.size {
@@ -248,7 +248,7 @@ proof fn higher_leads(
 
 proof fn suspects_are_enough(lists: Lists, style: Style, members: [Property], found: Suspects) {
   require lists.is_valid(),
-    overtaking.are_suspects(lists.states, lists.rivals, lists.was, lists.now, style, members, found)
+    suspects.are_suspects(lists.states, lists.rivals, lists.was, lists.now, style, members, found)
   require every at in 0..found.size {
     is_kept(lists.before, lists.after, style, found.key_at(at), found.value_at(at).keys())
   }

@@ -1,4 +1,4 @@
-part of ranks
+part of after_editing
 
 spec fn is_before(a: Spot, b: Spot) -> Bool {
   a.rule < b.rule or (a.rule == b.rule and a.slot < b.slot)

@@ -1,18 +1,18 @@
-// Says which rules can go last, as a list is put in a new order from the bottom up.
+// Says which rules can go last, as grouping puts a list in a new order from the bottom up.
 //
 // Order matters only in a tie, between declarations with the same importance and number of
 // conditions. A rule is placed below all that aren't placed yet, so it wins its ties with those.
 // That's refused if it would change a value, or which of two rivals ranks higher, in any allowed
 // state. The last rule that isn't placed passes nothing, so it's never refused.
 import parallel
-import ./cascade { Cascade, Entry, Position, Priority }
-import ./contest { is_above }
 import ./reach { Reach }
-import ./rivals { Rivals }
-import ./row { Place, Row, has_any }
-import ./selector { Selector }
-import ./sheet { Property, Rule, Sheet, Style }
-import ./space { Block, Shape, Space }
+import ../cascade { Cascade, Entry, Position, Priority }
+import ../contest { is_above }
+import ../rivals { Rivals }
+import ../row { Place, Row, has_any }
+import ../selector { Selector }
+import ../sheet { Property, Rule, Sheet, Style }
+import ../space { Block, Shape, Space }
 
 pub type Ties {
   rules: [Rule],

@@ -1,16 +1,16 @@
-// Finds the few rivals in a family that may have changed places, when a list's rules are reordered.
+// Finds the few rivals in a family that grouping may have swapped, for after_grouping.stet.
 //
 // Each entry is paired with its copy in the new list. Two properties can change places only if two
 // of their entries did, and those win in the same state.
-part proofs/overtaking
+part proofs/suspects
 
-import ./cascade { Cascade, Entry, is_unmatched }
-import ./contest { is_above }
-import ./reach { Reach }
-import ./rivals { Rivals }
-import ./selector { State }
-import ./sheet { Property, Style }
-import ./space { Space }
+import ../cascade { Cascade, Entry, is_unmatched }
+import ../contest { is_above }
+import ../grouping/reach { Reach }
+import ../rivals { Rivals }
+import ../selector { State }
+import ../sheet { Property, Style }
+import ../space { Space }
 
 // Each property has some of its rivals. A pair is listed under just one of the two.
 pub type Suspects = Map<Property, Set<Property>>
@@ -50,7 +50,7 @@ pub spec fn are_suspects(
 data Twin { property: Property, was: read Entry, now: read Entry, won: Reach, wins: Reach }
 
 // Returns none if a member's entries don't have the same selectors in both lists.
-pub fn suspects(
+pub fn find(
   states: Space,
   rivals: Rivals,
   before: Cascade,

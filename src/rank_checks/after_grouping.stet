@@ -1,23 +1,24 @@
-// Checks that a list ranks rivals as it did before its rules were reordered.
+// The second of `shorten`'s two checks of ranks: grouping changed no rank between rivals.
 //
-// Most pairs plainly haven't changed places, and the rest are compared in every state. One
-// property can have thousands of such rivals, so its stack is subtracted just once for them all.
-part proofs/family
+// Grouping keeps every declaration, but may swap two where no allowed state shows it. Most pairs
+// of rivals plainly haven't changed places. suspects.stet finds the rest, and they're compared here
+// in every state. One property can have thousands of them, so its stack is subtracted just once.
+part proofs/after_grouping
 
 import parallel
-import ./cascade { Cascade, Entry, is_stack_of }
-import ./contest { Contest, is_above }
-import ./meaning { have_same_ranks, is_allowed, ranks_higher }
-import ./overtaking { Suspects, leads }
-import ./reach
-import ./rivals { Families, Rivals }
-import ./row { Place, Row, union, without }
-import ./selector { State }
-import ./sheet { Property, Sheet, Style }
-import ./space { Block, Shape, Space }
+import ./suspects { Suspects, leads }
+import ../cascade { Cascade, Entry, is_stack_of }
+import ../contest { Contest, is_above }
+import ../grouping/reach
+import ../meaning { have_same_ranks, is_allowed, ranks_higher }
+import ../rivals { Families, Rivals }
+import ../row { Place, Row, union, without }
+import ../selector { State }
+import ../sheet { Property, Sheet, Style }
+import ../space { Block, Shape, Space }
 
 // `after` is refused unless each family's declarations have the selectors that they had.
-pub fn rank_alike(before: Sheet, after: Sheet) -> Bool {
+pub fn are_kept(before: Sheet, after: Sheet) -> Bool {
   require after.styles == before.styles, after.properties == before.properties
   claim if result { have_same_ranks(before, after) }
 
@@ -59,7 +60,7 @@ fn Lists.rank_alike(self, style: Style, members: [Property]) -> Bool {
   proved require @is_valid()
   claim if result { @keeps(style, members) }
 
-  found = overtaking.suspects(@states, @rivals, @was, @now, style, members) else return false
+  found = suspects.find(@states, @rivals, @was, @now, style, members) else return false
   for at in 0..found.size {
     invariant every done in 0..at {
       is_kept(@before, @after, style, found.key_at(done), found.value_at(done).keys())

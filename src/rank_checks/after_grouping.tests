@@ -1,14 +1,14 @@
 import random
-import ./model
-import ./parser
+import ../model
+import ../parser
 
 fn sheet_of(rules: Str) -> Sheet { parser.parse("styles a, b conditions x, y\n{rules}") }
 
 test "the check refuses a move only if it changes which of two related properties is higher" {
   before = sheet_of(`all { p: 0 } b when x { p-x: 1 } all when y { p: 2 }`)
-  expect rank_alike(before, before)
-  expect not rank_alike(before, sheet_of(`b when y { p: 2 } b when x { p-x: 1 } all { p: 0 }`))
-  expect rank_alike(
+  expect are_kept(before, before)
+  expect not are_kept(before, sheet_of(`b when y { p: 2 } b when x { p-x: 1 } all { p: 0 }`))
+  expect are_kept(
     before,
     sheet_of(`a when y { p: 2 } b when x { p-x: 1 } b when y { p: 2 } all { p: 0 }`),
   )
@@ -16,9 +16,9 @@ test "the check refuses a move only if it changes which of two related propertie
 
 test "the check refuses a swap of two parts of one shorthand, and a rule that's lost" {
   before = sheet_of(`b { p: 0 } a when x { p-x: 1 } all when y { p-y: 2 }`)
-  expect rank_alike(before, Sheet { ..before, rules: [1, 2, 0].map(at => before.rules[at]) })
-  expect not rank_alike(before, Sheet { ..before, rules: before.rules.reversed() })
-  expect not rank_alike(before, Sheet { ..before, rules: before.rules[..2] })
+  expect are_kept(before, Sheet { ..before, rules: [1, 2, 0].map(at => before.rules[at]) })
+  expect not are_kept(before, Sheet { ..before, rules: before.rules.reversed() })
+  expect not are_kept(before, Sheet { ..before, rules: before.rules[..2] })
 }
 
 test "the check passes a reordered sheet just if the model ranks it alike" (seed: u64) {
@@ -31,5 +31,5 @@ test "the check passes a reordered sheet just if the model ranks it alike" (seed
     }
   }
 
-  expect rank_alike(before, after) == (model.all_contests(after) == model.all_contests(before))
+  expect are_kept(before, after) == (model.all_contests(after) == model.all_contests(before))
 }
