@@ -52,6 +52,12 @@ pub fn Entry.new(
   }
 }
 
+// Orders any two entries of a sheet, even those for different properties. Two in one rule can have
+// the same priority, and then the later is above.
+pub fn is_above(a: Entry, b: Entry) -> Bool {
+  a.priority > b.priority or (a.priority == b.priority and a.slot > b.slot)
+}
+
 // Two entries tie if they have the same tier.
 pub fn Entry.tier(self) -> Priority { @priority - @rule }
 

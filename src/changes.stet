@@ -11,6 +11,7 @@ import ./meaning {
   are_related, both_allow, have_same_header, have_same_ranks, have_same_values, is_allowed,
   is_steady, is_unchanged, rank_changed, value_changed,
 }
+import ./rank_changes
 import ./region { Region }
 import ./row { Row }
 import ./selector { State }
@@ -319,7 +320,7 @@ fn Versions.upsets(self, style: Style, partner: Style, edit changed: [Row]) -> L
 
     was = contest_in(@before, style, higher, lower)
     now = contest_in(@after, partner, higher, lower)
-    states = contest.overtaken(@layout.allowed, was, now)
+    states = rank_changes.overtaken(@layout.allowed, was, now)
     prove every state: State {
       if both_allow(@before.sheet, @after.sheet, state) {
         grid.has(states, state)

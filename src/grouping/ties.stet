@@ -6,8 +6,7 @@
 // state. The last rule that isn't placed passes nothing, so it's never refused.
 import parallel
 import ./reach { Reach }
-import ../cascade { Cascade, Entry, Position, Priority }
-import ../contest { is_above }
+import ../cascade { Cascade, Entry, Position, Priority, is_above }
 import ../rivals { Rivals }
 import ../row { Place, Row, has_any }
 import ../selector { Selector }

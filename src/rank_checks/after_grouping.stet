@@ -7,8 +7,8 @@ part proofs/after_grouping
 
 import parallel
 import ./suspects { Suspects, leads }
-import ../cascade { Cascade, Entry, is_stack_of }
-import ../contest { Contest, is_above }
+import ../cascade { Cascade, Entry, is_above, is_stack_of }
+import ../contest { Contest }
 import ../grouping/reach
 import ../meaning { have_same_ranks, is_allowed, ranks_higher }
 import ../rivals { Families, Rivals }

@@ -4,8 +4,7 @@
 // of their entries did, and those win in the same state.
 part proofs/suspects
 
-import ../cascade { Cascade, Entry, is_unmatched }
-import ../contest { is_above }
+import ../cascade { Cascade, Entry, is_above, is_unmatched }
 import ../grouping/reach { Reach }
 import ../rivals { Rivals }
 import ../selector { State }
@@ -47,7 +46,13 @@ pub spec fn are_suspects(
 }
 
 // An entry in the old list and its copy in the new one, with where each of them wins.
-data Twin { property: Property, was: read Entry, now: read Entry, won: Reach, wins: Reach }
+data Twin {
+  property: Property,
+  was: read Entry,
+  now: read Entry,
+  old_reach: Reach,
+  new_reach: Reach,
+}
 
 // Returns none if a member's entries don't have the same selectors in both lists.
 pub fn find(
@@ -71,7 +76,7 @@ pub fn find(
   }
 
   twins.sort_by(twin => (-twin.was.priority, -twin.was.slot))
-  found = overtaken(rivals, twins)
+  found = swapped_rivals(rivals, twins)
   proof twins_show_suspects(states, rivals, before, after, style, members, twins, found)
   found
 }
@@ -90,14 +95,14 @@ fn paired(
 
   (was, now) = (before.stack(style, property), after.stack(style, property))
   if was.size != now.size { return none }
-  (won, wins) = (reach.of(states, was), reach.of(states, now))
+  (old_reaches, new_reaches) = (reach.of(states, was), reach.of(states, now))
   (olds, news) = (by_selector(was), by_selector(now))
   twins = List.filled_by(was.size, at => Twin {
     property,
     was: was[olds[at]],
     now: now[news[at]],
-    won: won[olds[at]],
-    wins: wins[news[at]],
+    old_reach: old_reaches[olds[at]],
+    new_reach: new_reaches[news[at]],
   })
 
   if twins.all(twin => twin.was.selector == twin.now.selector) { twins } else { none }
@@ -115,7 +120,7 @@ fn by_selector(stack: [Entry]) -> List<Size> {
 
 // Sorts the twins from their old order to their new one by insertion, which meets each two that
 // changed places, and no others.
-simd fn overtaken(rivals: Rivals, twins: [Twin]) -> Suspects {
+simd fn swapped_rivals(rivals: Rivals, twins: [Twin]) -> Suspects {
   claim has_no_loop(result) and has_swaps(rivals, twins, result, twins.size)
 
   var found: Suspects = Map(), sorted = List<Size>()
@@ -131,7 +136,8 @@ simd fn overtaken(rivals: Rivals, twins: [Twin]) -> Suspects {
         and every done in place..k { has_swap(rivals, twins[sorted[done]], twin, found) }
 
       other = twins[sorted[k]]
-      if other.won.meets(twin.wins) and rivals.are_rivals(other.property, twin.property) {
+      if other.old_reach.meets(twin.new_reach)
+          and rivals.are_rivals(other.property, twin.property) {
         add(edit found, other.property, twin.property)
       }
     }

@@ -37,12 +37,12 @@ spec fn has_twins(
   now = after.stack_at(style, property)
   (every at, entry in was {
     any twin in twins {
-      twin.property == property and twin.was == entry and twin.won.has_wins(states, was, at)
+      twin.property == property and twin.was == entry and twin.old_reach.has_wins(states, was, at)
     }
   })
     and every at, entry in now {
       any twin in twins {
-        twin.property == property and twin.now == entry and twin.wins.has_wins(states, now, at)
+        twin.property == property and twin.now == entry and twin.new_reach.has_wins(states, now, at)
       }
     }
 }
@@ -51,7 +51,7 @@ spec fn has_twins(
 spec fn has_swap(rivals: Rivals, first: Twin, second: Twin, found: Suspects) -> Bool {
   not is_above(second.now, first.now)
     or not rivals.pairs(first.property, second.property)
-    or first.won.is_apart_from(second.wins)
+    or first.old_reach.is_apart_from(second.new_reach)
     or lists(found, first.property, second.property)
 }
 
