@@ -72,7 +72,7 @@ pub fn Space.new(sheet: Sheet, favored: u32 = 0) -> Space {
     proof is_within_both(on, declared, inner.varying())
     var block = Block { allowed: whole, false_terms: false_terms_of(inner, on) }
     proof makes_block(inner, on, block)
-    block.allowed = outside_all(block, shapes)
+    block.allowed = outside_all(shapes, block, whole)
     prove has_allowed(sheet, inner, block) by {
       prove every place in 0..512 {
         (state_in(inner, block, place) < 1 << sheet.conditions.size) == row.has(whole, place)
@@ -150,14 +150,14 @@ fn subsets(conditions: u32) -> List<u32> {
   found
 }
 
-fn outside_all(block: Block, shapes: [Shape]) -> Row {
+// Returns those of these places in the block that none of the shapes matches.
+pub inline fn outside_all(shapes: [Shape], block: Block, among: Row) -> Row {
   claim every place in 0..512 {
     row.has(result, place)
-      == (row.has(block.allowed, place)
-        and every shape in shapes { not shape.matches(block, place) })
+      == (row.has(among, place) and every shape in shapes { not shape.matches(block, place) })
   }
 
-  var left = block.allowed
+  var left = among
   for shape in shapes { left = shape.in_block(block).outside(left) }
 
   left

@@ -11,7 +11,7 @@ import ../rivals { Rivals }
 import ../row { Place, Row, has_any }
 import ../selector { Selector }
 import ../sheet { Property, Rule, Sheet, Style }
-import ../space { Block, Shape, Space }
+import ../space { Block, Shape, Space, outside_all }
 
 pub type Ties {
   rules: [Rule],
@@ -122,6 +122,7 @@ fn count_before(members: [Member], position: Int) -> Size {
 // An entry of its own property that a moved one passes.
 data Layer { shape: Shape, disagrees: Bool, entry: read Entry }
 
+// Says why one style's copy of a declaration can't move below all that aren't placed, if it can't.
 simd fn Ties.clash(self, style: Style, property: Property, moved: Entry) -> Clash? {
   stack = @ranked.stack(style, property)
   passed = @passed(stack, moved)
@@ -131,26 +132,51 @@ simd fn Ties.clash(self, style: Style, property: Property, moved: Entry) -> Clas
     return none
   }
 
-  // The moved entry will win in just these places.
+  var won = List<Block>()
+  if @lost_value(stack, moved, passed, edit won) is some(false_terms) {
+    return Clash { style, property, other: property, false_terms }
+  }
+
+  @lost_rank(style, property, moved, passed, members, won)
+}
+
+// Looks for a state whose value the move would change, and returns the terms that are false there.
+// If there's none, `won` is left with all of the places at which the moved entry will win.
+inline fn Ties.lost_value(
+  self,
+  stack: [Entry],
+  moved: Entry,
+  passed: [Layer],
+  edit won: List<Block>,
+) -> u64? {
   shape = @space.shape(moved.selector)
   above = @above(stack, moved, moved.selector)
-  var won = List<Block>(), own = Reach.empty()
   for block in @space.blocks {
     if not shape.reaches(block) { continue }
     places = outside_all(above, block, shape.stamp.inside(block.allowed))
     if not has_any(places) { continue }
-    if value_lost(passed, block, places) is some(place) {
-      return Clash {
-        style,
-        property,
-        other: property,
-        false_terms: @space.false_terms(block, place),
-      }
+    if disagreement(passed, block, places) is some(place) {
+      return @space.false_terms(block, place)
     }
 
     won.push(Block { ..block, allowed: places })
-    own.add(block, places)
   }
+
+  none
+}
+
+// Looks among the places that the moved entry will win for one at which it overtakes a rival.
+inline fn Ties.lost_rank(
+  self,
+  style: Style,
+  property: Property,
+  moved: Entry,
+  passed: [Layer],
+  members: [Member],
+  won: [Block],
+) -> Clash? {
+  var own = Reach.empty()
+  for block in won { own.add(block, block.allowed) }
 
   // Entries that aren't placed are in their first order, so each wins only within its reach. The
   // earliest rule is likely to be placed last, so its clash saves the most tries.
@@ -222,7 +248,7 @@ fn Ties.above(self, stack: [Entry], moved: Entry, terms: Selector) -> List<Shape
 
 // Looks among these places for one that a layer with another value wins. It prefers the earliest
 // rule, which is likely to be placed last.
-inline fn value_lost(passed: [Layer], block: Block, places: Row) -> Place? {
+inline fn disagreement(passed: [Layer], block: Block, places: Row) -> Place? {
   var left = places, found: Place? = none
   for layer in passed {
     stamp = layer.shape.in_block(block)
@@ -231,10 +257,4 @@ inline fn value_lost(passed: [Layer], block: Block, places: Row) -> Place? {
   }
 
   found
-}
-
-inline fn outside_all(shapes: [Shape], block: Block, places: Row) -> Row {
-  var left = places
-  for shape in shapes { left = shape.in_block(block).outside(left) }
-  left
 }
