@@ -11,9 +11,9 @@ test "each label gets the plain version's selectors" (seed: u64) {
   for rule in sheet.rules { unclaimed.move_to(edit regions[rng.below(4)], rule.selector) }
 
   layout = Layout.new(rows)
-  var space = Cover.new(layout)
+  var cover = Cover.new(layout)
   for _ in 0..2 {
-    space.clear()
+    cover.clear()
     for k, lane in layout.lanes {
       for at, states in rows {
         var word = labels.relabeled([forbidden; 64], states[lane], unlabeled)
@@ -21,15 +21,15 @@ test "each label gets the plain version's selectors" (seed: u64) {
           word = labels.relabeled(word, region.words[8 * at + lane], u8(label))
         }
 
-        space.set(at, k, word)
+        cover.set(at, k, word)
       }
     }
 
-    space.describe()
+    cover.describe()
     for label in 1..4 {
-      own = space.cubes.filter(cube => label_of(cube) == label)
+      own = cover.cubes.filter(cube => label_of(cube) == label)
       expect own.map(selector_of) == plain.describe(regions[label], allowed)
-      if regions[label].first() is some(state) { expect space.first_state(u8(label), 0) == state }
+      if regions[label].first() is some(state) { expect cover.first_state(u8(label), 0) == state }
     }
 
     regions.reverse()

@@ -375,7 +375,7 @@ fn compare_chunk(
     are_sides_of(survey, layout, kinds.models, property, sides)
   claim are_compared_up_to(survey.sheet, styles, property, old pairs, pairs, pairs.size)
 
-  var space = Cover.new(layout), states = List.filled(layout.allowed.size, row.empty)
+  var cover = Cover.new(layout), states = List.filled(layout.allowed.size, row.empty)
   var latest: (Size, Size)? = none, found = Contrast { property }
   for edit pair in pairs {
     invariant found.property == property
@@ -390,7 +390,7 @@ fn compare_chunk(
       accidents = accident.states(layout.allowed, rankings[left], rankings[right])
       states.fill(row.empty)
       found =
-        contrast(edit space, layout, property, sides[left], sides[right], accidents, edit states)
+        contrast(edit cover, layout, property, sides[left], sides[right], accidents, edit states)
       latest = (left, right)
     }
 
@@ -426,13 +426,13 @@ pub fn between(
 
   own = Side { stack: left, palettes: palette.divide(layout, left) }
   other = Side { stack: right, palettes: palette.divide(layout, right) }
-  var space = Cover.new(layout)
-  contrast(edit space, layout, property, own, other, [], edit differing)
+  var cover = Cover.new(layout)
+  contrast(edit cover, layout, property, own, other, [], edit differing)
 }
 
 // Lists the differences between two sides, and adds their states to `differing`.
 fn contrast(
-  edit space: Cover,
+  edit cover: Cover,
   layout: Layout,
   property: Property,
   left: Side,
@@ -440,10 +440,10 @@ fn contrast(
   accidents: [Row],
   edit differing: [Row],
 ) -> Contrast {
-  proved require space.fits(layout), grid.is_size(layout.allowed.size)
+  proved require cover.fits(layout), grid.is_size(layout.allowed.size)
   proved require are_palettes_of(layout, left.stack, left.palettes),
     are_palettes_of(layout, right.stack, right.palettes)
-  claim space.fits(layout)
+  claim cover.fits(layout)
   claim result.property == property and result.shows_only(layout, left.stack, right.stack)
   claim every state: State {
     not is_seen(layout, left.stack, right.stack, state) or result.has(state)
@@ -456,12 +456,12 @@ fn contrast(
 
       spec before = found
       if own.meets(other) {
-        label_differences(edit space, layout, own, other, accidents)
-        grid.add_all(edit differing, space.labeled())
-        space.describe()
-        found.add(space)
+        label_differences(edit cover, layout, own, other, accidents)
+        grid.add_all(edit differing, cover.labeled())
+        cover.describe()
+        found.add(cover)
         proof labels_show_differences(
-          layout, left.stack, right.stack, own, other, space, before, found,
+          layout, left.stack, right.stack, own, other, cover, before, found,
         )
       }
     }
@@ -478,39 +478,39 @@ const accident_label = u8(128)
 
 // Gives each pair of different values its own label.
 simd fn label_differences(
-  edit space: Cover,
+  edit cover: Cover,
   layout: Layout,
   left: Palette,
   right: Palette,
   accidents: [Row],
 ) {
-  proved require space.fits(layout), grid.is_size(layout.allowed.size)
-  claim space.fits(layout) and space.is_labeled()
+  proved require cover.fits(layout), grid.is_size(layout.allowed.size)
+  claim cover.fits(layout) and cover.is_labeled()
   claim if left.is_valid(layout) and right.is_valid(layout) {
     every state: State {
-      is_label_for(layout, left, right, state, space.label_in(state))
+      is_label_for(layout, left, right, state, cover.label_in(state))
     }
   }
 
   key = Key.new(left.values, right.values)
-  space.clear()
+  cover.clear()
   for k in 0..layout.lanes.size {
-    invariant space.fits(layout)
-      and space.is_labeled_up_to(k, 0)
-      and is_keyed_up_to(space, layout, left, right, key, k, 0)
+    invariant cover.fits(layout)
+      and cover.is_labeled_up_to(k, 0)
+      and is_keyed_up_to(cover, layout, left, right, key, k, 0)
 
     for at in 0..layout.allowed.size {
-      invariant space.fits(layout)
-        and space.is_labeled_up_to(k, at)
-        and is_keyed_up_to(space, layout, left, right, key, k, at)
+      invariant cover.fits(layout)
+        and cover.is_labeled_up_to(k, at)
+        and is_keyed_up_to(cover, layout, left, right, key, k, at)
 
-      space.set(at, k, difference_word(layout, left, right, key, accidents, at, k))
+      cover.set(at, k, difference_word(layout, left, right, key, accidents, at, k))
     }
   }
 
   prove every state: State {
     if left.is_valid(layout) and right.is_valid(layout) {
-      is_label_for(layout, left, right, state, space.label_in(state))
+      is_label_for(layout, left, right, state, cover.label_in(state))
     }
   }
 }
@@ -561,17 +561,17 @@ inline fn difference_word(
 }
 
 // Adds a difference for each label that has been described.
-simd fn Contrast.add(edit self, space: Cover) {
-  proved require space.is_described()
-  claim @property == old @property and @adds(old self, space)
+simd fn Contrast.add(edit self, cover: Cover) {
+  proved require cover.is_described()
+  claim @property == old @property and @adds(old self, cover)
 
-  cubes = space.cubes[..]
+  cubes = cover.cubes[..]
   base = @low_terms.size
   add_terms(edit @low_terms, edit @high_terms, cubes)
   var end = 0
   while end < cubes.size {
     // Each cube so far is in a run whose example has its label.
-    invariant 0 <= end <= cubes.size and are_runs(space, base, old @differences, @differences, end)
+    invariant 0 <= end <= cubes.size and are_runs(cover, base, old @differences, @differences, end)
 
     start = end
     label = label_of(cubes[start])
@@ -585,14 +585,14 @@ simd fn Contrast.add(edit self, space: Cover) {
     }
 
     @differences.push(Difference {
-      example: space.first_state(label, least),
+      example: cover.first_state(label, least),
       is_accident: label & accident_label != 0,
       start: u32(base + start),
       end: u32(base + end),
     })
   }
 
-  proof runs_are_added(old self, self, space)
+  proof runs_are_added(old self, self, cover)
 }
 
 inline fn add_terms(edit low: List<(u16, u16)>, edit high: List<(u8, u8)>, cubes: [Cube]) {

@@ -34,27 +34,27 @@ pub simd fn describe(layout: Layout, states: [Row]) -> Region? {
   claim is_description(result, layout, states)
 
   if states.all(own => own == row.empty) { return none }
-  var space = Cover.new(layout)
-  space.clear()
+  var cover = Cover.new(layout)
+  cover.clear()
   for k, lane in layout.lanes {
     for at, own in states {
-      invariant space.fits(layout)
-        and space.is_labeled_up_to(k, at)
-        and is_marked_up_to(space, layout, states, k, at)
+      invariant cover.fits(layout)
+        and cover.is_labeled_up_to(k, at)
+        and is_marked_up_to(cover, layout, states, k, at)
 
       word = relabeled([unlabeled; 64], own[lane], inside)
-      space.set(at, k, relabeled(word, ~layout.allowed[at][lane], forbidden))
+      cover.set(at, k, relabeled(word, ~layout.allowed[at][lane], forbidden))
     }
   }
 
-  prove every state: State { space.label_in(state) == label_for(layout, states, state) }
-  state_count = grid.count(space.labeled())
-  space.describe()
-  if space.cubes.is_empty() { return none }
+  prove every state: State { cover.label_in(state) == label_for(layout, states, state) }
+  state_count = grid.count(cover.labeled())
+  cover.describe()
+  if cover.cubes.is_empty() { return none }
   Region {
     state_count,
-    example: space.first_state(inside, 0),
-    selectors: space.cubes.map(selector_of),
+    example: cover.first_state(inside, 0),
+    selectors: cover.cubes.map(selector_of),
   }
 }
 
@@ -64,9 +64,9 @@ spec fn label_for(layout: Layout, states: [Row], state: State) -> u8 {
 }
 
 // The states have their labels in the first `k` lanes, and in the next as far as row `end`.
-spec fn is_marked_up_to(space: Cover, layout: Layout, states: [Row], k: Int, end: Int) -> Bool {
+spec fn is_marked_up_to(cover: Cover, layout: Layout, states: [Row], k: Int, end: Int) -> Bool {
   every state: State {
     not labels.is_before(layout.lanes, Int(state) / 512, Int(state) % 512, k, end)
-      or space.label_in(state) == label_for(layout, states, state)
+      or cover.label_in(state) == label_for(layout, states, state)
   }
 }

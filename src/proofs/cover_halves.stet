@@ -850,24 +850,24 @@ proof fn whole_reaches_every_row(r: RowNumber, size: Size) {
   claim r >= size or offset(r, size) == r
 }
 
-proof fn whole_is_ready(space: Cover) {
-  require space.is_labeled(), any at in 0..space.row_count { space.states[at] != row.empty }
+proof fn whole_is_ready(cover: Cover) {
+  require cover.is_labeled(), any at in 0..cover.row_count { cover.states[at] != row.empty }
 
   spec whole = Part { at: 0, terms: 0 }
-  claim is_view(space.goal(), space.labels, space.lanes, whole, space.row_count) by {
-    whole_reaches_every_row(0, space.row_count)
+  claim is_view(cover.goal(), cover.labels, cover.lanes, whole, cover.row_count) by {
+    whole_reaches_every_row(0, cover.row_count)
     prove every r: RowNumber {
       every place in 0..512 {
-        space.goal().label(r, place) == forbidden
-          or label_at(space.labels, space.lanes, offset(r, space.row_count), place)
-            == space.goal().label(r, place)
+        cover.goal().label(r, place) == forbidden
+          or label_at(cover.labels, cover.lanes, offset(r, cover.row_count), place)
+            == cover.goal().label(r, place)
       }
     }
   }
 
-  claim has_work(space.labels, space.lanes, space.states, whole, space.row_count) by {
-    prove every at in 0..space.row_count {
-      space.states[at] == row.empty or has_any(space.states[at])
+  claim has_work(cover.labels, cover.lanes, cover.states, whole, cover.row_count) by {
+    prove every at in 0..cover.row_count {
+      cover.states[at] == row.empty or has_any(cover.states[at])
     }
   }
 }
@@ -894,18 +894,18 @@ proof fn off_matches_in_two_parts(cube: Cube, state: State) {
     == ((cube >> 9) & u64(Int(state) / 512) == 0 and cube & u64(Int(state) % 512) == 0) by bits
 }
 
-proof fn whole_is_described(space: Cover, cubes: [Cube]) {
+proof fn whole_is_described(cover: Cover, cubes: [Cube]) {
   spec whole = Part { at: 0, terms: 0 }
 
-  require space.is_labeled(),
-    are_sound(space.goal(), cubes),
-    covers(cubes, space.states, whole, space.row_count)
+  require cover.is_labeled(),
+    are_sound(cover.goal(), cubes),
+    covers(cubes, cover.states, whole, cover.row_count)
 
-  claim every cube in cubes { space.is_described_by(cube) } by {
-    unfold is_sound(space.goal(), cube)
+  claim every cube in cubes { cover.is_described_by(cube) } by {
+    unfold is_sound(cover.goal(), cube)
     prove every state: State {
-      if selector_of(cube).matches(state) and space.label_in(state) != forbidden {
-        space.label_in(state) == label_of(cube)
+      if selector_of(cube).matches(state) and cover.label_in(state) != forbidden {
+        cover.label_in(state) == label_of(cube)
       }
     } by {
       cube_matches_as_selector(cube, state)
@@ -913,7 +913,7 @@ proof fn whole_is_described(space: Cover, cubes: [Cube]) {
   }
 
   claim every state: State {
-    if is_real(space.label_in(state)) {
+    if is_real(cover.label_in(state)) {
       any cube in cubes { selector_of(cube).matches(state) }
     }
   } by {

@@ -91,7 +91,7 @@ spec fn is_keyed(
 }
 
 spec fn is_keyed_up_to(
-  space: Cover,
+  cover: Cover,
   layout: Layout,
   left: Palette,
   right: Palette,
@@ -104,7 +104,7 @@ spec fn is_keyed_up_to(
     place = Int(state) % 512
     at >= layout.allowed.size
       or not labels.is_before(layout.lanes, at, place, k, end)
-      or is_keyed(layout, left, right, key, at, place, space.label_in(state))
+      or is_keyed(layout, left, right, key, at, place, cover.label_in(state))
   }
 }
 
@@ -149,91 +149,91 @@ spec fn have_terms(
 
 // The new differences are runs of cubes with their example's label, and take in the first `count`.
 spec fn are_runs(
-  space: Cover,
+  cover: Cover,
   base: Size,
   before: [Difference],
   differences: [Difference],
   count: Int,
 ) -> Bool {
-  count <= space.cubes.size
+  count <= cover.cubes.size
     and before.size <= differences.size
     and (every k in 0..before.size { differences[k] == before[k] })
-    and (every k in before.size..differences.size { is_run(space, base, differences[k]) })
+    and (every k in before.size..differences.size { is_run(cover, base, differences[k]) })
     and every at in 0..count {
       any found in differences { found.start <= base + at < found.end }
     }
 }
 
-spec fn is_run(space: Cover, base: Size, found: Difference) -> Bool {
-  base <= found.start < found.end <= base + space.cubes.size
+spec fn is_run(cover: Cover, base: Size, found: Difference) -> Bool {
+  base <= found.start < found.end <= base + cover.cubes.size
     and every at in found.start - base..found.end - base {
-      label_of(space.cubes[at]) == space.label_in(found.example)
+      label_of(cover.cubes[at]) == cover.label_in(found.example)
     }
 }
 
 // What was listed still is, and so is each label, with a state that has it and no other's states.
-spec fn Contrast.adds(self, before: Contrast, space: Cover) -> Bool {
+spec fn Contrast.adds(self, before: Contrast, cover: Cover) -> Bool {
   (every state: State {
-    not (before.has(state) or is_real(space.label_in(state))) or @has(state)
+    not (before.has(state) or is_real(cover.label_in(state))) or @has(state)
   })
     and every found in @differences {
       (before.differences.has(found)
           and every state: State { @lists(found, state) == before.lists(found, state) })
-        or (is_real(space.label_in(found.example)) and every state: State {
+        or (is_real(cover.label_in(found.example)) and every state: State {
           not @lists(found, state)
-            or space.label_in(state) == forbidden
-            or space.label_in(state) == space.label_in(found.example)
+            or cover.label_in(state) == forbidden
+            or cover.label_in(state) == cover.label_in(found.example)
         })
     }
 }
 
-proof fn runs_are_added(before: Contrast, after: Contrast, space: Cover) {
+proof fn runs_are_added(before: Contrast, after: Contrast, cover: Cover) {
   spec base = before.low_terms.size
 
-  require space.is_described(),
-    are_runs(space, base, before.differences, after.differences, space.cubes.size)
+  require cover.is_described(),
+    are_runs(cover, base, before.differences, after.differences, cover.cubes.size)
   require every at in 0..base { after.selector_at(at) == before.selector_at(at) }
-  require every at in 0..space.cubes.size {
-    after.selector_at(base + at) == selector_of(space.cubes[at])
+  require every at in 0..cover.cubes.size {
+    after.selector_at(base + at) == selector_of(cover.cubes[at])
   }
 
-  claim after.adds(before, space)
+  claim after.adds(before, cover)
 
-  prove every at in 0..space.cubes.size {
+  prove every at in 0..cover.cubes.size {
     every state: State {
-      if selector_of(space.cubes[at]).matches(state) { after.has(state) }
+      if selector_of(cover.cubes[at]).matches(state) { after.has(state) }
     }
   }
 
   prove every k in before.differences.size..after.differences.size {
     found = after.differences[k]
-    is_real(space.label_in(found.example)) and every at in Int(found.start)..Int(found.end) {
+    is_real(cover.label_in(found.example)) and every at in Int(found.start)..Int(found.end) {
       every state: State {
         not after.selector_at(at).matches(state)
-          or space.label_in(state) == forbidden
-          or space.label_in(state) == space.label_in(found.example)
+          or cover.label_in(state) == forbidden
+          or cover.label_in(state) == cover.label_in(found.example)
       }
     }
   } by {
-    run_has_one_label(after, space, base, after.differences[k])
+    run_has_one_label(after, cover, base, after.differences[k])
   }
 }
 
-proof fn run_has_one_label(contrast: Contrast, space: Cover, base: Size, found: Difference) {
-  require space.is_described(), is_run(space, base, found)
-  require every at in 0..space.cubes.size {
-    contrast.selector_at(base + at) == selector_of(space.cubes[at])
+proof fn run_has_one_label(contrast: Contrast, cover: Cover, base: Size, found: Difference) {
+  require cover.is_described(), is_run(cover, base, found)
+  require every at in 0..cover.cubes.size {
+    contrast.selector_at(base + at) == selector_of(cover.cubes[at])
   }
 
-  claim is_real(space.label_in(found.example)) by {
-    prove space.is_described_by(space.cubes[found.start - base])
+  claim is_real(cover.label_in(found.example)) by {
+    prove cover.is_described_by(cover.cubes[found.start - base])
   }
 
   claim every at in Int(found.start)..Int(found.end) {
     every state: State {
       not contrast.selector_at(at).matches(state)
-        or space.label_in(state) == forbidden
-        or space.label_in(state) == space.label_in(found.example)
+        or cover.label_in(state) == forbidden
+        or cover.label_in(state) == cover.label_in(found.example)
     }
   }
 }
@@ -244,23 +244,23 @@ proof fn labels_show_differences(
   right: [Entry],
   own: Palette,
   other: Palette,
-  space: Cover,
+  cover: Cover,
   before: Contrast,
   after: Contrast,
 ) {
   require own.is_of(layout, left),
     other.is_of(layout, right),
     before.shows_only(layout, left, right),
-    after.adds(before, space)
+    after.adds(before, cover)
   require every state: State {
-    is_label_for(layout, own, other, state, space.label_in(state))
+    is_label_for(layout, own, other, state, cover.label_in(state))
   }
 
   claim after.shows_only(layout, left, right) and after.has_all_of(layout, left, right, own, other)
 
   prove every state: State {
-    (space.label_in(state) == forbidden) == not grid.has(layout.allowed, state)
-      and is_real(space.label_in(state))
+    (cover.label_in(state) == forbidden) == not grid.has(layout.allowed, state)
+      and is_real(cover.label_in(state))
         == (own.has(layout, state)
           and other.has(layout, state)
           and is_seen(layout, left, right, state))
@@ -268,7 +268,7 @@ proof fn labels_show_differences(
 
   prove every state: State {
     every example: State {
-      if is_real(space.label_in(example)) and space.label_in(state) == space.label_in(example) {
+      if is_real(cover.label_in(example)) and cover.label_in(state) == cover.label_in(example) {
         is_like(layout, left, right, state, example)
       }
     }
