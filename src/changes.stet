@@ -3,7 +3,8 @@ part proofs/changes
 
 import ./cascade { Entry, value_in }
 import ./contest { Contest }
-import ./difference { Contrast, gives_values, is_seen }
+import ./contrast { Contrast }
+import ./difference { gives_values, is_seen, shows_only }
 import ./equivalence
 import ./grid
 import ./labels { Layout }

@@ -5,7 +5,8 @@ import parallel
 import ./accident
 import ./alike { mix }
 import ./cascade { Entry, value_in }
-import ./cover { Cover, Cube, is_real, label_of, selector_of }
+import ./contrast { Contrast, Difference, accident_label }
+import ./cover { Cover, is_real }
 import ./grid
 import ./labels {
   Labels, Layout, forbidden, label_at, label_in, labels_of, relabeled, unlabeled, word_at,
@@ -13,57 +14,9 @@ import ./labels {
 import ./meaning { differ, is_allowed, is_steady }
 import ./palette { Palette, are_palettes_of, elsewhere, max_values }
 import ./row { Place, Row }
-import ./selector { Selector, State }
+import ./selector { State }
 import ./sheet { Property, Sheet, Style, Value }
 import ./survey { Survey, are_winners_of }
-
-// The states in which a property has the two values that it has in the example.
-pub data Difference {
-  example: State,
-
-  // Both styles have both winners, so only their order or `!important` tells the styles apart.
-  is_accident: Bool,
-
-  // Its selectors are these of its Contrast's. Each has a state of its own, so a u32 is enough.
-  start: u32,
-  end: u32,
-}
-
-// All of two styles' differences in one property, in the order of their examples.
-pub type Contrast {
-  pub readonly property: Property,
-  pub readonly differences: List<Difference> = [],
-
-  // There can be millions of selectors, so their terms for the first sixteen conditions are kept
-  // apart from the rest, which most sheets don't have. That list ends at the last that has any.
-  low_terms: List<(u16, u16)> = [],
-  high_terms: List<(u8, u8)> = [],
-}
-  claim @high_terms.size <= @low_terms.size
-  claim every found in @differences { found.end <= @low_terms.size }
-
-pub inline fn Contrast.selector(self, at: Size) -> Selector {
-  claim result == @selector_at(at)
-
-  joined(@low_terms[at], @high_terms.get(at) else (0, 0))
-}
-
-pub spec fn Contrast.selector_at(self, at: Int) -> Selector {
-  joined(@low_terms.get(at) else (0, 0), @high_terms.get(at) else (0, 0))
-}
-
-inline fn joined(low: (u16, u16), high: (u8, u8)) -> Selector {
-  Selector { on: u32(low.0) | (u32(high.0) << 16), off: u32(low.1) | (u32(high.1) << 16) }
-}
-
-// One of the difference's `when` lines matches the state.
-pub spec fn Contrast.lists(self, found: Difference, state: State) -> Bool {
-  any at in Int(found.start)..Int(found.end) { @selector_at(at).matches(state) }
-}
-
-pub spec fn Contrast.has(self, state: State) -> Bool {
-  any found in @differences { @lists(found, state) }
-}
 
 // state_count is the number of allowed states in which any property differs. Only those properties
 // have a contrast.
@@ -73,15 +26,15 @@ pub fn Comparison.difference_count(self) -> Int { @contrasts.sum(found => found.
 
 // There's a difference, and each can be seen in its example, which is allowed. In each allowed
 // state that it lists, both styles have the values that they have there.
-pub spec fn Contrast.is_true(self, sheet: Sheet, left: Style, right: Style) -> Bool {
+pub spec fn is_true(contrast: Contrast, sheet: Sheet, left: Style, right: Style) -> Bool {
   opaque
-  @differences.size > 0 and every found in @differences {
+  contrast.differences.size > 0 and every found in contrast.differences {
     is_allowed(sheet, found.example)
-      and differ(sheet, left, right, @property, found.example)
+      and differ(sheet, left, right, contrast.property, found.example)
       and every state: State {
-        not (is_allowed(sheet, state) and @lists(found, state))
-          or (is_steady(sheet, left, @property, state, found.example)
-            and is_steady(sheet, right, @property, state, found.example))
+        not (is_allowed(sheet, state) and contrast.lists(found, state))
+          or (is_steady(sheet, left, contrast.property, state, found.example)
+            and is_steady(sheet, right, contrast.property, state, found.example))
       }
   }
 }
@@ -102,7 +55,7 @@ pub spec fn misses_none(
 }
 
 pub spec fn Comparison.is_exact(self, sheet: Sheet) -> Bool {
-  (every contrast in @contrasts { contrast.is_true(sheet, @left, @right) })
+  (every contrast in @contrasts { is_true(contrast, sheet, @left, @right) })
     and every property: Property { misses_none(@contrasts, sheet, @left, @right, property) }
 }
 
@@ -376,21 +329,28 @@ fn compare_chunk(
   claim are_compared_up_to(survey.sheet, styles, property, old pairs, pairs, pairs.size)
 
   var cover = Cover.new(layout), states = List.filled(layout.allowed.size, row.empty)
-  var latest: (Size, Size)? = none, found = Contrast { property }
+  var latest: (Size, Size)? = none, found = Contrast.new(property)
   for edit pair in pairs {
     invariant found.property == property
       and if latest is some((left, right)) {
         left < sides.size
           and right < sides.size
-          and found.is_between(layout, sides[left].stack, sides[right].stack)
+          and is_between(found, layout, sides[left].stack, sides[right].stack)
       }
 
     (left, right) = (kinds.numbers[pair.left], kinds.numbers[pair.right])
     if latest != (left, right) {
       accidents = accident.states(layout.allowed, rankings[left], rankings[right])
       states.fill(row.empty)
-      found =
-        contrast(edit cover, layout, property, sides[left], sides[right], accidents, edit states)
+      found = contrast_sides(
+        edit cover,
+        layout,
+        property,
+        sides[left],
+        sides[right],
+        accidents,
+        edit states,
+      )
       latest = (left, right)
     }
 
@@ -421,17 +381,17 @@ pub fn between(
   edit differing: [Row],
 ) -> Contrast {
   proved require grid.is_size(layout.allowed.size)
-  claim result.property == property and result.shows_only(layout, left, right)
+  claim result.property == property and shows_only(result, layout, left, right)
   claim every state: State { not is_seen(layout, left, right, state) or result.has(state) }
 
   own = Side { stack: left, palettes: palette.divide(layout, left) }
   other = Side { stack: right, palettes: palette.divide(layout, right) }
   var cover = Cover.new(layout)
-  contrast(edit cover, layout, property, own, other, [], edit differing)
+  contrast_sides(edit cover, layout, property, own, other, [], edit differing)
 }
 
 // Lists the differences between two sides, and adds their states to `differing`.
-fn contrast(
+fn contrast_sides(
   edit cover: Cover,
   layout: Layout,
   property: Property,
@@ -444,15 +404,15 @@ fn contrast(
   proved require are_palettes_of(layout, left.stack, left.palettes),
     are_palettes_of(layout, right.stack, right.palettes)
   claim cover.fits(layout)
-  claim result.property == property and result.shows_only(layout, left.stack, right.stack)
+  claim result.property == property and shows_only(result, layout, left.stack, right.stack)
   claim every state: State {
     not is_seen(layout, left.stack, right.stack, state) or result.has(state)
   }
 
-  var found = Contrast { property }
+  var found = Contrast.new(property)
   for i, own in left.palettes {
     for j, other in right.palettes {
-      invariant found.has_all_before(layout, left, right, i, j)
+      invariant has_all_before(found, layout, left, right, i, j)
 
       spec before = found
       if own.meets(other) {
@@ -468,13 +428,10 @@ fn contrast(
   }
 
   spec unsorted = found
-  found.differences.sort_by_int(difference => difference.example)
+  found.sort_by_example()
   proof sorting_keeps_differences(layout, left, right, unsorted, found)
   found
 }
-
-// A label has this added if it's for accidents.
-const accident_label = u8(128)
 
 // Gives each pair of different values its own label.
 simd fn label_differences(
@@ -558,55 +515,4 @@ inline fn difference_word(
   accidental = if accidents.is_empty() { 0 } else { accidents[at][lane] }
   made = labels_of(bit => key.label(a[bit], b[bit], (accidental >> bit) & 1 == 1))
   relabeled(made, ~layout.allowed[at][lane], forbidden)
-}
-
-// Adds a difference for each label that has been described.
-simd fn Contrast.add(edit self, cover: Cover) {
-  proved require cover.is_described()
-  claim @property == old @property and @adds(old self, cover)
-
-  cubes = cover.cubes[..]
-  base = @low_terms.size
-  add_terms(edit @low_terms, edit @high_terms, cubes)
-  var end = 0
-  while end < cubes.size {
-    // Each cube so far is in a run whose example has its label.
-    invariant 0 <= end <= cubes.size and are_runs(cover, base, old @differences, @differences, end)
-
-    start = end
-    label = label_of(cubes[start])
-    var least = u32.max_value()
-    while end < cubes.size and label_of(cubes[end]) == label {
-      invariant start <= end <= cubes.size
-        and every at in start..end { label_of(cubes[at]) == label }
-
-      least = min(least, selector_of(cubes[end]).on)
-      end += 1
-    }
-
-    @differences.push(Difference {
-      example: cover.first_state(label, least),
-      is_accident: label & accident_label != 0,
-      start: u32(base + start),
-      end: u32(base + end),
-    })
-  }
-
-  proof runs_are_added(old self, self, cover)
-}
-
-inline fn add_terms(edit low: List<(u16, u16)>, edit high: List<(u8, u8)>, cubes: [Cube]) {
-  proved require high.size <= low.size
-  claim have_terms(old low, old high, low, high, cubes, cubes.size)
-
-  low.reserve_exact(cubes.size)
-  for cube in cubes {
-    Selector { on, off } = selector_of(cube)
-    if (on | off) >> 16 != 0 {
-      high.grow_to(low.size, (0, 0))
-      high.push((u8(on >> 16), u8(off >> 16)))
-    }
-
-    low.push((u16(on & 0xffff), u16(off & 0xffff)))
-  }
 }

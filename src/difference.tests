@@ -2,6 +2,7 @@ import random
 import ./model
 import ./parser
 import ./plain/difference as plain
+import ./selector { Selector }
 import ./sheet { Sheet }
 
 // The plain version's own tests compare it with the model.

@@ -4,8 +4,9 @@ import parallel
 import unicode
 import ./cascade { Cascade, Entry }
 import ./changes { Changes, Match, Upset }
+import ./contrast { Contrast, Difference }
 import ./dead
-import ./difference { Comparison, Contrast, Difference }
+import ./difference { Comparison }
 import ./meaning { look_the_same }
 import ./parser
 import ./phrases { Phrases }

@@ -108,7 +108,7 @@ proof fn one_more_contrast(
     versions.are_stacks(style, partner, found.property, was, now),
     versions.has_values_up_to(style, partner, contrasts, found.property)
   require not equivalence.stacks_agree(versions.space, was, now),
-    found.shows_only(versions.layout, was, now)
+    shows_only(found, versions.layout, was, now)
   require every state: State {
     not is_seen(versions.layout, was, now, state) or found.has(state)
   }

@@ -17,23 +17,24 @@ spec fn is_like(
       and value_in(right, state) == value_in(right, example))
 }
 
-pub spec fn Contrast.shows_only(self, layout: Layout, left: [Entry], right: [Entry]) -> Bool {
-  every found in @differences {
+pub spec fn shows_only(contrast: Contrast, layout: Layout, left: [Entry], right: [Entry]) -> Bool {
+  every found in contrast.differences {
     is_seen(layout, left, right, found.example) and every state: State {
-      not @lists(found, state) or is_like(layout, left, right, state, found.example)
+      not contrast.lists(found, state) or is_like(layout, left, right, state, found.example)
     }
   }
 }
 
 // It lists just the differences between the two stacks.
-spec fn Contrast.is_between(self, layout: Layout, left: [Entry], right: [Entry]) -> Bool {
-  @shows_only(layout, left, right)
-    and every state: State { not is_seen(layout, left, right, state) or @has(state) }
+spec fn is_between(contrast: Contrast, layout: Layout, left: [Entry], right: [Entry]) -> Bool {
+  shows_only(contrast, layout, left, right) and every state: State {
+    not is_seen(layout, left, right, state) or contrast.has(state)
+  }
 }
 
 // It lists the differences of the first `i` left palettes, and of the next with `j` right ones.
-spec fn Contrast.has_all_before(
-  self,
+spec fn has_all_before(
+  contrast: Contrast,
   layout: Layout,
   left: Side,
   right: Side,
@@ -43,13 +44,20 @@ spec fn Contrast.has_all_before(
   every own in 0..left.palettes.size {
     every other in 0..right.palettes.size {
       not (own < i or (own == i and other < j))
-        or @has_all_of(layout, left.stack, right.stack, left.palettes[own], right.palettes[other])
+        or has_all_of(
+          contrast,
+          layout,
+          left.stack,
+          right.stack,
+          left.palettes[own],
+          right.palettes[other],
+        )
     }
   }
 }
 
-spec fn Contrast.has_all_of(
-  self,
+spec fn has_all_of(
+  contrast: Contrast,
   layout: Layout,
   left: [Entry],
   right: [Entry],
@@ -60,7 +68,7 @@ spec fn Contrast.has_all_of(
     not (own.has(layout, state)
         and other.has(layout, state)
         and is_seen(layout, left, right, state))
-      or @has(state)
+      or contrast.has(state)
   }
 }
 
@@ -126,118 +134,6 @@ spec fn is_label_for(
   }
 }
 
-// The lists have kept their selectors, and have gained those of the first `count` cubes.
-spec fn have_terms(
-  first_low: [(u16, u16)],
-  first_high: [(u8, u8)],
-  low: [(u16, u16)],
-  high: [(u8, u8)],
-  cubes: [Cube],
-  count: Int,
-) -> Bool {
-  0 <= count <= cubes.size
-    and low.size == first_low.size + count
-    and high.size <= low.size
-    and (every at in 0..first_low.size {
-      low[at] == first_low[at] and (high.get(at) else (0, 0)) == (first_high.get(at) else (0, 0))
-    })
-    and every at in 0..count {
-      joined(low[first_low.size + at], high.get(first_low.size + at) else (0, 0))
-        == selector_of(cubes[at])
-    }
-}
-
-// The new differences are runs of cubes with their example's label, and take in the first `count`.
-spec fn are_runs(
-  cover: Cover,
-  base: Size,
-  before: [Difference],
-  differences: [Difference],
-  count: Int,
-) -> Bool {
-  count <= cover.cubes.size
-    and before.size <= differences.size
-    and (every k in 0..before.size { differences[k] == before[k] })
-    and (every k in before.size..differences.size { is_run(cover, base, differences[k]) })
-    and every at in 0..count {
-      any found in differences { found.start <= base + at < found.end }
-    }
-}
-
-spec fn is_run(cover: Cover, base: Size, found: Difference) -> Bool {
-  base <= found.start < found.end <= base + cover.cubes.size
-    and every at in found.start - base..found.end - base {
-      label_of(cover.cubes[at]) == cover.label_in(found.example)
-    }
-}
-
-// What was listed still is, and so is each label, with a state that has it and no other's states.
-spec fn Contrast.adds(self, before: Contrast, cover: Cover) -> Bool {
-  (every state: State {
-    not (before.has(state) or is_real(cover.label_in(state))) or @has(state)
-  })
-    and every found in @differences {
-      (before.differences.has(found)
-          and every state: State { @lists(found, state) == before.lists(found, state) })
-        or (is_real(cover.label_in(found.example)) and every state: State {
-          not @lists(found, state)
-            or cover.label_in(state) == forbidden
-            or cover.label_in(state) == cover.label_in(found.example)
-        })
-    }
-}
-
-proof fn runs_are_added(before: Contrast, after: Contrast, cover: Cover) {
-  spec base = before.low_terms.size
-
-  require cover.is_described(),
-    are_runs(cover, base, before.differences, after.differences, cover.cubes.size)
-  require every at in 0..base { after.selector_at(at) == before.selector_at(at) }
-  require every at in 0..cover.cubes.size {
-    after.selector_at(base + at) == selector_of(cover.cubes[at])
-  }
-
-  claim after.adds(before, cover)
-
-  prove every at in 0..cover.cubes.size {
-    every state: State {
-      if selector_of(cover.cubes[at]).matches(state) { after.has(state) }
-    }
-  }
-
-  prove every k in before.differences.size..after.differences.size {
-    found = after.differences[k]
-    is_real(cover.label_in(found.example)) and every at in Int(found.start)..Int(found.end) {
-      every state: State {
-        not after.selector_at(at).matches(state)
-          or cover.label_in(state) == forbidden
-          or cover.label_in(state) == cover.label_in(found.example)
-      }
-    }
-  } by {
-    run_has_one_label(after, cover, base, after.differences[k])
-  }
-}
-
-proof fn run_has_one_label(contrast: Contrast, cover: Cover, base: Size, found: Difference) {
-  require cover.is_described(), is_run(cover, base, found)
-  require every at in 0..cover.cubes.size {
-    contrast.selector_at(base + at) == selector_of(cover.cubes[at])
-  }
-
-  claim is_real(cover.label_in(found.example)) by {
-    prove cover.is_described_by(cover.cubes[found.start - base])
-  }
-
-  claim every at in Int(found.start)..Int(found.end) {
-    every state: State {
-      not contrast.selector_at(at).matches(state)
-        or cover.label_in(state) == forbidden
-        or cover.label_in(state) == cover.label_in(found.example)
-    }
-  }
-}
-
 proof fn labels_show_differences(
   layout: Layout,
   left: [Entry],
@@ -250,13 +146,14 @@ proof fn labels_show_differences(
 ) {
   require own.is_of(layout, left),
     other.is_of(layout, right),
-    before.shows_only(layout, left, right),
+    shows_only(before, layout, left, right),
     after.adds(before, cover)
   require every state: State {
     is_label_for(layout, own, other, state, cover.label_in(state))
   }
 
-  claim after.shows_only(layout, left, right) and after.has_all_of(layout, left, right, own, other)
+  claim shows_only(after, layout, left, right)
+    and has_all_of(after, layout, left, right, own, other)
 
   prove every state: State {
     (cover.label_in(state) == forbidden) == not grid.has(layout.allowed, state)
@@ -284,18 +181,16 @@ proof fn sorting_keeps_differences(
 ) {
   require are_palettes_of(layout, left.stack, left.palettes),
     are_palettes_of(layout, right.stack, right.palettes)
-  require before.shows_only(layout, left.stack, right.stack),
-    before.has_all_before(layout, left, right, left.palettes.size, 0)
-  require after.low_terms == before.low_terms,
-    after.high_terms == before.high_terms,
-    is_permutation(after.differences, before.differences)
-  claim after.shows_only(layout, left.stack, right.stack)
+  require shows_only(before, layout, left.stack, right.stack),
+    has_all_before(before, layout, left, right, left.palettes.size, 0)
+  require is_permutation(after.differences, before.differences),
+    every found: Difference {
+      every state: State { after.lists(found, state) == before.lists(found, state) }
+    }
+
+  claim shows_only(after, layout, left.stack, right.stack)
   claim every state: State {
     not is_seen(layout, left.stack, right.stack, state) or after.has(state)
-  }
-
-  prove every found: Difference {
-    every state: State { after.lists(found, state) == before.lists(found, state) }
   }
 
   prove every state: State {
@@ -354,7 +249,7 @@ spec fn are_same_pairs(before: [Pair], pairs: [Pair]) -> Bool {
 spec fn Pair.is_exact(self, sheet: Sheet, styles: [Style], count: Int) -> Bool {
   @left < styles.size
     and @right < styles.size
-    and (every contrast in @contrasts { contrast.is_true(sheet, styles[@left], styles[@right]) })
+    and (every contrast in @contrasts { is_true(contrast, sheet, styles[@left], styles[@right]) })
     and every property in 0..count {
       misses_none(@contrasts, sheet, styles[@left], styles[@right], property)
     }
@@ -475,7 +370,7 @@ proof fn one_more_property(
 
   require gives_values(sheet, left, found.property, own.stack),
     gives_values(sheet, right, found.property, other.stack),
-    found.is_between(layout, own.stack, other.stack)
+    is_between(found, layout, own.stack, other.stack)
 
   require after.left == before.left, after.right == before.right
   require after.contrasts
@@ -494,7 +389,7 @@ proof fn one_more_property(
     }
   }
 
-  prove found.differences.is_empty() or found.is_true(sheet, left, right)
+  prove found.differences.is_empty() or is_true(found, sheet, left, right)
 
   prove misses_none(after.contrasts, sheet, left, right, found.property)
 }
