@@ -4,7 +4,6 @@ part proofs/changes
 import ./cascade { Entry, value_in }
 import ./contest { Contest }
 import ./contrast { Contrast }
-import ./difference { gives_values, is_seen, shows_only }
 import ./equivalence
 import ./grid
 import ./labels { Layout }
@@ -19,7 +18,8 @@ import ./selector { State }
 import ./sheet { Property, Sheet, Style }
 import ./shorthands
 import ./space { Space }
-import ./survey { Survey, are_winners_of }
+import ./stack_difference { is_seen, shows_only }
+import ./survey { Survey, are_winners_of, gives_values, winners_give_values }
 
 // The states in which a property now outranks a related one that outranked it before.
 pub data Upset { higher: Property, lower: Property, states: Region }
@@ -294,7 +294,7 @@ fn Versions.contrasts(self, style: Style, partner: Style, edit changed: [Row]) -
 
     // Most properties haven't changed, and this finds that out without the memory for palettes.
     if was == now or equivalence.give_same_values(@space, was, now) { continue }
-    found = difference.between(@layout, property, was, now, edit changed)
+    found = stack_difference.between(@layout, property, was, now, edit changed)
     proof one_more_contrast(self, style, partner, was, now, contrasts, found)
     contrasts.push(found)
   }

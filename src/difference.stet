@@ -1,22 +1,23 @@
-// Finds exactly where two styles differ.
+// Compares each pair of styles for `diff`, in batches whose masks fit in memory.
+//
+// stack_difference.stet finds where one property differs, and contrast.stet stores what it finds.
 part proofs/difference
 
 import parallel
 import ./accident
 import ./alike { mix }
 import ./cascade { Entry, value_in }
-import ./contrast { Contrast, Difference, accident_label }
-import ./cover { Cover, is_real }
+import ./contrast { Contrast }
+import ./cover { Cover }
 import ./grid
-import ./labels {
-  Labels, Layout, forbidden, label_at, label_in, labels_of, relabeled, unlabeled, word_at,
-}
+import ./labels { Layout }
 import ./meaning { differ, is_allowed, is_steady }
-import ./palette { Palette, are_palettes_of, elsewhere, max_values }
-import ./row { Place, Row }
+import ./palette { are_palettes_of }
+import ./row { Row }
 import ./selector { State }
 import ./sheet { Property, Sheet, Style, Value }
-import ./survey { Survey, are_winners_of }
+import ./stack_difference { Side, is_between, is_seen }
+import ./survey { Survey, are_winners_of, gives_values, winners_give_values }
 
 // state_count is the number of allowed states in which any property differs. Only those properties
 // have a contrast.
@@ -210,14 +211,10 @@ fn pairs_of(count: Size, split: Size?) -> List<Pair> {
   pairs
 }
 
-// One style's winners for a property, and the states in which they give each value.
-data Side { stack: [Entry], palettes: List<Palette> }
-
 fn side_of(survey: Survey, layout: Layout, style: Style, property: Property) -> Side {
   claim is_side_of(survey, layout, style, property, result)
 
-  stack = survey.winners(style, property).entries[..]
-  Side { stack, palettes: palette.divide(layout, stack) }
+  Side.new(layout, survey.winners(style, property).entries)
 }
 
 // Styles are of one kind, for a property, if their stacks are alike. `models` has the first of each
@@ -342,7 +339,7 @@ fn compare_chunk(
     if latest != (left, right) {
       accidents = accident.states(layout.allowed, rankings[left], rankings[right])
       states.fill(row.empty)
-      found = contrast_sides(
+      found = stack_difference.between_sides(
         edit cover,
         layout,
         property,
@@ -369,150 +366,4 @@ fn Pair.add(edit self, found: Contrast, states: [Row], allowed: [Row]) {
   if @differs_everywhere { return }
   if @differing.is_empty() { @differing = states } else { grid.add_all(edit @differing, states) }
   @differs_everywhere = @differing == allowed
-}
-
-// Lists where two stacks differ, with one difference for each pair of values, and adds those states
-// to `differing`. The stacks may come from different sheets, so nothing is called an accident.
-pub fn between(
-  layout: Layout,
-  property: Property,
-  left: [Entry],
-  right: [Entry],
-  edit differing: [Row],
-) -> Contrast {
-  proved require grid.is_size(layout.allowed.size)
-  claim result.property == property and shows_only(result, layout, left, right)
-  claim every state: State { not is_seen(layout, left, right, state) or result.has(state) }
-
-  own = Side { stack: left, palettes: palette.divide(layout, left) }
-  other = Side { stack: right, palettes: palette.divide(layout, right) }
-  var cover = Cover.new(layout)
-  contrast_sides(edit cover, layout, property, own, other, [], edit differing)
-}
-
-// Lists the differences between two sides, and adds their states to `differing`.
-fn contrast_sides(
-  edit cover: Cover,
-  layout: Layout,
-  property: Property,
-  left: Side,
-  right: Side,
-  accidents: [Row],
-  edit differing: [Row],
-) -> Contrast {
-  proved require cover.fits(layout), grid.is_size(layout.allowed.size)
-  proved require are_palettes_of(layout, left.stack, left.palettes),
-    are_palettes_of(layout, right.stack, right.palettes)
-  claim cover.fits(layout)
-  claim result.property == property and shows_only(result, layout, left.stack, right.stack)
-  claim every state: State {
-    not is_seen(layout, left.stack, right.stack, state) or result.has(state)
-  }
-
-  var found = Contrast.new(property)
-  for i, own in left.palettes {
-    for j, other in right.palettes {
-      invariant has_all_before(found, layout, left, right, i, j)
-
-      spec before = found
-      if own.meets(other) {
-        label_differences(edit cover, layout, own, other, accidents)
-        grid.add_all(edit differing, cover.labeled())
-        cover.describe()
-        found.add(cover)
-        proof labels_show_differences(
-          layout, left.stack, right.stack, own, other, cover, before, found,
-        )
-      }
-    }
-  }
-
-  spec unsorted = found
-  found.sort_by_example()
-  proof sorting_keeps_differences(layout, left, right, unsorted, found)
-  found
-}
-
-// Gives each pair of different values its own label.
-simd fn label_differences(
-  edit cover: Cover,
-  layout: Layout,
-  left: Palette,
-  right: Palette,
-  accidents: [Row],
-) {
-  proved require cover.fits(layout), grid.is_size(layout.allowed.size)
-  claim cover.fits(layout) and cover.is_labeled()
-  claim if left.is_valid(layout) and right.is_valid(layout) {
-    every state: State {
-      is_label_for(layout, left, right, state, cover.label_in(state))
-    }
-  }
-
-  key = Key.new(left.values, right.values)
-  cover.clear()
-  for k in 0..layout.lanes.size {
-    invariant cover.fits(layout)
-      and cover.is_labeled_up_to(k, 0)
-      and is_keyed_up_to(cover, layout, left, right, key, k, 0)
-
-    for at in 0..layout.allowed.size {
-      invariant cover.fits(layout)
-        and cover.is_labeled_up_to(k, at)
-        and is_keyed_up_to(cover, layout, left, right, key, k, at)
-
-      cover.set(at, k, difference_word(layout, left, right, key, accidents, at, k))
-    }
-  }
-
-  prove every state: State {
-    if left.is_valid(layout) and right.is_valid(layout) {
-      is_label_for(layout, left, right, state, cover.label_in(state))
-    }
-  }
-}
-
-// For each of the left palette's codes, the right's code for that value, and the first of its
-// labels.
-data Key { same_code: [u8; 16], first_label: [u8; 16] }
-
-fn Key.new(left: [Value?], right: [Value?]) -> Key {
-  claim result.is_for(left, right, left.size)
-
-  var key = Key { same_code: [elsewhere; 16], first_label: [unlabeled; 16] }
-  for code, value in left {
-    if right.find(value) is some(same) { key.same_code[code] = u8(same) }
-    key.first_label[code] = u8(1 + code * max_values)
-  }
-
-  key
-}
-
-inline fn Key.label(self, a: u8, b: u8, is_accident: Bool) -> u8 {
-  label = (@first_label[a & 15] & 127) + (b & 15)
-  differs = (@same_code[a & 15] != b) & (max(a, b) != elsewhere)
-  flagged = if is_accident { label | accident_label } else { label }
-  if differs { flagged } else { unlabeled }
-}
-
-inline fn difference_word(
-  layout: Layout,
-  left: Palette,
-  right: Palette,
-  key: Key,
-  accidents: [Row],
-  at: Size,
-  k: Size,
-) -> Labels {
-  claim k < layout.lanes.size and at < layout.allowed.size and every place in 0..512 {
-    place / 64 != layout.lanes[k]
-      or is_keyed(layout, left, right, key, at, place, result[place % 64])
-  }
-
-  lane = layout.lanes[k]
-  a = word_at(left.codes, layout.lanes, at, k)
-  b = word_at(right.codes, layout.lanes, at, k)
-  accidental = if accidents.is_empty() { 0 } else { accidents[at][lane] }
-  made = labels_of(bit => key.label(a[bit], b[bit], (accidental >> bit) & 1 == 1))
-  relabeled(made, ~layout.allowed[at][lane], forbidden)
 }

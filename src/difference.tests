@@ -1,4 +1,5 @@
 import random
+import ./contrast { Difference }
 import ./model
 import ./parser
 import ./plain/difference as plain

@@ -3,12 +3,12 @@ part proofs/survey
 
 import masks
 import parallel
-import ./cascade { Cascade, Entry, has_entry, is_unmatched, winner }
+import ./cascade { Cascade, Entry, has_entry, is_unmatched, value_in, winner }
 import ./grid
 import ./meaning { is_allowed, wins_somewhere }
 import ./row { Row, has_any, union }
 import ./selector { Selector, State }
-import ./sheet { Property, Sheet, Style }
+import ./sheet { Property, Sheet, Style, Value }
 import ./space { Block, Shape, Space }
 
 pub type Survey {

@@ -74,8 +74,8 @@ proof fn winners_show_changes(
 
   claim versions.are_stacks(style, partner, property, was, now)
 
-  difference.winners_give_values(before, style, property, was)
-  difference.winners_give_values(after, partner, property, now)
+  winners_give_values(before, style, property, was)
+  winners_give_values(after, partner, property, now)
   prove every state: State {
     if both_allow(before.sheet, after.sheet, state) {
       value_changed(before.sheet, style, after.sheet, partner, property, state)

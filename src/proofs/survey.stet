@@ -114,3 +114,35 @@ proof fn winners_win(survey: Survey, style: Style, property: Property, entries: 
     cascade.first_match_wins(survey.sheet, style, property, stack, state)
   }
 }
+
+// The stack gives the style's value in each allowed state.
+pub spec fn gives_values(sheet: Sheet, style: Style, property: Property, stack: [Entry]) -> Bool {
+  every state: State {
+    every value: Value {
+      not is_allowed(sheet, state)
+        or meaning.has_value(sheet, style, property, state, value)
+          == (value_in(stack, state) == value)
+    }
+  }
+}
+
+pub proof fn winners_give_values(
+  survey: Survey,
+  style: Style,
+  property: Property,
+  winners: [Entry],
+) {
+  require are_winners_of(survey.space, survey.ranked.stack_at(style, property), winners)
+  claim gives_values(survey.sheet, style, property, winners)
+
+  stack = survey.ranked.stack_at(style, property)
+  prove every state: State {
+    every value: Value {
+      not is_allowed(survey.sheet, state)
+        or meaning.has_value(survey.sheet, style, property, state, value)
+          == (value_in(winners, state) == value)
+    }
+  } by {
+    cascade.first_match_wins(survey.sheet, style, property, stack, state)
+  }
+}
