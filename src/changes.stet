@@ -253,8 +253,8 @@ fn Versions.compare_all(self, partners: [Style?]) -> List<Match?> {
 }
 
 // A thread's Cover, two palettes and masks are the size of about 40 masks. This is how many of
-// those fit in 160 MB, which is 512 with sixteen conditions, and two with 24.
-fn max_threads(row_count: Size) -> Int { (160 << 20) / (40 * 64 * row_count) }
+// those fit, which is 512 with sixteen conditions, and two with 24.
+fn max_threads(row_count: Size) -> Int { grid.max_working_masks(row_count) / 40 }
 
 fn Versions.compare(self, style: Style, new_style: Style?) -> Match? {
   proved require @is_valid()

@@ -75,12 +75,9 @@ pub fn compare_all(survey: Survey, styles: [Style]) -> List<Comparison> {
 type GroupSize = Size where it > 0
 
 // Comparing two groups of n styles takes a mask for each of the n * n pairs, and a palette the size
-// of eight masks for each of the 2 * n styles. This is the largest n for which those fit in 160 MB,
-// which is 135 with sixteen conditions, and four with 24.
-fn group_size(row_count: Size) -> GroupSize {
-  mask_count = (160 << 20) / (64 * row_count)
-  (mask_count + 64).isqrt() - 8
-}
+// of eight masks for each of the 2 * n styles. This is the largest n for which those fit, which is
+// 135 with sixteen conditions, and four with 24.
+fn group_size(row_count: Size) -> GroupSize { (grid.max_working_masks(row_count) + 64).isqrt() - 8 }
 
 // Compares the styles within each group, and then with each earlier group.
 fn compare_in_groups(survey: Survey, styles: [Style], size: GroupSize) -> List<Comparison> {

@@ -13,6 +13,12 @@ pub spec fn is_size(rows: Size) -> Bool {
   1 <= rows <= 1 << 15 and rows == 1 << rows.trailing_zeros()
 }
 
+// How much memory `diff` and `compare` may spend on the masks that they work on at once.
+const working_bytes = 160 << 20
+
+// Returns how many masks of this size fit in that memory.
+pub fn max_working_masks(row_count: Size) -> Size { working_bytes / (64 * row_count) }
+
 // A mask with fewer than nine conditions is padded with states that it doesn't have.
 pub fn rows_of(states: Mask) -> List<Row> {
   claim result.size == (states.words.size + 7) / 8
