@@ -102,10 +102,13 @@ pub fn differences(survey: Survey, comparisons: [Comparison], print: fn([u8]) fa
 
   phrases = Phrases.new(sheet)
   for pair in comparisons {
-    if pair.contrasts.size > 0 { text.add("\n{pair_name(sheet, pair)}\n") }
+    if pair.contrasts.is_empty() { continue }
+    text.add("\n{pair_name(sheet, pair)}\n")
+    left = Party { survey, style: pair.left, label: "in {sheet.styles[pair.left]}" }
+    right = Party { survey, style: pair.right, label: "in {sheet.styles[pair.right]}" }
     for contrast in pair.contrasts {
       for found in contrast.differences {
-        add_difference(edit text, survey, phrases, pair, contrast, found)
+        add_difference(edit text, phrases, left, right, contrast, found)
         if text.size < piece_bytes { continue }
         print(text)
         text.clear()
@@ -129,20 +132,23 @@ fn verdict(sheet: Sheet, pair: Comparison) -> Text {
   if accidents > 0 { "differ, partly by accident, {extent}" } else { "differ {extent}" }
 }
 
+// One of the two styles in a difference. Its label follows its value, as in `navy in cta`.
+data Party { survey: read Survey, style: Style, label: Text }
+
+// The two surveys have to number their names alike.
 simd fn add_difference(
   edit text: Text,
-  survey: Survey,
   phrases: Phrases,
-  pair: Comparison,
+  left: Party,
+  right: Party,
   contrast: Contrast,
   found: Difference,
 ) {
-  sheet = survey.sheet
-  left = survey.winner(pair.left, contrast.property, found.example)
-  right = survey.winner(pair.right, contrast.property, found.example)
+  sheet = left.survey.sheet
+  own = left.survey.winner(left.style, contrast.property, found.example)
+  other = right.survey.winner(right.style, contrast.property, found.example)
   text.add("  {sheet.properties[contrast.property]}: ")
-  text.add("{value_text(sheet, left)} in {sheet.styles[pair.left]}, ")
-  text.add("{value_text(sheet, right)} in {sheet.styles[pair.right]}\n")
+  text.add("{value_text(sheet, own)} {left.label}, {value_text(sheet, other)} {right.label}\n")
   add_when_lines(
     edit text,
     phrases,
@@ -150,7 +156,7 @@ simd fn add_difference(
     at => contrast.selector(found.start + at),
   )
   add_example(edit text, sheet, found.example)
-  text.add(" ({source_text(left)} against {source_text(right)})\n")
+  text.add(" ({source_text(own)} against {source_text(other)})\n")
   if found.is_accident {
     text.add("    accident: both styles have both rules, and rank them differently\n")
   }
@@ -216,12 +222,15 @@ pub fn changes(before: Survey, after: Survey, found: Changes, print: fn([u8]) fa
   if found.only_after is some(states) { print(only_in_text(after.sheet, phrases, states, "new")) }
   for style, matched in found.matches {
     some(own) = matched else continue
-    if not own.is_unchanged() { print("\n{match_name(before, after, style, own)}\n") }
+    if own.is_unchanged() { continue }
+    print("\n{match_name(before, after, style, own)}\n")
+    was = Party { survey: before, style, label: "before" }
+    now = Party { survey: after, style: own.partner, label: "now" }
     for contrast in own.contrasts {
       for one in contrast.differences {
-        was = before.winner(style, contrast.property, one.example)
-        now = after.winner(own.partner, contrast.property, one.example)
-        print(value_change_text(before.sheet, phrases, contrast, one, was, now))
+        var text = ""
+        add_difference(edit text, phrases, was, now, contrast, one)
+        print(text)
       }
     }
 
@@ -251,27 +260,6 @@ fn region_text(sheet: Sheet, phrases: Phrases, states: Region) -> Text {
   var text = ""
   add_when_lines(edit text, phrases, states.selectors.size, at => states.selectors[at])
   add_example(edit text, sheet, states.example)
-  text
-}
-
-fn value_change_text(
-  sheet: Sheet,
-  phrases: Phrases,
-  contrast: Contrast,
-  found: Difference,
-  was: Entry?,
-  now: Entry?,
-) -> Text {
-  var text = "  {sheet.properties[contrast.property]}: "
-  text.add("{value_text(sheet, was)} before, {value_text(sheet, now)} now\n")
-  add_when_lines(
-    edit text,
-    phrases,
-    found.end - found.start,
-    at => contrast.selector(found.start + at),
-  )
-  add_example(edit text, sheet, found.example)
-  text.add(" ({source_text(was)} against {source_text(now)})\n")
   text
 }
 
