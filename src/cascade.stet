@@ -220,10 +220,6 @@ pub fn Cascade.winner(self, style: Style, property: Property, state: State) -> E
   winner(@stack(style, property), state)
 }
 
-pub fn Cascade.set_stack(edit self, style: Style, property: Property, take stack: List<Entry>) {
-  @stacks[(style, property)] = stack
-}
-
 // None of the stack's first `count` entries matches the state.
 pub spec fn is_unmatched(stack: [Entry], count: Int, state: State) -> Bool {
   every at in 0..min(count, stack.size) { not stack[at].selector.matches(state) }

@@ -2,13 +2,18 @@ import random
 import ./grid
 import ./model
 import ./plain/cover as plain
+import ./plain/sets
 
 test "each label gets the plain version's selectors" (seed: u64) {
   sheet = model.wide_sheet(seed)
   allowed = sheet.allowed()
   rows = grid.rows_of(allowed)
-  var rng = random.new(seed), unclaimed = copy allowed, regions = List.filled(4, allowed.blank())
-  for rule in sheet.rules { unclaimed.move_to(edit regions[rng.below(4)], rule.selector) }
+  var rng = random.new(seed)
+  var unclaimed = copy allowed
+  var regions = List.filled(4, sets.blank(allowed))
+  for rule in sheet.rules {
+    sets.move_to(edit unclaimed, edit regions[rng.below(4)], rule.selector)
+  }
 
   layout = Layout.new(rows)
   var cover = Cover.new(layout)
@@ -29,7 +34,9 @@ test "each label gets the plain version's selectors" (seed: u64) {
     for label in 1..4 {
       own = cover.cubes.filter(cube => label_of(cube) == label)
       expect own.map(selector_of) == plain.describe(regions[label], allowed)
-      if regions[label].first() is some(state) { expect cover.first_state(u8(label), 0) == state }
+      if sets.first(regions[label]) is some(state) {
+        expect cover.first_state(u8(label), 0) == state
+      }
     }
 
     regions.reverse()

@@ -1,4 +1,5 @@
 import ./model
+import ./plain/selectors
 import ./sheet { Sheet }
 
 // Each step drops a declaration, moves a rule, or widens one. Steps often repeat, which tries what
@@ -46,7 +47,7 @@ test "an edit is accepted just when the model sees no change" (seed: u64, steps:
 fn widened(take sample: Sheet, position: Position, expected: [Size?]) -> Sheet {
   for term in reverse sample.rules[position].selector.terms() {
     narrow = sample.rules[position].selector
-    sample.rules[position].selector = narrow.minus(term)
+    sample.rules[position].selector = selectors.minus(narrow, term)
     if model.all_values(sample) != expected { sample.rules[position].selector = narrow }
   }
 

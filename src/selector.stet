@@ -63,21 +63,10 @@ pub fn Selector.plus(self, term: Term) -> Selector {
   }
 }
 
-pub fn Selector.minus(self, term: Term) -> Selector {
-  if term.is_on {
-    Selector { ..self, on: @on & ~bit(term.condition) }
-  } else {
-    Selector { ..self, off: @off & ~bit(term.condition) }
-  }
-}
-
 // This is false if the two disagree about a condition, so that no state matches both.
 pub fn Selector.overlaps(self, other: Selector) -> Bool {
   (@on & other.off) | (@off & other.on) == 0
 }
-
-// This is true if the other has all of this one's terms, so that this matches wherever that does.
-pub fn Selector.covers(self, other: Selector) -> Bool { @common_terms(other) == self }
 
 pub fn Selector.without(self, condition: Condition) -> Selector {
   Selector { on: @on & ~bit(condition), off: @off & ~bit(condition) }
@@ -91,10 +80,6 @@ pub fn Selector.negating(self, condition: Condition) -> Selector {
 // Matches where both do.
 pub fn Selector.joined(self, other: Selector) -> Selector {
   Selector { on: @on | other.on, off: @off | other.off }
-}
-
-pub fn Selector.common_terms(self, other: Selector) -> Selector {
-  Selector { on: @on & other.on, off: @off & other.off }
 }
 
 // Lists the terms in the order that their conditions were declared.

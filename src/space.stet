@@ -200,11 +200,12 @@ pub inline fn Space.false_terms(self, block: Block, place: Place) -> u64 {
 
 pub inline fn Shape.reaches(self, block: Block) -> Bool { @terms & block.false_terms == 0 }
 
-// These answer as `Selector.overlaps` and `Selector.covers` do.
+// This answers as `Selector.overlaps` does.
 pub inline fn Shape.overlaps(self, other: Shape) -> Bool {
   @terms & other.terms.rotate_left(32) == 0
 }
 
+// This is true if the other has all of this one's terms, so that this matches wherever that does.
 pub inline fn Shape.covers(self, other: Shape) -> Bool { @terms & ~other.terms == 0 }
 
 pub spec fn Shape.matches(self, block: Block, place: Place) -> Bool {

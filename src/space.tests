@@ -1,4 +1,5 @@
 import ./model
+import ./plain/sets
 
 test "a selector's shape has as many states as it matches" (seed: u64) {
   sample = model.wide_sheet(seed)
@@ -10,6 +11,6 @@ test "a selector's shape has as many states as it matches" (seed: u64) {
       shape.in_block(block).inside(block.allowed).sum(word => word.count_ones())
     })
 
-    expect count == allowed.matching(rule.selector).count()
+    expect count == sets.matching(allowed, rule.selector).count()
   }
 }

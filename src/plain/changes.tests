@@ -1,6 +1,7 @@
 // Writes out what `compare` should print, from the model. It takes the sheets as they were read,
 // and looks everything up by name, one state at a time.
 import ./cover
+import ./sets
 import ../mask { Mask }
 import ../model { Outcome }
 import ../printer
@@ -136,7 +137,7 @@ fn states_text(all: Sheet, states: [u32], possible: [u32]) -> Text {
 }
 
 fn mask_of(all: Sheet, states: [u32]) -> Mask {
-  var made = Mask.full(all.conditions.size).blank()
+  var made = sets.blank(Mask.full(all.conditions.size))
   for state in states { made.words[state / 64] |= u64(1) << (state % 64) }
   made
 }

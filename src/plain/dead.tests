@@ -1,4 +1,5 @@
 // Finds the rules and declarations that never win.
+import ./sets
 import ../cascade { Cascade, Entry }
 import ../mask { Mask }
 import ../selector { State }
@@ -27,7 +28,7 @@ pub fn find(sheet: Sheet) -> List<Finding> {
       var beaten_by = List<Entry>()
       for style in rule.styles {
         stack = ranked.stack(style, declaration.property)
-        beaten_by.append(winners_over(allowed.matching(rule.selector), stack))
+        beaten_by.append(winners_over(sets.matching(allowed, rule.selector), stack))
       }
 
       losers.push(Loser { slot, beaten_by })
@@ -82,7 +83,7 @@ fn winning_entries(allowed: Mask, stack: [Entry]) -> List<Bool> {
 // Returns a few entries that win in these states, and that match all of them between them.
 fn winners_over(take states: Mask, stack: [Entry]) -> List<Entry> {
   var winners = List<Entry>()
-  while states.first() is some(state) {
+  while sets.first(states) is some(state) {
     winner = cascade.winner(stack, state) else panic("the loser itself matches these states")
     _ = states.remove(winner.selector)
     winners.push(winner)

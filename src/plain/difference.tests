@@ -1,7 +1,8 @@
 // Finds exactly where two styles differ.
-import ../cascade { Cascade, Entry }
-import ./partition { Partition }
 import ./cover
+import ./partition { Partition }
+import ./sets
+import ../cascade { Cascade, Entry }
 import ../mask { Mask }
 import ../model
 import ../parser
@@ -32,7 +33,7 @@ pub fn compare_all(sheet: Sheet, styles: [Style]) -> List<Comparison> {
   var comparisons = List<Comparison>()
   for at, left in styles {
     for right in styles[at + 1..] {
-      var differing = allowed.blank(), differences = List<Difference>()
+      var differing = sets.blank(allowed), differences = List<Difference>()
       for property in 0..sheet.properties.size {
         left_stack = ranked.stack(left, property)
         right_stack = ranked.stack(right, property)
@@ -62,9 +63,10 @@ fn compare(
 
   left_values = Partition.new(allowed, left)
   right_values = Partition.new(allowed, right)
-  accidents = shared_wins(allowed, left, right).intersection(shared_wins(allowed, right, left))
+  accidents =
+    sets.intersection(shared_wins(allowed, left, right), shared_wins(allowed, right, left))
   var unvisited = copy allowed, differences = List<Difference>()
-  while unvisited.first() is some(state) {
+  while sets.first(unvisited) is some(state) {
     invariant every other: State {
       if unvisited.has(other) { allowed.has(other) }
     }
@@ -77,11 +79,16 @@ fn compare(
 
     left_value = example.left?.value
     right_value = example.right?.value
-    var region = left_values.states(left_value).intersection(right_values.states(right_value))
+    var region = sets.intersection(left_values.states(left_value), right_values.states(right_value))
     if left_value != right_value {
       is_accident = accidents.has(state)
-      if is_accident { region = region.intersection(accidents) } else { region.subtract(accidents) }
-      differing.add(region)
+      if is_accident {
+        region = sets.intersection(region, accidents)
+      } else {
+        sets.subtract(edit region, accidents)
+      }
+
+      sets.add(edit differing, region)
       differences.push(Difference {
         property,
         example,
@@ -91,7 +98,7 @@ fn compare(
       })
     }
 
-    unvisited.subtract(region)
+    sets.subtract(edit unvisited, region)
   }
 
   differences
@@ -107,10 +114,10 @@ spec fn shows_a_difference(example: Example, allowed: Mask, left: [Entry], right
 // Returns the states whose winner is in the other stack too, with the same selector and value.
 fn shared_wins(allowed: Mask, stack: [Entry], other: [Entry]) -> Mask {
   twins: Set<(Selector, Value)> = Set.of(other.map(entry => (entry.selector, entry.value)))
-  var unclaimed = copy allowed, won = allowed.blank()
+  var unclaimed = copy allowed, won = sets.blank(allowed)
   for entry in stack {
     if twins.has((entry.selector, entry.value)) {
-      unclaimed.move_to(edit won, entry.selector)
+      sets.move_to(edit unclaimed, edit won, entry.selector)
     } else {
       _ = unclaimed.remove(entry.selector)
     }

@@ -1,4 +1,5 @@
 // A list of rules that accepts only those edits that change no value in any allowed state.
+import ./selectors
 import ../cascade { Cascade, Entry, Position }
 import ../mask { Mask }
 import ../model
@@ -9,10 +10,18 @@ import ../sheet { Property, Rule, Sheet, Style }
 pub data Placed { position: Position, rule: Rule }
 
 // No rule may set a property twice, so a position identifies an entry within its stack.
-pub type Draft { allowed: Mask, ranked: Cascade, scratch: List<u64> }
+pub type Draft { allowed: Mask, stacks: Map<(Style, Property), List<Entry>>, scratch: List<u64> }
 
 pub fn Draft.new(sheet: Sheet, allowed: Mask) -> Draft {
-  Draft { allowed, ranked: Cascade.new(sheet), scratch: List.filled(sheet.values.size, u64(0)) }
+  Draft {
+    allowed,
+    stacks: Cascade.new(sheet).stacks,
+    scratch: List.filled(sheet.values.size, u64(0)),
+  }
+}
+
+fn Draft.stack(self, style: Style, property: Property) -> [Entry] {
+  @stacks.get((style, property)) else []
 }
 
 // The new stack for one property of one style. It's the same as the old one outside `region`.
@@ -26,7 +35,7 @@ pub fn Draft.would_accept(edit self, removed: [Placed], added: [Placed]) -> Bool
 pub fn Draft.replace(edit self, removed: [Placed], added: [Placed]) -> Bool {
   changes = @changes(removed, added)
   if not @are_invisible(changes) { return false }
-  for (style, property), change in changes { @ranked.set_stack(style, property, change.stack) }
+  for key, change in changes { @stacks[key] = change.stack }
   true
 }
 
@@ -38,11 +47,11 @@ fn Draft.changes(self, removed: [Placed], added: [Placed]) -> Map<(Style, Proper
       for style in placed.rule.styles {
         for slot, declaration in placed.rule.declarations {
           edit change = changes.get_or_insert_by((style, declaration.property), () => Change {
-            stack: copy @ranked.stack(style, declaration.property),
+            stack: copy @stack(style, declaration.property),
             region: terms,
           })
 
-          change.region = change.region.common_terms(terms)
+          change.region = selectors.common_terms(change.region, terms)
           if is_added {
             entry = Entry.new(terms, declaration, placed.position, slot)
             at = change.stack.partition_point(other => other.priority > entry.priority)
@@ -61,7 +70,7 @@ fn Draft.changes(self, removed: [Placed], added: [Placed]) -> Map<(Style, Proper
 
 fn Draft.are_invisible(edit self, changes: Map<(Style, Property), Change>) -> Bool {
   for (style, property), change in changes {
-    before = layers(@ranked.stack(style, property), change.region)
+    before = layers(@stack(style, property), change.region)
     after = layers(change.stack, change.region)
     if not agree(@allowed, change.region.pattern(), before, after, edit @scratch) { return false }
   }
@@ -77,7 +86,7 @@ fn layers(stack: [Entry], region: Selector) -> List<Layer> {
   for entry in stack {
     if not entry.selector.overlaps(region) { continue }
     found.push(Layer { pattern: entry.selector.pattern(), value: entry.value })
-    if entry.selector.covers(region) { break }
+    if selectors.covers(entry.selector, region) { break }
   }
 
   found

@@ -1,6 +1,7 @@
 // Checks a shortened list against its original in every state. It uses none of the draft's code.
-import ../cascade { Cascade, Entry, is_unmatched, value_in }
 import ./partition { Partition }
+import ./sets
+import ../cascade { Cascade, Entry, is_unmatched, value_in }
 import ../mask { Mask }
 import ../selector { State }
 import ../sheet { Sheet }
@@ -41,9 +42,9 @@ fn give_same_values(allowed: Mask, before: [Entry], after: [Entry]) -> Bool {
       }
     }
 
-    var won = unset.matching(entry.selector)
+    var won = sets.matching(unset, entry.selector)
     _ = unset.remove(entry.selector)
-    if expected.by_value.get(entry.value) is some(states) { won.subtract(states) }
+    if expected.by_value.get(entry.value) is some(states) { sets.subtract(edit won, states) }
     if not won.is_empty() { return false }
   }
 

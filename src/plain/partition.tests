@@ -1,3 +1,4 @@
+import ./sets
 import ../cascade { Entry, is_unmatched, value_in }
 import ../mask { Mask }
 import ../selector { State }
@@ -24,8 +25,8 @@ pub fn Partition.new(allowed: Mask, stack: [Entry]) -> Partition {
       unset.has(state) == (allowed.has(state) and is_unmatched(stack, done, state))
     }
 
-    edit won = by_value.get_or_insert_by(entry.value, () => allowed.blank())
-    unset.move_to(edit won, entry.selector)
+    edit won = by_value.get_or_insert_by(entry.value, () => sets.blank(allowed))
+    sets.move_to(edit unset, edit won, entry.selector)
   }
 
   Partition { by_value, unset }

@@ -2,11 +2,12 @@
 //
 // Dropping a condition or moving a rule changes how it ranks, so no edit is assumed to be safe. The
 // result is one that none of these edits improves, which may not be the shortest possible.
-import ../cascade { Cascade, Position }
 import ./dead
 import ./draft { Draft, Placed }
 import ./equivalence
 import ./grouping
+import ./selectors
+import ../cascade { Cascade, Position }
 import ../mask { Mask }
 import ../model
 import ../selector { Selector }
@@ -101,7 +102,7 @@ fn drop_terms(edit rules: List<Rule>, edit trial: Draft, rivals: Rivals) {
   for position, edit rule in rules {
     if rival_settings(rule.declarations, rivals).size > 0 { continue }
     for term in reverse rule.selector.terms() {
-      wider = Rule { ..rule, selector: rule.selector.minus(term) }
+      wider = Rule { ..rule, selector: selectors.minus(rule.selector, term) }
       if trial.replace(
         [Placed { position, rule: copy rule }],
         [Placed { position, rule: copy wider }],
