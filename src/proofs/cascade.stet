@@ -185,17 +185,6 @@ proof fn first_wins(
   claim meaning.wins(sheet, style, property, state, stack[at].rule, stack[at].slot)
 }
 
-pub proof fn declarations_have_names(sheet: Sheet, ranked: Cascade, rule: Int, slot: Int) {
-  require ranked.ranks(sheet)
-  claim every style: Style {
-    every property: Property {
-      if declares(sheet, style, property, rule, slot) {
-        style < sheet.styles.size and property < sheet.properties.size
-      }
-    }
-  }
-}
-
 pub proof fn first_match_is_winner(
   sheet: Sheet,
   style: Int,
