@@ -1,5 +1,6 @@
-// Writes out what `compare` should print, from the model. It takes the sheets as they were read,
-// and looks everything up by name, one state at a time.
+// The slow twin of src/changes.stet and its wording. It writes out what `compare` should print,
+// from the model. It takes the sheets as they were read, and looks everything up by name, one state
+// at a time.
 import ./cover
 import ./sets
 import ../mask { Mask }

@@ -1,4 +1,5 @@
-// Describes a mask as a short list of selectors, by the method of Minato and Morreale.
+// The slow twin of src/cover.stet. It describes one mask at a time as a short list of selectors, by
+// the method of Minato and Morreale.
 //
 // Each call is given the states that it must match, and those that it may. It splits both on their
 // highest condition, covers what needs that condition off, then what needs it on, and then the rest

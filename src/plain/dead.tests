@@ -1,4 +1,4 @@
-// Finds the rules and declarations that never win.
+// The slow twin of src/dead.stet. It subtracts each entry from a whole mask to see whether it wins.
 import ./sets
 import ../cascade { Cascade, Entry }
 import ../mask { Mask }

@@ -1,4 +1,5 @@
-// Finds exactly where two styles differ.
+// The slow twin of src/difference.stet. It compares one pair of styles at a time, with a whole mask
+// for each value.
 import ./cover
 import ./partition { Partition }
 import ./sets

@@ -1,4 +1,5 @@
-// A list of rules that accepts only those edits that change no value in any allowed state.
+// The slow twin of src/draft.stet. It accepts an edit only if the stacks before and after it give
+// the same values, and remembers nothing between edits.
 import ./selectors
 import ../cascade { Cascade, Entry, Position }
 import ../mask { Mask }

@@ -1,4 +1,5 @@
-// Checks a shortened list against its original in every state. It uses none of the draft's code.
+// The slow twin of src/equivalence.stet. It checks a list against its original with a whole mask
+// for each value.
 import ./partition { Partition }
 import ./sets
 import ../cascade { Cascade, Entry, is_unmatched, value_in }

@@ -1,4 +1,4 @@
-// Groups a list's rules by style. It tries each move on the whole sheet, in every state.
+// The slow twin of src/grouping/. It tries each move on the whole sheet, in every state.
 import ./equivalence
 import ../model
 import ../sheet { Rule, Sheet }

@@ -1,3 +1,4 @@
+// The slow twin of src/palette.stet. It keeps a whole mask for each value.
 import ./sets
 import ../cascade { Entry, is_unmatched, value_in }
 import ../mask { Mask }

@@ -1,7 +1,5 @@
-// Shortens a rule list by small edits, each of which the draft accepts only if it changes no value.
-//
-// Dropping a condition or moving a rule changes how it ranks, so no edit is assumed to be safe. The
-// result is one that none of these edits improves, which may not be the shortest possible.
+// The slow twin of src/shorten.stet. It tries the same edits in the same order, with a new slow
+// draft for each pass, so the two have to give the very same list.
 import ./dead
 import ./draft { Draft, Placed }
 import ./equivalence
