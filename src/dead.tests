@@ -2,35 +2,28 @@ import ./model
 import ./parser
 import ./plain/dead as plain
 
-fn dead_lines(rules: Str) -> List<Int> {
+fn dead_positions(rules: Str) -> List<Int> {
   sheet = parser.parse("styles a, b conditions x, y, z never x and z\n{rules}")
   find(Survey.new(sheet)).filter(finding => finding.is_whole_rule).map(finding => finding.rule)
 }
 
 test "a rule can be dead though no one rule covers it" {
-  expect dead_lines("a \{p:0} a when x \{p:1} a when not x \{p:2}") == [0]
+  expect dead_positions("a \{p:0} a when x \{p:1} a when not x \{p:2}") == [0]
 }
 
 test "a rule that wins only in a forbidden state is dead" {
-  expect dead_lines("a when x \{p:0} a when x and not z \{p:1} a when x and z \{p:2}") == [0, 2]
+  expect dead_positions("a when x \{p:0} a when x and not z \{p:1} a when x and z \{p:2}") == [0, 2]
 }
 
 test "a rule lives if it wins one property of one style, even with no effect" {
-  expect dead_lines("all \{p:0} a \{p:1}") == []
-  expect dead_lines("a \{p:0; q:0} a \{p:1}") == []
-  expect dead_lines("a \{p:0} a when x \{p:0}") == []
+  expect dead_positions("all \{p:0} a \{p:1}") == []
+  expect dead_positions("a \{p:0; q:0} a \{p:1}") == []
+  expect dead_positions("a \{p:0} a when x \{p:0}") == []
 }
 
 test "just the declarations that never win in the model are dead" (seed: u64) {
   sheet = model.random_sheet(seed)
-  states = model.allowed_states(sheet)
-  var winners = Set<(Size, Size)>()
-  for style in 0..sheet.styles.size {
-    for property in 0..sheet.properties.size {
-      winners.extend(states.filter_map(state => model.winner(sheet, style, property, state)))
-    }
-  }
-
+  winners = model.all_winners(sheet)
   findings = find(Survey.new(sheet))
   for position, rule in sheet.rules {
     slots = model.numbers(rule.declarations.size).filter(slot => not winners.has((position, slot)))

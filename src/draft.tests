@@ -5,13 +5,9 @@ import ./sheet { Sheet }
 // Each step drops a declaration, moves a rule, or widens one. Steps often repeat, which tries what
 // the draft remembers.
 test "an edit is accepted just when the model sees no change" (seed: u64, steps: [(u8, u8); 4]) {
-  var sample = model.random_sheet(seed)
+  var sample = model.without_repeats(model.random_sheet(seed))
   if sample.rules.is_empty() { return }
-  for edit rule in sample.rules {
-    rule.declarations.sort_by(declaration => declaration.property)
-    rule.declarations.dedup_by(declaration => declaration.property)
-    rule.selector.off &= ~rule.selector.on
-  }
+  for edit rule in sample.rules { rule.selector.off &= ~rule.selector.on }
 
   expected = model.all_values(sample)
   surveyed = Survey.new(sample)

@@ -239,6 +239,14 @@ test "shorten prints a whole sheet" with scenarios {
   with_tool(() => { expect run_command("shorten in") == printed(expected) })
 }
 
+// `report` has to end with the same list.
+fn expect_shortened(input: Str, expected: Str) {
+  with_tool(() => {
+    expect run_command("shorten -", input: input) == printed(expected)
+    expect run_command("report -", input: input).stdout.ends_with("\n{expected}\n")
+  })
+}
+
 test "shorten puts the rules for every style first, and then each style's own" with scenarios {
   input = """
     styles primary, cta
@@ -262,9 +270,7 @@ test "shorten puts the rules for every style first, and then each style's own" w
 
     cta \{ background: green }
     """
-  with_tool(() => {
-    expect run_command("shorten -", input: input) == printed(expected)
-  })
+  expect_shortened(input, expected)
 }
 
 test "shorten puts rules for more styles first, and ties go by the styles line" with scenarios {
@@ -298,9 +304,7 @@ test "shorten puts rules for more styles first, and ties go by the styles line" 
 
     ghost when hovered \{ color: skyblue }
     """
-  with_tool(() => {
-    expect run_command("shorten -", input: input) == printed(expected)
-  })
+  expect_shortened(input, expected)
 }
 
 test "shorten keeps the order of rules that name the same styles" with scenarios {
@@ -332,9 +336,7 @@ test "shorten keeps the order of rules that name the same styles" with scenarios
     danger \{ background: red }
     danger when hovered \{ background: maroon }
     """
-  with_tool(() => {
-    expect run_command("shorten -", input: input) == printed(expected)
-  })
+  expect_shortened(input, expected)
 }
 
 test "shorten groups the rules that are left after joining and dropping" with scenarios {
@@ -365,9 +367,7 @@ test "shorten groups the rules that are left after joining and dropping" with sc
     ghost \{ color: blue }
     ghost when hovered \{ color: skyblue }
     """
-  with_tool(() => {
-    expect run_command("shorten -", input: input) == printed(expected)
-  })
+  expect_shortened(input, expected)
 }
 
 test "shorten groups rules with related properties too" with scenarios {
@@ -390,9 +390,7 @@ test "shorten groups rules with related properties too" with scenarios {
     chip \{ padding: 4px }
     chip when icon \{ padding-left: 24px }
     """
-  with_tool(() => {
-    expect run_command("shorten -", input: input) == printed(expected)
-  })
+  expect_shortened(input, expected)
 }
 
 test "report groups its list, and cites the lines of the file" with scenarios {
@@ -449,9 +447,7 @@ test "shorten prints no blank line among the rules of a sheet with one style" wi
     primary \{ color: white }
     primary when dark \{ background: black }
     """
-  with_tool(() => {
-    expect run_command("shorten -", input: input) == printed(expected)
-  })
+  expect_shortened(input, expected)
 }
 
 test "shorten leaves a group in pieces, if a value or a rank depends on it" with scenarios {
@@ -482,16 +478,7 @@ test "shorten leaves a group in pieces, if a value or a rank depends on it" with
 
     primary \{ color: white }
     """
-  with_tool(() => {
-    expect run_command("shorten -", input: input) == printed(expected)
-  })
-}
-
-fn expect_shortened(input: Str, expected: Str) {
-  with_tool(() => {
-    expect run_command("shorten -", input: input) == printed(expected)
-    expect run_command("report -", input: input).stdout.ends_with("\n{expected}\n")
-  })
+  expect_shortened(input, expected)
 }
 
 test "shorten keeps two parts of one shorthand in order" with scenarios {

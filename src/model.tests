@@ -4,7 +4,20 @@ import random
 import ./parser
 import ./printer
 import ./selector { Selector }
-import ./sheet { Constraint, Declaration, Rule, Sheet }
+import ./sheet { Constraint, Declaration, Property, Rule, Sheet }
+
+// Reads rules for the styles a and b, and the conditions x and y.
+pub fn sheet_of(rules: Str) -> Sheet { parser.parse("styles a, b conditions x, y\n{rules}") }
+
+// Keeps each rule's first declaration of each property, since drafts and grouping take no others.
+pub fn without_repeats(take sheet: Sheet) -> Sheet {
+  for edit rule in sheet.rules {
+    var seen = Set<Property>()
+    rule.declarations.retain(one => seen.add(one.property))
+  }
+
+  sheet
+}
 
 // Has few names, so that rules often overlap. Seven or eight conditions take more than one word.
 pub fn random_sheet(

@@ -2,7 +2,6 @@ import ../model
 import ../parser
 import ../plain/grouping as plain
 import ../printer
-import ../sheet { Property }
 
 fn grouped(sheet: Sheet) -> Sheet { by_style(sheet, Space.new(sheet)) }
 
@@ -38,12 +37,7 @@ fn drawn(seed: u64, has_related: Bool) -> Sheet {
   }
 
   sheet.rules.truncate(20)
-  for edit rule in sheet.rules {
-    var seen = Set<Property>()
-    rule.declarations.retain(one => seen.add(one.property))
-  }
-
-  sheet
+  model.without_repeats(sheet)
 }
 
 test "grouping changes no value or rank, and no group's rules or their order" (

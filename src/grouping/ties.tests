@@ -43,12 +43,8 @@ test "a rule can pass another if no allowed state would show it" {
 }
 
 test "a rule is refused just if the model sees it move, whatever is placed" (seed: u64) {
-  var sheet = model.shorthand_sheet(seed), rng = random.new(seed)
-  for edit rule in sheet.rules {
-    var seen = Set<Property>()
-    rule.declarations.retain(one => seen.add(one.property))
-  }
-
+  sheet = model.without_repeats(model.shorthand_sheet(seed))
+  var rng = random.new(seed)
   states = Space.new(sheet)
   meaning = (model.all_values(sheet), model.all_contests(sheet))
   var ties = Ties.new(sheet, states), left = model.numbers(sheet.rules.size), placed = List<Size>()

@@ -6,7 +6,6 @@ import ./sets
 import ../cascade { Cascade, Entry }
 import ../mask { Mask }
 import ../model
-import ../parser
 import ../selector { Selector, State }
 import ../sheet { Property, Sheet, Style, Value }
 
@@ -128,8 +127,8 @@ fn shared_wins(allowed: Mask, stack: [Entry], other: [Entry]) -> Mask {
 }
 
 fn accidents(rules: Str) -> List<Bool> {
-  sheet = parser.parse("styles a, b conditions x, y\n{rules}")
-  compare_all(sheet, [0, 1])[0].differences.map(difference => difference.is_accident)
+  compare_all(model.sheet_of(rules), [0, 1])[0].differences
+    .map(difference => difference.is_accident)
 }
 
 test "the same rules in another order, or with another importance, differ by accident" {

@@ -132,12 +132,8 @@ fn agree(
 
 // Each step gives one rule the styles or the selector of another, or empties it.
 test "an edit is accepted just when the model sees no change" (seed: u64, steps: [(u8, u8); 4]) {
-  var sheet = model.random_sheet(seed)
+  var sheet = model.without_repeats(model.random_sheet(seed))
   if sheet.rules.is_empty() { return }
-  for edit rule in sheet.rules {
-    rule.declarations.sort_by(declaration => declaration.property)
-    rule.declarations.dedup_by(declaration => declaration.property)
-  }
 
   expected = model.all_values(sheet)
   var draft = Draft.new(sheet, sheet.allowed())

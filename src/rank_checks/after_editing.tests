@@ -1,6 +1,4 @@
-import ../parser
-
-fn sheet_of(rules: Str) -> Sheet { parser.parse("styles a, b conditions x, y\n{rules}") }
+import ../model { sheet_of }
 
 test "the check refuses a rival's declaration that's lost, changed or moved" {
   before = Survey.new(sheet_of(`all { p: 0; p-x: 1 } b when x { p: 0 !important }`))

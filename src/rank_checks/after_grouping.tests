@@ -1,8 +1,5 @@
 import random
-import ../model
-import ../parser
-
-fn sheet_of(rules: Str) -> Sheet { parser.parse("styles a, b conditions x, y\n{rules}") }
+import ../model { sheet_of }
 
 test "the check refuses a move only if it changes which of two related properties is higher" {
   before = sheet_of(`all { p: 0 } b when x { p-x: 1 } all when y { p: 2 }`)
