@@ -2,21 +2,28 @@
 """Checks every line of `report`, `shorten` and `compare` in every state, on sheets of 9 to 24 conditions.
 
 The answers are worked out from the sheet's text, with a Python integer for each set of states.
-An argument gives another seed.
 """
 import itertools
-import os
-import random
 import re
-import subprocess
 import sys
-import tempfile
 from collections import Counter, defaultdict, namedtuple
+from contextlib import contextmanager
+
+from harness import check, compare, main, rng, run
 
 STYLES = ["a", "b", "c"]
 Declaration = namedtuple("Declaration", "line slot styles terms property value important")
-rng = random.Random(int(sys.argv[1]) if len(sys.argv) > 1 else 1)
+
+# How many times each kind of answer has been checked.
 seen = Counter()
+
+
+@contextmanager
+def seeing(*kinds):
+    """The drawn sheets have to give each of these kinds of answer, or a wrong one could go unnoticed."""
+    seen.clear()
+    yield
+    assert set(+seen) == set(kinds), seen
 
 
 def make_sheet(condition_count, rule_count, value_count):
@@ -41,8 +48,8 @@ def make_sheet(condition_count, rule_count, value_count):
         lines.append(rng.choice(STYLES + ["all", "a, b"]) + patches[-1])
 
     # Few rules seldom make an accident by themselves.
-    rivals = [f" when {names[-k]} and not {names[k]} {{ p1: v{k} !important }}" for k in [1, 2]]
-    lines += ["a" + rivals[0], "all" + rivals[1], "c" + rivals[0]]
+    tied = [f" when {names[-k]} and not {names[k]} {{ p1: v{k} !important }}" for k in [1, 2]]
+    lines += ["a" + tied[0], "all" + tied[1], "c" + tied[0]]
     return "\n".join(lines)
 
 
@@ -217,11 +224,9 @@ def check_shortened(sheet, text):
     seen["shortened"] += len(short.rules) < len(sheet.rules)
 
 
-def check(condition_count, rule_count, value_count):
+def check_report(condition_count, rule_count, value_count):
     text = make_sheet(condition_count, rule_count, value_count)
-    report = subprocess.run(
-        [os.environ["PROGRAM"], "report", "-"], input=text, text=True, stdout=subprocess.PIPE, check=True
-    ).stdout
+    report = run(["report", "-"], text)
     dead, diff, short = re.split(r"^(?=Differences in |// Shortened )", report, flags=re.M)
     sheet = Sheet(text)
     try:
@@ -308,14 +313,10 @@ def check_compare(condition_count, rule_count, value_count):
     """The two properties are related here, and one of the files has a condition of its own."""
     original = make_sheet(condition_count - 1, rule_count, value_count).replace("p1:", "p0-x:")
     texts = rng.sample([original, edited(original)], 2)
-    with tempfile.NamedTemporaryFile("w", dir=".") as file:
-        print(texts[0], file=file, flush=True)
-        command = [os.environ["PROGRAM"], "compare", file.name, "-", "b=a"]
-        run = subprocess.run(command, input=texts[1], text=True, stdout=subprocess.PIPE)
     declared = [name for text in texts for name in re.search(r"^conditions (.*)", text, re.M)[1].split(", ")]
     try:
-        assert run.returncode == 4
-        check_changes(*[Sheet(text, list(dict.fromkeys(declared)), ["p0", "p0-x"]) for text in texts], run.stdout)
+        output = compare(*texts, "b=a", exit_code=4)
+        check_changes(*[Sheet(text, list(dict.fromkeys(declared)), ["p0", "p0-x"]) for text in texts], output)
     except AssertionError:
         print(*texts, sep="\n\n", file=sys.stderr)
         raise
@@ -339,9 +340,7 @@ def check_grouped(condition_count, rule_count, properties):
     text = make_sheet(condition_count, rule_count, value_count=3)
     text = re.sub(r"p1:", lambda _: f"{rng.choice(properties[1:] or properties)}:", text)
     text = "\n".join(text.splitlines()[: rng.choice([-3, None])] + ["a { p0: v0 }"])
-    short = subprocess.run(
-        [os.environ["PROGRAM"], "shorten", "-"], input=text, text=True, stdout=subprocess.PIPE, check=True
-    ).stdout
+    short = run(["shorten", "-"], text)
     header, *blocks = short.rstrip("\n").split("\n\n")
     rules = [rule for block in blocks for rule in block.split("\n")]
     assert blocks == ["\n".join(same) for _, same in itertools.groupby(rules, group)], text
@@ -357,35 +356,55 @@ def check_grouped(condition_count, rule_count, properties):
             assert meaning(swapped, properties) != expected, text
 
 
-# Forty values take more than one palette.
-for conditions in range(9, 21):
-    check(conditions, rule_count=40, value_count=3)
-    check(conditions, rule_count=80 if conditions < 19 else 40, value_count=40)
-check(16, rule_count=400, value_count=6)
-check(16, rule_count=400, value_count=40)
-assert len(+seen) == 5, seen
+# "last condition" is a `when` line that names the sheet's highest condition.
+IN_REPORTS = ["dead", "difference", "accident", "last condition", "shortened"]
+IN_COMPARISONS = ["value", "rank", "allowed"]
 
-seen.clear()
-for conditions in range(21, 25):
-    check(conditions, rule_count=30, value_count=3)
-assert len(+seen) == 5, seen
 
-seen.clear()
-for conditions in range(9, 21):
-    check_compare(conditions, rule_count=40, value_count=3)
-    check_compare(conditions, rule_count=80 if conditions < 19 else 40, value_count=40)
-assert len(+seen) == 3, seen
+@check
+def reports():
+    """Forty values take more than one palette."""
+    with seeing(*IN_REPORTS):
+        for conditions in range(9, 21):
+            check_report(conditions, rule_count=40, value_count=3)
+            check_report(conditions, rule_count=80 if conditions < 19 else 40, value_count=40)
+        check_report(16, rule_count=400, value_count=6)
+        check_report(16, rule_count=400, value_count=40)
 
-seen.clear()
-for conditions in [22, 24]:
-    check_compare(conditions, rule_count=20, value_count=3)
-assert len(+seen) == 3, seen
 
-seen.clear()
-FAMILY = ["p0", "p0-x", "p0-y", "p0-y-z"]
-for conditions, size in itertools.product(range(9, 21), [1, 2, 4]):
-    check_grouped(conditions, rule_count=10, properties=FAMILY[:size])
-    check_grouped(conditions, rule_count=40, properties=FAMILY[:size])
-for size in [2, 4]:
-    check_grouped(24, rule_count=10, properties=FAMILY[:size])
-assert len(+seen) == 2, seen
+@check
+def widest_reports():
+    with seeing(*IN_REPORTS):
+        for conditions in range(21, 25):
+            check_report(conditions, rule_count=30, value_count=3)
+
+
+@check
+def comparisons():
+    with seeing(*IN_COMPARISONS):
+        for conditions in range(9, 21):
+            check_compare(conditions, rule_count=40, value_count=3)
+            check_compare(conditions, rule_count=80 if conditions < 19 else 40, value_count=40)
+
+
+@check
+def widest_comparisons():
+    with seeing(*IN_COMPARISONS):
+        for conditions in [22, 24]:
+            check_compare(conditions, rule_count=20, value_count=3)
+
+
+@check
+def grouping():
+    """Some lists have to come out wholly grouped, and in some grouping has to give way."""
+    family = ["p0", "p0-x", "p0-y", "p0-y-z"]
+    with seeing("whole", "in pieces"):
+        for conditions, size in itertools.product(range(9, 21), [1, 2, 4]):
+            check_grouped(conditions, rule_count=10, properties=family[:size])
+            check_grouped(conditions, rule_count=40, properties=family[:size])
+        for size in [2, 4]:
+            check_grouped(24, rule_count=10, properties=family[:size])
+
+
+if __name__ == "__main__":
+    main()
