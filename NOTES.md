@@ -25,8 +25,7 @@
    with the properties that a style never sets. That goes for `compare` and its partners too.
 
 ## Other rules
-- A sheet with more than 24 conditions is a mistake in that file (code 1), in `compare` too. Styles
-  and rules have no limit.
+- More than 24 conditions in one file are a mistake in that file (code 1), in `compare` too.
 - A difference is an accident where both styles have both of the winning declarations, with the same
   conditions and values, so that only their order or an `!important` makes the styles differ. Other
   differences are reported without a verdict, as are all of `compare`'s changes.
