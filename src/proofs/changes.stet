@@ -118,9 +118,6 @@ proof fn one_more_contrast(
   prove found.differences.size > 0
   prove is_true(found, before, style, after, partner)
   prove misses_no_value(contrasts + [found], before, style, after, partner, found.property)
-  prove every property in 0..found.property {
-    misses_no_value(contrasts + [found], before, style, after, partner, property)
-  }
 }
 
 proof fn undeclared_is_unchanged(

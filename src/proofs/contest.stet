@@ -70,6 +70,8 @@ pub proof fn leader_ranks_higher(
     == (contest.is_set(state) and not contest.is_led(state))
 
   winners_are_entries(survey, style, challenger, contest.challenger, state)
+
+  // The same goes for the other side.
   winners_are_entries(survey, style, defender, contest.defender, state)
   first_matches_decide(sheet, style, challenger, defender, contest, state)
 }
@@ -93,6 +95,8 @@ pub proof fn stack_leader_ranks_higher(
     == (contest.is_set(state) and not contest.is_led(state))
 
   cascade.first_match_is_winner(sheet, style, challenger, contest.challenger, state)
+
+  // The same goes for the other side.
   cascade.first_match_is_winner(sheet, style, defender, contest.defender, state)
   first_matches_decide(sheet, style, challenger, defender, contest, state)
 }
